@@ -1,0 +1,62 @@
+// The track plan: sections, and how their ends are joined.
+import bitset { BitSet }
+import ./units { Delay, Length }
+
+pub type SectionId = Size
+
+// A set of sections, with one bit for each.
+pub type Mask = BitSet
+
+// A switch's ends are its toe, its straight leg and its branch. A crossing's are two pairs.
+pub type EndId = Int where 0 <= it <= 3
+pub const toe: EndId = 0
+pub const straight: EndId = 1
+pub const branch: EndId = 2
+
+pub type Kind = track | siding | switch(throw_time: Delay) | crossing
+
+pub data End { section: SectionId, end: EndId }
+
+pub data Section {
+  name: Text,
+  kind: Kind,
+  length: Length,
+  is_one_way: Bool,       // Trains may only go from the first end to the second.
+  joints: List<Text>,     // The name of the rail joint at each end.
+  neighbors: List<End?>,  // What each end is joined to, or none at a buffer stop.
+}
+
+// One way through a section.
+pub data Passage { section: SectionId, entry: EndId, exit: EndId }
+
+pub fn Passage.reversed(self) -> Passage {
+  Passage { section: @section, entry: @exit, exit: @entry }
+}
+
+pub data Track { sections: List<Section> }
+
+// Returns the ways through a section that a train may take if it enters at this end.
+pub fn Track.passages_from(self, at: End) -> List<Passage> {
+  section = @sections[at.section]
+  exits: List<EndId> = match section.kind {
+    :switch(_) => if at.end == toe { [straight, branch] } else { [toe] }
+    :track | :siding | :crossing => if section.is_one_way and at.end != 0 {
+      []
+    } else {
+      [at.end ^ 1]
+    }
+  }
+
+  exits.map(exit => Passage { section: at.section, entry: at.end, exit })
+}
+
+// Returns the end that a train comes to after a passage, or none at a buffer stop.
+pub fn Track.beyond(self, passage: Passage) -> End? {
+  @sections[passage.section].neighbors[passage.exit]
+}
+
+// Returns true if the passage needs a switch to lie for its branch.
+pub fn Track.takes_branch(self, passage: Passage) -> Bool {
+  @sections[passage.section].kind is :switch(_)
+    and (passage.entry == branch or passage.exit == branch)
+}
