@@ -1,11 +1,10 @@
 // Reads a plan file, which has the track, the trains and their itineraries. README.md has its
 // format.
+import ./motion { Motor }
 import ./track { End, EndId, Kind, Section, SectionId, Track }
-import ./units { Delay, Length, Measure, Rate, Speed }
+import ./units { Delay, Length, Measure, Rate }
 
 pub type TrainId = Size
-
-pub data Motor { top_speed: Speed, acceleration: Rate, braking: Rate } where top_speed >= 10
 
 // What a train does at a siding in its itinerary.
 pub type Action = pass | stop(dwell: Delay) | stop_and_reverse(dwell: Delay)
