@@ -1,0 +1,97 @@
+// Keeps the reservations, and says which way each switch is to lie. Nothing else can change either.
+import ./plan { TrainId }
+import ./track { Mask, SectionId }
+
+// What a route needs: its sections, and those of its switches that have to lie for the branch.
+pub data Request { sections: Mask, branches: Mask } where sections.has_all(branches)
+
+pub type Interlocking {
+  pub readonly held: List<Mask>,  // Each train's reservation.
+  pub readonly reserved: Mask,    // All of them together.
+  pub readonly branches: Mask,    // The switches that are to lie for the branch.
+}
+  // No section is reserved for two trains.
+  claim every a in 0..@held.size {
+    every b in 0..@held.size {
+      every section: Int {
+        if @held[a].has(section) and @held[b].has(section) { a == b }
+      }
+    }
+  }
+  claim every train in 0..@held.size {
+    every section: Int {
+      if @held[train].has(section) { @reserved.has(section) }
+    }
+  }
+
+  // A switch never moves while it's reserved, even for the train that holds it.
+  claim every method {
+    every section: Int {
+      if (old @reserved).has(section) { @branches.has(section) == (old @branches).has(section) }
+    }
+  }
+
+pub fn Interlocking.new(train_count: Size) -> Interlocking {
+  Interlocking {
+    held: List.filled(train_count, Mask.new()),
+    reserved: Mask.new(),
+    branches: Mask.new(),
+  }
+}
+
+// Reserves a whole route and sets its switches, or does nothing. `occupied` is what the detectors
+// show.
+pub fn Interlocking.reserve(edit self, train: TrainId, request: Request, occupied: Mask) -> Bool {
+  require train < @held.size
+  claim result
+    == not ((old @reserved).has_any(request.sections) or occupied.has_any(request.sections))
+  claim result or identical(self, old self)
+  claim @held.size == (old @held).size
+  claim every other in 0..@held.size {
+    every section: Int {
+      @held[other].has(section)
+        == ((old @held)[other].has(section)
+          or (result and other == train and request.sections.has(section)))
+    }
+  }
+
+  claim every section: Int {
+    if result and request.sections.has(section) {
+      @branches.has(section) == request.branches.has(section)
+    }
+  }
+
+  // A switch never moves while its detector shows a car.
+  claim every section: Int {
+    if occupied.has(section) { @branches.has(section) == (old @branches).has(section) }
+  }
+
+  if @reserved.has_any(request.sections) or occupied.has_any(request.sections) { return false }
+  @held[train].add_all(request.sections)
+  @reserved.add_all(request.sections)
+  @branches.remove_all(request.sections)
+  @branches.add_all(request.branches)
+  true
+}
+
+// Frees one of a train's sections, if its detector shows that the last car has gone.
+pub fn Interlocking.release(edit self, train: TrainId, section: SectionId, occupied: Mask) -> Bool {
+  require train < @held.size, @held[train].has(section)
+  claim result == not occupied.has(section)
+  claim @reserved.has(section) == not result
+  claim @held.size == (old @held).size
+  claim every other in 0..@held.size {
+    every each: Int {
+      @held[other].has(each) == ((old @held)[other].has(each) and not (result and each == section))
+    }
+  }
+
+  if occupied.has(section) { return false }
+  @held[train].remove(section)
+  @reserved.remove(section)
+  true
+}
+
+pub fn Interlocking.holder(self, section: SectionId) -> TrainId? {
+  @held.find_where(mask => mask.has(section))
+}
