@@ -60,3 +60,11 @@ pub fn Track.takes_branch(self, passage: Passage) -> Bool {
   @sections[passage.section].kind is :switch(_)
     and (passage.entry == branch or passage.exit == branch)
 }
+
+// A standing train keeps this far from each end of its siding, which is 2 cm.
+pub const clearance = 20_000
+
+// Returns true if a train of this length may wait here.
+pub fn Section.can_hold(self, train_length: Length) -> Bool {
+  @kind is :siding and train_length + 2 * clearance <= @length
+}
