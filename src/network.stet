@@ -1,0 +1,228 @@
+// Turns the itineraries into a graph. Its nodes are the places where a train may wait, and its
+// edges are the routes between them, each of which is reserved as a whole.
+import graph
+import ./interlocking { Request }
+import ./paths { Path }
+import ./plan { Action, Mistake, Plan, Train, TrainId }
+import ./track { End, Passage, SectionId, Track }
+
+pub type PlaceId = Size
+pub type RouteId = Size
+
+// One train in one siding, at one point in its itinerary.
+pub data Stage {
+  departure: Passage,  // The siding, and the way that the train will leave it.
+  action: Action?,     // What it does there, if the itinerary calls at this siding.
+  next_call: Size,
+}
+
+pub data Place {
+  train: TrainId,
+  stage: Stage,
+  routes: List<RouteId> = [],  // The shortest way home comes first.
+}
+
+pub fn Place.siding(self) -> SectionId { @stage.departure.section }
+
+pub data Route {
+  train: TrainId,
+  from: PlaceId,
+  to: PlaceId,
+  passages: List<Passage>,  // They begin after the siding that it's from.
+  length: Int,
+  request: Request,
+}
+
+pub type Network {
+  pub readonly places: List<Place> = [],
+  pub readonly routes: List<Route> = [],
+  pub readonly homes: List<PlaceId> = [],  // Where each train starts.
+}
+
+pub fn Network.new(plan: Plan) -> Network {
+  var network = Network {}
+  for id, train in plan.trains {
+    check_sidings(plan.track, train)
+    home = home_of(plan.track, train)
+    siding = home.departure.section
+    if network.homes.find_where(other => network.places[other].siding() == siding) is some(other) {
+      name = plan.track.sections[siding].name
+      fail Mistake {
+        line: train.calls[0].line,
+        message: "{plan.trains[other].name} already starts in {name}",
+      }
+    }
+
+    network.add(plan.track, id, Survey.new(plan.track, train, home))
+  }
+
+  network
+}
+
+// Returns how each train stands at the start of the day.
+pub fn Network.starts(self) -> List<Passage> { @homes.map(home => @places[home].stage.departure) }
+
+fn Network.add(edit self, track: Track, train: TrainId, survey: Survey) {
+  first = @places.size
+  @homes.push(first)
+  for stage in survey.stages { @places.push(Place { train, stage }) }
+  for link in survey.links {
+    @places[first + link.from].routes.push(@routes.size)
+    @routes.push(Route {
+      train,
+      from: first + link.from,
+      to: first + link.to,
+      passages: link.path.passages(),
+      length: link.path.length,
+      request: link.path.request(track, survey.stages[link.from].departure),
+    })
+  }
+}
+
+fn check_sidings(track: Track, train: Train) {
+  for call in train.calls {
+    for id in call.sidings {
+      if track.sections[id].can_hold(train.length) { continue }
+      message = "{track.sections[id].name} is too short for {train.name}, with 2cm at each end"
+      fail Mistake { line: call.line, message }
+    }
+  }
+}
+
+// A train starts in the first siding of its itinerary. It faces that siding's second joint, unless
+// the plan says otherwise or there's a buffer stop.
+fn home_of(track: Track, train: Train) -> Stage {
+  call = train.calls[0]
+  section = track.sections[call.sidings[0]]
+  forward = Passage { section: call.sidings[0], entry: 0, exit: 1 }
+  departure = [forward, forward.reversed()].first_where(way => {
+    is_wanted = train.toward is none or train.toward == section.joints[way.exit]
+    is_wanted and is_allowed(track, way) and track.beyond(way) is not none
+  })
+
+  Stage {
+    departure: departure else {
+      message = "{train.name} can't leave {section.name} toward {train.toward else "either end"}"
+      fail Mistake { line: train.line, message }
+    },
+    action: call.action,
+    next_call: 1 % train.calls.size,
+  }
+}
+
+fn is_allowed(track: Track, way: Passage) -> Bool {
+  track.passages_from(End { section: way.section, end: way.entry }).has(way)
+}
+
+// One train's part of the graph. Its home is stage 0.
+type Survey { stages: List<Stage>, links: List<Link> }
+type Link { from: Size, to: Size, path: Path }
+
+fn Survey.new(track: Track, train: Train, home: Stage) -> Survey {
+  var survey = explore(track, train, home)
+  survey.check_calls(track, train, sidings_needed: :any)
+  survey.keep_homeward_links()
+  if survey.links.is_empty() {
+    name = track.sections[home.departure.section].name
+    message = "{train.name} can't get back to {name} facing the way that it started"
+    fail Mistake { line: train.calls[0].line, message }
+  }
+
+  survey.check_calls(track, train, sidings_needed: :every)
+  survey
+}
+
+// Finds every stage that the train can get to.
+fn explore(track: Track, train: Train, home: Stage) -> Survey {
+  var survey = Survey { stages: [home], links: [] }, ids = Map.of_pairs([(home, 0)])
+  var known_paths = Map<Passage, List<Path>>(), from = 0
+  while from < survey.stages.size {
+    stage = copy survey.stages[from]
+    start = stage.departure
+    for path in known_paths.get_or_insert_by(start, () => paths.find(track, start, train.length)) {
+      next = stage_after(train, stage.next_call, path.last)
+      if not is_allowed(track, next.departure) { continue }
+      to = ids.get_or_insert(next, survey.stages.size)
+      if to == survey.stages.size { survey.stages.push(next) }
+      survey.links.push(Link { from, to, path })
+    }
+
+    from += 1
+  }
+
+  survey
+}
+
+fn stage_after(train: Train, next_call: Size, arrival: Passage) -> Stage {
+  call = train.calls[next_call]
+  if not call.sidings.has(arrival.section) {
+    return Stage { departure: arrival, action: none, next_call }
+  }
+
+  Stage {
+    departure: if call.action is :stop_and_reverse(_) { arrival.reversed() } else { arrival },
+    action: call.action,
+    next_call: (next_call + 1) % train.calls.size,
+  }
+}
+
+// Keeps the links that make a call or bring the train nearer home, so that it can't run into a dead
+// end or go round in circles. They're left in order of how short a way home they give.
+fn Survey.keep_homeward_links(edit self) {
+  distances = @distances_home()
+  var ranked = List<(Int, Link)>()
+  for link in @links {
+    rest = if link.to == 0 { 0 } else { distances[link.to] else continue }
+    is_nearer = distances[link.from] is some(whole) and rest < whole
+    if is_nearer or @stages[link.to].action is not none {
+      ranked.push((link.path.length + rest, link))
+    }
+  }
+
+  ranked.sort_by(each => each.0)
+  @links = ranked.map(each => each.1)
+}
+
+// Returns how far each stage is from next being home, so home's own distance is a whole lap.
+fn Survey.distances_home(self) -> List<Int?> {
+  var distances: List<Int?> = List.filled(@stages.size, none), has_changed = true
+  while has_changed {
+    has_changed = false
+    for link in reverse @links {
+      rest = if link.to == 0 { 0 } else { distances[link.to] else continue }
+      if distances[link.from] is some(known) and known <= link.path.length + rest { continue }
+      distances[link.from] = link.path.length + rest
+      has_changed = true
+    }
+  }
+
+  distances
+}
+
+type Needed = any | every
+
+// Fails at the first call whose sidings the train can't get to.
+fn Survey.check_calls(self, track: Track, train: Train, sidings_needed: Needed) {
+  edges = @links.map(link => (Int(link.from), Int(link.to)))
+  stages = graph.Graph.from_edges(@stages.size, edges) else panic("a link joins two stages")
+  is_reached = stages.reached([0])
+  var made = Set<(Int, SectionId)>()
+  for link in @links {
+    stage = @stages[link.to]
+    if is_reached[link.from] and stage.action is not none {
+      made.add((@stages[link.from].next_call, stage.departure.section))
+    }
+  }
+
+  for turn in 1..=train.calls.size {
+    index = turn % train.calls.size
+    call = train.calls[index]
+    missed = call.sidings.filter(siding => not made.has((index, siding)))
+    if missed.is_empty() or (sidings_needed is :any and missed.size < call.sidings.size) {
+      continue
+    }
+
+    message = "{train.name} has no way to make this call at {track.sections[missed[0]].name}"
+    fail Mistake { line: call.line, message }
+  }
+}

@@ -1,0 +1,63 @@
+import ./samples
+
+// Lists a train's routes by the sidings that they join.
+fn routes_of(text: Str, train: TrainId) -> List<Text> {
+  parsed = plan.parse(text)
+  network = Network.new(parsed)
+  names = network.places.map(place => parsed.track.sections[place.siding()].name)
+  network.places.filter(place => place.train == train).flat_map(place => {
+    place.routes.map(id => "{names[network.routes[id].from]}>{names[network.routes[id].to]}")
+  })
+}
+
+test "a long train has routes through a short loop, but none that end there" {
+  expect routes_of(samples.branch_line, 0).sorted() == [
+    "harbour_1>mill_main",
+    "harbour_1>village_1",
+    "mill_main>harbour_1",
+    "mill_main>village_1",
+    "village_1>harbour_1",
+    "village_1>mill_main",
+  ]
+}
+
+const circle = """
+  siding a 1m p q
+  siding b 1m q r
+  switch s 10cm r t u throw 1s
+  siding spur 1m u -
+  siding c 1m t p
+  train t 50cm speed 40cm/s accel 10cm/s2 brake 10cm/s2
+  stop a 10s
+  stop c 10s
+  """
+
+test "a train waits at sidings on its way, and keeps out of dead ends" {
+  expect routes_of(circle, 0) == ["a>b", "b>c", "c>a"]
+}
+
+test "a train can start the other way round" {
+  expect routes_of(circle.replace("brake 10cm/s2", "brake 10cm/s2 toward p"), 0)
+    == ["a>c", "c>b", "b>a"]
+}
+
+fn mistake_with(before: Str, after: Str) -> Text {
+  _ = Network.new(plan.parse(circle.replace(before, after))) catch e {
+    return "{e.line}: {e.message}"
+  }
+
+  "none"
+}
+
+test "an itinerary that can't be followed is refused" {
+  expect mistake_with("c 1m", "c 53cm") == "8: c is too short for t, with 2cm at each end"
+  expect mistake_with("c 1m", "c 54cm") == "none"
+  expect mistake_with("t p", "p t oneway") == "8: t has no way to make this call at c"
+  expect mistake_with("stop c", "stop spur") == "7: t has no way to make this call at a"
+  expect mistake_with("stop c", "stop c,spur") == "8: t has no way to make this call at spur"
+  expect mistake_with("stop a 10s\nstop c 10s", "stop spur 10s\nstop b 10s reverse")
+    == "7: t can't get back to spur facing the way that it started"
+  expect mistake_with("brake 10cm/s2", "brake 10cm/s2 toward z") == "6: t can't leave a toward z"
+  expect mistake_with("stop c 10s", "train u 1cm {samples.motor}\nstop a 1s")
+    == "9: t already starts in a"
+}
