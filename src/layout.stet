@@ -25,9 +25,10 @@ pub type Locomotive {
   throttle: Speed = 0,
   pub readonly speed: Speed = 0,
   pub readonly odometer: Int = 0,  // It counts up whichever way the train goes.
-  head: Passage,
+  pub readonly head: Passage,
   trailing: Deque<Passage> = Deque(),  // The other sections under the train, from its tail.
-  head_leaves_at: Int,  // The odometer's readings when each end of the train leaves its section.
+  // The odometer's readings when each end of the train leaves its section.
+  pub readonly head_leaves_at: Int,
   tail_leaves_at: Int,
 }
 
@@ -41,9 +42,10 @@ pub type Layout {
   pub readonly detected: Mask,
   pub readonly moving: Mask = Mask.new(),  // The switches that are between their two positions.
   pub readonly throw_count: Int = 0,
-  branches: Mask = Mask.new(),  // The switches that lie for the branch, or are moving to it.
-  fading: Mask = Mask.new(),    // The detectors that are only on because of their hold.
-  settles_at: List<Int>,        // For each section that's moving or fading, when that ends.
+  // The switches that lie for the branch, or are moving to it.
+  pub readonly branches: Mask = Mask.new(),
+  fading: Mask = Mask.new(),  // The detectors that are only on because of their hold.
+  settles_at: List<Int>,      // For each section that's moving or fading, when that ends.
   next_settling: Int = Int.max_value(),
 }
 

@@ -31,6 +31,7 @@ pub data Route {
   passages: List<Passage>,  // They begin after the siding that it's from.
   length: Int,
   request: Request,
+  throw_time: Int,  // How long its slowest switch takes.
 }
 
 pub type Network {
@@ -75,6 +76,8 @@ fn Network.add(edit self, track: Track, train: TrainId, survey: Survey) {
       passages: link.path.passages(),
       length: link.path.length,
       request: link.path.request(track, survey.stages[link.from].departure),
+      throw_time: link.path.passages().map(way => track.sections[way.section].throw_time()).max()
+        else 0,
     })
   }
 }

@@ -68,3 +68,7 @@ pub const clearance = 20_000
 pub fn Section.can_hold(self, train_length: Length) -> Bool {
   @kind is :siding and train_length + 2 * clearance <= @length
 }
+
+pub fn Section.throw_time(self) -> Delay {
+  if @kind is :switch(time) { time } else { 0 }
+}

@@ -1,0 +1,53 @@
+// Checks the rules of NOTES.md in the slow and obvious way, from where the trains really are.
+import ./plan { TrainId }
+import ./railway { Railway }
+
+// Runs a plan, and checks every rule after every tick.
+pub fn run_inspected(text: Str, seconds: Int) -> Railway {
+  var railway = Railway.new(plan.parse(text))
+  for tick in 1..=seconds * 100 {
+    railway.run_until(tick)
+    inspect(railway)
+  }
+
+  railway
+}
+
+pub fn inspect(railway: Railway) {
+  held = railway.controller.dispatcher.locks.held
+  for section, occupant in railway.layout.occupants {
+    expect held.count(mask => mask.has(section)) <= 1
+    train = occupant else continue
+    expect held[train].has(section) and not railway.layout.moving.has(section)
+  }
+
+  for train, engine in railway.layout.locomotives {
+    if engine.speed > 0 {
+      inspect_braking(railway, train)
+    } else {
+      inspect_standing(railway, train)
+    }
+  }
+}
+
+// Follows the rails as far as the train would go if it braked now.
+fn inspect_braking(railway: Railway, train: TrainId) {
+  engine = railway.layout.locomotives[train]
+  braking = railway.plan.trains[train].motor.braking
+  var overrun = engine.odometer - engine.head_leaves_at, way = engine.head
+  for speed in engine.speed % braking..engine.speed by braking { overrun += speed }
+  while overrun > 0 {
+    entry = railway.plan.track.beyond(way) else panic("a train can't stop before a buffer stop")
+    expect railway.controller.dispatcher.locks.held[train].has(entry.section)
+    expect not railway.layout.moving.has(entry.section)
+    ways = railway.plan.track.passages_from(entry)
+    way = ways[if ways.size == 2 and railway.layout.branches.has(entry.section) { 1 } else { 0 }]
+    overrun -= railway.plan.track.sections[entry.section].length
+  }
+}
+
+fn inspect_standing(railway: Railway, train: TrainId) {
+  expect railway.layout.occupants.count(occupant => occupant == train) == 1
+  siding = railway.plan.track.sections[railway.layout.locomotives[train].head.section]
+  expect siding.kind is :siding and siding.length >= railway.plan.trains[train].length + 40_000
+}

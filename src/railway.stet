@@ -1,0 +1,24 @@
+// The layout and its controller, running together.
+import ./controller { Controller }
+import ./layout { Layout }
+import ./plan { Plan }
+
+pub type Railway {
+  pub readonly plan: Plan,
+  pub readonly layout: Layout,
+  pub readonly controller: Controller,
+}
+
+pub fn Railway.new(plan: Plan) -> Railway {
+  controller = Controller.new(plan)
+  layout = Layout.new(plan.track, plan.trains, controller.network.starts())
+  Railway { plan, layout, controller }
+}
+
+// Runs until the clock shows `end`.
+pub fn Railway.run_until(edit self, end: Int) {
+  while @layout.now < end {
+    @controller.step(edit @layout)
+    @layout.step()
+  }
+}

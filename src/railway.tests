@@ -1,0 +1,51 @@
+import ./inspector { run_inspected }
+import ./samples
+
+test "a shuttle stops 2 cm from the buffers, waits its time and comes back" {
+  var railway = run_inspected(samples.shuttle, 20)
+  expect railway.layout.locomotives[0].odometer == 5_000_000
+  expect railway.controller.drivers[0].phase == :dwelling(1_901 + 1_000)
+
+  // On the way back it has the rest of one siding, the line and the other siding, less 2 cm.
+  railway.run_until(5_000)
+  expect railway.layout.locomotives[0].odometer == 5_000_000 + 680_000 + 4_000_000 + 980_000
+  expect railway.controller.drivers[0].stop_count == 2
+}
+
+test "trains that follow each other keep the rules, and all get round" {
+  railway = run_inspected(samples.ring, 600)
+  expect railway.layout.locomotives.all(engine => engine.odometer > 50_000_000)
+}
+
+test "a train with a clear road runs through slow switches without braking" {
+  rails = """
+    siding a 4m p q
+    switch out 20cm q r s throw 4s
+    siding near 4m r t
+    siding far 4m s u
+    switch back 20cm p t u throw 4s
+    train t 50cm {samples.motor}
+    via a
+    via near
+    via a
+    via far
+    """
+  var railway = run_inspected(rails, 60)
+  before = railway.layout.locomotives[0].odometer
+  railway.run_until(66_000)
+  expect railway.layout.locomotives[0].odometer - before == 60_000 * 4_000
+  expect railway.layout.throw_count > 50
+}
+
+test "a train goes round an oval that has only one siding" {
+  oval = "siding home 2m a b\ntrack curve 1m b a\ntrain t 1m {samples.motor}\n"
+  railway = run_inspected(oval + each("via home", "stop home 0s", "stop home 1s reverse"), 120)
+  expect railway.layout.locomotives[0].odometer > 20_000_000
+}
+
+test "a train waits in a reversing loop until the switch behind it has been freed and moved" {
+  rails = "siding home 2m - a\nswitch s 10cm a b c throw 5s\nsiding turn 1m b c oneway\n"
+  railway = run_inspected("{rails}train t 90cm {samples.motor}\nstop home 1s reverse", 120)
+  expect railway.controller.drivers[0].stop_count >= 4
+  expect railway.layout.throw_count >= 2 * 4
+}
