@@ -31,7 +31,8 @@ pub data Route {
   passages: List<Passage>,  // They begin after the siding that it's from.
   length: Int,
   request: Request,
-  throw_time: Int,  // How long its slowest switch takes.
+  misses_home: Bool,  // It ends the lap somewhere else, so that home is another lap away.
+  throw_time: Int,    // How long its slowest switch takes.
 }
 
 pub type Network {
@@ -76,6 +77,9 @@ fn Network.add(edit self, track: Track, train: TrainId, survey: Survey) {
       passages: link.path.passages(),
       length: link.path.length,
       request: link.path.request(track, survey.stages[link.from].departure),
+      misses_home: link.to != 0
+        and survey.stages[link.to].action is not none
+        and survey.stages[link.to].next_call == survey.stages[0].next_call,
       throw_time: link.path.passages().map(way => track.sections[way.section].throw_time()).max()
         else 0,
     })

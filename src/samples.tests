@@ -1,4 +1,5 @@
 // Plans that several modules' tests use.
+import random { Rng }
 
 pub const branch_line: Str = embed "../examples/branch_line.plan"
 
@@ -29,3 +30,88 @@ pub const ring = """
     stop d 0s
     stop a 3s
   """
+
+// Two trains face each other on a single line, whose halt has no loop. Each end has a spare track.
+pub const single_line = """
+  siding west_1 1m - a
+  siding west_2 1m - b
+  switch west 10cm c a b throw 1s
+  siding halt 3m c d
+  switch east 10cm d e f throw 1s
+  siding east_1 1m e -
+  siding east_2 1m f -
+  train down 50cm speed 40cm/s accel 10cm/s2 brake 10cm/s2
+    stop west_1 5s reverse
+    stop east_1 5s reverse
+  train up 50cm speed 20cm/s accel 10cm/s2 brake 10cm/s2
+    stop east_2 5s reverse
+    stop west_1 5s reverse
+  """
+
+// Makes up a line or a circle of stations, with trains that run both ways on it. Each itinerary
+// can be followed, but the trains may not be able to get past each other.
+pub fn random_plan(seed: u64, max_stations: Int, max_trains: Int) -> Text {
+  var rng = random.new(seed), text = "", stations = List<List<Text>>()
+  count = rng.between(3, max_stations)
+  is_circle = rng.chance(0.5)
+  for n in 0..count {
+    stations.push(add_station(edit text, edit rng, n))
+    next = if is_circle or n < count - 1 { "w{(n + 1) % count}" } else { "-" }
+    text.add("track line{n} {rng.between(1, 300)}cm e{n} {next}\n")
+  }
+
+  if not is_circle { text.add("track stub 10cm - w0\n") }
+
+  var homes = stations.flat_map(sidings => sidings)
+  rng.shuffle(edit homes)
+  for n, home in homes.first_items(rng.between(2, max_trains)) {
+    add_train(edit text, edit rng, n, home, stations, is_circle)
+  }
+
+  text
+}
+
+// Returns the station's sidings. One whose name begins with "short" only holds a short train.
+fn add_station(edit text: Text, edit rng: Rng, n: Int) -> List<Text> {
+  (west, east) = ("w{n}", "e{n}")
+  if rng.chance(0.2) {
+    text.add("siding main{n} 154cm {west} {east}\n")
+    return ["main{n}"]
+  }
+
+  (loop_name, loop_length) = if rng.chance(0.5) { ("short{n}", 54) } else { ("loop{n}", 200) }
+  text.add(
+    "siding main{n} 154cm {west}m {east}m\nsiding {loop_name} {loop_length}cm {west}l {east}l\n"
+  )
+  for joint in [west, east] {
+    text.add("switch at_{joint} 20cm {joint} {joint}m {joint}l throw {rng.below(6)}s\n")
+  }
+
+  ["main{n}", loop_name]
+}
+
+fn add_train(
+  edit text: Text,
+  edit rng: Rng,
+  n: Int,
+  home: Str,
+  stations: [List<Text>],
+  is_circle: Bool,
+) {
+  is_long = not home.starts_with("short") and rng.chance(0.5)
+  from = stations.find_where(sidings => sidings.any(name => name == home)) else panic("it's in one")
+  to = (from + rng.between(1, stations.size - 1)) % stations.size
+  turn = if is_circle and rng.chance(0.7) { "" } else { "reverse" }
+  is_westward = if is_circle { rng.chance(0.5) } else { to < from }
+  leg = if stations[from].size == 1 { "" } else if home.starts_with("main") { "m" } else { "l" }
+  text.add("train t{n} {if is_long { 150 } else { 50 }}cm speed {rng.between(20, 90)}cm/s ")
+  text.add("accel {rng.between(3, 40)}cm/s2 brake {rng.between(3, 40)}cm/s2 ")
+  text.add("toward {if is_westward { "w" } else { "e" }}{from}{leg}\n")
+
+  for (first, station) in [("{home}", from), ("main{to}", to)] {
+    others = stations[station].filter(
+      name => not (is_long and name.starts_with("short")) and rng.chance(0.7)
+    )
+    text.add("stop {(["{first}"] + others).join(",")} {rng.below(3) * rng.below(10)}s {turn}\n")
+  }
+}

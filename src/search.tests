@@ -1,0 +1,107 @@
+import graph
+import ./network { PlaceId }
+import ./plan
+import ./samples
+
+const plenty = 1_000_000
+
+// The plain version of a move's rule, which uses no masks.
+fn is_open(network: Network, places: [PlaceId], route: Route) -> Bool {
+  places[route.train] == route.from and places.all(place => {
+    place == route.from or route.passages.all(way => way.section != network.places[place].siding())
+  })
+}
+
+// Plays the moves by that rule, and returns true if they end with every train home.
+fn leads_home(network: Network, start: [PlaceId], moves: [RouteId]) -> Bool {
+  var places = copy start
+  for id in moves {
+    if not is_open(network, places, network.routes[id]) { return false }
+    places[network.routes[id].train] = network.routes[id].to
+  }
+
+  places == network.homes
+}
+
+// Lists every position that can be reached, and whether home can be reached from it.
+fn plain_positions(network: Network) -> List<(Position, Bool)> {
+  var positions: List<Position> = [Position.home(network)], ids = Map.of_pairs([(network.homes, 0)])
+  var earlier: List<List<Int>> = [[]], from = 0
+  while from < positions.size {
+    for route in network.routes {
+      if not is_open(network, positions[from].places, route) { continue }
+      var next = copy positions[from]
+      next.play(network, route)
+      to = ids.get_or_insert(next.places, positions.size)
+      if to == positions.size {
+        positions.push(next)
+        earlier.push([])
+      }
+
+      earlier[to].push(from)
+    }
+
+    from += 1
+  }
+
+  gets_home = graph.reachable([0], id => earlier[id])
+  List.filled_by(positions.size, id => (positions[id], gets_home.has(id)))
+}
+
+test "it finds a way home exactly when trying everything does" (seed: u64) {
+  network = Network.new(plan.parse(samples.random_plan(seed, max_stations: 4, max_trains: 3)))
+  var traps = Traps.new(network)
+
+  // If some train can't get round at all, home is itself a trap, and the plan is refused.
+  if not is_live(network) { return }
+  for (position, gets_home) in plain_positions(network) {
+    match way_home(network, edit traps, position, Goal { max_steps: plenty }) {
+      :found(moves) => expect leads_home(network, position.places, moves)
+      :trapped(_) | :no_way => expect not gets_home
+      :out_of_steps => expect false
+    }
+  }
+}
+
+// Returns true if every train has a move among the positions that lead home again.
+fn is_live(network: Network) -> Bool {
+  returning = plain_positions(network).filter(each => each.1)
+  network.homes.all(home => { returning.any(each => not each.0.has(network, home)) })
+}
+
+test "it finds a tour for every train exactly when trying everything does" (seed: u64) {
+  network = Network.new(plan.parse(samples.random_plan(seed, max_stations: 4, max_trains: 3)))
+  var traps = Traps.new(network), has_all = true
+  for train in 0..network.homes.size {
+    goal = Goal { mover: train, max_steps: plenty }
+    :found(moves) = way_home(network, edit traps, Position.home(network), goal) else {
+      has_all = false
+      continue
+    }
+
+    expect leads_home(network, network.homes, moves)
+    expect moves.any(id => network.routes[id].train == train)
+  }
+
+  expect has_all == is_live(network)
+}
+
+test "a train that enters a single line toward a full platform is a trap, which is remembered" {
+  network = Network.new(plan.parse(samples.single_line))
+  var traps = Traps.new(network), position = Position.home(network)
+  entry = network.routes[network.places[network.homes[1]].routes[0]]
+  expect traps.ahead(network, position, entry) is none
+
+  position.play(network, entry)
+  expect way_home(network, edit traps, position, Goal { max_steps: plenty })
+    == :trapped(position.places)
+  position.undo(network, entry)
+  expect traps.ahead(network, position, entry) is not none
+}
+
+test "a search stops when it has used its steps" {
+  network = Network.new(plan.parse(samples.branch_line))
+  var traps = Traps.new(network)
+  goal = Goal { mover: 0, max_steps: 1 }
+  expect way_home(network, edit traps, Position.home(network), goal) == :out_of_steps
+}
