@@ -45,7 +45,7 @@ pub fn Controller.new(plan: Plan) -> Controller {
     place: network.homes[id],
   })
 
-  Controller { track: plan.track, dispatcher: Dispatcher.new(network), network, drivers }
+  Controller { track: plan.track, dispatcher: Dispatcher.new(plan, network), network, drivers }
 }
 
 // Gives the layout its commands for the next tick.

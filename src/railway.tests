@@ -49,3 +49,48 @@ test "a train waits in a reversing loop until the switch behind it has been free
   expect railway.controller.drivers[0].stop_count >= 4
   expect railway.layout.throw_count >= 2 * 4
 }
+
+fn stop_counts(railway: Railway) -> List<Int> {
+  railway.controller.drivers.map(driver => driver.stop_count)
+}
+
+test "a train is held back from a free single line, until the opposing train has come through" {
+  var railway = run_inspected(samples.single_line, 5)
+  expect railway.layout.locomotives[0].speed > 0 and railway.layout.locomotives[1].odometer == 0
+  expect stop_counts(run_inspected(samples.single_line, 600)).all(count => count >= 8)
+}
+
+test "trains pass each other on the branch line, though one is too long for the loop" {
+  expect stop_counts(run_inspected(samples.branch_line, 1_800)).all(count => count >= 4)
+}
+
+test "trains that could never get past each other are refused" {
+  second = "train back 30cm {samples.motor}\nstop east 1s reverse\nstop west 1s reverse"
+  _ = Railway.new(plan.parse("{samples.shuttle}\n{second}")) catch e {
+    expect e.message == "these trains would lock each other in, whichever went first: tram, back"
+    return
+  }
+
+  expect false
+}
+
+test "a train is refused if another is always somewhere in its way" {
+  rails = """
+    siding west 2m - a
+    siding mid_1 50cm a b
+    siding mid_2 50cm b c
+    siding east 2m c -
+    train long 1m {samples.motor}
+    stop west 1s reverse
+    stop east 1s reverse
+    train small 20cm {samples.motor}
+    stop mid_1 1s reverse
+    stop mid_2 1s reverse
+    """
+  _ = Railway.new(plan.parse(rails)) catch e {
+    expect e.message == "long can't get round with every train back where it started"
+    return
+  }
+
+  expect false
+}
