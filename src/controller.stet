@@ -58,7 +58,7 @@ pub fn Controller.step(edit self, edit layout: Layout) {
     layout.set_throttle(train, @drivers[train].governor.throttle(engine.speed, room))
   }
 
-  while @dispatcher.grant(@network, layout.detected) is some(route) {
+  while @dispatcher.grant(@network, layout.detected, layout.now) is some(route) {
     layout.set_switches(@dispatcher.locks.branches)
     @extend_reservation(route)
   }
@@ -76,7 +76,7 @@ inline fn Controller.release_behind(edit self, train: TrainId, layout: Layout) {
 inline fn Controller.advance_phase(edit self, train: TrainId, edit layout: Layout) {
   odometer = layout.locomotives[train].odometer
   match @drivers[train].phase {
-    :running(ask_at) => if odometer >= ask_at { @ask(train) }
+    :running(ask_at) => if odometer >= ask_at { @ask(train, layout.now) }
     :asking => {}
     :setting(route) => if not layout.moving.has_any(@network.routes[route].request.sections) {
       @clear_to_go(train)
@@ -90,9 +90,9 @@ inline fn Controller.advance_phase(edit self, train: TrainId, edit layout: Layou
   }
 }
 
-fn Controller.ask(edit self, train: TrainId) {
+fn Controller.ask(edit self, train: TrainId, now: Int) {
   @drivers[train].phase = :asking
-  @dispatcher.ask(train)
+  @dispatcher.ask(train, now)
 }
 
 fn Controller.extend_reservation(edit self, id: RouteId) {
@@ -119,9 +119,9 @@ fn Controller.clear_to_go(edit self, train: TrainId) {
   edit driver = @drivers[train]
   place = @network.places[driver.place]
   driver.stop_at = driver.reserved_to - clearance
-  driver.phase = match place.stage.action {
-    some(:stop(dwell)) | some(:stop_and_reverse(dwell)) => :stopping(dwell)
-    some(:pass) | none => {
+  driver.phase = match place.dwell() {
+    some(dwell) => :stopping(dwell)
+    none => {
       // It asks in time for the next switches to have moved before it would have to brake.
       lead = @network.routes[place.routes[0]].throw_time + ticks_to_answer
       :running(
@@ -143,5 +143,5 @@ fn Controller.finish_stop(edit self, train: TrainId, edit layout: Layout) {
     driver.reserved_to = driver.stop_at + behind_tail
   }
 
-  @ask(train)
+  @ask(train, layout.now)
 }

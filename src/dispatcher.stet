@@ -1,16 +1,30 @@
 // Decides which train gets a route next.
+//
+// Normally that's the first one to have asked for a route that's free and safe. But a long route
+// may never be free all at once. So when a train has waited long enough, the moves that it takes to
+// let it go are booked, and until they've been made, no other train gets a route that would cross
+// them.
 import ./interlocking { Interlocking, Request }
 import ./lookahead { Lookahead }
 import ./network { Network, PlaceId, RouteId }
 import ./plan { Plan, TrainId }
 import ./track { Mask, SectionId }
+import ./units { ticks_per_second }
+
+const patience = 60 * ticks_per_second
+const review_interval = 5 * ticks_per_second
+
+type Asker { train: TrainId, since: Int }
 
 pub type Dispatcher {
   pub readonly locks: Interlocking,
   lookahead: Lookahead,
-  places: List<PlaceId>,      // Where each train's reservation ends.
-  queue: List<TrainId> = [],  // The trains that want a route, in the order that they asked.
-  has_news: Bool = false,     // Something has changed since every train in the queue was refused.
+  places: List<PlaceId>,    // Where each train's reservation ends.
+  queue: List<Asker> = [],  // The trains that want a route, in the order that they asked.
+  // Routes that the lookahead has admitted, which aren't yet reserved.
+  bookings: List<RouteId> = [],
+  has_news: Bool = false,  // Something has changed since every train in the queue was refused.
+  next_review: Int = 0,
 }
 
 pub fn Dispatcher.new(plan: Plan, network: Network) -> Dispatcher {
@@ -23,8 +37,8 @@ pub fn Dispatcher.new(plan: Plan, network: Network) -> Dispatcher {
   Dispatcher { locks, lookahead: Lookahead.new(plan, network), places: network.homes }
 }
 
-pub fn Dispatcher.ask(edit self, train: TrainId) {
-  @queue.push(train)
+pub fn Dispatcher.ask(edit self, train: TrainId, now: Int) {
+  @queue.push(Asker { train, since: now })
   @has_news = true
 }
 
@@ -35,24 +49,70 @@ pub fn Dispatcher.release(edit self, train: TrainId, section: SectionId, occupie
 }
 
 // Reserves a route for the first train in the queue that can have one.
-pub fn Dispatcher.grant(edit self, network: Network, occupied: Mask) -> RouteId? {
-  if not @has_news { return none }
-  for position in 0..@queue.size {
-    train = @queue[position]
-    for id in network.places[@places[train]].routes {
-      request = network.routes[id].request
-      if @locks.reserved.has_any(request.sections) { continue }
-      if @lookahead.admit(network, id) is not none { continue }
-      if not @locks.reserve(train, request, occupied) {
-        panic("a train is outside its reservation")
-      }
+pub inline fn Dispatcher.grant(edit self, network: Network, occupied: Mask, now: Int) -> RouteId? {
+  if now >= @next_review { @review(network, now) }
+  if @has_news { @serve_queue(network, occupied) } else { none }
+}
 
-      @places[train] = network.routes[id].to
-      _ = @queue.remove(position)
-      return id
+fn Dispatcher.serve_queue(edit self, network: Network, occupied: Mask) -> RouteId? {
+  for position in 0..@queue.size {
+    train = @queue[position].train
+    id = @choose_route(network, train) else continue
+    route = network.routes[id]
+    if not @locks.reserve(train, route.request, occupied) {
+      panic("a train is outside its reservation")
     }
+
+    @places[train] = route.to
+    _ = @queue.remove(position)
+    return id
   }
 
   @has_news = false
   none
+}
+
+// Returns a route that the train can have now, which the lookahead has admitted.
+fn Dispatcher.choose_route(edit self, network: Network, train: TrainId) -> RouteId? {
+  if @bookings.find_where(id => network.routes[id].train == train) is some(turn) {
+    if not @is_clear(network, @bookings[turn], @bookings[..turn]) { return none }
+    return @bookings.remove(turn)
+  }
+
+  for id in network.places[@places[train]].routes {
+    if @is_clear(network, id, @bookings) and @lookahead.admit(network, id) is none { return id }
+  }
+
+  none
+}
+
+// A route may go ahead of booked ones that it doesn't cross, since their order makes no difference.
+fn Dispatcher.is_clear(self, network: Network, id: RouteId, earlier: [RouteId]) -> Bool {
+  sections = network.routes[id].request.sections
+  not @locks.reserved.has_any(sections)
+    and not earlier.any(other => network.routes[other].request.sections.has_any(sections))
+}
+
+// Books a way for the train that has waited longest, if it's out of patience. Booked track stands
+// idle while the trains in the booking make their stops, so that has to be worth it too.
+fn Dispatcher.review(edit self, network: Network, now: Int) {
+  @next_review = now + review_interval
+  if not @bookings.is_empty() { return }
+  for asker in @queue {
+    waited = now - asker.since
+    if waited < patience { return }
+    clearing = @lookahead.clearing_for(network, asker.train)
+    if clearing.moves.any(id => @stop_before(network, id) > waited) { continue }
+    @lookahead.admit_all(network, clearing)
+    @bookings = clearing.moves
+    @has_news = true
+    return
+  }
+}
+
+// Returns how long a stop the train may have to make before it wants this route.
+fn Dispatcher.stop_before(self, network: Network, id: RouteId) -> Int {
+  route = network.routes[id]
+  is_ready = @places[route.train] == route.from and @queue.any(asker => asker.train == route.train)
+  if is_ready { 0 } else { network.places[route.from].dwell() else 0 }
 }

@@ -1,4 +1,5 @@
 // Checks the rules of NOTES.md in the slow and obvious way, from where the trains really are.
+import ./network { Network, PlaceId, Route, RouteId }
 import ./plan { TrainId }
 import ./railway { Railway }
 
@@ -50,4 +51,22 @@ fn inspect_standing(railway: Railway, train: TrainId) {
   expect railway.layout.occupants.count(occupant => occupant == train) == 1
   siding = railway.plan.track.sections[railway.layout.locomotives[train].head.section]
   expect siding.kind is :siding and siding.length >= railway.plan.trains[train].length + 40_000
+}
+
+// The plain version of a move's rule, which uses no masks.
+pub fn is_open(network: Network, places: [PlaceId], route: Route) -> Bool {
+  places[route.train] == route.from and places.all(place => {
+    place == route.from or route.passages.all(way => way.section != network.places[place].siding())
+  })
+}
+
+// Plays the moves by that rule, and returns true if they end with every train home.
+pub fn leads_home(network: Network, start: [PlaceId], moves: [RouteId]) -> Bool {
+  var places = copy start
+  for id in moves {
+    if not is_open(network, places, network.routes[id]) { return false }
+    places[network.routes[id].train] = network.routes[id].to
+  }
+
+  places == network.homes
 }

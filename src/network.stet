@@ -5,6 +5,7 @@ import ./interlocking { Request }
 import ./paths { Path }
 import ./plan { Action, Mistake, Plan, Train, TrainId }
 import ./track { End, Passage, SectionId, Track }
+import ./units { Delay }
 
 pub type PlaceId = Size
 pub type RouteId = Size
@@ -23,6 +24,14 @@ pub data Place {
 }
 
 pub fn Place.siding(self) -> SectionId { @stage.departure.section }
+
+// Returns how long the train stands here, or none if it needn't stop.
+pub fn Place.dwell(self) -> Delay? {
+  match try @stage.action {
+    :stop(dwell) | :stop_and_reverse(dwell) => dwell
+    :pass => none
+  }
+}
 
 pub data Route {
   train: TrainId,

@@ -94,3 +94,69 @@ test "a train is refused if another is always somewhere in its way" {
 
   expect false
 }
+
+// The express's line crosses four others, whose trams are hardly ever all clear of it at once.
+fn busy_crossings() -> Text {
+  var text = "siding west 1m - j0\nsiding east 1m j4 -\n"
+  for n in 0..4 {
+    text.add("""
+      crossing x{n} 1m j{n} j{n + 1} n{n} s{n}
+      siding north{n} 25cm - n{n}
+      siding south{n} 25cm s{n} -
+      train tram{n} 20cm speed {10 + 3 * n}cm/s accel 1m/s2 brake 1m/s2
+      stop north{n} 0s reverse
+      stop south{n} 0s reverse
+
+      """)
+  }
+
+  "{text}train express 50cm {samples.motor}\nstop west 1s reverse\nstop east 1s reverse"
+}
+
+test "a train that needs a long route isn't kept waiting by a stream of short ones" {
+  // Each trip is a minute's patience, up to 13 s for the trams to clear, and 18 s on the way.
+  expect stop_counts(run_inspected(busy_crossings(), 920))[4] >= 10
+}
+
+test "the way isn't cleared for a train that has to wait out another's long stop anyway" {
+  rails = """
+    siding bay_1 1m - a
+    siding bay_2 1m - b
+    switch points 10cm c a b throw 1s
+    crossing x 20cm c d n s
+    siding platform 1m d -
+    siding north 1m - n
+    siding south 1m s -
+    train sleeper 50cm {samples.motor}
+    stop bay_1 0s reverse
+    stop platform 1h reverse
+    train local 50cm {samples.motor}
+    stop bay_2 0s reverse
+    stop platform 0s reverse
+    train tram 50cm {samples.motor}
+    stop north 0s reverse
+    stop south 0s reverse
+    """
+  counts = stop_counts(run_inspected(rails, 900))
+  expect counts[..2] == [1, 0] and counts[2] > 100
+}
+
+test "on any railway that's accepted, the rules hold and every train keeps running" (seed: u64) {
+  set_time_limit(120s)
+  text = samples.random_plan(seed, max_stations: 6, max_trains: 5)
+  var railway = Railway.new(plan.parse(text)) catch e {
+    expect e.message.contains("lock each other in") or e.message.contains("can't get round")
+    return
+  }
+
+  // Ten minutes at a time, with a look at the rules five times a second.
+  for _ in 0..2 {
+    before = stop_counts(railway)
+    for _ in 0..3_000 {
+      railway.run_until(railway.layout.now + 20)
+      inspector.inspect(railway)
+    }
+
+    for train, count in stop_counts(railway) { expect count > before[train] }
+  }
+}

@@ -1,27 +1,9 @@
 import graph
-import ./network { PlaceId }
+import ./inspector { is_open, leads_home }
 import ./plan
 import ./samples
 
 const plenty = 1_000_000
-
-// The plain version of a move's rule, which uses no masks.
-fn is_open(network: Network, places: [PlaceId], route: Route) -> Bool {
-  places[route.train] == route.from and places.all(place => {
-    place == route.from or route.passages.all(way => way.section != network.places[place].siding())
-  })
-}
-
-// Plays the moves by that rule, and returns true if they end with every train home.
-fn leads_home(network: Network, start: [PlaceId], moves: [RouteId]) -> Bool {
-  var places = copy start
-  for id in moves {
-    if not is_open(network, places, network.routes[id]) { return false }
-    places[network.routes[id].train] = network.routes[id].to
-  }
-
-  places == network.homes
-}
 
 // Lists every position that can be reached, and whether home can be reached from it.
 fn plain_positions(network: Network) -> List<(Position, Bool)> {

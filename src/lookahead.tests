@@ -1,0 +1,30 @@
+import random
+import ./inspector { is_open, leads_home }
+import ./samples
+
+// With so few steps most searches give up, as they might on a very crowded railway.
+test "any train can be cleared to go, however soon the searches give up" (seed: u64) {
+  parsed = plan.parse(samples.random_plan(seed, max_stations: 6, max_trains: 5))
+  network = Network.new(parsed)
+  var lookahead = Lookahead.new(parsed, network) catch _ { return }
+  var rng = random.new(seed)
+  for _ in 0..100 {
+    lookahead.max_steps = rng.below(20)
+    before = copy lookahead.position.places
+    train = rng.below(before.size)
+    routes = network.places[before[train]].routes
+    id = routes[rng.below(routes.size)]
+    if rng.chance(0.2) {
+      clearing = lookahead.clearing_for(network, train)
+      expect clearing.moves.last() is some(last) and network.routes[last].train == train
+      expect leads_home(network, before, clearing.moves + clearing.way_home)
+      lookahead.admit_all(network, clearing)
+    } else if is_open(network, before, network.routes[id]) {
+      is_admitted = lookahead.admit(network, id) is none
+      expect lookahead.position.places[train]
+        == if is_admitted { network.routes[id].to } else { before[train] }
+    }
+
+    expect leads_home(network, lookahead.position.places, lookahead.way_home)
+  }
+}
