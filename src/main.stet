@@ -1,29 +1,53 @@
 // railway PLAN
 //
-// Reads a plan, and says what's in it.
+// Exits with 1 for a plan that can't be run, with 2 for a wrong option or a file that can't be read
+// or written, and with 3 for an accident, which would be a bug in the controller.
 import cli
 import io
 import system
+import ./layout { Accident }
 import ./plan
+import ./railway { Railway }
+import ./report
+import ./units
 
-// Runs an exhibition railway.
-data Options { plan: cli.File }
+// A century at top speed still fits an odometer.
+type Span = Duration where 1s <= it <= 876_000h, "has to be from 1s to 100 years"
 
-Options is cli.Cli { plan as "PLAN" }
+// Runs an exhibition railway, and reports on its day.
+data Options {
+  plan: cli.File,
+  duration: Span = 24h,  // how long to run the trains for
+}
+
+Options is cli.Cli { plan as "PLAN", duration as "--for TIME" }
+
+fn ticks_in(time: Duration) -> Int { time.ms() * units.ticks_per_second / 1_000 }
 
 fn report_error(exit_code: u8, message: Str) -> u8 {
   io.report(exit_code, "railway: {system.unquoted_line(message)}")
 }
 
+fn accident_text(railway: Railway, accident: Accident) -> Text {
+  train = railway.plan.trains[accident.train].name
+  section = railway.plan.track.sections[accident.section].name
+  "at {units.clock_text(railway.layout.now)}, {train} {accident.mishap.text} {section}"
+}
+
 fn main() -> u8 {
   options = cli.read<Options>("railway") catch e { return cli.report(e) }
   text = io.read_text(options.plan.path()) catch e { return report_error(2, "{e}") }
-  parsed = plan.parse(text) catch e {
+  var railway = Railway.new(plan.parse(text)) catch e {
     return report_error(1, "{options.plan.text()}:{e.line}: {e.message}")
   }
 
-  report =
-    "{parsed.trains.size.with_noun("train", "trains")} on {parsed.track.sections.size} sections\n"
-  io.write_stdout(report) catch e { return report_error(2, "the report is incomplete: {e}") }
+  railway.run_until(ticks_in(options.duration)) catch accident {
+    return report_error(3, accident_text(railway, accident))
+  }
+
+  io.write_stdout(report.summary(railway)) catch e {
+    return report_error(2, "the report is incomplete: {e}")
+  }
+
   0
 }

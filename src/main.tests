@@ -1,23 +1,29 @@
 // These tests run the real main on a simulated machine.
 import server/scenarios { CommandResult, run_command }
-
-const shuttle = """
-  siding west 1m - a
-  track line 2m a b
-  siding east 1m b -
-  train tram 30cm speed 20cm/s accel 10cm/s2 brake 10cm/s2
-    stop west 10s reverse
-    stop east 10s reverse
-  """
+import ./samples
 
 fn with_tool(scene: fn()) {
-  files = [("shuttle", shuttle), ("bad", "\nsiding west")]
+  files = [("shuttle", samples.shuttle), ("bad", "\nsiding west")]
   scenarios.run(main, autostart: false, files: files.map(x => (x.0, x.1.bytes)), scene)
 }
 
-test "a plan is read" with scenarios {
+// The tram takes 19 s to go out, stops for 10 s, takes 20.65 s to come back, and stops again.
+test "the summary accounts for a train's time" with scenarios {
+  expected = """
+    Ran 1 train for 0:00:55, with 0 switch throws.
+
+       train  stops  metres   moving  at stops  waiting  longest wait
+    A  tram       2      10  0:00:39   0:00:15  0:00:00       0:00:00
+
+    """
   with_tool(() => {
-    expect run_command("shuttle") == CommandResult { stdout: "1 train on 3 sections\n" }
+    expect run_command("shuttle --for 55s") == CommandResult { stdout: expected }
+  })
+}
+
+test "a time has to be in range" with scenarios {
+  with_tool(() => {
+    expect run_command("shuttle --for {each("0s", "-1s", "999999h", "soon")}").exit_code == 2
   })
 }
 

@@ -1,18 +1,20 @@
 // The layout and its controller, running together.
 import ./controller { Controller }
 import ./layout { Layout }
+import ./logbook { Logbook }
 import ./plan { Plan }
 
 pub type Railway {
   pub readonly plan: Plan,
   pub readonly layout: Layout,
   pub readonly controller: Controller,
+  pub readonly logbook: Logbook,
 }
 
 pub fn Railway.new(plan: Plan) -> Railway {
   controller = Controller.new(plan)
   layout = Layout.new(plan.track, plan.trains, controller.network.starts())
-  Railway { plan, layout, controller }
+  Railway { plan, layout, controller, logbook: Logbook.new(plan.trains.size) }
 }
 
 // Runs until the clock shows `end`.
@@ -20,5 +22,6 @@ pub fn Railway.run_until(edit self, end: Int) {
   while @layout.now < end {
     @controller.step(edit @layout)
     @layout.step()
+    @logbook.record(@controller, @layout)
   }
 }

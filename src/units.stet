@@ -2,6 +2,7 @@
 // all of its arithmetic is exact, and a run gives the same result on every machine.
 
 pub const ticks_per_second = 100
+pub const metre = 1_000_000
 
 // The ranges are far beyond any model's, and keep the arithmetic from overflowing.
 pub type Length = Int where 1_000 <= it <= 10_000_000_000  // From 1 mm to 10 km.
@@ -45,6 +46,14 @@ pub fn parse(word: Str, measure: Measure) -> Int? {
   divisor = try 10.checked_pow(fraction.size)
   if scaled % divisor == 0 { scaled / divisor } else { none }
 }
+
+// Writes a number of ticks as h:mm:ss, rounded down.
+pub fn clock_text(ticks: Int) -> Text {
+  seconds = ticks / ticks_per_second
+  "{seconds / 3600}:{(seconds / 60 % 60).zero_pad(2)}:{(seconds % 60).zero_pad(2)}"
+}
+
+expect clock_text(0) == "0:00:00" and clock_text(9_006_199) == "25:01:01"
 
 test "a quantity is read exactly, or not at all" {
   expect parse("120cm", :length) == 1_200_000 and parse("1.2m", :length) == 1_200_000
