@@ -1,7 +1,7 @@
 // Drives the trains. From the layout it reads only the clock, the detectors, which switches are
 // moving, and each locomotive's speed and odometer. A point along a train's way is given as the
 // odometer's reading when the train's head gets there.
-import ./dispatcher { Dispatcher }
+import ./dispatcher { Dispatcher, Obstacle }
 import ./layout { Layout }
 import ./motion { Governor }
 import ./network { Network, PlaceId, RouteId }
@@ -61,6 +61,18 @@ pub fn Controller.step(edit self, edit layout: Layout) {
   while @dispatcher.grant(@network, layout.detected, layout.now) is some(route) {
     layout.set_switches(@dispatcher.locks.branches)
     @extend_reservation(route)
+  }
+}
+
+// Returns why a train can't go beyond the route that it's on, or none if it doesn't want to yet.
+pub fn Controller.obstacle(self, train: TrainId) -> Obstacle? {
+  match @drivers[train].phase {
+    :asking => @dispatcher.obstacles[train]
+    :setting(_) => Obstacle {
+      cause: :switches_moving,
+      section: @network.places[@drivers[train].place].siding(),
+    }
+    :running(_) | :stopping(_) | :dwelling(_) => none
   }
 }
 

@@ -5,14 +5,25 @@
 // let it go are booked, and until they've been made, no other train gets a route that would cross
 // them.
 import ./interlocking { Interlocking, Request }
-import ./lookahead { Lookahead }
-import ./network { Network, PlaceId, RouteId }
+import ./lookahead { Lookahead, Refusal }
+import ./network { Network, PlaceId, Route, RouteId }
 import ./plan { Plan, TrainId }
 import ./track { Mask, SectionId }
 import ./units { ticks_per_second }
 
 const patience = 60 * ticks_per_second
 const review_interval = 5 * ticks_per_second
+
+pub type Cause =
+  | reserved(for_train: TrainId)
+  | booked(for_train: TrainId)
+  | deadlock(with_trains: List<TrainId>)
+  | no_way_home
+  | switches_moving
+
+// Why a train can't go on. The section is the one in its way, or else the siding that it's bound
+// for.
+pub data Obstacle { cause: Cause, section: SectionId }
 
 type Asker { train: TrainId, since: Int }
 
@@ -25,6 +36,7 @@ pub type Dispatcher {
   bookings: List<RouteId> = [],
   has_news: Bool = false,  // Something has changed since every train in the queue was refused.
   next_review: Int = 0,
+  pub readonly obstacles: List<Obstacle?>,  // Why each train was last refused.
 }
 
 pub fn Dispatcher.new(plan: Plan, network: Network) -> Dispatcher {
@@ -34,7 +46,12 @@ pub fn Dispatcher.new(plan: Plan, network: Network) -> Dispatcher {
     if not locks.reserve(train, request, Mask.new()) { panic("trains start in different sidings") }
   }
 
-  Dispatcher { locks, lookahead: Lookahead.new(plan, network), places: network.homes }
+  Dispatcher {
+    locks,
+    lookahead: Lookahead.new(plan, network),
+    places: network.homes,
+    obstacles: List.filled(network.homes.size, none),
+  }
 }
 
 pub fn Dispatcher.ask(edit self, train: TrainId, now: Int) {
@@ -72,25 +89,55 @@ fn Dispatcher.serve_queue(edit self, network: Network, occupied: Mask) -> RouteI
   none
 }
 
-// Returns a route that the train can have now, which the lookahead has admitted.
+// Returns a route that the train can have now, which the lookahead has admitted. If there's none,
+// it notes the obstacle on the train's first choice, unless a free route was refused, which is more
+// puzzling to watch.
 fn Dispatcher.choose_route(edit self, network: Network, train: TrainId) -> RouteId? {
   if @bookings.find_where(id => network.routes[id].train == train) is some(turn) {
-    if not @is_clear(network, @bookings[turn], @bookings[..turn]) { return none }
-    return @bookings.remove(turn)
+    @obstacles[train] = @conflict(network, @bookings[turn], @bookings[..turn])
+    return if @obstacles[train] is none { @bookings.remove(turn) } else { none }
   }
 
+  var first_conflict: Obstacle? = none, first_refusal: Obstacle? = none
   for id in network.places[@places[train]].routes {
-    if @is_clear(network, id, @bookings) and @lookahead.admit(network, id) is none { return id }
+    if @conflict(network, id, @bookings) is some(conflict) {
+      first_conflict = first_conflict else conflict
+    } else {
+      refusal = @lookahead.admit(network, id) else return id
+      first_refusal = first_refusal else obstacle_for(network, network.routes[id], refusal)
+    }
+  }
+
+  @obstacles[train] = first_refusal else first_conflict
+  none
+}
+
+// A route may go ahead of booked ones that it doesn't cross, since their order makes no difference.
+fn Dispatcher.conflict(self, network: Network, id: RouteId, earlier: [RouteId]) -> Obstacle? {
+  route = network.routes[id]
+  if route.first_section_in(@locks.reserved) is some(section) {
+    holder = @locks.holder(section) else panic("a reserved section has a holder")
+    return Obstacle { cause: :reserved(holder), section }
+  }
+
+  for other in earlier {
+    section = route.first_section_in(network.routes[other].request.sections) else continue
+    return Obstacle { cause: :booked(network.routes[other].train), section }
   }
 
   none
 }
 
-// A route may go ahead of booked ones that it doesn't cross, since their order makes no difference.
-fn Dispatcher.is_clear(self, network: Network, id: RouteId, earlier: [RouteId]) -> Bool {
-  sections = network.routes[id].request.sections
-  not @locks.reserved.has_any(sections)
-    and not earlier.any(other => network.routes[other].request.sections.has_any(sections))
+fn obstacle_for(network: Network, route: Route, refusal: Refusal) -> Obstacle {
+  cause: Cause = match refusal {
+    :trap(places) => {
+      trains = places.map(place => network.places[place].train)
+      :deadlock(trains.filter(train => train != route.train))
+    }
+    :no_way_home => :no_way_home
+  }
+
+  Obstacle { cause, section: network.places[route.to].siding() }
 }
 
 // Books a way for the train that has waited longest, if it's out of patience. Booked track stands

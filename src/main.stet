@@ -18,9 +18,13 @@ type Span = Duration where 1s <= it <= 876_000h, "has to be from 1s to 100 years
 data Options {
   plan: cli.File,
   duration: Span = 24h,  // how long to run the trains for
+  long: Span = 1m,       // how long a wait has to be, to be explained
+  waits: Size = 5,       // how many places to explain a wait at
 }
 
-Options is cli.Cli { plan as "PLAN", duration as "--for TIME" }
+Options is cli.Cli {
+  plan as "PLAN", duration as "--for TIME", long as "--long TIME"
+}
 
 fn ticks_in(time: Duration) -> Int { time.ms() * units.ticks_per_second / 1_000 }
 
@@ -37,7 +41,7 @@ fn accident_text(railway: Railway, accident: Accident) -> Text {
 fn main() -> u8 {
   options = cli.read<Options>("railway") catch e { return cli.report(e) }
   text = io.read_text(options.plan.path()) catch e { return report_error(2, "{e}") }
-  var railway = Railway.new(plan.parse(text)) catch e {
+  var railway = Railway.new(plan.parse(text), ticks_in(options.long)) catch e {
     return report_error(1, "{options.plan.text()}:{e.line}: {e.message}")
   }
 
@@ -45,7 +49,8 @@ fn main() -> u8 {
     return report_error(3, accident_text(railway, accident))
   }
 
-  io.write_stdout(report.summary(railway)) catch e {
+  parts = [report.summary(railway), report.long_waits(railway, options.waits)]
+  io.write_stdout(parts.join("\n")) catch e {
     return report_error(2, "the report is incomplete: {e}")
   }
 

@@ -15,6 +15,8 @@ test "the summary accounts for a train's time" with scenarios {
        train  stops  metres   moving  at stops  waiting  longest wait
     A  tram       2      10  0:00:39   0:00:15  0:00:00       0:00:00
 
+    No train waited for 0:01:00 or more.
+
     """
   with_tool(() => {
     expect run_command("shuttle --for 55s") == CommandResult { stdout: expected }

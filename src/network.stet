@@ -4,7 +4,7 @@ import graph
 import ./interlocking { Request }
 import ./paths { Path }
 import ./plan { Action, Mistake, Plan, Train, TrainId }
-import ./track { End, Passage, SectionId, Track }
+import ./track { End, Mask, Passage, SectionId, Track }
 import ./units { Delay }
 
 pub type PlaceId = Size
@@ -42,6 +42,14 @@ pub data Route {
   request: Request,
   misses_home: Bool,  // It ends the lap somewhere else, so that home is another lap away.
   throw_time: Int,    // How long its slowest switch takes.
+}
+
+// Returns the first section of the mask that a train would need for this route.
+pub fn Route.first_section_in(self, mask: Mask) -> SectionId? {
+  if not mask.has_any(@request.sections) { return none }
+  @passages.first_where(
+    way => mask.has(way.section) and @request.sections.has(way.section)
+  )?.section
 }
 
 pub type Network {

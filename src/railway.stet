@@ -11,10 +11,11 @@ pub type Railway {
   pub readonly logbook: Logbook,
 }
 
-pub fn Railway.new(plan: Plan) -> Railway {
+// The logbook keeps the reasons for waits of at least `long_wait` ticks.
+pub fn Railway.new(plan: Plan, long_wait: Int = 6_000) -> Railway {
   controller = Controller.new(plan)
   layout = Layout.new(plan.track, plan.trains, controller.network.starts())
-  Railway { plan, layout, controller, logbook: Logbook.new(plan.trains.size) }
+  Railway { plan, layout, controller, logbook: Logbook.new(plan.trains.size, long_wait) }
 }
 
 // Runs until the clock shows `end`.

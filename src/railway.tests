@@ -95,27 +95,9 @@ test "a train is refused if another is always somewhere in its way" {
   expect false
 }
 
-// The express's line crosses four others, whose trams are hardly ever all clear of it at once.
-fn busy_crossings() -> Text {
-  var text = "siding west 1m - j0\nsiding east 1m j4 -\n"
-  for n in 0..4 {
-    text.add("""
-      crossing x{n} 1m j{n} j{n + 1} n{n} s{n}
-      siding north{n} 25cm - n{n}
-      siding south{n} 25cm s{n} -
-      train tram{n} 20cm speed {10 + 3 * n}cm/s accel 1m/s2 brake 1m/s2
-      stop north{n} 0s reverse
-      stop south{n} 0s reverse
-
-      """)
-  }
-
-  "{text}train express 50cm {samples.motor}\nstop west 1s reverse\nstop east 1s reverse"
-}
-
 test "a train that needs a long route isn't kept waiting by a stream of short ones" {
   // Each trip is a minute's patience, up to 13 s for the trams to clear, and 18 s on the way.
-  expect stop_counts(run_inspected(busy_crossings(), 920))[4] >= 10
+  expect stop_counts(run_inspected(samples.busy_crossings(), 920))[4] >= 10
 }
 
 test "the way isn't cleared for a train that has to wait out another's long stop anyway" {

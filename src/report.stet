@@ -1,6 +1,7 @@
 // Puts a run into words.
 import unicode
-import ./plan { TrainId }
+import ./logbook { Share }
+import ./plan { Plan, TrainId }
 import ./railway { Railway }
 import ./units { clock_text }
 
@@ -29,4 +30,55 @@ pub fn summary(railway: Railway) -> Text {
   columns =
     unicode.format_table(rows, [:left, :left, :right, :right, :right, :right, :right, :right])
   "Ran {trains} for {clock_text(railway.layout.now)}, with {throws}.\n\n{columns}"
+}
+
+// Explains the longest wait at each of the worst `count` places.
+pub fn long_waits(railway: Railway, count: Size) -> Text {
+  threshold = clock_text(railway.logbook.long_wait)
+  spots = railway.logbook.worst_spots()
+  if spots.is_empty() { return "No train waited for {threshold} or more.\n" }
+
+  var text = "Waits of {threshold} or more, with the longest at each place explained:\n"
+  for spot in spots.first_items(count) {
+    wait = spot.longest
+    train = railway.plan.trains[wait.train].name
+    siding = railway.plan.track.sections[wait.siding].name
+    unfinished = if wait.start + wait.ticks == railway.layout.now {
+      ", and still waiting"
+    } else {
+      ""
+    }
+
+    text.add("\n{train} in {siding}, {spot.count.with_noun("time", "times")}. ")
+    text.add(
+      "The longest was {clock_text(wait.ticks)} from {clock_text(wait.start)}{unfinished}:\n"
+    )
+    for share in wait.shares {
+      if share.ticks < units.ticks_per_second { continue }
+      text.add("  {clock_text(share.ticks)}  {reason(railway.plan, share)}\n")
+    }
+  }
+
+  if spots.size > count {
+    text.add(
+      "\nFor {(spots.size - count).with_noun("more place", "more places")}, raise --waits.\n"
+    )
+  }
+
+  text
+}
+
+fn reason(plan: Plan, share: Share) -> Text {
+  sections = share.sections.map(id => plan.track.sections[id].name).join(", ")
+  match share.cause {
+    :reserved(train) => "{plan.trains[train].name} had reserved {sections}"
+    :booked(train) =>
+      "{plan.trains[train].name} had booked {sections}, so that a long wait could end"
+    :deadlock(trains) => {
+      names = trains.map(train => plan.trains[train].name).join(", ")
+      "going on to {sections} would have led to a deadlock with {names}"
+    }
+    :no_way_home => "going on to {sections} might have led to a deadlock"
+    :switches_moving => "the switches were being set for {sections}"
+  }
 }

@@ -48,6 +48,24 @@ pub const single_line = """
     stop west_1 5s reverse
   """
 
+// The express's line crosses four others, whose trams are hardly ever all clear of it at once.
+pub fn busy_crossings() -> Text {
+  var text = "siding west 1m - j0\nsiding east 1m j4 -\n"
+  for n in 0..4 {
+    text.add("""
+      crossing x{n} 1m j{n} j{n + 1} n{n} s{n}
+      siding north{n} 25cm - n{n}
+      siding south{n} 25cm s{n} -
+      train tram{n} 20cm speed {10 + 3 * n}cm/s accel 1m/s2 brake 1m/s2
+      stop north{n} 0s reverse
+      stop south{n} 0s reverse
+
+      """)
+  }
+
+  "{text}train express 50cm {motor}\nstop west 1s reverse\nstop east 1s reverse"
+}
+
 // Makes up a line or a circle of stations, with trains that run both ways on it. Each itinerary
 // can be followed, but the trains may not be able to get past each other.
 pub fn random_plan(seed: u64, max_stations: Int, max_trains: Int) -> Text {
