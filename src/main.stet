@@ -5,6 +5,7 @@
 import cli
 import io
 import system
+import ./diagram { Window }
 import ./layout { Accident }
 import ./plan
 import ./railway { Railway }
@@ -12,21 +13,49 @@ import ./report
 import ./units
 
 // A century at top speed still fits an odometer.
+type Time = Duration where 0s <= it <= 876_000h, "has to be from 0s to 100 years"
 type Span = Duration where 1s <= it <= 876_000h, "has to be from 1s to 100 years"
+type Step = Duration where 10ms <= it <= 876_000h, "has to be from 10ms to 100 years"
 
 // Runs an exhibition railway, and reports on its day.
 data Options {
   plan: cli.File,
   duration: Span = 24h,  // how long to run the trains for
+  from: Time = 0s,       // when the diagram begins
+  show: Time = 8m,       // how much time the diagram covers
+  step: Step = 3s,       // the time between its columns
   long: Span = 1m,       // how long a wait has to be, to be explained
   waits: Size = 5,       // how many places to explain a wait at
-}
+} where from < duration, "--from has to be before the end of the run"
 
 Options is cli.Cli {
-  plan as "PLAN", duration as "--for TIME", long as "--long TIME"
+  plan as "PLAN",
+  duration as "--for TIME",
+  from as "--from TIME",
+  show as "--show TIME",
+  step as "--step TIME",
+  long as "--long TIME"
 }
 
 fn ticks_in(time: Duration) -> Int { time.ms() * units.ticks_per_second / 1_000 }
+
+// Runs the trains, and returns the report.
+fn run(edit railway: Railway, options: Options) -> Text {
+  end = ticks_in(options.duration)
+  window = Window {
+    start: ticks_in(options.from),
+    span: ticks_in(options.show),
+    step: ticks_in(options.step),
+  }
+
+  drawing = diagram.record(edit railway, window, end)
+  railway.run_until(end)
+
+  var parts: List<Text> = [report.summary(railway)]
+  if not drawing.is_empty() { parts.push(drawing.text(railway.plan.track)) }
+  if options.waits > 0 { parts.push(report.long_waits(railway, options.waits)) }
+  parts.join("\n")
+}
 
 fn report_error(exit_code: u8, message: Str) -> u8 {
   io.report(exit_code, "railway: {system.unquoted_line(message)}")
@@ -45,14 +74,10 @@ fn main() -> u8 {
     return report_error(1, "{options.plan.text()}:{e.line}: {e.message}")
   }
 
-  railway.run_until(ticks_in(options.duration)) catch accident {
+  output = run(edit railway, options) catch accident {
     return report_error(3, accident_text(railway, accident))
   }
 
-  parts = [report.summary(railway), report.long_waits(railway, options.waits)]
-  io.write_stdout(parts.join("\n")) catch e {
-    return report_error(2, "the report is incomplete: {e}")
-  }
-
+  io.write_stdout(output) catch e { return report_error(2, "the report is incomplete: {e}") }
   0
 }

@@ -19,13 +19,31 @@ test "the summary accounts for a train's time" with scenarios {
 
     """
   with_tool(() => {
-    expect run_command("shuttle --for 55s") == CommandResult { stdout: expected }
+    expect run_command("shuttle --for 55s --show 0s") == CommandResult { stdout: expected }
+  })
+}
+
+// The tram enters the east siding at 14.05 s, and its tail leaves the line at 14.8 s, but that
+// stays reserved until the detector goes off at 15.1 s.
+test "the diagram shows where the trains were, and ends with the run" with scenarios {
+  expected = """
+    A = train A moving, a = standing, . = reserved, ~ = switch moving
+
+           0:00:10             0:00:30             0:00:50
+    west  |                    ...............AAAAAaaaaa|
+    line  |AAAAA.              .....AAAAAAAAAAA         |
+    east  |.....AAAAAaaaaaaaaaaAAAAAA                   |
+
+    """
+  with_tool(() => {
+    expect run_command("shuttle --for 55s --from 10s --step 1s").stdout.contains(expected)
   })
 }
 
 test "a time has to be in range" with scenarios {
   with_tool(() => {
     expect run_command("shuttle --for {each("0s", "-1s", "999999h", "soon")}").exit_code == 2
+    expect run_command("shuttle {each("--step 9ms", "--from 24h", "--show -1s")}").exit_code == 2
   })
 }
 
