@@ -20,7 +20,7 @@ pub data Stage {
 pub data Place {
   train: TrainId,
   stage: Stage,
-  routes: List<RouteId> = [],  // The shortest way home comes first.
+  routes: List<RouteId> = [],  // The best comes first.
 }
 
 pub fn Place.siding(self) -> SectionId { @stage.departure.section }
@@ -38,7 +38,6 @@ pub data Route {
   from: PlaceId,
   to: PlaceId,
   passages: List<Passage>,  // They begin after the siding that it's from.
-  length: Int,
   request: Request,
   misses_home: Bool,  // It ends the lap somewhere else, so that home is another lap away.
   throw_time: Int,    // How long its slowest switch takes.
@@ -92,7 +91,6 @@ fn Network.add(edit self, track: Track, train: TrainId, survey: Survey) {
       from: first + link.from,
       to: first + link.to,
       passages: link.path.passages(),
-      length: link.path.length,
       request: link.path.request(track, survey.stages[link.from].departure),
       misses_home: link.to != 0
         and survey.stages[link.to].action is not none
@@ -145,7 +143,7 @@ type Link { from: Size, to: Size, path: Path }
 fn Survey.new(track: Track, train: Train, home: Stage) -> Survey {
   var survey = explore(track, train, home)
   survey.check_calls(track, train, sidings_needed: :any)
-  survey.keep_homeward_links()
+  survey.keep_homeward_links(track)
   if survey.links.is_empty() {
     name = track.sections[home.departure.section].name
     message = "{train.name} can't get back to {name} facing the way that it started"
@@ -191,16 +189,17 @@ fn stage_after(train: Train, next_call: Size, arrival: Passage) -> Stage {
 }
 
 // Keeps the links that make a call or bring the train nearer home, so that it can't run into a dead
-// end or go round in circles. They're left in order of how short a way home they give.
-fn Survey.keep_homeward_links(edit self) {
+// end or go round in circles. They're left in order of how short a way home they give, except that
+// running through a siding comes last, since it ties up the line on both sides of a station.
+fn Survey.keep_homeward_links(edit self, track: Track) {
   distances = @distances_home()
-  var ranked = List<(Int, Link)>()
+  var ranked = List<((Int, Int), Link)>()
   for link in @links {
     rest = if link.to == 0 { 0 } else { distances[link.to] else continue }
     is_nearer = distances[link.from] is some(whole) and rest < whole
-    if is_nearer or @stages[link.to].action is not none {
-      ranked.push((link.path.length + rest, link))
-    }
+    if not is_nearer and @stages[link.to].action is none { continue }
+    sidings_passed = link.path.before.count(way => track.sections[way.section].kind is :siding)
+    ranked.push(((sidings_passed, link.path.length + rest), link))
   }
 
   ranked.sort_by(each => each.0)
@@ -229,6 +228,8 @@ type Needed = any | every
 fn Survey.check_calls(self, track: Track, train: Train, sidings_needed: Needed) {
   edges = @links.map(link => (Int(link.from), Int(link.to)))
   stages = graph.Graph.from_edges(@stages.size, edges) else panic("a link joins two stages")
+
+  // allow(slow-guard): the list that's checked has one item
   is_reached = stages.reached([0])
   var made = Set<(Int, SectionId)>()
   for link in @links {

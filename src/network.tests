@@ -21,6 +21,10 @@ test "a long train has routes through a short loop, but none that end there" {
   ]
 }
 
+test "a train would rather wait at a station than run through its short loop" {
+  expect routes_of(samples.branch_line, 0)[0] == "harbour_1>mill_main"
+}
+
 const circle = """
   siding a 1m p q
   siding b 1m q r
