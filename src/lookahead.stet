@@ -55,7 +55,7 @@ pub fn Lookahead.new(plan: Plan, network: Network) -> Lookahead {
 // Takes the route, or says why not. No train may stand on it.
 pub fn Lookahead.admit(edit self, network: Network, id: RouteId) -> Refusal? {
   route = network.routes[id]
-  if @position.blocker(network, route) is not none { panic("a free route has no train on it") }
+  if @position.blocker(route) is not none { panic("a free route has no train on it") }
   if @refusals.get(id) is some(refusal) { return refusal }
   if @traps.ahead(network, @position, route) is some(trap) { return :trap(trap) }
 

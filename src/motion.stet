@@ -89,17 +89,22 @@ fn fastest_safe(slowest: Speed, fastest: Speed, braking: Rate, room: Int) -> Spe
   claim slowest <= result <= fastest and is_safe(result, braking, room)
   claim result == fastest or not is_safe(result + 1, braking, room)
 
-  var low = slowest, high = fastest
+  // A train on its braking curve has to take the slowest speed, so the one above that is tried
+  // first.
+  var low = slowest, high = fastest, middle = slowest + 1
   while low < high {
     invariant slowest <= low <= high <= fastest and is_safe(low, braking, room)
     invariant high == fastest or not is_safe(high + 1, braking, room)
 
-    middle = (low + high + 1) / 2
+    invariant low == high or low < middle <= high
+
     if middle + stopping_distance(middle, braking) <= room {
       low = middle
     } else {
       high = middle - 1
     }
+
+    middle = (low + high + 1) / 2
   }
 
   low

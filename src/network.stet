@@ -39,8 +39,9 @@ pub data Route {
   to: PlaceId,
   passages: List<Passage>,  // They begin after the siding that it's from.
   request: Request,
-  misses_home: Bool,  // It ends the lap somewhere else, so that home is another lap away.
-  throw_time: Int,    // How long its slowest switch takes.
+  sidings: List<SectionId>,  // The sections of its request where another train could be standing.
+  misses_home: Bool,         // It ends the lap somewhere else, so that home is another lap away.
+  throw_time: Int,           // How long its slowest switch takes.
 }
 
 // Returns the first section of the mask that a train would need for this route.
@@ -52,13 +53,14 @@ pub fn Route.first_section_in(self, mask: Mask) -> SectionId? {
 }
 
 pub type Network {
+  pub readonly section_count: Size,
   pub readonly places: List<Place> = [],
   pub readonly routes: List<Route> = [],
   pub readonly homes: List<PlaceId> = [],  // Where each train starts.
 }
 
 pub fn Network.new(plan: Plan) -> Network {
-  var network = Network {}
+  var network = Network { section_count: plan.track.sections.size }
   for id, train in plan.trains {
     check_sidings(plan.track, train)
     home = home_of(plan.track, train)
@@ -85,18 +87,20 @@ fn Network.add(edit self, track: Track, train: TrainId, survey: Survey) {
   @homes.push(first)
   for stage in survey.stages { @places.push(Place { train, stage }) }
   for link in survey.links {
+    (from, to) = (survey.stages[link.from], survey.stages[link.to])
+    request = link.path.request(track, from.departure)
+    sections = request.sections.list()
+    ends_a_lap = to.action is not none and to.next_call == survey.stages[0].next_call
     @places[first + link.from].routes.push(@routes.size)
     @routes.push(Route {
       train,
       from: first + link.from,
       to: first + link.to,
       passages: link.path.passages(),
-      request: link.path.request(track, survey.stages[link.from].departure),
-      misses_home: link.to != 0
-        and survey.stages[link.to].action is not none
-        and survey.stages[link.to].next_call == survey.stages[0].next_call,
-      throw_time: link.path.passages().map(way => track.sections[way.section].throw_time()).max()
-        else 0,
+      request,
+      sidings: sections.filter(id => track.sections[id].kind is :siding),
+      misses_home: ends_a_lap and link.to != 0,
+      throw_time: sections.map(id => track.sections[id].throw_time()).max() else 0,
     })
   }
 }

@@ -3,19 +3,21 @@
 import splitmix
 import ./network { Network, PlaceId, Route }
 import ./plan { TrainId }
-import ./track { Mask }
 
 pub type Position {
   pub readonly places: List<PlaceId>,
-  pub readonly key: u64,  // A hash of the places, which a move updates.
-  sidings: Mask,          // The sidings that the trains are in.
+  pub readonly key: u64,      // A hash of the places, which a move updates.
+  occupants: List<TrainId?>,  // By section.
 }
 
 pub fn Position.home(network: Network) -> Position {
-  var key = u64(0)
-  for place in network.homes { key ^= hash(place) }
-  sidings = Mask.of(network.starts().map(start => start.section))
-  Position { places: network.homes, key, sidings }
+  var key = u64(0), occupants: List<TrainId?> = List.filled(network.section_count, none)
+  for train, place in network.homes {
+    key ^= hash(place)
+    occupants[network.places[place].siding()] = train
+  }
+
+  Position { places: network.homes, key, occupants }
 }
 
 pub fn Position.has(self, network: Network, place: PlaceId) -> Bool {
@@ -23,9 +25,12 @@ pub fn Position.has(self, network: Network, place: PlaceId) -> Bool {
 }
 
 // Returns a train that stands on the route.
-pub fn Position.blocker(self, network: Network, route: Route) -> TrainId? {
-  if not @sidings.has_any(route.request.sections) { return none }
-  @places.find_where(place => route.request.sections.has(network.places[place].siding()))
+pub fn Position.blocker(self, route: Route) -> TrainId? {
+  for siding in route.sidings {
+    if @occupants[siding] is some(train) { return train }
+  }
+
+  none
 }
 
 pub fn Position.key_after(self, route: Route) -> u64 { @key ^ hash(route.from) ^ hash(route.to) }
@@ -43,8 +48,8 @@ pub fn Position.undo(edit self, network: Network, route: Route) {
 }
 
 fn Position.move_train(edit self, network: Network, route: Route, to: PlaceId) {
-  @sidings.remove(network.places[@places[route.train]].siding())
-  @sidings.add(network.places[to].siding())
+  @occupants[network.places[@places[route.train]].siding()] = none
+  @occupants[network.places[to].siding()] = route.train
   @places[route.train] = to
   @key = @key_after(route)
 }

@@ -33,7 +33,7 @@ pub fn Traps.closes(
   route: Route,
   edit group: List<TrainId>,
 ) -> Bool {
-  if position.blocker(network, route) is some(train) {
+  if position.blocker(route) is some(train) {
     group.push_unique(train)
     return true
   }
