@@ -1,3 +1,4 @@
+import random
 import ./inspector { run_inspected }
 import ./samples
 
@@ -131,14 +132,76 @@ test "on any railway that's accepted, the rules hold and every train keeps runni
     return
   }
 
-  // Ten minutes at a time, with a look at the rules five times a second.
+  expect_progress(edit railway, seconds: 600)
+}
+
+// Runs for this long twice over, and expects every train to make a stop each time. It looks at the
+// rules 3,000 times in each.
+fn expect_progress(edit railway: Railway, seconds: Int) {
   for _ in 0..2 {
     before = stop_counts(railway)
     for _ in 0..3_000 {
-      railway.run_until(railway.layout.now + 20)
+      railway.run_until(railway.layout.now + seconds / 30)
       inspector.inspect(railway)
     }
 
     for train, count in stop_counts(railway) { expect count > before[train] }
   }
+}
+
+test "the exhibition layout keeps the rules" {
+  expect stop_counts(run_inspected(samples.exhibition, 1_200)).all(count => count >= 4)
+}
+
+test "on a tangle of track that's accepted, the rules hold and every train keeps running" (
+  seed: u64,
+) {
+  var rng = random.new(seed)
+  var railway = accepted_tangle(edit rng)
+  expect_progress(edit railway, seconds: 240)
+}
+
+fn accepted_tangle(edit rng: random.Rng) -> Railway {
+  loop {
+    return Railway.new(plan.parse(samples.tangle(edit rng))) catch _ { continue }
+  }
+}
+
+test "the largest and smallest numbers in a plan keep the rules" {
+  rails = """
+    siding west 10000m - a
+    switch points {each("1mm", "10000m")} a b - throw {each("0s", "24h")}
+    siding east 10000m b -
+    train t {each("1mm", "9999.96m")} speed {each("1mm/s", "100m/s")} accel 100m/s2 brake {each("1cm/s2", "100m/s2")}
+    stop west 0s reverse
+    stop east 0s reverse
+    """
+  var railway = Railway.new(plan.parse(rails))
+  for _ in 0..100 {
+    railway.run_until(railway.layout.now + 400)
+    inspector.inspect(railway)
+  }
+
+  expect railway.layout.locomotives[0].odometer >= 399_000
+}
+
+// Changes one byte of a plan, or cuts it off there.
+test "a damaged plan is refused, or runs safely" (position: u16, new_byte: u8?) {
+  var bytes = copy samples.branch_line.bytes
+  index = Int(position) % bytes.size
+  if new_byte is some(byte) { bytes[index] = byte } else { bytes.truncate(index) }
+  var railway = Railway.new(plan.parse(bytes.utf8_lossy())) catch _ { return }
+  railway.run_until(20_000)
+  inspector.inspect(railway)
+}
+
+test "most random plans are accepted, so the tests above have something to run" {
+  var accepted = 0
+  for seed in 0..100 {
+    text = samples.random_plan(u64(seed), max_stations: 6, max_trains: 5)
+    _ = Railway.new(plan.parse(text)) catch _ { continue }
+    accepted += 1
+  }
+
+  expect accepted > 50
 }

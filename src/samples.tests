@@ -2,6 +2,7 @@
 import random { Rng }
 
 pub const branch_line: Str = embed "../examples/branch_line.plan"
+pub const exhibition: Str = embed "../examples/exhibition.plan"
 
 // The rest of a train's line, after its name and length.
 pub const motor = "speed 40cm/s accel 10cm/s2 brake 10cm/s2"
@@ -132,4 +133,45 @@ fn add_train(
     )
     text.add("stop {(["{first}"] + others).join(",")} {rng.below(3) * rng.below(10)}s {turn}\n")
   }
+}
+
+// Joins sections at random, which makes wyes, reversing loops and figures of eight, and gives
+// trains random itineraries. Most of these plans can't be run.
+pub fn tangle(edit rng: Rng) -> Text {
+  siding_count = rng.between(2, 6)
+  switch_count = 2 * rng.below(3)
+  crossing_count = rng.below(2)
+  end_count = 2 * siding_count + 3 * switch_count + 4 * crossing_count
+  buffer_count = 2 * rng.below(2)
+  var joints = List.filled_by(end_count, n => if n < buffer_count { "-" } else { "j{n / 2}" })
+  rng.shuffle(edit joints)
+
+  var text = ""
+  for n in 0..siding_count {
+    text.add("siding s{n} {rng.between(30, 150)}cm {take_joints(edit joints, 2)}\n")
+  }
+
+  for n in 0..switch_count {
+    text.add("switch p{n} {rng.between(1, 300)}mm {take_joints(edit joints, 3)} throw {n}s\n")
+  }
+
+  for n in 0..crossing_count {
+    text.add("crossing x{n} 10cm {take_joints(edit joints, 4)}\n")
+  }
+
+  for n in 0..rng.between(1, 2) {
+    text.add("train t{n} {rng.between(1, 60)}cm speed {rng.between(20, 900)}cm/s ")
+    text.add("accel {rng.between(5, 900)}cm/s2 brake {rng.between(5, 900)}cm/s2\n")
+    for _ in 0..rng.between(1, 2) {
+      if rng.chance(0.3) { text.add("via s{rng.below(siding_count)}\n") }
+      turn = if rng.chance(0.4) { "reverse" } else { "" }
+      text.add("stop s{rng.below(siding_count)} {rng.below(2)}s {turn}\n")
+    }
+  }
+
+  text
+}
+
+fn take_joints(edit joints: List<Text>, count: Int) -> Text {
+  joints.split_off(joints.size - count).join(" ")
 }
