@@ -20,6 +20,7 @@ pub data Stage {
 pub data Place {
   train: TrainId,
   stage: Stage,
+  distance_home: Int,          // It's 0 at home, and nowhere else that a route leads.
   routes: List<RouteId> = [],  // The best comes first.
 }
 
@@ -85,7 +86,16 @@ pub fn Network.starts(self) -> List<Passage> { @homes.map(home => @places[home].
 fn Network.add(edit self, track: Track, train: TrainId, survey: Survey) {
   first = @places.size
   @homes.push(first)
-  for stage in survey.stages { @places.push(Place { train, stage }) }
+  distances = survey.distances_home()
+  for id, stage in survey.stages {
+    // A stage with no way home has lost all of its links, so no train is ever there.
+    @places.push(Place {
+      train,
+      stage,
+      distance_home: if id == 0 { 0 } else { distances[id] else 0 },
+    })
+  }
+
   for link in survey.links {
     (from, to) = (survey.stages[link.from], survey.stages[link.to])
     request = link.path.request(track, from.departure)

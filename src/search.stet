@@ -1,10 +1,10 @@
 // Looks for moves that bring every train home.
 //
-// It's a depth-first search that follows one train at a time, the leader. If the leader can't move,
-// it tries the trains that are in its way, then those in theirs, and so on. If none of them can
-// move, they're a trap. A move into a known trap counts as blocked, so the search learns of ever
-// earlier mistakes, such as entering a single line too soon, without trying the other trains' moves
-// each time.
+// It's a depth-first search that picks one train at each step, the leader. If the leader can't
+// move, it tries the trains that are in its way, then those in theirs, and so on. If none of them
+// can move, they're a trap. A move into a known trap counts as blocked, so the search learns of
+// ever earlier mistakes, such as entering a single line too soon, without trying the other trains'
+// moves each time.
 import ./network { Network, Route, RouteId }
 import ./plan { TrainId }
 import ./position { Position }
@@ -50,18 +50,12 @@ pub fn way_home(network: Network, edit traps: Traps, start: Position, goal: Goal
 
 fn Search.owes_a_move(self) -> Bool { @mover is not none and @mover_moves == 0 }
 
-// A train leads until it's home, and then the next that's away takes over.
+// The train that has farthest to go leads. If one were taken all the way home first, it could stand
+// where another has yet to call, and they'd push each other round for ever.
 fn Search.next_leader(self, network: Network) -> TrainId? {
   if @owes_a_move() { return @mover }
-  for train in @leader..network.homes.size {
-    if @position.places[train] != network.homes[train] { return train }
-  }
-
-  for train in 0..@leader {
-    if @position.places[train] != network.homes[train] { return train }
-  }
-
-  none
+  train = try @position.places.find_max_by(place => network.places[place].distance_home)
+  if @position.places[train] == network.homes[train] { none } else { train }
 }
 
 fn Search.play(edit self, network: Network, id: RouteId) {

@@ -87,3 +87,26 @@ test "a search stops when it has used its steps" {
   goal = Goal { mover: 0, max_steps: 1 }
   expect way_home(network, edit traps, Position.home(network), goal) == :out_of_steps
 }
+
+// This plan was once refused, since the search took each train all the way home in turn.
+test "trains that call at each other's homes have tours, on a railway too large to try it all" {
+  var text = ""
+  for n in 0..12 {
+    text.add("""
+      switch west{n} 20cm j{n} a{n} b{n} throw 3s
+      siding main{n} 2m a{n} c{n}
+      siding loop{n} 2m b{n} d{n}
+      switch east{n} 20cm j{(n + 1) % 12} c{n} d{n} throw 3s
+
+      """)
+  }
+
+  for n in 0..12 {
+    text.add("train t{n} 1m {samples.motor}\nstop main{n} 0s\nstop main{(n + 6) % 12} 0s\n")
+  }
+
+  network = Network.new(plan.parse(text))
+  var traps = Traps.new(network)
+  goal = Goal { mover: each(0..12), max_steps: 1_000 }
+  expect way_home(network, edit traps, Position.home(network), goal) is :found(_)
+}
