@@ -18,7 +18,7 @@ pub type Cause =
   | reserved(for_train: TrainId)
   | booked(for_train: TrainId)
   | deadlock(with_trains: List<TrainId>)
-  | no_way_home
+  | no_way_out
   | switches_moving
 
 // Why a train can't go on. The section is the one in its way, or else the siding that it's bound
@@ -134,7 +134,7 @@ fn obstacle_for(network: Network, route: Route, refusal: Refusal) -> Obstacle {
       trains = places.map(place => network.places[place].train)
       :deadlock(trains.filter(train => train != route.train))
     }
-    :no_way_home => :no_way_home
+    :no_way_out => :no_way_out
   }
 
   Obstacle { cause, section: network.places[route.to].siding() }

@@ -60,13 +60,13 @@ pub fn is_open(network: Network, places: [PlaceId], route: Route) -> Bool {
   })
 }
 
-// Plays the moves by that rule, and returns true if they end with every train home.
-pub fn leads_home(network: Network, start: [PlaceId], moves: [RouteId]) -> Bool {
+// Plays the moves by that rule, and returns true if they end at `end`.
+pub fn leads_to(network: Network, start: [PlaceId], moves: [RouteId], end: [PlaceId]) -> Bool {
   var places = copy start
   for id in moves {
     if not is_open(network, places, network.routes[id]) { return false }
     places[network.routes[id].train] = network.routes[id].to
   }
 
-  places == network.homes
+  places == end
 }

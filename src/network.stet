@@ -20,7 +20,6 @@ pub data Stage {
 pub data Place {
   train: TrainId,
   stage: Stage,
-  distance_home: Int,          // It's 0 at home, and nowhere else that a route leads.
   routes: List<RouteId> = [],  // The best comes first.
 }
 
@@ -41,8 +40,8 @@ pub data Route {
   passages: List<Passage>,  // They begin after the siding that it's from.
   request: Request,
   sidings: List<SectionId>,  // The sections of its request where another train could be standing.
-  misses_home: Bool,         // It ends the lap somewhere else, so that home is another lap away.
-  throw_time: Int,           // How long its slowest switch takes.
+  length: Int,
+  throw_time: Int,  // How long its slowest switch takes.
 }
 
 // Returns the first section of the mask that a train would need for this route.
@@ -86,21 +85,10 @@ pub fn Network.starts(self) -> List<Passage> { @homes.map(home => @places[home].
 fn Network.add(edit self, track: Track, train: TrainId, survey: Survey) {
   first = @places.size
   @homes.push(first)
-  distances = survey.distances_home()
-  for id, stage in survey.stages {
-    // A stage with no way home has lost all of its links, so no train is ever there.
-    @places.push(Place {
-      train,
-      stage,
-      distance_home: if id == 0 { 0 } else { distances[id] else 0 },
-    })
-  }
-
+  for stage in survey.stages { @places.push(Place { train, stage }) }
   for link in survey.links {
-    (from, to) = (survey.stages[link.from], survey.stages[link.to])
-    request = link.path.request(track, from.departure)
+    request = link.path.request(track, survey.stages[link.from].departure)
     sections = request.sections.list()
-    ends_a_lap = to.action is not none and to.next_call == survey.stages[0].next_call
     @places[first + link.from].routes.push(@routes.size)
     @routes.push(Route {
       train,
@@ -109,7 +97,7 @@ fn Network.add(edit self, track: Track, train: TrainId, survey: Survey) {
       passages: link.path.passages(),
       request,
       sidings: sections.filter(id => track.sections[id].kind is :siding),
-      misses_home: ends_a_lap and link.to != 0,
+      length: link.path.length,
       throw_time: sections.map(id => track.sections[id].throw_time()).max() else 0,
     })
   }

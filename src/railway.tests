@@ -89,7 +89,7 @@ test "a train is refused if another is always somewhere in its way" {
     stop mid_2 1s reverse
     """
   _ = Railway.new(plan.parse(rails)) catch e {
-    expect e.message == "long can't get round with every train back where it started"
+    expect e.message == "found no way for long to get round while the other trains keep running"
     return
   }
 
@@ -128,7 +128,7 @@ test "on any railway that's accepted, the rules hold and every train keeps runni
   set_time_limit(120s)
   text = samples.random_plan(seed, max_stations: 6, max_trains: 5)
   var railway = Railway.new(plan.parse(text)) catch e {
-    expect e.message.contains("lock each other in") or e.message.contains("can't get round")
+    expect e.message.contains("lock each other in") or e.message.contains("found no way")
     return
   }
 

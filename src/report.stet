@@ -78,7 +78,7 @@ fn reason(plan: Plan, share: Share) -> Text {
       names = trains.map(train => plan.trains[train].name).join(", ")
       "going on to {sections} would have led to a deadlock with {names}"
     }
-    :no_way_home => "going on to {sections} might have led to a deadlock"
+    :no_way_out => "going on to {sections} might have led to a deadlock"
     :switches_moving => "the switches were being set for {sections}"
   }
 }

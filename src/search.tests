@@ -1,5 +1,5 @@
 import graph
-import ./inspector { is_open, leads_home }
+import ./inspector { is_open, leads_to }
 import ./plan
 import ./samples
 
@@ -32,13 +32,14 @@ fn plain_positions(network: Network) -> List<(Position, Bool)> {
 
 test "it finds a way home exactly when trying everything does" (seed: u64) {
   network = Network.new(plan.parse(samples.random_plan(seed, max_stations: 4, max_trains: 3)))
+  target = Target.new(network, network.homes)
   var traps = Traps.new(network)
 
-  // If some train can't get round at all, home is itself a trap, and the plan is refused.
+  // If some train can't get round at all, home may itself be a trap.
   if not is_live(network) { return }
   for (position, gets_home) in plain_positions(network) {
-    match way_home(network, edit traps, position, Goal { max_steps: plenty }) {
-      :found(moves) => expect leads_home(network, position.places, moves)
+    match find(network, edit traps, position, Goal { target, max_steps: plenty }) {
+      :found(moves) => expect leads_to(network, position.places, moves, network.homes)
       :trapped(_) | :no_way => expect not gets_home
       :out_of_steps => expect false
     }
@@ -48,20 +49,21 @@ test "it finds a way home exactly when trying everything does" (seed: u64) {
 // Returns true if every train has a move among the positions that lead home again.
 fn is_live(network: Network) -> Bool {
   returning = plain_positions(network).filter(each => each.1)
-  network.homes.all(home => { returning.any(each => not each.0.has(network, home)) })
+  network.homes.all(home => returning.any(each => not each.0.has(network, home)))
 }
 
 test "it finds a tour for every train exactly when trying everything does" (seed: u64) {
   network = Network.new(plan.parse(samples.random_plan(seed, max_stations: 4, max_trains: 3)))
+  target = Target.new(network, network.homes)
   var traps = Traps.new(network), has_all = true
   for train in 0..network.homes.size {
-    goal = Goal { mover: train, max_steps: plenty }
-    :found(moves) = way_home(network, edit traps, Position.home(network), goal) else {
+    goal = Goal { target, mover: train, max_steps: plenty }
+    :found(moves) = find(network, edit traps, Position.home(network), goal) else {
       has_all = false
       continue
     }
 
-    expect leads_home(network, network.homes, moves)
+    expect leads_to(network, network.homes, moves, network.homes)
     expect moves.any(id => network.routes[id].train == train)
   }
 
@@ -70,12 +72,13 @@ test "it finds a tour for every train exactly when trying everything does" (seed
 
 test "a train that enters a single line toward a full platform is a trap, which is remembered" {
   network = Network.new(plan.parse(samples.single_line))
+  target = Target.new(network, network.homes)
   var traps = Traps.new(network), position = Position.home(network)
   entry = network.routes[network.places[network.homes[1]].routes[0]]
   expect traps.ahead(network, position, entry) is none
 
   position.play(network, entry)
-  expect way_home(network, edit traps, position, Goal { max_steps: plenty })
+  expect find(network, edit traps, position, Goal { target, max_steps: plenty })
     == :trapped(position.places)
   position.undo(network, entry)
   expect traps.ahead(network, position, entry) is not none
@@ -83,9 +86,10 @@ test "a train that enters a single line toward a full platform is a trap, which 
 
 test "a search stops when it has used its steps" {
   network = Network.new(plan.parse(samples.branch_line))
+  target = Target.new(network, network.homes)
   var traps = Traps.new(network)
-  goal = Goal { mover: 0, max_steps: 1 }
-  expect way_home(network, edit traps, Position.home(network), goal) == :out_of_steps
+  goal = Goal { target, mover: 0, max_steps: 1 }
+  expect find(network, edit traps, Position.home(network), goal) == :out_of_steps
 }
 
 // This plan was once refused, since the search took each train all the way home in turn.
@@ -106,7 +110,8 @@ test "trains that call at each other's homes have tours, on a railway too large 
   }
 
   network = Network.new(plan.parse(text))
+  target = Target.new(network, network.homes)
   var traps = Traps.new(network)
-  goal = Goal { mover: each(0..12), max_steps: 1_000 }
-  expect way_home(network, edit traps, Position.home(network), goal) is :found(_)
+  goal = Goal { target, mover: each(0..12), max_steps: 1_000 }
+  expect find(network, edit traps, Position.home(network), goal) is :found(_)
 }

@@ -1,0 +1,82 @@
+import graph
+import ./inspector { is_open, leads_to }
+import ./network { PlaceId }
+import ./samples
+
+// The plain version lists every position that can be reached. The trains can run for ever if some
+// of those all lead to each other, and every train moves among them.
+fn can_run_for_ever(network: Network) -> Bool {
+  var moves = List<(List<PlaceId>, List<PlaceId>)>()
+  positions = graph.reachable([network.homes], places => next_positions(network, places)).keys()
+  for places in positions {
+    for next in next_positions(network, places) { moves.push((places, next)) }
+  }
+
+  graph.strongly_connected_components(positions, moves).any(group => {
+    network.homes.all(home => {
+      train = network.places[home].train
+      group.any(places => places[train] != group[0][train])
+    })
+  })
+}
+
+fn next_positions(network: Network, places: [PlaceId]) -> List<List<PlaceId>> {
+  network.routes.filter(route => is_open(network, places, route)).map(route => {
+    var next = copy places
+    next[route.train] = route.to
+    next
+  })
+}
+
+fn expect_sound(network: Network, found: Haven) {
+  expect leads_to(network, network.homes, found.approach, found.target.places)
+  for train, tour in found.tours {
+    expect leads_to(network, found.target.places, tour, found.target.places)
+    expect tour.any(id => network.routes[id].train == train)
+  }
+}
+
+test "a small plan is refused only if its trains can't run for ever" (seed: u64) {
+  set_time_limit(120s)
+  parsed = plan.parse(samples.random_plan(seed, max_stations: 4, max_trains: 3))
+  network = Network.new(parsed)
+  var traps = Traps.new(network)
+  found = find(parsed, network, edit traps) catch _ {
+    expect not can_run_for_ever(network)
+    return
+  }
+
+  expect_sound(network, found)
+}
+
+// The trains start back to back, but can only turn at the ends. Each would have to get home through
+// the other's siding, so whichever came first would block the other.
+const back_to_back = """
+  siding west_1 1m - a
+  siding west_2 1m - b
+  switch west 10cm c a b throw 1s
+  siding left 1m c m
+  siding right 1m m d
+  switch east 10cm d e f throw 1s
+  siding east_1 1m e -
+  siding east_2 1m f -
+  train up 50cm speed 40cm/s accel 10cm/s2 brake 10cm/s2 toward c
+    stop left 1s
+    stop west_1 1s reverse
+    stop east_1 1s reverse
+  train down 50cm speed 40cm/s accel 10cm/s2 brake 10cm/s2 toward d
+    stop right 1s
+    stop east_2 1s reverse
+    stop west_2 1s reverse
+  """
+
+test "trains keep running though they can never both be back where they started" {
+  parsed = plan.parse(back_to_back)
+  network = Network.new(parsed)
+  var traps = Traps.new(network)
+  found = find(parsed, network, edit traps)
+  expect found.target.places != network.homes
+  expect_sound(network, found)
+  expect inspector.run_inspected(back_to_back, 600).controller.drivers
+    .all(driver => driver.stop_count > 20)
+}
