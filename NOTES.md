@@ -13,3 +13,26 @@
 4. A train never waits in a siding too short for it, or anywhere but a siding.
 5. Opposing trains never meet on single track, and trains never lock each other in.
 6. No train is left waiting for ever while others run.
+
+## Other rules
+- Trains set off at 0:00:00, without making their first stop, and every switch starts straight.
+- A train can't use a route until all of its switches have locked. It asks early enough not to have
+  to brake for them.
+- A detector stays on for 0.3 s after the last car has left, and the section stays reserved till then.
+- Routes go to the first train that asked for one that's free and safe. Once a train has been asking
+  for a minute, the moves that it needs are booked and others give way, but not while those moves
+  depend on a stop that's longer than its wait so far.
+- A train takes the shortest way back to its starting siding that's open, and runs through a siding
+  that's too short for it only as a last choice.
+- One route never uses a section twice, so a reversing loop or a figure of eight needs a siding in it
+  that holds the train. On an oval with one siding, the rest has to be at least as long as the train.
+- Of the ways from one siding through any one section, only the eight shortest are considered.
+- A plan is refused if an itinerary names a siding that's too short or can't be reached, if a train
+  can't get back to its start facing the same way, or if no way is found to keep every train running.
+- The search for deadlock has a limit. Past it, a train waits though going on might have been safe,
+  and the report says "might have led to a deadlock".
+- A wait is any time that a train stands still apart from its stops, including for switches. Its
+  explanation gives one obstacle for each moment, and leaves out causes that lasted under a second.
+- Trains are lettered in the plan's order, and the letters begin again after Z.
+- Lengths go from 1 mm to 10 km, speeds from 1 mm/s to 100 m/s, and rates from 1 cm/s² to 100 m/s² in
+  whole cm/s². A stop or a throw may take up to 24 hours, and a run up to 100 years.
