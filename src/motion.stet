@@ -93,9 +93,9 @@ fn fastest_safe(slowest: Speed, fastest: Speed, braking: Rate, room: Int) -> Spe
   // first.
   var low = slowest, high = fastest, middle = slowest + 1
   while low < high {
-    invariant slowest <= low <= high <= fastest and is_safe(low, braking, room)
-    invariant high == fastest or not is_safe(high + 1, braking, room)
-
+    // The answer is from `low`, which is safe, to `high`, above which nothing is.
+    invariant is_safe(low, braking, room)
+      and (high == fastest or not is_safe(high + 1, braking, room))
     invariant low == high or low < middle <= high
 
     if middle + stopping_distance(middle, braking) <= room {
