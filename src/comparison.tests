@@ -1,0 +1,69 @@
+// Runs the railway beside its plain version, and expects the two to agree on all that a report
+// shows.
+import random
+import ./plain/railway as plain
+import ./railway { Railway }
+import ./samples
+import ./plan
+
+const ten_seconds = 1_000
+
+// Compares them at uneven moments, up to `max_gap` ticks apart.
+fn compare(text: Str, seconds: Int, max_gap: Int = 600) {
+  parsed = plan.parse(text) catch _ { return }
+  var expected = plain.Railway.new(parsed, ten_seconds) catch mistake {
+    _ = Railway.new(parsed, ten_seconds) catch actual_mistake {
+      expect actual_mistake == mistake
+      return
+    }
+
+    panic("the plain version refuses this plan")
+  }
+
+  var actual = Railway.new(parsed, ten_seconds), rng = random.new(0), now = 0
+  while now < seconds * 100 {
+    now += rng.between(1, max_gap)
+    expected.run_until(now)
+    actual.run_until(now)
+    expect_same(actual, expected)
+  }
+
+  expect actual.logbook.worst_spots() == expected.logbook.worst_spots()
+}
+
+fn expect_same(actual: Railway, expected: plain.Railway) {
+  for train, engine in expected.layout.locomotives {
+    expect actual.layout.locomotives[train].speed == engine.speed
+    expect actual.layout.locomotives[train].odometer == engine.odometer
+    expect actual.controller.drivers[train].stop_count
+      == expected.controller.drivers[train].stop_count
+  }
+
+  expect actual.layout.occupants == expected.layout.occupants
+  expect actual.layout.detected == expected.layout.detected
+  expect actual.layout.moving == expected.layout.moving
+  expect actual.layout.throw_count == expected.layout.throw_count
+  expect actual.controller.dispatcher.locks.held == expected.controller.dispatcher.locks.held
+  expect actual.logbook.timesheets == expected.logbook.timesheets
+}
+
+test "the samples agree in every tick" {
+  text = each(samples.shuttle, samples.ring, samples.single_line, samples.exhibition)
+  compare(text, 150, max_gap: 1)
+}
+
+test "the samples agree for half an hour" {
+  set_time_limit(120s)
+  compare(each(samples.branch_line, samples.exhibition, samples.busy_crossings()), 1_800)
+}
+
+test "crowded lines and circles agree" (seed: u64) {
+  set_time_limit(120s)
+  compare(samples.random_plan(seed, max_stations: 9, max_trains: 7), 600)
+}
+
+test "tangles of track agree" (seed: u64) {
+  set_time_limit(120s)
+  var rng = random.new(seed)
+  for _ in 0..30 { compare(samples.tangle(edit rng), 120, max_gap: 50) }
+}

@@ -1,0 +1,158 @@
+// The plain controller, which looks at every train in every tick.
+import ../dispatcher { Obstacle }
+import ./dispatcher as plain_dispatcher { Dispatcher }
+import ./layout { Layout }
+import ../motion { Governor }
+import ../network { Network, PlaceId, RouteId }
+import ../plan { Plan, TrainId }
+import ../track { SectionId, Track, clearance }
+import ../units { Delay, Length }
+
+pub type Phase =
+  | running(ask_at: Int)  // It will need another route.
+  | asking
+  | setting(RouteId)  // It has the route, whose switches may still be moving.
+  | stopping(dwell: Delay)
+  | dwelling(until: Int)
+
+// A reserved section, and the point at which the train's tail leaves it.
+type Holding { section: SectionId, left_at: Int }
+
+pub type Driver {
+  governor: Governor,
+  length: Length,
+  pub readonly phase: Phase = :running(0),
+  pub readonly place: PlaceId,  // Where its reservation ends.
+  reserved_to: Int = clearance,  // The far end of that siding.
+  stop_at: Int = 0,  // How far it may go. This never moves back, or beyond the reservation.
+  holdings: Deque<Holding> = Deque(),  // The rest of its reservation, from its tail.
+  pub readonly stop_count: Int = 0,
+}
+
+pub type Controller {
+  track: Track,
+  pub readonly network: Network,
+  pub readonly dispatcher: Dispatcher,
+  pub readonly drivers: List<Driver>,
+}
+
+pub fn Controller.new(plan: Plan) -> Controller {
+  network = Network.new(plan)
+  drivers = List.filled_by(plan.trains.size, id => Driver {
+    governor: Governor.new(plan.trains[id].motor),
+    length: plan.trains[id].length,
+    place: network.homes[id],
+  })
+
+  Controller { track: plan.track, dispatcher: Dispatcher.new(plan, network), network, drivers }
+}
+
+// Gives the layout its commands for the next tick.
+pub fn Controller.step(edit self, edit layout: Layout) {
+  for train in 0..@drivers.size {
+    @release_behind(train, layout)
+    @advance_phase(train, edit layout)
+    engine = layout.locomotives[train]
+    room = @drivers[train].stop_at - engine.odometer
+    layout.set_throttle(train, @drivers[train].governor.throttle(engine.speed, room))
+  }
+
+  while @dispatcher.grant(@network, layout.detected, layout.now) is some(route) {
+    layout.set_switches(@dispatcher.locks.branches)
+    @extend_reservation(route)
+  }
+}
+
+// Returns why a train can't go beyond the route that it's on, or none if it doesn't want to yet.
+pub fn Controller.obstacle(self, train: TrainId) -> Obstacle? {
+  match @drivers[train].phase {
+    :asking => @dispatcher.obstacles[train]
+    :setting(_) => Obstacle {
+      cause: :switches_moving,
+      section: @network.places[@drivers[train].place].siding(),
+    }
+    :running(_) | :stopping(_) | :dwelling(_) => none
+  }
+}
+
+// A section is given up once the odometer and its detector agree that the train has left it.
+inline fn Controller.release_behind(edit self, train: TrainId, layout: Layout) {
+  edit holdings = @drivers[train].holdings
+  while holdings.first() is some(rear) and layout.locomotives[train].odometer > rear.left_at {
+    if not @dispatcher.release(train, rear.section, layout.detected) { return }
+    _ = holdings.pop_front()
+  }
+}
+
+inline fn Controller.advance_phase(edit self, train: TrainId, edit layout: Layout) {
+  odometer = layout.locomotives[train].odometer
+  match @drivers[train].phase {
+    :running(ask_at) => if odometer >= ask_at { @ask(train, layout.now) }
+    :asking => {}
+    :setting(route) => if not layout.moving.has_any(@network.routes[route].request.sections) {
+      @clear_to_go(train)
+    }
+    :stopping(dwell) => if odometer == @drivers[train].stop_at
+        and layout.locomotives[train].speed == 0 {
+      @drivers[train].phase = :dwelling(layout.now + dwell)
+      @drivers[train].stop_count += 1
+    }
+    :dwelling(until) => if layout.now >= until { @finish_stop(train, edit layout) }
+  }
+}
+
+fn Controller.ask(edit self, train: TrainId, now: Int) {
+  @drivers[train].phase = :asking
+  @dispatcher.ask(train, now)
+}
+
+fn Controller.extend_reservation(edit self, id: RouteId) {
+  route = @network.routes[id]
+  edit driver = @drivers[route.train]
+  destination = @network.places[route.to].siding()
+  var section = @network.places[route.from].siding()
+  for passage in route.passages {
+    // A route round an oval may end in the siding that it starts from, which then stays reserved.
+    if section != destination {
+      driver.holdings.push_back(Holding { section, left_at: driver.reserved_to + driver.length })
+    }
+
+    section = passage.section
+    driver.reserved_to += @track.sections[section].length
+  }
+
+  driver.place = route.to
+  driver.phase = :setting(id)
+}
+
+// Lets a train use its new route, now that all of the switches have locked.
+fn Controller.clear_to_go(edit self, train: TrainId) {
+  edit driver = @drivers[train]
+  place = @network.places[driver.place]
+  driver.stop_at = driver.reserved_to - clearance
+  driver.phase = match place.dwell() {
+    some(dwell) => :stopping(dwell)
+    none => {
+      // It asks in time for the next switches to have moved before it would have to brake.
+      lead = @network.routes[place.routes[0]].throw_time + ticks_to_answer
+      :running(
+        driver.stop_at - driver.governor.braking_point - lead * driver.governor.motor.top_speed
+      )
+    }
+  }
+}
+
+// From asking for a route that's free and already set, to the first tick that can use it.
+const ticks_to_answer = 3
+
+fn Controller.finish_stop(edit self, train: TrainId, edit layout: Layout) {
+  edit driver = @drivers[train]
+  place = @network.places[driver.place]
+  if place.stage.action is some(:stop_and_reverse(_)) {
+    layout.reverse(train)
+    behind_tail = @track.sections[place.siding()].length - clearance - driver.length
+    driver.reserved_to = driver.stop_at + behind_tail
+  }
+
+  @ask(train, layout.now)
+}

@@ -1,0 +1,92 @@
+// Finds the haven with the plain search.
+import random { Rng }
+import ../network { Network, RouteId }
+import ../plan { Mistake, Plan, TrainId }
+import ../position { Position }
+import ../search { Goal, Outcome, Target }
+import ../traps { Traps }
+
+// The railway can't run without a haven, so these are generous. They add up to a few seconds.
+const steps_from_home = 1_000_000
+const steps_from_elsewhere = 20_000
+const other_positions = 200
+
+pub data Haven {
+  target: Target,
+  approach: List<RouteId>,  // The moves from home to here.
+  // For each train, moves from here to here that include one of its own.
+  tours: List<List<RouteId>>,
+}
+
+type NoTour { train: TrainId, outcome: Outcome }
+
+pub fn find(plan: Plan, network: Network, edit traps: Traps) -> Haven {
+  at_home(network, edit traps) catch NoTour { train, outcome } {
+    line = plan.trains[train].line
+    if outcome is :trapped(trap) {
+      names = trap.map(place => plan.trains[network.places[place].train].name).join(", ")
+      fail Mistake {
+        line,
+        message: "these trains would lock each other in, whichever went first: {names}",
+      }
+    }
+
+    name = plan.trains[train].name
+    elsewhere(network, edit traps) else fail Mistake {
+      line,
+      message: "found no way for {name} to get round while the other trains keep running",
+    }
+  }
+}
+
+fn at_home(network: Network, edit traps: Traps) -> Haven {
+  find_tours(network, edit traps, Position.home(network), [], steps_from_home)
+}
+
+// Tries the ends of random walks. Those that end in a trap teach the later ones to keep out of it.
+// The seed is fixed, so a plan always runs the same way.
+fn elsewhere(network: Network, edit traps: Traps) -> Haven? {
+  var rng = random.new(0)
+  for _ in 0..other_positions {
+    (position, approach) = wander(network, traps, edit rng)
+    return find_tours(network, edit traps, position, approach, steps_from_elsewhere) catch _ {
+      continue
+    }
+  }
+
+  none
+}
+
+fn wander(network: Network, traps: Traps, edit rng: Rng) -> (Position, List<RouteId>) {
+  var position = Position.home(network), moves = List<RouteId>()
+  for _ in 0..=rng.below(network.places.size) {
+    open = position.places.flat_map(place => network.places[place].routes).filter(id => {
+      route = network.routes[id]
+      position.blocker(route) is none and traps.ahead(network, position, route) is none
+    })
+
+    id = rng.choice(open) else break
+    position.play(network, network.routes[id])
+    moves.push(id)
+  }
+
+  (position, moves)
+}
+
+fn find_tours(
+  network: Network,
+  edit traps: Traps,
+  position: Position,
+  approach: [RouteId],
+  max_steps: Int,
+) -> Haven {
+  target = Target.new(network, position.places)
+  var tours = List<List<RouteId>>()
+  for train in 0..position.places.size {
+    outcome = search.find(network, edit traps, position, Goal { target, mover: train, max_steps })
+    :found(moves) = outcome else fail NoTour { train, outcome }
+    tours.push(moves)
+  }
+
+  Haven { target, approach, tours }
+}

@@ -1,0 +1,81 @@
+// The plain lookahead, which makes a whole search for every route.
+import ./haven { Haven }
+import ../network { Network, RouteId }
+import ../plan { Plan, TrainId }
+import ../position { Position }
+import ../search { Goal }
+import ../traps { Trap, Traps }
+
+// A route that takes longer than this to judge is refused, which is always safe.
+const spare_steps = 1_000
+
+pub type Refusal =
+  | trap(Trap)
+  | no_way_out  // None was found, at least.
+
+pub type Lookahead {
+  pub readonly position: Position,  // After all the routes that have been admitted.
+  haven: Haven,
+  way_out: List<RouteId>,  // From this position to the haven.
+  traps: Traps,
+  max_steps: Int,
+  refusals: Map<RouteId, Refusal> = Map(),  // In this position.
+}
+
+pub fn Lookahead.new(plan: Plan, network: Network) -> Lookahead {
+  var traps = Traps.new(network)
+  found = haven.find(plan, network, edit traps)
+  Lookahead {
+    position: Position.home(network),
+    way_out: found.approach,
+    haven: found,
+    traps,
+    max_steps: network.places.size + spare_steps,
+  }
+}
+
+// Takes the route, or says why not. No train may stand on it.
+pub fn Lookahead.admit(edit self, network: Network, id: RouteId) -> Refusal? {
+  route = network.routes[id]
+  if @position.blocker(route) is not none { panic("a free route has no train on it") }
+  if @refusals.get(id) is some(refusal) { return refusal }
+  if @traps.ahead(network, @position, route) is some(trap) { return :trap(trap) }
+
+  @position.play(network, route)
+  goal = Goal { target: @haven.target, max_steps: @max_steps }
+  refusal: Refusal = match search.find(network, edit @traps, @position, goal) {
+    :found(moves) => {
+      @way_out = moves
+      @refusals.clear()
+      return none
+    }
+    :trapped(trap) => :trap(trap)
+    :no_way | :out_of_steps => :no_way_out
+  }
+
+  @position.undo(network, route)
+  @refusals[id] = refusal
+  refusal
+}
+
+// Moves that end with one by a particular train, and a way to the haven after them.
+pub type Clearing { pub readonly moves: List<RouteId>, way_out: List<RouteId> }
+
+// Finds moves that let a train go on. There always are some, since at worst every train can go
+// to the haven, and the train's tour can follow.
+pub fn Lookahead.clearing_for(edit self, network: Network, train: TrainId) -> Clearing {
+  goal = Goal { target: @haven.target, mover: train, max_steps: @max_steps }
+  outcome = search.find(network, edit @traps, @position, goal)
+  var moves = if outcome is :found(quickest) { quickest } else { @way_out + @haven.tours[train] }
+  own = moves.find_where(id => network.routes[id].train == train)
+    else panic("a tour moves its train")
+  way_out = moves.split_off(own + 1)
+  Clearing { moves, way_out }
+}
+
+// Takes all of a clearing's routes. It has to have been found in this position.
+pub fn Lookahead.admit_all(edit self, network: Network, clearing: Clearing) {
+  for id in clearing.moves { @position.play(network, network.routes[id]) }
+  @way_out = clearing.way_out
+  @refusals.clear()
+}

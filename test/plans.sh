@@ -1,0 +1,84 @@
+# Functions that print large plans, for the scripts here and for timing.
+
+# Prints train $1 of $2. They range from short and fast to long and slow.
+train() {
+  echo "train t$1 $((60 + 135 * $1 / ($2 - 1)))cm speed $((50 - 30 * $1 / ($2 - 1)))cm/s" \
+    "accel 5cm/s2 brake 8cm/s2 ${3:-}"
+}
+
+# Prints a stretch of single line, and passing loop $1, which ends at joint $2.
+line_and_loop() {
+  echo "track line$1 3m j$1 k$1"
+  echo "switch west$1 20cm k$1 a$1 b$1 throw 3s"
+  echo "siding main$1 250cm a$1 c$1"
+  echo "siding loop$1 $((120 + $1 % 2 * 130))cm b$1 d$1"
+  echo "switch east$1 20cm $2 c$1 d$1 throw 3s"
+}
+
+# A circle of single track with $1 passing loops, and $2 trains, half of them going each way.
+circle() {
+  for n in $(seq 0 $(($1 - 1))); do line_and_loop "$n" "j$(((n + 1) % $1))"; done
+  for n in $(seq 0 $(($2 - 1))); do
+    if [ $((n % 2)) = 0 ]; then train "$n" "$2" "toward a$n"; else train "$n" "$2" "toward c$n"; fi
+    echo "stop main$n 30s"
+    echo "stop main$(((n + $1 / 2) % $1)) 20s"
+  done
+}
+
+# Prints a fiddle yard of 8 roads, called $1, which begins at joint $2.
+yard() {
+  toe=$2
+  for n in $(seq 0 6); do
+    if [ "$n" = 6 ]; then branch=$1r7; else branch=$1t$((n + 1)); fi
+    echo "switch $1_points$n 20cm $toe $1r$n $branch throw 3s"
+    toe=$branch
+  done
+
+  for n in $(seq 0 7); do echo "siding $1_road$n 250cm - $1r$n"; done
+}
+
+# Lists the roads of yard $1, beginning with road $2.
+roads() {
+  for road in $(seq "$2" $(($2 + 7))); do echo "$1_road$((road % 8))"; done | paste -sd, -
+}
+
+# A single line with 12 passing loops between two fiddle yards, and 16 trains.
+single_line() {
+  yard w j0
+  yard e k12
+  for n in $(seq 0 11); do line_and_loop "$n" "j$((n + 1))"; done
+  echo "track line12 3m j12 k12"
+  for n in $(seq 0 15); do
+    if [ $((n % 2)) = 0 ]; then home=w away=e; else home=e away=w; fi
+    train "$n" 16
+    echo "stop $(roads $home $((n / 2))) 30s reverse"
+    echo "stop $(roads $away $((n / 2))) 20s reverse"
+  done
+}
+
+# A double-track oval with 24 blocks on each track, a platform beside every fourth, and 22 trains.
+oval() {
+  for t in u d; do
+    for n in $(seq 0 23); do
+      from=${t}j$n to=${t}j$(((n + 1) % 24))
+      if [ $((n % 4)) != 0 ]; then
+        echo "siding ${t}_block$n 250cm $from $to oneway"
+        continue
+      fi
+
+      echo "switch ${t}_in$n 20cm $from ${t}a$n ${t}b$n throw 3s"
+      echo "siding ${t}_block$n 250cm ${t}a$n ${t}c$n oneway"
+      echo "siding ${t}_platform$n 250cm ${t}b$n ${t}d$n oneway"
+      echo "switch ${t}_out$n 20cm $to ${t}c$n ${t}d$n throw 3s"
+    done
+  done
+
+  for n in $(seq 0 21); do
+    if [ $((n % 2)) = 0 ]; then t=u; else t=d; fi
+    platform=$((n / 2 % 6 * 4))
+    train "$n" 22
+    if [ "$n" -ge 12 ]; then echo "via ${t}_block$(((platform + 22) % 24))"; fi
+    echo "stop ${t}_platform$platform 30s"
+    echo "stop ${t}_platform$(((platform + 12) % 24)) 20s"
+  done
+}
