@@ -4,6 +4,9 @@
 pub const ticks_per_second = 100
 pub const metre = 1_000_000
 
+// A time after the end of the longest run, which is 100 years.
+pub const never_tick = 1 << 39
+
 // The ranges are far beyond any model's, and keep the arithmetic from overflowing.
 pub type Length = Int where 1_000 <= it <= 10_000_000_000  // From 1 mm to 10 km.
 pub type Speed = Int where 0 <= it <= 1_000_000  // In micrometres per tick, up to 100 m/s.

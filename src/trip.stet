@@ -1,0 +1,152 @@
+// A train's whole run from its present speed to its next rest, worked out at once, so that nothing
+// has to be done in the ticks between. It's the run that `Governor.throttle` gives a tick at a
+// time.
+import ./motion { Governor, Motor, stopping_distance }
+import ./units { Rate, Speed, never_tick }
+
+// Some ticks in which the speed changes evenly. `speed` is how far the train goes in the first.
+pub data Ramp { ticks: Int = 0, speed: Int = 0, change: Int = 0 }
+
+inline fn Ramp.distance_after(self, ticks: Int) -> Int {
+  ticks * @speed + @change * ticks * (ticks - 1) / 2
+}
+
+inline fn Ramp.speed_after(self, ticks: Int) -> Int { @speed + @change * (ticks - 1) }
+
+// Returns how many ticks it takes to go this far, which has to be within the ramp.
+inline fn Ramp.ticks_to_cover(self, distance: Int) -> Int {
+  // The root of the quadratic is only a guess, which the loops make exact.
+  start = F64(@speed) - 0.5 * F64(@change)
+  end = (start * start + 2.0 * F64(@change) * F64(distance)).sqrt()
+  var ticks = (2.0 * F64(distance) / (start + end)).to_int_clamped(0, @ticks) + 1
+  while ticks > @ticks or @distance_after(ticks - 1) >= distance { ticks -= 1 }
+  while @distance_after(ticks) < distance { ticks += 1 }
+  ticks
+}
+
+// What a locomotive is to do. It gathers speed, cruises and brakes, and then eases its brakes by
+// the least step and goes on braking, so as to stop on the very spot. Any of those may take no
+// time.
+pub type Schedule = [Ramp; 4]
+
+// Returns true if a motor that's going at this speed can keep to the schedule, and then stop.
+pub inline fn can_follow(motor: Motor, speed: Speed, schedule: Schedule) -> Bool {
+  var last: Int = speed, is_possible = true
+  for ramp in schedule {
+    if ramp.ticks == 0 { continue }
+    is_possible &= (ramp.ticks > 0) & allows(motor, ramp.speed - last) & allows(motor, ramp.change)
+    last = ramp.speed_after(ramp.ticks)
+    is_possible &= (min(ramp.speed, last) > 0) & (max(ramp.speed, last) <= motor.top_speed)
+  }
+
+  is_possible and last <= motor.braking
+}
+
+inline fn allows(motor: Motor, change: Int) -> Bool {
+  (change >= -motor.braking) & (change <= motor.acceleration)
+}
+
+// Returns the quickest schedule that stops at the end of the room.
+pub fn quickest(governor: Governor, speed: Speed, room: Int) -> Schedule {
+  require speed <= governor.motor.top_speed
+
+  motor = governor.motor
+  gathering = gather_speed(governor, speed, room)
+  var left = room - gathering.distance_after(gathering.ticks)
+  cruising = Ramp {
+    ticks: max(left - governor.braking_point + motor.top_speed, 0) / motor.top_speed,
+    speed: motor.top_speed,
+  }
+
+  left -= cruising.ticks * motor.top_speed
+  (braking, easing) = brake_within(left, motor.braking)
+  [gathering, cruising, braking, easing]
+}
+
+// Returns the ticks of full acceleration that still leave room to stop.
+inline fn gather_speed(governor: Governor, speed: Speed, room: Int) -> Ramp {
+  motor = governor.motor
+  ramp = Ramp {
+    ticks: (motor.top_speed - speed) / motor.acceleration,
+    speed: speed + motor.acceleration,
+    change: motor.acceleration,
+  }
+
+  if ramp.distance_after(ramp.ticks) + governor.braking_point - motor.top_speed <= room {
+    return ramp
+  }
+
+  // The textbook's peak is only a guess, which the loops make exact.
+  (v, a, b) = (F64(speed), F64(motor.acceleration), F64(motor.braking))
+  peak = (b * (a * (2.0 * F64(room) + v) + v * v) / (a + b)).sqrt()
+  var ticks = ((peak - v) / a).to_int_clamped(0, ramp.ticks)
+  while ticks < ramp.ticks and room_needed(ramp, ticks + 1, motor.braking) <= room { ticks += 1 }
+  while room_needed(ramp, ticks, motor.braking) > room {
+    if ticks == 0 { panic("a train is too fast to stop") }
+    ticks -= 1
+  }
+
+  Ramp { ..ramp, ticks }
+}
+
+inline fn room_needed(ramp: Ramp, ticks: Int, braking: Rate) -> Int {
+  ramp.distance_after(ticks) + stopping_distance(Speed(ramp.speed_after(ticks)), braking)
+}
+
+// Returns the hardest braking that goes exactly this far. Its speeds are the multiples of `braking`
+// down to 0, with what's left over shared among them, and the later ones get any odd micrometres.
+inline fn brake_within(distance: Int, braking: Rate) -> (Ramp, Ramp) {
+  ticks = ((8 * (distance / braking) + 1).isqrt() + 1) / 2
+  left_over = distance - braking * ticks * (ticks - 1) / 2
+  (share, odd) = (left_over / ticks, left_over % ticks)
+  hard = Ramp {
+    ticks: ticks - odd - Int(left_over == 0),
+    speed: (ticks - 1) * braking + share,
+    change: -braking,
+  }
+
+  (hard, Ramp { ticks: odd, speed: (odd - 1) * braking + share + 1, change: -braking })
+}
+
+// A ramp, and the clock and the odometer as it begins.
+type Leg { ramp: Ramp = Ramp {}, start: Int = 0, odometer: Int = 0 }
+
+// A schedule that has begun. The last leg is the rest that follows it.
+pub type Trip { legs: [Leg; 5] = [Leg {}; 5] }
+
+pub fn Trip.at_rest() -> Trip { Trip {} }
+
+pub inline fn Trip.begin(edit self, schedule: Schedule, now: Int, odometer: Int) {
+  var start = now, reading = odometer
+  for n in 0..4 {
+    @legs[n] = Leg { ramp: schedule[n], start, odometer: reading }
+    start += schedule[n].ticks
+    reading += schedule[n].distance_after(schedule[n].ticks)
+  }
+
+  @legs[4] = Leg { start, odometer: reading }
+}
+
+// Returns the last tick in which the train moves.
+pub inline fn Trip.end(self) -> Int { @legs[4].start }
+
+pub inline fn Trip.last_odometer(self) -> Int { @legs[4].odometer }
+
+// Returns the speed and the odometer at a time after the trip began.
+pub inline fn Trip.at(self, now: Int) -> (Speed, Int) {
+  if now > @end() { return (0, @last_odometer()) }
+  leg = @legs[Int(now > @legs[1].start) + Int(now > @legs[2].start) + Int(now > @legs[3].start)]
+  ticks = now - leg.start
+  (Speed(leg.ramp.speed_after(ticks)), leg.odometer + leg.ramp.distance_after(ticks))
+}
+
+// Returns the first tick at which the odometer is beyond a point. It mustn't have begun beyond it.
+pub inline fn Trip.passes(self, point: Int) -> Int {
+  if point >= @last_odometer() { return never_tick }
+  leg = @legs[
+    Int(point >= @legs[1].odometer)
+      + Int(point >= @legs[2].odometer)
+      + Int(point >= @legs[3].odometer)
+  ]
+  leg.start + leg.ramp.ticks_to_cover(point + 1 - leg.odometer)
+}

@@ -1,0 +1,44 @@
+// Expects a trip to go as the governor would drive it a tick at a time, for up to `max_ticks`.
+fn compare(motor: Motor, first_speed: Speed, spare_room: Int, max_ticks: Int = 5_000) {
+  governor = Governor.new(motor)
+  room = stopping_distance(first_speed, motor.braking) + spare_room
+  schedule = quickest(governor, first_speed, room)
+  expect can_follow(motor, first_speed, schedule)
+
+  var trip = Trip.at_rest(), speed = first_speed, odometer = 0
+  trip.begin(schedule, 0, 0)
+  expect trip.last_odometer() == room and trip.passes(room) == never_tick
+  for now in 1..=max_ticks {
+    speed = motor.next_speed(speed, governor.throttle(speed, room - odometer))
+    expect trip.at(now) == (speed, odometer + speed)
+    if speed == 0 {
+      expect trip.end() == now - 1
+      return
+    }
+
+    expect trip.passes(odometer) == now and trip.passes(odometer + speed - 1) == now
+    odometer += speed
+  }
+}
+
+test "a trip is the one that the governor drives" (motor: Motor, speed: Speed, spare_room: u32) {
+  compare(motor, speed % (motor.top_speed + 1), spare_room)
+}
+
+test "every small trip is the one that the governor drives" {
+  motor = Motor { top_speed: 12, acceleration: each(1, 2, 5, 13), braking: each(1, 2, 5, 13) }
+  for speed in 0..=12 {
+    for spare_room in 0..200 { compare(motor, speed, spare_room) }
+  }
+}
+
+test "the longest trips are the ones that the governor drives" {
+  motor = Motor { top_speed: 1_000_000, acceleration: each(1, 10_000), braking: each(1, 10_000) }
+  compare(motor, 0, each(30_000_000_001, 1_000_000_000_003), max_ticks: 3_000_000)
+}
+
+test "a train that's too fast for its room can't follow any schedule that stops there" {
+  motor = Motor { top_speed: 4_000, acceleration: 5, braking: 8 }
+  schedule = quickest(Governor.new(motor), 100, 1_000)
+  expect can_follow(motor, 100, schedule) and not can_follow(motor, 200, schedule)
+}
