@@ -28,23 +28,26 @@ fn compare(text: Str, seconds: Int, max_gap: Int = 600) {
     expect_same(actual, expected)
   }
 
-  expect actual.logbook.worst_spots() == expected.logbook.worst_spots()
+  expect actual.logbook.worst_spots(now) == expected.logbook.worst_spots()
 }
 
 fn expect_same(actual: Railway, expected: plain.Railway) {
   for train, engine in expected.layout.locomotives {
-    expect actual.layout.locomotives[train].speed == engine.speed
-    expect actual.layout.locomotives[train].odometer == engine.odometer
+    expect actual.layout.speed(train) == engine.speed
+    expect actual.layout.odometer(train) == engine.odometer
     expect actual.controller.drivers[train].stop_count
       == expected.controller.drivers[train].stop_count
   }
 
   expect actual.layout.occupants == expected.layout.occupants
   expect actual.layout.detected == expected.layout.detected
-  expect actual.layout.moving == expected.layout.moving
+  for section in 0..expected.plan.track.sections.size {
+    expect actual.layout.is_moving(section) == expected.layout.moving.has(section)
+  }
+
   expect actual.layout.throw_count == expected.layout.throw_count
   expect actual.controller.dispatcher.locks.held == expected.controller.dispatcher.locks.held
-  expect actual.logbook.timesheets == expected.logbook.timesheets
+  expect actual.logbook.timesheets(actual.layout.now) == expected.logbook.timesheets
 }
 
 test "the samples agree in every tick" {

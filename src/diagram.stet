@@ -27,11 +27,11 @@ pub fn record(edit railway: Railway, window: Window, end: Int) -> Diagram {
 
 fn symbol(railway: Railway, section: SectionId) -> u8 {
   if railway.layout.occupants[section] is some(train) {
-    is_moving = railway.layout.locomotives[train].speed > 0
+    is_moving = railway.layout.speed(train) > 0
     return if is_moving { letter_of(train) } else { letter_of(train).lower_ascii() }
   }
 
-  if railway.layout.moving.has(section) { return '~' }
+  if railway.layout.is_moving(section) { return '~' }
   if railway.controller.dispatcher.locks.reserved.has(section) { '.' } else { ' ' }
 }
 

@@ -5,25 +5,15 @@
 // let it go are booked, and until they've been made, no other train gets a route that would cross
 // them.
 import ./interlocking { Interlocking, Request }
+import ./logbook { Cause, Logbook, Obstacle }
 import ./lookahead { Lookahead, Refusal }
 import ./network { Network, PlaceId, Route, RouteId }
 import ./plan { Plan, TrainId }
 import ./track { Mask, SectionId }
-import ./units { ticks_per_second }
+import ./units { never_tick, ticks_per_second }
 
 const patience = 60 * ticks_per_second
 const review_interval = 5 * ticks_per_second
-
-pub type Cause =
-  | reserved(for_train: TrainId)
-  | booked(for_train: TrainId)
-  | deadlock(with_trains: List<TrainId>)
-  | no_way_out
-  | switches_moving
-
-// Why a train can't go on. The section is the one in its way, or else the siding that it's bound
-// for.
-pub data Obstacle { cause: Cause, section: SectionId }
 
 type Asker { train: TrainId, since: Int }
 
@@ -35,23 +25,19 @@ pub type Dispatcher {
   // Routes that the lookahead has admitted, which aren't yet reserved.
   bookings: List<RouteId> = [],
   has_news: Bool = false,  // Something has changed since every train in the queue was refused.
-  next_review: Int = 0,
-  pub readonly obstacles: List<Obstacle?>,  // Why each train was last refused.
+  pub readonly holders: List<TrainId>,  // The train that last reserved each section.
 }
 
 pub fn Dispatcher.new(plan: Plan, network: Network) -> Dispatcher {
   var locks = Interlocking.new(network.homes.size)
+  var holders = List<TrainId>.filled(network.section_count, 0)
   for train, start in network.starts() {
     request = Request { sections: Mask.of([start.section]), branches: Mask.new() }
     if not locks.reserve(train, request, Mask.new()) { panic("trains start in different sidings") }
+    holders[start.section] = train
   }
 
-  Dispatcher {
-    locks,
-    lookahead: Lookahead.new(plan, network),
-    places: network.homes,
-    obstacles: List.filled(network.homes.size, none),
-  }
+  Dispatcher { locks, lookahead: Lookahead.new(plan, network), places: network.homes, holders }
 }
 
 pub fn Dispatcher.ask(edit self, train: TrainId, now: Int) {
@@ -66,20 +52,36 @@ pub fn Dispatcher.release(edit self, train: TrainId, section: SectionId, occupie
 }
 
 // Reserves a route for the first train in the queue that can have one.
-pub inline fn Dispatcher.grant(edit self, network: Network, occupied: Mask, now: Int) -> RouteId? {
-  if now >= @next_review { @review(network, now) }
-  if @has_news { @serve_queue(network, occupied) } else { none }
+pub inline fn Dispatcher.grant(
+  edit self,
+  network: Network,
+  occupied: Mask,
+  now: Int,
+  edit logbook: Logbook,
+) -> RouteId? {
+  if @has_news { @serve_queue(network, occupied, now, edit logbook) } else { none }
 }
 
-fn Dispatcher.serve_queue(edit self, network: Network, occupied: Mask) -> RouteId? {
+fn Dispatcher.serve_queue(
+  edit self,
+  network: Network,
+  occupied: Mask,
+  now: Int,
+  edit logbook: Logbook,
+) -> RouteId? {
   for position in 0..@queue.size {
     train = @queue[position].train
-    id = @choose_route(network, train) else continue
+    id = @choose_route(network, train) catch obstacle {
+      logbook.note(train, obstacle, now)
+      continue
+    }
+
     route = network.routes[id]
     if not @locks.reserve(train, route.request, occupied) {
       panic("a train is outside its reservation")
     }
 
+    for passage in route.passages { @holders[passage.section] = train }
     @places[train] = route.to
     _ = @queue.remove(position)
     return id
@@ -90,12 +92,12 @@ fn Dispatcher.serve_queue(edit self, network: Network, occupied: Mask) -> RouteI
 }
 
 // Returns a route that the train can have now, which the lookahead has admitted. If there's none,
-// it notes the obstacle on the train's first choice, unless a free route was refused, which is more
-// puzzling to watch.
-fn Dispatcher.choose_route(edit self, network: Network, train: TrainId) -> RouteId? {
+// it fails with the obstacle on the train's first choice, unless a free route was refused, which is
+// more puzzling to watch.
+fn Dispatcher.choose_route(edit self, network: Network, train: TrainId) -> RouteId {
   if @bookings.find_where(id => network.routes[id].train == train) is some(turn) {
-    @obstacles[train] = @conflict(network, @bookings[turn], @bookings[..turn])
-    return if @obstacles[train] is none { @bookings.remove(turn) } else { none }
+    if @conflict(network, @bookings[turn], @bookings[..turn]) is some(conflict) { fail conflict }
+    return @bookings.remove(turn)
   }
 
   var first_conflict: Obstacle? = none, first_refusal: Obstacle? = none
@@ -108,16 +110,14 @@ fn Dispatcher.choose_route(edit self, network: Network, train: TrainId) -> Route
     }
   }
 
-  @obstacles[train] = first_refusal else first_conflict
-  none
+  fail first_refusal else first_conflict else panic("a place has a route")
 }
 
 // A route may go ahead of booked ones that it doesn't cross, since their order makes no difference.
 fn Dispatcher.conflict(self, network: Network, id: RouteId, earlier: [RouteId]) -> Obstacle? {
   route = network.routes[id]
   if route.first_section_in(@locks.reserved) is some(section) {
-    holder = @locks.holder(section) else panic("a reserved section has a holder")
-    return Obstacle { cause: :reserved(holder), section }
+    return Obstacle { cause: :reserved(@holders[section]), section }
   }
 
   for other in earlier {
@@ -140,11 +140,19 @@ fn obstacle_for(network: Network, route: Route, refusal: Refusal) -> Obstacle {
   Obstacle { cause, section: network.places[route.to].siding() }
 }
 
+// Returns the next time that a review could book anything, as things stand.
+pub inline fn Dispatcher.next_review(self, now: Int) -> Int {
+  if @queue.is_empty() or not @bookings.is_empty() { return never_tick }
+  max(@queue[0].since + patience, now + 1).round_up(review_interval)
+}
+
+pub inline fn Dispatcher.review(edit self, network: Network, now: Int) {
+  if now % review_interval == 0 and @bookings.is_empty() { @book(network, now) }
+}
+
 // Books a way for the train that has waited longest, if it's out of patience. Booked track stands
 // idle while the trains in the booking make their stops, so that has to be worth it too.
-fn Dispatcher.review(edit self, network: Network, now: Int) {
-  @next_review = now + review_interval
-  if not @bookings.is_empty() { return }
+fn Dispatcher.book(edit self, network: Network, now: Int) {
   for asker in @queue {
     waited = now - asker.since
     if waited < patience { return }

@@ -19,11 +19,11 @@ pub fn inspect(railway: Railway) {
   for section, occupant in railway.layout.occupants {
     expect held.count(mask => mask.has(section)) <= 1
     train = occupant else continue
-    expect held[train].has(section) and not railway.layout.moving.has(section)
+    expect held[train].has(section) and not railway.layout.is_moving(section)
   }
 
-  for train, engine in railway.layout.locomotives {
-    if engine.speed > 0 {
+  for train in 0..held.size {
+    if railway.layout.speed(train) > 0 {
       inspect_braking(railway, train)
     } else {
       inspect_standing(railway, train)
@@ -35,12 +35,13 @@ pub fn inspect(railway: Railway) {
 fn inspect_braking(railway: Railway, train: TrainId) {
   engine = railway.layout.locomotives[train]
   braking = railway.plan.trains[train].motor.braking
-  var overrun = engine.odometer - engine.head_leaves_at, way = engine.head
-  for speed in engine.speed % braking..engine.speed by braking { overrun += speed }
+  (now_speed, odometer) = engine.trip.at(railway.layout.now)
+  var overrun = odometer - engine.head_leaves_at, way = engine.head
+  for speed in now_speed % braking..now_speed by braking { overrun += speed }
   while overrun > 0 {
     entry = railway.plan.track.beyond(way) else panic("a train can't stop before a buffer stop")
     expect railway.controller.dispatcher.locks.held[train].has(entry.section)
-    expect not railway.layout.moving.has(entry.section)
+    expect not railway.layout.is_moving(entry.section)
     ways = railway.plan.track.passages_from(entry)
     way = ways[if ways.size == 2 and railway.layout.branches.has(entry.section) { 1 } else { 0 }]
     overrun -= railway.plan.track.sections[entry.section].length

@@ -1,10 +1,14 @@
 // The railway itself: locomotives, switch motors and detectors. It knows nothing of routes or
 // reservations. A train goes wherever the rails lead, and a bad command ends in an Accident, so the
 // layout is also an independent check of the controller.
+//
+// The clock skips the ticks in which no train passes a joint and no detector goes off.
+import ./agenda { Agenda }
 import ./motion { Motor }
 import ./plan { Train, TrainId }
-import ./track { Mask, Passage, SectionId, Track, clearance }
-import ./units { Length, Speed }
+import ./track { EndId, Mask, Passage, SectionId, Track, clearance }
+import ./trip { Schedule, Trip, can_follow }
+import ./units { Length, Speed, never_tick }
 
 // A detector stays on for this many ticks after the last car has gone, to ride out dirty wheels.
 pub const detector_hold = 30
@@ -22,31 +26,36 @@ pub data Accident { mishap: Mishap, train: TrainId, section: SectionId }
 pub type Locomotive {
   motor: Motor,
   length: Length,
-  throttle: Speed = 0,
-  pub readonly speed: Speed = 0,
-  pub readonly odometer: Int = 0,  // It counts up whichever way the train goes.
+  pub readonly trip: Trip = Trip.at_rest(),  // Its odometer counts up whichever way the train goes.
   pub readonly head: Passage,
-  trailing: Deque<Passage> = Deque(),  // The other sections under the train, from its tail.
-  // The odometer's readings when each end of the train leaves its section.
-  pub readonly head_leaves_at: Int,
-  tail_leaves_at: Int,
+  // The sections that the tail has yet to enter, each with the odometer's reading when it leaves.
+  ahead_of_tail: Deque<Tail> = Deque(),
+  pub readonly head_leaves_at: Int,  // The odometer's reading when the head leaves its section.
+  tail: Tail,
 }
 
-fn Locomotive.is_past_a_joint(self) -> Bool { @odometer > min(@head_leaves_at, @tail_leaves_at) }
+type Tail { section: SectionId, leaves_at: Int }
+
+// What a train comes to at a joint, and its exit if a switch there lies straight or for the branch.
+type Onward { section: SectionId, length: Length, entry: EndId, exits: [EndId?; 2] }
+
+type Fade { section: SectionId, at: Int }
 
 pub type Layout {
   track: Track,
+  onward: List<Onward?>,      // Four for each section, by the end that a train leaves it at.
   pub readonly now: Int = 0,  // The one clock, in ticks.
   pub readonly locomotives: List<Locomotive>,
+  agenda: Agenda,                          // When each train next passes a joint.
   pub readonly occupants: List<TrainId?>,  // The controller can't see this, only the detectors.
   pub readonly detected: Mask,
-  pub readonly moving: Mask = Mask.new(),  // The switches that are between their two positions.
+  pub readonly gone_off: List<SectionId> = [],  // The detectors that went off in this tick.
+  fades: Deque<Fade> = Deque(),                 // The holds that have yet to run out, in order.
+  vacated_at: List<Int>,                        // When the last car left each section.
   pub readonly throw_count: Int = 0,
   // The switches that lie for the branch, or are moving to it.
   pub readonly branches: Mask = Mask.new(),
-  fading: Mask = Mask.new(),  // The detectors that are only on because of their hold.
-  settles_at: List<Int>,      // For each section that's moving or fading, when that ends.
-  next_settling: Int = Int.max_value(),
+  pub readonly locks_at: List<Int>,  // When each switch stops moving.
 }
 
 // Stands each train at the far end of its start. The starts have to be different sidings that fit.
@@ -55,127 +64,147 @@ pub fn Layout.new(track: Track, trains: [Train], starts: [Passage]) -> Layout {
   for train, start in starts { occupants[start.section] = train }
   Layout {
     track,
+    onward: List.filled_by(4 * track.sections.size, n => onward_from(track, n / 4, n % 4)),
     locomotives: List.filled_by(trains.size, id => Locomotive {
       motor: trains[id].motor,
       length: trains[id].length,
       head: starts[id],
       head_leaves_at: clearance,
-      tail_leaves_at: clearance + trains[id].length,
+      tail: Tail { section: starts[id].section, leaves_at: clearance + trains[id].length },
     }),
+    agenda: Agenda.new(trains.size),
     occupants,
     detected: Mask.of(starts.map(start => start.section)),
-    settles_at: List.filled(track.sections.size, 0),
+    vacated_at: List.filled(track.sections.size, 0),
+    locks_at: List.filled(track.sections.size, 0),
   }
 }
 
-pub inline fn Layout.set_throttle(edit self, train: TrainId, throttle: Speed) {
-  @locomotives[train].throttle = throttle
+fn onward_from(track: Track, section: SectionId, exit: Int) -> Onward? {
+  entry = try try track.sections[section].neighbors.get(exit)
+  var exits: [EndId?; 2] = [none, none]
+  for way in track.passages_from(entry) { exits[Int(track.takes_branch(way))] = way.exit }
+  length = track.sections[entry.section].length
+  Onward { section: entry.section, length, entry: entry.end, exits }
+}
+
+pub inline fn Layout.speed(self, train: TrainId) -> Speed { @locomotives[train].trip.at(@now).0 }
+
+pub inline fn Layout.odometer(self, train: TrainId) -> Int { @locomotives[train].trip.at(@now).1 }
+
+// Returns true if the section is a switch that's between its two positions.
+pub inline fn Layout.is_moving(self, section: SectionId) -> Bool { @now < @locks_at[section] }
+
+// Has a locomotive follow a schedule from the next tick on, in place of the one that it had.
+pub inline fn Layout.drive(edit self, train: TrainId, schedule: Schedule) {
+  edit engine = @locomotives[train]
+  (speed, odometer) = engine.trip.at(@now)
+  if not can_follow(engine.motor, speed, schedule) { panic("a motor can't keep to its schedule") }
+  engine.trip.begin(schedule, @now, odometer)
+  @await_joint(train)
 }
 
 // Makes a standing train's tail its head.
 pub fn Layout.reverse(edit self, train: TrainId) {
   edit engine = @locomotives[train]
-  if engine.speed > 0 {
+  if @now <= engine.trip.end() and engine.trip.end() > 0 {
     fail Accident { mishap: :derailment, train, section: engine.head.section }
   }
 
-  behind = @track.sections[engine.head.section].length - (engine.tail_leaves_at - engine.odometer)
+  odometer = engine.trip.last_odometer()
+  behind = @track.sections[engine.head.section].length - (engine.tail.leaves_at - odometer)
   engine.head = engine.head.reversed()
-  engine.head_leaves_at = engine.odometer + behind
-  engine.tail_leaves_at = engine.head_leaves_at + engine.length
+  engine.head_leaves_at = odometer + behind
+  engine.tail.leaves_at = engine.head_leaves_at + engine.length
 }
 
-// Starts the motor of every switch that doesn't lie as `branches` says.
-pub fn Layout.set_switches(edit self, branches: Mask) {
-  var changed = copy @branches
-  changed.toggle_all(branches)
-  for section in changed.iter() {
-    :switch(throw_time) = @track.sections[section].kind else panic("only a switch has a branch")
-    if @occupants[section] is some(train) {
-      fail Accident { mishap: :moved_switch, train, section }
+// Starts a switch's motor, unless it already lies that way.
+pub inline fn Layout.set_switch(edit self, section: SectionId, takes_branch: Bool) {
+  if @branches.has(section) == takes_branch { return }
+  :switch(throw_time) = @track.sections[section].kind else panic("only a switch has a branch")
+  if @occupants[section] is some(train) { fail Accident { mishap: :moved_switch, train, section } }
+  if takes_branch { @branches.add(section) } else { @branches.remove(section) }
+  @locks_at[section] = @now + throw_time
+  @throw_count += 1
+}
+
+// Moves everything on to `end`, or to the first tick before it in which a detector goes off.
+pub inline fn Layout.run_until(edit self, end: Int) {
+  require @now < end < never_tick
+
+  var stop = if @fades.first() is some(fade) { min(fade.at, end) } else { end }
+  while @agenda.first_time() <= stop {
+    @now = @agenda.first_time()
+    train = @agenda.first_train()
+    engine = @locomotives[train]
+    if @now > engine.trip.end() {
+      fail Accident { mishap: :fouled_line, train, section: engine.head.section }
     }
 
-    @moving.add(section)
-    @settle_after(section, throw_time)
-    @throw_count += 1
+    // The ends move on in the order that they came to their joints, since on a small oval the head
+    // may enter the section that the tail has just left.
+    if engine.tail.leaves_at <= engine.head_leaves_at {
+      @advance_tail(train)
+      stop = min(stop, @now + detector_hold)
+    } else {
+      @advance_head(train)
+    }
+
+    @await_joint(train)
   }
 
-  @branches.toggle_all(changed)
+  @now = stop
+  @turn_off_detectors()
 }
 
-// Moves everything on by one tick.
-pub fn Layout.step(edit self) {
-  @now += 1
-  for train in 0..@locomotives.size {
-    edit engine = @locomotives[train]
-    if engine.speed == 0 and engine.throttle == 0 { continue }
-    engine.speed = engine.motor.next_speed(engine.speed, engine.throttle)
-    engine.odometer += engine.speed
-    if engine.is_past_a_joint() or engine.speed == 0 { @follow_rails(train) }
-  }
-
-  if @now >= @next_settling { @settle() }
-}
-
-fn Layout.follow_rails(edit self, train: TrainId) {
-  // The ends move on in the order that they came to their joints, since on a small oval the head
-  // may enter the section that the tail has just left.
-  while @locomotives[train].is_past_a_joint() {
-    is_tail_first = @locomotives[train].tail_leaves_at <= @locomotives[train].head_leaves_at
-    if is_tail_first { @advance_tail(train) } else { @advance_head(train) }
-  }
-
+// A train that's going to stand outside a siding is due when it does.
+inline fn Layout.await_joint(edit self, train: TrainId) {
   engine = @locomotives[train]
-  is_in_siding = engine.trailing.size == 0 and @track.sections[engine.head.section].kind is :siding
-  if engine.speed == 0 and not is_in_siding {
-    fail Accident { mishap: :fouled_line, train, section: engine.head.section }
+  var time = engine.trip.passes(min(engine.head_leaves_at, engine.tail.leaves_at))
+  if time == never_tick {
+    is_in_siding =
+      engine.ahead_of_tail.is_empty() and @track.sections[engine.head.section].kind is :siding
+    if not is_in_siding { time = engine.trip.end() + 1 }
   }
+
+  @agenda.set(train, time)
 }
 
-fn Layout.advance_head(edit self, train: TrainId) {
-  head = @locomotives[train].head
-  entry = @track.beyond(head)
-    else fail Accident { mishap: :buffer_stop, train, section: head.section }
-  section = entry.section
-  if @occupants[section] is not none { fail Accident { mishap: :collision, train, section } }
-  ways = @track.passages_from(entry)
-  way = ways.first_where(way => @track.takes_branch(way) == @branches.has(section))
-  if @moving.has(section) { fail Accident { mishap: :derailment, train, section } }
-
+inline fn Layout.advance_head(edit self, train: TrainId) {
   edit engine = @locomotives[train]
-  engine.head = way else fail Accident { mishap: :derailment, train, section }
-  engine.trailing.push_back(head)
-  engine.head_leaves_at += @track.sections[section].length
+  onward = @onward[4 * engine.head.section + engine.head.exit]
+    else fail Accident { mishap: :buffer_stop, train, section: engine.head.section }
+  section = onward.section
+  if @occupants[section] is not none { fail Accident { mishap: :collision, train, section } }
+  if @now <= @locks_at[section] { fail Accident { mishap: :derailment, train, section } }
+  exit = onward.exits[Int(@branches.has(section))]
+    else fail Accident { mishap: :derailment, train, section }
+
+  engine.head = Passage { section, entry: onward.entry, exit }
+  engine.head_leaves_at += onward.length
+  engine.ahead_of_tail.push_back(Tail { section, leaves_at: engine.head_leaves_at + engine.length })
   @occupants[section] = train
   @detected.add(section)
-  @fading.remove(section)
 }
 
-fn Layout.advance_tail(edit self, train: TrainId) {
+inline fn Layout.advance_tail(edit self, train: TrainId) {
   edit engine = @locomotives[train]
-  left = engine.trailing.pop_front() else panic("a train's tail is behind its head")
-  tail = engine.trailing.first() else engine.head
-  engine.tail_leaves_at += @track.sections[tail.section].length
-  @occupants[left.section] = none
-  @fading.add(left.section)
-  @settle_after(left.section, detector_hold)
+  left = engine.tail.section
+  engine.tail = engine.ahead_of_tail.pop_front() else panic("a train's tail is behind its head")
+  @occupants[left] = none
+  @vacated_at[left] = @now
+  @fades.push_back(Fade { section: left, at: @now + detector_hold })
 }
 
-fn Layout.settle_after(edit self, section: SectionId, ticks: Int) {
-  @settles_at[section] = @now + ticks
-  @next_settling = min(@next_settling, @now + ticks)
-}
-
-// Locks the switches that have arrived, and turns off the detectors whose hold has run out.
-fn Layout.settle(edit self) {
-  @next_settling = Int.max_value()
-  for section in @moving.list() + @fading.list() {
-    if @settles_at[section] > @now {
-      @next_settling = min(@next_settling, @settles_at[section])
-      continue
+// A detector stays on if a car has come back since its hold began.
+inline fn Layout.turn_off_detectors(edit self) {
+  @gone_off.clear()
+  while @fades.first() is some(fade) and fade.at == @now {
+    section = fade.section
+    _ = @fades.pop_front()
+    if @occupants[section] is none and @vacated_at[section] + detector_hold == @now {
+      @detected.remove(section)
+      @gone_off.push(section)
     }
-
-    @moving.remove(section)
-    if @fading.remove(section) { @detected.remove(section) }
   }
 }

@@ -1,4 +1,5 @@
 import ./plan
+import ./trip { Ramp }
 
 const yard = """
   siding main 1m - a
@@ -27,6 +28,18 @@ fn yard_layout() -> Layout {
   Layout.new(parsed.track, parsed.trains, starts)
 }
 
+fn Layout.step(edit self) { @run_until(@now + 1) }
+
+// Has a standing train run at this speed for a long time, or with 0, has a moving one brake.
+fn Layout.set_throttle(edit self, train: TrainId, throttle: Int) {
+  rate = 10
+  top = if throttle == 0 { @speed(train) } else { throttle }
+  gathering = Ramp { ticks: throttle / rate, speed: rate, change: rate }
+  cruising = Ramp { ticks: if throttle == 0 { 0 } else { 100_000 }, speed: top }
+  braking = Ramp { ticks: top / rate - 1, speed: top - rate, change: -rate }
+  @drive(train, [gathering, cruising, braking, Ramp {}])
+}
+
 fn Layout.run(edit self, ticks: Int) {
   for _ in 0..ticks { @step() }
 }
@@ -34,7 +47,7 @@ fn Layout.run(edit self, ticks: Int) {
 // Returns the layout as the shunter sets off for the right-hand siding.
 fn bound_for_the_branch() -> Layout {
   var layout = yard_layout()
-  layout.set_switches(Mask.of([points]))
+  layout.set_switch(points, true)
   layout.run(200)
   layout.set_throttle(0, ten_cm_per_second)
   layout
@@ -43,27 +56,27 @@ fn bound_for_the_branch() -> Layout {
 test "a train gathers speed slowly, and coasts on when its throttle is shut" {
   var layout = bound_for_the_branch()
   layout.run(50)
-  expect layout.locomotives[0].speed == 500
+  expect layout.speed(0) == 500
   layout.set_throttle(0, 0)
   layout.run(20)
-  expect layout.locomotives[0].speed == 300
+  expect layout.speed(0) == 300
 }
 
 test "a switch takes its time" {
   var layout = yard_layout()
-  layout.set_switches(Mask.of([points]))
+  layout.set_switch(points, true)
   layout.run(199)
-  expect layout.moving.list() == [points]
+  expect [main_line, points, left, right].filter(id => layout.is_moving(id)) == [points]
   layout.run(1)
-  expect layout.moving.is_empty() and layout.throw_count == 1
+  expect not layout.is_moving(points) and layout.throw_count == 1
 }
 
 test "a detector is on from the first wheel until a little after the last" {
   var layout = bound_for_the_branch()
   while not layout.detected.has(points) { layout.step() }
-  expect 20_000 < layout.locomotives[0].odometer <= 21_000
+  expect 20_000 < layout.odometer(0) <= 21_000
   while layout.occupants[points] is not none { layout.step() }
-  expect 720_000 < layout.locomotives[0].odometer <= 721_000
+  expect 720_000 < layout.odometer(0) <= 721_000
   layout.run(detector_hold - 1)
   expect layout.detected.list() == [points, left, right]
   layout.run(1)
@@ -75,7 +88,7 @@ test "a reversed train has the rest of its siding ahead of it" {
   layout.reverse(0)
   layout.set_throttle(0, ten_cm_per_second)
   expect layout.run(1_000) fails Accident { mishap: :buffer_stop, train: 0, section: 0 }
-  expect 480_000 < layout.locomotives[0].odometer <= 481_000
+  expect 480_000 < layout.odometer(0) <= 481_000
 }
 
 test "two trains in one section collide" {
@@ -86,7 +99,7 @@ test "two trains in one section collide" {
 
 test "a train derails on a switch that's moving, or set against it" {
   var layout = yard_layout()
-  layout.set_switches(Mask.of([points]))
+  layout.set_switch(points, true)
   (train, wait) = each((0, 0), (1, 200))
   layout.run(wait)
   layout.set_throttle(train, ten_cm_per_second)
@@ -95,8 +108,8 @@ test "a train derails on a switch that's moving, or set against it" {
 
 test "a switch can't move under the last car" {
   var layout = bound_for_the_branch()
-  while layout.locomotives[0].odometer < 719_000 { layout.step() }
-  expect layout.set_switches(Mask.new()) fails Accident { mishap: :moved_switch, .. }
+  while layout.odometer(0) < 719_000 { layout.step() }
+  expect layout.set_switch(points, false) fails Accident { mishap: :moved_switch, .. }
 }
 
 test "a train can't stand with its tail out of its siding" {

@@ -1,9 +1,17 @@
 // Adds up what each train did with its time, and keeps the reasons for its long waits.
-import ./controller { Controller }
-import ./dispatcher { Cause, Obstacle }
-import ./layout { Layout }
 import ./plan { TrainId }
 import ./track { SectionId }
+
+pub type Cause =
+  | reserved(for_train: TrainId)
+  | booked(for_train: TrainId)
+  | deadlock(with_trains: List<TrainId>)
+  | no_way_out
+  | switches_moving
+
+// Why a train can't go on. The section is the one in its way, or else the siding that it's bound
+// for.
+pub data Obstacle { cause: Cause, section: SectionId }
 
 // All of these are in ticks. For the rest of the time the train was moving.
 pub data Timesheet { at_stops: Int = 0, waiting: Int = 0, longest_wait: Int = 0 }
@@ -25,67 +33,95 @@ pub data Spot { count: Int, longest: Wait }
 
 type Spots = Map<(TrainId, SectionId), Spot>
 
-pub type Logbook {
-  pub readonly long_wait: Int,
-  pub readonly timesheets: List<Timesheet>,
-  waits: List<Wait?>,  // The wait that each train is in now.
-  spots: Spots = Map(),
+type Note { obstacle: Obstacle, since: Int }
+
+// One train's record. Its latest halt isn't in the timesheet until it sets off again.
+type Page {
+  timesheet: Timesheet = Timesheet {},
+  siding: SectionId,       // Where it stands, or is going to.
+  halts_at: Int = 0,       // When it gets there.
+  notes: List<Note> = [],  // What has held it up since it asked for a route.
 }
 
-pub fn Logbook.new(train_count: Size, long_wait: Int) -> Logbook {
-  Logbook {
-    long_wait,
-    timesheets: List.filled(train_count, Timesheet {}),
-    waits: List.filled(train_count, none),
+pub type Logbook { pub readonly long_wait: Int, pages: List<Page>, spots: Spots = Map() }
+
+pub fn Logbook.new(sidings: [SectionId], long_wait: Int) -> Logbook {
+  Logbook { long_wait, pages: sidings.map(siding => Page { siding }) }
+}
+
+// Records why a train can't go beyond the route that it's on, from now until the next note.
+pub inline fn Logbook.note(edit self, train: TrainId, take obstacle: Obstacle, now: Int) {
+  edit page = @pages[train]
+  if now <= page.halts_at { page.notes.clear() }
+  if page.notes.last() is some(last) and last.obstacle == obstacle { return }
+  page.notes.push(Note { obstacle, since: now })
+}
+
+// Records that a train may go on, and when and where it will stand if it gets no other route.
+pub inline fn Logbook.set_off(
+  edit self,
+  train: TrainId,
+  now: Int,
+  halts_at: Int,
+  siding: SectionId,
+) {
+  edit page = @pages[train]
+  page.timesheet = page.timesheet_at(now)
+  if page.wait_until(now) >= @long_wait { add_wait(edit @spots, train, page, now) }
+  page.notes.clear()
+  page.halts_at = halts_at
+  page.siding = siding
+}
+
+// Returns how long the train has stood since it asked for a route.
+inline fn Page.wait_until(self, now: Int) -> Int {
+  first = @notes.first() else return 0
+  max(now - max(first.since, @halts_at), 0)
+}
+
+inline fn Page.timesheet_at(self, now: Int) -> Timesheet {
+  wait = @wait_until(now)
+  Timesheet {
+    at_stops: @timesheet.at_stops + max(now - @halts_at, 0) - wait,
+    waiting: @timesheet.waiting + wait,
+    longest_wait: max(@timesheet.longest_wait, wait),
   }
 }
 
-// Records the tick that has just ended.
-pub fn Logbook.record(edit self, controller: Controller, layout: Layout) {
-  for train, engine in layout.locomotives {
-    if engine.speed > 0 {
-      if @waits[train] is not none { @end_wait(train) }
-    } else if controller.obstacle(train) is some(obstacle) {
-      if @waits[train] is none {
-        @waits[train] = Wait { train, siding: engine.head.section, start: layout.now - 1 }
-      }
-
-      @record_waiting(train, obstacle)
-    } else {
-      @timesheets[train].at_stops += 1
-    }
-  }
+pub fn Logbook.timesheets(self, now: Int) -> List<Timesheet> {
+  @pages.map(page => page.timesheet_at(now))
 }
 
-fn Logbook.record_waiting(edit self, train: TrainId, obstacle: Obstacle) {
-  edit wait = @waits[train] else panic("the wait has begun")
-  at = wait.shares.find_last_where(share => share.cause == obstacle.cause) else wait.shares.size
-  if at == wait.shares.size { wait.shares.push(Share { cause: obstacle.cause }) }
-  wait.shares[at].sections.push_unique(obstacle.section)
-  wait.shares[at].ticks += 1
-  wait.ticks += 1
-
-  edit sheet = @timesheets[train]
-  sheet.waiting += 1
-  sheet.longest_wait = max(sheet.longest_wait, wait.ticks)
-}
-
-fn Logbook.end_wait(edit self, train: TrainId) {
-  if @waits[train].take() is some(wait) and wait.ticks >= @long_wait { add_wait(edit @spots, wait) }
-}
-
-fn add_wait(edit spots: Spots, wait: Wait) {
-  edit spot =
-    spots.get_or_insert_by((wait.train, wait.siding), () => Spot { count: 0, longest: wait })
+fn add_wait(edit spots: Spots, train: TrainId, page: Page, now: Int) {
+  ticks = page.wait_until(now)
+  wait = Wait { train, siding: page.siding, start: now - ticks }
+  edit spot = spots.get_or_insert_by((train, page.siding), () => Spot { count: 0, longest: wait })
   spot.count += 1
-  if wait.ticks > spot.longest.ticks { spot.longest = wait }
+  if ticks > spot.longest.ticks {
+    spot.longest = Wait { ..wait, ticks, shares: page.shares(now) }
+  }
+}
+
+// Splits the train's wait among its causes.
+fn Page.shares(self, now: Int) -> List<Share> {
+  var shares = List<Share>()
+  for n, note in @notes {
+    ticks = (@notes.get(n + 1)?.since else now) - max(note.since, @halts_at)
+    if ticks <= 0 { continue }
+    at = shares.find_last_where(share => share.cause == note.obstacle.cause) else shares.size
+    if at == shares.size { shares.push(Share { cause: note.obstacle.cause }) }
+    shares[at].sections.push_unique(note.obstacle.section)
+    shares[at].ticks += ticks
+  }
+
+  shares
 }
 
 // Returns the places with long waits, worst first. It counts those that haven't ended.
-pub fn Logbook.worst_spots(self) -> List<Spot> {
+pub fn Logbook.worst_spots(self, now: Int) -> List<Spot> {
   var spots = copy @spots
-  for current in @waits {
-    if current is some(wait) and wait.ticks >= @long_wait { add_wait(edit spots, wait) }
+  for train, page in @pages {
+    if page.wait_until(now) >= @long_wait { add_wait(edit spots, train, page, now) }
   }
 
   spots.values().sorted_by(spot => -spot.longest.ticks)

@@ -14,15 +14,16 @@ pub type Railway {
 // The logbook keeps the reasons for waits of at least `long_wait` ticks.
 pub fn Railway.new(plan: Plan, long_wait: Int = 6_000) -> Railway {
   controller = Controller.new(plan)
-  layout = Layout.new(plan.track, plan.trains, controller.network.starts())
-  Railway { plan, layout, controller, logbook: Logbook.new(plan.trains.size, long_wait) }
+  starts = controller.network.starts()
+  layout = Layout.new(plan.track, plan.trains, starts)
+  logbook = Logbook.new(starts.map(start => start.section), long_wait)
+  Railway { plan, layout, controller, logbook }
 }
 
 // Runs until the clock shows `end`.
 pub fn Railway.run_until(edit self, end: Int) {
   while @layout.now < end {
-    @controller.step(edit @layout)
-    @layout.step()
-    @logbook.record(@controller, @layout)
+    next = @controller.step(edit @layout, edit @logbook)
+    @layout.run_until(min(next, end))
   }
 }

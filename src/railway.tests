@@ -4,18 +4,18 @@ import ./samples
 
 test "a shuttle stops 2 cm from the buffers, waits its time and comes back" {
   var railway = run_inspected(samples.shuttle, 20)
-  expect railway.layout.locomotives[0].odometer == 5_000_000
+  expect railway.layout.odometer(0) == 5_000_000
   expect railway.controller.drivers[0].phase == :dwelling(1_901 + 1_000)
 
   // On the way back it has the rest of one siding, the line and the other siding, less 2 cm.
   railway.run_until(5_000)
-  expect railway.layout.locomotives[0].odometer == 5_000_000 + 680_000 + 4_000_000 + 980_000
+  expect railway.layout.odometer(0) == 5_000_000 + 680_000 + 4_000_000 + 980_000
   expect railway.controller.drivers[0].stop_count == 2
 }
 
 test "trains that follow each other keep the rules, and all get round" {
   railway = run_inspected(samples.ring, 600)
-  expect railway.layout.locomotives.all(engine => engine.odometer > 50_000_000)
+  expect railway.layout.odometer(each(0..3)) > 50_000_000
 }
 
 test "a train with a clear road runs through slow switches without braking" {
@@ -32,16 +32,16 @@ test "a train with a clear road runs through slow switches without braking" {
     via far
     """
   var railway = run_inspected(rails, 60)
-  before = railway.layout.locomotives[0].odometer
+  before = railway.layout.odometer(0)
   railway.run_until(66_000)
-  expect railway.layout.locomotives[0].odometer - before == 60_000 * 4_000
+  expect railway.layout.odometer(0) - before == 60_000 * 4_000
   expect railway.layout.throw_count > 50
 }
 
 test "a train goes round an oval that has only one siding" {
   oval = "siding home 2m a b\ntrack curve 1m b a\ntrain t 1m {samples.motor}\n"
   railway = run_inspected(oval + each("via home", "stop home 0s", "stop home 1s reverse"), 120)
-  expect railway.layout.locomotives[0].odometer > 20_000_000
+  expect railway.layout.odometer(0) > 20_000_000
 }
 
 test "a train waits in a reversing loop until the switch behind it has been freed and moved" {
@@ -57,7 +57,7 @@ fn stop_counts(railway: Railway) -> List<Int> {
 
 test "a train is held back from a free single line, until the opposing train has come through" {
   var railway = run_inspected(samples.single_line, 5)
-  expect railway.layout.locomotives[0].speed > 0 and railway.layout.locomotives[1].odometer == 0
+  expect railway.layout.speed(0) > 0 and railway.layout.odometer(1) == 0
   expect stop_counts(run_inspected(samples.single_line, 600)).all(count => count >= 8)
 }
 
@@ -182,7 +182,7 @@ test "the largest and smallest numbers in a plan keep the rules" {
     inspector.inspect(railway)
   }
 
-  expect railway.layout.locomotives[0].odometer >= 399_000
+  expect railway.layout.odometer(0) >= 399_000
 }
 
 // Changes one byte of a plan, or cuts it off there.

@@ -12,12 +12,12 @@ pub fn summary(railway: Railway) -> Text {
   var rows: List<List<Text>> = [
     ["", "train", "stops", "metres", "moving", "at stops", "waiting", "longest wait"],
   ]
-  for train, sheet in railway.logbook.timesheets {
+  for train, sheet in railway.logbook.timesheets(railway.layout.now) {
     rows.push([
       "{Char(letter_of(train))}",
       railway.plan.trains[train].name,
       railway.controller.drivers[train].stop_count.with_commas(),
-      (railway.layout.locomotives[train].odometer / units.metre).with_commas(),
+      (railway.layout.odometer(train) / units.metre).with_commas(),
       clock_text(railway.layout.now - sheet.at_stops - sheet.waiting),
       clock_text(sheet.at_stops),
       clock_text(sheet.waiting),
@@ -35,7 +35,7 @@ pub fn summary(railway: Railway) -> Text {
 // Explains the longest wait at each of the worst `count` places.
 pub fn long_waits(railway: Railway, count: Size) -> Text {
   threshold = clock_text(railway.logbook.long_wait)
-  spots = railway.logbook.worst_spots()
+  spots = railway.logbook.worst_spots(railway.layout.now)
   if spots.is_empty() { return "No train waited for {threshold} or more.\n" }
 
   var text = "Waits of {threshold} or more, with the longest at each place explained:\n"

@@ -1,6 +1,6 @@
 // The plain controller, which looks at every train in every tick.
-import ../dispatcher { Obstacle }
-import ./dispatcher as plain_dispatcher { Dispatcher }
+import ../logbook { Obstacle }
+import ./dispatcher { Dispatcher }
 import ./layout { Layout }
 import ../motion { Governor }
 import ../network { Network, PlaceId, RouteId }

@@ -1,5 +1,5 @@
 // The plain dispatcher, which goes through its whole queue whenever anything changes.
-import ../dispatcher { Cause, Obstacle }
+import ../logbook { Cause, Obstacle }
 import ../interlocking { Interlocking, Request }
 import ./lookahead { Lookahead, Refusal }
 import ../network { Network, PlaceId, Route, RouteId }

@@ -1,6 +1,5 @@
 // The plain logbook, which counts a tick at a time.
-import ../dispatcher { Obstacle }
-import ../logbook { Share, Spot, Timesheet, Wait }
+import ../logbook { Obstacle, Share, Spot, Timesheet, Wait }
 import ./controller { Controller }
 import ./layout { Layout }
 import ../plan { TrainId }
