@@ -118,7 +118,7 @@ fn Controller.extend_reservation(
   edit driver = @drivers[route.train]
   destination = @network.places[route.to].siding()
   var section = @network.places[route.from].siding(), ready_at = layout.now + 1
-  for passage in route.passages {
+  for passage in route.course.passages {
     // A route round an oval may end in the siding that it starts from, which then stays reserved.
     if section != destination {
       driver.holdings.push_back(Holding { section, left_at: driver.reserved_to + driver.length })
@@ -159,7 +159,7 @@ fn Controller.clear_to_go(
 
   // It asks in time for the next switches to have moved before it would have to brake.
   driver.phase = :running
-  lead = @network.routes[place.routes[0]].throw_time + ticks_to_answer
+  lead = @network.routes[place.routes[0]].course.throw_time + ticks_to_answer
   ask_at = driver.stop_at - driver.governor.braking_point - lead * driver.governor.motor.top_speed
   if ask_at <= odometer { layout.now } else { begun.passes(ask_at - 1) }
 }

@@ -77,11 +77,11 @@ fn Dispatcher.serve_queue(
     }
 
     route = network.routes[id]
-    if not @locks.reserve(train, route.request, occupied) {
+    if not @locks.reserve(train, route.course.request, occupied) {
       panic("a train is outside its reservation")
     }
 
-    for passage in route.passages { @holders[passage.section] = train }
+    for passage in route.course.passages { @holders[passage.section] = train }
     @places[train] = route.to
     _ = @queue.remove(position)
     return id
@@ -121,7 +121,7 @@ fn Dispatcher.conflict(self, network: Network, id: RouteId, earlier: [RouteId]) 
   }
 
   for other in earlier {
-    section = route.first_section_in(network.routes[other].request.sections) else continue
+    section = route.first_section_in(network.routes[other].course.request.sections) else continue
     return Obstacle { cause: :booked(network.routes[other].train), section }
   }
 

@@ -61,7 +61,7 @@ fn elsewhere(network: Network, edit traps: Traps) -> Haven? {
 
 fn wander(network: Network, traps: Traps, edit rng: Rng) -> (Position, List<RouteId>) {
   var position = Position.home(network), moves = List<RouteId>()
-  for _ in 0..=rng.below(network.places.size) {
+  for _ in 0..=rng.below(network.stage_count) {
     open = position.places.flat_map(place => network.places[place].routes).filter(id => {
       route = network.routes[id]
       position.blocker(route) is none and traps.ahead(network, position, route) is none

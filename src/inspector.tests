@@ -57,7 +57,8 @@ fn inspect_standing(railway: Railway, train: TrainId) {
 // The plain version of a move's rule, which uses no masks.
 pub fn is_open(network: Network, places: [PlaceId], route: Route) -> Bool {
   places[route.train] == route.from and places.all(place => {
-    place == route.from or route.passages.all(way => way.section != network.places[place].siding())
+    place == route.from
+      or route.course.passages.all(way => way.section != network.places[place].siding())
   })
 }
 

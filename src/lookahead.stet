@@ -32,7 +32,7 @@ pub fn Lookahead.new(plan: Plan, network: Network) -> Lookahead {
     way_out: found.approach,
     haven: found,
     traps,
-    max_steps: network.places.size + spare_steps,
+    max_steps: network.stage_count + spare_steps,
   }
 }
 

@@ -5,7 +5,7 @@ import ./interlocking { Request }
 import ./paths { Path }
 import ./plan { Action, Mistake, Plan, Train, TrainId }
 import ./track { End, Mask, Passage, SectionId, Track }
-import ./units { Delay }
+import ./units { Delay, Length }
 
 pub type PlaceId = Size
 pub type RouteId = Size
@@ -33,10 +33,8 @@ pub fn Place.dwell(self) -> Delay? {
   }
 }
 
-pub data Route {
-  train: TrainId,
-  from: PlaceId,
-  to: PlaceId,
+// The track that a route goes over. All of the routes that go that way share it.
+pub data Course {
   passages: List<Passage>,  // They begin after the siding that it's from.
   request: Request,
   sidings: List<SectionId>,  // The sections of its request where another train could be standing.
@@ -44,23 +42,41 @@ pub data Route {
   throw_time: Int,  // How long its slowest switch takes.
 }
 
+fn Course.new(track: Track, start: Passage, path: Path) -> Course {
+  request = path.request(track, start)
+  sections = request.sections.list()
+  Course {
+    passages: path.passages(),
+    request,
+    sidings: sections.filter(id => track.sections[id].kind is :siding),
+    length: path.length,
+    throw_time: sections.map(id => track.sections[id].throw_time()).max() else 0,
+  }
+}
+
+pub data Route { train: TrainId, from: PlaceId, to: PlaceId, course: Frozen<Course> }
+
 // Returns the first section of the mask that a train would need for this route.
 pub fn Route.first_section_in(self, mask: Mask) -> SectionId? {
-  if not mask.has_any(@request.sections) { return none }
-  @passages.first_where(
-    way => mask.has(way.section) and @request.sections.has(way.section)
+  if not mask.has_any(@course.request.sections) { return none }
+  @course.passages.first_where(
+    way => mask.has(way.section) and @course.request.sections.has(way.section)
   )?.section
 }
 
+// It only has the places that a train can get to by its routes. Each train's are together, and so
+// are each place's routes.
 pub type Network {
   pub readonly section_count: Size,
+  // How many stages were explored, which is the measure of a railway's size for the searches.
+  pub readonly stage_count: Size = 0,
   pub readonly places: List<Place> = [],
   pub readonly routes: List<Route> = [],
   pub readonly homes: List<PlaceId> = [],  // Where each train starts.
 }
 
 pub fn Network.new(plan: Plan) -> Network {
-  var network = Network { section_count: plan.track.sections.size }
+  var network = Network { section_count: plan.track.sections.size }, atlas: Atlas = Map()
   for id, train in plan.trains {
     check_sidings(plan.track, train)
     home = home_of(plan.track, train)
@@ -73,7 +89,7 @@ pub fn Network.new(plan: Plan) -> Network {
       }
     }
 
-    network.add(plan.track, id, Survey.new(plan.track, train, home))
+    network.add(id, Survey.new(plan.track, train, home, edit atlas))
   }
 
   network
@@ -82,24 +98,20 @@ pub fn Network.new(plan: Plan) -> Network {
 // Returns how each train stands at the start of the day.
 pub fn Network.starts(self) -> List<Passage> { @homes.map(home => @places[home].stage.departure) }
 
-fn Network.add(edit self, track: Track, train: TrainId, survey: Survey) {
-  first = @places.size
-  @homes.push(first)
-  for stage in survey.stages { @places.push(Place { train, stage }) }
+fn Network.add(edit self, train: TrainId, survey: Survey) {
+  @homes.push(@places.size)
+  @stage_count += survey.stages.size
+  is_reached = survey.reached()
+  var ids = List<PlaceId>()
+  for n, stage in survey.stages {
+    ids.push(@places.size)
+    if is_reached[n] { @places.push(Place { train, stage }) }
+  }
+
   for link in survey.links {
-    request = link.path.request(track, survey.stages[link.from].departure)
-    sections = request.sections.list()
-    @places[first + link.from].routes.push(@routes.size)
-    @routes.push(Route {
-      train,
-      from: first + link.from,
-      to: first + link.to,
-      passages: link.path.passages(),
-      request,
-      sidings: sections.filter(id => track.sections[id].kind is :siding),
-      length: link.path.length,
-      throw_time: sections.map(id => track.sections[id].throw_time()).max() else 0,
-    })
+    if not is_reached[link.from] { continue }
+    @places[ids[link.from]].routes.push(@routes.size)
+    @routes.push(Route { train, from: ids[link.from], to: ids[link.to], course: link.course })
   }
 }
 
@@ -140,10 +152,17 @@ fn is_allowed(track: Track, way: Passage) -> Bool {
 
 // One train's part of the graph. Its home is stage 0.
 type Survey { stages: List<Stage>, links: List<Link> }
-type Link { from: Size, to: Size, path: Path }
+type Link { from: Size, to: Size, course: Frozen<Course> }
 
-fn Survey.new(track: Track, train: Train, home: Stage) -> Survey {
-  var survey = explore(track, train, home)
+// The courses from each start, by the length of train that they were found for.
+type Atlas = Map<(Passage, Length), List<Frozen<Course>>>
+
+fn find_courses(track: Track, start: Passage, length: Length) -> List<Frozen<Course>> {
+  paths.find(track, start, length).map(path => Frozen.of(Course.new(track, start, path)))
+}
+
+fn Survey.new(track: Track, train: Train, home: Stage, edit atlas: Atlas) -> Survey {
+  var survey = explore(track, train, home, edit atlas)
   survey.check_calls(track, train, sidings_needed: :any)
   survey.keep_homeward_links(track)
   if survey.links.is_empty() {
@@ -157,18 +176,22 @@ fn Survey.new(track: Track, train: Train, home: Stage) -> Survey {
 }
 
 // Finds every stage that the train can get to.
-fn explore(track: Track, train: Train, home: Stage) -> Survey {
+fn explore(track: Track, train: Train, home: Stage, edit atlas: Atlas) -> Survey {
   var survey = Survey { stages: [home], links: [] }, ids = Map.of_pairs([(home, 0)])
-  var known_paths = Map<Passage, List<Path>>(), from = 0
+  var from = 0
+  alike = paths.shortest_alike(track, train.length)
   while from < survey.stages.size {
     stage = copy survey.stages[from]
     start = stage.departure
-    for path in known_paths.get_or_insert_by(start, () => paths.find(track, start, train.length)) {
-      next = stage_after(train, stage.next_call, path.last)
+    for course in atlas.get_or_insert_by((start, alike), () => find_courses(track, start, alike)) {
+      last = course.passages[course.passages.size - 1]
+      if not track.sections[last.section].can_hold(train.length) { panic("the trains are alike") }
+      if paths.runs_into_itself(track, start, last, course.length, train.length) { continue }
+      next = stage_after(train, stage.next_call, last)
       if not is_allowed(track, next.departure) { continue }
       to = ids.get_or_insert(next, survey.stages.size)
       if to == survey.stages.size { survey.stages.push(next) }
-      survey.links.push(Link { from, to, path })
+      survey.links.push(Link { from, to, course })
     }
 
     from += 1
@@ -195,13 +218,13 @@ fn stage_after(train: Train, next_call: Size, arrival: Passage) -> Stage {
 // running through a siding comes last, since it ties up the line on both sides of a station.
 fn Survey.keep_homeward_links(edit self, track: Track) {
   distances = @distances_home()
-  var ranked = List<((Int, Int), Link)>()
+  var ranked = List<((Int, Int, Int), Link)>()
   for link in @links {
     rest = if link.to == 0 { 0 } else { distances[link.to] else continue }
     is_nearer = distances[link.from] is some(whole) and rest < whole
     if not is_nearer and @stages[link.to].action is none { continue }
-    sidings_passed = link.path.before.count(way => track.sections[way.section].kind is :siding)
-    ranked.push(((sidings_passed, link.path.length + rest), link))
+    sidings = link.course.passages.count(way => track.sections[way.section].kind is :siding)
+    ranked.push(((link.from, sidings, link.course.length + rest), link))
   }
 
   ranked.sort_by(each => each.0)
@@ -215,8 +238,8 @@ fn Survey.distances_home(self) -> List<Int?> {
     has_changed = false
     for link in reverse @links {
       rest = if link.to == 0 { 0 } else { distances[link.to] else continue }
-      if distances[link.from] is some(known) and known <= link.path.length + rest { continue }
-      distances[link.from] = link.path.length + rest
+      if distances[link.from] is some(known) and known <= link.course.length + rest { continue }
+      distances[link.from] = link.course.length + rest
       has_changed = true
     }
   }
@@ -226,13 +249,18 @@ fn Survey.distances_home(self) -> List<Int?> {
 
 type Needed = any | every
 
-// Fails at the first call whose sidings the train can't get to.
-fn Survey.check_calls(self, track: Track, train: Train, sidings_needed: Needed) {
+// Says which stages the links lead to from home.
+fn Survey.reached(self) -> List<Bool> {
   edges = @links.map(link => (Int(link.from), Int(link.to)))
   stages = graph.Graph.from_edges(@stages.size, edges) else panic("a link joins two stages")
 
   // allow(slow-guard): the list that's checked has one item
-  is_reached = stages.reached([0])
+  stages.reached([0])
+}
+
+// Fails at the first call whose sidings the train can't get to.
+fn Survey.check_calls(self, track: Track, train: Train, sidings_needed: Needed) {
+  is_reached = @reached()
   var made = Set<(Int, SectionId)>()
   for link in @links {
     stage = @stages[link.to]

@@ -1,6 +1,6 @@
 // Finds the ways from a siding to the next ones that are long enough for a train.
 import ./interlocking { Request }
-import ./track { Mask, Passage, Track }
+import ./track { Mask, Passage, Track, clearance }
 import ./units { Length }
 
 // A row of short loops has exponentially many ways through it, so only the shortest few are kept.
@@ -31,9 +31,10 @@ pub fn find(track: Track, start: Passage, train_length: Length) -> List<Path> {
     if visits[path.last] > max_ways_through_a_section { continue }
     section = track.sections[path.last.section]
     if section.can_hold(train_length) {
-      runs_into_itself =
-        path.last.section == start.section and path.length - section.length < train_length
-      if not runs_into_itself { found.push(path) }
+      if not runs_into_itself(track, start, path.last, path.length, train_length) {
+        found.push(path)
+      }
+
       continue
     }
 
@@ -47,6 +48,30 @@ pub fn find(track: Track, start: Passage, train_length: Length) -> List<Path> {
   }
 
   found
+}
+
+// Returns true if a path comes back to the siding that it starts from before the train has left it.
+pub fn runs_into_itself(
+  track: Track,
+  start: Passage,
+  last: Passage,
+  length: Int,
+  train_length: Length,
+) -> Bool {
+  last.section == start.section and length - track.sections[start.section].length < train_length
+}
+
+// Returns the length of the shortest train that fits in just the same sidings as this one. Their
+// paths are the same too, apart from those on which the longer would run into itself.
+pub fn shortest_alike(track: Track, train_length: Length) -> Length {
+  var shortest: Length = 1_000
+  for section in track.sections {
+    if section.kind is :siding and not section.can_hold(train_length) {
+      shortest = max(shortest, section.length - 2 * clearance + 1)
+    }
+  }
+
+  shortest
 }
 
 fn is_shorter(a: Path, b: Path) -> Bool { a.length < b.length }

@@ -26,7 +26,7 @@ pub fn Position.has(self, network: Network, place: PlaceId) -> Bool {
 
 // Returns a train that stands on the route.
 pub fn Position.blocker(self, route: Route) -> TrainId? {
-  for siding in route.sidings {
+  for siding in route.course.sidings {
     if @occupants[siding] is some(train) { return train }
   }
 

@@ -29,8 +29,8 @@ pub fn Target.new(network: Network, places: [PlaceId]) -> Target {
   while has_changed {
     has_changed = false
     for route in reverse network.routes {
-      if distances[route.to] >= distances[route.from] - route.length { continue }
-      distances[route.from] = distances[route.to] + route.length
+      if distances[route.to] >= distances[route.from] - route.course.length { continue }
+      distances[route.from] = distances[route.to] + route.course.length
       has_changed = true
     }
   }

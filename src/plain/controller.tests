@@ -89,7 +89,9 @@ inline fn Controller.advance_phase(edit self, train: TrainId, edit layout: Layou
   match @drivers[train].phase {
     :running(ask_at) => if odometer >= ask_at { @ask(train, layout.now) }
     :asking => {}
-    :setting(route) => if not layout.moving.has_any(@network.routes[route].request.sections) {
+    :setting(route) => if not layout.moving.has_any(
+      @network.routes[route].course.request.sections
+    ) {
       @clear_to_go(train)
     }
     :stopping(dwell) => if odometer == @drivers[train].stop_at
@@ -111,7 +113,7 @@ fn Controller.extend_reservation(edit self, id: RouteId) {
   edit driver = @drivers[route.train]
   destination = @network.places[route.to].siding()
   var section = @network.places[route.from].siding()
-  for passage in route.passages {
+  for passage in route.course.passages {
     // A route round an oval may end in the siding that it starts from, which then stays reserved.
     if section != destination {
       driver.holdings.push_back(Holding { section, left_at: driver.reserved_to + driver.length })
@@ -134,7 +136,7 @@ fn Controller.clear_to_go(edit self, train: TrainId) {
     some(dwell) => :stopping(dwell)
     none => {
       // It asks in time for the next switches to have moved before it would have to brake.
-      lead = @network.routes[place.routes[0]].throw_time + ticks_to_answer
+      lead = @network.routes[place.routes[0]].course.throw_time + ticks_to_answer
       :running(
         driver.stop_at - driver.governor.braking_point - lead * driver.governor.motor.top_speed
       )

@@ -61,7 +61,7 @@ fn Dispatcher.serve_queue(edit self, network: Network, occupied: Mask) -> RouteI
     train = @queue[position].train
     id = @choose_route(network, train) else continue
     route = network.routes[id]
-    if not @locks.reserve(train, route.request, occupied) {
+    if not @locks.reserve(train, route.course.request, occupied) {
       panic("a train is outside its reservation")
     }
 
@@ -106,7 +106,7 @@ fn Dispatcher.conflict(self, network: Network, id: RouteId, earlier: [RouteId]) 
   }
 
   for other in earlier {
-    section = route.first_section_in(network.routes[other].request.sections) else continue
+    section = route.first_section_in(network.routes[other].course.request.sections) else continue
     return Obstacle { cause: :booked(network.routes[other].train), section }
   }
 
