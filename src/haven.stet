@@ -2,11 +2,11 @@
 // round in between. That's usually how they start. But on a crowded railway they may never all be
 // home at once again, though they can run all day, and then it's a position that they can get to.
 import random { Rng }
-import ./network { Network, RouteId }
+import ./network { Network, PlaceId, RouteId }
 import ./plan { Mistake, Plan, TrainId }
 import ./position { Position }
-import ./search { Goal, Outcome, Target }
-import ./traps { Traps }
+import ./search { Outcome }
+import ./searcher { Searcher }
 
 // The railway can't run without a haven, so these are generous. They add up to a few seconds.
 const steps_from_home = 1_000_000
@@ -14,7 +14,7 @@ const steps_from_elsewhere = 20_000
 const other_positions = 200
 
 pub data Haven {
-  target: Target,
+  places: List<PlaceId>,
   approach: List<RouteId>,  // The moves from home to here.
   // For each train, moves from here to here that include one of its own.
   tours: List<List<RouteId>>,
@@ -22,8 +22,9 @@ pub data Haven {
 
 type NoTour { train: TrainId, outcome: Outcome }
 
-pub fn find(plan: Plan, network: Network, edit traps: Traps) -> Haven {
-  at_home(network, edit traps) catch NoTour { train, outcome } {
+// Leaves the searcher aimed at the haven.
+pub fn find(plan: Plan, network: Network, edit searcher: Searcher) -> Haven {
+  at_home(network, edit searcher) catch NoTour { train, outcome } {
     line = plan.trains[train].line
     if outcome is :trapped(trap) {
       names = trap.map(place => plan.trains[network.places[place].train].name).join(", ")
@@ -34,24 +35,24 @@ pub fn find(plan: Plan, network: Network, edit traps: Traps) -> Haven {
     }
 
     name = plan.trains[train].name
-    elsewhere(network, edit traps) else fail Mistake {
+    elsewhere(network, edit searcher) else fail Mistake {
       line,
       message: "found no way for {name} to get round while the other trains keep running",
     }
   }
 }
 
-fn at_home(network: Network, edit traps: Traps) -> Haven {
-  find_tours(network, edit traps, Position.home(network), [], steps_from_home)
+fn at_home(network: Network, edit searcher: Searcher) -> Haven {
+  find_tours(network, edit searcher, Position.home(network), [], steps_from_home)
 }
 
 // Tries the ends of random walks. Those that end in a trap teach the later ones to keep out of it.
 // The seed is fixed, so a plan always runs the same way.
-fn elsewhere(network: Network, edit traps: Traps) -> Haven? {
+fn elsewhere(network: Network, edit searcher: Searcher) -> Haven? {
   var rng = random.new(0)
   for _ in 0..other_positions {
-    (position, approach) = wander(network, traps, edit rng)
-    return find_tours(network, edit traps, position, approach, steps_from_elsewhere) catch _ {
+    (position, approach) = wander(network, edit searcher, edit rng)
+    return find_tours(network, edit searcher, position, approach, steps_from_elsewhere) catch _ {
       continue
     }
   }
@@ -59,12 +60,12 @@ fn elsewhere(network: Network, edit traps: Traps) -> Haven? {
   none
 }
 
-fn wander(network: Network, traps: Traps, edit rng: Rng) -> (Position, List<RouteId>) {
+fn wander(network: Network, edit searcher: Searcher, edit rng: Rng) -> (Position, List<RouteId>) {
   var position = Position.home(network), moves = List<RouteId>()
   for _ in 0..=rng.below(network.stage_count) {
     open = position.places.flat_map(place => network.places[place].routes).filter(id => {
-      route = network.routes[id]
-      position.blocker(route) is none and traps.ahead(network, position, route) is none
+      position.blocker(network.routes[id]) is none
+        and searcher.trap_ahead(network, position, id) is none
     })
 
     id = rng.choice(open) else break
@@ -77,18 +78,18 @@ fn wander(network: Network, traps: Traps, edit rng: Rng) -> (Position, List<Rout
 
 fn find_tours(
   network: Network,
-  edit traps: Traps,
+  edit searcher: Searcher,
   position: Position,
   approach: [RouteId],
   max_steps: Int,
 ) -> Haven {
-  target = Target.new(network, position.places)
+  searcher.aim(network, position.places)
   var tours = List<List<RouteId>>()
   for train in 0..position.places.size {
-    outcome = search.find(network, edit traps, position, Goal { target, mover: train, max_steps })
+    outcome = searcher.find(network, position, train, max_steps)
     :found(moves) = outcome else fail NoTour { train, outcome }
     tours.push(moves)
   }
 
-  Haven { target, approach, tours }
+  Haven { places: position.places, approach, tours }
 }

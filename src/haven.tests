@@ -29,9 +29,9 @@ fn next_positions(network: Network, places: [PlaceId]) -> List<List<PlaceId>> {
 }
 
 fn expect_sound(network: Network, found: Haven) {
-  expect leads_to(network, network.homes, found.approach, found.target.places)
+  expect leads_to(network, network.homes, found.approach, found.places)
   for train, tour in found.tours {
-    expect leads_to(network, found.target.places, tour, found.target.places)
+    expect leads_to(network, found.places, tour, found.places)
     expect tour.any(id => network.routes[id].train == train)
   }
 }
@@ -40,8 +40,8 @@ test "a small plan is refused only if its trains can't run for ever" (seed: u64)
   set_time_limit(120s)
   parsed = plan.parse(samples.random_plan(seed, max_stations: 4, max_trains: 3))
   network = Network.new(parsed)
-  var traps = Traps.new(network)
-  found = find(parsed, network, edit traps) catch _ {
+  var searcher = Searcher.new(network)
+  found = find(parsed, network, edit searcher) catch _ {
     expect not can_run_for_ever(network)
     return
   }
@@ -73,9 +73,9 @@ const back_to_back = """
 test "trains keep running though they can never both be back where they started" {
   parsed = plan.parse(back_to_back)
   network = Network.new(parsed)
-  var traps = Traps.new(network)
-  found = find(parsed, network, edit traps)
-  expect found.target.places != network.homes
+  var searcher = Searcher.new(network)
+  found = find(parsed, network, edit searcher)
+  expect found.places != network.homes
   expect_sound(network, found)
   expect inspector.run_inspected(back_to_back, 600).controller.drivers
     .all(driver => driver.stop_count > 20)

@@ -5,8 +5,8 @@ import ./haven { Haven }
 import ./network { Network, RouteId }
 import ./plan { Plan, TrainId }
 import ./position { Position }
-import ./search { Goal }
-import ./traps { Trap, Traps }
+import ./searcher { Searcher }
+import ./traps { Trap }
 
 // A route that takes longer than this to judge is refused, which is always safe.
 const spare_steps = 1_000
@@ -19,19 +19,19 @@ pub type Lookahead {
   pub readonly position: Position,  // After all the routes that have been admitted.
   haven: Haven,
   way_out: List<RouteId>,  // From this position to the haven.
-  traps: Traps,
+  searcher: Searcher,
   max_steps: Int,
   refusals: Map<RouteId, Refusal> = Map(),  // In this position.
 }
 
 pub fn Lookahead.new(plan: Plan, network: Network) -> Lookahead {
-  var traps = Traps.new(network)
-  found = haven.find(plan, network, edit traps)
+  var searcher = Searcher.new(network)
+  found = haven.find(plan, network, edit searcher)
   Lookahead {
     position: Position.home(network),
     way_out: found.approach,
     haven: found,
-    traps,
+    searcher,
     max_steps: network.stage_count + spare_steps,
   }
 }
@@ -41,11 +41,10 @@ pub fn Lookahead.admit(edit self, network: Network, id: RouteId) -> Refusal? {
   route = network.routes[id]
   if @position.blocker(route) is not none { panic("a free route has no train on it") }
   if @refusals.get(id) is some(refusal) { return refusal }
-  if @traps.ahead(network, @position, route) is some(trap) { return :trap(trap) }
+  if @searcher.trap_ahead(network, @position, id) is some(trap) { return :trap(trap) }
 
   @position.play(network, route)
-  goal = Goal { target: @haven.target, max_steps: @max_steps }
-  refusal: Refusal = match search.find(network, edit @traps, @position, goal) {
+  refusal: Refusal = match @searcher.find(network, @position, none, @max_steps) {
     :found(moves) => {
       @way_out = moves
       @refusals.clear()
@@ -66,8 +65,7 @@ pub type Clearing { pub readonly moves: List<RouteId>, way_out: List<RouteId> }
 // Finds moves that let a train go on. There always are some, since at worst every train can go
 // to the haven, and the train's tour can follow.
 pub fn Lookahead.clearing_for(edit self, network: Network, train: TrainId) -> Clearing {
-  goal = Goal { target: @haven.target, mover: train, max_steps: @max_steps }
-  outcome = search.find(network, edit @traps, @position, goal)
+  outcome = @searcher.find(network, @position, train, @max_steps)
   var moves = if outcome is :found(quickest) { quickest } else { @way_out + @haven.tours[train] }
   own = moves.find_where(id => network.routes[id].train == train)
     else panic("a tour moves its train")

@@ -17,12 +17,7 @@ test "any train can be cleared to go, however soon the searches give up" (seed: 
     if rng.chance(0.2) {
       clearing = lookahead.clearing_for(network, train)
       expect clearing.moves.last() is some(last) and network.routes[last].train == train
-      expect leads_to(
-        network,
-        before,
-        clearing.moves + clearing.way_out,
-        lookahead.haven.target.places,
-      )
+      expect leads_to(network, before, clearing.moves + clearing.way_out, lookahead.haven.places)
       lookahead.admit_all(network, clearing)
     } else if is_open(network, before, network.routes[id]) {
       is_admitted = lookahead.admit(network, id) is none
@@ -30,8 +25,6 @@ test "any train can be cleared to go, however soon the searches give up" (seed: 
         == if is_admitted { network.routes[id].to } else { before[train] }
     }
 
-    expect leads_to(
-      network, lookahead.position.places, lookahead.way_out, lookahead.haven.target.places,
-    )
+    expect leads_to(network, lookahead.position.places, lookahead.way_out, lookahead.haven.places)
   }
 }

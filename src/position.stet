@@ -54,4 +54,4 @@ fn Position.move_train(edit self, network: Network, route: Route, to: PlaceId) {
   @key = @key_after(route)
 }
 
-fn hash(place: PlaceId) -> u64 { splitmix.mix(u64(place) + 1) }
+pub fn hash(place: PlaceId) -> u64 { splitmix.mix(u64(place) + 1) }

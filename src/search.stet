@@ -18,7 +18,8 @@ pub type Outcome =
 
 pub type Target {
   pub readonly places: List<PlaceId>,
-  distances: List<Int>,  // How far it is from each place to its train's place in the target.
+  // How far it is from each place to its train's place in the target.
+  pub readonly distances: List<Int>,
 }
 
 // Every train has to be able to get there, which it can if it got there from its home.

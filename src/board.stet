@@ -1,0 +1,332 @@
+// The quick search's position, and its choice of a move there. Each choice is the one that
+// search.stet makes, which explains the rules.
+import ./key_set { KeySet }
+import ./lanes { Lane, Tag, Tags, Trains, lane_count, lowest, only, without_lowest }
+import ./network { Network, PlaceId, RouteId }
+import ./position { hash }
+import ./search { Target }
+import ./shelves { Shelves }
+
+// Sidings are numbered from 1, and no train ever stands in 0.
+const siding_limit = 1_024
+type SidingId = u16 where it < siding_limit
+
+// What a search needs to know of a place.
+type Stand {
+  // The train with the highest rank leads. The low bits are its lane, and the rest are 0 at the
+  // target.
+  rank: i32 = 0,
+  first_move: u16 = 0,
+  end_move: u16 = 0,
+  siding: SidingId = 0,
+  place: u16 = 0,
+  tag: Tag = 0,
+}
+
+inline fn Stand.train(self) -> Lane { Int(@rank) & (lane_count - 1) }
+
+// What a search needs to know of a route.
+type Move {
+  key_change: u64,
+  to: Stand,
+  sidings: [SidingId; 2],
+  more_sidings: u16,  // Where any others begin in the board's list, or else 0.
+  setback: u8,        // For a train that isn't the leader.
+}
+
+// `watchers` are the trains whose jams have to be looked at again if the occupant changes.
+type Siding { occupant: Trains = 0, watchers: Trains = 0 }
+
+// The trains that close a train's routes, and those of them that close its first.
+type Jam { all: Trains = 0, first: Trains = 0 }
+
+pub type Choice = play(RouteId) | stuck | all_tried
+
+pub type Board {
+  stands: List<Stand> = [],
+  moves: List<Move> = [],
+  more_sidings: List<SidingId> = [],  // Each move's end with a 0.
+  shelves: Shelves,
+  trains: Trains,
+  // The position.
+  at: [Stand; lane_count] = [Stand {}; lane_count],
+  ranks: [i32; lane_count] = [0; lane_count],
+  pub readonly tags: Tags = [255; lane_count],
+  pub readonly key: u64 = 0,
+  sidings: [Siding; siding_limit] = [Siding {}; siding_limit],
+  // The trains that are known to be held by no more than two standing trains.
+  jammed: Trains = 0,
+  jams: [Jam; lane_count] = [Jam {}; lane_count],
+  // The last choice's leader, followed by the trains that it's waiting for.
+  group: [u8; lane_count] = [0; lane_count],
+  group_size: Size = 0,
+  queue: [Trains; lane_count + 2] = [0; lane_count + 2],
+}
+
+// Returns true if the railway is small enough for a board.
+pub fn fits(network: Network) -> Bool {
+  place_counts = network.places.chunks_by(place => place.train).map(places => places.size)
+  network.homes.size <= lane_count
+    and place_counts.all(count => count <= lanes.max_places_per_train)
+    and number_sidings(network).all(id => id < siding_limit)
+    and network.routes.sum(route => route.course.sidings.size + 1) < 65_535
+}
+
+// Numbers the sections that a train may stand in, and gives the others 0.
+fn number_sidings(network: Network) -> List<Int> {
+  var ids = List.filled(network.section_count, 0), count = 0
+  for place in network.places {
+    if ids[place.siding()] != 0 { continue }
+    count += 1
+    ids[place.siding()] = count
+  }
+
+  ids
+}
+
+// The board has to be aimed before it's used.
+pub fn Board.new(network: Network) -> Board {
+  trains = u32((1 << network.homes.size) - 1)
+  Board { shelves: Shelves.new(network.places.size), trains }
+}
+
+// Prepares for searches that end at the target, and puts the trains there.
+pub fn Board.aim(edit self, network: Network, target: Target) {
+  siding_ids = number_sidings(network)
+  ranks = rank_places(network, target)
+  @stands = List.filled_by(network.places.size, id => {
+    place = network.places[id]
+    Stand {
+      rank: i32(ranks[id] * lane_count + place.train),
+      first_move: u16(place.routes[0]),
+      end_move: u16(place.routes[0] + place.routes.size),
+      siding: u16(siding_ids[place.siding()]),
+      place: u16(id),
+      tag: u8(id - network.homes[place.train] + 1),
+    }
+  })
+
+  @more_sidings = [0]
+  @moves.clear()
+  @moves.reserve(network.routes.size)
+  for route in network.routes {
+    var sidings = route.course.sidings.map(section => SidingId(siding_ids[section]))
+    sidings.retain(id => id != 0)
+    more_sidings = if sidings.size > 2 { @more_sidings.size } else { 0 }
+    if sidings.size > 2 { @more_sidings.extend(sidings[2..] + [0]) }
+    overshoots = target.distances[route.to] > target.distances[route.from]
+    @moves.push(Move {
+      key_change: hash(route.from) ^ hash(route.to),
+      to: @stands[route.to],
+      sidings: [sidings.get(0) else 0, sidings.get(1) else 0],
+      more_sidings: u16(more_sidings),
+      setback: if route.from == target.places[route.train] { 2 } else { u8(Int(overshoots)) },
+    })
+  }
+
+  @place_all(target.places)
+}
+
+// The farther a place is from the target, the higher it ranks. In a tie, the first train's does.
+fn rank_places(network: Network, target: Target) -> List<Int> {
+  var order = List.filled_by(network.places.size, id => network.places.size - 1 - id)
+  order.sort_by_int(id => target.distances[id])
+  var ranks = List.filled(order.size, 0)
+  for rank, id in order {
+    if target.distances[id] > 0 { ranks[id] = rank }
+  }
+
+  ranks
+}
+
+// Puts every train at its place.
+pub fn Board.place_all(edit self, places: [PlaceId]) {
+  for stand in @at[..places.size] { @sidings[stand.siding].occupant = 0 }
+  @key = 0
+  @jammed = 0
+  for train, place in places {
+    stand = @stands[place]
+    @at[train] = stand
+    @ranks[train] = stand.rank
+    @tags[train] = stand.tag
+    @key ^= hash(place)
+    @sidings[stand.siding].occupant = only(train)
+  }
+}
+
+pub inline fn Board.place_of(self, train: Lane) -> PlaceId { @at[train].place }
+
+pub inline fn Board.mover_of(self, id: RouteId) -> Lane { @moves[id].to.train() }
+
+pub inline fn Board.play(edit self, id: RouteId) {
+  @key ^= @moves[id].key_change
+  @move_train(copy @moves[id].to)
+}
+
+pub inline fn Board.undo(edit self, id: RouteId, from: PlaceId) {
+  @key ^= @moves[id].key_change
+  @move_train(copy @stands[from])
+}
+
+// The rows are written whole, since a vector is slow to load just after one of its lanes is stored.
+inline fn Board.move_train(edit self, to: Stand) {
+  train = to.train()
+  from = @at[train].siding
+  @jammed &= ~(@sidings[from].watchers | @sidings[to.siding].watchers | only(train))
+  @sidings[from] = Siding {}
+  @sidings[to.siding] = Siding { occupant: only(train) }
+  @at[train] = to
+  for k in 0..lane_count {
+    @tags[k] = if u8(k) == u8(train) { to.tag } else { @tags[k] }
+  }
+
+  for k in 0..lane_count {
+    @ranks[k] = if i32(k) == i32(train) { to.rank } else { @ranks[k] }
+  }
+}
+
+// Returns the train that has farthest to go, or none if they're all at the target.
+pub inline fn Board.leader(self) -> Lane? {
+  var highest: i32 = 0
+  for k in 0..lane_count { highest = max(highest, @ranks[k]) }
+  if highest < lane_count { none } else { Int(highest) & (lane_count - 1) }
+}
+
+// Returns the trains in a known trap that the route would complete, if there's one.
+pub inline fn Board.trap_ahead(edit self, id: RouteId) -> Trains {
+  @shelves.ahead(@moves[id].to.place, @moves[id].to.train(), @tags)
+}
+
+// `owes` says that the leader is the search's mover, and has yet to move.
+pub inline fn Board.choose(edit self, leader: Lane, owes: Bool, seen: KeySet) -> Choice {
+  // The queue has sets of trains, each of which is taken in order.
+  var members = only(leader), current = members, head = 0, tail = 0, size = 0
+  var best = -1, best_setback = 4, can_move = false
+  loop {
+    train = lowest(current)
+    @group[size] = u8(train)
+    size += 1
+    if @jammed & only(train) != 0 {
+      jam = @jams[train]
+      enqueue(edit @queue, edit tail, edit members, jam.first)
+      enqueue(edit @queue, edit tail, edit members, jam.all)
+    } else {
+      var jam = Jam {}, is_held = true
+      still_owes = u64(owes & (train != leader))
+      for id in Int(@at[train].first_move)..Int(@at[train].end_move) {
+        var closers = @blocker(id, train)
+        if closers == 0 {
+          is_held = false
+          closers = @shelves.ahead(@moves[id].to.place, train, @tags)
+        }
+
+        if closers != 0 {
+          jam = jam.joined(closers)
+          enqueue(edit @queue, edit tail, edit members, closers)
+          continue
+        }
+
+        can_move = true
+        if seen.has(@key ^ @moves[id].key_change ^ still_owes) { continue }
+        setback = Int(@moves[id].setback) * (if train != leader { 1 } else if owes { 0 } else { 3 })
+        if setback == 0 { return :play(id) }
+        if setback < best_setback { (best, best_setback) = (id, setback) }
+      }
+
+      @note_jam(train, jam, is_held)
+    }
+
+    current = without_lowest(current)
+    is_spent = current == 0
+    if is_spent & (head == tail) { break }
+    current |= @queue[head] & (0 -% u32(is_spent))
+    head += Int(is_spent)
+  }
+
+  @group_size = size
+  if not can_move { return :stuck }
+  if best >= 0 { return :play(best) }
+  @any_new_move(@trains & ~members & ~@jammed, @key ^ u64(owes), seen)
+}
+
+inline fn enqueue(
+  edit queue: [Trains; lane_count + 2],
+  edit tail: Int,
+  edit members: Trains,
+  trains: Trains,
+) {
+  newcomers = trains & ~members
+  queue[tail] = newcomers
+  tail += Int(newcomers != 0)
+  members |= trains
+}
+
+inline fn Jam.joined(self, closers: Trains) -> Jam {
+  Jam { all: @all | closers, first: if @all == 0 { closers } else { @first } }
+}
+
+// `is_held` says that a train stands on every one of its routes.
+inline fn Board.note_jam(edit self, train: Lane, jam: Jam, is_held: Bool) {
+  @jams[train] = jam
+  @jammed |= u32(is_held & (jam.all.count_ones() <= 2)) << train
+}
+
+// Returns the first train that stands on the route, if there's one.
+inline fn Board.blocker(edit self, id: RouteId, watcher: Lane) -> Trains {
+  [near, far] = @moves[id].sidings
+  @sidings[near].watchers |= only(watcher)
+  @sidings[far].watchers |= only(watcher)
+  first = @sidings[near].occupant
+  var blocker = first | (@sidings[far].occupant & (0 -% u32(first == 0)))
+  var more = Int(@moves[id].more_sidings)
+  while more != 0 and blocker == 0 and @more_sidings[more] != 0 {
+    @sidings[@more_sidings[more]].watchers |= only(watcher)
+    blocker = @sidings[@more_sidings[more]].occupant
+    more += 1
+  }
+
+  blocker
+}
+
+inline fn Board.any_new_move(edit self, trains: Trains, key: u64, seen: KeySet) -> Choice {
+  var left = trains
+  while left != 0 {
+    train = lowest(left)
+    left = without_lowest(left)
+    var jam = Jam {}, is_held = true
+    for id in Int(@at[train].first_move)..Int(@at[train].end_move) {
+      blocker = @blocker(id, train)
+      jam = jam.joined(blocker)
+      if blocker != 0 { continue }
+      is_held = false
+      if seen.has(key ^ @moves[id].key_change) { continue }
+      if @shelves.ahead(@moves[id].to.place, train, @tags) == 0 { return :play(id) }
+    }
+
+    @note_jam(train, jam, is_held)
+  }
+
+  :all_tried
+}
+
+// After a choice that was stuck, records the smallest part of the group that waits for nobody else,
+// and returns it.
+pub simd fn Board.learn(edit self) -> Trains {
+  // This is Warshall's algorithm.
+  var waits_for = [Trains(0); lane_count]
+  for k in 0..lane_count { waits_for[k] = @jams[k].all | (u32(1) << k) }
+  for train in @group[..@group_size] {
+    (bit, beyond) = (only(train), waits_for[train])
+    for k in 0..lane_count {
+      waits_for[k] |= if waits_for[k] & bit != 0 { beyond } else { 0 }
+    }
+  }
+
+  var smallest = waits_for[@group[0]]
+  for train in @group[..@group_size] {
+    if waits_for[train].count_ones() < smallest.count_ones() { smallest = waits_for[train] }
+  }
+
+  @shelves.add(smallest, @tags, train => @at[train].place)
+  smallest
+}

@@ -1,0 +1,55 @@
+// Searches one railway again and again, and keeps the traps that it learns. The quick search does
+// that if the railway fits on a board, and the plain one, with the same results, if it doesn't.
+import ./board
+import ./network { Network, PlaceId, RouteId }
+import ./plan { TrainId }
+import ./position { Position }
+import ./quick_search { QuickSearch }
+import ./search { Goal, Outcome, Target }
+import ./traps { Trap, Traps }
+
+type Engine = quick(Box<QuickSearch>) | plain(Traps)
+
+pub type Searcher { pub readonly target: Target, engine: Engine }
+
+// Its first target is the trains' homes.
+pub fn Searcher.new(network: Network) -> Searcher {
+  target = Target.new(network, network.homes)
+  if not board.fits(network) {
+    return Searcher { target, engine: :plain(Traps.new(network)) }
+  }
+
+  var quick = Box.of(QuickSearch.new(network))
+  quick.aim(network, target)
+  Searcher { target, engine: :quick(quick) }
+}
+
+pub fn Searcher.aim(edit self, network: Network, places: [PlaceId]) {
+  if places == @target.places { return }
+  @target = Target.new(network, places)
+  if edit @engine is :quick(quick) { quick.aim(network, @target) }
+}
+
+// Returns a known trap that the route would complete.
+pub fn Searcher.trap_ahead(edit self, network: Network, position: Position, id: RouteId) -> Trap? {
+  match edit @engine {
+    :quick(quick) => quick.trap_ahead(network, position.places, id)
+    :plain(traps) => traps.ahead(network, position, network.routes[id])
+  }
+}
+
+// Looks for moves to the target. If there's a `mover`, it has to move, and does so as early as it
+// can.
+pub fn Searcher.find(
+  edit self,
+  network: Network,
+  start: Position,
+  mover: TrainId?,
+  max_steps: Int,
+) -> Outcome {
+  match edit @engine {
+    :quick(quick) => quick.find(start.places, mover, max_steps)
+    :plain(traps) =>
+      search.find(network, edit traps, start, Goal { target: @target, mover, max_steps })
+  }
+}

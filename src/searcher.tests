@@ -1,0 +1,45 @@
+import random
+import ./inspector { is_open }
+import ./plan
+import ./samples
+
+// Takes a random walk, and expects the quick search to agree with the plain one all along it.
+fn compare(text: Str, seed: u64, moves: Int) {
+  network = Network.new(plan.parse(text))
+  var searcher = Searcher.new(network), traps = Traps.new(network)
+  var rng = random.new(seed), position = Position.home(network)
+  expect searcher.engine is :quick(_)
+  for _ in 0..moves {
+    open = position.places
+      .flat_map(place => network.places[place].routes)
+      .filter(id => is_open(network, position.places, network.routes[id]))
+    id = rng.choice(open) else return
+    route = network.routes[id]
+    expect searcher.trap_ahead(network, position, id) == traps.ahead(network, position, route)
+
+    position.play(network, route)
+    mover: TrainId? = if rng.chance(0.2) { rng.below(network.homes.size) } else { none }
+    max_steps = if rng.chance(0.3) { rng.below(100) } else { 500 }
+    goal = Goal { target: searcher.target, mover, max_steps }
+    expected = search.find(network, edit traps, position, goal)
+    expect searcher.find(network, position, mover, max_steps) == expected
+    if expected is not :found(_) and rng.chance(0.95) { position.undo(network, route) }
+    if expected is :found(_) and rng.chance(0.01) { searcher.aim(network, position.places) }
+  }
+}
+
+test "the quick search agrees with the plain one on small railways" (seed: u64) {
+  compare(samples.random_plan(seed, max_stations: 6, max_trains: 5), seed, moves: 200)
+}
+
+test "the quick search agrees with the plain one where traps have to be forgotten" (seed: u64) {
+  set_time_limit(120s)
+  compare(samples.random_plan(seed, max_stations: 20, max_trains: 16), seed, moves: 100)
+}
+
+test "the quick search agrees with the plain one on tangles of track" (seed: u64) {
+  var rng = random.new(seed)
+  for _ in 0..100 {
+    compare(samples.tangle(edit rng), seed, moves: 30) catch _ {}
+  }
+}
