@@ -40,7 +40,8 @@ type Siding { occupant: Trains = 0, watchers: Trains = 0 }
 // The trains that close a train's routes, and those of them that close its first.
 type Jam { all: Trains = 0, first: Trains = 0 }
 
-pub type Choice = play(RouteId) | stuck | all_tried
+// A natural move is one that any search would choose here, wherever it had been before.
+pub type Choice = play(RouteId, is_natural: Bool) | stuck | all_tried
 
 pub type Board {
   stands: List<Stand> = [],
@@ -201,7 +202,7 @@ pub inline fn Board.trap_ahead(edit self, id: RouteId) -> Trains {
 pub inline fn Board.choose(edit self, leader: Lane, owes: Bool, seen: KeySet) -> Choice {
   // The queue has sets of trains, each of which is taken in order.
   var members = only(leader), current = members, head = 0, tail = 0, size = 0
-  var best = -1, best_setback = 4, can_move = false
+  var best = -1, best_setback = 4, is_natural = true
   loop {
     train = lowest(current)
     @group[size] = u8(train)
@@ -226,10 +227,13 @@ pub inline fn Board.choose(edit self, leader: Lane, owes: Bool, seen: KeySet) ->
           continue
         }
 
-        can_move = true
-        if seen.has(@key ^ @moves[id].key_change ^ still_owes) { continue }
+        if seen.has(@key ^ @moves[id].key_change ^ still_owes) {
+          is_natural = false
+          continue
+        }
+
         setback = Int(@moves[id].setback) * (if train != leader { 1 } else if owes { 0 } else { 3 })
-        if setback == 0 { return :play(id) }
+        if setback == 0 { return :play(id, is_natural) }
         if setback < best_setback { (best, best_setback) = (id, setback) }
       }
 
@@ -244,8 +248,8 @@ pub inline fn Board.choose(edit self, leader: Lane, owes: Bool, seen: KeySet) ->
   }
 
   @group_size = size
-  if not can_move { return :stuck }
-  if best >= 0 { return :play(best) }
+  if best >= 0 { return :play(best, is_natural) }
+  if is_natural { return :stuck }
   @any_new_move(@trains & ~members & ~@jammed, @key ^ u64(owes), seen)
 }
 
@@ -300,7 +304,7 @@ inline fn Board.any_new_move(edit self, trains: Trains, key: u64, seen: KeySet) 
       if blocker != 0 { continue }
       is_held = false
       if seen.has(key ^ @moves[id].key_change) { continue }
-      if @shelves.ahead(@moves[id].to.place, train, @tags) == 0 { return :play(id) }
+      if @shelves.ahead(@moves[id].to.place, train, @tags) == 0 { return :play(id, false) }
     }
 
     @note_jam(train, jam, is_held)

@@ -6,10 +6,11 @@
 // them.
 import ./interlocking { Interlocking, Request }
 import ./logbook { Cause, Logbook, Obstacle }
-import ./lookahead { Lookahead, Refusal }
+import ./lookahead { Lookahead }
 import ./network { Network, PlaceId, Route, RouteId }
 import ./plan { Plan, TrainId }
 import ./track { Mask, SectionId }
+import ./traps { Refusal }
 import ./units { never_tick, ticks_per_second }
 
 const patience = 60 * ticks_per_second

@@ -6,19 +6,16 @@ import ./network { Network, RouteId }
 import ./plan { Plan, TrainId }
 import ./position { Position }
 import ./searcher { Searcher }
-import ./traps { Trap }
+import ./traps { Refusal }
 
 // A route that takes longer than this to judge is refused, which is always safe.
 const spare_steps = 1_000
 
-pub type Refusal =
-  | trap(Trap)
-  | no_way_out  // None was found, at least.
-
 pub type Lookahead {
   pub readonly position: Position,  // After all the routes that have been admitted.
   haven: Haven,
-  way_out: List<RouteId>,  // From this position to the haven.
+  // The moves from this position to the haven, unless the searcher has them.
+  own_way_out: List<RouteId>?,
   searcher: Searcher,
   max_steps: Int,
   refusals: Map<RouteId, Refusal> = Map(),  // In this position.
@@ -29,7 +26,7 @@ pub fn Lookahead.new(plan: Plan, network: Network) -> Lookahead {
   found = haven.find(plan, network, edit searcher)
   Lookahead {
     position: Position.home(network),
-    way_out: found.approach,
+    own_way_out: found.approach,
     haven: found,
     searcher,
     max_steps: network.stage_count + spare_steps,
@@ -44,20 +41,19 @@ pub fn Lookahead.admit(edit self, network: Network, id: RouteId) -> Refusal? {
   if @searcher.trap_ahead(network, @position, id) is some(trap) { return :trap(trap) }
 
   @position.play(network, route)
-  refusal: Refusal = match @searcher.find(network, @position, none, @max_steps) {
-    :found(moves) => {
-      @way_out = moves
-      @refusals.clear()
-      return none
-    }
-    :trapped(trap) => :trap(trap)
-    :no_way | :out_of_steps => :no_way_out
+  refusal = @searcher.find_way_out(network, @position, @max_steps) else {
+    @own_way_out = none
+    @refusals.clear()
+    return none
   }
 
   @position.undo(network, route)
   @refusals[id] = refusal
   refusal
 }
+
+// Returns moves from this position to the haven.
+fn Lookahead.way_out(self) -> List<RouteId> { @own_way_out else @searcher.way_out() }
 
 // Moves that end with one by a particular train, and a way to the haven after them.
 pub type Clearing { pub readonly moves: List<RouteId>, way_out: List<RouteId> }
@@ -66,7 +62,7 @@ pub type Clearing { pub readonly moves: List<RouteId>, way_out: List<RouteId> }
 // to the haven, and the train's tour can follow.
 pub fn Lookahead.clearing_for(edit self, network: Network, train: TrainId) -> Clearing {
   outcome = @searcher.find(network, @position, train, @max_steps)
-  var moves = if outcome is :found(quickest) { quickest } else { @way_out + @haven.tours[train] }
+  var moves = if outcome is :found(quickest) { quickest } else { @way_out() + @haven.tours[train] }
   own = moves.find_where(id => network.routes[id].train == train)
     else panic("a tour moves its train")
   way_out = moves.split_off(own + 1)
@@ -76,6 +72,6 @@ pub fn Lookahead.clearing_for(edit self, network: Network, train: TrainId) -> Cl
 // Takes all of a clearing's routes. It has to have been found in this position.
 pub fn Lookahead.admit_all(edit self, network: Network, clearing: Clearing) {
   for id in clearing.moves { @position.play(network, network.routes[id]) }
-  @way_out = clearing.way_out
+  @own_way_out = clearing.way_out
   @refusals.clear()
 }

@@ -25,6 +25,6 @@ test "any train can be cleared to go, however soon the searches give up" (seed: 
         == if is_admitted { network.routes[id].to } else { before[train] }
     }
 
-    expect leads_to(network, lookahead.position.places, lookahead.way_out, lookahead.haven.places)
+    expect leads_to(network, lookahead.position.places, lookahead.way_out(), lookahead.haven.places)
   }
 }

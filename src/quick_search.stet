@@ -1,22 +1,42 @@
 // The search of search.stet, for a railway that fits on a board. It takes the very same steps, so
 // it has the same outcome and learns the same traps.
+//
+// It only skips steps whose result it knows. Until a trap is learned, natural moves from a position
+// always go the same way. If they lead to the target they can't pass any position twice, so a
+// search that has made only natural moves can't be turned aside from them by where it has been.
 import ./board { Board }
 import ./key_set { KeySet }
 import ./lanes { Lane, Trains, lane_count, only }
+import ./memo { Landmark, Memo, Way }
 import ./network { Network, PlaceId, RouteId }
 import ./plan { TrainId }
 import ./search { Outcome, Target }
-import ./traps { Trap }
+import ./traps { Refusal, Trap }
 
-type Played { route: u16, from: u16 }
+// About one position in this many is looked up and remembered.
+const landmark_spacing = 8
 
-pub type QuickSearch { board: Board, seen: KeySet = KeySet.new(), played: List<Played> = [] }
-
-pub fn QuickSearch.new(network: Network) -> QuickSearch {
-  QuickSearch { board: Board.new(network) }
+pub type QuickSearch {
+  board: Board,
+  memo: Memo,
+  way_out: List<Way> = [],  // The last that `find_way_out` found.
+  // These are for the search that's going on.
+  seen: KeySet = KeySet.new(),
+  moves: List<u16> = [],
+  origins: List<u16> = [],         // The place that each of the moves is from.
+  landmarks: List<Landmark> = [],  // Those since the last step that wasn't natural.
 }
 
-pub fn QuickSearch.aim(edit self, network: Network, target: Target) { @board.aim(network, target) }
+type Ending = found(Way) | trapped(Trains) | no_way | out_of_steps
+
+pub fn QuickSearch.new(network: Network) -> QuickSearch {
+  QuickSearch { board: Board.new(network), memo: Memo.new(network.places.size) }
+}
+
+pub fn QuickSearch.aim(edit self, network: Network, target: Target) {
+  @board.aim(network, target)
+  @memo.forget()
+}
 
 // Returns a known trap that the route would complete.
 pub simd fn QuickSearch.trap_ahead(
@@ -41,58 +61,107 @@ fn trap_of(members: Trains, places: [PlaceId]) -> Trap {
   trap
 }
 
-pub simd fn QuickSearch.find(
+pub fn QuickSearch.find(edit self, places: [PlaceId], mover: TrainId?, max_steps: Int) -> Outcome {
+  @memo.tidy(@way_out)
+  match @search(places, mover, max_steps) {
+    :found(way) => :found(@memo.moves_of(way).map(id => RouteId(id)))
+    :trapped(members) => :trapped(trap_of(members, places))
+    :no_way => :no_way
+    :out_of_steps => :out_of_steps
+  }
+}
+
+// Searches with no mover, and keeps the moves for `way_out`.
+pub fn QuickSearch.find_way_out(edit self, places: [PlaceId], max_steps: Int) -> Refusal? {
+  @memo.tidy(@way_out)
+  match @search(places, none, max_steps) {
+    :found(way) => {
+      @way_out.clear()
+      @way_out.push(way)
+      none
+    }
+    :trapped(members) => :trap(trap_of(members, places))
+    :no_way | :out_of_steps => :no_way_out
+  }
+}
+
+pub fn QuickSearch.way_out(self) -> List<RouteId> {
+  @way_out.flat_map(way => @memo.moves_of(way).map(id => RouteId(id)))
+}
+
+simd fn QuickSearch.search(
   edit self,
   places: [PlaceId],
   mover: TrainId?,
   max_steps: Int,
-) -> Outcome {
+) -> Ending {
   @board.place_all(places)
-  @played.clear()
+  if mover is none and @memo.way_from(@board.tags, @board.key) is some(way) {
+    return if way.size < max_steps { :found(way) } else { :out_of_steps }
+  }
+
+  @moves.clear()
+  @origins.clear()
+  @landmarks.clear()
   @seen.clear()
+  @seen.add(@board.key ^ u64(mover is not none))
 
   // The mover owes a move until there are more than this many.
-  var owing_until = if mover is none { -1 } else { Int.max_value() }
+  var owing_until = if mover is none { -1 } else { Int.max_value() }, is_all_natural = true
   debtor = Lane(mover else 0)
-  @seen.add(@board.key ^ u64(mover is not none))
-  for _ in 0..max_steps {
-    owes = @played.size <= owing_until
-    leader = if owes {
-      debtor
-    } else {
-      @board.leader() else return :found(@played.map(move => RouteId(move.route)))
+  for step in 0..max_steps {
+    owes = @moves.size <= owing_until
+    leader = if owes { debtor } else { @board.leader() else return @remember(Way {}) }
+    if (@board.key % landmark_spacing == 0 or step == 0) and not owes {
+      if is_all_natural and @memo.way_from(@board.tags, @board.key) is some(rest) {
+        found = @remember(rest)
+        return if step + rest.size < max_steps { found } else { :out_of_steps }
+      }
+
+      @landmarks.push(Landmark { tags: @board.tags, key: @board.key, moves_before: @moves.size })
     }
 
     match @board.choose(leader, owes, @seen) {
-      :play(id) => {
+      :play(id, is_natural) => {
         train = @board.mover_of(id)
         if owes {
-          owing_until = if train == debtor { @played.size } else { Int.max_value() }
+          owing_until = if train == debtor { @moves.size } else { Int.max_value() }
         }
 
-        @played.push(Played { route: u16(id), from: u16(@board.place_of(train)) })
+        @moves.push(u16(id))
+        @origins.push(u16(@board.place_of(train)))
         @board.play(id)
-        @seen.add(@board.key ^ u64(@played.size <= owing_until))
+        @seen.add(@board.key ^ u64(@moves.size <= owing_until))
+        if is_natural { continue }
       }
       :all_tried => if @undo() is none { return :no_way }
       :stuck => {
         members = @board.learn()
+        @memo.forget()
         loop {
-          moved = @undo() else return :trapped(trap_of(members, places))
+          moved = @undo() else return :trapped(members)
           if moved & members != 0 { break }
         }
       }
     }
+
+    is_all_natural = false
+    @landmarks.clear()
   }
 
   :out_of_steps
 }
 
+fn QuickSearch.remember(edit self, rest: Way) -> Ending {
+  :found(@memo.add(@moves, rest, @landmarks))
+}
+
 // Takes back the last move, if there's one. Returns its train, unless that only went round an oval.
 inline fn QuickSearch.undo(edit self) -> Trains? {
-  move = try @played.pop()
-  train = @board.mover_of(move.route)
-  has_moved = @board.place_of(train) != move.from
-  @board.undo(move.route, move.from)
+  id = try @moves.pop()
+  from = try @origins.pop()
+  train = @board.mover_of(id)
+  has_moved = @board.place_of(train) != from
+  @board.undo(id, from)
   u32(has_moved) << train
 }

@@ -6,9 +6,9 @@ import ./plan { TrainId }
 import ./position { Position }
 import ./quick_search { QuickSearch }
 import ./search { Goal, Outcome, Target }
-import ./traps { Trap, Traps }
+import ./traps { Refusal, Trap, Traps }
 
-type Engine = quick(Box<QuickSearch>) | plain(Traps)
+type Engine = quick(Box<QuickSearch>) | plain(Traps, way_out: List<RouteId>)
 
 pub type Searcher { pub readonly target: Target, engine: Engine }
 
@@ -16,7 +16,7 @@ pub type Searcher { pub readonly target: Target, engine: Engine }
 pub fn Searcher.new(network: Network) -> Searcher {
   target = Target.new(network, network.homes)
   if not board.fits(network) {
-    return Searcher { target, engine: :plain(Traps.new(network)) }
+    return Searcher { target, engine: :plain(Traps.new(network), []) }
   }
 
   var quick = Box.of(QuickSearch.new(network))
@@ -34,7 +34,7 @@ pub fn Searcher.aim(edit self, network: Network, places: [PlaceId]) {
 pub fn Searcher.trap_ahead(edit self, network: Network, position: Position, id: RouteId) -> Trap? {
   match edit @engine {
     :quick(quick) => quick.trap_ahead(network, position.places, id)
-    :plain(traps) => traps.ahead(network, position, network.routes[id])
+    :plain(traps, _) => traps.ahead(network, position, network.routes[id])
   }
 }
 
@@ -49,7 +49,39 @@ pub fn Searcher.find(
 ) -> Outcome {
   match edit @engine {
     :quick(quick) => quick.find(start.places, mover, max_steps)
-    :plain(traps) =>
+    :plain(traps, _) =>
       search.find(network, edit traps, start, Goal { target: @target, mover, max_steps })
+  }
+}
+
+// Looks for moves to the target, and says why not if there are none. It's quicker than `find`,
+// since it only lists the moves if `way_out` asks for them.
+pub inline fn Searcher.find_way_out(
+  edit self,
+  network: Network,
+  start: Position,
+  max_steps: Int,
+) -> Refusal? {
+  match edit @engine {
+    :quick(quick) => quick.find_way_out(start.places, max_steps)
+    :plain(traps, way_out) => match search.find(network, edit traps, start, Goal {
+      target: @target,
+      max_steps,
+    }) {
+      :found(moves) => {
+        way_out = moves
+        none
+      }
+      :trapped(trap) => :trap(trap)
+      :no_way | :out_of_steps => :no_way_out
+    }
+  }
+}
+
+// Returns the last moves that `find_way_out` found.
+pub fn Searcher.way_out(self) -> List<RouteId> {
+  match @engine {
+    :quick(quick) => quick.way_out()
+    :plain(_, way_out) => way_out
   }
 }

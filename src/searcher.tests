@@ -7,7 +7,7 @@ import ./samples
 fn compare(text: Str, seed: u64, moves: Int) {
   network = Network.new(plan.parse(text))
   var searcher = Searcher.new(network), traps = Traps.new(network)
-  var rng = random.new(seed), position = Position.home(network)
+  var rng = random.new(seed), position = Position.home(network), way_out = List<RouteId>()
   expect searcher.engine is :quick(_)
   for _ in 0..moves {
     open = position.places
@@ -22,9 +22,24 @@ fn compare(text: Str, seed: u64, moves: Int) {
     max_steps = if rng.chance(0.3) { rng.below(100) } else { 500 }
     goal = Goal { target: searcher.target, mover, max_steps }
     expected = search.find(network, edit traps, position, goal)
-    expect searcher.find(network, position, mover, max_steps) == expected
+    if mover is none and rng.chance(0.8) {
+      expect searcher.find_way_out(network, position, max_steps) == refusal_for(expected)
+      if expected is :found(found) { way_out = found }
+    } else {
+      expect searcher.find(network, position, mover, max_steps) == expected
+    }
+
+    expect searcher.way_out() == way_out
     if expected is not :found(_) and rng.chance(0.95) { position.undo(network, route) }
     if expected is :found(_) and rng.chance(0.01) { searcher.aim(network, position.places) }
+  }
+}
+
+fn refusal_for(outcome: Outcome) -> Refusal? {
+  match outcome {
+    :found(_) => none
+    :trapped(trap) => :trap(trap)
+    :no_way | :out_of_steps => :no_way_out
   }
 }
 

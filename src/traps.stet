@@ -7,6 +7,11 @@ import ./position { Position }
 
 pub type Trap = List<PlaceId>
 
+// Why a route isn't safe to take.
+pub type Refusal =
+  | trap(Trap)
+  | no_way_out  // None was found, at least.
+
 // A crowded single line has too many traps to look through. Forgetting one is safe, since it only
 // means that a search has to find it again.
 const max_traps_per_place = 32
