@@ -1,7 +1,7 @@
 // The quick search's position, and its choice of a move there. Each choice is the one that
 // search.stet makes, which explains the rules.
 import ./key_set { KeySet }
-import ./lanes { Lane, Tag, Tags, Trains, lane_count, lowest, only, without_lowest }
+import ./lanes { Lane, Tag, Tags, Trains, for_each, lane_count, lowest, only, without_lowest }
 import ./network { Network, PlaceId, RouteId }
 import ./position { hash }
 import ./search { Target }
@@ -48,11 +48,11 @@ pub type Board {
   moves: List<Move> = [],
   more_sidings: List<SidingId> = [],  // Each move's end with a 0.
   shelves: Shelves,
-  trains: Trains,
   // The position.
+  trains: Trains = 0,  // Those that are on the board.
   at: [Stand; lane_count] = [Stand {}; lane_count],
   ranks: [i32; lane_count] = [0; lane_count],
-  pub readonly tags: Tags = [255; lane_count],
+  pub readonly tags: Tags = [lanes.nowhere; lane_count],
   pub readonly key: u64 = 0,
   sidings: [Siding; siding_limit] = [Siding {}; siding_limit],
   // The trains that are known to be held by no more than two standing trains.
@@ -86,12 +86,9 @@ fn number_sidings(network: Network) -> List<Int> {
 }
 
 // The board has to be aimed before it's used.
-pub fn Board.new(network: Network) -> Board {
-  trains = u32((1 << network.homes.size) - 1)
-  Board { shelves: Shelves.new(network.places.size), trains }
-}
+pub fn Board.new(network: Network) -> Board { Board { shelves: Shelves.new(network.places.size) } }
 
-// Prepares for searches that end at the target, and puts the trains there.
+// Prepares for searches that end at the target.
 pub fn Board.aim(edit self, network: Network, target: Target) {
   siding_ids = number_sidings(network)
   ranks = rank_places(network, target)
@@ -124,8 +121,6 @@ pub fn Board.aim(edit self, network: Network, target: Target) {
       setback: if route.from == target.places[route.train] { 2 } else { u8(Int(overshoots)) },
     })
   }
-
-  @place_all(target.places)
 }
 
 // The farther a place is from the target, the higher it ranks. In a tie, the first train's does.
@@ -140,20 +135,25 @@ fn rank_places(network: Network, target: Target) -> List<Int> {
   ranks
 }
 
-// Puts every train at its place.
-pub fn Board.place_all(edit self, places: [PlaceId]) {
-  for stand in @at[..places.size] { @sidings[stand.siding].occupant = 0 }
+// Puts these trains at their places, and takes the others off the board.
+pub inline fn Board.set_out(edit self, trains: Trains, places: [PlaceId]) {
+  for_each(@trains, train => @sidings[@at[train].siding].occupant = 0)
+  @trains = trains
+  @ranks = [0; lane_count]
+  @tags = [lanes.nowhere; lane_count]
   @key = 0
   @jammed = 0
-  for train, place in places {
-    stand = @stands[place]
+  for_each(trains, train => {
+    stand = @stands[places[train]]
     @at[train] = stand
     @ranks[train] = stand.rank
     @tags[train] = stand.tag
-    @key ^= hash(place)
+    @key ^= hash(stand.place)
     @sidings[stand.siding].occupant = only(train)
-  }
+  })
 }
+
+pub inline fn Board.has_traps(self) -> Bool { not @shelves.is_empty() }
 
 pub inline fn Board.place_of(self, train: Lane) -> PlaceId { @at[train].place }
 

@@ -70,3 +70,8 @@ test "tangles of track agree" (seed: u64) {
   var rng = random.new(seed)
   for _ in 0..30 { compare(samples.tangle(edit rng), 120, max_gap: 50) }
 }
+
+test "separate railways in one plan agree" (seed: u64) {
+  set_time_limit(120s)
+  compare(samples.two_railways(seed), 600)
+}

@@ -7,9 +7,10 @@ pub type Lane = Int where 0 <= it < lane_count
 // A set of trains.
 pub type Trains = u32
 
-// Tells one of a train's places from the others. No place has 0.
+// Tells one of a train's places from the others. No place has 0 or `nowhere`.
 pub type Tag = u8
-pub const max_places_per_train = 255
+pub const max_places_per_train = 254
+pub const nowhere: Tag = 255
 
 // Where each train is, or 0 for a train that doesn't matter.
 pub type Tags = [Tag; lane_count]
@@ -20,6 +21,14 @@ pub inline fn only(train: Lane) -> Trains { u32(1) << train }
 pub inline fn lowest(trains: Trains) -> Lane { Lane(trains.trailing_zeros()) }
 
 pub inline fn without_lowest(trains: Trains) -> Trains { trains & (trains -% 1) }
+
+pub inline fn for_each(trains: Trains, visit: fn(Lane)) {
+  var left = trains
+  while left != 0 {
+    visit(lowest(left))
+    left = without_lowest(left)
+  }
+}
 
 pub inline fn tags_of(trains: Trains, tags: Tags) -> Tags {
   var kept = [Tag(0); lane_count]

@@ -53,7 +53,7 @@ pub fn Lookahead.admit(edit self, network: Network, id: RouteId) -> Refusal? {
 }
 
 // Returns moves from this position to the haven.
-fn Lookahead.way_out(self) -> List<RouteId> { @own_way_out else @searcher.way_out() }
+fn Lookahead.way_out(edit self) -> List<RouteId> { @own_way_out else @searcher.way_out(@position) }
 
 // Moves that end with one by a particular train, and a way to the haven after them.
 pub type Clearing { pub readonly moves: List<RouteId>, way_out: List<RouteId> }

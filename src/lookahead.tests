@@ -25,6 +25,7 @@ test "any train can be cleared to go, however soon the searches give up" (seed: 
         == if is_admitted { network.routes[id].to } else { before[train] }
     }
 
-    expect leads_to(network, lookahead.position.places, lookahead.way_out(), lookahead.haven.places)
+    way_out = lookahead.way_out()
+    expect leads_to(network, lookahead.position.places, way_out, lookahead.haven.places)
   }
 }

@@ -19,7 +19,12 @@ const landmark_spacing = 8
 pub type QuickSearch {
   board: Board,
   memo: Memo,
-  way_out: List<Way> = [],  // The last that `find_way_out` found.
+  everyone: Trains,
+  // Trains that never stand in each other's way, such as a tramway's and a main line's, are in
+  // different parts. A part's natural moves are the same wherever the others are.
+  parts: List<Trains>,
+  way_out: List<Way> = [],  // The last that `find_way_out` found, whole or for each part.
+  next_way_out: List<Way> = [],
   // These are for the search that's going on.
   seen: KeySet = KeySet.new(),
   moves: List<u16> = [],
@@ -27,10 +32,38 @@ pub type QuickSearch {
   landmarks: List<Landmark> = [],  // Those since the last step that wasn't natural.
 }
 
-type Ending = found(Way) | trapped(Trains) | no_way | out_of_steps
+type Ending = found(Way) | trapped(Trains) | no_way | out_of_steps | unnatural
 
 pub fn QuickSearch.new(network: Network) -> QuickSearch {
-  QuickSearch { board: Board.new(network), memo: Memo.new(network.places.size) }
+  QuickSearch {
+    board: Board.new(network),
+    memo: Memo.new(network.places.size),
+    everyone: u32((1 << network.homes.size) - 1),
+    parts: find_parts(network),
+  }
+}
+
+fn find_parts(network: Network) -> List<Trains> {
+  var users = List.filled(network.section_count, Trains(0)), parts = List<Trains>()
+  for place in network.places { users[place.siding()] |= only(place.train) }
+  for route in network.routes {
+    for siding in route.course.sidings {
+      if users[siding] != 0 { users[siding] |= only(route.train) }
+    }
+  }
+
+  for trains in users {
+    if trains == 0 { continue }
+    var joined = trains
+    for part in parts {
+      if part & trains != 0 { joined |= part }
+    }
+
+    parts.retain(part => part & trains == 0)
+    parts.push(joined)
+  }
+
+  parts
 }
 
 pub fn QuickSearch.aim(edit self, network: Network, target: Target) {
@@ -45,7 +78,8 @@ pub simd fn QuickSearch.trap_ahead(
   places: [PlaceId],
   id: RouteId,
 ) -> Trap? {
-  @board.place_all(places)
+  if not @board.has_traps() { return none }
+  @board.set_out(@everyone, places)
   members = @board.trap_ahead(id)
   if members == 0 { return none }
   route = network.routes[id]
@@ -63,18 +97,25 @@ fn trap_of(members: Trains, places: [PlaceId]) -> Trap {
 
 pub fn QuickSearch.find(edit self, places: [PlaceId], mover: TrainId?, max_steps: Int) -> Outcome {
   @memo.tidy(@way_out)
-  match @search(places, mover, max_steps) {
+  match @search(@everyone, places, mover, max_steps) {
     :found(way) => :found(@memo.moves_of(way).map(id => RouteId(id)))
     :trapped(members) => :trapped(trap_of(members, places))
     :no_way => :no_way
     :out_of_steps => :out_of_steps
+    :unnatural => panic("only a part's search gives up")
   }
 }
 
 // Searches with no mover, and keeps the moves for `way_out`.
 pub fn QuickSearch.find_way_out(edit self, places: [PlaceId], max_steps: Int) -> Refusal? {
   @memo.tidy(@way_out)
-  match @search(places, none, max_steps) {
+  if @parts.size > 1 and @count_moves_by_parts(places, max_steps) is some(count) {
+    if count >= max_steps { return :no_way_out }
+    swap(edit @way_out, edit @next_way_out)
+    return none
+  }
+
+  match @search(@everyone, places, none, max_steps) {
     :found(way) => {
       @way_out.clear()
       @way_out.push(way)
@@ -82,20 +123,56 @@ pub fn QuickSearch.find_way_out(edit self, places: [PlaceId], max_steps: Int) ->
     }
     :trapped(members) => :trap(trap_of(members, places))
     :no_way | :out_of_steps => :no_way_out
+    :unnatural => panic("only a part's search gives up")
   }
 }
 
-pub fn QuickSearch.way_out(self) -> List<RouteId> {
-  @way_out.flat_map(way => @memo.moves_of(way).map(id => RouteId(id)))
+// Returns how many moves the parts need between them, or none unless all of those are natural.
+inline fn QuickSearch.count_moves_by_parts(edit self, places: [PlaceId], max_steps: Int) -> Int? {
+  var count = 0
+  @next_way_out.clear()
+  for n in 0..@parts.size {
+    match @search(@parts[n], places, none, max_steps) {
+      :found(way) => {
+        count += way.size
+        @next_way_out.push(way)
+      }
+      :out_of_steps => count += max_steps
+      :unnatural | :trapped(_) | :no_way => return none
+    }
+  }
+
+  count
 }
 
+// Lists the way out from these places. Each move is from the part that the leader is in.
+pub fn QuickSearch.way_out(edit self, places: [PlaceId]) -> List<RouteId> {
+  var ways = @way_out.map(way => @memo.moves_of(way).reversed()), moves = List<RouteId>()
+  @board.set_out(@everyone, places)
+  while @board.leader() is some(leader) {
+    part = if ways.size == 1 {
+      0
+    } else {
+      @parts.find_where(trains => trains & only(leader) != 0) else panic("each train is in a part")
+    }
+
+    id = ways[part].pop() else panic("a way out ends at the target")
+    @board.play(id)
+    moves.push(id)
+  }
+
+  moves
+}
+
+// A search of just one part gives up at its first step that isn't natural.
 simd fn QuickSearch.search(
   edit self,
+  trains: Trains,
   places: [PlaceId],
   mover: TrainId?,
   max_steps: Int,
 ) -> Ending {
-  @board.place_all(places)
+  @board.set_out(trains, places)
   if mover is none and @memo.way_from(@board.tags, @board.key) is some(way) {
     return if way.size < max_steps { :found(way) } else { :out_of_steps }
   }
@@ -121,7 +198,9 @@ simd fn QuickSearch.search(
       @landmarks.push(Landmark { tags: @board.tags, key: @board.key, moves_before: @moves.size })
     }
 
-    match @board.choose(leader, owes, @seen) {
+    choice = @board.choose(leader, owes, @seen)
+    if trains != @everyone and choice is not :play(_, true) { return :unnatural }
+    match choice {
       :play(id, is_natural) => {
         train = @board.mover_of(id)
         if owes {

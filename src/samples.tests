@@ -90,6 +90,17 @@ pub fn random_plan(seed: u64, max_stations: Int, max_trains: Int) -> Text {
   text
 }
 
+// Puts two random plans side by side, with no track between them.
+pub fn two_railways(seed: u64) -> Text {
+  var second = random_plan(seed +% 1, max_stations: 7, max_trains: 4)
+  for name in ["main", "loop", "short", "line", "stub", "at_", " w", "train t"] {
+    second = second.replace(name, "{name}x")
+  }
+
+  for n in 0..7 { second = second.replace(" e{n}", " ex{n}") }
+  random_plan(seed, max_stations: 7, max_trains: 4) + second
+}
+
 // Returns the station's sidings. One whose name begins with "short" only holds a short train.
 fn add_station(edit text: Text, edit rng: Rng, n: Int) -> List<Text> {
   (west, east) = ("w{n}", "e{n}")

@@ -78,10 +78,10 @@ pub inline fn Searcher.find_way_out(
   }
 }
 
-// Returns the last moves that `find_way_out` found.
-pub fn Searcher.way_out(self) -> List<RouteId> {
-  match @engine {
-    :quick(quick) => quick.way_out()
+// Returns the last moves that `find_way_out` found, which have to be from this position.
+pub fn Searcher.way_out(edit self, start: Position) -> List<RouteId> {
+  match edit @engine {
+    :quick(quick) => quick.way_out(start.places)
     :plain(_, way_out) => way_out
   }
 }

@@ -7,7 +7,9 @@ import ./samples
 fn compare(text: Str, seed: u64, moves: Int) {
   network = Network.new(plan.parse(text))
   var searcher = Searcher.new(network), traps = Traps.new(network)
-  var rng = random.new(seed), position = Position.home(network), way_out = List<RouteId>()
+  var rng = random.new(seed)
+  var position = Position.home(network)
+  var way_out: (Position, List<RouteId>)? = none
   expect searcher.engine is :quick(_)
   for _ in 0..moves {
     open = position.places
@@ -24,14 +26,17 @@ fn compare(text: Str, seed: u64, moves: Int) {
     expected = search.find(network, edit traps, position, goal)
     if mover is none and rng.chance(0.8) {
       expect searcher.find_way_out(network, position, max_steps) == refusal_for(expected)
-      if expected is :found(found) { way_out = found }
+      if expected is :found(found) { way_out = (position, found) }
     } else {
       expect searcher.find(network, position, mover, max_steps) == expected
     }
 
-    expect searcher.way_out() == way_out
+    if way_out is some((start, found)) { expect searcher.way_out(start) == found }
     if expected is not :found(_) and rng.chance(0.95) { position.undo(network, route) }
-    if expected is :found(_) and rng.chance(0.01) { searcher.aim(network, position.places) }
+    if expected is :found(_) and rng.chance(0.01) {
+      searcher.aim(network, position.places)
+      way_out = none
+    }
   }
 }
 
@@ -57,4 +62,9 @@ test "the quick search agrees with the plain one on tangles of track" (seed: u64
   for _ in 0..100 {
     compare(samples.tangle(edit rng), seed, moves: 30) catch _ {}
   }
+}
+
+test "the quick search agrees with the plain one on two separate railways" (seed: u64) {
+  set_time_limit(120s)
+  compare(samples.two_railways(seed), seed, moves: 300)
 }

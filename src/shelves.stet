@@ -47,6 +47,8 @@ pub type Shelves {
 
 pub fn Shelves.new(place_count: Size) -> Shelves { Shelves { place_count } }
 
+pub inline fn Shelves.is_empty(self) -> Bool { @shelves.is_empty() }
+
 // Returns the trains in the oldest trap that `mover` would complete by going to the place, or none
 // of them if there's no such trap.
 pub inline fn Shelves.ahead(edit self, place: PlaceId, mover: Lane, tags: Tags) -> Trains {
