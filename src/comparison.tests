@@ -75,3 +75,8 @@ test "separate railways in one plan agree" (seed: u64) {
   set_time_limit(120s)
   compare(samples.two_railways(seed), 600)
 }
+
+test "as many trains as a board holds agree, and so do more than have bits of their own" {
+  set_time_limit(120s)
+  compare(samples.long_oval(each(32, 33, 66)), 30)
+}

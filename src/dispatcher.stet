@@ -18,6 +18,22 @@ const review_interval = 5 * ticks_per_second
 
 type Asker { train: TrainId, since: Int }
 
+// A set of trains. The 64th and later ones share a bit, so it may seem to have more than it does.
+type Trains = u64
+const shared_bit: Trains = 1 << 63
+
+inline fn bit_of(train: TrainId) -> Trains { u64(1) << min(train, 63) }
+
+// A section that another train has reserved, or else booked.
+type Conflict { section: SectionId, train: TrainId, is_booked: Bool }
+
+inline fn Conflict.obstacle(self) -> Obstacle {
+  Obstacle {
+    cause: if @is_booked { :booked(@train) } else { :reserved(@train) },
+    section: @section,
+  }
+}
+
 pub type Dispatcher {
   pub readonly locks: Interlocking,
   lookahead: Lookahead,
@@ -27,6 +43,13 @@ pub type Dispatcher {
   bookings: List<RouteId> = [],
   has_news: Bool = false,  // Something has changed since every train in the queue was refused.
   pub readonly holders: List<TrainId>,  // The train that last reserved each section.
+  // A train in the queue would only get the same answer again, unless it's one of these.
+  unanswered: Trains = 0,
+  watchers: List<Trains>,  // For each section, the trains whose answers depend on it.
+  refused: Trains = 0,     // The trains whose answers depend on the lookahead.
+  // For each train, how many bookings it has, and for each section, how many go through it.
+  train_bookings: List<Int>,
+  section_bookings: List<Int>,
 }
 
 pub fn Dispatcher.new(plan: Plan, network: Network) -> Dispatcher {
@@ -38,18 +61,40 @@ pub fn Dispatcher.new(plan: Plan, network: Network) -> Dispatcher {
     holders[start.section] = train
   }
 
-  Dispatcher { locks, lookahead: Lookahead.new(plan, network), places: network.homes, holders }
+  Dispatcher {
+    locks,
+    lookahead: Lookahead.new(plan, network),
+    places: network.homes,
+    holders,
+    watchers: List.filled(network.section_count, 0),
+    train_bookings: List.filled(network.homes.size, 0),
+    section_bookings: List.filled(network.section_count, 0),
+  }
 }
 
-pub fn Dispatcher.ask(edit self, train: TrainId, now: Int) {
+pub inline fn Dispatcher.ask(edit self, train: TrainId, now: Int) {
   @queue.push(Asker { train, since: now })
+  @unanswered |= bit_of(train)
   @has_news = true
 }
 
-pub fn Dispatcher.release(edit self, train: TrainId, section: SectionId, occupied: Mask) -> Bool {
+pub inline fn Dispatcher.release(
+  edit self,
+  train: TrainId,
+  section: SectionId,
+  occupied: Mask,
+) -> Bool {
   is_released = @locks.release(train, section, occupied)
-  if is_released { @has_news = true }
+  if is_released {
+    @has_news = true
+    @wake_watchers(section)
+  }
+
   is_released
+}
+
+inline fn Dispatcher.wake_watchers(edit self, section: SectionId) {
+  @unanswered |= replace(edit @watchers[section], 0)
 }
 
 // Reserves a route for the first train in the queue that can have one.
@@ -60,7 +105,9 @@ pub inline fn Dispatcher.grant(
   now: Int,
   edit logbook: Logbook,
 ) -> RouteId? {
-  if @has_news { @serve_queue(network, occupied, now, edit logbook) } else { none }
+  if @has_news and @unanswered != 0 { return @serve_queue(network, occupied, now, edit logbook) }
+  @has_news = false
+  none
 }
 
 fn Dispatcher.serve_queue(
@@ -70,60 +117,119 @@ fn Dispatcher.serve_queue(
   now: Int,
   edit logbook: Logbook,
 ) -> RouteId? {
+  var queued: Trains = 0
   for position in 0..@queue.size {
     train = @queue[position].train
-    id = @choose_route(network, train) catch obstacle {
-      logbook.note(train, obstacle, now)
-      continue
-    }
-
+    queued |= bit_of(train)
+    if @unanswered & bit_of(train) == 0 { continue }
+    @unanswered &= ~bit_of(train) | shared_bit
+    @refused &= ~bit_of(train) | shared_bit
+    id = @choose_route(network, train, now, edit logbook) else continue
     route = network.routes[id]
     if not @locks.reserve(train, route.course.request, occupied) {
       panic("a train is outside its reservation")
     }
 
-    for passage in route.course.passages { @holders[passage.section] = train }
+    for passage in route.course.passages {
+      @holders[passage.section] = train
+      @wake_watchers(passage.section)
+    }
+
     @places[train] = route.to
     _ = @queue.remove(position)
     return id
   }
 
+  @unanswered &= queued
   @has_news = false
   none
 }
 
 // Returns a route that the train can have now, which the lookahead has admitted. If there's none,
-// it fails with the obstacle on the train's first choice, unless a free route was refused, which is
-// more puzzling to watch.
-fn Dispatcher.choose_route(edit self, network: Network, train: TrainId) -> RouteId {
-  if @bookings.find_where(id => network.routes[id].train == train) is some(turn) {
-    if @conflict(network, @bookings[turn], @bookings[..turn]) is some(conflict) { fail conflict }
-    return @bookings.remove(turn)
-  }
-
-  var first_conflict: Obstacle? = none, first_refusal: Obstacle? = none
+// it notes the obstacle on the train's first choice, unless a free route was refused, which is more
+// puzzling to watch.
+inline fn Dispatcher.choose_route(
+  edit self,
+  network: Network,
+  train: TrainId,
+  now: Int,
+  edit logbook: Logbook,
+) -> RouteId? {
+  if @train_bookings[train] > 0 { return @booked_route(network, train, now, edit logbook) }
+  var first_conflict: Conflict? = none, is_refused = false
   for id in network.places[@places[train]].routes {
-    if @conflict(network, id, @bookings) is some(conflict) {
+    if @conflict(network, id, @bookings.size) is some(conflict) {
       first_conflict = first_conflict else conflict
-    } else {
-      refusal = @lookahead.admit(network, id) else return id
-      first_refusal = first_refusal else obstacle_for(network, network.routes[id], refusal)
+      continue
     }
+
+    searches = @lookahead.search_count
+    answer = @lookahead.admit(network, id)
+    if answer is not none { @refused |= bit_of(train) }
+    if @lookahead.search_count != searches { @unanswered |= @refused }
+    refusal = answer else return id
+    if not is_refused {
+      logbook.note(train, obstacle_for(network, network.routes[id], refusal), now)
+    }
+
+    is_refused = true
   }
 
-  fail first_refusal else first_conflict else panic("a place has a route")
+  if not is_refused and first_conflict is some(conflict) {
+    logbook.note(train, conflict.obstacle(), now)
+  }
+
+  none
+}
+
+fn Dispatcher.booked_route(
+  edit self,
+  network: Network,
+  train: TrainId,
+  now: Int,
+  edit logbook: Logbook,
+) -> RouteId? {
+  turn =
+    @bookings.find_where(id => network.routes[id].train == train) else panic("it has a booking")
+  if @conflict(network, @bookings[turn], turn) is some(conflict) {
+    logbook.note(train, conflict.obstacle(), now)
+    return none
+  }
+
+  id = @bookings.remove(turn)
+  count_booking(edit @train_bookings, edit @section_bookings, network.routes[id], -1)
+  id
+}
+
+fn count_booking(edit by_train: [Int], edit by_section: [Int], route: Route, change: Int) {
+  by_train[route.train] += change
+  for passage in route.course.passages { by_section[passage.section] += change }
 }
 
 // A route may go ahead of booked ones that it doesn't cross, since their order makes no difference.
-fn Dispatcher.conflict(self, network: Network, id: RouteId, earlier: [RouteId]) -> Obstacle? {
+// The train watches the sections that were looked at. A booking only ends when its own are
+// reserved.
+inline fn Dispatcher.conflict(
+  edit self,
+  network: Network,
+  id: RouteId,
+  earlier_bookings: Size,
+) -> Conflict? {
   route = network.routes[id]
-  if route.first_section_in(@locks.reserved) is some(section) {
-    return Obstacle { cause: :reserved(@holders[section]), section }
+  var bookings_met = 0
+  for passage in route.course.passages {
+    section = passage.section
+    @watchers[section] |= bit_of(route.train)
+    bookings_met += @section_bookings[section]
+    if @locks.reserved.has(section) and route.course.request.sections.has(section) {
+      return Conflict { section, train: @holders[section], is_booked: false }
+    }
   }
 
-  for other in earlier {
+  if bookings_met == 0 { return none }
+  for other in @bookings[..earlier_bookings] {
     section = route.first_section_in(network.routes[other].course.request.sections) else continue
-    return Obstacle { cause: :booked(network.routes[other].train), section }
+    return Conflict { section, train: network.routes[other].train, is_booked: true }
   }
 
   none
@@ -158,9 +264,15 @@ fn Dispatcher.book(edit self, network: Network, now: Int) {
     waited = now - asker.since
     if waited < patience { return }
     clearing = @lookahead.clearing_for(network, asker.train)
+    @unanswered |= @refused
     if clearing.moves.any(id => @stop_before(network, id) > waited) { continue }
     @lookahead.admit_all(network, clearing)
     @bookings = clearing.moves
+    for id in @bookings {
+      count_booking(edit @train_bookings, edit @section_bookings, network.routes[id], 1)
+    }
+
+    @unanswered = ~u64(0)
     @has_news = true
     return
   }

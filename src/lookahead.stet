@@ -18,6 +18,8 @@ pub type Lookahead {
   own_way_out: List<RouteId>?,
   searcher: Searcher,
   max_steps: Int,
+  // An answer can only change when this does, or when a clearing is admitted.
+  pub readonly search_count: Int = 0,
   refusals: Map<RouteId, Refusal> = Map(),  // In this position.
 }
 
@@ -41,6 +43,7 @@ pub fn Lookahead.admit(edit self, network: Network, id: RouteId) -> Refusal? {
   if @searcher.trap_ahead(network, @position, id) is some(trap) { return :trap(trap) }
 
   @position.play(network, route)
+  @search_count += 1
   refusal = @searcher.find_way_out(network, @position, @max_steps) else {
     @own_way_out = none
     @refusals.clear()
@@ -61,6 +64,7 @@ pub type Clearing { pub readonly moves: List<RouteId>, way_out: List<RouteId> }
 // Finds moves that let a train go on. There always are some, since at worst every train can go
 // to the haven, and the train's tour can follow.
 pub fn Lookahead.clearing_for(edit self, network: Network, train: TrainId) -> Clearing {
+  @search_count += 1
   outcome = @searcher.find(network, @position, train, @max_steps)
   var moves = if outcome is :found(quickest) { quickest } else { @way_out() + @haven.tours[train] }
   own = moves.find_where(id => network.routes[id].train == train)

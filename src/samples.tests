@@ -90,6 +90,21 @@ pub fn random_plan(seed: u64, max_stations: Int, max_trains: Int) -> Text {
   text
 }
 
+// Trains of different speeds follow each other round an oval with twice as many blocks.
+pub fn long_oval(train_count: Int) -> Text {
+  var text = ""
+  for n in 0..2 * train_count {
+    text.add("siding b{n} 1m j{n} j{(n + 1) % (2 * train_count)}\n")
+  }
+
+  for n in 0..train_count {
+    text.add("train t{n} 50cm speed {20 + n * 7 % 30}cm/s accel 10cm/s2 brake 10cm/s2\n")
+    text.add("stop b{2 * n} {n % 5}s\nstop b{(2 * n + 3) % (2 * train_count)} {n % 3 * 20}s\n")
+  }
+
+  text
+}
+
 // Puts two random plans side by side, with no track between them.
 pub fn two_railways(seed: u64) -> Text {
   var second = random_plan(seed +% 1, max_stations: 7, max_trains: 4)
