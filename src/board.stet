@@ -1,5 +1,7 @@
 // The quick search's position, and its choice of a move there. Each choice is the one that
 // search.stet makes, which explains the rules.
+import hint
+import masks { bitmask_x32 }
 import ./key_set { KeySet }
 import ./lanes { Lane, Tag, Tags, Trains, for_each, lane_count, lowest, only, without_lowest }
 import ./network { Network, PlaceId, RouteId }
@@ -20,6 +22,7 @@ type Stand {
   end_move: u16 = 0,
   siding: SidingId = 0,
   place: u16 = 0,
+  next_place: u16 = 0,  // Where its best route goes.
   tag: Tag = 0,
 }
 
@@ -29,35 +32,36 @@ inline fn Stand.train(self) -> Lane { Int(@rank) & (lane_count - 1) }
 type Move {
   key_change: u64,
   to: Stand,
-  sidings: [SidingId; 2],
-  more_sidings: u16,  // Where any others begin in the board's list, or else 0.
-  setback: u8,        // For a train that isn't the leader.
+  sidings: [SidingId; 2],  // The first two that it needs.
+  from: u16,
+  needs_more: Bool,
+  setback: u8,  // For a train that isn't the leader.
 }
 
-// `watchers` are the trains whose jams have to be looked at again if the occupant changes.
-type Siding { occupant: Trains = 0, watchers: Trains = 0 }
-
-// The trains that close a train's routes, and those of them that close its first.
-type Jam { all: Trains = 0, first: Trains = 0 }
+// `disturbs` has the trains with a route that needs another siding after this one.
+type Siding { occupant: Trains = 0, disturbs: Trains = 0 }
 
 // A natural move is one that any search would choose here, wherever it had been before.
-pub type Choice = play(RouteId, is_natural: Bool) | stuck | all_tried
+pub type Choice = natural(RouteId) | unnatural(RouteId) | stuck | all_tried
 
 pub type Board {
   stands: List<Stand> = [],
   moves: List<Move> = [],
-  more_sidings: List<SidingId> = [],  // Each move's end with a 0.
+  more_sidings: Map<RouteId, List<SidingId>> = Map(),
   shelves: Shelves,
+  pub seen: KeySet = KeySet.new(),  // The positions that a move mustn't lead to.
   // The position.
-  trains: Trains = 0,  // Those that are on the board.
+  pub readonly trains: Trains = 0,  // Those that are on the board.
   at: [Stand; lane_count] = [Stand {}; lane_count],
   ranks: [i32; lane_count] = [0; lane_count],
   pub readonly tags: Tags = [lanes.nowhere; lane_count],
   pub readonly key: u64 = 0,
   sidings: [Siding; siding_limit] = [Siding {}; siding_limit],
-  // The trains that are known to be held by no more than two standing trains.
-  jammed: Trains = 0,
-  jams: [Jam; lane_count] = [Jam {}; lane_count],
+  // The trains that closed each one's routes when it was last examined, and the first of them.
+  waits_for: [Trains; lane_count] = [0; lane_count],
+  first_closers: [Trains; lane_count] = [0; lane_count],
+  jammed: Trains = 0,  // The trains that were then held by no more than two standing trains.
+  moved: Trains = 0,   // The trains that have moved since.
   // The last choice's leader, followed by the trains that it's waiting for.
   group: [u8; lane_count] = [0; lane_count],
   group_size: Size = 0,
@@ -70,7 +74,7 @@ pub fn fits(network: Network) -> Bool {
   network.homes.size <= lane_count
     and place_counts.all(count => count <= lanes.max_places_per_train)
     and number_sidings(network).all(id => id < siding_limit)
-    and network.routes.sum(route => route.course.sidings.size + 1) < 65_535
+    and network.routes.size <= 65_535
 }
 
 // Numbers the sections that a train may stand in, and gives the others 0.
@@ -100,24 +104,25 @@ pub fn Board.aim(edit self, network: Network, target: Target) {
       end_move: u16(place.routes[0] + place.routes.size),
       siding: u16(siding_ids[place.siding()]),
       place: u16(id),
+      next_place: u16(network.routes[place.routes[0]].to),
       tag: u8(id - network.homes[place.train] + 1),
     }
   })
 
-  @more_sidings = [0]
   @moves.clear()
   @moves.reserve(network.routes.size)
-  for route in network.routes {
+  for id, route in network.routes {
     var sidings = route.course.sidings.map(section => SidingId(siding_ids[section]))
-    sidings.retain(id => id != 0)
-    more_sidings = if sidings.size > 2 { @more_sidings.size } else { 0 }
-    if sidings.size > 2 { @more_sidings.extend(sidings[2..] + [0]) }
+    sidings.retain(siding => siding != 0)
+    for n in 1..sidings.size { @sidings[sidings[n - 1]].disturbs |= only(route.train) }
+    if sidings.size > 2 { @more_sidings[id] = sidings[2..] }
     overshoots = target.distances[route.to] > target.distances[route.from]
     @moves.push(Move {
       key_change: hash(route.from) ^ hash(route.to),
       to: @stands[route.to],
       sidings: [sidings.get(0) else 0, sidings.get(1) else 0],
-      more_sidings: u16(more_sidings),
+      from: u16(route.from),
+      needs_more: sidings.size > 2,
       setback: if route.from == target.places[route.train] { 2 } else { u8(Int(overshoots)) },
     })
   }
@@ -155,7 +160,12 @@ pub inline fn Board.set_out(edit self, trains: Trains, places: [PlaceId]) {
 
 pub inline fn Board.has_traps(self) -> Bool { not @shelves.is_empty() }
 
-pub inline fn Board.place_of(self, train: Lane) -> PlaceId { @at[train].place }
+pub inline fn Board.key_change(self, id: RouteId) -> u64 { @moves[id].key_change }
+
+// Returns the route's train, unless it only goes round an oval to where it was.
+pub inline fn Board.displaced_by(self, id: RouteId) -> Trains {
+  u32(@moves[id].from != @moves[id].to.place) << @mover_of(id)
+}
 
 pub inline fn Board.mover_of(self, id: RouteId) -> Lane { @moves[id].to.train() }
 
@@ -164,18 +174,20 @@ pub inline fn Board.play(edit self, id: RouteId) {
   @move_train(copy @moves[id].to)
 }
 
-pub inline fn Board.undo(edit self, id: RouteId, from: PlaceId) {
+pub inline fn Board.undo(edit self, id: RouteId) {
   @key ^= @moves[id].key_change
-  @move_train(copy @stands[from])
+  @move_train(copy @stands[@moves[id].from])
 }
 
 // The rows are written whole, since a vector is slow to load just after one of its lanes is stored.
 inline fn Board.move_train(edit self, to: Stand) {
   train = to.train()
-  from = @at[train].siding
-  @jammed &= ~(@sidings[from].watchers | @sidings[to.siding].watchers | only(train))
-  @sidings[from] = Siding {}
-  @sidings[to.siding] = Siding { occupant: only(train) }
+  @moved |= only(train)
+  @jammed &= ~(@sidings[to.siding].disturbs | only(train))
+  @sidings[@at[train].siding].occupant = 0
+  @sidings[to.siding].occupant = only(train)
+  @moves.prefetch(to.first_move)
+  @shelves.prefetch(to.next_place)
   @at[train] = to
   for k in 0..lane_count {
     @tags[k] = if u8(k) == u8(train) { to.tag } else { @tags[k] }
@@ -198,46 +210,64 @@ pub inline fn Board.trap_ahead(edit self, id: RouteId) -> Trains {
   @shelves.ahead(@moves[id].to.place, @moves[id].to.train(), @tags)
 }
 
+// Returns the leader's move if it can simply go on, as it most often can. It mustn't owe one.
+pub inline fn Board.obvious_move(edit self, leader: Lane) -> RouteId? {
+  if @jammed & only(leader) != 0 { return none }
+  for id in Int(@at[leader].first_move)..Int(@at[leader].end_move) {
+    move = @moves[id]
+    if @sidings[move.sidings[0]].occupant | @sidings[move.sidings[1]].occupant != 0 { continue }
+    if u8(move.needs_more) | move.setback != 0 { break }
+    if @shelves.ahead(move.to.place, leader, @tags) == 0 { return id }
+  }
+
+  none
+}
+
 // `owes` says that the leader is the search's mover, and has yet to move.
-pub inline fn Board.choose(edit self, leader: Lane, owes: Bool, seen: KeySet) -> Choice {
+pub inline fn Board.choose(edit self, leader: Lane, owes: Bool) -> Choice {
+  @jammed &= bitmask_x32(k => @waits_for[k] & @moved == 0)
+  @moved = 0
+
   // The queue has sets of trains, each of which is taken in order.
   var members = only(leader), current = members, head = 0, tail = 0, size = 0
-  var best = -1, best_setback = 4, is_natural = true
+  var best = -1, best_setback = 4, has_met_seen = false
   loop {
     train = lowest(current)
     @group[size] = u8(train)
     size += 1
     if @jammed & only(train) != 0 {
-      jam = @jams[train]
-      enqueue(edit @queue, edit tail, edit members, jam.first)
-      enqueue(edit @queue, edit tail, edit members, jam.all)
+      enqueue(edit @queue, edit tail, edit members, @first_closers[train])
+      enqueue(edit @queue, edit tail, edit members, @waits_for[train])
     } else {
-      var jam = Jam {}, is_held = true
-      still_owes = u64(owes & (train != leader))
+      var first: Trains = 0, waits_for: Trains = 0, is_held = true
       for id in Int(@at[train].first_move)..Int(@at[train].end_move) {
-        var closers = @blocker(id, train)
+        var closers = @blocker(id)
         if closers == 0 {
           is_held = false
           closers = @shelves.ahead(@moves[id].to.place, train, @tags)
         }
 
         if closers != 0 {
-          jam = jam.joined(closers)
+          first = if waits_for == 0 { closers } else { first }
+          waits_for |= closers
           enqueue(edit @queue, edit tail, edit members, closers)
           continue
         }
 
-        if seen.has(@key ^ @moves[id].key_change ^ still_owes) {
-          is_natural = false
+        if @seen.has(@key ^ @moves[id].key_change ^ u64(owes & (train != leader))) {
+          has_met_seen = true
           continue
         }
 
         setback = Int(@moves[id].setback) * (if train != leader { 1 } else if owes { 0 } else { 3 })
-        if setback == 0 { return :play(id, is_natural) }
+        if setback == 0 {
+          return if has_met_seen { :unnatural(id) } else { :natural(id) }
+        }
+
         if setback < best_setback { (best, best_setback) = (id, setback) }
       }
 
-      @note_jam(train, jam, is_held)
+      @note_jam(train, first, waits_for, is_held)
     }
 
     current = without_lowest(current)
@@ -248,9 +278,12 @@ pub inline fn Board.choose(edit self, leader: Lane, owes: Bool, seen: KeySet) ->
   }
 
   @group_size = size
-  if best >= 0 { return :play(best, is_natural) }
-  if is_natural { return :stuck }
-  @any_new_move(@trains & ~members & ~@jammed, @key ^ u64(owes), seen)
+  if best >= 0 {
+    return if has_met_seen { :unnatural(best) } else { :natural(best) }
+  }
+
+  if not has_met_seen { return :stuck }
+  @any_new_move(@trains & ~members & ~@jammed, @key ^ u64(owes))
 }
 
 inline fn enqueue(
@@ -265,49 +298,45 @@ inline fn enqueue(
   members |= trains
 }
 
-inline fn Jam.joined(self, closers: Trains) -> Jam {
-  Jam { all: @all | closers, first: if @all == 0 { closers } else { @first } }
-}
-
 // `is_held` says that a train stands on every one of its routes.
-inline fn Board.note_jam(edit self, train: Lane, jam: Jam, is_held: Bool) {
-  @jams[train] = jam
-  @jammed |= u32(is_held & (jam.all.count_ones() <= 2)) << train
+inline fn Board.note_jam(edit self, train: Lane, first: Trains, waits_for: Trains, is_held: Bool) {
+  @first_closers[train] = first
+  @waits_for[train] = waits_for
+  @jammed |= u32(is_held & (waits_for.count_ones() <= 2)) << train
 }
 
 // Returns the first train that stands on the route, if there's one.
-inline fn Board.blocker(edit self, id: RouteId, watcher: Lane) -> Trains {
+inline fn Board.blocker(self, id: RouteId) -> Trains {
   [near, far] = @moves[id].sidings
-  @sidings[near].watchers |= only(watcher)
-  @sidings[far].watchers |= only(watcher)
-  first = @sidings[near].occupant
-  var blocker = first | (@sidings[far].occupant & (0 -% u32(first == 0)))
-  var more = Int(@moves[id].more_sidings)
-  while more != 0 and blocker == 0 and @more_sidings[more] != 0 {
-    @sidings[@more_sidings[more]].watchers |= only(watcher)
-    blocker = @sidings[@more_sidings[more]].occupant
-    more += 1
-  }
-
-  blocker
+  (first, second) = (@sidings[near].occupant, @sidings[far].occupant)
+  blocker = if first == 0 { second } else { first }
+  if blocker == 0 and @moves[id].needs_more { @farther_blocker(id) } else { blocker }
 }
 
-inline fn Board.any_new_move(edit self, trains: Trains, key: u64, seen: KeySet) -> Choice {
+fn Board.farther_blocker(self, id: RouteId) -> Trains {
+  hint.no_inline()
+  siding = @more_sidings[id].first_where(siding => @sidings[siding].occupant != 0) else return 0
+  @sidings[siding].occupant
+}
+
+simd fn Board.any_new_move(edit self, trains: Trains, key: u64) -> Choice {
+  hint.no_inline()
   var left = trains
   while left != 0 {
     train = lowest(left)
     left = without_lowest(left)
-    var jam = Jam {}, is_held = true
+    var first: Trains = 0, waits_for: Trains = 0, is_held = true
     for id in Int(@at[train].first_move)..Int(@at[train].end_move) {
-      blocker = @blocker(id, train)
-      jam = jam.joined(blocker)
+      blocker = @blocker(id)
+      first = if waits_for == 0 { blocker } else { first }
+      waits_for |= blocker
       if blocker != 0 { continue }
       is_held = false
-      if seen.has(key ^ @moves[id].key_change) { continue }
-      if @shelves.ahead(@moves[id].to.place, train, @tags) == 0 { return :play(id, false) }
+      if @seen.has(key ^ @moves[id].key_change) { continue }
+      if @shelves.ahead(@moves[id].to.place, train, @tags) == 0 { return :unnatural(id) }
     }
 
-    @note_jam(train, jam, is_held)
+    @note_jam(train, first, waits_for, is_held)
   }
 
   :all_tried
@@ -316,9 +345,11 @@ inline fn Board.any_new_move(edit self, trains: Trains, key: u64, seen: KeySet) 
 // After a choice that was stuck, records the smallest part of the group that waits for nobody else,
 // and returns it.
 pub simd fn Board.learn(edit self) -> Trains {
+  hint.no_inline()
+
   // This is Warshall's algorithm.
   var waits_for = [Trains(0); lane_count]
-  for k in 0..lane_count { waits_for[k] = @jams[k].all | (u32(1) << k) }
+  for k in 0..lane_count { waits_for[k] = @waits_for[k] | (u32(1) << k) }
   for train in @group[..@group_size] {
     (bit, beyond) = (only(train), waits_for[train])
     for k in 0..lane_count {

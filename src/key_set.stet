@@ -6,35 +6,42 @@ const first_size = 2_048
 
 // An open-addressed table, in which 0 marks an empty slot. Most searches are short, so each begins
 // with only the first few slots, which stay in the processor's cache.
-pub type KeySet { slots: List<u64> = [], mask: Size = 0, keys: List<u64> = [] }
+pub type KeySet { slots: List<u64> = [0], mask: Size = 0, room: Int = 0, spare: List<u64> = [] }
 
 pub fn KeySet.new() -> KeySet { KeySet {} }
 
-pub fn KeySet.clear(edit self) {
-  @keys.clear()
-  @use_slots(first_size)
-}
+// This takes no time, since the slots are only cleared when a key is added.
+pub inline fn KeySet.clear(edit self) { (@slots[0], @mask, @room) = (0, 0, 0) }
 
 pub inline fn KeySet.has(self, key: u64) -> Bool { @slots[@slot_for(key)] != 0 }
 
 pub inline fn KeySet.add(edit self, key: u64) {
+  if @room == 0 { @grow() }
+  @room -%= 1
   @slots[@slot_for(key)] = key
-  @keys.push(key)
-  if @keys.size > @mask / 4 { @use_slots(8 * (@mask + 1)) }
 }
 
+inline fn KeySet.home_of(self, key: u64) -> Size { Int(key >> 32) & @mask }
+
 inline fn KeySet.slot_for(self, key: u64) -> Size {
-  var slot = Int(key >> 32) & @mask
-  while (@slots[slot] != 0) & (@slots[slot] != key) { slot = (slot + 1) & @mask }
+  var slot = @home_of(key)
+  while @slots[slot] != 0 and @slots[slot] != key { slot = (slot + 1) & @mask }
   slot
 }
 
-fn KeySet.use_slots(edit self, count: Size) {
+// Makes room for more keys, and leaves at least three quarters of the slots empty.
+fn KeySet.grow(edit self) {
   hint.no_inline()
+  @spare.clear()
+  for key in @slots[..=@mask] {
+    if key != 0 { @spare.push(key) }
+  }
+
+  count = max(8 * (@mask + 1), first_size)
   @slots.grow_to(count, 0)
   @slots[..count].fill(0)
-  @mask = count - 1
-  for key in @keys { @slots[@slot_for(key)] = key }
+  (@mask, @room) = (count - 1, count / 4 - @spare.size)
+  for key in @spare { @slots[@slot_for(key)] = key }
 }
 
 test "it has the keys that were added since it was cleared, however many" {

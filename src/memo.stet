@@ -49,6 +49,9 @@ pub inline fn Memo.add(edit self, moves: [u16], rest: Way, landmarks: [Landmark]
 
   for landmark in landmarks {
     before = landmark.moves_before
+
+    // An empty way at the very end of the moves would outlast `forget`.
+    if before == way.size { continue }
     onward = Way { start: way.start + before, size: way.size - before }
     @entries[@index_for(landmark.key)] = Entry { tags: landmark.tags, way: onward }
   }
@@ -71,4 +74,16 @@ pub inline fn Memo.tidy(edit self, kept: [Way]) {
     @moves.remove_range(0, first_needed - @dropped)
     @dropped = first_needed
   }
+}
+
+test "every way is forgotten, even one from the target itself" {
+  var memo = Memo.new(10)
+  start = Landmark { tags: [1; lane_count], key: 1 << 32, moves_before: 0 }
+  end = Landmark { tags: [2; lane_count], key: 2 << 32, moves_before: 2 }
+  way = memo.add([7, 8], Way {}, [start, end])
+  expect memo.way_from(start.tags, start.key) == way and memo.way_from(end.tags, start.key) is none
+
+  memo.forget()
+  expect memo.way_from(start.tags, start.key) is none and memo.way_from(end.tags, end.key) is none
+  expect memo.moves_of(way) == [7, 8]
 }

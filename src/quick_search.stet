@@ -4,8 +4,8 @@
 // It only skips steps whose result it knows. Until a trap is learned, natural moves from a position
 // always go the same way. If they lead to the target they can't pass any position twice, so a
 // search that has made only natural moves can't be turned aside from them by where it has been.
-import ./board { Board }
-import ./key_set { KeySet }
+import hint
+import ./board { Board, Choice }
 import ./lanes { Lane, Trains, lane_count, only }
 import ./memo { Landmark, Memo, Way }
 import ./network { Network, PlaceId, RouteId }
@@ -26,9 +26,7 @@ pub type QuickSearch {
   way_out: List<Way> = [],  // The last that `find_way_out` found, whole or for each part.
   next_way_out: List<Way> = [],
   // These are for the search that's going on.
-  seen: KeySet = KeySet.new(),
   moves: List<u16> = [],
-  origins: List<u16> = [],         // The place that each of the moves is from.
   landmarks: List<Landmark> = [],  // Those since the last step that wasn't natural.
 }
 
@@ -178,69 +176,128 @@ simd fn QuickSearch.search(
   }
 
   @moves.clear()
-  @origins.clear()
   @landmarks.clear()
-  @seen.clear()
-  @seen.add(@board.key ^ u64(mover is not none))
+  @board.seen.clear()
+  if mover is some(train) {
+    @board.seen.add(@board.key ^ 1)
+    return @grope(Lane(train), max_steps)
+  }
 
-  // The mover owes a move until there are more than this many.
-  var owing_until = if mover is none { -1 } else { Int.max_value() }, is_all_natural = true
-  debtor = Lane(mover else 0)
-  for step in 0..max_steps {
-    owes = @moves.size <= owing_until
-    leader = if owes { debtor } else { @board.leader() else return @remember(Way {}) }
-    if (@board.key % landmark_spacing == 0 or step == 0) and not owes {
-      if is_all_natural and @memo.way_from(@board.tags, @board.key) is some(rest) {
-        found = @remember(rest)
-        return if step + rest.size < max_steps { found } else { :out_of_steps }
-      }
+  @add_landmark()
+  if @coast(max_steps) is some(ending) { return ending }
+  if trains != @everyone { return :unnatural }
+  @retrace()
+  @grope(none, max_steps)
+}
 
-      @landmarks.push(Landmark { tags: @board.tags, key: @board.key, moves_before: @moves.size })
+// Makes natural moves without noting where it has been, since they hardly ever go round in a
+// circle. Returns none if they get stuck, or don't end in time.
+simd fn QuickSearch.coast(edit self, max_steps: Int) -> Ending? {
+  hint.no_inline()
+  while @moves.size < max_steps {
+    leader = @board.leader() else return @remember(Way {}, max_steps)
+    id = @board.obvious_move(leader) else {
+      :natural(chosen) = @board.choose(leader, false) else return none
+      chosen
     }
 
-    choice = @board.choose(leader, owes, @seen)
-    if trains != @everyone and choice is not :play(_, true) { return :unnatural }
+    @moves.push(u16(id))
+    @board.play(id)
+    if @is_at_landmark() {
+      if @memo.way_from(@board.tags, @board.key) is some(rest) { return @remember(rest, max_steps) }
+      @add_landmark()
+    }
+  }
+
+  none
+}
+
+// Notes the positions that `coast` went through, and takes back its moves from the first repeat on.
+fn QuickSearch.retrace(edit self) {
+  hint.no_inline()
+  var key = @board.key
+  for id in @moves { key ^= @board.key_change(id) }
+  @board.seen.add(key)
+  for count in 0..@moves.size {
+    key ^= @board.key_change(@moves[count])
+    if @board.seen.has(key) {
+      for id in reverse @moves[count..] { @board.undo(id) }
+      @moves.truncate(count)
+      return
+    }
+
+    @board.seen.add(key)
+  }
+}
+
+// Takes the rest of the search's steps, in full.
+simd fn QuickSearch.grope(edit self, mover: Lane?, max_steps: Int) -> Ending {
+  hint.no_inline()
+  @landmarks.clear()
+
+  // The mover owes a move until there are more than this many.
+  var owing_until = if mover is none { -1 } else { Int.max_value() }
+  var is_all_natural = mover is not none
+  debtor = mover else 0
+  for _ in @moves.size..max_steps {
+    owes = @moves.size <= owing_until
+    leader = if owes { debtor } else { @board.leader() else return @remember(Way {}, max_steps) }
+    if @is_at_landmark() and not owes {
+      if is_all_natural and @memo.way_from(@board.tags, @board.key) is some(rest) {
+        return @remember(rest, max_steps)
+      }
+
+      @add_landmark()
+    }
+
+    var choice = Choice.stuck
+    if not owes
+        and @board.obvious_move(leader) is some(id)
+        and not @board.seen.has(@board.key ^ @board.key_change(id)) {
+      choice = :natural(id)
+    } else {
+      choice = @board.choose(leader, owes)
+    }
+
+    if choice is not :natural(_) {
+      is_all_natural = false
+      @landmarks.clear()
+    }
+
     match choice {
-      :play(id, is_natural) => {
-        train = @board.mover_of(id)
+      :natural(id) | :unnatural(id) => {
         if owes {
-          owing_until = if train == debtor { @moves.size } else { Int.max_value() }
+          owing_until = if @board.mover_of(id) == debtor { @moves.size } else { Int.max_value() }
         }
 
         @moves.push(u16(id))
-        @origins.push(u16(@board.place_of(train)))
         @board.play(id)
-        @seen.add(@board.key ^ u64(@moves.size <= owing_until))
-        if is_natural { continue }
+        @board.seen.add(@board.key ^ u64(@moves.size <= owing_until))
       }
-      :all_tried => if @undo() is none { return :no_way }
+      :all_tried => @board.undo(@moves.pop() else return :no_way)
       :stuck => {
         members = @board.learn()
         @memo.forget()
         loop {
-          moved = @undo() else return :trapped(members)
-          if moved & members != 0 { break }
+          id = @moves.pop() else return :trapped(members)
+          @board.undo(id)
+          if @board.displaced_by(id) & members != 0 { break }
         }
       }
     }
-
-    is_all_natural = false
-    @landmarks.clear()
   }
 
   :out_of_steps
 }
 
-fn QuickSearch.remember(edit self, rest: Way) -> Ending {
-  :found(@memo.add(@moves, rest, @landmarks))
+inline fn QuickSearch.is_at_landmark(self) -> Bool { @board.key % landmark_spacing == 0 }
+
+inline fn QuickSearch.add_landmark(edit self) {
+  @landmarks.push(Landmark { tags: @board.tags, key: @board.key, moves_before: @moves.size })
 }
 
-// Takes back the last move, if there's one. Returns its train, unless that only went round an oval.
-inline fn QuickSearch.undo(edit self) -> Trains? {
-  id = try @moves.pop()
-  from = try @origins.pop()
-  train = @board.mover_of(id)
-  has_moved = @board.place_of(train) != from
-  @board.undo(id, from)
-  u32(has_moved) << train
+// Ends a search whose moves lead to the start of a known way.
+fn QuickSearch.remember(edit self, rest: Way, max_steps: Int) -> Ending {
+  way = @memo.add(@moves, rest, @landmarks)
+  if way.size < max_steps { :found(way) } else { :out_of_steps }
 }

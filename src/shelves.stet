@@ -23,7 +23,10 @@ const size_unit: u16 = 1_024
 const slot_bits: u16 = age_unit - 1
 const age_bits: u16 = size_unit - age_unit
 
-type Shelf { priorities: [u16; slot_count], traps: [u32; slot_count] = [0; slot_count] }
+type Shelf {
+  priorities: [u16; slot_count],
+  traps: [Tags; slot_count] = [[0; lane_count]; slot_count],
+}
 
 fn Shelf.new() -> Shelf {
   var priorities = [u16(0); slot_count]
@@ -39,15 +42,13 @@ pub type Shelves {
   // These two have an item for each place, once there's a trap.
   witnesses: List<Witnesses> = [],
   shelves: List<Shelf> = [],
-  // The traps, and how many slots have each. The empty slots have trap 0.
-  traps: List<Tags> = [[0; lane_count]],
-  uses: List<u32> = [],
-  unused: List<u32> = [],
 }
 
 pub fn Shelves.new(place_count: Size) -> Shelves { Shelves { place_count } }
 
 pub inline fn Shelves.is_empty(self) -> Bool { @shelves.is_empty() }
+
+pub inline fn Shelves.prefetch(self, place: PlaceId) { @witnesses.prefetch(place) }
 
 // Returns the trains in the oldest trap that `mover` would complete by going to the place, or none
 // of them if there's no such trap.
@@ -61,7 +62,7 @@ pub inline fn Shelves.ahead(edit self, place: PlaceId, mover: Lane, tags: Tags) 
     slot = lowest(suspects)
     suspects = without_lowest(suspects)
     shelf = @shelves[place]
-    trap = @traps[shelf.traps[slot]]
+    trap = shelf.traps[slot]
     members = bitmask_x32(k => trap[k] != 0)
     absent = bitmask_x32(k => trap[k] != tags[k]) & members & ~only(mover)
     if absent != 0 {
@@ -79,9 +80,7 @@ pub inline fn Shelves.ahead(edit self, place: PlaceId, mover: Lane, tags: Tags) 
 // Records that these trains are a trap where they stand. There have to be at least two.
 pub inline fn Shelves.add(edit self, members: Trains, tags: Tags, place_of: fn(Lane) -> PlaceId) {
   if @shelves.is_empty() { @put_up() }
-  id = @unused.pop() else @make_room()
-  @traps[id] = tags_of(members, tags)
-  @uses[id] = u32(members.count_ones())
+  trap = tags_of(members, tags)
   size = u16(members.count_ones()) * size_unit
   var left = members
   while left != 0 {
@@ -90,9 +89,7 @@ pub inline fn Shelves.add(edit self, members: Trains, tags: Tags, place_of: fn(L
     place = place_of(train)
     edit shelf = @shelves[place]
     slot = shelf.make_way(size)
-    forgotten = replace(edit shelf.traps[slot], id)
-    @uses[forgotten] -= 1
-    if @uses[forgotten] == 0 { @unused.push(forgotten) }
+    shelf.traps[slot] = trap
 
     witness = lowest(members & ~only(train))
     @witnesses[place].trains[slot] = u8(witness)
@@ -119,12 +116,4 @@ fn Shelves.put_up(edit self) {
   hint.no_inline()
   @witnesses = List.filled(@place_count, Witnesses {})
   @shelves = List.filled(@place_count, Shelf.new())
-  @uses = [u32(@place_count * slot_count + 1)]
-}
-
-fn Shelves.make_room(edit self) -> u32 {
-  hint.no_inline()
-  @traps.push([0; lane_count])
-  @uses.push(0)
-  u32(@traps.size - 1)
 }
