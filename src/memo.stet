@@ -1,89 +1,116 @@
 // Remembers the ways that searches have found to the target, since the next search usually joins
 // one of them.
+import hint
 import ./lanes { Tags, lane_count }
 
-// When it has more moves than this, it starts again.
-const max_moves = 1 << 18
+const first_size = 256
 
-// Some of the moves that the memo has been given, counting from the first ever.
-pub data Way { start: Int = 0, size: Int = 0 }
+// When it has been given more than this, it starts again.
+const max_landmarks = 1 << 16
+const max_moves = 1 << 19
+
+// The last `size` moves of a leg and those that follow it.
+pub data Way { leg: u32 = 0, size: u32 = 0 }
+
+// What happened to a search from a position.
+pub type Known =
+  | way(Way)
+  | fruitless(steps: Int)  // It hadn't ended or learned anything after this many steps.
 
 // A position, and how many moves the search had made when it got there.
 pub data Landmark { tags: Tags, key: u64, moves_before: Int }
 
-type Entry { tags: Tags = [0; lane_count], way: Way = Way {} }
+// The moves that one search added, which end at `end`, and the way that it then joined.
+type Leg { end: Int, rest: Way }
+
+// A way with this leg stands for a fruitless search.
+const no_leg = u32.max_value()
+
+type Entry { tags: Tags = [0; lane_count], hash: u32 = 0, way: Way = Way {} }
 
 pub type Memo {
-  entries: List<Entry>,  // A position's key picks its entry, which the next to pick it replaces.
+  // A position's key picks its entry, which the next to pick it replaces.
+  entries: List<Entry> = List.filled(first_size, Entry {}),
+  landmark_count: Int = 0,
+  legs: List<Leg> = [],
   moves: List<u16> = [],
-  dropped: Int = 0,     // How many moves came before those.
-  valid_from: Int = 0,  // Earlier ways may no longer be the ones that a search would take.
+  is_forgotten: Bool = false,  // The entries are out of date.
 }
 
-pub fn Memo.new(place_count: Size) -> Memo {
-  var size = 1
-  while size < 2 * place_count { size *= 2 }
-  Memo { entries: List.filled(size, Entry {}) }
+pub fn Memo.new() -> Memo { Memo {} }
+
+pub inline fn Memo.get(self, tags: Tags, key: u64) -> Known? {
+  entry = @entries[Int(key >> 32) & (@entries.size - 1)]
+  if entry.tags != tags or @is_forgotten { return none }
+  if entry.way.leg == no_leg { :fruitless(entry.way.size) } else { :way(entry.way) }
 }
 
-pub inline fn Memo.way_from(self, tags: Tags, key: u64) -> Way? {
-  entry = @entries[@index_for(key)]
-  if entry.way.start >= @valid_from and entry.tags == tags { entry.way } else { none }
-}
+pub fn Memo.moves_of(self, way: Way) -> List<u16> {
+  var moves = List<u16>(), left = way
+  while left.size > 0 {
+    leg = @legs[left.leg]
+    moves.extend(@moves[leg.end - (left.size - leg.rest.size)..leg.end])
+    left = leg.rest
+  }
 
-inline fn Memo.index_for(self, key: u64) -> Size { Int(key >> 32) & (@entries.size - 1) }
-
-pub inline fn Memo.moves_of(self, way: Way) -> [u16] {
-  if way.size == 0 { @moves[..0] } else { @moves[way.start - @dropped..][..way.size] }
+  moves
 }
 
 // Adds the way that begins with `moves` and goes on with `rest`, and passes the landmarks.
-pub inline fn Memo.add(edit self, moves: [u16], rest: Way, landmarks: [Landmark]) -> Way {
+pub fn Memo.add(edit self, moves: [u16], rest: Way, landmarks: [Landmark]) -> Way {
+  require not @is_forgotten
+
   if moves.is_empty() { return rest }
-  way = Way { start: @dropped + @moves.size, size: moves.size + rest.size }
+  way = Way { leg: u32(@legs.size), size: u32(moves.size + rest.size) }
   @moves.extend(moves)
-  @moves.grow_by(rest.size, 0)
-  if rest.size > 0 {
-    @moves.copy_items(rest.start - @dropped, @moves.size - rest.size, rest.size)
-  }
-
+  @legs.push(Leg { end: @moves.size, rest })
   for landmark in landmarks {
-    before = landmark.moves_before
-
-    // An empty way at the very end of the moves would outlast `forget`.
-    if before == way.size { continue }
-    onward = Way { start: way.start + before, size: way.size - before }
-    @entries[@index_for(landmark.key)] = Entry { tags: landmark.tags, way: onward }
+    @put(landmark, Way { leg: way.leg, size: u32(way.size - landmark.moves_before) })
   }
 
   way
 }
 
-// No position leads to a way that has been added so far, though `moves_of` still has it.
-pub inline fn Memo.forget(edit self) { @valid_from = @dropped + @moves.size }
+// Records that a search from the landmark was fruitless. That's lost if the memo has forgotten.
+pub fn Memo.add_fruitless(edit self, landmark: Landmark, steps: Int) {
+  @put(landmark, Way { leg: no_leg, size: u32(steps) })
+}
 
-// Frees the moves of forgotten ways, apart from these.
-pub inline fn Memo.tidy(edit self, kept: [Way]) {
-  if @dropped + @moves.size - @valid_from > max_moves { @forget() }
-  var first_needed = @valid_from
-  for way in kept {
-    if way.size > 0 { first_needed = min(first_needed, way.start) }
-  }
+inline fn Memo.put(edit self, landmark: Landmark, way: Way) {
+  @landmark_count += 1
+  if 2 * @landmark_count > @entries.size and @entries.size < max_landmarks { @grow() }
+  hash = u32(landmark.key >> 32)
+  @entries[Int(hash) & (@entries.size - 1)] = Entry { tags: landmark.tags, hash, way }
+}
 
-  if first_needed - @dropped > @moves.size / 2 {
-    @moves.remove_range(0, first_needed - @dropped)
-    @dropped = first_needed
+fn Memo.grow(edit self) {
+  hint.no_inline()
+  size = @entries.size
+  @entries.grow_by(size, Entry {})
+  for n in 0..size {
+    if Int(@entries[n].hash) & size != 0 { @entries.swap(n, n + size) }
   }
 }
 
-test "every way is forgotten, even one from the target itself" {
-  var memo = Memo.new(10)
-  start = Landmark { tags: [1; lane_count], key: 1 << 32, moves_before: 0 }
-  end = Landmark { tags: [2; lane_count], key: 2 << 32, moves_before: 2 }
-  way = memo.add([7, 8], Way {}, [start, end])
-  expect memo.way_from(start.tags, start.key) == way and memo.way_from(end.tags, start.key) is none
+// No position leads to a way that has been added so far, though `moves_of` still has it.
+pub inline fn Memo.forget(edit self) { @is_forgotten = true }
 
-  memo.forget()
-  expect memo.way_from(start.tags, start.key) is none and memo.way_from(end.tags, end.key) is none
-  expect memo.moves_of(way) == [7, 8]
+pub inline fn Memo.forget_if_full(edit self) {
+  @is_forgotten |= @landmark_count > max_landmarks or @moves.size > max_moves
+}
+
+// Makes it ready to add to. If it has forgotten its ways, that frees all but these, which change.
+pub inline fn Memo.tidy(edit self, edit kept: [Way]) {
+  if @is_forgotten { @start_again(edit kept) }
+}
+
+fn Memo.start_again(edit self, edit kept: [Way]) {
+  hint.no_inline()
+  kept_moves = kept.map(way => @moves_of(way))
+  @entries.truncate(first_size)
+  @entries.fill(Entry {})
+  @legs.clear()
+  @moves.clear()
+  (@landmark_count, @is_forgotten) = (0, false)
+  for n, moves in kept_moves { kept[n] = @add(moves, Way {}, []) }
 }

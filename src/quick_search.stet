@@ -35,7 +35,7 @@ type Ending = found(Way) | trapped(Trains) | no_way | out_of_steps | unnatural
 pub fn QuickSearch.new(network: Network) -> QuickSearch {
   QuickSearch {
     board: Board.new(network),
-    memo: Memo.new(network.places.size),
+    memo: Memo.new(),
     everyone: u32((1 << network.homes.size) - 1),
     parts: find_parts(network),
   }
@@ -94,7 +94,7 @@ fn trap_of(members: Trains, places: [PlaceId]) -> Trap {
 }
 
 pub fn QuickSearch.find(edit self, places: [PlaceId], mover: TrainId?, max_steps: Int) -> Outcome {
-  @memo.tidy(@way_out)
+  @memo.forget_if_full()
   match @search(@everyone, places, mover, max_steps) {
     :found(way) => :found(@memo.moves_of(way).map(id => RouteId(id)))
     :trapped(members) => :trapped(trap_of(members, places))
@@ -106,7 +106,7 @@ pub fn QuickSearch.find(edit self, places: [PlaceId], mover: TrainId?, max_steps
 
 // Searches with no mover, and keeps the moves for `way_out`.
 pub fn QuickSearch.find_way_out(edit self, places: [PlaceId], max_steps: Int) -> Refusal? {
-  @memo.tidy(@way_out)
+  @memo.forget_if_full()
   if @parts.size > 1 and @count_moves_by_parts(places, max_steps) is some(count) {
     if count >= max_steps { return :no_way_out }
     swap(edit @way_out, edit @next_way_out)
@@ -171,8 +171,13 @@ simd fn QuickSearch.search(
   max_steps: Int,
 ) -> Ending {
   @board.set_out(trains, places)
-  if mover is none and @memo.way_from(@board.tags, @board.key) is some(way) {
-    return if way.size < max_steps { :found(way) } else { :out_of_steps }
+  if mover is none {
+    match @memo.get(@board.tags, @board.key) {
+      some(:way(way)) => return ending_of(way, max_steps)
+      some(:fruitless(_)) if trains != @everyone => return :unnatural
+      some(:fruitless(steps)) if steps >= max_steps => return :out_of_steps
+      else => {}
+    }
   }
 
   @moves.clear()
@@ -183,11 +188,25 @@ simd fn QuickSearch.search(
     return @grope(Lane(train), max_steps)
   }
 
-  @add_landmark()
+  start = @landmark()
+  @landmarks.push(start)
   if @coast(max_steps) is some(ending) { return ending }
-  if trains != @everyone { return :unnatural }
+  if trains != @everyone {
+    // Trains that chase each other will do so again. For a part, that's only taken as a reason to
+    // give up early. The later landmarks are left out, since they may be near the target.
+    if @moves.size == max_steps {
+      @memo.tidy(edit @way_out)
+      for landmark in @landmarks[..@landmarks.size / 2] { @memo.add_fruitless(landmark, max_steps) }
+    }
+
+    return :unnatural
+  }
+
+  @memo.tidy(edit @way_out)
   @retrace()
-  @grope(none, max_steps)
+  ending = @grope(none, max_steps)
+  if ending is :out_of_steps { @memo.add_fruitless(start, max_steps) }
+  ending
 }
 
 // Makes natural moves without noting where it has been, since they hardly ever go round in a
@@ -204,8 +223,11 @@ simd fn QuickSearch.coast(edit self, max_steps: Int) -> Ending? {
     @moves.push(u16(id))
     @board.play(id)
     if @is_at_landmark() {
-      if @memo.way_from(@board.tags, @board.key) is some(rest) { return @remember(rest, max_steps) }
-      @add_landmark()
+      match @memo.get(@board.tags, @board.key) {
+        some(:way(rest)) => return @remember(rest, max_steps)
+        some(:fruitless(_)) if @board.trains != @everyone => return :unnatural
+        else => @landmarks.push(@landmark())
+      }
     }
   }
 
@@ -243,11 +265,11 @@ simd fn QuickSearch.grope(edit self, mover: Lane?, max_steps: Int) -> Ending {
     owes = @moves.size <= owing_until
     leader = if owes { debtor } else { @board.leader() else return @remember(Way {}, max_steps) }
     if @is_at_landmark() and not owes {
-      if is_all_natural and @memo.way_from(@board.tags, @board.key) is some(rest) {
+      if is_all_natural and @memo.get(@board.tags, @board.key) is some(:way(rest)) {
         return @remember(rest, max_steps)
       }
 
-      @add_landmark()
+      @landmarks.push(@landmark())
     }
 
     var choice = Choice.stuck
@@ -292,12 +314,17 @@ simd fn QuickSearch.grope(edit self, mover: Lane?, max_steps: Int) -> Ending {
 
 inline fn QuickSearch.is_at_landmark(self) -> Bool { @board.key % landmark_spacing == 0 }
 
-inline fn QuickSearch.add_landmark(edit self) {
-  @landmarks.push(Landmark { tags: @board.tags, key: @board.key, moves_before: @moves.size })
+inline fn QuickSearch.landmark(self) -> Landmark {
+  Landmark { tags: @board.tags, key: @board.key, moves_before: @moves.size }
 }
 
 // Ends a search whose moves lead to the start of a known way.
 fn QuickSearch.remember(edit self, rest: Way, max_steps: Int) -> Ending {
-  way = @memo.add(@moves, rest, @landmarks)
+  @memo.tidy(edit @way_out)
+  ending_of(@memo.add(@moves, rest, @landmarks), max_steps)
+}
+
+// A search takes one more step to see that it has arrived.
+inline fn ending_of(way: Way, max_steps: Int) -> Ending {
   if way.size < max_steps { :found(way) } else { :out_of_steps }
 }
