@@ -5,7 +5,7 @@ import ./lanes { Tags, lane_count }
 
 const first_size = 256
 
-// When it has been given more than this, it starts again.
+// When it has been given more than this, it's full, and ought to forget.
 const max_landmarks = 1 << 16
 const max_moves = 1 << 19
 
@@ -95,8 +95,8 @@ fn Memo.grow(edit self) {
 // No position leads to a way that has been added so far, though `moves_of` still has it.
 pub inline fn Memo.forget(edit self) { @is_forgotten = true }
 
-pub inline fn Memo.forget_if_full(edit self) {
-  @is_forgotten |= @landmark_count > max_landmarks or @moves.size > max_moves
+pub inline fn Memo.is_full(self) -> Bool {
+  @landmark_count > max_landmarks or @moves.size > max_moves
 }
 
 // Makes it ready to add to. If it has forgotten its ways, that frees all but these, which change.

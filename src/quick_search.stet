@@ -25,6 +25,8 @@ pub type QuickSearch {
   parts: List<Trains>,
   way_out: List<Way> = [],  // The last that `find_way_out` found, whole or for each part.
   next_way_out: List<Way> = [],
+  // Where the way out is from, if it's for each part and nothing has been learned since.
+  parts_start: List<PlaceId> = [],
   // These are for the search that's going on.
   moves: List<u16> = [],
   landmarks: List<Landmark> = [],  // Those since the last step that wasn't natural.
@@ -66,7 +68,12 @@ fn find_parts(network: Network) -> List<Trains> {
 
 pub fn QuickSearch.aim(edit self, network: Network, target: Target) {
   @board.aim(network, target)
+  @forget()
+}
+
+inline fn QuickSearch.forget(edit self) {
   @memo.forget()
+  @parts_start.clear()
 }
 
 // Returns a known trap that the route would complete.
@@ -94,7 +101,7 @@ fn trap_of(members: Trains, places: [PlaceId]) -> Trap {
 }
 
 pub fn QuickSearch.find(edit self, places: [PlaceId], mover: TrainId?, max_steps: Int) -> Outcome {
-  @memo.forget_if_full()
+  if @memo.is_full() { @forget() }
   match @search(@everyone, places, mover, max_steps) {
     :found(way) => :found(@memo.moves_of(way).map(id => RouteId(id)))
     :trapped(members) => :trapped(trap_of(members, places))
@@ -106,10 +113,12 @@ pub fn QuickSearch.find(edit self, places: [PlaceId], mover: TrainId?, max_steps
 
 // Searches with no mover, and keeps the moves for `way_out`.
 pub fn QuickSearch.find_way_out(edit self, places: [PlaceId], max_steps: Int) -> Refusal? {
-  @memo.forget_if_full()
+  if @memo.is_full() { @forget() }
   if @parts.size > 1 and @count_moves_by_parts(places, max_steps) is some(count) {
     if count >= max_steps { return :no_way_out }
     swap(edit @way_out, edit @next_way_out)
+    @parts_start.clear()
+    @parts_start.extend(places)
     return none
   }
 
@@ -117,6 +126,7 @@ pub fn QuickSearch.find_way_out(edit self, places: [PlaceId], max_steps: Int) ->
     :found(way) => {
       @way_out.clear()
       @way_out.push(way)
+      @parts_start.clear()
       none
     }
     :trapped(members) => :trap(trap_of(members, places))
@@ -127,10 +137,17 @@ pub fn QuickSearch.find_way_out(edit self, places: [PlaceId], max_steps: Int) ->
 
 // Returns how many moves the parts need between them, or none unless all of those are natural.
 inline fn QuickSearch.count_moves_by_parts(edit self, places: [PlaceId], max_steps: Int) -> Int? {
-  var count = 0
+  var count = 0, moved = @everyone
+  for train, place in @parts_start { moved ^= u32(places[train] == place) << train }
   @next_way_out.clear()
   for n in 0..@parts.size {
-    match @search(@parts[n], places, none, max_steps) {
+    ending: Ending = if @parts[n] & moved == 0 {
+      :found(@way_out[n])
+    } else {
+      @search(@parts[n], places, none, max_steps)
+    }
+
+    match ending {
       :found(way) => {
         count += way.size
         @next_way_out.push(way)
@@ -190,7 +207,12 @@ simd fn QuickSearch.search(
 
   start = @landmark()
   @landmarks.push(start)
-  if @coast(max_steps) is some(ending) { return ending }
+
+  // A railway with several parts only gets a whole search when natural moves haven't been enough.
+  if trains != @everyone or @parts.size == 1 {
+    if @coast(max_steps) is some(ending) { return ending }
+  }
+
   if trains != @everyone {
     // Trains that chase each other will do so again. For a part, that's only taken as a reason to
     // give up early. The later landmarks are left out, since they may be near the target.
@@ -299,7 +321,7 @@ simd fn QuickSearch.grope(edit self, mover: Lane?, max_steps: Int) -> Ending {
       :all_tried => @board.undo(@moves.pop() else return :no_way)
       :stuck => {
         members = @board.learn()
-        @memo.forget()
+        @forget()
         loop {
           id = @moves.pop() else return :trapped(members)
           @board.undo(id)

@@ -8,18 +8,21 @@ import ./units { Rate, Speed, never_tick }
 pub data Ramp { ticks: Int = 0, speed: Int = 0, change: Int = 0 }
 
 inline fn Ramp.distance_after(self, ticks: Int) -> Int {
-  ticks * @speed + @change * ticks * (ticks - 1) / 2
+  (ticks * (@speed + @speed_after(ticks))) >> 1
 }
 
 inline fn Ramp.speed_after(self, ticks: Int) -> Int { @speed + @change * (ticks - 1) }
 
 // Returns how many ticks it takes to go this far, which has to be within the ramp.
 inline fn Ramp.ticks_to_cover(self, distance: Int) -> Int {
+  if @change == 0 { return (distance - 1) / @speed + 1 }
+
   // The root of the quadratic is only a guess, which the loops make exact.
-  start = F64(@speed) - 0.5 * F64(@change)
-  end = (start * start + 2.0 * F64(@change) * F64(distance)).sqrt()
-  var ticks = (2.0 * F64(distance) / (start + end)).to_int_clamped(0, @ticks) + 1
-  while ticks > @ticks or @distance_after(ticks - 1) >= distance { ticks -= 1 }
+  change = F64(@change)
+  start = F64(@speed) - 0.5 * change
+  end = (start * start + 2.0 * change * F64(distance)).sqrt()
+  var ticks = ((end - start) * (1.0 / change)).to_int_clamped(0, @ticks - 1) + 1
+  while @distance_after(ticks - 1) >= distance { ticks -= 1 }
   while @distance_after(ticks) < distance { ticks += 1 }
   ticks
 }
