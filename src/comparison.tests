@@ -9,7 +9,7 @@ import ./plan
 const ten_seconds = 1_000
 
 // Compares them at uneven moments, up to `max_gap` ticks apart.
-fn compare(text: Str, seconds: Int, max_gap: Int = 600) {
+fn compare(text: Str, seconds: Int, max_gap: Int = 600, explained: Size = 1_000) {
   parsed = plan.parse(text) catch _ { return }
   var expected = plain.Railway.new(parsed, ten_seconds) catch mistake {
     _ = Railway.new(parsed, ten_seconds) catch actual_mistake {
@@ -20,7 +20,7 @@ fn compare(text: Str, seconds: Int, max_gap: Int = 600) {
     panic("the plain version refuses this plan")
   }
 
-  var actual = Railway.new(parsed, ten_seconds), rng = random.new(0), now = 0
+  var actual = Railway.new(parsed, ten_seconds, explained), rng = random.new(0), now = 0
   while now < seconds * 100 {
     now += rng.between(1, max_gap)
     expected.run_until(now)
@@ -28,7 +28,9 @@ fn compare(text: Str, seconds: Int, max_gap: Int = 600) {
     expect_same(actual, expected)
   }
 
-  expect actual.logbook.worst_spots(now) == expected.logbook.worst_spots()
+  spots = expected.logbook.worst_spots()
+  (worst, others) = actual.logbook.worst_spots(now)
+  expect worst == spots.first_items(explained) and worst.size + others == spots.size
 }
 
 fn expect_same(actual: Railway, expected: plain.Railway) {
@@ -62,7 +64,7 @@ test "the samples agree for half an hour" {
 
 test "crowded lines and circles agree" (seed: u64) {
   set_time_limit(120s)
-  compare(samples.random_plan(seed, max_stations: 9, max_trains: 7), 600)
+  compare(samples.random_plan(seed, max_stations: 9, max_trains: 7), 600, explained: each(2, 1_000))
 }
 
 test "tangles of track agree" (seed: u64) {

@@ -31,7 +31,10 @@ pub data Wait {
 // One train's long waits in one siding.
 pub data Spot { count: Int, longest: Wait }
 
-type Spots = Map<(TrainId, SectionId), Spot>
+// A spot whose wait is only split into shares if it was among the worst when it ended.
+type Tally { count: Int = 0, start: Int = 0, ticks: Int = 0, shares: List<Share> = [] }
+
+type Spots { tallies: Map<(TrainId, SectionId), Tally> = Map(), explained: Size }
 
 type Note { obstacle: Obstacle, since: Int }
 
@@ -43,10 +46,11 @@ type Page {
   notes: List<Note> = [],  // What has held it up since it asked for a route.
 }
 
-pub type Logbook { pub readonly long_wait: Int, pages: List<Page>, spots: Spots = Map() }
+pub type Logbook { pub readonly long_wait: Int, pages: List<Page>, spots: Spots }
 
-pub fn Logbook.new(sidings: [SectionId], long_wait: Int) -> Logbook {
-  Logbook { long_wait, pages: sidings.map(siding => Page { siding }) }
+// It keeps the reasons for the long waits at the worst `explained` places.
+pub fn Logbook.new(sidings: [SectionId], long_wait: Int, explained: Size) -> Logbook {
+  Logbook { long_wait, pages: sidings.map(siding => Page { siding }), spots: Spots { explained } }
 }
 
 // Records why a train can't go beyond the route that it's on, from now until the next note.
@@ -67,7 +71,7 @@ pub inline fn Logbook.set_off(
 ) {
   edit page = @pages[train]
   page.timesheet = page.timesheet_at(now)
-  if page.wait_until(now) >= @long_wait { add_wait(edit @spots, train, page, now) }
+  if page.wait_until(now) >= @long_wait { @spots.add_wait(train, page, now) }
   page.notes.clear()
   page.halts_at = halts_at
   page.siding = siding
@@ -92,14 +96,26 @@ pub fn Logbook.timesheets(self, now: Int) -> List<Timesheet> {
   @pages.map(page => page.timesheet_at(now))
 }
 
-fn add_wait(edit spots: Spots, train: TrainId, page: Page, now: Int) {
+fn Spots.add_wait(edit self, train: TrainId, page: Page, now: Int) {
   ticks = page.wait_until(now)
-  wait = Wait { train, siding: page.siding, start: now - ticks }
-  edit spot = spots.get_or_insert_by((train, page.siding), () => Spot { count: 0, longest: wait })
-  spot.count += 1
-  if ticks > spot.longest.ticks {
-    spot.longest = Wait { ..wait, ticks, shares: page.shares(now) }
+  edit tally = @tallies.get_or_insert((train, page.siding), Tally {})
+  tally.count += 1
+  if ticks <= tally.ticks { return }
+  (tally.start, tally.ticks) = (now - ticks, ticks)
+  is_explained = @is_among_worst(ticks)
+  @tallies[(train, page.siding)].shares = if is_explained { page.shares(now) } else { [] }
+}
+
+// Once this is false of a wait, it always will be.
+fn Spots.is_among_worst(self, ticks: Int) -> Bool {
+  if @tallies.size <= @explained { return true }
+  var worse = 0
+  for _, tally in @tallies {
+    worse += Int(tally.ticks > ticks)
+    if worse >= @explained { return false }
   }
+
+  true
 }
 
 // Splits the train's wait among its causes.
@@ -117,12 +133,21 @@ fn Page.shares(self, now: Int) -> List<Share> {
   shares
 }
 
-// Returns the places with long waits, worst first. It counts those that haven't ended.
-pub fn Logbook.worst_spots(self, now: Int) -> List<Spot> {
+// Returns the worst places with long waits, worst first, and how many others there are. It counts
+// the waits that haven't ended.
+pub fn Logbook.worst_spots(self, now: Int) -> (List<Spot>, Int) {
   var spots = copy @spots
   for train, page in @pages {
-    if page.wait_until(now) >= @long_wait { add_wait(edit spots, train, page, now) }
+    if page.wait_until(now) >= @long_wait { spots.add_wait(train, page, now) }
   }
 
-  spots.values().sorted_by(spot => -spot.longest.ticks)
+  worst = spots.tallies.keys()
+    .sorted_by(key => -spots.tallies[key].ticks)
+    .first_items(spots.explained)
+    .map(key => {
+      Tally { count, start, ticks, shares } = spots.tallies[key]
+      Spot { count, longest: Wait { train: key.0, siding: key.1, start, ticks, shares } }
+    })
+
+  (worst, spots.tallies.size - worst.size)
 }

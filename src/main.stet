@@ -53,7 +53,7 @@ fn run(edit railway: Railway, options: Options) -> Text {
 
   var parts: List<Text> = [report.summary(railway)]
   if not drawing.is_empty() { parts.push(drawing.text(railway.plan.track)) }
-  if options.waits > 0 { parts.push(report.long_waits(railway, options.waits)) }
+  if options.waits > 0 { parts.push(report.long_waits(railway)) }
   parts.join("\n")
 }
 
@@ -70,7 +70,7 @@ fn accident_text(railway: Railway, accident: Accident) -> Text {
 fn main() -> u8 {
   options = cli.read<Options>("railway") catch e { return cli.report(e) }
   text = io.read_text(options.plan.path()) catch e { return report_error(2, "{e}") }
-  var railway = Railway.new(plan.parse(text), ticks_in(options.long)) catch e {
+  var railway = Railway.new(plan.parse(text), ticks_in(options.long), options.waits) catch e {
     return report_error(1, "{options.plan.text()}:{e.line}: {e.message}")
   }
 

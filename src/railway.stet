@@ -11,12 +11,13 @@ pub type Railway {
   pub readonly logbook: Logbook,
 }
 
-// The logbook keeps the reasons for waits of at least `long_wait` ticks.
-pub fn Railway.new(plan: Plan, long_wait: Int = 6_000) -> Railway {
+// The logbook keeps the reasons for waits of at least `long_wait` ticks, at the worst `explained`
+// places.
+pub fn Railway.new(plan: Plan, long_wait: Int = 6_000, explained: Size = 5) -> Railway {
   controller = Controller.new(plan)
   starts = controller.network.starts()
   layout = Layout.new(plan.track, plan.trains, starts)
-  logbook = Logbook.new(starts.map(start => start.section), long_wait)
+  logbook = Logbook.new(starts.map(start => start.section), long_wait, explained)
   Railway { plan, layout, controller, logbook }
 }
 

@@ -32,14 +32,14 @@ pub fn summary(railway: Railway) -> Text {
   "Ran {trains} for {clock_text(railway.layout.now)}, with {throws}.\n\n{columns}"
 }
 
-// Explains the longest wait at each of the worst `count` places.
-pub fn long_waits(railway: Railway, count: Size) -> Text {
+// Explains the longest wait at each of the worst places.
+pub fn long_waits(railway: Railway) -> Text {
   threshold = clock_text(railway.logbook.long_wait)
-  spots = railway.logbook.worst_spots(railway.layout.now)
-  if spots.is_empty() { return "No train waited for {threshold} or more.\n" }
+  (spots, others) = railway.logbook.worst_spots(railway.layout.now)
+  if spots.is_empty() and others == 0 { return "No train waited for {threshold} or more.\n" }
 
   var text = "Waits of {threshold} or more, with the longest at each place explained:\n"
-  for spot in spots.first_items(count) {
+  for spot in spots {
     wait = spot.longest
     train = railway.plan.trains[wait.train].name
     siding = railway.plan.track.sections[wait.siding].name
@@ -59,10 +59,8 @@ pub fn long_waits(railway: Railway, count: Size) -> Text {
     }
   }
 
-  if spots.size > count {
-    text.add(
-      "\nFor {(spots.size - count).with_noun("more place", "more places")}, raise --waits.\n"
-    )
+  if others > 0 {
+    text.add("\nFor {others.with_noun("more place", "more places")}, raise --waits.\n")
   }
 
   text

@@ -3,9 +3,9 @@ import ./samples
 const ten_seconds = 1_000
 
 fn waits_after(text: Str, seconds: Int, count: Size = 5) -> Text {
-  var railway = Railway.new(plan.parse(text), ten_seconds)
+  var railway = Railway.new(plan.parse(text), ten_seconds, count)
   railway.run_until(seconds * 100)
-  long_waits(railway, count)
+  long_waits(railway)
 }
 
 // The down train clears the east switch after 11.6 s, and is ready to come back after 19.5 s. The
