@@ -207,23 +207,10 @@ simd fn QuickSearch.search(
 
   start = @landmark()
   @landmarks.push(start)
+  if trains != @everyone { return @coast(max_steps) else @give_up(max_steps) }
 
   // A railway with several parts only gets a whole search when natural moves haven't been enough.
-  if trains != @everyone or @parts.size == 1 {
-    if @coast(max_steps) is some(ending) { return ending }
-  }
-
-  if trains != @everyone {
-    // Trains that chase each other will do so again. For a part, that's only taken as a reason to
-    // give up early. The later landmarks are left out, since they may be near the target.
-    if @moves.size == max_steps {
-      @memo.tidy(edit @way_out)
-      for landmark in @landmarks[..@landmarks.size / 2] { @memo.add_fruitless(landmark, max_steps) }
-    }
-
-    return :unnatural
-  }
-
+  if @parts.size == 1 and @coast(max_steps) is some(ending) { return ending }
   @memo.tidy(edit @way_out)
   @retrace()
   ending = @grope(none, max_steps)
@@ -231,10 +218,19 @@ simd fn QuickSearch.search(
   ending
 }
 
+// Trains that chase each other will do so again. For a part, a fruitless landmark is only a reason
+// to give up early. The later ones are left out, since they may be near the target.
+fn QuickSearch.give_up(edit self, max_steps: Int) -> Ending {
+  @memo.tidy(edit @way_out)
+  for landmark in @landmarks[..@landmarks.size / 2] { @memo.add_fruitless(landmark, max_steps) }
+  :unnatural
+}
+
 // Makes natural moves without noting where it has been, since they hardly ever go round in a
-// circle. Returns none if they get stuck, or don't end in time.
+// circle. Returns none if they get stuck, are seen to go round, or don't end in time.
 simd fn QuickSearch.coast(edit self, max_steps: Int) -> Ending? {
   hint.no_inline()
+  var checkpoint = @board.key, next_checkpoint = 16
   while @moves.size < max_steps {
     leader = @board.leader() else return @remember(Way {}, max_steps)
     id = @board.obvious_move(leader) else {
@@ -244,6 +240,11 @@ simd fn QuickSearch.coast(edit self, max_steps: Int) -> Ending? {
 
     @moves.push(u16(id))
     @board.play(id)
+    if @board.key == checkpoint { return none }
+    if @moves.size == next_checkpoint {
+      (checkpoint, next_checkpoint) = (@board.key, 4 * next_checkpoint)
+    }
+
     if @is_at_landmark() {
       match @memo.get(@board.tags, @board.key) {
         some(:way(rest)) => return @remember(rest, max_steps)
