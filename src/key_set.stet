@@ -32,16 +32,18 @@ inline fn KeySet.slot_for(self, key: u64) -> Size {
 // Makes room for more keys, and leaves at least three quarters of the slots empty.
 fn KeySet.grow(edit self) {
   hint.no_inline()
-  @spare.clear()
+  var size = 0
+  @spare.grow_to(@mask / 4 + 2, 0)
   for key in @slots[..=@mask] {
-    if key != 0 { @spare.push(key) }
+    @spare[size] = key
+    size += Int(key != 0)
   }
 
   count = max(8 * (@mask + 1), first_size)
   @slots.grow_to(count, 0)
   @slots[..count].fill(0)
-  (@mask, @room) = (count - 1, count / 4 - @spare.size)
-  for key in @spare { @slots[@slot_for(key)] = key }
+  (@mask, @room) = (count - 1, count / 4 - size)
+  for key in @spare[..size] { @slots[@slot_for(key)] = key }
 }
 
 test "it has the keys that were added since it was cleared, however many" {

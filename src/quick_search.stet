@@ -14,7 +14,7 @@ import ./search { Outcome, Target }
 import ./traps { Refusal, Trap }
 
 // About one position in this many is looked up and remembered.
-const landmark_spacing = 8
+const landmark_spacing = 16
 
 pub type QuickSearch {
   board: Board,
