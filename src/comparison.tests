@@ -78,7 +78,17 @@ test "separate railways in one plan agree" (seed: u64) {
   compare(samples.two_railways(seed), 600)
 }
 
-test "as many trains as a board holds agree, and so do more than have bits of their own" {
+test "as many trains as a board holds agree, and so does one more" {
   set_time_limit(120s)
-  compare(samples.long_oval(each(32, 33, 66)), 30)
+  count = each(32, 33)
+  compare(samples.oval("a", count, 2 * count), 30)
+}
+
+test "more trains than have bits of their own in the dispatcher agree" {
+  set_time_limit(120s)
+  compare(List.filled_by(23, n => samples.oval("o{n}", 3, 6)).join(""), 100)
+}
+
+test "as many places for a train as a board holds agree, and so does one more" {
+  compare(samples.oval("a", 3, each(254, 255)), 100)
 }

@@ -4,8 +4,9 @@ import hint
 
 const first_size = 2_048
 
-// An open-addressed table, in which 0 marks an empty slot. Most searches are short, so each begins
-// with only the first few slots, which stay in the processor's cache.
+// An open-addressed table, in which 0 marks an empty slot, so the key 0 is never in it. Most
+// searches are short, so each begins with only the first few slots, which stay in the processor's
+// cache.
 pub type KeySet { slots: List<u64> = [0], mask: Size = 0, room: Int = 0, spare: List<u64> = [] }
 
 pub fn KeySet.new() -> KeySet { KeySet {} }

@@ -30,6 +30,19 @@ test "it keeps its landmarks as it grows" {
   for n in 0..2_000 { expect memo.moves_from(landmark(n, 0)) == [u16(n)] }
 }
 
+test "it's full after so many landmarks, and not once it has started again" {
+  var memo = Memo.new(), kept = List<Way>()
+  for n in 0..=max_landmarks {
+    expect not memo.is_full()
+    _ = memo.add([1], Way {}, [landmark(n % 60_000, 0)])
+  }
+
+  expect memo.is_full()
+  memo.forget()
+  memo.tidy(edit kept)
+  expect not memo.is_full() and memo.entries.size == first_size
+}
+
 test "every way is forgotten, even one from the target itself" {
   var memo = Memo.new()
   var kept = [memo.add([7, 8], Way {}, [landmark(1, 0), landmark(2, 2)])]

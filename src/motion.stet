@@ -62,7 +62,8 @@ pub fn Governor.new(motor: Motor) -> Governor {
   }
 }
 
-// Returns the throttle for the next tick. A train at rest can stop in any room, and `is_safe`
+// Returns the throttle for the next tick. This is the rule that trip.stet works out for a whole
+// trip at once, and its tests compare the two. A train at rest can stop in any room, and `is_safe`
 // carries that from each tick to the next, so it only panics if room has been taken away.
 pub fn Governor.throttle(self, speed: Speed, room: Int) -> Speed {
   require speed <= @motor.top_speed

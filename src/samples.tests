@@ -90,16 +90,17 @@ pub fn random_plan(seed: u64, max_stations: Int, max_trains: Int) -> Text {
   text
 }
 
-// Trains of different speeds follow each other round an oval with twice as many blocks.
-pub fn long_oval(train_count: Int) -> Text {
+// Trains of different speeds follow each other round an oval, whose names begin with `name`.
+pub fn oval(name: Str, train_count: Int, block_count: Int) -> Text {
   var text = ""
-  for n in 0..2 * train_count {
-    text.add("siding b{n} 1m j{n} j{(n + 1) % (2 * train_count)}\n")
+  for n in 0..block_count {
+    text.add("siding {name}_{n} 1m {name}_j{n} {name}_j{(n + 1) % block_count}\n")
   }
 
   for n in 0..train_count {
-    text.add("train t{n} 50cm speed {20 + n * 7 % 30}cm/s accel 10cm/s2 brake 10cm/s2\n")
-    text.add("stop b{2 * n} {n % 5}s\nstop b{(2 * n + 3) % (2 * train_count)} {n % 3 * 20}s\n")
+    text.add("train {name}_t{n} 50cm speed {20 + n * 7 % 30}cm/s accel 10cm/s2 brake 10cm/s2\n")
+    text.add("stop {name}_{2 * n} {n % 5}s\n")
+    text.add("stop {name}_{(2 * n + 3) % block_count} {n % 3 * 20}s\n")
   }
 
   text

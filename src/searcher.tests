@@ -4,13 +4,14 @@ import ./plan
 import ./samples
 
 // Takes a random walk, and expects the quick search to agree with the plain one all along it.
-fn compare(text: Str, seed: u64, moves: Int) {
+fn compare(text: Str, seed: u64, moves: Int, is_plain: Bool = false) {
   network = Network.new(plan.parse(text))
   var searcher = Searcher.new(network), traps = Traps.new(network)
   var rng = random.new(seed)
   var position = Position.home(network)
   var way_out: (Position, List<RouteId>)? = none
   expect searcher.engine is :quick(_)
+  if is_plain { searcher.engine = :plain(Traps.new(network), []) }
   for _ in 0..moves {
     open = position.places
       .flat_map(place => network.places[place].routes)
@@ -67,4 +68,13 @@ test "the quick search agrees with the plain one on tangles of track" (seed: u64
 test "the quick search agrees with the plain one on two separate railways" (seed: u64) {
   set_time_limit(120s)
   compare(samples.two_railways(seed), seed, moves: 300)
+}
+
+test "a searcher for a railway that doesn't fit on a board has the same answers" (seed: u64) {
+  compare(
+    samples.random_plan(seed, max_stations: 6, max_trains: 5),
+    seed,
+    moves: 100,
+    is_plain: true,
+  )
 }

@@ -5,7 +5,7 @@ import masks { bitmask_x32 }
 import ./lanes { Lane, Tag, Tags, Trains, lane_count, lowest, only, tags_of, without_lowest }
 import ./network { PlaceId }
 
-const slot_count = 32
+const slot_count = 32  // This has to be the limit in traps.stet.
 
 type StoredLane = u8 where it < lane_count
 

@@ -53,6 +53,10 @@ inline fn allows(motor: Motor, change: Int) -> Bool {
 pub fn quickest(governor: Governor, speed: Speed, room: Int) -> Schedule {
   require speed <= governor.motor.top_speed
 
+  // The motor can keep to it, and it goes just as far as there's room for.
+  tested claim can_follow(governor.motor, speed, result)
+  tested claim result.sum(ramp => ramp.distance_after(ramp.ticks)) == room
+
   motor = governor.motor
   gathering = gather_speed(governor, speed, room)
   var left = room - gathering.distance_after(gathering.ticks)
