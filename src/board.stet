@@ -1,6 +1,5 @@
 // The quick search's position, and its choice of a move there. Each choice is the one that
 // search.stet makes, which explains the rules.
-import hint
 import masks { bitmask_x32 }
 import ./key_set { KeySet }
 import ./lanes { Lane, Tag, Tags, Trains, for_each, lane_count, lowest, only, without_lowest }
@@ -314,13 +313,11 @@ inline fn Board.blocker(self, id: RouteId) -> Trains {
 }
 
 fn Board.farther_blocker(self, id: RouteId) -> Trains {
-  hint.no_inline()
   siding = @more_sidings[id].first_where(siding => @sidings[siding].occupant != 0) else return 0
   @sidings[siding].occupant
 }
 
 simd fn Board.any_new_move(edit self, trains: Trains, key: u64) -> Choice {
-  hint.no_inline()
   var left = trains
   while left != 0 {
     train = lowest(left)
@@ -345,8 +342,6 @@ simd fn Board.any_new_move(edit self, trains: Trains, key: u64) -> Choice {
 // After a choice that was stuck, records the smallest part of the group that waits for nobody else,
 // and returns it.
 pub simd fn Board.learn(edit self) -> Trains {
-  hint.no_inline()
-
   // This is Warshall's algorithm.
   var waits_for = [Trains(0); lane_count]
   for k in 0..lane_count { waits_for[k] = @waits_for[k] | (u32(1) << k) }

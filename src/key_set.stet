@@ -1,7 +1,5 @@
 // The hashes of the positions that a search has been to.
 
-import hint
-
 const first_size = 2_048
 
 // An open-addressed table, in which 0 marks an empty slot, so the key 0 is never in it. Most
@@ -32,7 +30,6 @@ inline fn KeySet.slot_for(self, key: u64) -> Size {
 
 // Makes room for more keys, and leaves at least three quarters of the slots empty.
 fn KeySet.grow(edit self) {
-  hint.no_inline()
   var size = 0
   @spare.grow_to(@mask / 4 + 2, 0)
   for key in @slots[..=@mask] {

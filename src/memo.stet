@@ -1,6 +1,5 @@
 // Remembers the ways that searches have found to the target, since the next search usually joins
 // one of them.
-import hint
 import ./lanes { Tags, lane_count }
 
 const first_size = 256
@@ -84,7 +83,6 @@ inline fn Memo.put(edit self, landmark: Landmark, way: Way) {
 }
 
 fn Memo.grow(edit self) {
-  hint.no_inline()
   size = @entries.size
   @entries.grow_by(size, Entry {})
   for n in 0..size {
@@ -105,7 +103,6 @@ pub inline fn Memo.tidy(edit self, edit kept: [Way]) {
 }
 
 fn Memo.start_again(edit self, edit kept: [Way]) {
-  hint.no_inline()
   kept_moves = kept.map(way => @moves_of(way))
   @entries.truncate(first_size)
   @entries.fill(Entry {})

@@ -4,7 +4,6 @@
 // It only skips steps whose result it knows. Until a trap is learned, natural moves from a position
 // always go the same way. If they lead to the target they can't pass any position twice, so a
 // search that has made only natural moves can't be turned aside from them by where it has been.
-import hint
 import ./board { Board, Choice }
 import ./lanes { Lane, Trains, lane_count, only }
 import ./memo { Landmark, Memo, Way }
@@ -229,7 +228,6 @@ fn QuickSearch.give_up(edit self, max_steps: Int) -> Ending {
 // Makes natural moves without noting where it has been, since they hardly ever go round in a
 // circle. Returns none if they get stuck, are seen to go round, or don't end in time.
 simd fn QuickSearch.coast(edit self, max_steps: Int) -> Ending? {
-  hint.no_inline()
   var checkpoint = @board.key, next_checkpoint = 16
   while @moves.size < max_steps {
     leader = @board.leader() else return @remember(Way {}, max_steps)
@@ -259,7 +257,6 @@ simd fn QuickSearch.coast(edit self, max_steps: Int) -> Ending? {
 
 // Notes the positions that `coast` went through, and takes back its moves from the first repeat on.
 fn QuickSearch.retrace(edit self) {
-  hint.no_inline()
   var key = @board.key
   for id in @moves { key ^= @board.key_change(id) }
   @board.seen.add(key)
@@ -277,7 +274,6 @@ fn QuickSearch.retrace(edit self) {
 
 // Takes the rest of the search's steps, in full.
 simd fn QuickSearch.grope(edit self, mover: Lane?, max_steps: Int) -> Ending {
-  hint.no_inline()
   @landmarks.clear()
 
   // The mover owes a move until there are more than this many.

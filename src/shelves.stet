@@ -1,6 +1,5 @@
 // The quick search's traps. It keeps and forgets the same ones as traps.stet, but can look at all
 // of a place's traps at once.
-import hint
 import masks { bitmask_x32 }
 import ./lanes { Lane, Tag, Tags, Trains, lane_count, lowest, only, tags_of, without_lowest }
 import ./network { PlaceId }
@@ -113,7 +112,6 @@ inline fn Shelf.make_way(edit self, size: u16) -> Lane {
 }
 
 fn Shelves.put_up(edit self) {
-  hint.no_inline()
   @witnesses = List.filled(@place_count, Witnesses {})
   @shelves = List.filled(@place_count, Shelf.new())
 }
