@@ -29,14 +29,14 @@ pub fn stopping_distance(speed: Speed, braking: Rate) -> Int {
   ticks * (2 * speed - braking * (ticks + 1)) / 2
 }
 
-proof fn braking_run_is_a_series(speed: Int, braking: Rate, ticks: Int) {
-  require ticks >= 0, ticks * braking <= speed < (ticks + 1) * braking
+pub proof fn braking_run_is_a_series(speed: Int, braking: Rate, ticks: Int) {
+  require ticks >= 0, ticks * braking <= speed <= (ticks + 1) * braking
   claim 2 * braking_run(speed, braking) == ticks * (2 * speed - braking * (ticks + 1))
 
   if ticks > 0 { braking_run_is_a_series(speed - braking, braking, ticks - 1) }
 }
 
-proof fn slower_stops_sooner(slow: Int, fast: Int, braking: Rate) {
+pub proof fn slower_stops_sooner(slow: Int, fast: Int, braking: Rate) {
   require slow <= fast
   claim braking_run(slow, braking) <= braking_run(fast, braking)
 

@@ -1,13 +1,35 @@
 // A train's whole run from its present speed to its next rest, worked out at once, so that nothing
 // has to be done in the ticks between. It's the run that `Governor.throttle` gives a tick at a
 // time.
-import ./motion { Governor, Motor, stopping_distance }
+import ./motion {
+  Governor, Motor, braking_run, braking_run_is_a_series, slower_stops_sooner, stopping_distance,
+}
 import ./units { Rate, Speed, never_tick }
 
 // Some ticks in which the speed changes evenly. `speed` is how far the train goes in the first.
 pub data Ramp { ticks: Int = 0, speed: Int = 0, change: Int = 0 }
 
+spec fn Ramp.speed_in(self, tick: Int) -> Int { @speed + @change * (tick - 1) }
+
+// How far a train goes in the first ticks, added up one at a time.
+spec fn Ramp.run(self, ticks: Int) -> Int {
+  if ticks <= 0 { 0 } else { @run(ticks - 1) + @speed_in(ticks) }
+}
+
+proof fn run_is_a_series(ramp: Ramp, ticks: Int) {
+  require ticks >= 0
+  claim 2 * ramp.run(ticks) == ticks * (ramp.speed + ramp.speed_in(ticks))
+
+  if ticks > 0 { run_is_a_series(ramp, ticks - 1) }
+}
+
 inline fn Ramp.distance_after(self, ticks: Int) -> Int {
+  claim if ticks >= 0 { result == @run(ticks) }
+
+  prove if ticks >= 0 { 2 * @run(ticks) == ticks * (@speed + @speed_in(ticks)) } by {
+    run_is_a_series(self, ticks)
+  }
+
   (ticks * (@speed + @speed_after(ticks))) >> 1
 }
 
@@ -32,8 +54,44 @@ inline fn Ramp.ticks_to_cover(self, distance: Int) -> Int {
 // time.
 pub type Schedule = [Ramp; 4]
 
+pub spec fn length_of(schedule: Schedule) -> Int {
+  schedule[0].run(schedule[0].ticks)
+    + schedule[1].run(schedule[1].ticks)
+    + schedule[2].run(schedule[2].ticks)
+    + schedule[3].run(schedule[3].ticks)
+}
+
+// The speed after a ramp, of a train that came to it at this one.
+spec fn Ramp.last_speed(self, speed: Int) -> Int {
+  if @ticks == 0 { speed } else { @speed_in(@ticks) }
+}
+
+// A motor that's going at this speed can keep to the ramp, and the train moves in all of its ticks.
+spec fn Ramp.suits(self, motor: Motor, speed: Int) -> Bool {
+  @ticks == 0
+    or (@ticks > 0
+      and -motor.braking <= @speed - speed <= motor.acceleration
+      and -motor.braking <= @change <= motor.acceleration
+      and 0 < @speed <= motor.top_speed
+      and 0 < @speed_in(@ticks) <= motor.top_speed)
+}
+
+// A motor that's going at this speed can keep to the schedule, and then stop in one tick.
+pub spec fn is_feasible(motor: Motor, speed: Int, schedule: Schedule) -> Bool {
+  second = schedule[0].last_speed(speed)
+  third = schedule[1].last_speed(second)
+  fourth = schedule[2].last_speed(third)
+  schedule[0].suits(motor, speed)
+    and schedule[1].suits(motor, second)
+    and schedule[2].suits(motor, third)
+    and schedule[3].suits(motor, fourth)
+    and schedule[3].last_speed(fourth) <= motor.braking
+}
+
 // Returns true if a motor that's going at this speed can keep to the schedule, and then stop.
 pub inline fn can_follow(motor: Motor, speed: Speed, schedule: Schedule) -> Bool {
+  claim result == is_feasible(motor, speed, schedule)
+
   var last: Int = speed, is_possible = true
   for ramp in schedule {
     if ramp.ticks == 0 { continue }
@@ -54,8 +112,8 @@ pub fn quickest(governor: Governor, speed: Speed, room: Int) -> Schedule {
   require speed <= governor.motor.top_speed
 
   // The motor can keep to it, and it goes just as far as there's room for.
-  tested claim can_follow(governor.motor, speed, result)
-  tested claim result.sum(ramp => ramp.distance_after(ramp.ticks)) == room
+  claim is_feasible(governor.motor, speed, result)
+  claim length_of(result) == room
 
   motor = governor.motor
   gathering = gather_speed(governor, speed, room)
@@ -65,13 +123,41 @@ pub fn quickest(governor: Governor, speed: Speed, room: Int) -> Schedule {
     speed: motor.top_speed,
   }
 
+  spec peak = gathering.speed_in(gathering.ticks)
+
+  // It only cruises if it has gathered all the speed that it can.
+  prove if peak + motor.acceleration <= motor.top_speed { cruising.ticks == 0 } by {
+    slower_stops_sooner(peak + motor.acceleration, motor.top_speed, motor.braking)
+  }
+
   left -= cruising.ticks * motor.top_speed
+  spec cruise = cruising.last_speed(peak)
+  spec limit = min(cruise + motor.acceleration, motor.top_speed)
   (braking, easing) = brake_within(left, motor.braking)
+
+  // The speed that it begins to brake from is one that the motor can get to.
+  prove if braking.speed >= limit { false } by {
+    slower_stops_sooner(limit, braking.speed, motor.braking)
+  }
+
+  prove if braking.speed < cruise - motor.braking { false } by {
+    slower_stops_sooner(braking.speed + 1, cruise - motor.braking, motor.braking)
+  }
+
   [gathering, cruising, braking, easing]
 }
 
 // Returns the ticks of full acceleration that still leave room to stop.
 inline fn gather_speed(governor: Governor, speed: Speed, room: Int) -> Ramp {
+  proved require speed <= governor.motor.top_speed
+  spec reached = result.speed_in(result.ticks)
+  spec next = reached + governor.motor.acceleration
+  claim result.ticks >= 0 and result.speed_in(0) == speed and result.suits(governor.motor, speed)
+  claim 0 <= reached <= governor.motor.top_speed
+  claim result.run(result.ticks) + braking_run(reached, governor.motor.braking) <= room
+  claim next > governor.motor.top_speed
+    or result.run(result.ticks) + next + braking_run(next, governor.motor.braking) > room
+
   motor = governor.motor
   ramp = Ramp {
     ticks: (motor.top_speed - speed) / motor.acceleration,
@@ -79,6 +165,7 @@ inline fn gather_speed(governor: Governor, speed: Speed, room: Int) -> Ramp {
     change: motor.acceleration,
   }
 
+  proof slower_stops_sooner(ramp.speed_in(ramp.ticks), motor.top_speed, motor.braking)
   if ramp.distance_after(ramp.ticks) + governor.braking_point - motor.top_speed <= room {
     return ramp
   }
@@ -88,6 +175,7 @@ inline fn gather_speed(governor: Governor, speed: Speed, room: Int) -> Ramp {
   peak = (b * (a * (2.0 * F64(room) + v) + v * v) / (a + b)).sqrt()
   var ticks = ((peak - v) / a).to_int_clamped(0, ramp.ticks)
   while ticks < ramp.ticks and room_needed(ramp, ticks + 1, motor.braking) <= room { ticks += 1 }
+
   while room_needed(ramp, ticks, motor.braking) > room {
     if ticks == 0 { panic("a train is too fast to stop") }
     ticks -= 1
@@ -97,14 +185,51 @@ inline fn gather_speed(governor: Governor, speed: Speed, room: Int) -> Ramp {
 }
 
 inline fn room_needed(ramp: Ramp, ticks: Int, braking: Rate) -> Int {
+  claim if ticks >= 0 {
+    result == ramp.run(ticks) + braking_run(ramp.speed_in(ticks), braking)
+  }
+
   ramp.distance_after(ticks) + stopping_distance(Speed(ramp.speed_after(ticks)), braking)
 }
 
 // Returns the hardest braking that goes exactly this far. Its speeds are the multiples of `braking`
 // down to 0, with what's left over shared among them, and the later ones get any odd micrometres.
 inline fn brake_within(distance: Int, braking: Rate) -> (Ramp, Ramp) {
+  proved require distance >= 0
+  spec first = result.0
+  spec second = result.1
+  claim first.run(first.ticks) + second.run(second.ticks) == distance
+
+  // It begins at the highest speed that can stop in the distance.
+  claim first.speed >= 0 and first.speed + braking_run(first.speed, braking) <= distance
+  claim distance < first.speed + 1 + braking_run(first.speed + 1, braking)
+
+  // It keeps moving and slowing, until it can stop in one tick.
+  claim first.change == -braking
+    and second.change == -braking
+    and first.ticks >= 0
+    and second.ticks >= 0
+  claim if first.ticks == 0 {
+    first.speed == 0 and second.ticks == 0
+  } else {
+    0 < first.speed_in(first.ticks) <= first.speed
+  }
+
+  claim if second.ticks > 0 {
+    second.speed == first.speed_in(first.ticks) - braking + 1
+      and 0 < second.speed_in(second.ticks) <= second.speed
+  }
+
+  claim second.last_speed(first.last_speed(0)) <= braking
+
   ticks = ((8 * (distance / braking) + 1).isqrt() + 1) / 2
+  prove ticks >= 1 and ticks * (ticks - 1) <= 2 * (distance / braking) < ticks * (ticks + 1)
   left_over = distance - braking * ticks * (ticks - 1) / 2
+
+  // The product of two neighboring numbers is even.
+  proof run_is_a_series(Ramp { speed: 1, change: 1 }, ticks)
+  prove 2 * (distance / braking) + 2 <= ticks * (ticks + 1)
+  prove 0 <= left_over < ticks * braking
   (share, odd) = (left_over / ticks, left_over % ticks)
   hard = Ramp {
     ticks: ticks - odd - Int(left_over == 0),
@@ -112,7 +237,10 @@ inline fn brake_within(distance: Int, braking: Rate) -> (Ramp, Ramp) {
     change: -braking,
   }
 
-  (hard, Ramp { ticks: odd, speed: (odd - 1) * braking + share + 1, change: -braking })
+  easing = Ramp { ticks: odd, speed: (odd - 1) * braking + share + 1, change: -braking }
+  proof braking_run_is_a_series(hard.speed, braking, ticks - 1)
+  proof braking_run_is_a_series(hard.speed + 1, braking, ticks - 1)
+  (hard, easing)
 }
 
 // A ramp, and the clock and the odometer as it begins.
