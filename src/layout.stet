@@ -7,7 +7,7 @@ import ./agenda { Agenda }
 import ./motion { Motor }
 import ./plan { Train, TrainId }
 import ./track { EndId, Mask, Passage, SectionId, Track, clearance }
-import ./trip { Schedule, Trip, can_follow }
+import ./trip { Schedule, Trip, can_follow, first_speed }
 import ./units { Length, Speed, never_tick }
 
 // A detector stays on for this many ticks after the last car has gone, to ride out dirty wheels.
@@ -26,13 +26,14 @@ pub data Accident { mishap: Mishap, train: TrainId, section: SectionId }
 pub type Locomotive {
   motor: Motor,
   length: Length,
-  pub readonly trip: Trip = Trip.at_rest(),  // Its odometer counts up whichever way the train goes.
+  pub readonly trip: Trip,  // Its odometer counts up whichever way the train goes.
   pub readonly head: Passage,
   // The sections that the tail has yet to enter, each with the odometer's reading when it leaves.
   ahead_of_tail: Deque<Tail> = Deque(),
   pub readonly head_leaves_at: Int,  // The odometer's reading when the head leaves its section.
   tail: Tail,
 }
+  claim @trip.motor == @motor
 
 type Tail { section: SectionId, leaves_at: Int }
 
@@ -68,6 +69,7 @@ pub fn Layout.new(track: Track, trains: [Train], starts: [Passage]) -> Layout {
     locomotives: List.filled_by(trains.size, id => Locomotive {
       motor: trains[id].motor,
       length: trains[id].length,
+      trip: Trip.at_rest(trains[id].motor),
       head: starts[id],
       head_leaves_at: clearance,
       tail: Tail { section: starts[id].section, leaves_at: clearance + trains[id].length },
@@ -97,6 +99,9 @@ pub inline fn Layout.is_moving(self, section: SectionId) -> Bool { @now < @locks
 
 // Has a locomotive follow a schedule from the next tick on, in place of the one that it had.
 pub inline fn Layout.drive(edit self, train: TrainId, schedule: Schedule) {
+  proved require train < @locomotives.size
+    and first_speed(schedule) == @locomotives[train].trip.speed_at(@now)
+
   edit engine = @locomotives[train]
   (speed, odometer) = engine.trip.at(@now)
   if not can_follow(engine.motor, speed, schedule) { panic("a motor can't keep to its schedule") }

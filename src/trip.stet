@@ -37,6 +37,17 @@ inline fn Ramp.speed_after(self, ticks: Int) -> Int { @speed + @change * (ticks 
 
 // Returns how many ticks it takes to go this far, which has to be within the ramp.
 inline fn Ramp.ticks_to_cover(self, distance: Int) -> Int {
+  spec is_within = 0 < distance <= @run(@ticks)
+  claim if is_within {
+    1 <= result <= @ticks and @run(result - 1) < distance <= @run(result)
+  }
+
+  prove if @change == 0 {
+    every n: Int {
+      if n >= 0 { @run(n) == n * @speed }
+    }
+  }
+
   if @change == 0 { return (distance - 1) / @speed + 1 }
 
   // The root of the quadratic is only a guess, which the loops make exact.
@@ -44,8 +55,14 @@ inline fn Ramp.ticks_to_cover(self, distance: Int) -> Int {
   start = F64(@speed) - 0.5 * change
   end = (start * start + 2.0 * change * F64(distance)).sqrt()
   var ticks = ((end - start) * (1.0 / change)).to_int_clamped(0, @ticks - 1) + 1
-  while @distance_after(ticks - 1) >= distance { ticks -= 1 }
+  while @distance_after(ticks - 1) >= distance {
+    invariant if is_within { 1 <= ticks <= @ticks }
+
+    ticks -= 1
+  }
+
   while @distance_after(ticks) < distance { ticks += 1 }
+
   ticks
 }
 
@@ -60,6 +77,9 @@ pub spec fn length_of(schedule: Schedule) -> Int {
     + schedule[2].run(schedule[2].ticks)
     + schedule[3].run(schedule[3].ticks)
 }
+
+// The speed that the schedule is for a train to have, in the tick before it begins.
+pub spec fn first_speed(schedule: Schedule) -> Int { schedule[0].speed_in(0) }
 
 // The speed after a ramp, of a train that came to it at this one.
 spec fn Ramp.last_speed(self, speed: Int) -> Int {
@@ -114,6 +134,7 @@ pub fn quickest(governor: Governor, speed: Speed, room: Int) -> Schedule {
   // The motor can keep to it, and it goes just as far as there's room for.
   claim is_feasible(governor.motor, speed, result)
   claim length_of(result) == room
+  claim first_speed(result) == speed
 
   motor = governor.motor
   gathering = gather_speed(governor, speed, room)
@@ -229,7 +250,6 @@ inline fn brake_within(distance: Int, braking: Rate) -> (Ramp, Ramp) {
   // The product of two neighboring numbers is even.
   proof run_is_a_series(Ramp { speed: 1, change: 1 }, ticks)
   prove 2 * (distance / braking) + 2 <= ticks * (ticks + 1)
-  prove 0 <= left_over < ticks * braking
   (share, odd) = (left_over / ticks, left_over % ticks)
   hard = Ramp {
     ticks: ticks - odd - Int(left_over == 0),
@@ -247,11 +267,108 @@ inline fn brake_within(distance: Int, braking: Rate) -> (Ramp, Ramp) {
 type Leg { ramp: Ramp = Ramp {}, start: Int = 0, odometer: Int = 0 }
 
 // A schedule that has begun. The last leg is the rest that follows it.
-pub type Trip { legs: [Leg; 5] = [Leg {}; 5] }
+pub type Trip { pub readonly motor: ProofOnly<Motor>, legs: [Leg; 5] = [Leg {}; 5] }
+  claim is_feasible(@motor, first_speed(schedule_of(@legs)), schedule_of(@legs))
+  claim first_speed(schedule_of(@legs)) >= 0
+  claim joins(@legs[0], @legs[1])
+    and joins(@legs[1], @legs[2])
+    and joins(@legs[2], @legs[3])
+    and joins(@legs[3], @legs[4])
 
-pub fn Trip.at_rest() -> Trip { Trip {} }
+spec fn schedule_of(legs: [Leg; 5]) -> Schedule {
+  [legs[0].ramp, legs[1].ramp, legs[2].ramp, legs[3].ramp]
+}
+
+spec fn joins(leg: Leg, next: Leg) -> Bool {
+  next.start == leg.start + leg.ramp.ticks
+    and next.odometer == leg.odometer + leg.ramp.run(leg.ramp.ticks)
+}
+
+spec fn Trip.leg_at(self, now: Int) -> Leg {
+  if now <= @legs[1].start {
+    @legs[0]
+  } else if now <= @legs[2].start {
+    @legs[1]
+  } else if now <= @legs[3].start {
+    @legs[2]
+  } else {
+    @legs[3]
+  }
+}
+
+pub spec fn Trip.start(self) -> Int { @legs[0].start }
+
+pub spec fn Trip.speed_at(self, now: Int) -> Int {
+  opaque
+  if now > @end() { 0 } else { @leg_at(now).ramp.speed_in(now - @leg_at(now).start) }
+}
+
+pub spec fn Trip.odometer_at(self, now: Int) -> Int {
+  opaque
+  if now > @end() { return @last_odometer() }
+  @leg_at(now).odometer + @leg_at(now).ramp.run(now - @leg_at(now).start)
+}
+
+// In each tick, the speed changes by no more than the motor allows, and the train goes that far.
+pub proof fn obeys_momentum(trip: Trip, now: Int) {
+  require now >= trip.start()
+
+  spec speed = trip.speed_at(now)
+  spec next = trip.speed_at(now + 1)
+  claim speed >= 0 and 0 <= next <= trip.motor.top_speed
+  claim -trip.motor.braking <= next - speed <= trip.motor.acceleration
+  claim trip.odometer_at(now + 1) == trip.odometer_at(now) + next
+
+  // It doesn't stand still on the way.
+  claim (next > 0) == (now < trip.end())
+}
+
+// If the throttle were shut in any tick, the train would stop by the end of its trip.
+pub proof fn can_always_stop(trip: Trip, now: Int) {
+  require now >= trip.start()
+  decreases max(trip.end() + 1 - now, 0)
+  claim trip.odometer_at(now) + braking_run(trip.speed_at(now), trip.motor.braking)
+    <= trip.last_odometer()
+
+  obeys_momentum(trip, now)
+  if now <= trip.end() {
+    can_always_stop(trip, now + 1)
+    slower_stops_sooner(
+      trip.speed_at(now) - trip.motor.braking,
+      trip.speed_at(now + 1),
+      trip.motor.braking,
+    )
+  }
+}
+
+pub proof fn never_goes_back(trip: Trip, early: Int, late: Int) {
+  require trip.start() <= early <= late
+  decreases late - early
+  claim trip.odometer_at(early) <= trip.odometer_at(late)
+
+  if early < late {
+    never_goes_back(trip, early, late - 1)
+    obeys_momentum(trip, late - 1)
+  }
+}
+
+pub fn Trip.at_rest(motor: Motor) -> Trip {
+  claim result.motor == motor
+    and result.start() == 0
+    and result.end() == 0
+    and result.last_odometer() == 0
+
+  Trip { motor: proof_only(motor) }
+}
 
 pub inline fn Trip.begin(edit self, schedule: Schedule, now: Int, odometer: Int) {
+  proved require is_feasible(@motor, first_speed(schedule), schedule)
+  proved require 0 <= first_speed(schedule)
+  claim @motor == old @motor
+    and @start() == now
+    and @last_odometer() == odometer + length_of(schedule)
+  claim @speed_at(now) == first_speed(schedule) and @odometer_at(now) == odometer
+
   var start = now, reading = odometer
   for n in 0..4 {
     @legs[n] = Leg { ramp: schedule[n], start, odometer: reading }
@@ -269,6 +386,9 @@ pub inline fn Trip.last_odometer(self) -> Int { @legs[4].odometer }
 
 // Returns the speed and the odometer at a time after the trip began.
 pub inline fn Trip.at(self, now: Int) -> (Speed, Int) {
+  claim result.0 == @speed_at(now)
+  claim if now >= @start() { result.1 == @odometer_at(now) }
+
   if now > @end() { return (0, @last_odometer()) }
   leg = @legs[Int(now > @legs[1].start) + Int(now > @legs[2].start) + Int(now > @legs[3].start)]
   ticks = now - leg.start
@@ -277,6 +397,12 @@ pub inline fn Trip.at(self, now: Int) -> (Speed, Int) {
 
 // Returns the first tick at which the odometer is beyond a point. It mustn't have begun beyond it.
 pub inline fn Trip.passes(self, point: Int) -> Int {
+  claim if point >= @last_odometer() {
+    result == never_tick
+  } else if point >= @odometer_at(@start()) {
+    @start() < result <= @end() and @odometer_at(result - 1) <= point < @odometer_at(result)
+  }
+
   if point >= @last_odometer() { return never_tick }
   leg = @legs[
     Int(point >= @legs[1].odometer)

@@ -5,7 +5,7 @@ fn compare(motor: Motor, first_speed: Speed, spare_room: Int, max_ticks: Int = 5
   schedule = quickest(governor, first_speed, room)
   expect can_follow(motor, first_speed, schedule)
 
-  var trip = Trip.at_rest(), speed = first_speed, odometer = 0
+  var trip = Trip.at_rest(motor), speed = first_speed, odometer = 0
   trip.begin(schedule, 0, 0)
   expect trip.last_odometer() == room and trip.passes(room) == never_tick
   for now in 1..=max_ticks {
