@@ -73,7 +73,6 @@ pub inline fn Agenda.set(edit self, train: TrainId, time: Int) {
   var node = @nodes.size / 2 + train, least = (min(time, never_tick) << train_bits) | train
   @nodes[node] = least
   spec leaves = @nodes
-  prove least == min(time, never_tick) * (1 << train_bits) + train
   while node > 1 {
     invariant @nodes.size == leaves.size and 1 <= node < @nodes.size and least == @nodes[node]
     invariant every n in 1..@nodes.size / 2 {

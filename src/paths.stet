@@ -11,6 +11,28 @@ pub data Path { before: List<Passage>, last: Passage, length: Int }
 
 pub fn Path.passages(self) -> List<Passage> { @before + [@last] }
 
+pub spec fn Path.way(self) -> [Passage] { @before + [@last] }
+
+// The passages follow each other along the rails from `start`, and use no section twice.
+pub spec fn is_along_rails(track: Track, start: Passage, way: [Passage]) -> Bool {
+  way.size > 0
+    and track.joins(start, way[0])
+    and (every n in 1..way.size { track.joins(way[n - 1], way[n]) })
+    and every n in 0..way.size {
+      every earlier in 0..n { way[earlier].section != way[n].section }
+    }
+}
+
+// It also goes past no siding that the train could wait in.
+pub spec fn is_way(track: Track, start: Passage, train_length: Int, way: [Passage]) -> Bool {
+  is_along_rails(track, start, way)
+    and every n in 0..way.size - 1 { not track.has_room(way[n].section, train_length) }
+}
+
+spec fn is_measured(track: Track, path: Path) -> Bool {
+  path.length == path.way().sum(passage => track.length_of(passage.section))
+}
+
 // Returns the paths for a train that leaves by `start`, shortest first.
 pub fn find(track: Track, start: Passage, train_length: Length) -> List<Path> {
   // A path only ever ends in a siding that has room for the whole train.
@@ -20,13 +42,23 @@ pub fn find(track: Track, start: Passage, train_length: Length) -> List<Path> {
       and track.sections[path.last.section].length >= train_length + 40_000
   }
 
-  var found = List<Path>(), unfinished = Heap<Path>(), visits = Map<Passage, Int>()
-  for way in ways_after(track, start) {
-    length = track.sections[way.section].length
-    unfinished.push(Path { before: [], last: way, length }, is_shorter)
+  claim every path in result {
+    is_way(track, start, train_length, path.way()) and is_measured(track, path)
   }
 
+  var found = List<Path>(), unfinished = Heap<Path>(), visits = Map<Passage, Int>()
+  push_onward(edit unfinished, track, start, [], 0)
   while unfinished.pop(is_shorter) is some(path) {
+    invariant every each in unfinished.items() {
+      is_way(track, start, train_length, each.way()) and is_measured(track, each)
+    }
+
+    invariant every each in found {
+      is_way(track, start, train_length, each.way())
+        and is_measured(track, each)
+        and track.has_room(each.last.section, train_length)
+    }
+
     visits.increment(path.last)
     if visits[path.last] > max_ways_through_a_section { continue }
     section = track.sections[path.last.section]
@@ -38,16 +70,40 @@ pub fn find(track: Track, start: Passage, train_length: Length) -> List<Path> {
       continue
     }
 
-    // A switch can't be moved partway through a route, so no path uses a section twice.
-    before = path.passages()
-    for way in ways_after(track, path.last) {
-      if before.any(earlier => earlier.section == way.section) { continue }
-      length = path.length + track.sections[way.section].length
-      unfinished.push(Path { before, last: way, length }, is_shorter)
-    }
+    push_onward(edit unfinished, track, start, path.passages(), path.length)
   }
 
   found
+}
+
+// Adds the paths that go one section beyond `before`, which is this long.
+fn push_onward(
+  edit paths: Heap<Path>,
+  track: Track,
+  start: Passage,
+  before: [Passage],
+  length: Int,
+) {
+  claim every path in paths.items() {
+    (old paths).items().has(path)
+      or (path.before == before
+        and is_onward(track, start, before, path.last)
+        and path.length == length + track.length_of(path.last.section))
+  }
+
+  for way in ways_after(track, before.last() else start) {
+    // A switch can't be moved partway through a route, so no path uses a section twice.
+    if before.any(earlier => earlier.section == way.section) { continue }
+    paths.push(
+      Path { before, last: way, length: length + track.sections[way.section].length },
+      is_shorter,
+    )
+  }
+}
+
+spec fn is_onward(track: Track, start: Passage, before: [Passage], next: Passage) -> Bool {
+  track.joins(before.last() else start, next)
+    and every earlier in before { earlier.section != next.section }
 }
 
 // Returns true if a path comes back to the siding that it starts from before the train has left it.
@@ -64,6 +120,10 @@ pub fn runs_into_itself(
 // Returns the length of the shortest train that fits in just the same sidings as this one. Their
 // paths are the same too, apart from those on which the longer would run into itself.
 pub fn shortest_alike(track: Track, train_length: Length) -> Length {
+  claim every section: Int {
+    track.has_room(section, result) == track.has_room(section, train_length)
+  }
+
   var shortest: Length = 1_000
   for section in track.sections {
     if section.kind is :siding and not section.can_hold(train_length) {
@@ -77,13 +137,36 @@ pub fn shortest_alike(track: Track, train_length: Length) -> Length {
 fn is_shorter(a: Path, b: Path) -> Bool { a.length < b.length }
 
 fn ways_after(track: Track, passage: Passage) -> List<Passage> {
+  claim every next: Passage { result.count_of(next) == Int(track.joins(passage, next)) }
+
   track.passages_from(track.beyond(passage) else return [])
+}
+
+// The request has just the sections of the way, apart from the one that it starts from, and sets
+// each of their switches for it.
+pub spec fn is_request_for(track: Track, start: Passage, way: [Passage], request: Request) -> Bool {
+  (every passage in way {
+    passage.section == start.section
+      or (request.sections.has(passage.section)
+        and request.branches.has(passage.section) == track.needs_branch(passage))
+  })
+    and every section: Int {
+      if request.sections.has(section) {
+        section != start.section and any passage in way { passage.section == section }
+      }
+    }
 }
 
 // Returns what a train needs for this path, besides the siding that it starts from.
 pub fn Path.request(self, track: Track, start: Passage) -> Request {
+  claim if is_along_rails(track, start, @way()) { is_request_for(track, start, @way(), result) }
+
   var sections = Mask.new(), branches = Mask.new()
-  for passage in @passages() {
+  for done, passage in @passages() {
+    invariant if is_along_rails(track, start, @way()) {
+      is_request_for(track, start, @way()[..done], Request { sections, branches })
+    }
+
     if passage.section == start.section { continue }
     sections.add(passage.section)
     if track.takes_branch(passage) { branches.add(passage.section) }

@@ -35,8 +35,53 @@ pub fn Passage.reversed(self) -> Passage {
 
 pub data Track { sections: List<Section> }
 
+// A train may go through the section this way.
+pub spec fn Track.allows(self, way: Passage) -> Bool {
+  section = @sections.get(way.section) else return false
+  if section.kind is :switch(_) {
+    return if way.entry == toe {
+      way.exit == straight or way.exit == branch
+    } else {
+      way.exit == toe
+    }
+  }
+
+  (way.entry, way.exit) is (0, 1) | (1, 0) | (2, 3) | (3, 2)
+    and (way.entry == 0 or not section.is_one_way)
+}
+
+// The rails lead from one passage straight into the next, which a train may take.
+pub spec fn Track.joins(self, way: Passage, next: Passage) -> Bool {
+  section = @sections.get(way.section) else return false
+  section.neighbors.get(way.exit) is some(some(end))
+    and end.section == next.section
+    and end.end == next.entry
+    and @allows(next)
+}
+
+pub spec fn Track.length_of(self, section: Int) -> Int {
+  if @sections.get(section) is some(found) { found.length } else { 0 }
+}
+
+// The section is a siding with room for the train, and 2 cm at each end.
+pub spec fn Track.has_room(self, section: Int, train_length: Int) -> Bool {
+  @sections.get(section) is some(found)
+    and found.kind is :siding
+    and found.length >= train_length + 40_000
+}
+
+pub spec fn Track.needs_branch(self, way: Passage) -> Bool {
+  @sections.get(way.section) is some(section)
+    and section.kind is :switch(_)
+    and (way.entry == branch or way.exit == branch)
+}
+
 // Returns the ways through a section that a train may take if it enters at this end.
 pub fn Track.passages_from(self, at: End) -> List<Passage> {
+  claim every way: Passage {
+    result.count_of(way) == Int(way.section == at.section and way.entry == at.end and @allows(way))
+  }
+
   section = @sections[at.section]
   exits: List<EndId> = match section.kind {
     :switch(_) => if at.end == toe { [straight, branch] } else { [toe] }
