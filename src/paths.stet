@@ -1,4 +1,6 @@
 // Finds the ways from a siding to the next ones that are long enough for a train.
+part proofs/paths
+
 import ./interlocking { Request }
 import ./track { Mask, Passage, Track, clearance }
 import ./units { Length }
@@ -33,6 +35,35 @@ spec fn is_measured(track: Track, path: Path) -> Bool {
   path.length == path.way().sum(passage => track.length_of(passage.section))
 }
 
+// The way ends where the train can wait, and the train doesn't meet its own tail there.
+spec fn is_usable(track: Track, start: Passage, train_length: Int, way: [Passage]) -> Bool {
+  last = way.last() else return false
+  between = way.sum(passage => track.length_of(passage.section)) - track.length_of(last.section)
+  track.has_room(last.section, train_length)
+    and (last.section != start.section or between >= train_length)
+}
+
+spec data Ways { each: List<List<Passage>> }
+
+// There are more than eight different ways from `start` through this passage.
+spec fn is_crowded(track: Track, start: Passage, train_length: Int, passage: Passage) -> Bool {
+  any ways: Ways { are_too_many(track, start, train_length, passage, ways) }
+}
+
+spec fn are_too_many(
+  track: Track,
+  start: Passage,
+  train_length: Int,
+  passage: Passage,
+  ways: Ways,
+) -> Bool {
+  ways.each.size > 8 and every way in ways.each {
+    ways.each.count_of(way) == 1
+      and is_way(track, start, train_length, way)
+      and way.last() == passage
+  }
+}
+
 // Returns the paths for a train that leaves by `start`, shortest first.
 pub fn find(track: Track, start: Passage, train_length: Length) -> List<Path> {
   // A path only ever ends in a siding that has room for the whole train.
@@ -46,21 +77,65 @@ pub fn find(track: Track, start: Passage, train_length: Length) -> List<Path> {
     is_way(track, start, train_length, path.way()) and is_measured(track, path)
   }
 
+  // No usable way is missed, unless it goes where too many others do.
+  claim every way: List<Passage> {
+    if is_way(track, start, train_length, way) and is_usable(track, start, train_length, way) {
+      (any path in result { path.way() == way })
+        or any passage in way { is_crowded(track, start, train_length, passage) }
+    }
+  }
+
+  // The ways that have left the queue, and those of them that the search has gone on from.
+  spec var popped = List<List<Passage>>()
+  spec var extended: List<List<Passage>> = [[]]
   var found = List<Path>(), unfinished = Heap<Path>(), visits = Map<Passage, Int>()
   push_onward(edit unfinished, track, start, [], 0)
-  while unfinished.pop(is_shorter) is some(path) {
+  prove every way: List<Passage> {
+    is_due(track, start, train_length, extended, way) == is_child(track, start, [], way)
+  }
+
+  loop {
     invariant every each in unfinished.items() {
       is_way(track, start, train_length, each.way()) and is_measured(track, each)
     }
 
-    invariant every each in found {
-      is_way(track, start, train_length, each.way())
-        and is_measured(track, each)
-        and track.has_room(each.last.section, train_length)
+    // Each way is queued once, when the part before its last section is extended.
+    invariant every way: List<Passage> {
+      count_in(unfinished.items(), way) + popped.count_of(way)
+        == Int(is_due(track, start, train_length, extended, way))
     }
 
-    visits.increment(path.last)
-    if visits[path.last] > max_ways_through_a_section { continue }
+    invariant extended.has([]) and every way in extended { way.is_empty() or popped.has(way) }
+    invariant every way in popped {
+      is_way(track, start, train_length, way) and popped.count_of(way) == 1
+    }
+
+    invariant every passage: Passage { (visits.get(passage) else 0) == visits_to(popped, passage) }
+
+    invariant every way in popped {
+      is_crowded(track, start, train_length, way[way.size - 1])
+        or ((track.has_room(way[way.size - 1].section, train_length) or extended.has(way))
+          and (not is_usable(track, start, train_length, way)
+            or any each in found { each.way() == way }))
+    }
+
+    spec queued = unfinished.items()
+    path = unfinished.pop(is_shorter) else break
+    prove is_way(track, start, train_length, path.way())
+    proof is_short(track, start, path.way())
+    prove count_in(queued, path.way()) >= 1
+    prove every way: List<Passage> {
+      count_in(queued, way) == count_in(unfinished.items(), way) + Int(way == path.way())
+    }
+
+    prove popped.count_of(path.way()) == 0
+    spec popped += [path.way()]
+    visits[path.last] = (visits.get(path.last) else 0) + 1
+    if visits[path.last] > max_ways_through_a_section {
+      proof crowds(track, start, train_length, popped, path.last)
+      continue
+    }
+
     section = track.sections[path.last.section]
     if section.can_hold(train_length) {
       if not runs_into_itself(track, start, path.last, path.length, train_length) {
@@ -71,6 +146,23 @@ pub fn find(track: Track, start: Passage, train_length: Length) -> List<Path> {
     }
 
     push_onward(edit unfinished, track, start, path.passages(), path.length)
+    prove every way: List<Passage> {
+      Int(is_due(track, start, train_length, extended + [path.way()], way))
+        == Int(is_due(track, start, train_length, extended, way))
+          + Int(is_child(track, start, path.way(), way))
+    } by {
+      next_ways(track, start, train_length, extended, path.way(), way)
+    }
+
+    spec extended += [path.way()]
+  }
+
+  prove every way: List<Passage> {
+    if is_way(track, start, train_length, way) {
+      popped.has(way) or any passage in way { is_crowded(track, start, train_length, passage) }
+    }
+  } by {
+    is_reached(track, start, train_length, popped, extended, way)
   }
 
   found
@@ -84,6 +176,11 @@ fn push_onward(
   before: [Passage],
   length: Int,
 ) {
+  claim every way: List<Passage> {
+    count_in(paths.items(), way)
+      == count_in((old paths).items(), way) + Int(is_child(track, start, before, way))
+  }
+
   claim every path in paths.items() {
     (old paths).items().has(path)
       or (path.before == before
@@ -91,7 +188,20 @@ fn push_onward(
         and path.length == length + track.length_of(path.last.section))
   }
 
-  for way in ways_after(track, before.last() else start) {
+  ways = ways_after(track, before.last() else start)
+  for done, way in ways {
+    invariant every each: List<Passage> {
+      count_in(paths.items(), each)
+        == count_in((old paths).items(), each)
+          + if each.last() is some(last)
+              and each[..each.size - 1] == before
+              and is_onward(track, start, before, last) {
+                ways[..done].count_of(last)
+              } else {
+                0
+              }
+    }
+
     // A switch can't be moved partway through a route, so no path uses a section twice.
     if before.any(earlier => earlier.section == way.section) { continue }
     paths.push(
@@ -99,11 +209,6 @@ fn push_onward(
       is_shorter,
     )
   }
-}
-
-spec fn is_onward(track: Track, start: Passage, before: [Passage], next: Passage) -> Bool {
-  track.joins(before.last() else start, next)
-    and every earlier in before { earlier.section != next.section }
 }
 
 // Returns true if a path comes back to the siding that it starts from before the train has left it.
