@@ -2,7 +2,7 @@
 // edges are the routes between them, each of which is reserved as a whole.
 import graph
 import ./interlocking { Request }
-import ./paths { Path }
+import ./paths { Path, is_request_for, is_way }
 import ./plan { Action, Mistake, Plan, Train, TrainId }
 import ./track { End, Mask, Passage, SectionId, Track }
 import ./units { Delay, Length }
@@ -15,6 +15,11 @@ pub data Stage {
   departure: Passage,  // The siding, and the way that the train will leave it.
   action: Action?,     // What it does there, if the itinerary calls at this siding.
   next_call: Size,
+}
+
+// The way that a train comes through the siding, before any reversing.
+pub spec fn Stage.arrival(self) -> Passage {
+  if @action is some(:stop_and_reverse(_)) { @departure.reversed() } else { @departure }
 }
 
 pub data Place {
@@ -42,7 +47,25 @@ pub data Course {
   throw_time: Int,  // How long its slowest switch takes.
 }
 
+// The course follows the rails from `start` to the first siding that has room for the train, and
+// its request covers all of it.
+pub spec fn Course.is_from(self, track: Track, start: Passage, train_length: Int) -> Bool {
+  is_way(track, start, train_length, @passages)
+    and track.has_room(@passages[@passages.size - 1].section, train_length)
+    and is_request_for(track, start, @passages, @request)
+}
+
+pub spec fn Course.links(self, track: Track, from: Stage, to: Stage, train_length: Int) -> Bool {
+  opaque
+  @is_from(track, from.departure, train_length) and @passages.last() == to.arrival()
+}
+
 fn Course.new(track: Track, start: Passage, path: Path) -> Course {
+  claim result.passages == path.way()
+  claim if paths.is_along_rails(track, start, path.way()) {
+    is_request_for(track, start, path.way(), result.request)
+  }
+
   request = path.request(track, start)
   sections = request.sections.list()
   Course {
@@ -67,6 +90,7 @@ pub fn Route.first_section_in(self, mask: Mask) -> SectionId? {
 // It only has the places that a train can get to by its routes. Each train's are together, and so
 // are each place's routes.
 pub type Network {
+  pub readonly plan: ProofOnly<Plan>,
   pub readonly section_count: Size,
   // How many stages were explored, which is the measure of a railway's size for the searches.
   pub readonly stage_count: Size = 0,
@@ -74,9 +98,36 @@ pub type Network {
   pub readonly routes: List<Route> = [],
   pub readonly homes: List<PlaceId> = [],  // Where each train starts.
 }
+  // A train's places are all in sidings that have room for it.
+  claim every place in @places {
+    place.train < @plan.trains.size
+      and @plan.track.has_room(place.siding(), @plan.trains[place.train].length)
+  }
+  claim every route in @routes { is_route_of(@plan, @places, route) }
+  claim every train, home in @homes { home < @places.size and @places[home].train == train }
+
+// The route leads along the rails from one of its train's places to another.
+pub spec fn is_route_of(plan: Plan, places: [Place], route: Route) -> Bool {
+  route.from < places.size
+    and route.to < places.size
+    and route.train < plan.trains.size
+    and places[route.from].train == route.train
+    and places[route.to].train == route.train
+    and route.course.links(
+      plan.track,
+      places[route.from].stage,
+      places[route.to].stage,
+      plan.trains[route.train].length,
+    )
+}
 
 pub fn Network.new(plan: Plan) -> Network {
-  var network = Network { section_count: plan.track.sections.size }, atlas: Atlas = Map()
+  claim if succeeds {
+    identical(result.plan, plan) and result.homes.size == plan.trains.size
+  }
+
+  var network = Network { plan: proof_only(plan), section_count: plan.track.sections.size }
+  var atlas: Atlas = Map()
   for id, train in plan.trains {
     check_sidings(plan.track, train)
     home = home_of(plan.track, train)
@@ -99,23 +150,46 @@ pub fn Network.new(plan: Plan) -> Network {
 pub fn Network.starts(self) -> List<Passage> { @homes.map(home => @places[home].stage.departure) }
 
 fn Network.add(edit self, train: TrainId, survey: Survey) {
+  proved require train == @homes.size and train < @plan.trains.size
+  proved require survey.is_sound(@plan.track, @plan.trains[train].length)
+  claim identical(@plan, old @plan) and @homes.size == train + 1
+
   @homes.push(@places.size)
   @stage_count += survey.stages.size
   is_reached = survey.reached()
+  if not is_reached[0] { panic("a train starts at home") }
   var ids = List<PlaceId>()
   for n, stage in survey.stages {
+    invariant ids.size == n and (old @places).is_prefix_of(@places)
+    invariant if n == 0 { @places.size == old @places.size } else { ids[0] == old @places.size }
+
+    invariant every k in 0..n {
+      if is_reached[k] {
+        ids[k] < @places.size
+          and @places[ids[k]].train == train
+          and @places[ids[k]].stage == survey.stages[k]
+      }
+    }
+
     ids.push(@places.size)
     if is_reached[n] { @places.push(Place { train, stage }) }
   }
 
   for link in survey.links {
     if not is_reached[link.from] { continue }
+    if not is_reached[link.to] { panic("a train gets to where its links lead") }
     @places[ids[link.from]].routes.push(@routes.size)
     @routes.push(Route { train, from: ids[link.from], to: ids[link.to], course: link.course })
   }
 }
 
 fn check_sidings(track: Track, train: Train) {
+  claim if succeeds {
+    every call in train.calls {
+      every id in call.sidings { track.has_room(id, train.length) }
+    }
+  }
+
   for call in train.calls {
     for id in call.sidings {
       if track.sections[id].can_hold(train.length) { continue }
@@ -128,6 +202,10 @@ fn check_sidings(track: Track, train: Train) {
 // A train starts in the first siding of its itinerary. It faces that siding's second joint, unless
 // the plan says otherwise or there's a buffer stop.
 fn home_of(track: Track, train: Train) -> Stage {
+  claim if succeeds {
+    train.calls.size > 0 and train.calls[0].sidings.has(result.departure.section)
+  }
+
   call = train.calls[0]
   section = track.sections[call.sidings[0]]
   forward = Passage { section: call.sidings[0], entry: 0, exit: 1 }
@@ -154,14 +232,36 @@ fn is_allowed(track: Track, way: Passage) -> Bool {
 type Survey { stages: List<Stage>, links: List<Link> }
 type Link { from: Size, to: Size, course: Frozen<Course> }
 
+spec fn Survey.is_sound(self, track: Track, train_length: Int) -> Bool {
+  @stages.size > 0
+    and (every stage in @stages { track.has_room(stage.departure.section, train_length) })
+    and every link in @links {
+      link.from < @stages.size
+        and link.to < @stages.size
+        and link.course.links(track, @stages[link.from], @stages[link.to], train_length)
+    }
+}
+
 // The courses from each start, by the length of train that they were found for.
 type Atlas = Map<(Passage, Length), List<Frozen<Course>>>
 
+spec fn is_atlas_of(track: Track, atlas: Atlas) -> Bool {
+  every key, courses in atlas {
+    every course in courses { course.is_from(track, key.0, key.1) }
+  }
+}
+
 fn find_courses(track: Track, start: Passage, length: Length) -> List<Frozen<Course>> {
+  claim every course in result { course.is_from(track, start, length) }
+
   paths.find(track, start, length).map(path => Frozen.of(Course.new(track, start, path)))
 }
 
 fn Survey.new(track: Track, train: Train, home: Stage, edit atlas: Atlas) -> Survey {
+  proved require is_atlas_of(track, atlas), track.has_room(home.departure.section, train.length)
+  claim is_atlas_of(track, atlas)
+  claim if succeeds { result.is_sound(track, train.length) }
+
   var survey = explore(track, train, home, edit atlas)
   survey.check_calls(track, train, sidings_needed: :any)
   survey.keep_homeward_links(track)
@@ -177,18 +277,31 @@ fn Survey.new(track: Track, train: Train, home: Stage, edit atlas: Atlas) -> Sur
 
 // Finds every stage that the train can get to.
 fn explore(track: Track, train: Train, home: Stage, edit atlas: Atlas) -> Survey {
+  proved require is_atlas_of(track, atlas), track.has_room(home.departure.section, train.length)
+  claim is_atlas_of(track, atlas)
+  claim result.is_sound(track, train.length)
+
   var survey = Survey { stages: [home], links: [] }, ids = Map.of_pairs([(home, 0)])
   var from = 0
   alike = paths.shortest_alike(track, train.length)
   while from < survey.stages.size {
+    invariant is_atlas_of(track, atlas) and survey.is_sound(track, train.length)
+    invariant every known, id in ids { survey.stages.get(id) == known }
+
     stage = copy survey.stages[from]
     start = stage.departure
-    for course in atlas.get_or_insert_by((start, alike), () => find_courses(track, start, alike)) {
+    courses = atlas.get_or_insert_by((start, alike), () => find_courses(track, start, alike))
+    prove every course in courses { course.is_from(track, start, alike) }
+    for course in courses {
+      invariant survey.is_sound(track, train.length) and survey.stages.get(from) == stage
+      invariant every known, id in ids { survey.stages.get(id) == known }
+
       last = course.passages[course.passages.size - 1]
-      if not track.sections[last.section].can_hold(train.length) { panic("the trains are alike") }
       if paths.runs_into_itself(track, start, last, course.length, train.length) { continue }
       next = stage_after(train, stage.next_call, last)
       if not is_allowed(track, next.departure) { continue }
+      prove course.links(track, stage, next, train.length)
+        and track.has_room(next.departure.section, train.length)
       to = ids.get_or_insert(next, survey.stages.size)
       if to == survey.stages.size { survey.stages.push(next) }
       survey.links.push(Link { from, to, course })
@@ -217,6 +330,10 @@ fn stage_after(train: Train, next_call: Size, arrival: Passage) -> Stage {
 // end or go round in circles. They're left in order of how short a way home they give, except that
 // running through a siding comes last, since it ties up the line on both sides of a station.
 fn Survey.keep_homeward_links(edit self, track: Track) {
+  claim @stages == old @stages and every link in @links {
+    any earlier in old @links { identical(earlier, link) }
+  }
+
   distances = @distances_home()
   var ranked = List<((Int, Int, Int), Link)>()
   for link in @links {
