@@ -58,6 +58,9 @@ pub fn Controller.new(plan: Plan) -> Controller {
 // Gives the layout its commands for the next tick. Returns when it next has to be called, which it
 // also has to be whenever a detector goes off.
 pub inline fn Controller.step(edit self, edit layout: Layout, edit logbook: Logbook) -> Int {
+  proved require layout.is_up_to_date()
+  claim layout.is_up_to_date() and layout.now == old layout.now
+
   now = layout.now
   for section in layout.gone_off { @release_behind(@dispatcher.holders[section], layout) }
   while @agenda.first_time() == now {
@@ -91,6 +94,9 @@ inline fn Controller.advance_phase(
   edit layout: Layout,
   edit logbook: Logbook,
 ) -> Int {
+  proved require layout.is_up_to_date()
+  claim layout.is_up_to_date() and layout.now == old layout.now
+
   match @drivers[train].phase {
     :running => {}
     :asking => panic("only a route ends a train's asking")
@@ -114,6 +120,9 @@ fn Controller.extend_reservation(
   edit layout: Layout,
   edit logbook: Logbook,
 ) {
+  proved require layout.is_up_to_date()
+  claim layout.is_up_to_date() and layout.now == old layout.now
+
   route = @network.routes[id]
   edit driver = @drivers[route.train]
   destination = @network.places[route.to].siding()
@@ -144,6 +153,9 @@ fn Controller.clear_to_go(
   edit layout: Layout,
   edit logbook: Logbook,
 ) -> Int {
+  proved require layout.is_up_to_date()
+  claim layout.is_up_to_date() and layout.now == old layout.now
+
   edit driver = @drivers[train]
   place = @network.places[driver.place]
   driver.stop_at = driver.reserved_to - clearance
@@ -168,6 +180,9 @@ fn Controller.clear_to_go(
 const ticks_to_answer = 3
 
 fn Controller.finish_stop(edit self, train: TrainId, edit layout: Layout) {
+  proved require layout.is_up_to_date()
+  claim layout.is_up_to_date() and layout.now == old layout.now
+
   edit driver = @drivers[train]
   place = @network.places[driver.place]
   if place.stage.action is some(:stop_and_reverse(_)) {

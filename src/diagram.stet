@@ -15,6 +15,9 @@ pub type Diagram { window: Window, column_count: Size = 0, rows: List<Text> }
 
 // Runs the railway through the window, or as much of it as comes before `end`.
 pub fn record(edit railway: Railway, window: Window, end: Int) -> Diagram {
+  proved require railway.is_sound()
+  claim if succeeds { railway.is_sound() }
+
   var diagram = Diagram { window, rows: List.filled(railway.plan.track.sections.size, "") }
   for moment in window.start..min(window.start + window.span, end) by window.step {
     railway.run_until(moment)

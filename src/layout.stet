@@ -7,7 +7,9 @@ import ./agenda { Agenda }
 import ./motion { Motor }
 import ./plan { Train, TrainId }
 import ./track { EndId, Mask, Passage, SectionId, Track, clearance }
-import ./trip { Schedule, Trip, can_follow, first_speed }
+import ./trip {
+  Schedule, Trip, can_always_stop, can_follow, first_speed, length_of, never_goes_back,
+}
 import ./units { Length, Speed, never_tick }
 
 // A detector stays on for this many ticks after the last car has gone, to ride out dirty wheels.
@@ -35,6 +37,42 @@ pub type Locomotive {
 }
   claim @trip.motor == @motor
 
+  // The tail comes to the joints in order, and to the head's next one a train's length later.
+  claim every tail in @ahead_of_tail.items() { @tail.leaves_at <= tail.leaves_at }
+  claim is_in_order(@ahead_of_tail.items())
+  claim (@ahead_of_tail.last() else @tail).leaves_at == @head_leaves_at + @length
+
+spec fn is_in_order(tails: [Tail]) -> Bool {
+  every late in 0..tails.size {
+    every early in 0..late { tails[early].leaves_at <= tails[late].leaves_at }
+  }
+}
+
+// The odometer's reading when either end of the train next comes to a joint.
+inline fn Locomotive.next_joint(self) -> Int { min(@head_leaves_at, @tail.leaves_at) }
+
+inline fn Locomotive.enter(edit self, passage: Passage, section_length: Length) {
+  claim identical(@trip, old @trip) and @next_joint() >= (old self).next_joint()
+
+  @head = passage
+  @head_leaves_at += section_length
+  @ahead_of_tail.push_back(Tail { section: passage.section, leaves_at: @head_leaves_at + @length })
+}
+
+// Moves the tail on, and returns the section that it has left.
+inline fn Locomotive.leave(edit self) -> SectionId {
+  claim identical(@trip, old @trip) and @next_joint() >= (old self).next_joint()
+
+  left = @tail.section
+  @tail = @ahead_of_tail.pop_front() else panic("a train's tail is behind its head")
+  left
+}
+
+// Neither end of the train passes a joint before this time.
+spec fn Locomotive.is_quiet_until(self, time: Int) -> Bool {
+  time > @trip.start() and @trip.odometer_at(time - 1) <= @next_joint()
+}
+
 type Tail { section: SectionId, leaves_at: Int }
 
 // What a train comes to at a joint, and its exit if a switch there lies straight or for the branch.
@@ -58,11 +96,50 @@ pub type Layout {
   pub readonly branches: Mask = Mask.new(),
   pub readonly locks_at: List<Int>,  // When each switch stops moving.
 }
+  // A detector is on whenever there's a car in its section.
+  claim every section, occupant in @occupants { occupant is none or @detected.has(section) }
+
+// Nothing that was due by now has been skipped.
+pub spec fn Layout.is_up_to_date(self) -> Bool {
+  0 <= @now < never_tick and @has_done_all_before(@now + 1)
+}
+
+spec fn Layout.has_done_all_before(self, time: Int) -> Bool {
+  (every train, engine in @locomotives {
+    engine.trip.start() < time <= @agenda.time_of(train)
+      and engine.is_quiet_until(@agenda.time_of(train))
+  }) and are_due(@fades.items(), time, @now + detector_hold)
+}
+
+// The fades are in order, from the first of these times to the last.
+spec fn are_due(fades: [Fade], first: Int, last: Int) -> Bool {
+  every n in 0..fades.size {
+    first <= fades[n].at <= last and every earlier in 0..n { fades[earlier].at <= fades[n].at }
+  }
+}
+
+// Though the clock skips ticks, neither end of a train has left the section that it's thought to be
+// in.
+pub proof fn no_joint_is_skipped(layout: Layout, train: TrainId) {
+  require layout.is_up_to_date(), train < layout.locomotives.size
+
+  spec engine = layout.locomotives[train]
+  claim engine.trip.odometer_at(layout.now) <= min(engine.head_leaves_at, engine.tail.leaves_at)
+
+  never_goes_back(engine.trip, layout.now, layout.agenda.time_of(train) - 1)
+}
 
 // Stands each train at the far end of its start. The starts have to be different sidings that fit.
 pub fn Layout.new(track: Track, trains: [Train], starts: [Passage]) -> Layout {
+  claim result.is_up_to_date()
+
   var occupants: List<TrainId?> = List.filled(track.sections.size, none)
-  for train, start in starts { occupants[start.section] = train }
+  var detected = Mask.new()
+  for train, start in starts {
+    occupants[start.section] = train
+    detected.add(start.section)
+  }
+
   Layout {
     track,
     onward: List.filled_by(4 * track.sections.size, n => onward_from(track, n / 4, n % 4)),
@@ -76,7 +153,7 @@ pub fn Layout.new(track: Track, trains: [Train], starts: [Passage]) -> Layout {
     }),
     agenda: Agenda.new(trains.size),
     occupants,
-    detected: Mask.of(starts.map(start => start.section)),
+    detected,
     vacated_at: List.filled(track.sections.size, 0),
     locks_at: List.filled(track.sections.size, 0),
   }
@@ -101,16 +178,22 @@ pub inline fn Layout.is_moving(self, section: SectionId) -> Bool { @now < @locks
 pub inline fn Layout.drive(edit self, train: TrainId, schedule: Schedule) {
   proved require train < @locomotives.size
     and first_speed(schedule) == @locomotives[train].trip.speed_at(@now)
+  proved require @is_up_to_date()
+  claim @is_up_to_date()
 
+  proof no_joint_is_skipped(self, train)
   edit engine = @locomotives[train]
   (speed, odometer) = engine.trip.at(@now)
   if not can_follow(engine.motor, speed, schedule) { panic("a motor can't keep to its schedule") }
   engine.trip.begin(schedule, @now, odometer)
-  @await_joint(train)
+  @agenda.set(train, engine.next_event(@track, proof_only(@now + 1)))
 }
 
 // Makes a standing train's tail its head.
 pub fn Layout.reverse(edit self, train: TrainId) {
+  proved require @is_up_to_date()
+  claim @is_up_to_date()
+
   edit engine = @locomotives[train]
   if @now <= engine.trip.end() and engine.trip.end() > 0 {
     fail Accident { mishap: :derailment, train, section: engine.head.section }
@@ -118,6 +201,10 @@ pub fn Layout.reverse(edit self, train: TrainId) {
 
   odometer = engine.trip.last_odometer()
   behind = @track.sections[engine.head.section].length - (engine.tail.leaves_at - odometer)
+  if behind < 0 or not engine.ahead_of_tail.is_empty() {
+    fail Accident { mishap: :fouled_line, train, section: engine.head.section }
+  }
+
   engine.head = engine.head.reversed()
   engine.head_leaves_at = odometer + behind
   engine.tail.leaves_at = engine.head_leaves_at + engine.length
@@ -136,9 +223,16 @@ pub inline fn Layout.set_switch(edit self, section: SectionId, takes_branch: Boo
 // Moves everything on to `end`, or to the first tick before it in which a detector goes off.
 pub inline fn Layout.run_until(edit self, end: Int) {
   require @now < end < never_tick
+  proved require @is_up_to_date()
+  claim if succeeds { @is_up_to_date() and old @now < @now <= end }
 
   var stop = if @fades.first() is some(fade) { min(fade.at, end) } else { end }
   while @agenda.first_time() <= stop {
+    invariant old @now <= @now <= stop
+      and old @now < stop <= end
+      and @has_done_all_before(max(@now, old @now + 1))
+    invariant every fade in @fades.items() { stop <= fade.at }
+
     @now = @agenda.first_time()
     train = @agenda.first_train()
     engine = @locomotives[train]
@@ -155,24 +249,33 @@ pub inline fn Layout.run_until(edit self, end: Int) {
       @advance_head(train)
     }
 
-    @await_joint(train)
+    @agenda.set(train, @locomotives[train].next_event(@track, proof_only(@now)))
   }
 
   @now = stop
   @turn_off_detectors()
 }
 
-// A train that's going to stand outside a siding is due when it does.
-inline fn Layout.await_joint(edit self, train: TrainId) {
-  engine = @locomotives[train]
-  var time = engine.trip.passes(min(engine.head_leaves_at, engine.tail.leaves_at))
-  if time == never_tick {
-    is_in_siding =
-      engine.ahead_of_tail.is_empty() and @track.sections[engine.head.section].kind is :siding
-    if not is_in_siding { time = engine.trip.end() + 1 }
+// Returns when the train next passes a joint. One that's going to stand outside a siding is due
+// when it does.
+inline fn Locomotive.next_event(self, track: Track, from: ProofOnly<Int>) -> Int {
+  proved require @is_quiet_until(from) and from <= min(@trip.end() + 1, never_tick)
+  claim result >= from and @is_quiet_until(min(result, never_tick))
+
+  proof never_goes_back(@trip, @trip.start(), from - 1)
+  var time = @trip.passes(@next_joint())
+  prove if time < from { false } by { never_goes_back(@trip, time, from - 1) }
+  prove if time > never_tick { @is_quiet_until(never_tick) } by {
+    never_goes_back(@trip, never_tick - 1, time - 1)
   }
 
-  @agenda.set(train, time)
+  proof can_always_stop(@trip, never_tick - 1)
+  if time == never_tick {
+    is_in_siding = @ahead_of_tail.is_empty() and track.sections[@head.section].kind is :siding
+    if not is_in_siding { time = @trip.end() + 1 }
+  }
+
+  time
 }
 
 inline fn Layout.advance_head(edit self, train: TrainId) {
@@ -185,17 +288,13 @@ inline fn Layout.advance_head(edit self, train: TrainId) {
   exit = onward.exits[Int(@branches.has(section))]
     else fail Accident { mishap: :derailment, train, section }
 
-  engine.head = Passage { section, entry: onward.entry, exit }
-  engine.head_leaves_at += onward.length
-  engine.ahead_of_tail.push_back(Tail { section, leaves_at: engine.head_leaves_at + engine.length })
+  engine.enter(Passage { section, entry: onward.entry, exit }, onward.length)
   @occupants[section] = train
   @detected.add(section)
 }
 
 inline fn Layout.advance_tail(edit self, train: TrainId) {
-  edit engine = @locomotives[train]
-  left = engine.tail.section
-  engine.tail = engine.ahead_of_tail.pop_front() else panic("a train's tail is behind its head")
+  left = @locomotives[train].leave()
   @occupants[left] = none
   @vacated_at[left] = @now
   @fades.push_back(Fade { section: left, at: @now + detector_hold })
@@ -203,6 +302,9 @@ inline fn Layout.advance_tail(edit self, train: TrainId) {
 
 // A detector stays on if a car has come back since its hold began.
 inline fn Layout.turn_off_detectors(edit self) {
+  proved require @has_done_all_before(@now)
+  claim are_due(@fades.items(), @now + 1, @now + detector_hold)
+
   @gone_off.clear()
   while @fades.first() is some(fade) and fade.at == @now {
     section = fade.section

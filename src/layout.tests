@@ -117,4 +117,5 @@ test "a train can't stand with its tail out of its siding" {
   layout.run(500)
   layout.set_throttle(0, 0)
   expect layout.run(200) fails Accident { mishap: :fouled_line, train: 0, section: 3 }
+  expect layout.reverse(0) fails Accident { mishap: :fouled_line, train: 0, section: 3 }
 }

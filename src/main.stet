@@ -41,6 +41,8 @@ fn ticks_in(time: Duration) -> Int { time.ms() * units.ticks_per_second / 1_000 
 
 // Runs the trains, and returns the report.
 fn run(edit railway: Railway, options: Options) -> Text {
+  proved require railway.is_sound()
+
   end = ticks_in(options.duration)
   window = Window {
     start: ticks_in(options.from),

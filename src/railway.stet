@@ -11,9 +11,14 @@ pub type Railway {
   pub readonly logbook: Logbook,
 }
 
+// This holds from the start of a run, until any accident.
+pub spec fn Railway.is_sound(self) -> Bool { @layout.is_up_to_date() }
+
 // The logbook keeps the reasons for waits of at least `long_wait` ticks, at the worst `explained`
 // places.
 pub fn Railway.new(plan: Plan, long_wait: Int = 6_000, explained: Size = 5) -> Railway {
+  claim if succeeds { result.is_sound() }
+
   controller = Controller.new(plan)
   starts = controller.network.starts()
   layout = Layout.new(plan.track, plan.trains, starts)
@@ -23,6 +28,9 @@ pub fn Railway.new(plan: Plan, long_wait: Int = 6_000, explained: Size = 5) -> R
 
 // Runs until the clock shows `end`.
 pub fn Railway.run_until(edit self, end: Int) {
+  proved require @is_sound()
+  claim if succeeds { @is_sound() }
+
   while @layout.now < end {
     next = @controller.step(edit @layout, edit @logbook)
     @layout.run_until(min(next, end))
