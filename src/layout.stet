@@ -6,7 +6,7 @@
 import ./agenda { Agenda }
 import ./motion { Motor }
 import ./plan { Train, TrainId }
-import ./track { EndId, Mask, Passage, SectionId, Track, clearance }
+import ./track { EndId, Mask, Passage, SectionId, Stretch, Track, clearance, is_road }
 import ./trip {
   Schedule, Trip, can_always_stop, can_follow, first_speed, length_of, never_goes_back,
 }
@@ -26,14 +26,16 @@ pub table Mishap | text: Str {
 pub data Accident { mishap: Mishap, train: TrainId, section: SectionId }
 
 pub type Locomotive {
-  motor: Motor,
-  length: Length,
+  pub readonly motor: Motor,
+  pub readonly length: Length,
   pub readonly trip: Trip,  // Its odometer counts up whichever way the train goes.
   pub readonly head: Passage,
   // The sections that the tail has yet to enter, each with the odometer's reading when it leaves.
   ahead_of_tail: Deque<Tail> = Deque(),
   pub readonly head_leaves_at: Int,  // The odometer's reading when the head leaves its section.
   tail: Tail,
+  // The way that the controller means it to go, from the head's section on. Only proofs have this.
+  pub readonly road: ProofOnly<List<Stretch>>,
 }
   claim @trip.motor == @motor
 
@@ -41,6 +43,18 @@ pub type Locomotive {
   claim every tail in @ahead_of_tail.items() { @tail.leaves_at <= tail.leaves_at }
   claim is_in_order(@ahead_of_tail.items())
   claim (@ahead_of_tail.last() else @tail).leaves_at == @head_leaves_at + @length
+
+fn Locomotive.new(train: Train, start: Passage) -> Locomotive {
+  Locomotive {
+    motor: train.motor,
+    length: train.length,
+    trip: Trip.at_rest(train.motor),
+    head: start,
+    head_leaves_at: clearance,
+    tail: Tail { section: start.section, leaves_at: clearance + train.length },
+    road: proof_only([Stretch { passage: start, end: clearance }]),
+  }
+}
 
 spec fn is_in_order(tails: [Tail]) -> Bool {
   every late in 0..tails.size {
@@ -51,9 +65,32 @@ spec fn is_in_order(tails: [Tail]) -> Bool {
 // The odometer's reading when either end of the train next comes to a joint.
 inline fn Locomotive.next_joint(self) -> Int { min(@head_leaves_at, @tail.leaves_at) }
 
+// The head is in the first stretch of its road, and the trip ends within the last.
+pub spec fn Locomotive.is_on_road(self, track: Track) -> Bool {
+  is_road(track, @road)
+    and @road[0].passage == @head
+    and @road[0].end == @head_leaves_at
+    and @trip.last_odometer() <= @road[@road.size - 1].end
+}
+
+// It has only gone farther along the same road.
+pub spec fn Locomotive.has_rolled_from(self, earlier: Locomotive) -> Bool {
+  identical(@trip, earlier.trip)
+    and @motor == earlier.motor
+    and @length == earlier.length
+    and @road.last() == earlier.road.last()
+    and every stretch in @road { earlier.road.has(stretch) }
+}
+
+pub spec fn Locomotive.is_bound_for(self, section: Int) -> Bool {
+  any stretch in @road { stretch.passage.section == section }
+}
+
 inline fn Locomotive.enter(edit self, passage: Passage, section_length: Length) {
+  claim @road == if (old @road).is_empty() { old @road } else { (old @road)[1..] }
   claim identical(@trip, old @trip) and @next_joint() >= (old self).next_joint()
 
+  @road = proof_only(if @road.is_empty() { @road } else { @road[1..] })
   @head = passage
   @head_leaves_at += section_length
   @ahead_of_tail.push_back(Tail { section: passage.section, leaves_at: @head_leaves_at + @length })
@@ -66,6 +103,11 @@ inline fn Locomotive.leave(edit self) -> SectionId {
   left = @tail.section
   @tail = @ahead_of_tail.pop_front() else panic("a train's tail is behind its head")
   left
+}
+
+// A train is only due on its way if it has a joint to pass.
+spec fn Locomotive.may_be_due(self, time: Int) -> Bool {
+  time >= never_tick or time > @trip.end() or @next_joint() < @trip.last_odometer()
 }
 
 // Neither end of the train passes a joint before this time.
@@ -81,7 +123,7 @@ type Onward { section: SectionId, length: Length, entry: EndId, exits: [EndId?; 
 type Fade { section: SectionId, at: Int }
 
 pub type Layout {
-  track: Track,
+  pub readonly track: Track,
   onward: List<Onward?>,      // Four for each section, by the end that a train leaves it at.
   pub readonly now: Int = 0,  // The one clock, in ticks.
   pub readonly locomotives: List<Locomotive>,
@@ -98,6 +140,35 @@ pub type Layout {
 }
   // A detector is on whenever there's a car in its section.
   claim every section, occupant in @occupants { occupant is none or @detected.has(section) }
+  claim @locks_at.size == @track.sections.size and @onward.size == 4 * @track.sections.size
+  claim every n, onward in @onward { is_onward(@track, n / 4, n % 4, onward) }
+
+// If the rails lead on from this end of the section, that's where, and how its switch has to lie.
+spec fn is_onward(track: Track, section: Int, exit: Int, onward: Onward?) -> Bool {
+  opaque
+  every way: Passage {
+    every next: Passage {
+      if way.section == section and way.exit == exit and track.joins(way, next) {
+        onward is some(found)
+          and found.section == next.section
+          and found.entry == next.entry
+          and found.length == track.length_of(next.section)
+          and found.exits[Int(track.needs_branch(next))] == next.exit
+      }
+    }
+  }
+}
+
+pub spec fn Layout.lock_time(self, section: Int) -> Int { @locks_at.get(section) else 0 }
+
+// As far as the train's trip goes, its road is set for it, and every switch there has locked.
+pub spec fn Layout.is_clear_for(self, engine: Locomotive, now: Int) -> Bool {
+  engine.is_on_road(@track) and every stretch in engine.road {
+    stretch.start(@track) >= engine.trip.last_odometer()
+      or (@branches.has(stretch.passage.section) == @track.needs_branch(stretch.passage)
+        and @lock_time(stretch.passage.section) <= now)
+  }
+}
 
 // Nothing that was due by now has been skipped.
 pub spec fn Layout.is_up_to_date(self) -> Bool {
@@ -108,6 +179,7 @@ spec fn Layout.has_done_all_before(self, time: Int) -> Bool {
   (every train, engine in @locomotives {
     engine.trip.start() < time <= @agenda.time_of(train)
       and engine.is_quiet_until(@agenda.time_of(train))
+      and engine.may_be_due(@agenda.time_of(train))
   }) and are_due(@fades.items(), time, @now + detector_hold)
 }
 
@@ -143,14 +215,7 @@ pub fn Layout.new(track: Track, trains: [Train], starts: [Passage]) -> Layout {
   Layout {
     track,
     onward: List.filled_by(4 * track.sections.size, n => onward_from(track, n / 4, n % 4)),
-    locomotives: List.filled_by(trains.size, id => Locomotive {
-      motor: trains[id].motor,
-      length: trains[id].length,
-      trip: Trip.at_rest(trains[id].motor),
-      head: starts[id],
-      head_leaves_at: clearance,
-      tail: Tail { section: starts[id].section, leaves_at: clearance + trains[id].length },
-    }),
+    locomotives: List.filled_by(trains.size, id => Locomotive.new(trains[id], starts[id])),
     agenda: Agenda.new(trains.size),
     occupants,
     detected,
@@ -160,6 +225,8 @@ pub fn Layout.new(track: Track, trains: [Train], starts: [Passage]) -> Layout {
 }
 
 fn onward_from(track: Track, section: SectionId, exit: Int) -> Onward? {
+  claim is_onward(track, section, exit, result)
+
   entry = try try track.sections[section].neighbors.get(exit)
   var exits: [EndId?; 2] = [none, none]
   for way in track.passages_from(entry) { exits[Int(track.takes_branch(way))] = way.exit }
@@ -205,6 +272,7 @@ pub fn Layout.reverse(edit self, train: TrainId) {
     fail Accident { mishap: :fouled_line, train, section: engine.head.section }
   }
 
+  engine.road = proof_only([Stretch { passage: engine.head.reversed(), end: odometer + behind }])
   engine.head = engine.head.reversed()
   engine.head_leaves_at = odometer + behind
   engine.tail.leaves_at = engine.head_leaves_at + engine.length
@@ -220,17 +288,66 @@ pub inline fn Layout.set_switch(edit self, section: SectionId, takes_branch: Boo
   @throw_count += 1
 }
 
+// The trains have only gone along their roads, and have entered no other sections.
+pub spec fn Layout.has_rolled_from(self, earlier: Layout) -> Bool {
+  identical(@track, earlier.track)
+    and identical(@branches, earlier.branches)
+    and @locks_at == earlier.locks_at
+    and @locomotives.size == earlier.locomotives.size
+    and (every train, engine in @locomotives {
+      engine.is_on_road(@track) and engine.has_rolled_from(earlier.locomotives[train])
+    })
+    and every section, occupant in @occupants {
+      if occupant is some(train) {
+        earlier.occupants.get(section) == some(occupant)
+          or (train < @locomotives.size and earlier.locomotives[train].is_bound_for(section))
+      }
+    }
+}
+
+proof fn rolls_on(first: Layout, second: Layout, third: Layout) {
+  require second.has_rolled_from(first), third.has_rolled_from(second)
+  claim third.has_rolled_from(first)
+
+  prove every train, engine in second.locomotives {
+    every section: Int {
+      if engine.is_bound_for(section) { first.locomotives[train].is_bound_for(section) }
+    }
+  }
+}
+
+proof fn stays_clear(earlier: Layout, layout: Layout, train: TrainId) {
+  require layout.has_rolled_from(earlier), train < layout.locomotives.size
+  require earlier.is_clear_for(earlier.locomotives[train], earlier.now)
+  claim layout.is_clear_for(layout.locomotives[train], earlier.now)
+}
+
 // Moves everything on to `end`, or to the first tick before it in which a detector goes off.
 pub inline fn Layout.run_until(edit self, end: Int) {
   require @now < end < never_tick
   proved require @is_up_to_date()
+  spec was = old self
+  spec is_clear = every engine in was.locomotives { was.is_clear_for(engine, was.now) }
   claim if succeeds { @is_up_to_date() and old @now < @now <= end }
+
+  // Trains whose roads are clear keep to them.
+  claim if is_clear { @has_rolled_from(was) }
+  claim if is_clear {
+    never fails Accident { mishap: :derailment | :buffer_stop | :moved_switch, .. }
+  }
+
+  claim if is_clear and fails Accident { mishap: :collision, train, section } {
+    was.locomotives.get(train) is some(engine)
+      and engine.is_bound_for(section)
+      and @occupants.get(section) is some(some(_))
+  }
 
   var stop = if @fades.first() is some(fade) { min(fade.at, end) } else { end }
   while @agenda.first_time() <= stop {
     invariant old @now <= @now <= stop
       and old @now < stop <= end
       and @has_done_all_before(max(@now, old @now + 1))
+    invariant if is_clear { @has_rolled_from(was) }
     invariant every fade in @fades.items() { stop <= fade.at }
 
     @now = @agenda.first_time()
@@ -238,6 +355,18 @@ pub inline fn Layout.run_until(edit self, end: Int) {
     engine = @locomotives[train]
     if @now > engine.trip.end() {
       fail Accident { mishap: :fouled_line, train, section: engine.head.section }
+    }
+
+    spec before = self
+    prove if is_clear { @is_clear_for(engine, was.now) } by { stays_clear(was, self, train) }
+    prove @agenda.time_of(train) == @now
+      and engine.may_be_due(@now)
+      and engine.next_joint() < engine.trip.last_odometer()
+    prove if is_clear { @is_clear_for(engine, @now - 1) }
+    prove if is_clear {
+      every section: Int {
+        if engine.is_bound_for(section) { was.locomotives[train].is_bound_for(section) }
+      }
     }
 
     // The ends move on in the order that they came to their joints, since on a small oval the head
@@ -250,6 +379,8 @@ pub inline fn Layout.run_until(edit self, end: Int) {
     }
 
     @agenda.set(train, @locomotives[train].next_event(@track, proof_only(@now)))
+    prove if is_clear { @has_rolled_from(before) }
+    prove if is_clear { @has_rolled_from(was) } by { rolls_on(was, before, self) }
   }
 
   @now = stop
@@ -260,7 +391,7 @@ pub inline fn Layout.run_until(edit self, end: Int) {
 // when it does.
 inline fn Locomotive.next_event(self, track: Track, from: ProofOnly<Int>) -> Int {
   proved require @is_quiet_until(from) and from <= min(@trip.end() + 1, never_tick)
-  claim result >= from and @is_quiet_until(min(result, never_tick))
+  claim result >= from and @may_be_due(result) and @is_quiet_until(min(result, never_tick))
 
   proof never_goes_back(@trip, @trip.start(), from - 1)
   var time = @trip.passes(@next_joint())
@@ -279,6 +410,50 @@ inline fn Locomotive.next_event(self, track: Track, from: ProofOnly<Int>) -> Int
 }
 
 inline fn Layout.advance_head(edit self, train: TrainId) {
+  proved require train < @locomotives.size
+  claim if fails { identical(self, old self) }
+  spec was = old @locomotives[train]
+  spec is_clear =
+    (old self).is_clear_for(was, old @now - 1) and was.head_leaves_at < was.trip.last_odometer()
+  claim @locomotives.size == (old @locomotives).size and every other in 0..@locomotives.size {
+    other == train or identical(@locomotives[other], (old @locomotives)[other])
+  }
+
+  claim identical(@locomotives[train].trip, was.trip)
+    and @locomotives[train].next_joint() >= was.next_joint()
+  claim if is_clear {
+    @locomotives[train].is_on_road(@track) and @locomotives[train].has_rolled_from(was)
+  }
+
+  claim if is_clear {
+    every section, occupant in @occupants {
+      (old @occupants).get(section) == some(occupant)
+        or (occupant == train and was.is_bound_for(section))
+    }
+  }
+
+  claim if is_clear and fails Accident { mishap, train: culprit, section } {
+    mishap is :collision
+      and culprit == train
+      and was.is_bound_for(section)
+      and @occupants.get(section) is some(some(_))
+  }
+
+  prove if is_clear {
+    was.road.size > 1
+      and @track.joins(was.head, was.road[1].passage)
+      and is_road(@track, was.road[1..])
+  }
+
+  prove if is_clear {
+    is_onward(
+      @track,
+      was.head.section,
+      was.head.exit,
+      @onward[4 * was.head.section + was.head.exit],
+    )
+  }
+
   edit engine = @locomotives[train]
   onward = @onward[4 * engine.head.section + engine.head.exit]
     else fail Accident { mishap: :buffer_stop, train, section: engine.head.section }

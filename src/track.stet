@@ -117,3 +117,19 @@ pub fn Section.can_hold(self, train_length: Length) -> Bool {
 pub fn Section.throw_time(self) -> Delay {
   if @kind is :switch(time) { time } else { 0 }
 }
+
+// A passage, and the odometer's reading when a train's head comes to its end.
+pub spec data Stretch { passage: Passage, end: Int }
+
+pub spec fn Stretch.start(self, track: Track) -> Int { @end - track.length_of(@passage.section) }
+
+// Each stretch begins where the one before it ends, both on the rails and on the odometer.
+pub spec fn is_road(track: Track, road: [Stretch]) -> Bool {
+  road.size > 0
+    and (every n in 1..road.size {
+      track.joins(road[n - 1].passage, road[n].passage) and road[n].start(track) == road[n - 1].end
+    })
+    and every late in 0..road.size {
+      every early in 0..late { road[early].end <= road[late].start(track) }
+    }
+}
