@@ -1,15 +1,19 @@
 // Drives the trains. From the layout it reads only the clock, the detectors, when switches will
 // have moved, and each locomotive's speed and odometer, now and as they will be. A point along a
 // train's way is given as the odometer's reading when the train's head gets there.
+part proofs/controller
+
 import ./agenda { Agenda }
 import ./dispatcher { Dispatcher }
 import ./logbook { Logbook, Obstacle }
-import ./layout { Layout }
+import ./interlocking { Interlocking }
+import ./layout { Accident, Layout, Locomotive, no_joint_is_skipped }
 import ./motion { Governor }
-import ./network { Network, PlaceId, RouteId }
+import ./network { Course, Network, PlaceId, Route, RouteId }
 import ./plan { Plan, TrainId }
-import ./track { SectionId, Track, clearance }
-import ./trip
+import ./track { Mask, Passage, SectionId, Stretch, Track, clearance, is_road }
+import ./paths { is_along_rails }
+import ./trip { can_always_stop }
 import ./units { Delay, Length, never_tick }
 
 pub type Phase =
@@ -42,6 +46,8 @@ pub type Controller {
 }
 
 pub fn Controller.new(plan: Plan) -> Controller {
+  claim if succeeds { result.is_new(plan) }
+
   network = Network.new(plan)
   drivers = List.filled_by(plan.trains.size, id => Driver {
     governor: Governor.new(plan.trains[id].motor),
@@ -58,20 +64,32 @@ pub fn Controller.new(plan: Plan) -> Controller {
 // Gives the layout its commands for the next tick. Returns when it next has to be called, which it
 // also has to be whenever a detector goes off.
 pub inline fn Controller.step(edit self, edit layout: Layout, edit logbook: Logbook) -> Int {
-  proved require layout.is_up_to_date()
-  claim layout.is_up_to_date() and layout.now == old layout.now
+  proved require @commands(layout)
+  claim if succeeds { @commands(layout) and layout.now == old layout.now }
+  claim never fails Accident { mishap: :moved_switch | :collision | :buffer_stop, .. }
 
   now = layout.now
   for section in layout.gone_off { @release_behind(@dispatcher.holders[section], layout) }
+
   while @agenda.first_time() == now {
     train = @agenda.first_train()
     next = @advance_phase(train, edit layout, edit logbook)
+    spec before = self
     @agenda.set(train, max(next, now + 1))
+    proof ignores_the_rest(before, self, layout, train)
   }
 
+  spec before = self
   @dispatcher.review(@network, now)
-  while @dispatcher.grant(@network, layout.detected, now, edit logbook) is some(route) {
-    @extend_reservation(route, edit layout, edit logbook)
+  proof ignores_the_rest(before, self, layout, -1)
+  loop {
+    spec ungranted = self
+    route = @dispatcher.grant(@network, layout.detected, now, edit logbook) else {
+      proof ignores_the_rest(ungranted, self, layout, -1)
+      break
+    }
+
+    @extend_reservation(route, edit layout, edit logbook, proof_only(ungranted))
   }
 
   min(@agenda.first_time(), @dispatcher.next_review(now))
@@ -79,11 +97,28 @@ pub inline fn Controller.step(edit self, edit layout: Layout, edit logbook: Logb
 
 // A section is given up once the odometer and its detector agree that the train has left it.
 inline fn Controller.release_behind(edit self, train: TrainId, layout: Layout) {
-  edit holdings = @drivers[train].holdings
+  proved require @commands(layout)
+  claim @commands(layout) and identical(@agenda, old @agenda)
+
   odometer = layout.odometer(train)
-  while holdings.first() is some(rear) and odometer > rear.left_at {
-    if not @dispatcher.release(train, rear.section, layout.detected) { return }
-    _ = holdings.pop_front()
+  proof no_joint_is_skipped(layout, train)
+  while @drivers[train].holdings.first() is some(rear) and odometer > rear.left_at {
+    invariant @commands(layout) and identical(@agenda, old @agenda)
+
+    spec before = self
+    section = rear.section
+    prove @is_in_hand(train, layout)
+    prove not layout.locomotives[train].is_bound_for(section)
+    if not @dispatcher.release(train, section, layout.detected) {
+      proof ignores_the_rest(before, self, layout, -1)
+      return
+    }
+
+    _ = @drivers[train].holdings.pop_front()
+    prove @is_in_hand(train, layout)
+    prove every other in 0..@drivers.size {
+      other == train or (before.is_in_hand(other, layout) and @is_in_hand(other, layout))
+    }
   }
 }
 
@@ -94,8 +129,14 @@ inline fn Controller.advance_phase(
   edit layout: Layout,
   edit logbook: Logbook,
 ) -> Int {
-  proved require layout.is_up_to_date()
-  claim layout.is_up_to_date() and layout.now == old layout.now
+  proved require @commands(layout) and @agenda.time_of(train) == layout.now
+  claim if succeeds { @commands(layout) and layout.now == old layout.now }
+  claim never fails Accident { mishap: :moved_switch | :collision | :buffer_stop, .. }
+  claim if succeeds {
+    @drivers.get(train) is some(driver) and driver.phase is not :setting
+  }
+
+  claim identical(@agenda, old @agenda)
 
   match @drivers[train].phase {
     :running => {}
@@ -104,13 +145,16 @@ inline fn Controller.advance_phase(
     :stopping(dwell) => {
       @drivers[train].phase = :dwelling(layout.now + dwell)
       @drivers[train].stop_count += 1
+      proof leaves_the_others(old self, layout, self, layout, train)
       return layout.now + dwell
     }
     :dwelling(_) => @finish_stop(train, edit layout)
   }
 
+  spec before = self
   @drivers[train].phase = :asking
   @dispatcher.ask(train, layout.now)
+  proof leaves_the_others(before, layout, self, layout, train)
   never_tick
 }
 
@@ -119,30 +163,117 @@ fn Controller.extend_reservation(
   id: RouteId,
   edit layout: Layout,
   edit logbook: Logbook,
+  earlier: ProofOnly<Controller>,
 ) {
-  proved require layout.is_up_to_date()
-  claim layout.is_up_to_date() and layout.now == old layout.now
+  proved require earlier.commands(layout) and @has_granted(earlier, id, layout.detected)
+  claim succeeds and @commands(layout) and layout.now == old layout.now
 
   route = @network.routes[id]
-  edit driver = @drivers[route.train]
+  train = route.train
+  if @drivers[train].phase is not :asking or @drivers[train].place != route.from {
+    panic("a train only gets a route that it has asked for")
+  }
+
+  spec was = layout
+  spec held = @dispatcher.locks.held[train]
+  from = @network.places[route.from].siding()
   destination = @network.places[route.to].siding()
-  var section = @network.places[route.from].siding(), ready_at = layout.now + 1
-  for passage in route.course.passages {
+  proof can_extend(earlier, self, layout, id)
+  ready_at = set_switches(edit layout, route.course.passages, @dispatcher.locks.branches)
+  var road = copy layout.locomotives[train].road
+  edit driver = @drivers[train]
+  driver.take_on(@track, route.course.passages, from, destination, edit road)
+  driver.place = route.to
+  driver.phase = :setting
+  layout.foresee(train, road)
+  @agenda.set(train, ready_at)
+  logbook.note(train, Obstacle { cause: :switches_moving, section: destination }, layout.now)
+  prove @drivers[train].matches(@network, train, layout.locomotives[train])
+  prove @drivers[train].is_within(
+    @track,
+    layout.locomotives[train].road,
+    held,
+    @dispatcher.locks.branches,
+  )
+  prove every section: Int {
+    if earlier.dispatcher.locks.reserved.has(section) {
+      layout.lock_time(section) == was.lock_time(section)
+    }
+  }
+
+  prove @drivers[train].waits_for_switches(
+    layout,
+    layout.locomotives[train].road,
+    @agenda.time_of(train),
+  )
+  prove @is_in_hand(train, layout)
+  prove every other in 0..@drivers.size {
+    other == train or (earlier.is_in_hand(other, was) and @is_in_hand(other, layout))
+  }
+}
+
+// Sets the layout's switches along a route as the interlocking says, and returns when they'll all
+// have locked.
+inline fn set_switches(edit layout: Layout, passages: [Passage], branches: Mask) -> Int {
+  spec was = old layout
+  proved require layout.is_up_to_date()
+  proved require every section: Int {
+    layout.branches.has(section) == branches.has(section)
+      or (not layout.detected.has(section)
+        and any passage in passages { passage.section == section })
+  }
+
+  claim succeeds and layout.is_up_to_date() and has_only_switched(was, layout, branches)
+  claim every section: Int { layout.branches.has(section) == branches.has(section) }
+  claim succeeds
+    and result > layout.now
+    and every passage in passages { layout.lock_time(passage.section) <= result }
+
+  var ready_at = layout.now + 1
+  for done, passage in passages {
+    invariant layout.is_up_to_date()
+      and has_only_switched(was, layout, branches)
+      and ready_at > layout.now
+    invariant every n in 0..done {
+      layout.branches.has(passages[n].section) == branches.has(passages[n].section)
+        and layout.lock_time(passages[n].section) <= ready_at
+    }
+
+    layout.set_switch(passage.section, branches.has(passage.section))
+    ready_at = max(ready_at, layout.locks_at[passage.section])
+  }
+
+  ready_at
+}
+
+// Adds a route from one siding to another to the reservation, and to the road ahead of the train.
+inline fn Driver.take_on(
+  edit self,
+  track: Track,
+  passages: [Passage],
+  from: SectionId,
+  destination: SectionId,
+  edit road: ProofOnly<List<Stretch>>,
+) {
+  spec was = old self
+  spec first_road = old road
+  proved require can_take_on(self, track, passages, from, destination, road)
+  claim @has_taken_on(was, track, passages, from, first_road, road, passages.size)
+
+  var section = from
+  for done, passage in passages {
+    invariant @has_taken_on(was, track, passages, from, first_road, road, done)
+    invariant section == road[road.size - 1].passage.section
+
     // A route round an oval may end in the siding that it starts from, which then stays reserved.
     if section != destination {
-      driver.holdings.push_back(Holding { section, left_at: driver.reserved_to + driver.length })
+      @holdings.push_back(Holding { section, left_at: @reserved_to + @length })
     }
 
     section = passage.section
-    driver.reserved_to += @track.sections[section].length
-    layout.set_switch(section, @dispatcher.locks.branches.has(section))
-    ready_at = max(ready_at, layout.locks_at[section])
+    @reserved_to += track.sections[section].length
+    road = proof_only(road + [Stretch { passage, end: @reserved_to }])
   }
-
-  driver.place = route.to
-  driver.phase = :setting
-  @agenda.set(route.train, ready_at)
-  logbook.note(route.train, Obstacle { cause: :switches_moving, section: destination }, layout.now)
 }
 
 // Lets a train use its new route, now that all of the switches have locked. Returns when it will
@@ -153,9 +284,14 @@ fn Controller.clear_to_go(
   edit layout: Layout,
   edit logbook: Logbook,
 ) -> Int {
-  proved require layout.is_up_to_date()
-  claim layout.is_up_to_date() and layout.now == old layout.now
+  proved require @commands(layout) and @agenda.time_of(train) == layout.now
+  proved require @drivers.get(train) is some(found) and found.phase is :setting
+  claim if succeeds { @commands(layout) and layout.now == old layout.now }
+  claim @drivers.get(train) is some(found) and found.phase is not :setting
 
+  prove @is_in_hand(train, layout)
+  proof no_joint_is_skipped(layout, train)
+  proof can_always_stop(layout.locomotives[train].trip, layout.now)
   edit driver = @drivers[train]
   place = @network.places[driver.place]
   driver.stop_at = driver.reserved_to - clearance
@@ -166,6 +302,8 @@ fn Controller.clear_to_go(
   logbook.set_off(train, layout.now, begun.end(), place.siding())
   if place.dwell() is some(dwell) {
     driver.phase = :stopping(dwell)
+    prove @is_in_hand(train, layout)
+    proof leaves_the_others(old self, old layout, self, layout, train)
     return begun.end() + 1
   }
 
@@ -173,6 +311,8 @@ fn Controller.clear_to_go(
   driver.phase = :running
   lead = @network.routes[place.routes[0]].course.throw_time + ticks_to_answer
   ask_at = driver.stop_at - driver.governor.braking_point - lead * driver.governor.motor.top_speed
+  prove @is_in_hand(train, layout)
+  proof leaves_the_others(old self, old layout, self, layout, train)
   if ask_at <= odometer { layout.now } else { begun.passes(ask_at - 1) }
 }
 
@@ -180,14 +320,25 @@ fn Controller.clear_to_go(
 const ticks_to_answer = 3
 
 fn Controller.finish_stop(edit self, train: TrainId, edit layout: Layout) {
-  proved require layout.is_up_to_date()
-  claim layout.is_up_to_date() and layout.now == old layout.now
+  proved require @commands(layout)
+  proved require @drivers.get(train) is some(found) and found.phase is :dwelling(_)
+  claim if succeeds { @commands(layout) and layout.now == old layout.now }
+  claim never fails Accident { mishap: :moved_switch | :collision | :buffer_stop, .. }
+  claim if succeeds {
+    @drivers.get(train) is some(found) and found.phase is :running
+  }
 
+  prove @is_in_hand(train, layout)
   edit driver = @drivers[train]
   place = @network.places[driver.place]
   if place.stage.action is some(:stop_and_reverse(_)) {
     layout.reverse(train)
+    prove (old layout).locomotives[train].road.size == 1
     behind_tail = @track.sections[place.siding()].length - clearance - driver.length
     driver.reserved_to = driver.stop_at + behind_tail
   }
+
+  driver.phase = :running
+  prove @is_in_hand(train, layout)
+  proof leaves_the_others(old self, old layout, self, layout, train)
 }

@@ -53,9 +53,24 @@ pub type Dispatcher {
 }
 
 pub fn Dispatcher.new(plan: Plan, network: Network) -> Dispatcher {
+  claim if succeeds {
+    result.locks.held.size == network.homes.size
+      and (every section: Int { not result.locks.branches.has(section) })
+      and every train, home in network.homes {
+        result.locks.held[train].has(network.places[home].siding())
+      }
+  }
+
   var locks = Interlocking.new(network.homes.size)
   var holders = List<TrainId>.filled(network.section_count, 0)
-  for train, start in network.starts() {
+  for train, home in network.homes {
+    invariant locks.held.size == network.homes.size
+      and every section: Int { not locks.branches.has(section) }
+    invariant every done in 0..train {
+      locks.held[done].has(network.places[network.homes[done]].siding())
+    }
+
+    start = network.places[home].stage.departure
     request = Request { sections: Mask.of([start.section]), branches: Mask.new() }
     if not locks.reserve(train, request, Mask.new()) { panic("trains start in different sidings") }
     holders[start.section] = train
@@ -105,6 +120,12 @@ pub inline fn Dispatcher.grant(
   now: Int,
   edit logbook: Logbook,
 ) -> RouteId? {
+  claim match result {
+    none => identical(@locks, old @locks)
+    some(id) => network.routes.get(id) is some(route)
+      and @locks.has_granted(old @locks, route.train, route.course.request, occupied)
+  }
+
   if @has_news and @unanswered != 0 { return @serve_queue(network, occupied, now, edit logbook) }
   @has_news = false
   none
@@ -117,6 +138,12 @@ fn Dispatcher.serve_queue(
   now: Int,
   edit logbook: Logbook,
 ) -> RouteId? {
+  claim match result {
+    none => identical(@locks, old @locks)
+    some(id) => network.routes.get(id) is some(route)
+      and @locks.has_granted(old @locks, route.train, route.course.request, occupied)
+  }
+
   var queued: Trains = 0
   for position in 0..@queue.size {
     train = @queue[position].train
@@ -126,7 +153,7 @@ fn Dispatcher.serve_queue(
     @refused &= ~bit_of(train) | shared_bit
     id = @choose_route(network, train, now, edit logbook) else continue
     route = network.routes[id]
-    if not @locks.reserve(train, route.course.request, occupied) {
+    if not @locks.reserve(route.train, route.course.request, occupied) {
       panic("a train is outside its reservation")
     }
 

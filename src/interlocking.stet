@@ -66,12 +66,42 @@ pub fn Interlocking.reserve(edit self, train: TrainId, request: Request, occupie
     if occupied.has(section) { @branches.has(section) == (old @branches).has(section) }
   }
 
+  claim if result { @has_granted(old self, train, request, occupied) }
+
   if @reserved.has_any(request.sections) or occupied.has_any(request.sections) { return false }
   @held[train].add_all(request.sections)
   @reserved.add_all(request.sections)
   @branches.remove_all(request.sections)
   @branches.add_all(request.branches)
   true
+}
+
+// All that has changed is that the train has reserved this route, which was free and empty.
+pub spec fn Interlocking.has_granted(
+  self,
+  earlier: Interlocking,
+  train: Int,
+  request: Request,
+  occupied: Mask,
+) -> Bool {
+  0 <= train < @held.size
+    and @held.size == earlier.held.size
+    and (every section: Int {
+      if request.sections.has(section) {
+        not earlier.reserved.has(section)
+          and not occupied.has(section)
+          and @branches.has(section) == request.branches.has(section)
+      } else {
+        @branches.has(section) == earlier.branches.has(section)
+      }
+    })
+    and every other in 0..@held.size {
+      every section: Int {
+        @held[other].has(section)
+          == (earlier.held[other].has(section)
+            or (other == train and request.sections.has(section)))
+      }
+    }
 }
 
 // Frees one of a train's sections, if its detector shows that the last car has gone.

@@ -9,6 +9,7 @@ import ./plan { Train, TrainId }
 import ./track { EndId, Mask, Passage, SectionId, Stretch, Track, clearance, is_road }
 import ./trip {
   Schedule, Trip, can_always_stop, can_follow, first_speed, length_of, never_goes_back,
+  rests_at_its_end,
 }
 import ./units { Length, Speed, never_tick }
 
@@ -43,6 +44,15 @@ pub type Locomotive {
   claim every tail in @ahead_of_tail.items() { @tail.leaves_at <= tail.leaves_at }
   claim is_in_order(@ahead_of_tail.items())
   claim (@ahead_of_tail.last() else @tail).leaves_at == @head_leaves_at + @length
+
+pub spec fn Locomotive.is_new(self, train: Train, start: Passage) -> Bool {
+  @motor == train.motor
+    and @length == train.length
+    and @trip.last_odometer() == 0
+    and @head == start
+    and @head_leaves_at == clearance
+    and @road == [Stretch { passage: start, end: clearance }]
+}
 
 fn Locomotive.new(train: Train, start: Passage) -> Locomotive {
   Locomotive {
@@ -196,6 +206,7 @@ pub proof fn no_joint_is_skipped(layout: Layout, train: TrainId) {
   require layout.is_up_to_date(), train < layout.locomotives.size
 
   spec engine = layout.locomotives[train]
+  claim engine.trip.start() <= layout.now
   claim engine.trip.odometer_at(layout.now) <= min(engine.head_leaves_at, engine.tail.leaves_at)
 
   never_goes_back(engine.trip, layout.now, layout.agenda.time_of(train) - 1)
@@ -203,7 +214,18 @@ pub proof fn no_joint_is_skipped(layout: Layout, train: TrainId) {
 
 // Stands each train at the far end of its start. The starts have to be different sidings that fit.
 pub fn Layout.new(track: Track, trains: [Train], starts: [Passage]) -> Layout {
-  claim result.is_up_to_date()
+  claim result.is_up_to_date() and result.now == 0 and identical(result.track, track)
+  claim result.locomotives.size == trains.size and every train, engine in result.locomotives {
+    train < starts.size and engine.is_new(trains[train], starts[train])
+  }
+
+  claim every section: Int {
+    not result.branches.has(section) and result.lock_time(section) == 0
+  }
+
+  claim every section, occupant in result.occupants {
+    if occupant is some(train) { train < starts.size and starts[train].section == section }
+  }
 
   var occupants: List<TrainId?> = List.filled(track.sections.size, none)
   var detected = Mask.new()
@@ -246,7 +268,9 @@ pub inline fn Layout.drive(edit self, train: TrainId, schedule: Schedule) {
   proved require train < @locomotives.size
     and first_speed(schedule) == @locomotives[train].trip.speed_at(@now)
   proved require @is_up_to_date()
-  claim @is_up_to_date()
+  spec was = (old @locomotives)[train]
+  claim @is_up_to_date() and @is_same_but_for(old self, train)
+  claim @locomotives[train].is_like(was) and @locomotives[train].road == was.road
 
   proof no_joint_is_skipped(self, train)
   edit engine = @locomotives[train]
@@ -256,8 +280,58 @@ pub inline fn Layout.drive(edit self, train: TrainId, schedule: Schedule) {
   @agenda.set(train, engine.next_event(@track, proof_only(@now + 1)))
 }
 
+// Tells the proofs which way a train is meant to go. It does nothing in a run.
+pub inline fn Layout.foresee(edit self, train: TrainId, road: ProofOnly<List<Stretch>>) {
+  proved require @is_up_to_date() and train < @locomotives.size
+  claim @is_up_to_date() and @is_same_but_for(old self, train)
+  claim @locomotives[train].road == road and @locomotives[train].is_like((old @locomotives)[train])
+  claim identical(@locomotives[train].trip, (old @locomotives)[train].trip)
+
+  @locomotives[train].road = road
+}
+
+pub spec fn Locomotive.is_like(self, other: Locomotive) -> Bool {
+  @motor == other.motor
+    and @length == other.length
+    and @head == other.head
+    and @head_leaves_at == other.head_leaves_at
+}
+
+// Nothing that the controller relies on has changed, apart from one locomotive.
+pub spec fn Layout.is_same_but_for(self, earlier: Layout, train: Int) -> Bool {
+  identical(@track, earlier.track)
+    and @now == earlier.now
+    and @occupants == earlier.occupants
+    and identical(@branches, earlier.branches)
+    and @locks_at == earlier.locks_at
+    and @locomotives.size == earlier.locomotives.size
+    and every other, engine in @locomotives {
+      other == train or identical(engine, earlier.locomotives[other])
+    }
+}
+
+// The train faces the other way, and has as much of its siding ahead as it had behind its tail.
+pub spec fn Locomotive.has_reversed(self, earlier: Locomotive, track: Track) -> Bool {
+  odometer = earlier.trip.last_odometer()
+  behind_tail = track.length_of(@head.section) - @length - (earlier.head_leaves_at - odometer)
+  identical(@trip, earlier.trip)
+    and @motor == earlier.motor
+    and @length == earlier.length
+    and @head == earlier.head.reversed()
+    and @head_leaves_at == odometer + behind_tail
+    and @road == [Stretch { passage: @head, end: @head_leaves_at }]
+}
+
 // Makes a standing train's tail its head.
 pub fn Layout.reverse(edit self, train: TrainId) {
+  proved require train < @locomotives.size
+  spec was = (old @locomotives)[train]
+  claim @is_same_but_for(old self, train)
+  claim never fails Accident { mishap: :moved_switch | :collision | :buffer_stop, .. }
+  claim if succeeds {
+    @locomotives[train].has_reversed(was, @track) and was.trip.last_odometer() <= was.head_leaves_at
+  }
+
   proved require @is_up_to_date()
   claim @is_up_to_date()
 

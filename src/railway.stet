@@ -1,5 +1,5 @@
 // The layout and its controller, running together.
-import ./controller { Controller }
+import ./controller { Controller, roads_are_clear, starts_in_command, stays_in_command }
 import ./layout { Layout }
 import ./logbook { Logbook }
 import ./plan { Plan }
@@ -12,7 +12,7 @@ pub type Railway {
 }
 
 // This holds from the start of a run, until any accident.
-pub spec fn Railway.is_sound(self) -> Bool { @layout.is_up_to_date() }
+pub spec fn Railway.is_sound(self) -> Bool { @controller.commands(@layout) }
 
 // The logbook keeps the reasons for waits of at least `long_wait` ticks, at the worst `explained`
 // places.
@@ -33,6 +33,9 @@ pub fn Railway.run_until(edit self, end: Int) {
 
   while @layout.now < end {
     next = @controller.step(edit @layout, edit @logbook)
+    spec was = @layout
+    proof roads_are_clear(@controller, was)
     @layout.run_until(min(next, end))
+    proof stays_in_command(@controller, was, @layout)
   }
 }

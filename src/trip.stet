@@ -130,6 +130,7 @@ inline fn allows(motor: Motor, change: Int) -> Bool {
 // Returns the quickest schedule that stops at the end of the room.
 pub fn quickest(governor: Governor, speed: Speed, room: Int) -> Schedule {
   require speed <= governor.motor.top_speed
+  proved require braking_run(speed, governor.motor.braking) <= room
 
   // The motor can keep to it, and it goes just as far as there's room for.
   claim is_feasible(governor.motor, speed, result)
@@ -339,6 +340,11 @@ pub proof fn can_always_stop(trip: Trip, now: Int) {
       trip.motor.braking,
     )
   }
+}
+
+pub proof fn rests_at_its_end(trip: Trip, now: Int) {
+  require now >= trip.start() and now >= trip.end()
+  claim trip.odometer_at(now) == trip.last_odometer()
 }
 
 pub proof fn never_goes_back(trip: Trip, early: Int, late: Int) {
