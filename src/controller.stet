@@ -66,7 +66,7 @@ pub fn Controller.new(plan: Plan) -> Controller {
 pub inline fn Controller.step(edit self, edit layout: Layout, edit logbook: Logbook) -> Int {
   proved require @commands(layout)
   claim if succeeds { @commands(layout) and layout.now == old layout.now }
-  claim never fails Accident { mishap: :moved_switch | :collision | :buffer_stop, .. }
+  claim never fails Accident { mishap: :collision | :derailment | :buffer_stop | :moved_switch, .. }
 
   now = layout.now
   for section in layout.gone_off { @release_behind(@dispatcher.holders[section], layout) }
@@ -131,7 +131,7 @@ inline fn Controller.advance_phase(
 ) -> Int {
   proved require @commands(layout) and @agenda.time_of(train) == layout.now
   claim if succeeds { @commands(layout) and layout.now == old layout.now }
-  claim never fails Accident { mishap: :moved_switch | :collision | :buffer_stop, .. }
+  claim never fails Accident { mishap: :collision | :derailment | :buffer_stop | :moved_switch, .. }
   claim if succeeds {
     @drivers.get(train) is some(driver) and driver.phase is not :setting
   }
@@ -145,7 +145,6 @@ inline fn Controller.advance_phase(
     :stopping(dwell) => {
       @drivers[train].phase = :dwelling(layout.now + dwell)
       @drivers[train].stop_count += 1
-      proof leaves_the_others(old self, layout, self, layout, train)
       return layout.now + dwell
     }
     :dwelling(_) => @finish_stop(train, edit layout)
@@ -323,7 +322,7 @@ fn Controller.finish_stop(edit self, train: TrainId, edit layout: Layout) {
   proved require @commands(layout)
   proved require @drivers.get(train) is some(found) and found.phase is :dwelling(_)
   claim if succeeds { @commands(layout) and layout.now == old layout.now }
-  claim never fails Accident { mishap: :moved_switch | :collision | :buffer_stop, .. }
+  claim never fails Accident { mishap: :collision | :derailment | :buffer_stop | :moved_switch, .. }
   claim if succeeds {
     @drivers.get(train) is some(found) and found.phase is :running
   }

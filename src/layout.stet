@@ -22,6 +22,7 @@ pub table Mishap | text: Str {
   buffer_stop    | "hit the buffer stop in"
   moved_switch   | "had a switch move under it at"
   fouled_line    | "stood outside a siding, at"
+  early_reverse  | "was reversed while it was moving in"
 }
 
 pub data Accident { mishap: Mishap, train: TrainId, section: SectionId }
@@ -89,7 +90,14 @@ pub spec fn Locomotive.has_rolled_from(self, earlier: Locomotive) -> Bool {
     and @motor == earlier.motor
     and @length == earlier.length
     and @road.last() == earlier.road.last()
-    and every stretch in @road { earlier.road.has(stretch) }
+    and (every stretch in @road { earlier.road.has(stretch) })
+    and every stretch in earlier.road { stretch.end < @trip.last_odometer() or @road.has(stretch) }
+}
+
+// The trip ends with all of the train in this stretch, which is a siding, and 2 cm from each end.
+pub spec fn Locomotive.halts_in(self, stretch: Stretch, track: Track) -> Bool {
+  track.has_room(stretch.passage.section, @length)
+    and stretch.start(track) + 20_000 + @length <= @trip.last_odometer() <= stretch.end - 20_000
 }
 
 pub spec fn Locomotive.is_bound_for(self, section: Int) -> Bool {
@@ -327,7 +335,7 @@ pub fn Layout.reverse(edit self, train: TrainId) {
   proved require train < @locomotives.size
   spec was = (old @locomotives)[train]
   claim @is_same_but_for(old self, train)
-  claim never fails Accident { mishap: :moved_switch | :collision | :buffer_stop, .. }
+  claim never fails Accident { mishap: :collision | :derailment | :buffer_stop | :moved_switch, .. }
   claim if succeeds {
     @locomotives[train].has_reversed(was, @track) and was.trip.last_odometer() <= was.head_leaves_at
   }
@@ -337,7 +345,7 @@ pub fn Layout.reverse(edit self, train: TrainId) {
 
   edit engine = @locomotives[train]
   if @now <= engine.trip.end() and engine.trip.end() > 0 {
-    fail Accident { mishap: :derailment, train, section: engine.head.section }
+    fail Accident { mishap: :early_reverse, train, section: engine.head.section }
   }
 
   odometer = engine.trip.last_odometer()
@@ -394,6 +402,10 @@ proof fn stays_clear(earlier: Layout, layout: Layout, train: TrainId) {
   require layout.has_rolled_from(earlier), train < layout.locomotives.size
   require earlier.is_clear_for(earlier.locomotives[train], earlier.now)
   claim layout.is_clear_for(layout.locomotives[train], earlier.now)
+
+  // These two steps only keep the proof quick.
+  prove layout.locomotives[train].is_on_road(layout.track)
+  prove layout.locomotives[train].has_rolled_from(earlier.locomotives[train])
 }
 
 // Moves everything on to `end`, or to the first tick before it in which a detector goes off.
@@ -436,7 +448,6 @@ pub inline fn Layout.run_until(edit self, end: Int) {
     prove @agenda.time_of(train) == @now
       and engine.may_be_due(@now)
       and engine.next_joint() < engine.trip.last_odometer()
-    prove if is_clear { @is_clear_for(engine, @now - 1) }
     prove if is_clear {
       every section: Int {
         if engine.is_bound_for(section) { was.locomotives[train].is_bound_for(section) }
@@ -453,7 +464,6 @@ pub inline fn Layout.run_until(edit self, end: Int) {
     }
 
     @agenda.set(train, @locomotives[train].next_event(@track, proof_only(@now)))
-    prove if is_clear { @has_rolled_from(before) }
     prove if is_clear { @has_rolled_from(was) } by { rolls_on(was, before, self) }
   }
 

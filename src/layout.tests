@@ -91,6 +91,12 @@ test "a reversed train has the rest of its siding ahead of it" {
   expect 480_000 < layout.odometer(0) <= 481_000
 }
 
+test "a train can't be reversed while it's moving" {
+  var layout = bound_for_the_branch()
+  layout.run(10)
+  expect layout.reverse(0) fails Accident { mishap: :early_reverse, train: 0, section: 0 }
+}
+
 test "two trains in one section collide" {
   var layout = yard_layout()
   layout.set_throttle(0, ten_cm_per_second)

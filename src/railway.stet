@@ -1,8 +1,12 @@
 // The layout and its controller, running together.
-import ./controller { Controller, roads_are_clear, starts_in_command, stays_in_command }
-import ./layout { Layout }
+import ./controller {
+  Controller, drives_as_planned, roads_are_clear, starts_in_command, stays_in_command,
+}
+import ./layout { Accident, Layout, no_joint_is_skipped }
 import ./logbook { Logbook }
-import ./plan { Plan }
+import ./motion { braking_run }
+import ./plan { Plan, TrainId }
+import ./trip { can_always_stop, rests_at_its_end, obeys_momentum }
 
 pub type Railway {
   pub readonly plan: Plan,
@@ -12,7 +16,9 @@ pub type Railway {
 }
 
 // This holds from the start of a run, until any accident.
-pub spec fn Railway.is_sound(self) -> Bool { @controller.commands(@layout) }
+pub spec fn Railway.is_sound(self) -> Bool {
+  @controller.commands(@layout) and identical(@controller.network.plan, @plan)
+}
 
 // The logbook keeps the reasons for waits of at least `long_wait` ticks, at the worst `explained`
 // places.
@@ -31,11 +37,75 @@ pub fn Railway.run_until(edit self, end: Int) {
   proved require @is_sound()
   claim if succeeds { @is_sound() }
 
+  // No switch moves under a car, and no train derails, hits a buffer stop or runs into another.
+  claim never fails Accident { mishap: :moved_switch | :derailment | :buffer_stop, .. }
+  claim if fails Accident { mishap: :collision, train, section } {
+    @layout.occupants.get(section) == some(some(train))
+  }
+
   while @layout.now < end {
     next = @controller.step(edit @layout, edit @logbook)
     spec was = @layout
     proof roads_are_clear(@controller, was)
     @layout.run_until(min(next, end))
     proof stays_in_command(@controller, was, @layout)
+  }
+}
+
+// If a train braked now, it would stop on track that's reserved for it, without meeting a switch
+// that's moving or set against it. The road is the track ahead of it, from where its head is.
+pub proof fn can_stop_in_its_reservation(railway: Railway, train: TrainId) {
+  require railway.is_sound(), train < railway.layout.locomotives.size
+
+  spec layout = railway.layout
+  spec track = railway.plan.track
+  spec engine = layout.locomotives[train]
+  spec odometer = engine.trip.odometer_at(layout.now)
+  spec stop = odometer
+    + braking_run(engine.trip.speed_at(layout.now), railway.plan.trains[train].motor.braking)
+  claim engine.is_on_road(track) and odometer <= engine.road[0].end
+  claim stop <= engine.road[engine.road.size - 1].end
+  claim every stretch in engine.road {
+    section = stretch.passage.section
+    stretch.start(track) >= stop
+      or (railway.controller.dispatcher.locks.held[train].has(section)
+        and layout.branches.has(section) == track.needs_branch(stretch.passage)
+        and layout.lock_time(section) <= layout.now)
+  }
+
+  roads_are_clear(railway.controller, layout)
+  drives_as_planned(railway.controller, layout, train)
+  no_joint_is_skipped(layout, train)
+  can_always_stop(engine.trip, layout.now)
+}
+
+// A train that's standing has all of its length in one siding, with 2 cm to spare at each end.
+pub proof fn only_stands_in_a_siding(railway: Railway, train: TrainId) {
+  require railway.is_sound(), train < railway.layout.locomotives.size
+
+  spec engine = railway.layout.locomotives[train]
+  spec now = railway.layout.now
+
+  require engine.trip.speed_at(now) == 0, now > engine.trip.start()
+
+  claim engine.length == railway.plan.trains[train].length
+  claim engine.trip.odometer_at(now) == engine.trip.last_odometer()
+  claim any stretch in engine.road { engine.halts_in(stretch, railway.plan.track) }
+
+  obeys_momentum(engine.trip, now - 1)
+}
+
+// Every car is in a section that's reserved for its train, and the switches lie as the interlocking
+// says.
+pub proof fn agrees_with_the_interlocking(railway: Railway) {
+  require railway.is_sound()
+
+  spec locks = railway.controller.dispatcher.locks
+  claim every section, occupant in railway.layout.occupants {
+    if occupant is some(train) { locks.held[train].has(section) }
+  }
+
+  claim every section: Int {
+    railway.layout.branches.has(section) == locks.branches.has(section)
   }
 }

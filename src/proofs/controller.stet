@@ -39,6 +39,7 @@ spec fn Driver.matches(self, network: Network, train: Int, engine: Locomotive) -
     and @governor.motor == planned.motor
     and engine.motor == planned.motor
     and engine.is_on_road(network.plan.track)
+    and (any stretch in engine.road { engine.halts_in(stretch, network.plan.track) })
     and last.passage == way
     and last.end == @reserved_to
     and engine.trip.last_odometer() == @stop_at
@@ -301,6 +302,20 @@ pub proof fn roads_are_clear(controller: Controller, layout: Layout) {
   }
 }
 
+proof fn stays_in_hand(controller: Controller, was: Layout, layout: Layout, train: Int) {
+  require controller.is_in_hand(train, was), layout.has_rolled_from(was), layout.now >= was.now
+  require identical(was.track, controller.network.plan.track), 0 <= train < layout.locomotives.size
+
+  spec driver = controller.drivers[train]
+  spec engine = layout.locomotives[train]
+  claim controller.is_in_hand(train, layout)
+
+  // The parts are proved one at a time, to keep the search short.
+  unfold controller.is_in_hand(train, was)
+  prove engine.has_rolled_from(was.locomotives[train]) and engine.is_on_road(was.track)
+  prove are_left_in_time(driver.holdings.items(), engine.road)
+}
+
 pub proof fn stays_in_command(controller: Controller, was: Layout, layout: Layout) {
   require controller.commands(was),
     layout.has_rolled_from(was),
@@ -309,7 +324,16 @@ pub proof fn stays_in_command(controller: Controller, was: Layout, layout: Layou
   claim controller.commands(layout)
 
   roads_are_clear(controller, was)
-  prove every train in 0..controller.drivers.size {
-    controller.is_in_hand(train, was) and controller.is_in_hand(train, layout)
+  prove every train in 0..controller.drivers.size { controller.is_in_hand(train, layout) } by {
+    stays_in_hand(controller, was, layout, train)
   }
+}
+
+pub proof fn drives_as_planned(controller: Controller, layout: Layout, train: TrainId) {
+  require controller.commands(layout), train < layout.locomotives.size
+
+  spec engine = layout.locomotives[train]
+  claim engine.motor == controller.network.plan.trains[train].motor
+  claim engine.length == controller.network.plan.trains[train].length
+  claim any stretch in engine.road { engine.halts_in(stretch, layout.track) }
 }
