@@ -26,6 +26,7 @@ fn compare(text: Str, seconds: Int, max_gap: Int = 600, explained: Size = 1_000)
     expected.run_until(now)
     actual.run_until(now)
     expect_same(actual, expected)
+    if rng.chance(0.02) { actual.check_live() }
   }
 
   spots = expected.logbook.worst_spots()

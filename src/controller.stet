@@ -8,6 +8,7 @@ import ./dispatcher { Dispatcher }
 import ./logbook { Logbook, Obstacle }
 import ./interlocking { Interlocking }
 import ./layout { Accident, Layout, Locomotive, no_joint_is_skipped }
+import ./liveness { is_live, is_open, played, was_always_live }
 import ./motion { Governor }
 import ./network { Course, Network, PlaceId, Route, RouteId }
 import ./plan { Plan, TrainId }
@@ -43,6 +44,8 @@ pub type Controller {
   pub readonly dispatcher: Dispatcher,
   pub readonly drivers: List<Driver>,
   agenda: Agenda,  // When each driver's phase ends.
+  // All the routes that trains have been given.
+  history: ProofOnly<List<RouteId>> = proof_only([]),
 }
 
 pub fn Controller.new(plan: Plan) -> Controller {
@@ -178,15 +181,19 @@ fn Controller.extend_reservation(
   from = @network.places[route.from].siding()
   destination = @network.places[route.to].siding()
   proof can_extend(earlier, self, layout, id)
+  proof is_a_move(earlier, self, layout, id)
   ready_at = set_switches(edit layout, route.course.passages, @dispatcher.locks.branches)
   var road = copy layout.locomotives[train].road
   edit driver = @drivers[train]
   driver.take_on(@track, route.course.passages, from, destination, edit road)
   driver.place = route.to
   driver.phase = :setting
+  @history = proof_only(@history + [id])
   layout.foresee(train, road)
   @agenda.set(train, ready_at)
   logbook.note(train, Obstacle { cause: :switches_moving, section: destination }, layout.now)
+  prove @history[..@history.size - 1] == earlier.history
+  prove @has_played()
   prove @drivers[train].matches(@network, train, layout.locomotives[train])
   prove @drivers[train].is_within(
     @track,
@@ -340,4 +347,31 @@ fn Controller.finish_stop(edit self, train: TrainId, edit layout: Layout) {
   driver.phase = :running
   prove @is_in_hand(train, layout)
   proof leaves_the_others(old self, old layout, self, layout, train)
+}
+
+// At no time so far has any train been locked in.
+pub spec fn Controller.was_always_live(self) -> Bool {
+  every count in 0..=@history.size {
+    played(@network, @network.homes, @history[..count]) is some(places)
+      and is_live(@network, places)
+  }
+}
+
+// Checks the dispatcher's way to keep every train running. One check covers the whole run so far.
+pub fn Controller.check_live(edit self, layout: ProofOnly<Layout>) {
+  proved require @commands(layout)
+  claim @commands(layout) and @was_always_live()
+
+  (approach, round) = @dispatcher.future()
+  places = @drivers.map(driver => driver.place)
+  if not liveness.shows_live(@network, places, approach, round) {
+    panic("a train may be locked in")
+  }
+
+  prove every count in 0..=@history.size {
+    played(@network, @network.homes, @history[..count]) is some(earlier)
+      and is_live(@network, earlier)
+  } by {
+    was_always_live(@network, @network.homes, @history, count)
+  }
 }

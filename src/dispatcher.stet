@@ -311,3 +311,8 @@ fn Dispatcher.stop_before(self, network: Network, id: RouteId) -> Int {
   is_ready = @places[route.train] == route.from and @queue.any(asker => asker.train == route.train)
   if is_ready { 0 } else { network.places[route.from].dwell() else 0 }
 }
+
+// Returns moves from where the reservations end to the haven, and a round that can follow them.
+pub fn Dispatcher.future(edit self) -> (List<RouteId>, List<RouteId>) {
+  (@bookings + @lookahead.way_out(), @lookahead.round())
+}

@@ -11,6 +11,7 @@ pub fn run_inspected(text: Str, seconds: Int) -> Railway {
     inspect(railway)
   }
 
+  railway.check_live()
   railway
 }
 

@@ -56,7 +56,12 @@ pub fn Lookahead.admit(edit self, network: Network, id: RouteId) -> Refusal? {
 }
 
 // Returns moves from this position to the haven.
-fn Lookahead.way_out(edit self) -> List<RouteId> { @own_way_out else @searcher.way_out(@position) }
+pub fn Lookahead.way_out(edit self) -> List<RouteId> {
+  @own_way_out else @searcher.way_out(@position)
+}
+
+// Returns moves from the haven to the haven, in which every train gets round.
+pub fn Lookahead.round(self) -> List<RouteId> { @haven.tours.flat_map(tour => tour) }
 
 // Moves that end with one by a particular train, and a way to the haven after them.
 pub type Clearing { pub readonly moves: List<RouteId>, way_out: List<RouteId> }

@@ -43,6 +43,9 @@ fn ticks_in(time: Duration) -> Int { time.ms() * units.ticks_per_second / 1_000 
 fn run(edit railway: Railway, options: Options) -> Text {
   proved require railway.is_sound()
 
+  // There's no report of a run in which a train was ever locked in.
+  claim if succeeds { railway.controller.was_always_live() }
+
   end = ticks_in(options.duration)
   window = Window {
     start: ticks_in(options.from),
@@ -52,6 +55,7 @@ fn run(edit railway: Railway, options: Options) -> Text {
 
   drawing = diagram.record(edit railway, window, end)
   railway.run_until(end)
+  railway.check_live()
 
   var parts: List<Text> = [report.summary(railway)]
   if not drawing.is_empty() { parts.push(drawing.text(railway.plan.track)) }

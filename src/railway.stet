@@ -52,6 +52,14 @@ pub fn Railway.run_until(edit self, end: Int) {
   }
 }
 
+// Panics unless there's a way for every train to keep running, which would be a bug in the search.
+pub fn Railway.check_live(edit self) {
+  proved require @is_sound()
+  claim @is_sound() and @controller.was_always_live()
+
+  @controller.check_live(proof_only(@layout))
+}
+
 // If a train braked now, it would stop on track that's reserved for it, without meeting a switch
 // that's moving or set against it. The road is the track ahead of it, from where its head is.
 pub proof fn can_stop_in_its_reservation(railway: Railway, train: TrainId) {

@@ -145,6 +145,7 @@ fn expect_progress(edit railway: Railway, seconds: Int) {
       inspector.inspect(railway)
     }
 
+    railway.check_live()
     for train, count in stop_counts(railway) { expect count > before[train] }
   }
 }

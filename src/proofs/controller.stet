@@ -13,7 +13,14 @@ pub spec fn Controller.commands(self, layout: Layout) -> Bool {
     and (every section, occupant in layout.occupants {
       if occupant is some(train) { train < locks.held.size and locks.held[train].has(section) }
     })
+    and @has_played()
     and every train in 0..@drivers.size { @is_in_hand(train, layout) }
+}
+
+// Each route so far was an open move, and they lead to where the reservations end.
+spec fn Controller.has_played(self) -> Bool {
+  places = played(@network, @network.homes, @history) else return false
+  places.size == @drivers.size and every train, driver in @drivers { places[train] == driver.place }
 }
 
 spec fn Controller.is_in_hand(self, train: Int, layout: Layout) -> Bool {
@@ -85,6 +92,7 @@ pub spec fn Controller.is_new(self, plan: Plan) -> Bool {
   locks = @dispatcher.locks
   identical(@track, plan.track)
     and identical(@network.plan, plan)
+    and @history.is_empty()
     and @drivers.size == plan.trains.size
     and @network.homes.size == plan.trains.size
     and locks.held.size == plan.trains.size
@@ -104,6 +112,7 @@ pub spec fn Controller.is_new(self, plan: Plan) -> Bool {
 spec fn Controller.is_like(self, earlier: Controller) -> Bool {
   identical(@track, earlier.track)
     and identical(@network, earlier.network)
+    and @history == earlier.history
     and @drivers.size == earlier.drivers.size
 }
 
@@ -146,7 +155,8 @@ proof fn leaves_the_others(
   require identical(later.dispatcher.locks, earlier.dispatcher.locks),
     identical(later.agenda, earlier.agenda)
   require every other, driver in later.drivers {
-    other == train or identical(driver, earlier.drivers[other])
+    driver.place == earlier.drivers[other].place
+      and (other == train or identical(driver, earlier.drivers[other]))
   }
 
   claim later.commands(layout)
@@ -260,6 +270,27 @@ proof fn can_extend(earlier: Controller, granted: Controller, layout: Layout, id
     network.places[route.to].stage,
     driver.length,
   )
+}
+
+// No other train waits on a route that could be reserved, since each holds its own siding.
+proof fn is_a_move(earlier: Controller, granted: Controller, layout: Layout, id: RouteId) {
+  require earlier.commands(layout), granted.has_granted(earlier, id, layout.detected)
+
+  spec network = granted.network
+  spec route = network.routes[id]
+  spec driver = granted.drivers[route.train]
+
+  require driver.phase is :asking, driver.place == route.from
+
+  claim played(network, network.homes, earlier.history) is some(places)
+    and is_open(network, places, id)
+
+  can_extend(earlier, granted, layout, id)
+  prove every train, each in earlier.drivers {
+    earlier.is_in_hand(train, layout)
+      and each.place < network.places.size
+      and earlier.dispatcher.locks.held[train].has(network.places[each.place].siding())
+  }
 }
 
 pub proof fn starts_in_command(controller: Controller, layout: Layout, plan: Plan) {
