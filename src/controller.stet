@@ -110,9 +110,7 @@ inline fn Controller.release_behind(edit self, train: TrainId, layout: Layout) {
 
     spec before = self
     section = rear.section
-    prove @is_in_hand(train, layout)
-    prove not layout.locomotives[train].is_bound_for(section)
-    if not @dispatcher.release(train, section, layout.detected) {
+    if not @dispatcher.release(proof_only(@network), train, section, layout.detected) {
       proof ignores_the_rest(before, self, layout, -1)
       return
     }
@@ -155,7 +153,7 @@ inline fn Controller.advance_phase(
 
   spec before = self
   @drivers[train].phase = :asking
-  @dispatcher.ask(train, layout.now)
+  @dispatcher.ask(proof_only(@network), train, layout.now)
   proof leaves_the_others(before, layout, self, layout, train)
   never_tick
 }
@@ -362,7 +360,7 @@ pub fn Controller.check_live(edit self, layout: ProofOnly<Layout>) {
   proved require @commands(layout)
   claim @commands(layout) and @was_always_live()
 
-  (approach, round) = @dispatcher.future()
+  (approach, round) = @dispatcher.future(proof_only(@network))
   places = @drivers.map(driver => driver.place)
   if not liveness.shows_live(@network, places, approach, round) {
     panic("a train may be locked in")

@@ -4,6 +4,8 @@
 // may never be free all at once. So when a train has waited long enough, the moves that it takes to
 // let it go are booked, and until they've been made, no other train gets a route that would cross
 // them.
+part proofs/dispatcher
+
 import ./interlocking { Interlocking, Request }
 import ./logbook { Cause, Logbook, Obstacle }
 import ./lookahead { Lookahead }
@@ -22,7 +24,33 @@ type Asker { train: TrainId, since: Int }
 type Trains = u64
 const shared_bit: Trains = 1 << 63
 
-inline fn bit_of(train: TrainId) -> Trains { u64(1) << min(train, 63) }
+inline fn bit_of(train: TrainId) -> Trains {
+  claim has_train(result, train)
+
+  u64(1) << min(train, 63)
+}
+
+inline fn is_in(trains: Trains, train: TrainId) -> Bool {
+  claim result == has_train(trains, train)
+
+  trains & bit_of(train) != 0
+}
+
+inline fn union(a: Trains, b: Trains) -> Trains {
+  claim every train: TrainId {
+    has_train(result, train) == (has_train(a, train) or has_train(b, train))
+  }
+
+  a | b
+}
+
+inline fn without(trains: Trains, train: TrainId) -> Trains {
+  claim every other: TrainId {
+    other == train or has_train(result, other) == has_train(trains, other)
+  }
+
+  trains & (~bit_of(train) | shared_bit)
+}
 
 // A section that another train has reserved, or else booked.
 type Conflict { section: SectionId, train: TrainId, is_booked: Bool }
@@ -53,6 +81,10 @@ pub type Dispatcher {
 }
 
 pub fn Dispatcher.new(plan: Plan, network: Network) -> Dispatcher {
+  claim if succeeds {
+    result.is_alert(network) and every train: Int { not result.is_queued(train) }
+  }
+
   claim if succeeds {
     result.locks.held.size == network.homes.size
       and (every section: Int { not result.locks.branches.has(section) })
@@ -87,29 +119,45 @@ pub fn Dispatcher.new(plan: Plan, network: Network) -> Dispatcher {
   }
 }
 
-pub inline fn Dispatcher.ask(edit self, train: TrainId, now: Int) {
+pub inline fn Dispatcher.ask(edit self, network: ProofOnly<Network>, train: TrainId, now: Int) {
+  proved require @is_alert(network) and not @is_queued(train) and train < network.homes.size
+  claim @is_alert(network) and @queue == old @queue + [Asker { train, since: now }]
+  claim every other: Int {
+    @is_queued(other) == (other == train or (old self).is_queued(other))
+  }
+
   @queue.push(Asker { train, since: now })
-  @unanswered |= bit_of(train)
+  @unanswered = union(@unanswered, bit_of(train))
   @has_news = true
+  proof stays_alert(old self, self, network)
 }
 
 pub inline fn Dispatcher.release(
   edit self,
+  network: ProofOnly<Network>,
   train: TrainId,
   section: SectionId,
   occupied: Mask,
 ) -> Bool {
+  proved require @is_alert(network)
+  claim @is_alert(network) and @queue == old @queue
+
   is_released = @locks.release(train, section, occupied)
   if is_released {
     @has_news = true
     @wake_watchers(section)
   }
 
+  proof stays_alert(old self, self, network)
   is_released
 }
 
 inline fn Dispatcher.wake_watchers(edit self, section: SectionId) {
-  @unanswered |= replace(edit @watchers[section], 0)
+  claim @has_woken(old self) and every train: TrainId {
+    if (old self).watches(train, section) { has_train(@unanswered, train) }
+  }
+
+  @unanswered = union(@unanswered, replace(edit @watchers[section], 0))
 }
 
 // Reserves a route for the first train in the queue that can have one.
@@ -120,6 +168,19 @@ pub inline fn Dispatcher.grant(
   now: Int,
   edit logbook: Logbook,
 ) -> RouteId? {
+  proved require @is_alert(network)
+  claim @is_alert(network)
+
+  // It only says that there's nothing to grant if every train in the queue has cause to wait.
+  claim if result is none {
+    @queue == old @queue
+      and @bookings == old @bookings
+      and every asker in @queue { @has_cause(network, asker.train) }
+  }
+
+  // The others keep their places in the queue, and a route never crosses one that's booked ahead of
+  // it.
+  claim if result is some(id) { @has_served(old self, network, id) }
   claim match result {
     none => identical(@locks, old @locks)
     some(id) => network.routes.get(id) is some(route)
@@ -128,6 +189,7 @@ pub inline fn Dispatcher.grant(
 
   if @has_news and @unanswered != 0 { return @serve_queue(network, occupied, now, edit logbook) }
   @has_news = false
+
   none
 }
 
@@ -138,6 +200,16 @@ fn Dispatcher.serve_queue(
   now: Int,
   edit logbook: Logbook,
 ) -> RouteId? {
+  proved require @is_alert(network) and @has_news
+  claim @is_alert(network)
+
+  claim if result is none {
+    @queue == old @queue
+      and @bookings == old @bookings
+      and every asker in @queue { @has_cause(network, asker.train) }
+  }
+
+  claim if result is some(id) { @has_served(old self, network, id) }
   claim match result {
     none => identical(@locks, old @locks)
     some(id) => network.routes.get(id) is some(route)
@@ -146,29 +218,53 @@ fn Dispatcher.serve_queue(
 
   var queued: Trains = 0
   for position in 0..@queue.size {
+    invariant @is_alert(network) and @has_news and @has_same_state(old self)
+    invariant every n in 0..position { @has_cause(network, @queue[n].train) }
+
     train = @queue[position].train
     queued |= bit_of(train)
-    if @unanswered & bit_of(train) == 0 { continue }
-    @unanswered &= ~bit_of(train) | shared_bit
-    @refused &= ~bit_of(train) | shared_bit
-    id = @choose_route(network, train, now, edit logbook) else continue
+    if not is_in(@unanswered, train) { continue }
+    spec before = self
+    @unanswered = without(@unanswered, train)
+    @refused = without(@refused, train)
+    id = @choose_route(network, train, now, edit logbook) else {
+      prove every asker in @queue {
+        asker.train == train
+          or not before.has_cause(network, asker.train)
+          or @has_cause(network, asker.train)
+      } by {
+        keeps_cause(before, self, network, asker.train)
+      }
+
+      continue
+    }
+
     route = network.routes[id]
     if not @locks.reserve(route.train, route.course.request, occupied) {
       panic("a train is outside its reservation")
     }
 
+    spec reserved = self
     for passage in route.course.passages {
+      invariant @has_woken(reserved)
+
       @holders[passage.section] = train
       @wake_watchers(passage.section)
     }
 
     @places[train] = route.to
     _ = @queue.remove(position)
+    prove every asker in @queue { asker.train != train and before.queue.has(asker) }
+    prove every asker in @queue { @is_awake(asker.train) or @has_cause(network, asker.train) } by {
+      survives_grant(before, self, network, id, asker.train)
+    }
+
     return id
   }
 
   @unanswered &= queued
   @has_news = false
+
   none
 }
 
@@ -182,18 +278,35 @@ inline fn Dispatcher.choose_route(
   now: Int,
   edit logbook: Logbook,
 ) -> RouteId? {
+  proved require @is_consistent(network) and train < network.homes.size
+  claim @has_noted(old self) and @is_consistent(network)
+  claim match result {
+    none => @bookings == old @bookings and @has_cause(network, train)
+    some(id) => network.routes.get(id) is some(route)
+      and route.train == train
+      and @has_taken(old self, network, id)
+  }
+
   if @train_bookings[train] > 0 { return @booked_route(network, train, now, edit logbook) }
   var first_conflict: Conflict? = none, is_refused = false
-  for id in network.places[@places[train]].routes {
-    if @conflict(network, id, @bookings.size) is some(conflict) {
+  prove turn_of(network, @bookings, train) == @bookings.size
+  routes = network.places[@places[train]].routes
+  for done, id in routes {
+    invariant has_train(@refused, train)
+      or every n in 0..done { @is_blocked(network, routes[n], train) }
+
+    prove network.routes[id].train == train
+    found = @conflict(network, id, @bookings.size)
+
+    if found is some(conflict) {
       first_conflict = first_conflict else conflict
       continue
     }
 
     searches = @lookahead.search_count
     answer = @lookahead.admit(network, id)
-    if answer is not none { @refused |= bit_of(train) }
-    if @lookahead.search_count != searches { @unanswered |= @refused }
+    if answer is not none { @refused = union(@refused, bit_of(train)) }
+    if @lookahead.search_count != searches { @unanswered = union(@unanswered, @refused) }
     refusal = answer else return id
     if not is_refused {
       logbook.note(train, obstacle_for(network, network.routes[id], refusal), now)
@@ -216,6 +329,15 @@ fn Dispatcher.booked_route(
   now: Int,
   edit logbook: Logbook,
 ) -> RouteId? {
+  proved require @is_consistent(network) and train < network.homes.size
+  claim @has_noted(old self) and @is_consistent(network)
+  claim match result {
+    none => @bookings == old @bookings and @has_cause(network, train)
+    some(id) => network.routes.get(id) is some(route)
+      and route.train == train
+      and @has_taken(old self, network, id)
+  }
+
   turn =
     @bookings.find_where(id => network.routes[id].train == train) else panic("it has a booking")
   if @conflict(network, @bookings[turn], turn) is some(conflict) {
@@ -229,6 +351,15 @@ fn Dispatcher.booked_route(
 }
 
 fn count_booking(edit by_train: [Int], edit by_section: [Int], route: Route, change: Int) {
+  claim by_train.size == (old by_train).size and by_section.size == (old by_section).size
+  claim every train in 0..by_train.size {
+    by_train[train] == (old by_train)[train] + if train == route.train { change } else { 0 }
+  }
+
+  claim every section in 0..by_section.size {
+    by_section[section] == (old by_section)[section] + change * times_through(route, section)
+  }
+
   by_train[route.train] += change
   for passage in route.course.passages { by_section[passage.section] += change }
 }
@@ -242,18 +373,38 @@ inline fn Dispatcher.conflict(
   id: RouteId,
   earlier_bookings: Size,
 ) -> Conflict? {
+  proved require @is_consistent(network) and id < network.routes.size
+  spec train = network.routes[id].train
+  proved require earlier_bookings == turn_of(network, @bookings, train)
+  claim @has_noted(old self) and @has_same_state(old self)
+  claim if result is none {
+    not crosses(network, id, @bookings[..earlier_bookings])
+  } else {
+    @is_blocked(network, id, train)
+  }
+
   route = network.routes[id]
   var bookings_met = 0
-  for passage in route.course.passages {
+  for done, passage in route.course.passages {
+    invariant @has_noted(old self) and @has_same_state(old self) and bookings_met >= 0
+    invariant every n in 0..done {
+      @watches(train, route.course.passages[n].section)
+        and (bookings_met > 0 or @section_bookings.get(route.course.passages[n].section) == 0)
+    }
+
     section = passage.section
-    @watchers[section] |= bit_of(route.train)
+    @watchers[section] = union(@watchers[section], bit_of(route.train))
     bookings_met += @section_bookings[section]
     if @locks.reserved.has(section) and route.course.request.sections.has(section) {
       return Conflict { section, train: @holders[section], is_booked: false }
     }
   }
 
-  if bookings_met == 0 { return none }
+  if bookings_met == 0 {
+    proof meets_none(self, network, id, earlier_bookings)
+    return none
+  }
+
   for other in @bookings[..earlier_bookings] {
     section = route.first_section_in(network.routes[other].course.request.sections) else continue
     return Conflict { section, train: network.routes[other].train, is_booked: true }
@@ -281,25 +432,36 @@ pub inline fn Dispatcher.next_review(self, now: Int) -> Int {
 }
 
 pub inline fn Dispatcher.review(edit self, network: Network, now: Int) {
+  proved require @is_alert(network)
+  claim @is_alert(network) and @queue == old @queue
+
   if now % review_interval == 0 and @bookings.is_empty() { @book(network, now) }
 }
 
 // Books a way for the train that has waited longest, if it's out of patience. Booked track stands
 // idle while the trains in the booking make their stops, so that has to be worth it too.
 fn Dispatcher.book(edit self, network: Network, now: Int) {
+  proved require @is_alert(network) and @bookings.is_empty()
+  claim @is_alert(network) and @queue == old @queue
+
   for asker in @queue {
+    spec before = self
     waited = now - asker.since
     if waited < patience { return }
     clearing = @lookahead.clearing_for(network, asker.train)
-    @unanswered |= @refused
+    @unanswered = union(@unanswered, @refused)
+    proof stays_alert(before, self, network)
     if clearing.moves.any(id => @stop_before(network, id) > waited) { continue }
     @lookahead.admit_all(network, clearing)
     @bookings = clearing.moves
-    for id in @bookings {
+    for done, id in @bookings {
+      invariant are_counted(network, @bookings[..done], @train_bookings, @section_bookings)
+
       count_booking(edit @train_bookings, edit @section_bookings, network.routes[id], 1)
     }
 
     @unanswered = ~u64(0)
+    prove every train: TrainId { has_train(@unanswered, train) }
     @has_news = true
     return
   }
@@ -313,6 +475,11 @@ fn Dispatcher.stop_before(self, network: Network, id: RouteId) -> Int {
 }
 
 // Returns moves from where the reservations end to the haven, and a round that can follow them.
-pub fn Dispatcher.future(edit self) -> (List<RouteId>, List<RouteId>) {
-  (@bookings + @lookahead.way_out(), @lookahead.round())
+pub fn Dispatcher.future(edit self, network: ProofOnly<Network>) -> (List<RouteId>, List<RouteId>) {
+  proved require @is_alert(network)
+  claim @is_alert(network) and @queue == old @queue
+
+  way_out = @lookahead.way_out()
+  proof stays_alert(old self, self, network)
+  (@bookings + way_out, @lookahead.round())
 }

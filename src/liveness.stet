@@ -53,10 +53,6 @@ pub fn shows_live(
   haven = play(network, start, approach) else return false
   if play(network, haven, round) != haven { return false }
   for train in 0..network.homes.size {
-    invariant every done in 0..train {
-      any id in round { makes_a_call(network, done, id) }
-    }
-
     has_call = round.any(id => {
       route = network.routes[id]
       route.train == train and network.places[route.to].stage.action is not none

@@ -60,6 +60,10 @@ pub spec fn Course.links(self, track: Track, from: Stage, to: Stage, train_lengt
   @is_from(track, from.departure, train_length) and @passages.last() == to.arrival()
 }
 
+pub spec fn Course.goes_through(self, section: Int) -> Bool {
+  any way in @passages { way.section == section }
+}
+
 fn Course.new(track: Track, start: Passage, path: Path) -> Course {
   claim result.passages == path.way()
   claim if paths.is_along_rails(track, start, path.way()) {
@@ -81,6 +85,14 @@ pub data Route { train: TrainId, from: PlaceId, to: PlaceId, course: Frozen<Cour
 
 // Returns the first section of the mask that a train would need for this route.
 pub fn Route.first_section_in(self, mask: Mask) -> SectionId? {
+  claim match result {
+    some(section) =>
+      mask.has(section) and @course.request.sections.has(section) and @course.goes_through(section)
+    none => every way in @course.passages {
+      not (mask.has(way.section) and @course.request.sections.has(way.section))
+    }
+  }
+
   if not mask.has_any(@course.request.sections) { return none }
   @course.passages.first_where(
     way => mask.has(way.section) and @course.request.sections.has(way.section)
@@ -104,6 +116,9 @@ pub type Network {
       and @plan.track.has_room(place.siding(), @plan.trains[place.train].length)
   }
   claim every route in @routes { is_route_of(@plan, @places, route) }
+  claim every from, place in @places {
+    every id in place.routes { id < @routes.size and @routes[id].from == from }
+  }
   claim every train, home in @homes { home < @places.size and @places[home].train == train }
 
 // The route leads along the rails from one of its train's places to another.

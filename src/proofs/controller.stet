@@ -14,7 +14,17 @@ pub spec fn Controller.commands(self, layout: Layout) -> Bool {
       if occupant is some(train) { train < locks.held.size and locks.held[train].has(section) }
     })
     and @has_played()
+    and @is_heard()
     and every train in 0..@drivers.size { @is_in_hand(train, layout) }
+}
+
+// The dispatcher's queue has just the trains that are asking, and it overlooks none of them.
+spec fn Controller.is_heard(self) -> Bool {
+  @dispatcher.is_alert(@network)
+    and @network.homes.size == @drivers.size
+    and every train, driver in @drivers {
+      @dispatcher.is_queued(train) == (driver.phase is :asking)
+    }
 }
 
 // Each route so far was an open move, and they lead to where the reservations end.
@@ -93,6 +103,7 @@ pub spec fn Controller.is_new(self, plan: Plan) -> Bool {
   identical(@track, plan.track)
     and identical(@network.plan, plan)
     and @history.is_empty()
+    and @is_heard()
     and @drivers.size == plan.trains.size
     and @network.homes.size == plan.trains.size
     and locks.held.size == plan.trains.size
@@ -120,6 +131,8 @@ spec fn Controller.is_like(self, earlier: Controller) -> Bool {
 spec fn Controller.has_granted(self, earlier: Controller, id: Int, occupied: Mask) -> Bool {
   route = @network.routes.get(id) else return false
   @is_like(earlier)
+    and @dispatcher.is_alert(@network)
+    and @dispatcher.has_served(earlier.dispatcher, @network, id)
     and identical(@drivers, earlier.drivers)
     and identical(@agenda, earlier.agenda)
     and @dispatcher.locks.has_granted(
@@ -133,6 +146,7 @@ proof fn ignores_the_rest(earlier: Controller, later: Controller, layout: Layout
   require earlier.commands(layout),
     later.is_like(earlier),
     identical(later.drivers, earlier.drivers)
+  require later.is_heard()
   require identical(later.dispatcher.locks, earlier.dispatcher.locks)
   require every other, driver in later.drivers {
     later.agenda.time_of(other) == earlier.agenda.time_of(other)
@@ -152,6 +166,7 @@ proof fn leaves_the_others(
 ) {
   require earlier.commands(was), later.is_like(earlier), later.is_in_hand(train, layout)
   require layout.is_up_to_date(), layout.is_same_but_for(was, train)
+  require later.is_heard()
   require identical(later.dispatcher.locks, earlier.dispatcher.locks),
     identical(later.agenda, earlier.agenda)
   require every other, driver in later.drivers {

@@ -1,0 +1,271 @@
+// Why the dispatcher can leave most of its queue unanswered, and the steps by which that's proved.
+part of dispatcher
+
+// Each train in the queue is either going to be answered, or has cause to wait.
+pub spec fn Dispatcher.is_alert(self, network: Network) -> Bool {
+  @is_consistent(network)
+    and every asker in @queue { @is_awake(asker.train) or @has_cause(network, asker.train) }
+}
+
+pub spec fn Dispatcher.is_queued(self, train: Int) -> Bool {
+  any asker in @queue { asker.train == train }
+}
+
+spec fn has_train(trains: Trains, train: TrainId) -> Bool {
+  opaque
+  trains & (u64(1) << min(train, 63)) != 0
+}
+
+spec fn Dispatcher.is_awake(self, train: TrainId) -> Bool {
+  @has_news and has_train(@unanswered, train)
+}
+
+spec fn Dispatcher.watches(self, train: TrainId, section: Int) -> Bool {
+  @watchers.get(section) is some(trains) and has_train(trains, train)
+}
+
+// If the train has a booking, that route is blocked. Otherwise all of its routes are, unless the
+// lookahead has refused one.
+spec fn Dispatcher.has_cause(self, network: Network, train: TrainId) -> Bool {
+  opaque
+  if @bookings.get(turn_of(network, @bookings, train)) is some(id) {
+    return @is_blocked(network, id, train)
+  }
+
+  at = @places.get(train) else return false
+  place = network.places.get(at) else return false
+  has_train(@refused, train) or every id in place.routes { @is_blocked(network, id, train) }
+}
+
+spec fn Dispatcher.is_blocked(self, network: Network, id: Int, train: TrainId) -> Bool {
+  opaque
+  any section: Int { @is_held_up_at(network, id, train, section) }
+}
+
+// The route needs a section that's reserved, or booked ahead of the train, which is watching it.
+spec fn Dispatcher.is_held_up_at(
+  self,
+  network: Network,
+  id: Int,
+  train: TrainId,
+  section: Int,
+) -> Bool {
+  needs(network, id, section)
+    and @watches(train, section)
+    and (@locks.reserved.has(section)
+      or is_booked(network, @bookings[..turn_of(network, @bookings, train)], section))
+}
+
+spec fn needs(network: Network, id: Int, section: Int) -> Bool {
+  network.routes.get(id) is some(route) and route.course.request.sections.has(section)
+}
+
+spec fn is_booked(network: Network, bookings: [RouteId], section: Int) -> Bool {
+  any id in bookings { needs(network, id, section) }
+}
+
+spec fn crosses(network: Network, id: Int, bookings: [RouteId]) -> Bool {
+  any section: Int {
+    needs(network, id, section) and is_booked(network, bookings, section)
+  }
+}
+
+spec fn is_for(network: Network, id: Int, train: Int) -> Bool {
+  network.routes.get(id) is some(route) and route.train == train
+}
+
+// How many bookings come before the train's first.
+spec fn turn_of(network: Network, bookings: [RouteId], train: Int) -> Int {
+  claim 0 <= result <= bookings.size
+    and every n in 0..result { not is_for(network, bookings[n], train) }
+  claim result == bookings.size or is_for(network, bookings[result], train)
+
+  bookings.find_where(id => is_for(network, id, train)) else bookings.size
+}
+
+spec fn times_through(route: Route, section: Int) -> Int {
+  route.course.passages.count(way => way.section == section)
+}
+
+spec fn load_of(network: Network, id: Int, section: Int) -> Int {
+  claim result >= 0
+
+  if network.routes.get(id) is some(route) { times_through(route, section) } else { 0 }
+}
+
+// The counts of bookings are right.
+spec fn are_counted(
+  network: Network,
+  bookings: [RouteId],
+  by_train: [Int],
+  by_section: [Int],
+) -> Bool {
+  by_train.size == network.homes.size
+    and (every id in bookings { id < network.routes.size })
+    and (every train, count in by_train {
+      count == bookings.count(id => is_for(network, id, train))
+    })
+    and every section, count in by_section {
+      count == bookings.sum(id => load_of(network, id, section))
+    }
+}
+
+spec fn Dispatcher.is_consistent(self, network: Network) -> Bool {
+  are_counted(network, @bookings, @train_bookings, @section_bookings)
+    and @places.size == network.homes.size
+    and (every train, at in @places {
+      network.places.get(at) is some(place) and place.train == train
+    })
+    and every late, asker in @queue {
+      asker.train < network.homes.size
+        and every early in 0..late { @queue[early].train != asker.train }
+    }
+}
+
+// The route's train has left the queue. Its route was its first booking, or it had none, and the
+// route crosses no booking that came before.
+pub spec fn Dispatcher.has_served(self, earlier: Dispatcher, network: Network, id: Int) -> Bool {
+  route = network.routes.get(id) else return false
+  @has_taken(earlier, network, id) and any position in 0..earlier.queue.size {
+    earlier.queue[position].train == route.train and @queue == earlier.queue.without(position)
+  }
+}
+
+spec fn Dispatcher.has_taken(self, earlier: Dispatcher, network: Network, id: Int) -> Bool {
+  route = network.routes.get(id) else return false
+  turn = turn_of(network, earlier.bookings, route.train)
+  not crosses(network, id, earlier.bookings[..turn])
+    and if turn < earlier.bookings.size {
+      earlier.bookings[turn] == id and @bookings == earlier.bookings.without(turn)
+    } else {
+      @bookings == earlier.bookings
+    }
+}
+
+spec fn Dispatcher.has_same_state(self, earlier: Dispatcher) -> Bool {
+  identical(@locks, earlier.locks)
+    and @places == earlier.places
+    and @queue == earlier.queue
+    and @bookings == earlier.bookings
+    and @train_bookings == earlier.train_bookings
+    and @section_bookings == earlier.section_bookings
+}
+
+// Trains have only been added to the sets.
+spec fn Dispatcher.has_noted(self, earlier: Dispatcher) -> Bool {
+  identical(@locks, earlier.locks)
+    and @places == earlier.places
+    and @queue == earlier.queue
+    and @has_news == earlier.has_news
+    and every train: TrainId {
+      (has_train(@unanswered, train) or not has_train(earlier.unanswered, train))
+        and (has_train(@refused, train) or not has_train(earlier.refused, train))
+        and every section: Int {
+          @watches(train, section) or not earlier.watches(train, section)
+        }
+    }
+}
+
+// Any train that has stopped watching a section is going to be answered.
+spec fn Dispatcher.has_woken(self, earlier: Dispatcher) -> Bool {
+  @has_same_state(earlier)
+    and @has_news == earlier.has_news
+    and @refused == earlier.refused
+    and every train: TrainId {
+      has_train(@unanswered, train)
+        or (not has_train(earlier.unanswered, train) and every section: Int {
+          @watches(train, section) or not earlier.watches(train, section)
+        })
+    }
+}
+
+// The train watches all that it did, and none of that has been freed.
+spec fn Dispatcher.keeps_watch(self, earlier: Dispatcher, train: TrainId) -> Bool {
+  every section: Int {
+    if earlier.watches(train, section) {
+      @watches(train, section)
+        and (@locks.reserved.has(section) or not earlier.locks.reserved.has(section))
+    }
+  }
+}
+
+spec fn Dispatcher.is_unchanged_for(self, earlier: Dispatcher, train: TrainId) -> Bool {
+  @keeps_watch(earlier, train)
+    and @places.get(train) == earlier.places.get(train)
+    and (has_train(@refused, train) or not has_train(earlier.refused, train))
+}
+
+proof fn keeps_cause(earlier: Dispatcher, later: Dispatcher, network: Network, train: TrainId) {
+  require later.bookings == earlier.bookings
+  claim if earlier.has_cause(network, train) and later.is_unchanged_for(earlier, train) {
+    later.has_cause(network, train)
+  }
+}
+
+proof fn stays_alert(earlier: Dispatcher, later: Dispatcher, network: Network) {
+  require earlier.is_alert(network),
+    later.is_consistent(network),
+    later.bookings == earlier.bookings
+  require every asker in later.queue {
+    later.is_awake(asker.train)
+      or (earlier.queue.has(asker)
+        and not earlier.is_awake(asker.train)
+        and later.is_unchanged_for(earlier, asker.train))
+  }
+
+  claim later.is_alert(network)
+
+  prove every asker in later.queue {
+    later.is_awake(asker.train) or later.has_cause(network, asker.train)
+  } by {
+    keeps_cause(earlier, later, network, asker.train)
+  }
+}
+
+// A booking only ends when its sections are reserved, so what it blocked stays blocked.
+proof fn survives_grant(
+  earlier: Dispatcher,
+  later: Dispatcher,
+  network: Network,
+  id: Int,
+  train: TrainId,
+) {
+  require later.has_taken(earlier, network, id), not is_for(network, id, train)
+  require every section: Int {
+    if needs(network, id, section) { later.locks.reserved.has(section) }
+  }
+
+  claim if earlier.has_cause(network, train) and later.is_unchanged_for(earlier, train) {
+    later.has_cause(network, train)
+  }
+
+  before = turn_of(network, earlier.bookings, train)
+  after = turn_of(network, later.bookings, train)
+
+  prove every section: Int {
+    if is_booked(network, earlier.bookings[..before], section) {
+      later.locks.reserved.has(section) or is_booked(network, later.bookings[..after], section)
+    }
+  }
+}
+
+proof fn meets_none(dispatcher: Dispatcher, network: Network, id: RouteId, count: Size) {
+  require dispatcher.is_consistent(network),
+    id < network.routes.size,
+    count <= dispatcher.bookings.size
+  require every way in network.routes[id].course.passages {
+    dispatcher.section_bookings.get(way.section) == 0
+  }
+
+  claim not crosses(network, id, dispatcher.bookings[..count])
+
+  prove every other: Int {
+    every section: Int {
+      if needs(network, other, section) { load_of(network, other, section) > 0 }
+    }
+  }
+
+  prove every section: Int {
+    if needs(network, id, section) { dispatcher.section_bookings.get(section) == 0 }
+  }
+}
