@@ -48,6 +48,7 @@ pub fn Agenda.new(train_count: Size) -> Agenda {
 pub inline fn Agenda.first_time(self) -> Int {
   // No train is due before then.
   claim every train: Int { result <= @time_of(train) }
+  claim result == never_tick or any train: Int { @time_of(train) == result }
   claim result == @nodes[1] >> train_bits and 0 <= result <= never_tick
 
   prove @nodes[@winner(1)] == @nodes[1]

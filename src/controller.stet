@@ -49,7 +49,7 @@ pub type Controller {
 }
 
 pub fn Controller.new(plan: Plan) -> Controller {
-  claim if succeeds { result.is_new(plan) }
+  claim if succeeds { result.is_new(plan) and result.has_done_all_before(0) }
 
   network = Network.new(plan)
   drivers = List.filled_by(plan.trains.size, id => Driver {
@@ -64,6 +64,11 @@ pub fn Controller.new(plan: Plan) -> Controller {
   Controller { track: plan.track, dispatcher, network, drivers, agenda }
 }
 
+// No driver's phase is due to end before this time.
+pub spec fn Controller.has_done_all_before(self, time: Int) -> Bool {
+  every train: Int { @agenda.time_of(train) >= time }
+}
+
 // Gives the layout its commands for the next tick. Returns when it next has to be called, which it
 // also has to be whenever a detector goes off.
 pub inline fn Controller.step(edit self, edit layout: Layout, edit logbook: Logbook) -> Int {
@@ -71,10 +76,23 @@ pub inline fn Controller.step(edit self, edit layout: Layout, edit logbook: Logb
   claim if succeeds { @commands(layout) and layout.now == old layout.now }
   claim never fails Accident { mishap: :collision | :derailment | :buffer_stop | :moved_switch, .. }
 
+  // All that was due has been done, and nothing more is until the time that it returns.
+  proved require @has_done_all_before(layout.now)
+  claim if succeeds { result > layout.now and @has_done_all_before(result) }
+  claim if succeeds {
+    every time: Int {
+      if layout.now < time < result { not @dispatcher.is_review_due(time) }
+    }
+  }
+
+  claim if succeeds { @dispatcher.has_answered_all(@network) }
+
   now = layout.now
   for section in layout.gone_off { @release_behind(@dispatcher.holders[section], layout) }
 
   while @agenda.first_time() == now {
+    invariant @has_done_all_before(now)
+
     train = @agenda.first_train()
     next = @advance_phase(train, edit layout, edit logbook)
     spec before = self
@@ -86,6 +104,8 @@ pub inline fn Controller.step(edit self, edit layout: Layout, edit logbook: Logb
   @dispatcher.review(@network, now)
   proof ignores_the_rest(before, self, layout, -1)
   loop {
+    invariant @has_done_all_before(now + 1)
+
     spec ungranted = self
     route = @dispatcher.grant(@network, layout.detected, now, edit logbook) else {
       proof ignores_the_rest(ungranted, self, layout, -1)
@@ -110,10 +130,7 @@ inline fn Controller.release_behind(edit self, train: TrainId, layout: Layout) {
 
     spec before = self
     section = rear.section
-    if not @dispatcher.release(proof_only(@network), train, section, layout.detected) {
-      proof ignores_the_rest(before, self, layout, -1)
-      return
-    }
+    if not @dispatcher.release(proof_only(@network), train, section, layout.detected) { return }
 
     _ = @drivers[train].holdings.pop_front()
     prove @is_in_hand(train, layout)
@@ -167,6 +184,7 @@ fn Controller.extend_reservation(
 ) {
   proved require earlier.commands(layout) and @has_granted(earlier, id, layout.detected)
   claim succeeds and @commands(layout) and layout.now == old layout.now
+  claim if (old self).has_done_all_before(layout.now + 1) { @has_done_all_before(layout.now + 1) }
 
   route = @network.routes[id]
   train = route.train

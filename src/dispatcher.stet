@@ -173,9 +173,7 @@ pub inline fn Dispatcher.grant(
 
   // It only says that there's nothing to grant if every train in the queue has cause to wait.
   claim if result is none {
-    @queue == old @queue
-      and @bookings == old @bookings
-      and every asker in @queue { @has_cause(network, asker.train) }
+    @queue == old @queue and @bookings == old @bookings and @has_answered_all(network)
   }
 
   // The others keep their places in the queue, and a route never crosses one that's booked ahead of
@@ -204,9 +202,7 @@ fn Dispatcher.serve_queue(
   claim @is_alert(network)
 
   claim if result is none {
-    @queue == old @queue
-      and @bookings == old @bookings
-      and every asker in @queue { @has_cause(network, asker.train) }
+    @queue == old @queue and @bookings == old @bookings and @has_answered_all(network)
   }
 
   claim if result is some(id) { @has_served(old self, network, id) }
@@ -425,8 +421,35 @@ fn obstacle_for(network: Network, route: Route, refusal: Refusal) -> Obstacle {
   Obstacle { cause, section: network.places[route.to].siding() }
 }
 
+// Nothing is booked, the first train in the queue has waited for a minute, and it's one of the
+// reviews that come every 5 s.
+pub spec fn Dispatcher.is_review_due(self, time: Int) -> Bool {
+  @bookings.is_empty()
+    and time % 500 == 0
+    and @queue.first() is some(first)
+    and time - first.since >= 6_000
+}
+
+// The first train in the queue has waited for as long as any train ever stops.
+spec fn Dispatcher.has_outwaited_stops(self, network: Network, now: Int) -> Bool {
+  @queue.first() is some(first)
+    and every place in network.places { (place.dwell() else 0) <= now - first.since }
+}
+
+// The booked moves end with one by the first train in the queue.
+spec fn Dispatcher.is_clearing_for_first(self, network: Network) -> Bool {
+  @queue.first() is some(first)
+    and @bookings.last() is some(id)
+    and is_for(network, id, first.train)
+}
+
 // Returns the next time that a review could book anything, as things stand.
 pub inline fn Dispatcher.next_review(self, now: Int) -> Int {
+  claim result > now or now >= never_tick
+  claim every time: Int {
+    if now < time < result { not @is_review_due(time) }
+  }
+
   if @queue.is_empty() or not @bookings.is_empty() { return never_tick }
   max(@queue[0].since + patience, now + 1).round_up(review_interval)
 }
@@ -434,6 +457,13 @@ pub inline fn Dispatcher.next_review(self, now: Int) -> Int {
 pub inline fn Dispatcher.review(edit self, network: Network, now: Int) {
   proved require @is_alert(network)
   claim @is_alert(network) and @queue == old @queue
+
+  // The train that has waited longest gets its turn, and no booking is added to or replaced.
+  claim if (old self).is_review_due(now) and (old self).has_outwaited_stops(network, now) {
+    @is_clearing_for_first(network)
+  }
+
+  claim (old @bookings).is_empty() or @bookings == old @bookings
 
   if now % review_interval == 0 and @bookings.is_empty() { @book(network, now) }
 }
@@ -443,8 +473,14 @@ pub inline fn Dispatcher.review(edit self, network: Network, now: Int) {
 fn Dispatcher.book(edit self, network: Network, now: Int) {
   proved require @is_alert(network) and @bookings.is_empty()
   claim @is_alert(network) and @queue == old @queue
+  claim if (old self).is_review_due(now) and (old self).has_outwaited_stops(network, now) {
+    @is_clearing_for_first(network)
+  }
 
-  for asker in @queue {
+  for position, asker in @queue {
+    invariant position == 0
+      or not ((old self).is_review_due(now) and (old self).has_outwaited_stops(network, now))
+
     spec before = self
     waited = now - asker.since
     if waited < patience { return }

@@ -69,6 +69,10 @@ pub type Clearing { pub readonly moves: List<RouteId>, way_out: List<RouteId> }
 // Finds moves that let a train go on. There always are some, since at worst every train can go
 // to the haven, and the train's tour can follow.
 pub fn Lookahead.clearing_for(edit self, network: Network, train: TrainId) -> Clearing {
+  claim result.moves.last() is some(id)
+    and network.routes.get(id) is some(route)
+    and route.train == train
+
   @search_count += 1
   outcome = @searcher.find(network, @position, train, @max_steps)
   var moves = if outcome is :found(quickest) { quickest } else { @way_out() + @haven.tours[train] }

@@ -17,7 +17,9 @@ pub type Railway {
 
 // This holds from the start of a run, until any accident.
 pub spec fn Railway.is_sound(self) -> Bool {
-  @controller.commands(@layout) and identical(@controller.network.plan, @plan)
+  @controller.commands(@layout)
+    and @controller.has_done_all_before(@layout.now)
+    and identical(@controller.network.plan, @plan)
 }
 
 // The logbook keeps the reasons for waits of at least `long_wait` ticks, at the worst `explained`

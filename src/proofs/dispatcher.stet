@@ -11,6 +11,10 @@ pub spec fn Dispatcher.is_queued(self, train: Int) -> Bool {
   any asker in @queue { asker.train == train }
 }
 
+pub spec fn Dispatcher.has_answered_all(self, network: Network) -> Bool {
+  every asker in @queue { @has_cause(network, asker.train) }
+}
+
 spec fn has_train(trains: Trains, train: TrainId) -> Bool {
   opaque
   trains & (u64(1) << min(train, 63)) != 0
