@@ -15,7 +15,7 @@ const other_positions = 200
 
 pub data Haven {
   places: List<PlaceId>,
-  approach: List<RouteId>,  // The moves from home to here.
+  approach: List<RouteId>,  // The moves to here, from where the trains were when it was found.
   // For each train, moves from here to here that include one of its own.
   tours: List<List<RouteId>>,
 }
@@ -92,4 +92,36 @@ fn find_tours(
   }
 
   Haven { places: position.places, approach, tours }
+}
+
+// Finds a haven without searching, by having the trains take turns until they come to a position
+// again. The one that has gone longest without moving goes next if it can, and `first` begins. On a
+// one-way line that seldom takes more than a few laps. Where trains meet it usually ends in a jam.
+pub fn by_turns(network: Network, start: Position, first: TrainId, max_moves: Int) -> Haven? {
+  count = start.places.size
+  var position = copy start, moves = List<RouteId>()
+  var turns = List<TrainId>.filled_by(count, n => (first + n) % count)
+  var first_seen = Map<List<PlaceId>, Int>(), last_moved = List.filled(count, -1)
+  while moves.size < max_moves {
+    since = first_seen.get_or_insert(position.places, moves.size)
+    if last_moved[turns[0]] >= since {
+      round = copy moves[since..]
+      return Haven {
+        places: position.places,
+        approach: moves[..since],
+        tours: List.filled(count, round),
+      }
+    }
+
+    routes = turns.flat_map(train => network.places[position.places[train]].routes)
+    id = try routes.first_where(id => position.blocker(network.routes[id]) is none)
+    route = network.routes[id]
+    position.play(network, route)
+    last_moved[route.train] = moves.size
+    moves.push(id)
+    turns.retain(train => train != route.train)
+    turns.push(route.train)
+  }
+
+  none
 }

@@ -80,3 +80,24 @@ test "trains keep running though they can never both be back where they started"
   expect inspector.run_inspected(back_to_back, 600).controller.drivers
     .all(driver => driver.stop_count > 20)
 }
+
+test "trains that take turns on an oval come to a haven, and the first goes as soon as it can" (
+  seed: u64,
+) {
+  network = Network.new(plan.parse(samples.random_crowded_oval(seed)))
+  home = Position.home(network)
+  first = Int(seed % 8)
+  found = by_turns(network, home, first, 100_000) else panic("an oval with room never jams")
+  expect_sound(network, found)
+  is_free = network.places[home.places[first]].routes.any(
+    id => is_open(network, home.places, network.routes[id])
+  )
+  expect (network.routes[(found.approach + found.tours[first])[0]].train == first) == is_free
+}
+
+test "taking turns gives up at a jam, or when it has used its moves" {
+  line = Network.new(plan.parse(samples.single_line))
+  expect by_turns(line, Position.home(line), 1, 1_000) is none
+  oval = Network.new(plan.parse(samples.starving_oval()))
+  expect by_turns(oval, Position.home(oval), 0, 50) is none
+}

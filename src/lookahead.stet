@@ -11,6 +11,12 @@ import ./traps { Refusal }
 // A route that takes longer than this to judge is refused, which is always safe.
 const spare_steps = 1_000
 
+// A clearing is short if it has no more moves than this for each train.
+const short_clearing = 3
+
+// Trains may take this many turns in place of each step of a search.
+const turns_per_step = 20
+
 pub type Lookahead {
   pub readonly position: Position,  // After all the routes that have been admitted.
   haven: Haven,
@@ -18,6 +24,7 @@ pub type Lookahead {
   own_way_out: List<RouteId>?,
   searcher: Searcher,
   max_steps: Int,
+  has_been_lost: Bool = false,  // A search for a clearing has failed.
   // An answer can only change when this does, or when a clearing is admitted.
   pub readonly search_count: Int = 0,
   refusals: Map<RouteId, Refusal> = Map(),  // In this position.
@@ -75,11 +82,27 @@ pub fn Lookahead.clearing_for(edit self, network: Network, train: TrainId) -> Cl
 
   @search_count += 1
   outcome = @searcher.find(network, @position, train, @max_steps)
-  var moves = if outcome is :found(quickest) { quickest } else { @way_out() + @haven.tours[train] }
+  var moves = if outcome is :found(quickest) { quickest } else { @way_round(network, train) }
   own = moves.find_where(id => network.routes[id].train == train)
     else panic("a tour moves its train")
   way_out = moves.split_off(own + 1)
   Clearing { moves, way_out }
+}
+
+// Returns moves to the haven that include one by the train, though a search found none. The way
+// that's known may have the others go round it for hours, so the haven is moved to one that the
+// trains reach by taking turns. It's left alone the first time, if the known way is short.
+fn Lookahead.way_round(edit self, network: Network, train: TrainId) -> List<RouteId> {
+  known = @way_out() + @haven.tours[train]
+  is_short = known.first_items(short_clearing * network.homes.size + 1)
+    .any(id => network.routes[id].train == train)
+  if not replace(edit @has_been_lost, true) and is_short { return known }
+
+  @haven = haven.by_turns(network, @position, train, turns_per_step * @max_steps) else return known
+  @searcher.aim(network, @haven.places)
+  @own_way_out = @haven.approach
+  @refusals.clear()
+  @haven.approach + @haven.tours[train]
 }
 
 // Takes all of a clearing's routes. It has to have been found in this position.

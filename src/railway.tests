@@ -150,6 +150,29 @@ fn expect_progress(edit railway: Railway, seconds: Int) {
   }
 }
 
+// Runs for an hour, and expects no train to wait for long, or to go less than half as far as
+// another.
+fn expect_fair_hour(text: Str, max_minutes: Int) {
+  var railway = Railway.new(plan.parse(text))
+  expect_progress(edit railway, seconds: 1_800)
+  for sheet in railway.logbook.timesheets(railway.layout.now) {
+    expect sheet.longest_wait < max_minutes * 6_000
+  }
+
+  distances = List.filled_by(railway.plan.trains.size, train => railway.layout.odometer(train))
+  expect distances.all(distance => distances.all(other => 2 * distance > other))
+}
+
+test "a train on a crowded oval isn't left standing while the others go round it" {
+  set_time_limit(120s)
+  expect_fair_hour(samples.starving_oval(), max_minutes: 2)
+}
+
+test "nor is one on any such oval" (seed: u64) {
+  set_time_limit(120s)
+  expect_fair_hour(samples.random_crowded_oval(seed), max_minutes: 5)
+}
+
 test "the exhibition layout keeps the rules" {
   expect stop_counts(run_inspected(samples.exhibition, 1_200)).all(count => count >= 4)
 }

@@ -106,6 +106,67 @@ pub fn oval(name: Str, train_count: Int, block_count: Int) -> Text {
   text
 }
 
+// A one-way oval of 12 signal blocks, with a platform loop beside every fourth. It has a train for
+// each itinerary, and they range from short and fast to long and slow.
+pub fn crowded_oval(itineraries: [Text]) -> Text {
+  var text = ""
+  for n in 0..12 {
+    (from, to) = ("j{n}", "j{(n + 1) % 12}")
+    text.add(
+      if n % 4 != 0 {
+        "siding block{n} 250cm {from} {to} oneway\n"
+      } else {
+        """
+          switch in{n} 20cm {from} a{n} b{n} throw 3s
+          siding block{n} 250cm a{n} c{n} oneway
+          siding platform{n} 250cm b{n} d{n} oneway
+          switch out{n} 20cm {to} c{n} d{n} throw 3s
+
+          """
+      }
+    )
+  }
+
+  for n, itinerary in itineraries {
+    text.add(
+      "train t{n} {60 + 135 * n / 7}cm speed {50 - 30 * n / 7}cm/s accel 5cm/s2 brake 8cm/s2\n"
+    )
+    text.add("{itinerary.replace("; ", "\n")}\n")
+  }
+
+  text
+}
+
+// Eight trains start in different blocks of that oval, and each stops at one or two platforms.
+pub fn random_crowded_oval(seed: u64) -> Text {
+  var rng = random.new(seed), blocks = List.filled_by(12, n => n), itineraries = List<Text>()
+  rng.shuffle(edit blocks)
+  for block in blocks[..8] {
+    var itinerary = if rng.chance(0.5) { "via block{block}" } else { "stop block{block} 10s" }
+    for _ in 0..rng.between(1, 2) {
+      itinerary.add("; stop platform{4 * rng.below(3)} {10 * rng.between(1, 3)}s")
+    }
+
+    itineraries.push(itinerary)
+  }
+
+  crowded_oval(itineraries)
+}
+
+// On this one, the last train once stood for an hour while the others went round it.
+pub fn starving_oval() -> Text {
+  crowded_oval([
+    "via block0; stop platform4 30s; stop platform0 30s",
+    "via block9; stop platform0 20s; stop platform4 20s",
+    "via block10; stop platform4 10s",
+    "via block1; stop platform8 30s",
+    "via block11; stop platform0 20s; stop platform4 10s",
+    "via block7; stop platform8 10s; stop platform4 30s",
+    "via block2; stop platform4 30s",
+    "via block8; stop platform4 20s",
+  ])
+}
+
 // Puts two random plans side by side, with no track between them.
 pub fn two_railways(seed: u64) -> Text {
   var second = random_plan(seed +% 1, max_stations: 7, max_trains: 4)

@@ -90,3 +90,31 @@ fn find_tours(
 
   Haven { target, approach, tours }
 }
+
+// The trains take turns, until they've all moved since they were first where they are now.
+pub fn by_turns(network: Network, start: Position, first: TrainId, max_moves: Int) -> Haven? {
+  count = start.places.size
+  var position = copy start, moves = List<RouteId>(), visited = List<List<Size>>()
+  var last_moved = List.filled_by(count, train => (train - first).floor_mod(count) - count)
+  for _ in 0..max_moves {
+    if visited.find(position.places) is some(since) and last_moved.all(time => time >= since) {
+      target = Target.new(network, position.places)
+      return Haven {
+        target,
+        approach: moves[..since],
+        tours: List.filled(count, copy moves[since..]),
+      }
+    }
+
+    open = position.places
+      .flat_map(place => network.places[place].routes)
+      .filter(id => position.blocker(network.routes[id]) is none)
+    id = try open.min_by(id => last_moved[network.routes[id].train])
+    visited.push(position.places)
+    position.play(network, network.routes[id])
+    last_moved[network.routes[id].train] = moves.size
+    moves.push(id)
+  }
+
+  none
+}

@@ -19,6 +19,7 @@ pub type Lookahead {
   way_out: List<RouteId>,  // From this position to the haven.
   traps: Traps,
   max_steps: Int,
+  failed_clearings: Int = 0,
   refusals: Map<RouteId, Refusal> = Map(),  // In this position.
 }
 
@@ -66,6 +67,18 @@ pub type Clearing { pub readonly moves: List<RouteId>, way_out: List<RouteId> }
 pub fn Lookahead.clearing_for(edit self, network: Network, train: TrainId) -> Clearing {
   goal = Goal { target: @haven.target, mover: train, max_steps: @max_steps }
   outcome = search.find(network, edit @traps, @position, goal)
+  if outcome is not :found(_) {
+    @failed_clearings += 1
+    wait = (@way_out + @haven.tours[train]).find_where(id => network.routes[id].train == train)
+      else panic("a tour moves its train")
+    if (@failed_clearings > 1 or wait > 3 * network.homes.size)
+        and haven.by_turns(network, @position, train, 20 * @max_steps) is some(near) {
+      @way_out = near.approach
+      @haven = near
+      @refusals.clear()
+    }
+  }
+
   var moves = if outcome is :found(quickest) { quickest } else { @way_out + @haven.tours[train] }
   own = moves.find_where(id => network.routes[id].train == train)
     else panic("a tour moves its train")
