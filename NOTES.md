@@ -23,7 +23,8 @@
   for a minute, the moves that it needs are booked and others give way, but not while those moves
   depend on a stop that's longer than its wait so far.
 - If no way is found to let that train go at once, the trains take turns until it has gone, which keeps
-  a crowded one-way line fair. Where that would end in a jam, it waits for a way that's already known.
+  a crowded one-way line fair. Where that would end in a jam, as on single track, it gets the better of
+  a way that's already known and, if that's long, one from a longer search.
 - A train takes the shortest way back to its starting siding that's open, and runs through a siding
   that's too short for it only as a last choice.
 - One route never uses a section twice, so a reversing loop or a figure of eight needs a siding in it

@@ -68,9 +68,9 @@ test "crowded lines and circles agree" (seed: u64) {
   compare(samples.random_plan(seed, max_stations: 9, max_trains: 7), 600, explained: each(2, 1_000))
 }
 
-test "a crowded oval whose haven has to move agrees" {
+test "railways on which the search for a clearing fails agree" {
   set_time_limit(120s)
-  compare(samples.starving_oval(), 900)
+  compare(each(samples.starving_oval(), samples.starving_circle()), 900)
 }
 
 test "tangles of track agree" (seed: u64) {

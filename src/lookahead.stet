@@ -11,8 +11,12 @@ import ./traps { Refusal }
 // A route that takes longer than this to judge is refused, which is always safe.
 const spare_steps = 1_000
 
-// A clearing is short if it has no more moves than this for each train.
+// A clearing is short or long by how many moves come before the last, for each train.
 const short_clearing = 3
+const long_clearing = 20
+
+// A long clearing is worth this many steps of searching for each move that might be saved.
+const steps_per_move = 1_000
 
 // Trains may take this many turns in place of each step of a search.
 const turns_per_step = 20
@@ -83,26 +87,36 @@ pub fn Lookahead.clearing_for(edit self, network: Network, train: TrainId) -> Cl
   @search_count += 1
   outcome = @searcher.find(network, @position, train, @max_steps)
   var moves = if outcome is :found(quickest) { quickest } else { @way_round(network, train) }
-  own = moves.find_where(id => network.routes[id].train == train)
-    else panic("a tour moves its train")
-  way_out = moves.split_off(own + 1)
+  way_out = moves.split_off(first_move_by(network, moves, train) + 1)
   Clearing { moves, way_out }
 }
 
 // Returns moves to the haven that include one by the train, though a search found none. The way
-// that's known may have the others go round it for hours, so the haven is moved to one that the
-// trains reach by taking turns. It's left alone the first time, if the known way is short.
+// that's known may have the others go round it for hours. So the haven moves to one that the trains
+// reach by taking turns, or failing that, the search gets more steps. The first time, a short known
+// way is good enough.
 fn Lookahead.way_round(edit self, network: Network, train: TrainId) -> List<RouteId> {
   known = @way_out() + @haven.tours[train]
-  is_short = known.first_items(short_clearing * network.homes.size + 1)
-    .any(id => network.routes[id].train == train)
-  if not replace(edit @has_been_lost, true) and is_short { return known }
+  delay = first_move_by(network, known, train)
+  was_lost = replace(edit @has_been_lost, true)
+  if not was_lost and delay <= short_clearing * network.homes.size { return known }
 
-  @haven = haven.by_turns(network, @position, train, turns_per_step * @max_steps) else return known
-  @searcher.aim(network, @haven.places)
-  @own_way_out = @haven.approach
-  @refusals.clear()
-  @haven.approach + @haven.tours[train]
+  if haven.by_turns(network, @position, train, turns_per_step * @max_steps) is some(near) {
+    @haven = near
+    @searcher.aim(network, @haven.places)
+    @own_way_out = @haven.approach
+    @refusals.clear()
+    return @haven.approach + @haven.tours[train]
+  }
+
+  if delay <= long_clearing * network.homes.size { return known }
+  :found(moves) =
+    @searcher.find(network, @position, train, steps_per_move * delay) else return known
+  if first_move_by(network, moves, train) < delay { moves } else { known }
+}
+
+fn first_move_by(network: Network, moves: [RouteId], train: TrainId) -> Size {
+  moves.find_where(id => network.routes[id].train == train) else panic("a tour moves its train")
 }
 
 // Takes all of a clearing's routes. It has to have been found in this position.

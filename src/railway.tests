@@ -173,6 +173,16 @@ test "nor is one on any such oval" (seed: u64) {
   expect_fair_hour(samples.random_crowded_oval(seed), max_minutes: 5)
 }
 
+// Taking turns ends in a jam here. The longer search doesn't always succeed, so one wait is 16:38.
+test "on a crowded single line, a longer search cuts short the worst waits" {
+  set_time_limit(120s)
+  var railway = Railway.new(plan.parse(samples.starving_circle()))
+  expect_progress(edit railway, seconds: 1_800)
+  for sheet in railway.logbook.timesheets(railway.layout.now) {
+    expect sheet.longest_wait < 17 * 6_000
+  }
+}
+
 test "the exhibition layout keeps the rules" {
   expect stop_counts(run_inspected(samples.exhibition, 1_200)).all(count => count >= 4)
 }

@@ -167,6 +167,41 @@ pub fn starving_oval() -> Text {
   ])
 }
 
+// A circle of single track with 10 passing loops and 9 trains, one of which once waited 52 minutes.
+pub fn starving_circle() -> Text {
+  var text = ""
+  for n in 0..10 {
+    text.add("""
+      track line{n} 3m j{n} k{n}
+      switch west{n} 20cm k{n} a{n} b{n} throw 3s
+      siding main{n} 250cm a{n} c{n}
+      siding loop{n} {120 + n % 2 * 130}cm b{n} d{n}
+      switch east{n} 20cm j{(n + 1) % 10} c{n} d{n} throw 3s
+
+      """)
+  }
+
+  trains = [
+    ("c", 3, 4),
+    ("a", 8, 3),
+    ("c", 5, 4),
+    ("a", 4, 5),
+    ("a", 6, 4),
+    ("a", 2, 1),
+    ("a", 1, 5),
+    ("c", 7, 0),
+    ("a", 0, 3),
+  ]
+  for n, (toward, home, away) in trains {
+    text.add(
+      "train t{n} {60 + 135 * n / 8}cm speed {50 - 30 * n / 8}cm/s accel 5cm/s2 brake 8cm/s2 "
+    )
+    text.add("toward {toward}{home}\nstop main{home} 30s\nstop main{away} 20s\n")
+  }
+
+  text
+}
+
 // Puts two random plans side by side, with no track between them.
 pub fn two_railways(seed: u64) -> Text {
   var second = random_plan(seed +% 1, max_stations: 7, max_trains: 4)

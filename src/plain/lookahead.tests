@@ -66,7 +66,7 @@ pub type Clearing { pub readonly moves: List<RouteId>, way_out: List<RouteId> }
 // to the haven, and the train's tour can follow.
 pub fn Lookahead.clearing_for(edit self, network: Network, train: TrainId) -> Clearing {
   goal = Goal { target: @haven.target, mover: train, max_steps: @max_steps }
-  outcome = search.find(network, edit @traps, @position, goal)
+  var outcome = search.find(network, edit @traps, @position, goal)
   if outcome is not :found(_) {
     @failed_clearings += 1
     wait = (@way_out + @haven.tours[train]).find_where(id => network.routes[id].train == train)
@@ -76,6 +76,17 @@ pub fn Lookahead.clearing_for(edit self, network: Network, train: TrainId) -> Cl
       @way_out = near.approach
       @haven = near
       @refusals.clear()
+    } else if wait > 20 * network.homes.size {
+      longer = search.find(network, edit @traps, @position, Goal {
+        target: @haven.target,
+        mover: train,
+        max_steps: 1_000 * wait,
+      })
+
+      if longer is :found(found)
+          and found.first_items(wait).any(id => network.routes[id].train == train) {
+        outcome = longer
+      }
     }
   }
 
