@@ -28,6 +28,7 @@ pub type Lookahead {
   own_way_out: List<RouteId>?,
   searcher: Searcher,
   max_steps: Int,
+  takes_turns: Bool = false,    // The haven is one that the trains reach by taking turns.
   has_been_lost: Bool = false,  // A search for a clearing has failed.
   // An answer can only change when this does, or when a clearing is admitted.
   pub readonly search_count: Int = 0,
@@ -53,10 +54,13 @@ pub fn Lookahead.admit(edit self, network: Network, id: RouteId) -> Refusal? {
   if @refusals.get(id) is some(refusal) { return refusal }
   if @searcher.trap_ahead(network, @position, id) is some(trap) { return :trap(trap) }
 
+  // Where trains have had to take turns, searches often fail, so the known way is tried first.
+  known = if @takes_turns { @way_after(network, id) } else { none }
   @position.play(network, route)
   @search_count += 1
-  refusal = @searcher.find_way_out(network, @position, @max_steps) else {
-    @own_way_out = none
+  answer = if known is none { @searcher.find_way_out(network, @position, @max_steps) } else { none }
+  refusal = answer else {
+    @own_way_out = known
     @refusals.clear()
     return none
   }
@@ -64,6 +68,22 @@ pub fn Lookahead.admit(edit self, network: Network, id: RouteId) -> Refusal? {
   @position.undo(network, route)
   @refusals[id] = refusal
   refusal
+}
+
+// Returns the rest of the known way to the haven, if the route is its train's next move in that,
+// and can go first without blocking the others. A train with no moves left in it begins its tour.
+fn Lookahead.way_after(edit self, network: Network, id: RouteId) -> List<RouteId>? {
+  route = network.routes[id]
+  var way = @way_out()
+  if way.all(other => network.routes[other].train != route.train) {
+    if way.size > @max_steps { return none }
+    way.extend(@haven.tours[route.train])
+  }
+
+  turn = first_move_by(network, way, route.train)
+  siding = network.places[route.to].siding()
+  blocks = way[..turn].any(other => network.routes[other].course.request.sections.has(siding))
+  if blocks or way.remove(turn) != id { none } else { way }
 }
 
 // Returns moves from this position to the haven.
@@ -103,6 +123,7 @@ fn Lookahead.way_round(edit self, network: Network, train: TrainId) -> List<Rout
 
   if haven.by_turns(network, @position, train, turns_per_step * @max_steps) is some(near) {
     @haven = near
+    @takes_turns = true
     @searcher.aim(network, @haven.places)
     @own_way_out = @haven.approach
     @refusals.clear()

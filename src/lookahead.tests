@@ -4,7 +4,13 @@ import ./samples
 
 // With so few steps most searches give up, as they might on a very crowded railway.
 test "any train can be cleared to go, however soon the searches give up" (seed: u64) {
-  parsed = plan.parse(samples.random_plan(seed, max_stations: 6, max_trains: 5))
+  set_time_limit(120s)
+  parsed = plan.parse(
+    each(
+      samples.random_plan(seed, max_stations: 6, max_trains: 5),
+      samples.random_crowded_oval(seed),
+    )
+  )
   network = Network.new(parsed)
   var lookahead = Lookahead.new(parsed, network) catch _ { return }
   var rng = random.new(seed)

@@ -34,3 +34,8 @@ for n in $(seq 0 15); do
 done >> circle.plan
 
 expect_day circle.plan 16 30
+
+# Trains once stood here for 11 hours. If they only moved when booked, they'd wait over two minutes.
+. "$(dirname "$0")/plans.sh"
+crowded_oval > crowded_oval.plan
+expect_day crowded_oval.plan 14 2

@@ -82,3 +82,14 @@ oval() {
     echo "stop ${t}_platform$(((platform + 12) % 24)) 20s"
   done
 }
+
+# A one-way oval of 24 blocks with a platform beside every fourth, and 14 trains that call at those.
+crowded_oval() {
+  oval | grep -E '^(siding|switch) u_'
+  for n in $(seq 0 13); do
+    train "$n" 14
+    echo "via u_block$((n * 7 % 24))"
+    echo "stop u_platform$((n * 5 % 6 * 4)) 30s"
+    if [ $((n % 3)) = 0 ]; then echo "stop u_platform$((n % 4 * 4)) 20s"; fi
+  done
+}

@@ -1,5 +1,6 @@
 // The plain lookahead, which makes a whole search for every route.
 import ./haven { Haven }
+import ../inspector { leads_to }
 import ../network { Network, RouteId }
 import ../plan { Plan, TrainId }
 import ../position { Position }
@@ -19,6 +20,7 @@ pub type Lookahead {
   way_out: List<RouteId>,  // From this position to the haven.
   traps: Traps,
   max_steps: Int,
+  takes_turns: Bool = false,
   failed_clearings: Int = 0,
   refusals: Map<RouteId, Refusal> = Map(),  // In this position.
 }
@@ -42,6 +44,13 @@ pub fn Lookahead.admit(edit self, network: Network, id: RouteId) -> Refusal? {
   if @refusals.get(id) is some(refusal) { return refusal }
   if @traps.ahead(network, @position, route) is some(trap) { return :trap(trap) }
 
+  if @takes_turns and @way_after(network, id) is some(way) {
+    @position.play(network, route)
+    @way_out = way
+    @refusals.clear()
+    return none
+  }
+
   @position.play(network, route)
   goal = Goal { target: @haven.target, max_steps: @max_steps }
   refusal: Refusal = match search.find(network, edit @traps, @position, goal) {
@@ -57,6 +66,17 @@ pub fn Lookahead.admit(edit self, network: Network, id: RouteId) -> Refusal? {
   @position.undo(network, route)
   @refusals[id] = refusal
   refusal
+}
+
+// Moves the route to the front of the known way, and plays that through to see if it's still good.
+fn Lookahead.way_after(self, network: Network, id: RouteId) -> List<RouteId>? {
+  train = network.routes[id].train
+  needs_tour =
+    @way_out.all(other => network.routes[other].train != train) and @way_out.size <= @max_steps
+  var way = if needs_tour { @way_out + @haven.tours[train] } else { @way_out }
+  turn = try way.find_where(other => network.routes[other].train == train)
+  if way.remove(turn) != id { return none }
+  if leads_to(network, @position.places, [id] + way, @haven.target.places) { way } else { none }
 }
 
 // Moves that end with one by a particular train, and a way to the haven after them.
@@ -75,6 +95,7 @@ pub fn Lookahead.clearing_for(edit self, network: Network, train: TrainId) -> Cl
         and haven.by_turns(network, @position, train, 20 * @max_steps) is some(near) {
       @way_out = near.approach
       @haven = near
+      @takes_turns = true
       @refusals.clear()
     } else if wait > 20 * network.homes.size {
       longer = search.find(network, edit @traps, @position, Goal {
