@@ -36,15 +36,51 @@ pub type Memo {
   is_forgotten: Bool = false,  // The entries are out of date.
 }
 
+// The moves that a way stands for, or none if it isn't one of this memo's.
+spec fn listing(legs: [Leg], moves: [u16], way: Way) -> List<u16>? {
+  decreases if way.size == 0 { 0 } else { way.leg + 1 }
+
+  if way.size == 0 { return [] }
+  leg = try legs.get(way.leg)
+  start = leg.end - (way.size - leg.rest.size)
+  if not 0 <= start <= leg.end <= moves.size or (leg.rest.size > 0 and leg.rest.leg >= way.leg) {
+    return none
+  }
+
+  moves[start..leg.end] + try listing(legs, moves, leg.rest)
+}
+
+proof fn outlasts_additions(legs: [Leg], moves: [u16], leg: Leg, more: [u16], way: Way) {
+  decreases if way.size == 0 { 0 } else { way.leg + 1 }
+  claim if listing(legs, moves, way) is some(listed) {
+    listing(legs + [leg], moves + more, way) == listed
+  }
+
+  if way.size > 0 and listing(legs, moves, way) is not none {
+    outlasts_additions(legs, moves, leg, more, legs[way.leg].rest)
+  }
+}
+
+// The memo has this way, or this fruitless search, for the position.
+spec fn Memo.holds(self, tags: Tags, way: Way) -> Bool {
+  (tags == Entry {}.tags and way == Way {})
+    or any entry in @entries { entry.tags == tags and entry.way == way }
+}
+
 pub fn Memo.new() -> Memo { Memo {} }
 
 pub inline fn Memo.get(self, tags: Tags, key: u64) -> Known? {
+  // It never answers for another position, or with what it has forgotten.
+  claim if result is some(:way(way)) { not @is_forgotten and @holds(tags, way) }
+
   entry = @entries[Int(key >> 32) & (@entries.size - 1)]
   if entry.tags != tags or @is_forgotten { return none }
   if entry.way.leg == no_leg { :fruitless(entry.way.size) } else { :way(entry.way) }
 }
 
 pub fn Memo.moves_of(self, way: Way) -> List<u16> {
+  claim if listing(@legs, @moves, way) is some(listed) { result == listed }
+
   var moves = List<u16>(), left = way
   while left.size > 0 {
     leg = @legs[left.leg]
@@ -58,16 +94,51 @@ pub fn Memo.moves_of(self, way: Way) -> List<u16> {
 // Adds the way that begins with `moves` and goes on with `rest`, and passes the landmarks.
 pub fn Memo.add(edit self, moves: [u16], rest: Way, landmarks: [Landmark]) -> Way {
   require not @is_forgotten
+  claim if listing(old @legs, old @moves, rest) is some(after) {
+    listing(@legs, @moves, result) == moves + after
+  }
+
+  // The ways that it had stand for the same moves.
+  claim every way: Way {
+    if listing(old @legs, old @moves, way) is some(listed) { listing(@legs, @moves, way) == listed }
+  }
+
+  // A position only gets a new way if it's a landmark, and that's the rest of this way from there.
+  claim every entry in @entries {
+    (old self).holds(entry.tags, entry.way)
+      or any landmark in landmarks { is_from(landmark, entry, result) }
+  }
+
+  claim if listing(old @legs, old @moves, rest) is some(after) and not moves.is_empty() {
+    every done in 0..=moves.size {
+      listing(@legs, @moves, Way { leg: result.leg, size: u32(result.size - done) })
+        == moves[done..] + after
+    }
+  }
 
   if moves.is_empty() { return rest }
   way = Way { leg: u32(@legs.size), size: u32(moves.size + rest.size) }
   @moves.extend(moves)
   @legs.push(Leg { end: @moves.size, rest })
+  prove every earlier: Way {
+    if listing(old @legs, old @moves, earlier) is some(listed) {
+      listing(@legs, @moves, earlier) == listed
+    }
+  } by {
+    outlasts_additions(old @legs, old @moves, Leg { end: @moves.size, rest }, moves, earlier)
+  }
+
   for landmark in landmarks {
     @put(landmark, Way { leg: way.leg, size: u32(way.size - landmark.moves_before) })
   }
 
   way
+}
+
+spec fn is_from(landmark: Landmark, entry: Entry, way: Way) -> Bool {
+  entry.tags == landmark.tags
+    and entry.way.leg == way.leg
+    and entry.way.size == way.size - landmark.moves_before
 }
 
 // Records that a search from the landmark was fruitless. That's lost if the memo has forgotten.
@@ -76,6 +147,10 @@ pub fn Memo.add_fruitless(edit self, landmark: Landmark, steps: Int) {
 }
 
 inline fn Memo.put(edit self, landmark: Landmark, way: Way) {
+  claim every entry in @entries {
+    (old self).holds(entry.tags, entry.way) or (entry.tags == landmark.tags and entry.way == way)
+  }
+
   @landmark_count += 1
   if 2 * @landmark_count > @entries.size and @entries.size < max_landmarks { @grow() }
   hash = u32(landmark.key >> 32)
@@ -83,6 +158,8 @@ inline fn Memo.put(edit self, landmark: Landmark, way: Way) {
 }
 
 fn Memo.grow(edit self) {
+  claim every entry in @entries { (old self).holds(entry.tags, entry.way) }
+
   size = @entries.size
   @entries.grow_by(size, Entry {})
   for n in 0..size {
@@ -103,6 +180,14 @@ pub inline fn Memo.tidy(edit self, edit kept: [Way]) {
 }
 
 fn Memo.start_again(edit self, edit kept: [Way]) {
+  // No position has a way, and those that are kept stand for the same moves.
+  claim every entry in @entries { entry.tags == Entry {}.tags and entry.way == Way {} }
+  claim kept.size == (old kept).size and every n, way in old kept {
+    if listing(old @legs, old @moves, way) is some(listed) {
+      listing(@legs, @moves, kept[n]) == listed
+    }
+  }
+
   kept_moves = kept.map(way => @moves_of(way))
   @entries.truncate(first_size)
   @entries.fill(Entry {})
