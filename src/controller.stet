@@ -6,14 +6,13 @@ part proofs/controller
 import ./agenda { Agenda }
 import ./dispatcher { Dispatcher }
 import ./logbook { Logbook, Obstacle }
-import ./interlocking { Interlocking }
 import ./layout { Accident, Layout, Locomotive, no_joint_is_skipped }
 import ./liveness { is_live, is_open, played, was_always_live }
 import ./motion { Governor }
-import ./network { Course, Network, PlaceId, Route, RouteId }
+import ./network { Network, PlaceId, RouteId }
+import ./paths { is_along_rails }
 import ./plan { Plan, TrainId }
 import ./track { Mask, Passage, SectionId, Stretch, Track, clearance, is_road }
-import ./paths { is_along_rails }
 import ./trip { can_always_stop }
 import ./units { Delay, Length, never_tick }
 

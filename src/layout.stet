@@ -1,6 +1,6 @@
 // The railway itself: locomotives, switch motors and detectors. It knows nothing of routes or
 // reservations. A train goes wherever the rails lead, and a bad command ends in an Accident, so the
-// layout is also an independent check of the controller.
+// layout is also an independent check of the controller. A train's `road` is only for proofs.
 //
 // The clock skips the ticks in which no train passes a joint and no detector goes off.
 import ./agenda { Agenda }

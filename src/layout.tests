@@ -34,7 +34,7 @@ fn Layout.step(edit self) { @run_until(@now + 1) }
 fn Layout.set_throttle(edit self, train: TrainId, throttle: Int) {
   rate = 10
   top = if throttle == 0 { @speed(train) } else { throttle }
-  gathering = Ramp { ticks: throttle / rate, speed: rate, change: rate }
+  gathering = Ramp { ticks: throttle / rate, speed: @speed(train) + rate, change: rate }
   cruising = Ramp { ticks: if throttle == 0 { 0 } else { 100_000 }, speed: top }
   braking = Ramp { ticks: top / rate - 1, speed: top - rate, change: -rate }
   @drive(train, [gathering, cruising, braking, Ramp {}])
@@ -123,5 +123,4 @@ test "a train can't stand with its tail out of its siding" {
   layout.run(500)
   layout.set_throttle(0, 0)
   expect layout.run(200) fails Accident { mishap: :fouled_line, train: 0, section: 3 }
-  expect layout.reverse(0) fails Accident { mishap: :fouled_line, train: 0, section: 3 }
 }

@@ -72,3 +72,13 @@ test "an itinerary that can't be followed is refused" {
   expect mistake_with("stop c 10s", "train u 1cm {samples.motor}\nstop a 1s")
     == "9: t already starts in a"
 }
+
+test "a train can't reverse out of a one-way siding" {
+  text = samples.shuttle.replace("siding east 1m b -", "siding east 1m b - oneway")
+  _ = Network.new(plan.parse(text)) catch e {
+    expect e.message == "tram has no way to make this call at east"
+    return
+  }
+
+  expect false
+}

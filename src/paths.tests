@@ -46,6 +46,12 @@ test "a crossing leads straight over, and a one-way track only one way" {
   expect paths_in(with_a_train("{rails}siding east 1m - b oneway"), cm).is_empty()
 }
 
+test "a one-way stretch of line can only be entered at its first joint" {
+  rails = "siding home 1m - a\nsiding east 1m b -\n"
+  expect paths_in(with_a_train("{rails}track line 1m a b oneway"), cm) == ["line east"]
+  expect paths_in(with_a_train("{rails}track line 1m b a oneway"), cm).is_empty()
+}
+
 test "forty short loops in a row don't make a trillion paths" {
   var rails = "siding home 2m - j0\nsiding away 2m j40 -\n"
   for n in 0..40 {
