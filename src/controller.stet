@@ -86,6 +86,11 @@ pub inline fn Controller.step(edit self, edit layout: Layout, edit logbook: Logb
 
   claim if succeeds { @dispatcher.has_answered_all(@network) }
 
+  // The dispatcher is always offered a review, and is told the true time.
+  claim if succeeds { Dispatcher.review called }
+  claim before Dispatcher.review(_, _, time) { time == old layout.now }
+  claim before Dispatcher.ask(_, _, _, time) { time == old layout.now }
+
   now = layout.now
   for section in layout.gone_off { @release_behind(@dispatcher.holders[section], layout) }
 
