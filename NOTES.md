@@ -5,6 +5,8 @@
 - SPEC.md doesn't say where a train may wait. Here it's only in a section that the plan calls a
   `siding`, so platforms, passing loops and signal blocks are all sidings, and a train has to fit in
   one of them alone.
+- SPEC.md sets no limit on a wait, and the program has none. On crowded single track a train can still
+  wait for most of an hour. Should there be one, even if a plan had to be refused to keep it?
 
 ## Rules that must always hold
 1. No section is reserved for two trains.
