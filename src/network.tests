@@ -82,3 +82,20 @@ test "a train can't reverse out of a one-way siding" {
 
   expect false
 }
+
+test "a call may have a choice between a near siding and one that's beyond a signal block" {
+  text = """
+    siding home 1m - a
+    switch points 10cm a b c throw 1s
+    siding near 1m b -
+    siding block 3m c d
+    siding far 1m d -
+    train t 50cm {samples.motor}
+    stop home 1s reverse
+    stop near,far 1s reverse
+    """
+  routes = routes_of(text, 0)
+  expect routes[..2] == ["home>near", "home>block"]
+  expect routes.sorted()
+    == ["block>far", "block>home", "far>block", "home>block", "home>near", "near>home"]
+}
