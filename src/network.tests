@@ -1,3 +1,5 @@
+import random
+import ./plain/itinerary
 import ./samples
 
 // Lists a train's routes by the sidings that they join.
@@ -98,4 +100,40 @@ test "a call may have a choice between a near siding and one that's beyond a sig
   expect routes[..2] == ["home>near", "home>block"]
   expect routes.sorted()
     == ["block>far", "block>home", "far>block", "home>block", "home>near", "near>home"]
+}
+
+test "an itinerary is refused only if there's no way at all to follow it" (seed: u64) {
+  set_time_limit(120s)
+  var rng = random.new(seed)
+  for _ in 0..300 {
+    var parsed = plan.parse(samples.tangle(edit rng)) catch _ { continue }
+    parsed.trains.truncate(1)
+    can_be_followed = itinerary.can_be_followed(parsed.track, parsed.trains[0])
+    network = Network.new(parsed) catch _ {
+      expect not can_be_followed
+      continue
+    }
+
+    expect can_be_followed
+    expect_calls_in_order(network, parsed.trains[0])
+  }
+}
+
+// Whichever routes the train is given, it makes each call in turn, and can't put one off for ever.
+fn expect_calls_in_order(network: Network, train: Train) {
+  var between_calls = List<(Int, Int)>()
+  expect network.places.all(place => not place.routes.is_empty())
+  for route in network.routes {
+    (from, to) = (network.places[route.from].stage, network.places[route.to].stage)
+    call = train.calls[from.next_call]
+    if call.sidings.has(to.departure.section) {
+      expect to.action == call.action and to.next_call == (from.next_call + 1) % train.calls.size
+    } else {
+      expect to.action is none and to.next_call == from.next_call and route.from != route.to
+      between_calls.push((route.from, route.to))
+    }
+  }
+
+  places = List.filled_by(network.places.size, id => id)
+  expect graph.strongly_connected_components(places, between_calls).all(group => group.size == 1)
 }

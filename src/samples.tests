@@ -288,7 +288,8 @@ pub fn tangle(edit rng: Rng) -> Text {
     for _ in 0..rng.between(1, 2) {
       if rng.chance(0.3) { text.add("via s{rng.below(siding_count)}\n") }
       turn = if rng.chance(0.4) { "reverse" } else { "" }
-      text.add("stop s{rng.below(siding_count)} {rng.below(2)}s {turn}\n")
+      choice = if rng.chance(0.3) { ",s{rng.below(siding_count)}" } else { "" }
+      text.add("stop s{rng.below(siding_count)}{choice} {rng.below(2)}s {turn}\n")
     }
   }
 
