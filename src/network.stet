@@ -279,15 +279,24 @@ fn Survey.new(track: Track, train: Train, home: Stage, edit atlas: Atlas) -> Sur
 
   var survey = explore(track, train, home, edit atlas)
   survey.check_calls(track, train, sidings_needed: :any)
-  survey.keep_homeward_links(track)
-  if survey.links.is_empty() {
+  distances = survey.distances_home()
+  if distances[0] is none {
     name = track.sections[home.departure.section].name
     message = "{train.name} can't get back to {name} facing the way that it started"
     fail Mistake { line: train.calls[0].line, message }
   }
 
+  // A train never runs into a dead end.
+  survey.links.retain(link => distances[link.to] is not none)
   survey.check_calls(track, train, sidings_needed: :every)
-  survey
+
+  // It only makes detours if it can't get to all of its sidings without them.
+  var detours = 0
+  while survey.limited(track, train, distances, detours).missed_call(train, :every) is not none {
+    detours += 1
+  }
+
+  survey.limited(track, train, distances, detours)
 }
 
 // Finds every stage that the train can get to.
@@ -341,26 +350,51 @@ fn stage_after(train: Train, next_call: Size, arrival: Passage) -> Stage {
   }
 }
 
-// Keeps the links that make a call or bring the train nearer home, so that it can't run into a dead
-// end or go round in circles. They're left in order of how short a way home they give, except that
-// running through a siding comes last, since it ties up the line on both sides of a station.
-fn Survey.keep_homeward_links(edit self, track: Track) {
-  claim @stages == old @stages and every link in @links {
-    any earlier in old @links { identical(earlier, link) }
+// Allows only so many detours between two calls, so that the train can't go round in circles.
+// There's a copy of the stages for each number that it may have made.
+fn Survey.limited(self, track: Track, train: Train, distances: [Int?], detours: Size) -> Survey {
+  proved require @is_sound(track, train.length)
+  claim result.is_sound(track, train.length)
+
+  count = @stages.size
+  stages = List.filled_by((detours + 1) * count, n => @stages[n % count])
+  var links = List<Link>()
+  ranked = @links.sorted_by(link => (link.from, @rank(track, distances, link)))
+  for made in 0..=detours {
+    invariant Survey { stages, links }.is_sound(track, train.length)
+
+    for link in ranked {
+      invariant Survey { stages, links }.is_sound(track, train.length)
+
+      next = if @makes_call(link) { 0 } else { made + Int(@is_detour(distances, link)) }
+      if next > detours { continue }
+      (from, to) = (made * count + link.from, next * count + link.to)
+      prove from < stages.size and from % count == link.from
+      prove to < stages.size and to % count == link.to
+      links.push(Link { from, to, course: link.course })
+    }
   }
 
-  distances = @distances_home()
-  var ranked = List<((Int, Int, Int), Link)>()
-  for link in @links {
-    rest = if link.to == 0 { 0 } else { distances[link.to] else continue }
-    is_nearer = distances[link.from] is some(whole) and rest < whole
-    if not is_nearer and @stages[link.to].action is none { continue }
-    sidings = link.course.passages.count(way => track.sections[way.section].kind is :siding)
-    ranked.push(((link.from, sidings, link.course.length + rest), link))
-  }
+  Survey { stages, links }
+}
 
-  ranked.sort_by(each => each.0)
-  @links = ranked.map(each => each.1)
+fn Survey.makes_call(self, link: Link) -> Bool { @stages[link.to].action is not none }
+
+// A detour neither makes a call nor brings the train nearer home.
+fn Survey.is_detour(self, distances: [Int?], link: Link) -> Bool {
+  not @makes_call(link) and distance_from(distances, link.to) >= distance_from(distances, link.from)
+}
+
+// The best link gives the shortest way home. But running through a siding is worse than any that
+// doesn't, since it ties up the line on both sides of a station, and a detour is worst of all.
+fn Survey.rank(self, track: Track, distances: [Int?], link: Link) -> (Bool, Int, Int) {
+  sidings = link.course.passages.count(way => track.sections[way.section].kind is :siding)
+  rest = if link.to == 0 { 0 } else { distance_from(distances, link.to) }
+  (@is_detour(distances, link), sidings, link.course.length + rest)
+}
+
+fn distance_from(distances: [Int?], stage: Size) -> Int {
+  distances[stage] else panic("dead ends have been left out")
 }
 
 // Returns how far each stage is from next being home, so home's own distance is a whole lap.
@@ -390,14 +424,19 @@ fn Survey.reached(self) -> List<Bool> {
   stages.reached([0])
 }
 
-// Fails at the first call whose sidings the train can't get to.
 fn Survey.check_calls(self, track: Track, train: Train, sidings_needed: Needed) {
+  (line, siding) = @missed_call(train, sidings_needed) else return
+  message = "{train.name} has no way to make this call at {track.sections[siding].name}"
+  fail Mistake { line, message }
+}
+
+// Returns the line of the first call whose sidings the train can't get to, and one of those.
+fn Survey.missed_call(self, train: Train, sidings_needed: Needed) -> (Int, SectionId)? {
   is_reached = @reached()
   var made = Set<(Int, SectionId)>()
   for link in @links {
-    stage = @stages[link.to]
-    if is_reached[link.from] and stage.action is not none {
-      made.add((@stages[link.from].next_call, stage.departure.section))
+    if is_reached[link.from] and @makes_call(link) {
+      made.add((@stages[link.from].next_call, @stages[link.to].departure.section))
     }
   }
 
@@ -409,7 +448,8 @@ fn Survey.check_calls(self, track: Track, train: Train, sidings_needed: Needed) 
       continue
     }
 
-    message = "{train.name} has no way to make this call at {track.sections[missed[0]].name}"
-    fail Mistake { line: call.line, message }
+    return (call.line, missed[0])
   }
+
+  none
 }
