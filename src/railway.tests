@@ -65,6 +65,10 @@ test "trains pass each other on the branch line, though one is too long for the 
   expect stop_counts(run_inspected(samples.branch_line, 1_800)).all(count => count >= 4)
 }
 
+test "trains pass each other on a relief line, though it's a long way round" {
+  expect stop_counts(run_inspected(samples.relief_line, 600)).all(count => count >= 8)
+}
+
 test "trains that could never get past each other are refused" {
   second = "train back 30cm {samples.motor}\nstop east 1s reverse\nstop west 1s reverse"
   _ = Railway.new(plan.parse("{samples.shuttle}\n{second}")) catch e {

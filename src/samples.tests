@@ -49,6 +49,23 @@ pub const single_line = """
     stop west_1 5s reverse
   """
 
+// Two trains can only pass if one takes the relief line, which is much longer than the main one.
+pub const relief_line = """
+  siding west 1m - a
+  switch west_points 10cm a b c throw 1s
+  track main 1m b d
+  siding relief_1 3m c r
+  siding relief_2 3m r e
+  switch east_points 10cm f d e throw 1s
+  siding east 1m f -
+  train down 50cm speed 40cm/s accel 10cm/s2 brake 10cm/s2
+    stop west 5s reverse
+    stop east 5s reverse
+  train up 50cm speed 20cm/s accel 10cm/s2 brake 10cm/s2
+    stop east 5s reverse
+    stop west 5s reverse
+  """
+
 // The express's line crosses four others, whose trams are hardly ever all clear of it at once.
 pub fn busy_crossings() -> Text {
   var text = "siding west 1m - j0\nsiding east 1m j4 -\n"
