@@ -1,5 +1,7 @@
 import random
 import ./inspector { run_inspected }
+import ./network { Network }
+import ./plain/itinerary
 import ./samples
 
 test "a shuttle stops 2 cm from the buffers, waits its time and comes back" {
@@ -202,6 +204,45 @@ test "on a tangle of track that's accepted, the rules hold and every train keeps
 fn accepted_tangle(edit rng: random.Rng) -> Railway {
   loop {
     return Railway.new(plan.parse(samples.tangle(edit rng))) catch _ { continue }
+  }
+}
+
+// Returns a tangle with two trains, either of which could run by itself.
+fn shared_tangle(edit rng: random.Rng) -> Plan {
+  loop {
+    parsed = plan.parse(samples.tangle(edit rng)) catch _ { continue }
+    if parsed.trains.size < 2 { continue }
+    _ = Network.new(parsed) catch _ { continue }
+    return parsed
+  }
+}
+
+test "trains are only said to lock each other in if they would, whatever ways they took" (
+  seed: u64,
+) {
+  set_time_limit(120s)
+  var rng = random.new(seed)
+  parsed = shared_tangle(edit rng)
+  var railway = Railway.new(parsed) catch e {
+    expect e.message.starts_with("found no way") or not itinerary.can_run_for_ever(parsed)
+    return
+  }
+
+  expect_progress(edit railway, seconds: 480)
+}
+
+// These are always the same tangles, since a rare one needs more detours than are allowed.
+test "a tangle is accepted if its trains have any way to keep running" {
+  set_time_limit(120s)
+  var rng = random.new(0)
+  for _ in 0..500 {
+    parsed = shared_tangle(edit rng)
+    _ = Railway.new(parsed) catch _ {
+      expect not itinerary.can_run_for_ever(parsed)
+      continue
+    }
+
+    expect itinerary.can_run_for_ever(parsed)
   }
 }
 

@@ -71,3 +71,36 @@ pub fn can_be_followed(track: Track, train: Train) -> Bool {
 
   true
 }
+
+// The trains can run for ever if they can get to some positions that all lead to each other, among
+// which every train makes a call.
+pub fn can_run_for_ever(plan: Plan) -> Bool {
+  start = plan.trains.map(train => first_halt(plan.track, train) else panic("it can set off"))
+  positions = graph.reachable([start], halts => moves_from(plan, halts).map(move => move.to)).keys()
+  moves = positions.flat_map(halts => moves_from(plan, halts))
+  edges = moves.map(move => (move.from, move.to))
+  graph.strongly_connected_components(positions, edges).any(group => {
+    inside = Set.of(group)
+    calls = moves.filter(move => {
+      move.to[move.train].is_call and inside.has(move.from) and inside.has(move.to)
+    })
+
+    Set.of(calls.map(move => move.train)).size == plan.trains.size
+  })
+}
+
+data Move { train: Size, from: List<Halt>, to: List<Halt> }
+
+fn moves_from(plan: Plan, halts: [Halt]) -> List<Move> {
+  var moves = List<Move>()
+  for train, halt in halts {
+    for hop in hops(plan.track, plan.trains[train], halt) {
+      if halts.any(other => other != halt and hop.sections.has(other.way.section)) { continue }
+      var to = copy halts
+      to[train] = hop.to
+      moves.push(Move { train, from: halts, to })
+    }
+  }
+
+  moves
+}
