@@ -28,10 +28,13 @@
   a crowded one-way line fair. Where that would end in a jam, as on single track, it gets the better of
   a way that's already known and, if that's long, one from a longer search.
 - A train takes the shortest way back to its starting siding that's open, but would rather go farther
-  than run through a siding that's too short for it.
+  than run through a siding that's too short for it. It never goes where it has no way back to its
+  start, facing the same way.
 - A detour is a route that neither makes a call nor brings a train nearer its start. It's the last
   choice. Between two calls, a train may only make as many as it needs to reach every siding that its
-  itinerary names, which is usually none.
+  itinerary names, which is usually none. If no way is then found to keep the trains running, each
+  may make one more, or failing that two. A wait's explanation only speaks of deadlock over the routes
+  that are allowed.
 - One route never uses a section twice, so a reversing loop or a figure of eight needs a siding in it
   that holds the train. On an oval with one siding, the rest has to be at least as long as the train.
 - Of the ways from one siding through any one section, only the eight shortest are considered.

@@ -54,7 +54,9 @@ fn expect_same(actual: Railway, expected: plain.Railway) {
 }
 
 test "the samples agree in every tick" {
-  text = each(samples.shuttle, samples.ring, samples.single_line, samples.exhibition)
+  text = each(
+    samples.shuttle, samples.ring, samples.single_line, samples.relief_line, samples.exhibition,
+  )
   compare(text, 150, max_gap: 1)
 }
 

@@ -47,10 +47,27 @@ pub type Controller {
   history: ProofOnly<List<RouteId>> = proof_only([]),
 }
 
+// Each one makes the network larger, and a plan that needs more is very rare.
+const max_spare_detours = 2
+
+// Trains are only sent the long way round for each other if they can't be kept running without
+// that.
 pub fn Controller.new(plan: Plan) -> Controller {
   claim if succeeds { result.is_new(plan) and result.has_done_all_before(0) }
 
-  network = Network.new(plan)
+  for spare_detours in 0..max_spare_detours {
+    network = Network.new(plan, spare_detours)
+    if not network.omits_detours { return Controller.on(plan, network) }
+    return Controller.on(plan, network) catch _ { continue }
+  }
+
+  Controller.on(plan, Network.new(plan, max_spare_detours))
+}
+
+fn Controller.on(plan: Plan, take network: Network) -> Controller {
+  proved require identical(network.plan, plan) and network.homes.size == plan.trains.size
+  claim if succeeds { result.is_new(plan) and result.has_done_all_before(0) }
+
   drivers = List.filled_by(plan.trains.size, id => Driver {
     governor: Governor.new(plan.trains[id].motor),
     length: plan.trains[id].length,

@@ -108,7 +108,8 @@ pub type Network {
   pub readonly stage_count: Size = 0,
   pub readonly places: List<Place> = [],
   pub readonly routes: List<Route> = [],
-  pub readonly homes: List<PlaceId> = [],  // Where each train starts.
+  pub readonly homes: List<PlaceId> = [],    // Where each train starts.
+  pub readonly omits_detours: Bool = false,  // Some train could make more than it's allowed to.
 }
   // A train's places are all in sidings that have room for it.
   claim every place in @places {
@@ -136,7 +137,8 @@ pub spec fn is_route_of(plan: Plan, places: [Place], route: Route) -> Bool {
     )
 }
 
-pub fn Network.new(plan: Plan) -> Network {
+// Each train may make `spare_detours` more between two calls than it would need by itself.
+pub fn Network.new(plan: Plan, spare_detours: Size = 0) -> Network {
   claim if succeeds {
     identical(result.plan, plan) and result.homes.size == plan.trains.size
   }
@@ -155,7 +157,7 @@ pub fn Network.new(plan: Plan) -> Network {
       }
     }
 
-    network.add(id, Survey.new(plan.track, train, home, edit atlas))
+    network.add(id, Survey.new(plan.track, train, home, spare_detours, edit atlas))
   }
 
   network
@@ -173,6 +175,7 @@ fn Network.add(edit self, train: TrainId, survey: Survey) {
   @stage_count += survey.stages.size
   is_reached = survey.reached()
   if not is_reached[0] { panic("a train starts at home") }
+  @omits_detours |= survey.at_limit.any(stage => is_reached[stage])
   var ids = List<PlaceId>()
   for n, stage in survey.stages {
     invariant ids.size == n and (old @places).is_prefix_of(@places)
@@ -244,7 +247,12 @@ fn is_allowed(track: Track, way: Passage) -> Bool {
 }
 
 // One train's part of the graph. Its home is stage 0.
-type Survey { stages: List<Stage>, links: List<Link> }
+type Survey {
+  stages: List<Stage>,
+  links: List<Link>,
+  at_limit: List<Size> = [],  // The stages from which a detour has been left out.
+}
+
 type Link { from: Size, to: Size, course: Frozen<Course> }
 
 spec fn Survey.is_sound(self, track: Track, train_length: Int) -> Bool {
@@ -272,7 +280,13 @@ fn find_courses(track: Track, start: Passage, length: Length) -> List<Frozen<Cou
   paths.find(track, start, length).map(path => Frozen.of(Course.new(track, start, path)))
 }
 
-fn Survey.new(track: Track, train: Train, home: Stage, edit atlas: Atlas) -> Survey {
+fn Survey.new(
+  track: Track,
+  train: Train,
+  home: Stage,
+  spare_detours: Size,
+  edit atlas: Atlas,
+) -> Survey {
   proved require is_atlas_of(track, atlas), track.has_room(home.departure.section, train.length)
   claim is_atlas_of(track, atlas)
   claim if succeeds { result.is_sound(track, train.length) }
@@ -290,13 +304,13 @@ fn Survey.new(track: Track, train: Train, home: Stage, edit atlas: Atlas) -> Sur
   survey.links.retain(link => distances[link.to] is not none)
   survey.check_calls(track, train, sidings_needed: :every)
 
-  // It only makes detours if it can't get to all of its sidings without them.
+  // It may need detours to get to all of its sidings.
   var detours = 0
   while survey.limited(track, train, distances, detours).missed_call(train, :every) is not none {
     detours += 1
   }
 
-  survey.limited(track, train, distances, detours)
+  survey.limited(track, train, distances, detours + spare_detours)
 }
 
 // Finds every stage that the train can get to.
@@ -358,7 +372,7 @@ fn Survey.limited(self, track: Track, train: Train, distances: [Int?], detours: 
 
   count = @stages.size
   stages = List.filled_by((detours + 1) * count, n => @stages[n % count])
-  var links = List<Link>()
+  var links = List<Link>(), at_limit = List<Size>()
   ranked = @links.sorted_by(link => (link.from, @rank(track, distances, link)))
   for made in 0..=detours {
     invariant Survey { stages, links }.is_sound(track, train.length)
@@ -367,15 +381,19 @@ fn Survey.limited(self, track: Track, train: Train, distances: [Int?], detours: 
       invariant Survey { stages, links }.is_sound(track, train.length)
 
       next = if @makes_call(link) { 0 } else { made + Int(@is_detour(distances, link)) }
-      if next > detours { continue }
       (from, to) = (made * count + link.from, next * count + link.to)
+      if next > detours {
+        at_limit.push(from)
+        continue
+      }
+
       prove from < stages.size and from % count == link.from
       prove to < stages.size and to % count == link.to
       links.push(Link { from, to, course: link.course })
     }
   }
 
-  Survey { stages, links }
+  Survey { stages, links, at_limit }
 }
 
 fn Survey.makes_call(self, link: Link) -> Bool { @stages[link.to].action is not none }

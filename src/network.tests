@@ -109,7 +109,7 @@ test "an itinerary is refused only if there's no way at all to follow it" (seed:
     var parsed = plan.parse(samples.tangle(edit rng)) catch _ { continue }
     parsed.trains.truncate(1)
     can_be_followed = itinerary.can_be_followed(parsed.track, parsed.trains[0])
-    network = Network.new(parsed) catch _ {
+    network = Network.new(parsed, spare_detours: rng.below(3)) catch _ {
       expect not can_be_followed
       continue
     }
@@ -136,4 +136,11 @@ fn expect_calls_in_order(network: Network, train: Train) {
 
   places = List.filled_by(network.places.size, id => id)
   expect graph.strongly_connected_components(places, between_calls).all(group => group.size == 1)
+}
+
+test "a train only gets a relief line when it has a detour to spare" {
+  parsed = plan.parse(samples.relief_line)
+  (strict, loose) = (Network.new(parsed), Network.new(parsed, spare_detours: 1))
+  expect strict.omits_detours and strict.routes.size == 2 * 2
+  expect not loose.omits_detours and loose.routes.size == 2 * 8
 }

@@ -37,7 +37,14 @@ pub type Controller {
 }
 
 pub fn Controller.new(plan: Plan) -> Controller {
-  network = Network.new(plan)
+  for spare_detours in 0..2 {
+    return Controller.on(plan, Network.new(plan, spare_detours)) catch _ { continue }
+  }
+
+  Controller.on(plan, Network.new(plan, spare_detours: 2))
+}
+
+fn Controller.on(plan: Plan, take network: Network) -> Controller {
   drivers = List.filled_by(plan.trains.size, id => Driver {
     governor: Governor.new(plan.trains[id].motor),
     length: plan.trains[id].length,

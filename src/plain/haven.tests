@@ -25,10 +25,13 @@ pub fn find(plan: Plan, network: Network, edit traps: Traps) -> Haven {
     line = plan.trains[train].line
     if outcome is :trapped(trap) {
       names = trap.map(place => plan.trains[network.places[place].train].name).join(", ")
-      fail Mistake {
-        line,
-        message: "these trains would lock each other in, whichever went first: {names}",
+      message = if network.omits_detours {
+        "found no way for these trains to get past each other: {names}"
+      } else {
+        "these trains would lock each other in, whichever went first: {names}"
       }
+
+      fail Mistake { line, message }
     }
 
     name = plan.trains[train].name

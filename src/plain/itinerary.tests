@@ -73,7 +73,7 @@ pub fn can_be_followed(track: Track, train: Train) -> Bool {
 }
 
 // The trains can run for ever if they can get to some positions that all lead to each other, among
-// which every train makes a call.
+// which every train makes a call. None may have gone where it has no way back to its start.
 pub fn can_run_for_ever(plan: Plan) -> Bool {
   start = plan.trains.map(train => first_halt(plan.track, train) else panic("it can set off"))
   positions = graph.reachable([start], halts => moves_from(plan, halts).map(move => move.to)).keys()
@@ -85,7 +85,9 @@ pub fn can_run_for_ever(plan: Plan) -> Bool {
       move.to[move.train].is_call and inside.has(move.from) and inside.has(move.to)
     })
 
-    Set.of(calls.map(move => move.train)).size == plan.trains.size
+    Set.of(calls.map(move => move.train)).size == plan.trains.size and calls.all(move => {
+      halts_after(plan.track, plan.trains[move.train], move.to[move.train]).has(start[move.train])
+    })
   })
 }
 
