@@ -3,10 +3,11 @@
 set -eu
 examples=$(dirname "$0")/../examples
 
-# Runs a plan for a day, and checks how many trains ran, and that none ever waited for long.
+# Runs a plan for a day, and checks how many trains ran, and that none ever waited for long. Each day
+# takes a few seconds at most, so the time limit leaves room for a slow machine.
 expect_day() {
   plan=$1 trains=$2 max_minutes=$3
-  "$PROGRAM" "$plan" --show 0s --waits 0 > out
+  timeout 30 "$PROGRAM" "$plan" --show 0s --waits 0 > out || { echo "$plan: exit code $?"; exit 1; }
   grep -q "^Ran $trains trains for 24:00:00" out
   prompt=$(awk -v limit="$max_minutes" '
     /^[A-Z]  / { split($NF, time, ":"); if (time[1] * 60 + time[2] < limit) count++ }
@@ -39,3 +40,6 @@ expect_day circle.plan 16 30
 . "$(dirname "$0")/plans.sh"
 crowded_oval > crowded_oval.plan
 expect_day crowded_oval.plan 14 2
+
+tangle > tangle.plan
+expect_day tangle.plan 4 20

@@ -93,3 +93,40 @@ crowded_oval() {
     if [ $((n % 3)) = 0 ]; then echo "stop u_platform$((n % 4 * 4)) 20s"; fi
   done
 }
+
+# A tangle of track with 4 trains, on which nearly every search fails, and the tours are very long.
+tangle() {
+  cat <<'END'
+siding s0 2950mm j10 j20
+siding s1 500mm j14 j10
+siding s2 2370mm j2 j4
+siding s3 3360mm j12 j18
+siding s4 1450mm j2 j8
+siding s5 1110mm j6 j3
+siding s6 1120mm j12 j16
+switch p0 216mm j5 j9 j17 throw 20s
+switch p1 128mm j4 j3 j18 throw 1s
+switch p2 158mm j9 j7 j16 throw 20s
+switch p3 68mm j0 j19 j20 throw 20s
+switch p4 253mm j15 j5 j1 throw 20s
+switch p5 250mm j14 j11 j7 throw 20s
+switch p6 48mm j17 j1 j6 throw 0s
+switch p7 257mm j13 j0 j11 throw 20s
+track l0 2160mm j19 j8 oneway
+track l1 2665mm j13 j15
+train t0 403mm speed 37cm/s accel 313cm/s2 brake 1cm/s2
+via s3,s2
+stop s2,s0 100s reverse
+via s5
+train t1 885mm speed 532cm/s accel 400cm/s2 brake 809cm/s2 toward j2
+stop s4,s5 10s reverse
+via s2
+train t2 60mm speed 26cm/s accel 5cm/s2 brake 5cm/s2 toward j6
+via s5,s3
+stop s1 100s reverse
+train t3 187mm speed 800cm/s accel 414cm/s2 brake 5cm/s2
+stop s2,s5 100s reverse
+via s4
+stop s3 0s reverse
+END
+}
