@@ -35,3 +35,21 @@ test "any train can be cleared to go, however soon the searches give up" (seed: 
     expect leads_to(network, lookahead.position.places, way_out, lookahead.haven.places)
   }
 }
+
+// The way is copied at each booking, so a run would slow down without end if it kept growing.
+test "the way to the haven stays short, however many searches fail in a row" (seed: u64) {
+  set_time_limit(120s)
+  parsed = plan.parse(samples.random_plan(seed, max_stations: 6, max_trains: 5))
+  network = Network.new(parsed)
+  var lookahead = Lookahead.new(parsed, network) catch _ { return }
+  var rng = random.new(seed)
+  lookahead.max_steps = 0
+  limit = lookahead.haven.approach.size + lookahead.round().size
+  for _ in 0..200 {
+    clearing = lookahead.clearing_for(network, rng.below(network.homes.size))
+    lookahead.admit_all(network, clearing)
+  }
+
+  // A longer search may have replaced the way with one of its own.
+  expect lookahead.way_out().size <= limit + 200
+}
