@@ -75,7 +75,7 @@ pub fn Lookahead.admit(edit self, network: Network, id: RouteId) -> Refusal? {
 fn Lookahead.way_after(edit self, network: Network, id: RouteId) -> List<RouteId>? {
   route = network.routes[id]
   var way = @way_out()
-  if way.all(other => network.routes[other].train != route.train) {
+  if not has_move_by(network, way, route.train) {
     if way.size > @max_steps { return none }
     way.extend(@haven.tours[route.train])
   }
@@ -116,7 +116,8 @@ pub fn Lookahead.clearing_for(edit self, network: Network, train: TrainId) -> Cl
 // reach by taking turns, or failing that, the search gets more steps. The first time, a short known
 // way is good enough.
 fn Lookahead.way_round(edit self, network: Network, train: TrainId) -> List<RouteId> {
-  known = @way_out() + @haven.tours[train]
+  var known = @way_out()
+  if not has_move_by(network, known, train) { known.extend(@haven.tours[train]) }
   delay = first_move_by(network, known, train)
   was_lost = replace(edit @has_been_lost, true)
   if not was_lost and delay <= short_clearing * network.homes.size { return known }
@@ -134,6 +135,10 @@ fn Lookahead.way_round(edit self, network: Network, train: TrainId) -> List<Rout
   :found(moves) =
     @searcher.find(network, @position, train, steps_per_move * delay) else return known
   if first_move_by(network, moves, train) < delay { moves } else { known }
+}
+
+fn has_move_by(network: Network, moves: [RouteId], train: TrainId) -> Bool {
+  moves.any(id => network.routes[id].train == train)
 }
 
 fn first_move_by(network: Network, moves: [RouteId], train: TrainId) -> Size {

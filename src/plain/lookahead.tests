@@ -87,12 +87,15 @@ pub type Clearing { pub readonly moves: List<RouteId>, way_out: List<RouteId> }
 pub fn Lookahead.clearing_for(edit self, network: Network, train: TrainId) -> Clearing {
   goal = Goal { target: @haven.target, mover: train, max_steps: @max_steps }
   var outcome = search.find(network, edit @traps, @position, goal)
+  has_move = @way_out.any(id => network.routes[id].train == train)
+  var known = if has_move { @way_out } else { @way_out + @haven.tours[train] }
   if outcome is not :found(_) {
     @failed_clearings += 1
-    wait = (@way_out + @haven.tours[train]).find_where(id => network.routes[id].train == train)
-      else panic("a tour moves its train")
+    wait =
+      known.find_where(id => network.routes[id].train == train) else panic("a tour moves its train")
     if (@failed_clearings > 1 or wait > 3 * network.homes.size)
         and haven.by_turns(network, @position, train, 20 * @max_steps) is some(near) {
+      known = near.approach + near.tours[train]
       @way_out = near.approach
       @haven = near
       @takes_turns = true
@@ -111,7 +114,7 @@ pub fn Lookahead.clearing_for(edit self, network: Network, train: TrainId) -> Cl
     }
   }
 
-  var moves = if outcome is :found(quickest) { quickest } else { @way_out + @haven.tours[train] }
+  var moves = if outcome is :found(quickest) { quickest } else { known }
   own = moves.find_where(id => network.routes[id].train == train)
     else panic("a tour moves its train")
   way_out = moves.split_off(own + 1)
