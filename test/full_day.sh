@@ -38,8 +38,11 @@ expect_day circle.plan 16 30
 
 # Trains once stood here for 11 hours. If they only moved when booked, they'd wait over two minutes.
 . "$(dirname "$0")/plans.sh"
-crowded_oval > crowded_oval.plan
+crowded_oval 24 14 > crowded_oval.plan
 expect_day crowded_oval.plan 14 2
+
+crowded_oval 64 24 > long_oval.plan
+expect_day long_oval.plan 24 2
 
 tangle > tangle.plan
 expect_day tangle.plan 4 20

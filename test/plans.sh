@@ -56,23 +56,27 @@ single_line() {
   done
 }
 
-# A double-track oval with 24 blocks on each track, a platform beside every fourth, and 22 trains.
-oval() {
-  for t in u d; do
-    for n in $(seq 0 23); do
-      from=${t}j$n to=${t}j$(((n + 1) % 24))
-      if [ $((n % 4)) != 0 ]; then
-        echo "siding ${t}_block$n 250cm $from $to oneway"
-        continue
-      fi
+# Prints a one-way oval called $1, with $2 blocks and a platform beside every fourth.
+oval_track() {
+  t=$1
+  for n in $(seq 0 $(($2 - 1))); do
+    from=${t}j$n to=${t}j$(((n + 1) % $2))
+    if [ $((n % 4)) != 0 ]; then
+      echo "siding ${t}_block$n 250cm $from $to oneway"
+      continue
+    fi
 
-      echo "switch ${t}_in$n 20cm $from ${t}a$n ${t}b$n throw 3s"
-      echo "siding ${t}_block$n 250cm ${t}a$n ${t}c$n oneway"
-      echo "siding ${t}_platform$n 250cm ${t}b$n ${t}d$n oneway"
-      echo "switch ${t}_out$n 20cm $to ${t}c$n ${t}d$n throw 3s"
-    done
+    echo "switch ${t}_in$n 20cm $from ${t}a$n ${t}b$n throw 3s"
+    echo "siding ${t}_block$n 250cm ${t}a$n ${t}c$n oneway"
+    echo "siding ${t}_platform$n 250cm ${t}b$n ${t}d$n oneway"
+    echo "switch ${t}_out$n 20cm $to ${t}c$n ${t}d$n throw 3s"
   done
+}
 
+# A double-track oval with 24 blocks on each track, and 22 trains.
+oval() {
+  oval_track u 24
+  oval_track d 24
   for n in $(seq 0 21); do
     if [ $((n % 2)) = 0 ]; then t=u; else t=d; fi
     platform=$((n / 2 % 6 * 4))
@@ -83,13 +87,13 @@ oval() {
   done
 }
 
-# A one-way oval of 24 blocks with a platform beside every fourth, and 14 trains that call at those.
+# A one-way oval of $1 blocks, with $2 trains that call at its platforms.
 crowded_oval() {
-  oval | grep -E '^(siding|switch) u_'
-  for n in $(seq 0 13); do
-    train "$n" 14
-    echo "via u_block$((n * 7 % 24))"
-    echo "stop u_platform$((n * 5 % 6 * 4)) 30s"
+  oval_track u "$1"
+  for n in $(seq 0 $(($2 - 1))); do
+    train "$n" "$2"
+    echo "via u_block$((n * 7 % $1))"
+    echo "stop u_platform$((n * 5 % ($1 / 4) * 4)) 30s"
     if [ $((n % 3)) = 0 ]; then echo "stop u_platform$((n % 4 * 4)) 20s"; fi
   done
 }
