@@ -41,7 +41,8 @@
 - A plan is refused if an itinerary names a siding that's too short or can't be reached, if a train
   can't get back to its start facing the same way, or if no way is found to keep every train running.
 - The search for deadlock has a limit. Past it, a train waits though going on might have been safe,
-  and the report says "might have led to a deadlock".
+  and the report says "might have led to a deadlock". The limit is much lower once the trains have had
+  to take turns, so that a day still takes seconds.
 - A wait is any time that a train stands still apart from its stops, including for switches. Its
   explanation gives one obstacle for each moment, and leaves out causes that lasted under a second.
 - Trains are lettered in the plan's order, and the letters begin again after Z.

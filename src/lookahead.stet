@@ -11,6 +11,9 @@ import ./traps { Refusal }
 // A route that takes longer than this to judge is refused, which is always safe.
 const spare_steps = 1_000
 
+// It gets no more than this while the trains take turns, when a longer search hardly ever succeeds.
+const steps_out_of_turn = 250
+
 // A clearing is short or long by how many moves come before the last, for each train.
 const short_clearing = 3
 const long_clearing = 20
@@ -58,7 +61,8 @@ pub fn Lookahead.admit(edit self, network: Network, id: RouteId) -> Refusal? {
   known = if @takes_turns { @way_after(network, id) } else { none }
   @position.play(network, route)
   @search_count += 1
-  answer = if known is none { @searcher.find_way_out(network, @position, @max_steps) } else { none }
+  steps = if @takes_turns { min(steps_out_of_turn, @max_steps) } else { @max_steps }
+  answer = if known is none { @searcher.find_way_out(network, @position, steps) } else { none }
   refusal = answer else {
     @own_way_out = known
     @refusals.clear()

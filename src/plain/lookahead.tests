@@ -52,7 +52,7 @@ pub fn Lookahead.admit(edit self, network: Network, id: RouteId) -> Refusal? {
   }
 
   @position.play(network, route)
-  goal = Goal { target: @haven.target, max_steps: @max_steps }
+  goal = Goal { target: @haven.target, max_steps: if @takes_turns { 250 } else { @max_steps } }
   refusal: Refusal = match search.find(network, edit @traps, @position, goal) {
     :found(moves) => {
       @way_out = moves
