@@ -44,5 +44,8 @@ expect_day crowded_oval.plan 14 2
 crowded_oval 64 24 > long_oval.plan
 expect_day long_oval.plan 24 2
 
+crowded_oval 32 20 > packed_oval.plan
+expect_day packed_oval.plan 20 2
+
 tangle > tangle.plan
 expect_day tangle.plan 4 20
