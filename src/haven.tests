@@ -95,6 +95,18 @@ test "trains that take turns on an oval come to a haven, and the first goes as s
   expect (network.routes[(found.approach + found.tours[first])[0]].train == first) == is_free
 }
 
+// Each of these takes a few seconds, so they're a fixed sample.
+test "a one-way oval is accepted if it has more blocks than trains" {
+  set_time_limit(120s)
+  (trains, blocks) = each((11, 12), (15, 16), (18, 24), (31, 32))
+  parsed = plan.parse(samples.random_crowded_oval(each(1, 2), trains, blocks))
+  network = Network.new(parsed)
+  var searcher = Searcher.new(network)
+  found = find(parsed, network, edit searcher)
+  expect_sound(network, found)
+  expect searcher.target.places == found.places
+}
+
 test "taking turns gives up at a jam, or when it has used its moves" {
   line = Network.new(plan.parse(samples.single_line))
   expect by_turns(line, Position.home(line), 1, 1_000) is none

@@ -123,12 +123,12 @@ pub fn oval(name: Str, train_count: Int, block_count: Int) -> Text {
   text
 }
 
-// A one-way oval of 12 signal blocks, with a platform loop beside every fourth. It has a train for
+// A one-way oval of signal blocks, with a platform loop beside every fourth. It has a train for
 // each itinerary, and they range from short and fast to long and slow.
-pub fn crowded_oval(itineraries: [Text]) -> Text {
+pub fn crowded_oval(itineraries: [Text], block_count: Int = 12) -> Text {
   var text = ""
-  for n in 0..12 {
-    (from, to) = ("j{n}", "j{(n + 1) % 12}")
+  for n in 0..block_count {
+    (from, to) = ("j{n}", "j{(n + 1) % block_count}")
     text.add(
       if n % 4 != 0 {
         "siding block{n} 250cm {from} {to} oneway\n"
@@ -144,30 +144,30 @@ pub fn crowded_oval(itineraries: [Text]) -> Text {
     )
   }
 
+  last = itineraries.size - 1
   for n, itinerary in itineraries {
-    text.add(
-      "train t{n} {60 + 135 * n / 7}cm speed {50 - 30 * n / 7}cm/s accel 5cm/s2 brake 8cm/s2\n"
-    )
-    text.add("{itinerary.replace("; ", "\n")}\n")
+    text.add("train t{n} {60 + 135 * n / last}cm speed {50 - 30 * n / last}cm/s ")
+    text.add("accel 5cm/s2 brake 8cm/s2\n{itinerary.replace("; ", "\n")}\n")
   }
 
   text
 }
 
-// Eight trains start in different blocks of that oval, and each stops at one or two platforms.
-pub fn random_crowded_oval(seed: u64) -> Text {
-  var rng = random.new(seed), blocks = List.filled_by(12, n => n), itineraries = List<Text>()
+// Trains start in different blocks of that oval, and each stops at one or two platforms.
+pub fn random_crowded_oval(seed: u64, train_count: Int = 8, block_count: Int = 12) -> Text {
+  var rng = random.new(seed), itineraries = List<Text>()
+  var blocks = List.filled_by(block_count, n => n)
   rng.shuffle(edit blocks)
-  for block in blocks[..8] {
+  for block in blocks[..train_count] {
     var itinerary = if rng.chance(0.5) { "via block{block}" } else { "stop block{block} 10s" }
     for _ in 0..rng.between(1, 2) {
-      itinerary.add("; stop platform{4 * rng.below(3)} {10 * rng.between(1, 3)}s")
+      itinerary.add("; stop platform{4 * rng.below(block_count / 4)} {10 * rng.between(1, 3)}s")
     }
 
     itineraries.push(itinerary)
   }
 
-  crowded_oval(itineraries)
+  crowded_oval(itineraries, block_count)
 }
 
 // On this one, the last train once stood for an hour while the others went round it.
