@@ -26,7 +26,8 @@
   depend on a stop that's longer than its wait so far.
 - If no way is found to let that train go at once, the trains take turns until it has gone, which keeps
   a crowded one-way line fair. Where that would end in a jam, as on single track, it gets the better of
-  a way that's already known and, if that's long, one from a longer search.
+  a way that's already known and, if that's long, one from a longer search. If no other way is found
+  to keep the trains running, they take turns from the start.
 - A train takes the shortest way back to its starting siding that's open, but would rather go farther
   than run through a siding that's too short for it. It never goes where it has no way back to its
   start, facing the same way.

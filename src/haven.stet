@@ -12,17 +12,20 @@ import ./searcher { Searcher }
 const steps_from_home = 1_000_000
 const steps_from_elsewhere = 20_000
 const other_positions = 200
+const turns_from_home = 200_000
 
 pub data Haven {
   places: List<PlaceId>,
   approach: List<RouteId>,  // The moves to here, from where the trains were when it was found.
   // For each train, moves from here to here that include one of its own.
   tours: List<List<RouteId>>,
+  is_by_turns: Bool = false,  // The trains get here, and go round, by taking turns.
 }
 
 type NoTour { train: TrainId, outcome: Outcome }
 
-// Leaves the searcher aimed at the haven.
+// Leaves the searcher aimed at the haven. Taking turns is tried last, since it leaves the trains
+// less free to overtake.
 pub fn find(plan: Plan, network: Network, edit searcher: Searcher) -> Haven {
   at_home(network, edit searcher) catch NoTour { train, outcome } {
     line = plan.trains[train].line
@@ -38,10 +41,15 @@ pub fn find(plan: Plan, network: Network, edit searcher: Searcher) -> Haven {
     }
 
     name = plan.trains[train].name
-    elsewhere(network, edit searcher) else fail Mistake {
-      line,
-      message: "found no way for {name} to get round while the other trains keep running",
-    }
+    found = elsewhere(network, edit searcher)
+      else by_turns(network, Position.home(network), train, turns_from_home)
+      else fail Mistake {
+        line,
+        message: "found no way for {name} to get round while the other trains keep running",
+      }
+
+    searcher.aim(network, found.places)
+    found
   }
 }
 
@@ -113,6 +121,7 @@ pub fn by_turns(network: Network, start: Position, first: TrainId, max_moves: In
         places: position.places,
         approach: moves[..since],
         tours: List.filled(count, round),
+        is_by_turns: true,
       }
     }
 

@@ -31,7 +31,6 @@ pub type Lookahead {
   own_way_out: List<RouteId>?,
   searcher: Searcher,
   max_steps: Int,
-  takes_turns: Bool = false,    // The haven is one that the trains reach by taking turns.
   has_been_lost: Bool = false,  // A search for a clearing has failed.
   // An answer can only change when this does, or when a clearing is admitted.
   pub readonly search_count: Int = 0,
@@ -58,10 +57,10 @@ pub fn Lookahead.admit(edit self, network: Network, id: RouteId) -> Refusal? {
   if @searcher.trap_ahead(network, @position, id) is some(trap) { return :trap(trap) }
 
   // Where trains have had to take turns, searches often fail, so the known way is tried first.
-  known = if @takes_turns { @way_after(network, id) } else { none }
+  known = if @haven.is_by_turns { @way_after(network, id) } else { none }
   @position.play(network, route)
   @search_count += 1
-  steps = if @takes_turns { min(steps_out_of_turn, @max_steps) } else { @max_steps }
+  steps = if @haven.is_by_turns { min(steps_out_of_turn, @max_steps) } else { @max_steps }
   answer = if known is none { @searcher.find_way_out(network, @position, steps) } else { none }
   refusal = answer else {
     @own_way_out = known
@@ -128,7 +127,6 @@ fn Lookahead.way_round(edit self, network: Network, train: TrainId) -> List<Rout
 
   if haven.by_turns(network, @position, train, turns_per_step * @max_steps) is some(near) {
     @haven = near
-    @takes_turns = true
     @searcher.aim(network, @haven.places)
     @own_way_out = @haven.approach
     @refusals.clear()

@@ -16,6 +16,7 @@ pub data Haven {
   approach: List<RouteId>,  // The moves from home to here.
   // For each train, moves from here to here that include one of its own.
   tours: List<List<RouteId>>,
+  is_by_turns: Bool = false,
 }
 
 type NoTour { train: TrainId, outcome: Outcome }
@@ -35,10 +36,12 @@ pub fn find(plan: Plan, network: Network, edit traps: Traps) -> Haven {
     }
 
     name = plan.trains[train].name
-    elsewhere(network, edit traps) else fail Mistake {
-      line,
-      message: "found no way for {name} to get round while the other trains keep running",
-    }
+    elsewhere(network, edit traps)
+      else by_turns(network, Position.home(network), train, 200_000)
+      else fail Mistake {
+        line,
+        message: "found no way for {name} to get round while the other trains keep running",
+      }
   }
 }
 
@@ -106,6 +109,7 @@ pub fn by_turns(network: Network, start: Position, first: TrainId, max_moves: In
         target,
         approach: moves[..since],
         tours: List.filled(count, copy moves[since..]),
+        is_by_turns: true,
       }
     }
 

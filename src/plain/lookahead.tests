@@ -20,7 +20,6 @@ pub type Lookahead {
   way_out: List<RouteId>,  // From this position to the haven.
   traps: Traps,
   max_steps: Int,
-  takes_turns: Bool = false,
   failed_clearings: Int = 0,
   refusals: Map<RouteId, Refusal> = Map(),  // In this position.
 }
@@ -44,7 +43,7 @@ pub fn Lookahead.admit(edit self, network: Network, id: RouteId) -> Refusal? {
   if @refusals.get(id) is some(refusal) { return refusal }
   if @traps.ahead(network, @position, route) is some(trap) { return :trap(trap) }
 
-  if @takes_turns and @way_after(network, id) is some(way) {
+  if @haven.is_by_turns and @way_after(network, id) is some(way) {
     @position.play(network, route)
     @way_out = way
     @refusals.clear()
@@ -52,7 +51,11 @@ pub fn Lookahead.admit(edit self, network: Network, id: RouteId) -> Refusal? {
   }
 
   @position.play(network, route)
-  goal = Goal { target: @haven.target, max_steps: if @takes_turns { 250 } else { @max_steps } }
+  goal = Goal {
+    target: @haven.target,
+    max_steps: if @haven.is_by_turns { 250 } else { @max_steps },
+  }
+
   refusal: Refusal = match search.find(network, edit @traps, @position, goal) {
     :found(moves) => {
       @way_out = moves
@@ -98,7 +101,6 @@ pub fn Lookahead.clearing_for(edit self, network: Network, train: TrainId) -> Cl
       known = near.approach + near.tours[train]
       @way_out = near.approach
       @haven = near
-      @takes_turns = true
       @refusals.clear()
     } else if wait > 20 * network.homes.size {
       longer = search.find(network, edit @traps, @position, Goal {
