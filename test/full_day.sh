@@ -4,10 +4,11 @@ set -eu
 examples=$(dirname "$0")/../examples
 
 # Runs a plan for a day, and checks how many trains ran, and that none ever waited for long. Each day
-# takes a few seconds at most, so the time limit leaves room for a slow machine.
+# takes a few seconds at most, so the limit on its processor time leaves room for a slow machine.
 expect_day() {
   plan=$1 trains=$2 max_minutes=$3
-  timeout 30 "$PROGRAM" "$plan" --show 0s --waits 0 > out || { echo "$plan: exit code $?"; exit 1; }
+  (ulimit -t 30 && exec "$PROGRAM" "$plan" --show 0s --waits 0) > out ||
+    { echo "$plan: exit code $?"; exit 1; }
   grep -q "^Ran $trains trains for 24:00:00" out
   prompt=$(awk -v limit="$max_minutes" '
     /^[A-Z]  / { split($NF, time, ":"); if (time[1] * 60 + time[2] < limit) count++ }
