@@ -1,0 +1,67 @@
+import ./plan
+import ./railway { Railway }
+
+// Some clearings here take a train right round, through the stop that it has just made.
+const tangle = """
+  siding s0 550mm j24 j3
+  siding s1 3310mm j12 j1
+  siding s2 2630mm j15 j19
+  siding s3 1020mm j20 j6 oneway
+  siding s4 540mm j11 j6
+  siding s5 820mm j0 j5
+  siding s6 810mm j22 j17 oneway
+  siding s7 3540mm j26 j21
+  siding s8 660mm j20 j4
+  siding s9 1230mm j3 j19
+  siding s10 800mm j11 j8
+  siding s11 900mm j23 j2
+  switch p0 300mm j7 j27 j16 throw 1s
+  switch p1 192mm j5 j10 j21 throw 1s
+  switch p2 287mm j18 j4 j22 throw 1s
+  switch p3 257mm j2 j9 j10 throw 1s
+  switch p4 4mm j12 j17 j25 throw 1s
+  switch p5 134mm j0 j9 j14 throw 0s
+  switch p6 83mm j27 j15 j13 throw 0s
+  switch p7 111mm j26 j7 j13 throw 20s
+  crossing x0 100mm j8 j18 j23 j25
+  track l0 2398mm j14 j1
+  track l1 2768mm j16 j24
+  train t0 565mm speed 374cm/s accel 5cm/s2 brake 502cm/s2 toward j23
+  stop s11 1s
+  via s7
+  train t1 73mm speed 57cm/s accel 1cm/s2 brake 12cm/s2 toward j3
+  stop s9 10s reverse
+  stop s7 0s reverse
+  stop s1 1s
+  train t2 379mm speed 56cm/s accel 664cm/s2 brake 1cm/s2 toward j11
+  stop s4 100s
+  train t3 569mm speed 26cm/s accel 5cm/s2 brake 5cm/s2
+  stop s5 10s reverse
+  """
+
+test "track isn't booked through a long stop that a waiting train will have to make again" {
+  set_time_limit(120s)
+  var railway = Railway.new(plan.parse(tangle)), checked = 0
+  for review in 0..8 * 360_000 by review_interval {
+    railway.run_until(review)
+    dispatcher = railway.controller.dispatcher
+    first = dispatcher.queue.first() else continue
+    if not dispatcher.bookings.is_empty() { continue }
+    waited = review - first.since
+    railway.run_until(review + 1)
+
+    network = railway.controller.network
+    var has_moved = Set<TrainId>()
+    for id in railway.controller.dispatcher.bookings {
+      route = network.routes[id]
+      if has_moved.has(route.train) {
+        expect (network.places[route.from].dwell() else 0) <= waited
+        checked += 1
+      }
+
+      has_moved.add(route.train)
+    }
+  }
+
+  expect checked > 0
+}
