@@ -443,6 +443,18 @@ spec fn Dispatcher.is_clearing_for_first(self, network: Network) -> Bool {
     and is_for(network, id, first.train)
 }
 
+// No booked move comes after a stop that's still to be made, and is longer than any train has
+// waited.
+spec fn Dispatcher.books_no_long_stop(self, network: Network, now: Int) -> Bool {
+  every n, id in @bookings {
+    network.routes.get(id) is some(route)
+      and ((@is_queued(route.train) and turn_of(network, @bookings, route.train) == n)
+        or any asker in @queue {
+          (network.places[route.from].dwell() else 0) <= now - asker.since
+        })
+  }
+}
+
 // Returns the next time that a review could book anything, as things stand.
 pub inline fn Dispatcher.next_review(self, now: Int) -> Int {
   claim result > now or now >= never_tick
@@ -464,6 +476,7 @@ pub inline fn Dispatcher.review(edit self, network: Network, now: Int) {
   }
 
   claim (old @bookings).is_empty() or @bookings == old @bookings
+  claim if (old @bookings).is_empty() { @books_no_long_stop(network, now) }
 
   if now % review_interval == 0 and @bookings.is_empty() { @book(network, now) }
 }
@@ -476,6 +489,8 @@ fn Dispatcher.book(edit self, network: Network, now: Int) {
   claim if (old self).is_review_due(now) and (old self).has_outwaited_stops(network, now) {
     @is_clearing_for_first(network)
   }
+
+  claim @books_no_long_stop(network, now)
 
   for position, asker in @queue {
     invariant position == 0
