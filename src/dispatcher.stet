@@ -502,7 +502,7 @@ fn Dispatcher.book(edit self, network: Network, now: Int) {
     clearing = @lookahead.clearing_for(network, asker.train)
     @unanswered = union(@unanswered, @refused)
     proof stays_alert(before, self, network)
-    if clearing.moves.any(id => @stop_before(network, id) > waited) { continue }
+    if @has_longer_stop(network, clearing.moves, waited) { continue }
     @lookahead.admit_all(network, clearing)
     @bookings = clearing.moves
     for done, id in @bookings {
@@ -518,11 +518,18 @@ fn Dispatcher.book(edit self, network: Network, now: Int) {
   }
 }
 
-// Returns how long a stop the train may have to make before it wants this route.
-fn Dispatcher.stop_before(self, network: Network, id: RouteId) -> Int {
-  route = network.routes[id]
-  is_ready = @places[route.train] == route.from and @queue.any(asker => asker.train == route.train)
-  if is_ready { 0 } else { network.places[route.from].dwell() else 0 }
+// Returns true if a train may have to stop for longer than this before one of its moves. A train in
+// the queue is ready for its first move, but may come round to the same stop again.
+fn Dispatcher.has_longer_stop(self, network: Network, moves: [RouteId], ticks: Int) -> Bool {
+  for n, id in moves {
+    route = network.routes[id]
+    if (network.places[route.from].dwell() else 0) <= ticks { continue }
+    is_ready = @queue.any(asker => asker.train == route.train)
+      and moves[..n].all(earlier => network.routes[earlier].train != route.train)
+    if not is_ready { return true }
+  }
+
+  false
 }
 
 // Returns moves from where the reservations end to the haven, and a round that can follow them.

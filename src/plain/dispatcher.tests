@@ -134,7 +134,7 @@ fn Dispatcher.review(edit self, network: Network, now: Int) {
     waited = now - asker.since
     if waited < patience { return }
     clearing = @lookahead.clearing_for(network, asker.train)
-    if clearing.moves.any(id => @stop_before(network, id) > waited) { continue }
+    if @longest_stop(network, clearing.moves) > waited { continue }
     @lookahead.admit_all(network, clearing)
     @bookings = clearing.moves
     @has_news = true
@@ -142,9 +142,17 @@ fn Dispatcher.review(edit self, network: Network, now: Int) {
   }
 }
 
-// Returns how long a stop the train may have to make before it wants this route.
-fn Dispatcher.stop_before(self, network: Network, id: RouteId) -> Int {
-  route = network.routes[id]
-  is_ready = @places[route.train] == route.from and @queue.any(asker => asker.train == route.train)
-  if is_ready { 0 } else { network.places[route.from].dwell() else 0 }
+// Returns the longest stop that a train may have to make before it wants one of these routes.
+fn Dispatcher.longest_stop(self, network: Network, moves: [RouteId]) -> Int {
+  var ready = Set.of(@queue.map(asker => asker.train)), longest = 0
+  for id in moves {
+    route = network.routes[id]
+    if not ready.has(route.train) {
+      longest = max(longest, network.places[route.from].dwell() else 0)
+    }
+
+    ready.retain(train => train != route.train)
+  }
+
+  longest
 }
