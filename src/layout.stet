@@ -9,7 +9,7 @@ import ./plan { Train, TrainId }
 import ./track { EndId, Mask, Passage, SectionId, Stretch, Track, clearance, is_road }
 import ./trip {
   Schedule, Trip, can_always_stop, can_follow, first_speed, length_of, never_goes_back,
-  rests_at_its_end,
+  rests_at_its_end, stays_beyond,
 }
 import ./units { Length, Speed, never_tick }
 
@@ -123,9 +123,11 @@ inline fn Locomotive.leave(edit self) -> SectionId {
   left
 }
 
-// A train is only due on its way if it has a joint to pass.
+// A train is only due on its way once it has passed a joint.
 spec fn Locomotive.may_be_due(self, time: Int) -> Bool {
-  time >= never_tick or time > @trip.end() or @next_joint() < @trip.last_odometer()
+  time >= never_tick
+    or time > @trip.end()
+    or (@next_joint() < @trip.last_odometer() and @next_joint() < @trip.odometer_at(time))
 }
 
 // Neither end of the train passes a joint before this time.
@@ -134,6 +136,34 @@ spec fn Locomotive.is_quiet_until(self, time: Int) -> Bool {
 }
 
 type Tail { section: SectionId, leaves_at: Int }
+
+// The sections under the train, from its tail to its head.
+spec fn Locomotive.body(self) -> List<Tail> { [@tail] + @ahead_of_tail.items() }
+
+// From this time on, no car is behind the first of those sections. Each is as long as the tail
+// takes to go through it, the last is the head's, and they're all on record as this train's.
+spec fn Locomotive.is_on_record(
+  self,
+  train: Int,
+  track: Track,
+  occupants: [TrainId?],
+  now: Int,
+) -> Bool {
+  opaque
+  body = @body()
+  (every time: Int {
+    time < now or @tail.leaves_at - track.length_of(@tail.section) <= @trip.odometer_at(time)
+  })
+    and (every n in 1..body.size {
+      body[n].leaves_at - track.length_of(body[n].section) == body[n - 1].leaves_at
+    })
+    and body[body.size - 1].section == @head.section
+    and every n in 0..body.size {
+      occupants.get(body[n].section) is some(some(occupant))
+        and occupant == train
+        and every earlier in 0..n { body[earlier].section != body[n].section }
+    }
+}
 
 // What a train comes to at a joint, and its exit if a switch there lies straight or for the branch.
 type Onward { section: SectionId, length: Length, entry: EndId, exits: [EndId?; 2] }
@@ -160,6 +190,11 @@ pub type Layout {
   claim every section, occupant in @occupants { occupant is none or @detected.has(section) }
   claim @locks_at.size == @track.sections.size and @onward.size == 4 * @track.sections.size
   claim every n, onward in @onward { is_onward(@track, n / 4, n % 4, onward) }
+  claim every onward in @onward { is_measured(@track, onward) }
+
+spec fn is_measured(track: Track, onward: Onward?) -> Bool {
+  if onward is some(found) { found.length == track.length_of(found.section) }
+}
 
 // If the rails lead on from this end of the section, that's where, and how its switch has to lie.
 spec fn is_onward(track: Track, section: Int, exit: Int, onward: Onward?) -> Bool {
@@ -188,9 +223,13 @@ pub spec fn Layout.is_clear_for(self, engine: Locomotive, now: Int) -> Bool {
   }
 }
 
-// Nothing that was due by now has been skipped.
+// Nothing that was due by now has been skipped, and every car is on record.
 pub spec fn Layout.is_up_to_date(self) -> Bool {
-  0 <= @now < never_tick and @has_done_all_before(@now + 1)
+  0 <= @now < never_tick and @has_done_all_before(@now + 1) and @has_all_on_record()
+}
+
+spec fn Layout.has_all_on_record(self) -> Bool {
+  every train, engine in @locomotives { engine.is_on_record(train, @track, @occupants, @now) }
 }
 
 spec fn Layout.has_done_all_before(self, time: Int) -> Bool {
@@ -220,8 +259,40 @@ pub proof fn no_joint_is_skipped(layout: Layout, train: TrainId) {
   never_goes_back(engine.trip, layout.now, layout.agenda.time_of(train) - 1)
 }
 
+// The part of the train that's this far ahead of its tail is in the section.
+pub spec fn Layout.has_car_in(self, train: Int, from_tail: Int, section: Int) -> Bool {
+  engine = @locomotives.get(train) else return false
+  point = engine.trip.odometer_at(@now) + from_tail
+  any part in engine.body() {
+    part.section == section
+      and part.leaves_at - @track.length_of(section) <= point <= part.leaves_at
+  }
+}
+
+// The record of which sections have cars in them misses none, from a train's tail to its head.
+pub proof fn no_car_is_missed(layout: Layout, train: TrainId, from_tail: Int) {
+  require layout.is_up_to_date(), train < layout.locomotives.size
+  require 0 <= from_tail <= layout.locomotives[train].length
+  claim any section: Int {
+    layout.has_car_in(train, from_tail, section)
+      and layout.occupants.get(section) == some(some(train))
+  }
+
+  spec engine = layout.locomotives[train]
+  spec point = engine.trip.odometer_at(layout.now) + from_tail
+  no_joint_is_skipped(layout, train)
+  unfold engine.is_on_record(train, layout.track, layout.occupants, layout.now)
+  spec n = engine.body().find_where(part => point <= part.leaves_at) else 0
+  prove layout.has_car_in(train, from_tail, engine.body()[n].section)
+}
+
 // Stands each train at the far end of its start. The starts have to be different sidings that fit.
 pub fn Layout.new(track: Track, trains: [Train], starts: [Passage]) -> Layout {
+  proved require starts.size == trains.size and every train, start in starts {
+    track.has_room(start.section, trains[train].length)
+      and every other in 0..train { starts[other].section != start.section }
+  }
+
   claim result.is_up_to_date() and result.now == 0 and identical(result.track, track)
   claim result.locomotives.size == trains.size and every train, engine in result.locomotives {
     train < starts.size and engine.is_new(trains[train], starts[train])
@@ -238,6 +309,8 @@ pub fn Layout.new(track: Track, trains: [Train], starts: [Passage]) -> Layout {
   var occupants: List<TrainId?> = List.filled(track.sections.size, none)
   var detected = Mask.new()
   for train, start in starts {
+    invariant every done in 0..train { occupants.get(starts[done].section) == some(some(done)) }
+
     occupants[start.section] = train
     detected.add(start.section)
   }
@@ -255,7 +328,7 @@ pub fn Layout.new(track: Track, trains: [Train], starts: [Passage]) -> Layout {
 }
 
 fn onward_from(track: Track, section: SectionId, exit: Int) -> Onward? {
-  claim is_onward(track, section, exit, result)
+  claim is_onward(track, section, exit, result) and is_measured(track, result)
 
   entry = try try track.sections[section].neighbors.get(exit)
   var exits: [EndId?; 2] = [none, none]
@@ -285,6 +358,7 @@ pub inline fn Layout.drive(edit self, train: TrainId, schedule: Schedule) {
   (speed, odometer) = engine.trip.at(@now)
   if not can_follow(engine.motor, speed, schedule) { panic("a motor can't keep to its schedule") }
   engine.trip.begin(schedule, @now, odometer)
+  proof stays_beyond(engine.trip, @now)
   @agenda.set(train, engine.next_event(@track, proof_only(@now + 1)))
 }
 
@@ -348,6 +422,9 @@ pub fn Layout.reverse(edit self, train: TrainId) {
     fail Accident { mishap: :early_reverse, train, section: engine.head.section }
   }
 
+  proof no_joint_is_skipped(old self, train)
+  proof rests_at_its_end(engine.trip, @now)
+  proof stays_beyond(engine.trip, @now)
   odometer = engine.trip.last_odometer()
   behind = @track.sections[engine.head.section].length - (engine.tail.leaves_at - odometer)
   if behind < 0 or not engine.ahead_of_tail.is_empty() {
@@ -434,6 +511,7 @@ pub inline fn Layout.run_until(edit self, end: Int) {
       and old @now < stop <= end
       and @has_done_all_before(max(@now, old @now + 1))
     invariant if is_clear { @has_rolled_from(was) }
+    invariant @has_all_on_record()
     invariant every fade in @fades.items() { stop <= fade.at }
 
     @now = @agenda.first_time()
@@ -494,7 +572,8 @@ inline fn Locomotive.next_event(self, track: Track, from: ProofOnly<Int>) -> Int
 }
 
 inline fn Layout.advance_head(edit self, train: TrainId) {
-  proved require train < @locomotives.size
+  proved require train < @locomotives.size and @has_all_on_record()
+  claim @has_all_on_record()
   claim if fails { identical(self, old self) }
   spec was = old @locomotives[train]
   spec is_clear =
@@ -553,6 +632,14 @@ inline fn Layout.advance_head(edit self, train: TrainId) {
 }
 
 inline fn Layout.advance_tail(edit self, train: TrainId) {
+  proved require @has_all_on_record()
+    and @locomotives.get(train) is some(engine)
+    and engine.trip.start() <= @now
+    and engine.tail.leaves_at < engine.trip.odometer_at(@now)
+  claim @has_all_on_record()
+
+  spec was = @locomotives[train]
+  proof stays_beyond(was.trip, @now)
   left = @locomotives[train].leave()
   @occupants[left] = none
   @vacated_at[left] = @now

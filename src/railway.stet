@@ -2,7 +2,7 @@
 import ./controller {
   Controller, drives_as_planned, roads_are_clear, starts_in_command, stays_in_command,
 }
-import ./layout { Accident, Layout, no_joint_is_skipped }
+import ./layout { Accident, Layout, no_car_is_missed, no_joint_is_skipped }
 import ./logbook { Logbook }
 import ./motion { braking_run }
 import ./plan { Plan, TrainId }
@@ -105,8 +105,23 @@ pub proof fn only_stands_in_a_siding(railway: Railway, train: TrainId) {
   obeys_momentum(engine.trip, now - 1)
 }
 
-// Every car is in a section that's reserved for its train, and the switches lie as the interlocking
-// says.
+// Every part of a train, to the end of its last car, is in a section that shows on its detector and
+// is reserved for that train. So that section's switch can't move.
+pub proof fn every_car_is_protected(railway: Railway, train: TrainId, from_tail: Int) {
+  require railway.is_sound(), train < railway.layout.locomotives.size
+  require 0 <= from_tail <= railway.plan.trains[train].length
+  claim any section: Int {
+    railway.layout.has_car_in(train, from_tail, section)
+      and railway.layout.detected.has(section)
+      and railway.controller.dispatcher.locks.held[train].has(section)
+  }
+
+  drives_as_planned(railway.controller, railway.layout, train)
+  no_car_is_missed(railway.layout, train, from_tail)
+}
+
+// A section that's on record as having a car is reserved for its train, and the switches lie as the
+// interlocking says.
 pub proof fn agrees_with_the_interlocking(railway: Railway) {
   require railway.is_sound()
 

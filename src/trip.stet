@@ -358,6 +358,19 @@ pub proof fn never_goes_back(trip: Trip, early: Int, late: Int) {
   }
 }
 
+pub proof fn stays_beyond(trip: Trip, now: Int) {
+  require trip.start() <= now
+  claim every time: Int {
+    time < now or trip.odometer_at(now) <= trip.odometer_at(time)
+  }
+
+  prove every time: Int {
+    if now <= time { trip.odometer_at(now) <= trip.odometer_at(time) }
+  } by {
+    never_goes_back(trip, now, time)
+  }
+}
+
 pub fn Trip.at_rest(motor: Motor) -> Trip {
   claim result.motor == motor
     and result.start() == 0
