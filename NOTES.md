@@ -5,8 +5,14 @@
 - SPEC.md doesn't say where a train may wait. Here it's only in a section that the plan calls a
   `siding`, so platforms, passing loops and signal blocks are all sidings, and a train has to fit in
   one of them alone.
-- SPEC.md sets no limit on a wait, and the program has none. On crowded single track a train can still
-  wait for most of an hour. Should there be one, even if a plan had to be refused to keep it?
+- SPEC.md sets no limit on a wait, and the program has none. With 14 trains on a circle of 14 passing
+  loops, and no stop over 30 s, a train can wait for over an hour and a half. It can wait for over an
+  hour on a small tangle that needs detours, and 40 minutes on a one-way oval with as many trains as
+  blocks. Should there be a limit, even if a plan had to be refused to keep it?
+- The search for deadlock takes no account of time, so a route counts as safe even if the way on from
+  there depends on a train that's making a long stop. One train that lays over for an hour in a passing
+  loop can leave four others standing for that hour, on a circle of 10 loops. Should such a route be
+  held back? Trains would then wait more often at a clear line.
 
 ## Rules that must always hold
 1. No section is reserved for two trains.
@@ -19,7 +25,7 @@
 ## Other rules
 - Trains set off at 0:00:00, without making their first stop, and every switch starts straight.
 - A train can't use a route until all of its switches have locked. It asks early enough not to have
-  to brake for them.
+  to brake for those of its first choice, if it has the route before that in time.
 - A detector stays on for 0.3 s after the last car has left, and the section stays reserved till then.
 - Routes go to the first train that asked for one that's free and safe. Once a train has been asking
   for a minute, the moves that it needs are booked and others give way, but not while those moves
@@ -48,4 +54,5 @@
   explanation gives one obstacle for each moment, and leaves out causes that lasted under a second.
 - Trains are lettered in the plan's order, and the letters begin again after Z.
 - Lengths go from 1 mm to 10 km, speeds from 1 mm/s to 100 m/s, and rates from 1 cm/s² to 100 m/s² in
-  whole cm/s². A stop or a throw may take up to 24 hours, and a run up to 100 years.
+  whole cm/s². A stop or a throw may take up to 24 hours, and a run up to 100 years. The times in
+  options are rounded down to whole ticks, so `--step 15ms` is 10 ms.
