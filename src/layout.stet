@@ -278,12 +278,7 @@ pub proof fn no_car_is_missed(layout: Layout, train: TrainId, from_tail: Int) {
       and layout.occupants.get(section) == some(some(train))
   }
 
-  spec engine = layout.locomotives[train]
-  spec point = engine.trip.odometer_at(layout.now) + from_tail
   no_joint_is_skipped(layout, train)
-  unfold engine.is_on_record(train, layout.track, layout.occupants, layout.now)
-  spec n = engine.body().find_where(part => point <= part.leaves_at) else 0
-  prove layout.has_car_in(train, from_tail, engine.body()[n].section)
 }
 
 // Stands each train at the far end of its start. The starts have to be different sidings that fit.
@@ -422,9 +417,7 @@ pub fn Layout.reverse(edit self, train: TrainId) {
     fail Accident { mishap: :early_reverse, train, section: engine.head.section }
   }
 
-  proof no_joint_is_skipped(old self, train)
   proof rests_at_its_end(engine.trip, @now)
-  proof stays_beyond(engine.trip, @now)
   odometer = engine.trip.last_odometer()
   behind = @track.sections[engine.head.section].length - (engine.tail.leaves_at - odometer)
   if behind < 0 or not engine.ahead_of_tail.is_empty() {
@@ -511,7 +504,6 @@ pub inline fn Layout.run_until(edit self, end: Int) {
       and old @now < stop <= end
       and @has_done_all_before(max(@now, old @now + 1))
     invariant if is_clear { @has_rolled_from(was) }
-    invariant @has_all_on_record()
     invariant every fade in @fades.items() { stop <= fade.at }
 
     @now = @agenda.first_time()

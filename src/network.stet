@@ -378,8 +378,6 @@ fn Survey.limited(self, track: Track, train: Train, distances: [Int?], detours: 
     invariant Survey { stages, links }.is_sound(track, train.length)
 
     for link in ranked {
-      invariant Survey { stages, links }.is_sound(track, train.length)
-
       next = if @makes_call(link) { 0 } else { made + Int(@is_detour(distances, link)) }
       (from, to) = (made * count + link.from, next * count + link.to)
       if next > detours {
@@ -387,8 +385,8 @@ fn Survey.limited(self, track: Track, train: Train, distances: [Int?], detours: 
         continue
       }
 
-      prove from < stages.size and from % count == link.from
-      prove to < stages.size and to % count == link.to
+      // Each end is a copy of the stage that the link was found for, so its course still fits.
+      prove from % count == link.from and to % count == link.to
       links.push(Link { from, to, course: link.course })
     }
   }

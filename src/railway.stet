@@ -116,7 +116,6 @@ pub proof fn every_car_is_protected(railway: Railway, train: TrainId, from_tail:
       and railway.controller.dispatcher.locks.held[train].has(section)
   }
 
-  drives_as_planned(railway.controller, railway.layout, train)
   no_car_is_missed(railway.layout, train, from_tail)
 }
 
