@@ -1,18 +1,9 @@
 # Notes
 
 ## Open questions
-- SPEC.md gives no file format, so README.md sets one out.
-- SPEC.md doesn't say where a train may wait. Here it's only in a section that the plan calls a
-  `siding`, so platforms, passing loops and signal blocks are all sidings, and a train has to fit in
-  one of them alone.
-- SPEC.md sets no limit on a wait, and the program has none. With 14 trains on a circle of 14 passing
-  loops, and no stop over 30 s, a train can wait for over an hour and a half. It can wait for over an
-  hour on a small tangle that needs detours, and 40 minutes on a one-way oval with as many trains as
-  blocks. Should there be a limit, even if a plan had to be refused to keep it?
-- The search for deadlock takes no account of time, so a route counts as safe even if the way on from
-  there depends on a train that's making a long stop. One train that lays over for an hour in a passing
-  loop can leave four others standing for that hour, on a circle of 10 loops. Should such a route be
-  held back? Trains would then wait more often at a clear line.
+- A stop may name several sidings, and each route to a layover is judged by itself. So a train takes
+  its first choice if a layover there would close the line wherever the others got to, even though
+  one in its second choice wouldn't. Should it prefer the second?
 
 ## Rules that must always hold
 1. No section is reserved for two trains.
@@ -20,9 +11,30 @@
 3. A train never goes too fast to stop within its reservation.
 4. A train never waits in a siding too short for it, or anywhere but a siding.
 5. Opposing trains never meet on single track, and trains never lock each other in.
-6. No train is left waiting for ever while others run.
+6. No train is left waiting for ever while others run, whether it lays over or not.
+7. While the other trains could all keep running past a layover, no route is given that stops them,
+   but for the exceptions and the limit below.
+
+## Layovers
+- A *layover* is a stop of 5 minutes or more. It counts from when its train is given the route to it,
+  until that train asks for its next route.
+- The line is *open* if the trains that aren't on layovers could all go on making their calls for ever,
+  even if those on layovers never left their stops. They may only make the detours that are allowed.
+- While the line is open, no route is given or booked that would close it. That includes the route to
+  a train's own layover. While it's closed, routes are given without regard to layovers. Either way,
+  every route has to be safe from deadlock.
+- A train isn't held back from its own layover once it has been asking for 5 minutes, or if the layover
+  would close the line wherever the others got to first. That means while the train stands where it
+  is, and those on layovers stay at their stops.
+- Where the search can't tell within the limit that README.md gives, a route may be given or held back.
+- Such a wait is explained as "going on to halt would have blocked the line during a layover by goods".
+  That names every train that's on a layover or would begin one by the route, in the plan's order. A
+  route that would also have led to a deadlock is explained as a deadlock.
 
 ## Other rules
+- A train waits only in a section that the plan calls a `siding`, and has to fit in that one alone. So
+  platforms, passing loops and signal blocks are all sidings.
+- There's no limit on a wait. The plan runs, and the report explains the wait.
 - Trains set off at 0:00:00, without making their first stop, and every switch starts straight.
 - A train can't use a route until all of its switches have locked. It asks early enough not to have
   to brake for those of its first choice, if it has the route before that in time.
@@ -47,6 +59,8 @@
 - Of the ways from one siding through any one section, only the eight shortest are considered.
 - A plan is refused if an itinerary names a siding that's too short or can't be reached, if a train
   can't get back to its start facing the same way, or if no way is found to keep every train running.
+  A very crowded plan, such as 30 trains in 30 loops, may be refused with "found no way" though it
+  could run.
 - The search for deadlock has a limit. Past it, a train waits though going on might have been safe,
   and the report says "might have led to a deadlock". The limit is much lower once the trains have had
   to take turns, so that a day still takes seconds.
