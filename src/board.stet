@@ -97,13 +97,14 @@ pub fn Board.aim(edit self, network: Network, target: Target) {
   ranks = rank_places(network, target)
   @stands = List.filled_by(network.places.size, id => {
     place = network.places[id]
+    best = place.routes.first() else 0  // A train that's parked has no routes.
     Stand {
       rank: i32(ranks[id] * lane_count + place.train),
-      first_move: u16(place.routes[0]),
-      end_move: u16(place.routes[0] + place.routes.size),
+      first_move: u16(best),
+      end_move: u16(best + place.routes.size),
       siding: u16(siding_ids[place.siding()]),
       place: u16(id),
-      next_place: u16(network.routes[place.routes[0]].to),
+      next_place: u16(if place.routes.is_empty() { id } else { network.routes[best].to }),
       tag: u8(id - network.homes[place.train] + 1),
     }
   })

@@ -166,6 +166,43 @@ pub fn Network.new(plan: Plan, spare_detours: Size = 0) -> Network {
 // Returns how each train stands at the start of the day.
 pub fn Network.starts(self) -> List<Passage> { @homes.map(home => @places[home].stage.departure) }
 
+// Returns the railway that's left to the other trains if some stay at these places for good, and
+// the id that each of its routes has here. Its places are the same, but it only has the routes
+// after which a train could keep going, so a place may have none.
+pub fn Network.around(self, parked: [PlaceId]) -> (Network, List<RouteId>) {
+  taken = Mask.of(parked.map(place => @places[place].siding()))
+  trains = parked.map(place => @places[place].train)
+  var is_usable = @routes.map(route => {
+    not (trains.has(route.train) or route.course.request.sections.has_any(taken))
+  })
+
+  var has_changed = true
+  while has_changed {
+    has_changed = false
+    for id, route in reverse @routes {
+      if not is_usable[id] or @places[route.to].routes.any(next => is_usable[next]) { continue }
+      is_usable[id] = false
+      has_changed = true
+    }
+  }
+
+  var rest = Network {
+    ..self,
+    places: @places.map(place => Place { train: place.train, stage: place.stage }),
+    routes: [],
+  }
+
+  var ids = List<RouteId>()
+  for id, route in @routes {
+    if not is_usable[id] { continue }
+    rest.places[route.from].routes.push(rest.routes.size)
+    rest.routes.push(route)
+    ids.push(id)
+  }
+
+  (rest, ids)
+}
+
 fn Network.add(edit self, train: TrainId, survey: Survey) {
   proved require train == @homes.size and train < @plan.trains.size
   proved require survey.is_sound(@plan.track, @plan.trains[train].length)

@@ -144,3 +144,26 @@ test "a train only gets a relief line when it has a detour to spare" {
   expect strict.omits_detours and strict.routes.size == 2 * 2
   expect not loose.omits_detours and loose.routes.size == 2 * 8
 }
+
+// Lists the sidings that a train has routes to, once the goods is parked in this one.
+fn sidings_left(train: TrainId, parked_in: Str) -> List<Text> {
+  parsed = plan.parse(samples.mill)
+  network = Network.new(parsed)
+  names = network.places.map(place => parsed.track.sections[place.siding()].name)
+  (rest, ids) = network.around([names.find(parked_in) else panic("the goods comes first")])
+  expect rest.routes == ids.map(id => network.routes[id])
+  Set.of(rest.routes.filter(route => route.train == train).map(route => names[route.to]))
+    .keys()
+    .sorted()
+}
+
+test "a parked train has no routes, and the others keep those that go round it" {
+  expect sidings_left(0, parked_in: "mill_loop").is_empty()
+  expect sidings_left(1, parked_in: "mill_loop") == ["east_2", "halt", "mill_main", "west_1"]
+  expect sidings_left(1, parked_in: "shed").has("mill_loop")
+}
+
+test "a train has no routes left if another is parked on its only line" {
+  network = Network.new(plan.parse(samples.ring))
+  expect network.around([network.homes[each(0..3)]]).0.routes.is_empty()
+}

@@ -66,6 +66,44 @@ pub const relief_line = """
     stop west 5s reverse
   """
 
+// The goods lays over in the mill's loop, where the other two could otherwise pass.
+pub const mill_track = """
+  siding west_1 100cm - w1
+  siding west_2 100cm - w2
+  switch west_points 20cm w0 w1 w2 throw 2s
+  track line 100cm w0 m0
+  switch mill_west 20cm m0 m1 m2 throw 2s
+  siding mill_main 100cm m1 m3
+  siding shed 100cm - s0
+  switch shed_points 20cm m6 m2 s0 throw 2s
+  siding mill_loop 100cm m6 m4
+  switch mill_east 20cm m5 m3 m4 throw 2s
+  siding halt 100cm m5 e0
+  switch east_points 20cm e0 e1 e2 throw 2s
+  siding east_1 100cm e1 -
+  siding east_2 100cm e2 -
+
+  """
+
+pub const mill_goods = """
+  train goods 50cm speed 20cm/s accel 5cm/s2 brake 5cm/s2
+  stop shed 10s reverse
+  stop mill_loop 1h reverse
+
+  """
+
+pub const mill_passengers = """
+  train up 60cm speed 30cm/s accel 5cm/s2 brake 8cm/s2
+  stop west_1 10s reverse
+  stop east_2 10s reverse
+  train down 60cm speed 40cm/s accel 5cm/s2 brake 8cm/s2
+  stop east_1 15s reverse
+  stop west_2 15s reverse
+
+  """
+
+pub const mill: Text = "{mill_track}{mill_goods}{mill_passengers}"
+
 // The express's line crosses four others, whose trams are hardly ever all clear of it at once.
 pub fn busy_crossings() -> Text {
   var text = "siding west 1m - j0\nsiding east 1m j4 -\n"

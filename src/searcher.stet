@@ -47,6 +47,8 @@ pub fn Searcher.find(
   mover: TrainId?,
   max_steps: Int,
 ) -> Outcome {
+  require if mover is some(train) { not network.places[start.places[train]].routes.is_empty() }
+
   match edit @engine {
     :quick(quick) => quick.find(start.places, mover, max_steps)
     :plain(traps, _) =>

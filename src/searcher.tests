@@ -5,11 +5,15 @@ import ./samples
 
 // Takes a random walk, and expects the quick search to agree with the plain one all along it.
 fn compare(text: Str, seed: u64, moves: Int, is_plain: Bool = false) {
-  network = Network.new(plan.parse(text))
+  compare_on(Network.new(plan.parse(text)), seed, moves, is_plain)
+}
+
+fn compare_on(network: Network, seed: u64, moves: Int, is_plain: Bool = false) {
   var searcher = Searcher.new(network), traps = Traps.new(network)
   var rng = random.new(seed)
   var position = Position.home(network)
   var way_out: (Position, List<RouteId>)? = none
+  running = Set.of(network.routes.map(route => route.train)).keys()
   expect searcher.engine is :quick(_)
   if is_plain { searcher.engine = :plain(Traps.new(network), []) }
   for _ in 0..moves {
@@ -21,7 +25,7 @@ fn compare(text: Str, seed: u64, moves: Int, is_plain: Bool = false) {
     expect searcher.trap_ahead(network, position, id) == traps.ahead(network, position, route)
 
     position.play(network, route)
-    mover: TrainId? = if rng.chance(0.2) { rng.below(network.homes.size) } else { none }
+    mover: TrainId? = if rng.chance(0.2) { rng.choice(running) } else { none }
     max_steps = if rng.chance(0.3) { rng.below(100) } else { 500 }
     goal = Goal { target: searcher.target, mover, max_steps }
     expected = search.find(network, edit traps, position, goal)
@@ -68,6 +72,13 @@ test "the quick search agrees with the plain one on tangles of track" (seed: u64
 test "the quick search agrees with the plain one on two separate railways" (seed: u64) {
   set_time_limit(120s)
   compare(samples.two_railways(seed), seed, moves: 300)
+}
+
+test "the quick search agrees with the plain one round a parked train" (seed: u64) {
+  network = Network.new(plan.parse(samples.random_plan(seed, max_stations: 6, max_trains: 5)))
+  (rest, _) = network.around([network.homes[0]])
+  if rest.homes[1..].any(home => rest.places[home].routes.is_empty()) { return }
+  compare_on(rest, seed, moves: 100)
 }
 
 test "a searcher for a railway that doesn't fit on a board has the same answers" (seed: u64) {
