@@ -10,14 +10,16 @@ pub type Position {
   occupants: List<TrainId?>,  // By section.
 }
 
-pub fn Position.home(network: Network) -> Position {
+pub fn Position.home(network: Network) -> Position { Position.at(network, network.homes) }
+
+pub fn Position.at(network: Network, places: [PlaceId]) -> Position {
   var key = u64(0), occupants: List<TrainId?> = List.filled(network.section_count, none)
-  for train, place in network.homes {
+  for train, place in places {
     key ^= hash(place)
     occupants[network.places[place].siding()] = train
   }
 
-  Position { places: network.homes, key, occupants }
+  Position { places, key, occupants }
 }
 
 pub fn Position.has(self, network: Network, place: PlaceId) -> Bool {

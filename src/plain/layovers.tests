@@ -1,0 +1,52 @@
+// The rules on layovers, in the words of NOTES.md. It tries every position, and has no limit.
+import graph
+import ../inspector
+import ../network { Network, PlaceId, Route }
+import ../plan { TrainId }
+
+pub data Line { places: List<PlaceId>, on_layover: List<Bool> }
+
+data Move { route: Route, to: List<PlaceId> }
+
+// Lists the moves by trains that aren't on layovers.
+fn Line.moves_from(self, network: Network, places: [PlaceId]) -> List<Move> {
+  places
+    .flat_map(place => network.places[place].routes)
+    .map(id => network.routes[id])
+    .filter(route => not @on_layover[route.train] and inspector.is_open(network, places, route))
+    .map(route => {
+      var to = copy places
+      to[route.train] = route.to
+      Move { route, to }
+    })
+}
+
+fn Line.positions(self, network: Network) -> List<List<PlaceId>> {
+  graph.reachable([@places], places => @moves_from(network, places).map(move => move.to)).keys()
+}
+
+// The trains that aren't on layovers could all go on making their calls for ever.
+pub fn Line.is_open(self, network: Network) -> Bool {
+  positions = @positions(network)
+  edges = positions.flat_map(from => @moves_from(network, from).map(move => (from, move.to)))
+  graph.strongly_connected_components(positions, edges).any(group => {
+    inside = Set.of(group)
+    calls = group
+      .flat_map(places => @moves_from(network, places))
+      .filter(
+        move => inside.has(move.to) and network.places[move.route.to].stage.action is not none
+      )
+    Set.of(calls.map(move => move.route.train)).size == @on_layover.count(is_on => not is_on)
+  })
+}
+
+// The route's train would close the line by staying at its end, wherever the others got to first.
+pub fn Line.is_always_closed_by(self, network: Network, route: Route) -> Bool {
+  var waiting = copy self
+  waiting.on_layover[route.train] = true
+  waiting.positions(network).all(places => {
+    var after = Line { places, on_layover: waiting.on_layover }
+    after.places[route.train] = route.to
+    not (inspector.is_open(network, places, route) and after.is_open(network))
+  })
+}
