@@ -193,6 +193,18 @@ test "the exhibition layout keeps the rules" {
   expect stop_counts(run_inspected(samples.exhibition, 1_200)).all(count => count >= 4)
 }
 
+test "the exhibition keeps running while the parcels train lays over in the town's loop" {
+  set_time_limit(120s)
+  text = samples.exhibition.replace("stop town_2 40s reverse", "stop town_2 1h reverse")
+  var railway = Railway.new(plan.parse(text))
+  railway.run_until(24 * 360_000)
+  railway.check_live()
+  expect stop_counts(railway)[0] >= 800 and stop_counts(railway)[3] >= 40
+  for sheet in railway.logbook.timesheets(railway.layout.now) {
+    expect sheet.longest_wait < 10 * 6_000
+  }
+}
+
 test "on a tangle of track that's accepted, the rules hold and every train keeps running" (
   seed: u64,
 ) {
