@@ -1,5 +1,8 @@
+import random { Rng }
+import ./plain/layovers { Line }
 import ./plan
 import ./railway { Railway }
+import ./samples
 
 // Some clearings here take a train right round, through the stop that it has just made.
 const tangle = """
@@ -64,4 +67,97 @@ test "track isn't booked through a long stop that a waiting train will have to m
   }
 
   expect checked > 0
+}
+
+// Works the dispatcher without a layout, so that each route can be judged as it's given. A train
+// takes up to a minute over a route, and then frees all that's behind it.
+type Trial {
+  network: Network,
+  dispatcher: Dispatcher,
+  logbook: Logbook,
+  line: Line,
+  rng: Rng,
+  now: Int = 0,
+  arrivals: List<Int>,
+  requests: List<Int>,  // When each train last asked for a route, or next will.
+  rulings: Map<(Line, RouteId, Bool), Bool> = Map(),
+}
+
+// Returns a small railway with layovers, whose trains can keep running.
+fn Trial.new(seed: u64) -> Trial {
+  var rng = random.new(seed)
+  loop {
+    plan_seed = u64(rng.below(1 << 40))
+    text = match rng.below(8) {
+      0 => samples.mill
+      1 => samples.tangle(edit rng)
+      else => samples.random_plan(plan_seed, max_stations: 4, max_trains: 4)
+    }
+
+    parsed = plan.parse(samples.with_layovers(text, plan_seed)) catch _ { continue }
+    network = Network.new(parsed) catch _ { continue }
+    count = network.homes.size
+    return Trial {
+      dispatcher: Dispatcher.new(parsed, network) catch _ { continue },
+      logbook: Logbook.new(network.starts().map(start => start.section), 6_000, 5),
+      line: Line { places: network.homes, on_layover: List.filled(count, false) },
+      network,
+      rng,
+      arrivals: List.filled(count, 0),
+      requests: List.filled(count, 0),
+    }
+  }
+}
+
+fn Trial.is_forbidden(edit self, id: RouteId) -> Bool {
+  route = @network.routes[id]
+  waited = @now - @requests[route.train]
+  key = (@line, id, waited >= 30_000)
+  if not @rulings.has(key) { @rulings[key] = @line.forbids(@network, route, waited) }
+  @rulings[key]
+}
+
+fn Trial.run_a_second(edit self) {
+  for train, place in copy @line.places {
+    if @arrivals[train] == @now {
+      for section in @dispatcher.locks.held[train].list() {
+        if section == @network.places[place].siding() { continue }
+        expect @dispatcher.release(proof_only(@network), train, section, Mask.new())
+      }
+    }
+
+    if @requests[train] == @now {
+      @line.on_layover[train] = false
+      @dispatcher.ask(proof_only(@network), train, @now)
+    }
+  }
+
+  while @dispatcher.grant(@network, Mask.new(), @now, edit @logbook) is some(id) {
+    expect not @is_forbidden(id)
+    route = @network.routes[id]
+    @line = @line.after(@network, route)
+    @arrivals[route.train] = @now + 100 * @rng.between(1, 60)
+    @requests[route.train] = @arrivals[route.train] + (@network.places[route.to].dwell() else 0)
+  }
+
+  @expect_no_idle_wait()
+  @now += 100
+}
+
+// A free route is only kept from a train if it's forbidden, or isn't safe from deadlock.
+fn Trial.expect_no_idle_wait(edit self) {
+  for asker in copy @dispatcher.queue {
+    for id in copy @network.places[@line.places[asker.train]].routes {
+      sections = @network.routes[id].course.request.sections
+      if @dispatcher.locks.reserved.has_any(sections) or @is_forbidden(id) { continue }
+      var lookahead = copy @dispatcher.lookahead
+      expect lookahead.admit(@network, id) is not none
+    }
+  }
+}
+
+test "a route is held back for a layover just when the rules say so" (seed: u64) {
+  set_time_limit(120s)
+  var trial = Trial.new(seed)
+  for _ in 0..1_800 { trial.run_a_second() }
 }

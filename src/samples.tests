@@ -145,6 +145,22 @@ pub fn random_plan(seed: u64, max_stations: Int, max_trains: Int) -> Text {
   text
 }
 
+// Makes some of a plan's stops into layovers, each in just one siding.
+pub fn with_layovers(text: Str, seed: u64) -> Text {
+  var rng = random.new(seed), lines = List<Text>()
+  for line in text.lines() {
+    var words: List<Text> = line.words().map(word => "{word}")
+    if words.first() == "stop" and rng.chance(0.3) {
+      words[1] = "{words[1].cut(',').0}"
+      words[2] = "{5 + rng.below(2) * rng.below(10)}m"
+    }
+
+    lines.push(words.join(" "))
+  }
+
+  lines.join("\n")
+}
+
 // Trains of different speeds follow each other round an oval, whose names begin with `name`.
 pub fn oval(name: Str, train_count: Int, block_count: Int) -> Text {
   var text = ""

@@ -4,7 +4,27 @@ import ../inspector
 import ../network { Network, PlaceId, Route }
 import ../plan { TrainId }
 
+const five_minutes = 30_000
+
 pub data Line { places: List<PlaceId>, on_layover: List<Bool> }
+
+pub fn Line.after(self, network: Network, route: Route) -> Line {
+  var line = copy self
+  line.places[route.train] = route.to
+  line.on_layover[route.train] = (network.places[route.to].dwell() else 0) >= five_minutes
+  line
+}
+
+// The route mustn't be given to a train that has waited for this many ticks.
+pub fn Line.forbids(self, network: Network, route: Route, waited: Int) -> Bool {
+  after = @after(network, route)
+  if not after.on_layover.has(true) or after.is_open(network) or not @is_open(network) {
+    return false
+  }
+
+  not (after.on_layover[route.train]
+    and (waited >= five_minutes or @is_always_closed_by(network, route)))
+}
 
 data Move { route: Route, to: List<PlaceId> }
 
