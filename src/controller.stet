@@ -122,6 +122,7 @@ pub inline fn Controller.step(edit self, edit layout: Layout, edit logbook: Logb
   }
 
   spec before = self
+  @dispatcher.recall(@network, now)
   @dispatcher.review(@network, now)
   proof ignores_the_rest(before, self, layout, -1)
   loop {

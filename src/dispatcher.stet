@@ -7,6 +7,7 @@
 part proofs/dispatcher
 
 import ./interlocking { Interlocking, Request }
+import ./layovers { Layovers }
 import ./logbook { Cause, Logbook, Obstacle }
 import ./lookahead { Lookahead }
 import ./network { Network, PlaceId, Route, RouteId }
@@ -65,6 +66,7 @@ inline fn Conflict.obstacle(self) -> Obstacle {
 pub type Dispatcher {
   pub readonly locks: Interlocking,
   lookahead: Lookahead,
+  layovers: Layovers,
   places: List<PlaceId>,    // Where each train's reservation ends.
   queue: List<Asker> = [],  // The trains that want a route, in the order that they asked.
   // Routes that the lookahead has admitted, which aren't yet reserved.
@@ -74,7 +76,7 @@ pub type Dispatcher {
   // A train in the queue would only get the same answer again, unless it's one of these.
   unanswered: Trains = 0,
   watchers: List<Trains>,  // For each section, the trains whose answers depend on it.
-  refused: Trains = 0,     // The trains whose answers depend on the lookahead.
+  refused: Trains = 0,     // The trains whose answers depend on the lookahead or the layovers.
   // For each train, how many bookings it has, and for each section, how many go through it.
   train_bookings: List<Int>,
   section_bookings: List<Int>,
@@ -111,6 +113,7 @@ pub fn Dispatcher.new(plan: Plan, network: Network) -> Dispatcher {
   Dispatcher {
     locks,
     lookahead: Lookahead.new(plan, network),
+    layovers: Layovers.new(network),
     places: network.homes,
     holders,
     watchers: List.filled(network.section_count, 0),
@@ -128,6 +131,10 @@ pub inline fn Dispatcher.ask(edit self, network: ProofOnly<Network>, train: Trai
 
   @queue.push(Asker { train, since: now })
   @unanswered = union(@unanswered, bit_of(train))
+  if @layovers.are_planned and @layovers.note_asking(train, now) {
+    @unanswered = union(@unanswered, @refused)
+  }
+
   @has_news = true
   proof stays_alert(old self, self, network)
 }
@@ -248,6 +255,11 @@ fn Dispatcher.serve_queue(
       @wake_watchers(passage.section)
     }
 
+    if @layovers.are_planned {
+      @layovers.note_given(network, route, now)
+      @unanswered = union(@unanswered, @refused)
+    }
+
     @places[train] = route.to
     _ = @queue.remove(position)
     prove every asker in @queue { asker.train != train and before.queue.has(asker) }
@@ -300,12 +312,13 @@ inline fn Dispatcher.choose_route(
     }
 
     searches = @lookahead.search_count
-    answer = @lookahead.admit(network, id)
+    answer = admit(edit @lookahead, edit @layovers, network, id, now)
     if answer is not none { @refused = union(@refused, bit_of(train)) }
     if @lookahead.search_count != searches { @unanswered = union(@unanswered, @refused) }
-    refusal = answer else return id
+    cause = answer else return id
     if not is_refused {
-      logbook.note(train, obstacle_for(network, network.routes[id], refusal), now)
+      section = network.places[network.routes[id].to].siding()
+      logbook.note(train, Obstacle { cause, section }, now)
     }
 
     is_refused = true
@@ -316,6 +329,25 @@ inline fn Dispatcher.choose_route(
   }
 
   none
+}
+
+// Has the lookahead take a free route, or says why not. A deadlock is the better reason, so that's
+// looked for first.
+inline fn admit(
+  edit lookahead: Lookahead,
+  edit layovers: Layovers,
+  network: Network,
+  id: RouteId,
+  now: Int,
+) -> Cause? {
+  route = network.routes[id]
+  if not layovers.is_holding(id) {
+    if lookahead.admit(network, id) is some(refusal) { return cause_of(network, route, refusal) }
+    if not (layovers.are_planned and layovers.holds_back(network, id, now)) { return none }
+    lookahead.take_back(network, [id])
+  }
+
+  :layover(layovers.trains_after(network, route))
 }
 
 fn Dispatcher.booked_route(
@@ -409,16 +441,14 @@ inline fn Dispatcher.conflict(
   none
 }
 
-fn obstacle_for(network: Network, route: Route, refusal: Refusal) -> Obstacle {
-  cause: Cause = match refusal {
+fn cause_of(network: Network, route: Route, refusal: Refusal) -> Cause {
+  match refusal {
     :trap(places) => {
       trains = places.map(place => network.places[place].train)
       :deadlock(trains.filter(train => train != route.train))
     }
     :no_way_out => :no_way_out
   }
-
-  Obstacle { cause, section: network.places[route.to].siding() }
 }
 
 // Nothing is booked, the first train in the queue has waited for a minute, and it's one of the
@@ -455,15 +485,28 @@ spec fn Dispatcher.books_no_long_stop(self, network: Network, now: Int) -> Bool 
   }
 }
 
-// Returns the next time that a review could book anything, as things stand.
+// Returns the next time that a review could do anything, as things stand.
 pub inline fn Dispatcher.next_review(self, now: Int) -> Int {
   claim result > now or now >= never_tick
   claim every time: Int {
     if now < time < result { not @is_review_due(time) }
   }
 
-  if @queue.is_empty() or not @bookings.is_empty() { return never_tick }
-  max(@queue[0].since + patience, now + 1).round_up(review_interval)
+  recall_at = max(@layovers.recall_at, now + 1)
+  if @queue.is_empty() or not @bookings.is_empty() { return recall_at }
+  min(recall_at, max(@queue[0].since + patience, now + 1).round_up(review_interval))
+}
+
+// Has the trains that are held back for a layover answered again, if it's time to.
+pub inline fn Dispatcher.recall(edit self, network: Network, now: Int) {
+  proved require @is_alert(network)
+  claim @is_alert(network) and @queue == old @queue
+
+  if now < @layovers.recall_at { return }
+  @layovers.note_recall()
+  @unanswered = union(@unanswered, @refused)
+  @has_news = true
+  proof stays_alert(old self, self, network)
 }
 
 pub inline fn Dispatcher.review(edit self, network: Network, now: Int) {

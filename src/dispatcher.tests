@@ -1,5 +1,5 @@
 import random { Rng }
-import ./plain/layovers { Line }
+import ./plain/layovers as rules { Line }
 import ./plan
 import ./railway { Railway }
 import ./samples
@@ -132,6 +132,7 @@ fn Trial.run_a_second(edit self) {
     }
   }
 
+  @dispatcher.recall(@network, @now)
   while @dispatcher.grant(@network, Mask.new(), @now, edit @logbook) is some(id) {
     expect not @is_forbidden(id)
     route = @network.routes[id]

@@ -7,6 +7,7 @@ pub type Cause =
   | booked(for_train: TrainId)
   | deadlock(with_trains: List<TrainId>)
   | no_way_out
+  | layover(by_trains: List<TrainId>)
   | switches_moving
 
 // Why a train can't go on. The section is the one in its way, or else the siding that it's bound

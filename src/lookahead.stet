@@ -73,6 +73,13 @@ pub fn Lookahead.admit(edit self, network: Network, id: RouteId) -> Refusal? {
   refusal
 }
 
+// Takes back routes that have been admitted. They become the start of the way to the haven.
+pub fn Lookahead.take_back(edit self, network: Network, moves: [RouteId]) {
+  @own_way_out = moves + @way_out()
+  for id in reverse moves { @position.undo(network, network.routes[id]) }
+  @refusals.clear()
+}
+
 // Returns the rest of the known way to the haven, if the route is its train's next move in that,
 // and can go first without blocking the others. A train with no moves left in it begins its tour.
 fn Lookahead.way_after(edit self, network: Network, id: RouteId) -> List<RouteId>? {

@@ -66,17 +66,23 @@ pub fn long_waits(railway: Railway) -> Text {
   text
 }
 
+fn names_of(plan: Plan, trains: [TrainId]) -> Text {
+  trains.map(train => plan.trains[train].name).join(", ")
+}
+
 fn reason(plan: Plan, share: Share) -> Text {
   sections = share.sections.map(id => plan.track.sections[id].name).join(", ")
   match share.cause {
     :reserved(train) => "{plan.trains[train].name} had reserved {sections}"
     :booked(train) =>
       "{plan.trains[train].name} had booked {sections}, so that a long wait could end"
-    :deadlock(trains) => {
-      names = trains.map(train => plan.trains[train].name).join(", ")
-      "going on to {sections} would have led to a deadlock with {names}"
-    }
+    :deadlock(trains) =>
+      "going on to {sections} would have led to a deadlock with {names_of(plan, trains)}"
     :no_way_out => "going on to {sections} might have led to a deadlock"
+    :layover(trains) => {
+      names = names_of(plan, trains)
+      "going on to {sections} would have blocked the line during a layover by {names}"
+    }
     :switches_moving => "the switches were being set for {sections}"
   }
 }

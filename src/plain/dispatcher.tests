@@ -1,6 +1,7 @@
 // The plain dispatcher, which goes through its whole queue whenever anything changes.
 import ../logbook { Cause, Obstacle }
 import ../interlocking { Interlocking, Request }
+import ../layovers { Layovers }
 import ./lookahead { Lookahead, Refusal }
 import ../network { Network, PlaceId, Route, RouteId }
 import ../plan { Plan, TrainId }
@@ -15,6 +16,7 @@ type Asker { train: TrainId, since: Int }
 pub type Dispatcher {
   pub readonly locks: Interlocking,
   lookahead: Lookahead,
+  layovers: Layovers,       // dispatcher.tests compares its answers with the rules.
   places: List<PlaceId>,    // Where each train's reservation ends.
   queue: List<Asker> = [],  // The trains that want a route, in the order that they asked.
   // Routes that the lookahead has admitted, which aren't yet reserved.
@@ -34,6 +36,7 @@ pub fn Dispatcher.new(plan: Plan, network: Network) -> Dispatcher {
   Dispatcher {
     locks,
     lookahead: Lookahead.new(plan, network),
+    layovers: Layovers.new(network),
     places: network.homes,
     obstacles: List.filled(network.homes.size, none),
   }
@@ -41,6 +44,7 @@ pub fn Dispatcher.new(plan: Plan, network: Network) -> Dispatcher {
 
 pub fn Dispatcher.ask(edit self, train: TrainId, now: Int) {
   @queue.push(Asker { train, since: now })
+  _ = @layovers.note_asking(train, now)
   @has_news = true
 }
 
@@ -52,19 +56,25 @@ pub fn Dispatcher.release(edit self, train: TrainId, section: SectionId, occupie
 
 // Reserves a route for the first train in the queue that can have one.
 pub inline fn Dispatcher.grant(edit self, network: Network, occupied: Mask, now: Int) -> RouteId? {
+  if now >= @layovers.recall_at {
+    @layovers.note_recall()
+    @has_news = true
+  }
+
   if now >= @next_review { @review(network, now) }
-  if @has_news { @serve_queue(network, occupied) } else { none }
+  if @has_news { @serve_queue(network, occupied, now) } else { none }
 }
 
-fn Dispatcher.serve_queue(edit self, network: Network, occupied: Mask) -> RouteId? {
+fn Dispatcher.serve_queue(edit self, network: Network, occupied: Mask, now: Int) -> RouteId? {
   for position in 0..@queue.size {
     train = @queue[position].train
-    id = @choose_route(network, train) else continue
+    id = @choose_route(network, train, now) else continue
     route = network.routes[id]
     if not @locks.reserve(train, route.course.request, occupied) {
       panic("a train is outside its reservation")
     }
 
+    @layovers.note_given(network, route, now)
     @places[train] = route.to
     _ = @queue.remove(position)
     return id
@@ -77,7 +87,7 @@ fn Dispatcher.serve_queue(edit self, network: Network, occupied: Mask) -> RouteI
 // Returns a route that the train can have now, which the lookahead has admitted. If there's none,
 // it notes the obstacle on the train's first choice, unless a free route was refused, which is more
 // puzzling to watch.
-fn Dispatcher.choose_route(edit self, network: Network, train: TrainId) -> RouteId? {
+fn Dispatcher.choose_route(edit self, network: Network, train: TrainId, now: Int) -> RouteId? {
   if @bookings.find_where(id => network.routes[id].train == train) is some(turn) {
     @obstacles[train] = @conflict(network, @bookings[turn], @bookings[..turn])
     return if @obstacles[train] is none { @bookings.remove(turn) } else { none }
@@ -87,9 +97,15 @@ fn Dispatcher.choose_route(edit self, network: Network, train: TrainId) -> Route
   for id in network.places[@places[train]].routes {
     if @conflict(network, id, @bookings) is some(conflict) {
       first_conflict = first_conflict else conflict
-    } else {
-      refusal = @lookahead.admit(network, id) else return id
+    } else if @layovers.is_holding(id) {
+      first_refusal = first_refusal else @layover_obstacle(network, id)
+    } else if @lookahead.admit(network, id) is some(refusal) {
       first_refusal = first_refusal else obstacle_for(network, network.routes[id], refusal)
+    } else if @layovers.holds_back(network, id, now) {
+      @lookahead.take_back(network, [id])
+      first_refusal = first_refusal else @layover_obstacle(network, id)
+    } else {
+      return id
     }
   }
 
@@ -111,6 +127,14 @@ fn Dispatcher.conflict(self, network: Network, id: RouteId, earlier: [RouteId]) 
   }
 
   none
+}
+
+fn Dispatcher.layover_obstacle(self, network: Network, id: RouteId) -> Obstacle {
+  route = network.routes[id]
+  Obstacle {
+    cause: :layover(@layovers.trains_after(network, route)),
+    section: network.places[route.to].siding(),
+  }
 }
 
 fn obstacle_for(network: Network, route: Route, refusal: Refusal) -> Obstacle {

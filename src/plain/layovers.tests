@@ -2,7 +2,6 @@
 import graph
 import ../inspector
 import ../network { Network, PlaceId, Route }
-import ../plan { TrainId }
 
 const five_minutes = 30_000
 

@@ -71,6 +71,15 @@ pub fn Lookahead.admit(edit self, network: Network, id: RouteId) -> Refusal? {
   refusal
 }
 
+pub fn Lookahead.take_back(edit self, network: Network, moves: [RouteId]) {
+  for id in reverse moves {
+    @position.undo(network, network.routes[id])
+    @way_out.insert(0, id)
+  }
+
+  @refusals.clear()
+}
+
 // Moves the route to the front of the known way, and plays that through to see if it's still good.
 fn Lookahead.way_after(self, network: Network, id: RouteId) -> List<RouteId>? {
   train = network.routes[id].train
