@@ -70,6 +70,14 @@ test "crowded lines and circles agree" (seed: u64) {
   compare(samples.random_plan(seed, max_stations: 9, max_trains: 7), 600, explained: each(2, 1_000))
 }
 
+test "railways with layovers agree" (seed: u64) {
+  set_time_limit(120s)
+  compare(
+    samples.with_layovers(samples.random_plan(seed, max_stations: 7, max_trains: 5), seed),
+    1_200,
+  )
+}
+
 test "railways on which the search for a clearing fails agree" {
   set_time_limit(120s)
   compare(each(samples.starving_oval(), samples.starving_circle()), 900)

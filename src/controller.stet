@@ -122,12 +122,14 @@ pub inline fn Controller.step(edit self, edit layout: Layout, edit logbook: Logb
   }
 
   spec before = self
-  @dispatcher.recall(@network, now)
   @dispatcher.review(@network, now)
   proof ignores_the_rest(before, self, layout, -1)
   loop {
     invariant @has_done_all_before(now + 1)
 
+    spec unrecalled = self
+    @dispatcher.recall(@network, now)
+    proof ignores_the_rest(unrecalled, self, layout, -1)
     spec ungranted = self
     route = @dispatcher.grant(@network, layout.detected, now, edit logbook) else {
       proof ignores_the_rest(ungranted, self, layout, -1)

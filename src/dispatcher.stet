@@ -131,10 +131,7 @@ pub inline fn Dispatcher.ask(edit self, network: ProofOnly<Network>, train: Trai
 
   @queue.push(Asker { train, since: now })
   @unanswered = union(@unanswered, bit_of(train))
-  if @layovers.are_planned and @layovers.note_asking(train, now) {
-    @unanswered = union(@unanswered, @refused)
-  }
-
+  if @layovers.are_planned { @layovers.note_asking(train, now) }
   @has_news = true
   proof stays_alert(old self, self, network)
 }
@@ -255,11 +252,7 @@ fn Dispatcher.serve_queue(
       @wake_watchers(passage.section)
     }
 
-    if @layovers.are_planned {
-      @layovers.note_given(network, route, now)
-      @unanswered = union(@unanswered, @refused)
-    }
-
+    if @layovers.are_planned { @layovers.note_given(network, route, now) }
     @places[train] = route.to
     _ = @queue.remove(position)
     prove every asker in @queue { asker.train != train and before.queue.has(asker) }
@@ -312,7 +305,7 @@ inline fn Dispatcher.choose_route(
     }
 
     searches = @lookahead.search_count
-    answer = admit(edit @lookahead, edit @layovers, network, id, now)
+    answer = admit(edit @lookahead, edit @layovers, network, id, @bookings, now)
     if answer is not none { @refused = union(@refused, bit_of(train)) }
     if @lookahead.search_count != searches { @unanswered = union(@unanswered, @refused) }
     cause = answer else return id
@@ -338,12 +331,16 @@ inline fn admit(
   edit layovers: Layovers,
   network: Network,
   id: RouteId,
+  bookings: [RouteId],
   now: Int,
 ) -> Cause? {
   route = network.routes[id]
   if not layovers.is_holding(id) {
     if lookahead.admit(network, id) is some(refusal) { return cause_of(network, route, refusal) }
-    if not (layovers.are_planned and layovers.holds_back(network, id, now)) { return none }
+    if not (layovers.are_planned and layovers.holds_back(network, id, bookings, now)) {
+      return none
+    }
+
     lookahead.take_back(network, [id])
   }
 
@@ -497,7 +494,8 @@ pub inline fn Dispatcher.next_review(self, now: Int) -> Int {
   min(recall_at, max(@queue[0].since + patience, now + 1).round_up(review_interval))
 }
 
-// Has the trains that are held back for a layover answered again, if it's time to.
+// Has the trains that are held back for a layover answered again, if it's time to, and drops the
+// bookings if they would now close the line. This has to come before each grant.
 pub inline fn Dispatcher.recall(edit self, network: Network, now: Int) {
   proved require @is_alert(network)
   claim @is_alert(network) and @queue == old @queue
@@ -507,6 +505,23 @@ pub inline fn Dispatcher.recall(edit self, network: Network, now: Int) {
   @unanswered = union(@unanswered, @refused)
   @has_news = true
   proof stays_alert(old self, self, network)
+  if not @layovers.is_overdue(now) and @layovers.forbids(network, @bookings, now) {
+    @drop_bookings(network, now)
+  }
+}
+
+fn Dispatcher.drop_bookings(edit self, network: Network, now: Int) {
+  proved require @is_alert(network)
+  claim @is_alert(network) and @queue == old @queue and @bookings.is_empty()
+
+  if @queue.first() is some(first) { @layovers.note_put_off(first.train, now) }
+  @lookahead.take_back(network, @bookings)
+  @bookings.clear()
+  @train_bookings.fill(0)
+  @section_bookings.fill(0)
+  @unanswered = ~u64(0)
+  prove every train: TrainId { has_train(@unanswered, train) }
+  @has_news = true
 }
 
 pub inline fn Dispatcher.review(edit self, network: Network, now: Int) {
@@ -546,6 +561,15 @@ fn Dispatcher.book(edit self, network: Network, now: Int) {
     @unanswered = union(@unanswered, @refused)
     proof stays_alert(before, self, network)
     if @has_longer_stop(network, clearing.moves, waited) { continue }
+    is_overdue = position == 0 and @layovers.is_overdue(now)
+    if @layovers.are_planned
+        and not is_overdue
+        and @layovers.forbids(network, clearing.moves, now) {
+      @layovers.note_put_off(@queue[0].train, now)
+      continue
+    }
+
+    @layovers.note_booking()
     @lookahead.admit_all(network, clearing)
     @bookings = clearing.moves
     for done, id in @bookings {

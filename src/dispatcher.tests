@@ -109,11 +109,11 @@ fn Trial.new(seed: u64) -> Trial {
   }
 }
 
-fn Trial.is_forbidden(edit self, id: RouteId) -> Bool {
+fn Trial.is_forbidden(edit self, line: Line, id: RouteId) -> Bool {
   route = @network.routes[id]
   waited = @now - @requests[route.train]
-  key = (@line, id, waited >= 30_000)
-  if not @rulings.has(key) { @rulings[key] = @line.forbids(@network, route, waited) }
+  key = (line, id, waited >= 30_000)
+  if not @rulings.has(key) { @rulings[key] = line.forbids(@network, route, waited) }
   @rulings[key]
 }
 
@@ -132,17 +132,31 @@ fn Trial.run_a_second(edit self) {
     }
   }
 
-  @dispatcher.recall(@network, @now)
-  while @dispatcher.grant(@network, Mask.new(), @now, edit @logbook) is some(id) {
-    expect not @is_forbidden(id)
+  was_booked = not @dispatcher.bookings.is_empty()
+  @dispatcher.review(@network, @now)
+  if not was_booked { @expect_bookings_allowed() }
+  loop {
+    @dispatcher.recall(@network, @now)
+    id = @dispatcher.grant(@network, Mask.new(), @now, edit @logbook) else break
+    expect not @is_forbidden(@line, id)
     route = @network.routes[id]
     @line = @line.after(@network, route)
     @arrivals[route.train] = @now + 100 * @rng.between(1, 60)
     @requests[route.train] = @arrivals[route.train] + (@network.places[route.to].dwell() else 0)
   }
 
-  @expect_no_idle_wait()
+  if @dispatcher.bookings.is_empty() { @expect_no_idle_wait() }
   @now += 100
+}
+
+// The booked routes keep the line open, as far as any that's allowed to close it.
+fn Trial.expect_bookings_allowed(edit self) {
+  var line = copy @line
+  for id in copy @dispatcher.bookings {
+    if not line.is_open(@network) and line.on_layover.has(true) { return }
+    expect not @is_forbidden(line, id)
+    line = line.after(@network, @network.routes[id])
+  }
 }
 
 // A free route is only kept from a train if it's forbidden, or isn't safe from deadlock.
@@ -150,7 +164,7 @@ fn Trial.expect_no_idle_wait(edit self) {
   for asker in copy @dispatcher.queue {
     for id in copy @network.places[@line.places[asker.train]].routes {
       sections = @network.routes[id].course.request.sections
-      if @dispatcher.locks.reserved.has_any(sections) or @is_forbidden(id) { continue }
+      if @dispatcher.locks.reserved.has_any(sections) or @is_forbidden(@line, id) { continue }
       var lookahead = copy @dispatcher.lookahead
       expect lookahead.admit(@network, id) is not none
     }
@@ -160,5 +174,5 @@ fn Trial.expect_no_idle_wait(edit self) {
 test "a route is held back for a layover just when the rules say so" (seed: u64) {
   set_time_limit(120s)
   var trial = Trial.new(seed)
-  for _ in 0..1_800 { trial.run_a_second() }
+  for _ in 0..3_600 { trial.run_a_second() }
 }

@@ -3,6 +3,7 @@ import ./network { Network, PlaceId, Route, RouteId }
 import ./plan { TrainId }
 import ./position { Position }
 import ./remainder { Remainder, Verdict }
+import ./track { Mask }
 import ./units { never_tick, ticks_per_second }
 
 const shortest_layover = 300 * ticks_per_second
@@ -25,13 +26,19 @@ pub type Layovers {
   judge_at: Int = never_tick,
   remainders: Map<List<PlaceId>, Remainder> = Map(),  // By the layovers.
   held: Set<RouteId> = Set(),  // The routes that have been held back, as things stand.
-  // When the trains that are held back have to be answered again, even if nothing else happens.
+  // When the bookings, and the routes that are held back, next have to be judged again.
   pub readonly recall_at: Int = never_tick,
+  // The train that's first in the queue, if a booking has been put off since it has been.
+  put_off: TrainId? = none,
+  pub readonly overdue_at: Int = never_tick,
+  // It's overdue after this long, when any layover or hold that it was put off for has ended.
+  pub readonly grace: Int,
 }
 
 pub fn Layovers.new(network: Network) -> Layovers {
   Layovers {
     are_planned: network.routes.any(route => begins_layover(network, route)),
+    grace: (network.places.filter_map(place => place.dwell()).max() else 0) + longest_hold,
     position: Position.home(network),
     asking_since: List.filled(network.homes.size, never_tick),
   }
@@ -50,25 +57,21 @@ pub fn Layovers.trains_after(self, network: Network, route: Route) -> List<Train
   parked_after(network, @parked, route).map(place => network.places[place].train)
 }
 
-// Returns true if this ends a layover.
-pub fn Layovers.note_asking(edit self, train: TrainId, now: Int) -> Bool {
+pub fn Layovers.note_asking(edit self, train: TrainId, now: Int) {
   @asking_since[train] = now
-  at = @parked.find(@position.places[train]) else return false
+  at = @parked.find(@position.places[train]) else return
   _ = @parked.remove(at)
-  @judge_at = now
-  @held.clear()
-  true
+  (@judge_at, @recall_at) = (now, now)
 }
 
-// Any other route leaves the line as it was, since it would have been held back if it closed it.
+// A route that has been judged leaves the line as it was, unless it begins a layover.
 pub fn Layovers.note_given(edit self, network: Network, route: Route, now: Int) {
+  if begins_layover(network, route) or @is_overdue(now) { @judge_at = now }
+  if @put_off == route.train { (@put_off, @overdue_at) = (none, never_tick) }
   @position.play(network, route)
+  @parked = parked_after(network, @parked, route)
   @asking_since[route.train] = never_tick
-  @held.clear()
-  if begins_layover(network, route) {
-    @parked = parked_after(network, @parked, route)
-    @judge_at = now
-  }
+  @recall_at = now
 }
 
 pub fn Layovers.note_recall(edit self) {
@@ -76,31 +79,97 @@ pub fn Layovers.note_recall(edit self) {
   @held.clear()
 }
 
+pub fn Layovers.note_booking(edit self) { @held.clear() }
+
+// Notes that a booking has been refused or dropped while this train was first in the queue.
+pub fn Layovers.note_put_off(edit self, first: TrainId, now: Int) {
+  @put_off = first
+  @overdue_at = min(@overdue_at, now + @grace)
+}
+
+// Keeping the line open might leave the first train in the queue waiting for ever, so bookings
+// aren't judged until it has gone.
+pub fn Layovers.is_overdue(self, now: Int) -> Bool { now >= @overdue_at }
+
 // Returns true if the route has been held back, and nothing has changed since.
 pub inline fn Layovers.is_holding(self, id: RouteId) -> Bool { @are_planned and @held.has(id) }
 
-// Returns true if the route mustn't be given now. It has to be free, and safe from deadlock.
-pub fn Layovers.holds_back(edit self, network: Network, id: RouteId, now: Int) -> Bool {
+// Returns true if the route mustn't be given now, ahead of the bookings. It has to be free, and
+// safe from deadlock.
+pub fn Layovers.holds_back(
+  edit self,
+  network: Network,
+  id: RouteId,
+  bookings: [RouteId],
+  now: Int,
+) -> Bool {
   route = network.routes[id]
   is_own = begins_layover(network, route)
-  exempt_at = @asking_since[route.train] + longest_hold
-  if if is_own { now >= exempt_at } else { @parked.is_empty() } { return false }
-  if not @would_close(network, id, now) { return false }
+  if is_own and now >= @exempt_at(route.train) { return false }
+  if not is_own and @parked.is_empty() { return false }
+  moves: List<RouteId> = if @is_overdue(now) { [id] } else { [id] + bookings }
+  if not @would_close(network, moves, now) { return false }
   @held.add(id)
-  if is_own { @recall_at = min(@recall_at, exempt_at) }
+  if is_own { @recall_at = min(@recall_at, @exempt_at(route.train)) }
   true
 }
 
-// Returns true if the line is open and the route would close it, unless that's by a layover which
-// always would. A route that can't be shown to keep the line open is taken to close it.
-fn Layovers.would_close(edit self, network: Network, id: RouteId, now: Int) -> Bool {
+fn Layovers.exempt_at(self, train: TrainId) -> Int { @asking_since[train] + longest_hold }
+
+// Returns true if the bookings would close the line, whichever of them were given next. Their order
+// only matters if one begins a layover.
+pub fn Layovers.forbids(edit self, network: Network, bookings: [RouteId], now: Int) -> Bool {
+  if not bookings.any(id => begins_layover(network, network.routes[id])) {
+    return not bookings.is_empty() and @would_close(network, bookings, now)
+  }
+
+  var trains = Set<TrainId>(), booked = Mask.new()
+  for n, id in bookings {
+    route = network.routes[id]
+    may_be_next = not (trains.has(route.train) or booked.has_any(route.course.request.sections))
+    if may_be_next and @would_close(network, [id] + bookings[..n] + bookings[n + 1..], now) {
+      return true
+    }
+
+    trains.add(route.train)
+    booked.add_all(route.course.request.sections)
+  }
+
+  false
+}
+
+// Returns true if the line is open, and these moves would close it, other than by a layover that's
+// exempt. They're taken to unless they can be shown not to, or if they have to wait for a layover
+// to end. Only a layover can open a closed line, so it's judged just where one begins, and at the
+// end.
+fn Layovers.would_close(edit self, network: Network, moves: [RouteId], now: Int) -> Bool {
   if not @is_open(network, now) { return false }
-  route = network.routes[id]
-  var after = copy @position
-  after.play(network, route)
-  edit rest = remainder_of(edit @remainders, network, parked_after(network, @parked, route))
-  if not begins_layover(network, route) { return rest.judge_quickly(after) is not :open }
-  rest.judge(after) is not :open and not rest.is_always_closed_by(network, id, @position)
+  var position = copy @position, parked = copy @parked
+  for n, id in moves {
+    route = network.routes[id]
+    if parked.has(route.from) { return true }
+    if not begins_layover(network, route) {
+      position.play(network, route)
+      continue
+    }
+
+    if n > 0 and not @is_open_at(network, parked, position) { return true }
+    is_exempt = now >= @exempt_at(route.train)
+      and moves[..n].all(earlier => network.routes[earlier].train != route.train)
+    before = copy position
+    position.play(network, route)
+    parked = parked_after(network, parked, route)
+    edit rest = remainder_of(edit @remainders, network, parked)
+    if rest.judge(position) is :open { continue }
+    return not (is_exempt or rest.is_always_closed_by(network, id, before))
+  }
+
+  not @is_open_at(network, parked, position)
+}
+
+fn Layovers.is_open_at(edit self, network: Network, parked: [PlaceId], position: Position) -> Bool {
+  parked.is_empty()
+    or remainder_of(edit @remainders, network, parked).judge_quickly(position) is :open
 }
 
 // With no layovers it's open, since every route is safe from deadlock.

@@ -141,6 +141,17 @@ test "on any railway that's accepted, the rules hold and every train keeps runni
   expect_progress(edit railway, seconds: 600)
 }
 
+test "so does every train if some lay over" (seed: u64) {
+  set_time_limit(120s)
+  text = each(samples.random_plan(seed, max_stations: 6, max_trains: 5), samples.mill)
+  var railway = Railway.new(plan.parse(samples.with_layovers(text, seed))) catch _ {
+    expect Railway.new(plan.parse(samples.with_layovers(text, seed, unit: "s"))) fails _
+    return
+  }
+
+  expect_progress(edit railway, seconds: 3 * 3_600)
+}
+
 // Runs for this long twice over, and expects every train to make a stop each time. It looks at the
 // rules 3,000 times in each.
 fn expect_progress(edit railway: Railway, seconds: Int) {

@@ -145,14 +145,15 @@ pub fn random_plan(seed: u64, max_stations: Int, max_trains: Int) -> Text {
   text
 }
 
-// Makes some of a plan's stops into layovers, each in just one siding.
-pub fn with_layovers(text: Str, seed: u64) -> Text {
+// Makes some of a plan's stops into layovers, each in just one siding. If the unit is seconds, it's
+// the same plan with no layovers.
+pub fn with_layovers(text: Str, seed: u64, unit: Str = "m") -> Text {
   var rng = random.new(seed), lines = List<Text>()
   for line in text.lines() {
     var words: List<Text> = line.words().map(word => "{word}")
     if words.first() == "stop" and rng.chance(0.3) {
       words[1] = "{words[1].cut(',').0}"
-      words[2] = "{5 + rng.below(2) * rng.below(10)}m"
+      words[2] = "{5 + rng.below(2) * rng.below(10)}{unit}"
     }
 
     lines.push(words.join(" "))

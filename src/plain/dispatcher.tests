@@ -44,7 +44,7 @@ pub fn Dispatcher.new(plan: Plan, network: Network) -> Dispatcher {
 
 pub fn Dispatcher.ask(edit self, train: TrainId, now: Int) {
   @queue.push(Asker { train, since: now })
-  _ = @layovers.note_asking(train, now)
+  @layovers.note_asking(train, now)
   @has_news = true
 }
 
@@ -56,13 +56,18 @@ pub fn Dispatcher.release(edit self, train: TrainId, section: SectionId, occupie
 
 // Reserves a route for the first train in the queue that can have one.
 pub inline fn Dispatcher.grant(edit self, network: Network, occupied: Mask, now: Int) -> RouteId? {
-  if now >= @layovers.recall_at {
-    @layovers.note_recall()
-    @has_news = true
-  }
-
   if now >= @next_review { @review(network, now) }
+  if @layovers.are_planned and now >= @layovers.recall_at { @recall(network, now) }
   if @has_news { @serve_queue(network, occupied, now) } else { none }
+}
+
+fn Dispatcher.recall(edit self, network: Network, now: Int) {
+  @layovers.note_recall()
+  @has_news = true
+  if @layovers.is_overdue(now) or not @layovers.forbids(network, @bookings, now) { return }
+  if @queue.first() is some(first) { @layovers.note_put_off(first.train, now) }
+  @lookahead.take_back(network, @bookings)
+  @bookings.clear()
 }
 
 fn Dispatcher.serve_queue(edit self, network: Network, occupied: Mask, now: Int) -> RouteId? {
@@ -101,7 +106,7 @@ fn Dispatcher.choose_route(edit self, network: Network, train: TrainId, now: Int
       first_refusal = first_refusal else @layover_obstacle(network, id)
     } else if @lookahead.admit(network, id) is some(refusal) {
       first_refusal = first_refusal else obstacle_for(network, network.routes[id], refusal)
-    } else if @layovers.holds_back(network, id, now) {
+    } else if @layovers.holds_back(network, id, @bookings, now) {
       @lookahead.take_back(network, [id])
       first_refusal = first_refusal else @layover_obstacle(network, id)
     } else {
@@ -159,6 +164,13 @@ fn Dispatcher.review(edit self, network: Network, now: Int) {
     if waited < patience { return }
     clearing = @lookahead.clearing_for(network, asker.train)
     if @longest_stop(network, clearing.moves) > waited { continue }
+    is_overdue = asker.train == @queue[0].train and @layovers.is_overdue(now)
+    if not is_overdue and @layovers.forbids(network, clearing.moves, now) {
+      @layovers.note_put_off(@queue[0].train, now)
+      continue
+    }
+
+    @layovers.note_booking()
     @lookahead.admit_all(network, clearing)
     @bookings = clearing.moves
     @has_news = true
