@@ -78,6 +78,10 @@ test "railways with layovers agree" (seed: u64) {
   )
 }
 
+test "a railway on which ways past layovers are booked agrees" {
+  compare(samples.parked_circle(), 1_800)
+}
+
 test "railways on which the search for a clearing fails agree" {
   set_time_limit(120s)
   compare(each(samples.starving_oval(), samples.starving_circle()), 900)

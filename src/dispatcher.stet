@@ -9,7 +9,7 @@ part proofs/dispatcher
 import ./interlocking { Interlocking, Request }
 import ./layovers { Layovers }
 import ./logbook { Cause, Logbook, Obstacle }
-import ./lookahead { Lookahead }
+import ./lookahead { Clearing, Lookahead }
 import ./network { Network, PlaceId, Route, RouteId }
 import ./plan { Plan, TrainId }
 import ./track { Mask, SectionId }
@@ -550,25 +550,17 @@ fn Dispatcher.book(edit self, network: Network, now: Int) {
 
   claim @books_no_long_stop(network, now)
 
-  for position, asker in @queue {
+  for position in 0..@queue.size {
     invariant position == 0
       or not ((old self).is_review_due(now) and (old self).has_outwaited_stops(network, now))
 
     spec before = self
-    waited = now - asker.since
-    if waited < patience { return }
-    clearing = @lookahead.clearing_for(network, asker.train)
+    asker = copy @queue[position]
+    if now - asker.since < patience { return }
+    found = @find_clearing(network, asker, now)
     @unanswered = union(@unanswered, @refused)
     proof stays_alert(before, self, network)
-    if @has_longer_stop(network, clearing.moves, waited) { continue }
-    is_overdue = position == 0 and @layovers.is_overdue(now)
-    if @layovers.are_planned
-        and not is_overdue
-        and @layovers.forbids(network, clearing.moves, now) {
-      @layovers.note_put_off(@queue[0].train, now)
-      continue
-    }
-
+    clearing = found else continue
     @layovers.note_booking()
     @lookahead.admit_all(network, clearing)
     @bookings = clearing.moves
@@ -583,6 +575,32 @@ fn Dispatcher.book(edit self, network: Network, now: Int) {
     @has_news = true
     return
   }
+}
+
+// Returns moves that are worth booking for a train, and keep the line open. If the usual ones won't
+// do, there may be a way past the layovers.
+fn Dispatcher.find_clearing(edit self, network: Network, asker: Asker, now: Int) -> Clearing? {
+  waited = now - asker.since
+  first = @queue[0].train
+  usual = @lookahead.clearing_for(network, asker.train)
+  is_worthwhile = not @has_longer_stop(network, usual.moves, waited)
+  if not @layovers.are_planned {
+    return if is_worthwhile { usual } else { none }
+  }
+
+  if is_worthwhile and not @layovers.forbids(network, usual.moves, now) { return usual }
+
+  if @layovers.way_past(network, asker.train, now) is some(way)
+      and @lookahead.clearing_along(network, asker.train, way) is some(past)
+      and not @has_longer_stop(network, past.moves, waited)
+      and not @layovers.forbids(network, past.moves, now) {
+    return past
+  }
+
+  if not is_worthwhile { return none }
+  if asker.train == first and @layovers.is_overdue(now) { return usual }
+  @layovers.note_put_off(first, now)
+  none
 }
 
 // Returns true if a train may have to stop for longer than this before one of its moves. A train in

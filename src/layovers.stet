@@ -172,6 +172,12 @@ fn Layovers.is_open_at(edit self, network: Network, parked: [PlaceId], position:
     or remainder_of(edit @remainders, network, parked).judge_quickly(position) is :open
 }
 
+// Returns moves that let a train go on while the layovers last, if the line is open.
+pub fn Layovers.way_past(edit self, network: Network, train: TrainId, now: Int) -> List<RouteId>? {
+  if @parked.is_empty() or not @is_open(network, now) { return none }
+  remainder_of(edit @remainders, network, @parked).way_for(@position, train)
+}
+
 // With no layovers it's open, since every route is safe from deadlock.
 fn Layovers.is_open(edit self, network: Network, now: Int) -> Bool {
   if @parked.is_empty() { return true }

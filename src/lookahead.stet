@@ -121,6 +121,27 @@ pub fn Lookahead.clearing_for(edit self, network: Network, train: TrainId) -> Cl
   Clearing { moves, way_out }
 }
 
+// Makes a clearing of these moves, as far as the train's first, if that's safe from deadlock.
+pub fn Lookahead.clearing_along(
+  edit self,
+  network: Network,
+  train: TrainId,
+  way: [RouteId],
+) -> Clearing? {
+  claim if result is some(clearing) {
+    clearing.moves.last() is some(id)
+      and network.routes.get(id) is some(route)
+      and route.train == train
+  }
+
+  @search_count += 1
+  moves = way[..=first_move_by(network, way, train)]
+  var position = copy @position
+  for id in moves { position.play(network, network.routes[id]) }
+  :found(way_out) = @searcher.find(network, position, none, @max_steps) else return none
+  Clearing { moves, way_out }
+}
+
 // Returns moves to the haven that include one by the train, though a search found none. The way
 // that's known may have the others go round it for hours. So the haven moves to one that the trains
 // reach by taking turns, or failing that, the search gets more steps. The first time, a short known

@@ -29,6 +29,10 @@ test "any train can be cleared to go, however soon the searches give up" (seed: 
       is_admitted = lookahead.admit(network, id) is none
       expect lookahead.position.places[train]
         == if is_admitted { network.routes[id].to } else { before[train] }
+      if is_admitted and rng.chance(0.2) {
+        lookahead.take_back(network, [id])
+        expect lookahead.position.places == before
+      }
     }
 
     way_out = lookahead.way_out()

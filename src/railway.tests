@@ -216,6 +216,14 @@ test "the exhibition keeps running while the parcels train lays over in the town
   }
 }
 
+test "a way past the layovers is booked for a train that the others would keep waiting" {
+  var railway = Railway.new(plan.parse(samples.parked_circle()))
+  expect_progress(edit railway, seconds: 3_660)
+  for sheet in railway.logbook.timesheets(railway.layout.now) {
+    expect sheet.longest_wait < 5 * 6_000
+  }
+}
+
 test "on a tangle of track that's accepted, the rules hold and every train keeps running" (
   seed: u64,
 ) {

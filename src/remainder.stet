@@ -69,6 +69,14 @@ pub fn Remainder.judge_quickly(edit self, position: Position) -> Verdict {
   :open
 }
 
+// Returns moves to a haven that include one by the train, which makes it as early as it can.
+pub fn Remainder.way_for(edit self, position: Position, train: TrainId) -> List<RouteId>? {
+  if @judge_quickly(position) is not :open { return none }
+  edit searcher = @searcher else panic("an open line has a haven")
+  :found(moves) = searcher.find(@network, position, train, @max_steps) else return none
+  moves.map(id => @ids[id])
+}
+
 // Some train couldn't keep going even if it had the remainder to itself.
 fn Remainder.is_cut_off(self, position: Position) -> Bool {
   @running.any(train => @network.places[position.places[train]].routes.is_empty())

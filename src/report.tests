@@ -30,6 +30,11 @@ test "a train that gives way to a booking is told whose it is" {
   expect waits_after(samples.busy_crossings(), 600).contains("express had booked x")
 }
 
+test "a wait for a layover names every train that's on one, in the plan's order" {
+  expect waits_after(samples.parked_circle(), 600)
+    .contains("going on to main3 would have blocked the line during a layover by t0, t1\n")
+}
+
 test "only the worst places are explained" {
   text = waits_after(samples.branch_line, 3_600, count: 1)
   expect text.count("The longest was") == 1 and text.ends_with("more places, raise --waits.\n")

@@ -274,6 +274,33 @@ pub fn starving_circle() -> Text {
   text
 }
 
+// Two trains lay over in the loops of a circle. The usual way to let t2 go would close the line.
+pub fn parked_circle() -> Text {
+  var text = "siding main2 154cm w2 e2\n"
+  for n, length in [3, 3, 3, 2, 3] {
+    text.add("track line{n} {length}m e{n} w{(n + 1) % 5}\n")
+    if n == 2 { continue }
+    text.add("siding main{n} 154cm w{n}m e{n}m\nsiding loop{n} 2m w{n}l e{n}l\n")
+    for joint in ["w{n}", "e{n}"] {
+      text.add("switch at_{joint} 20cm {joint} {joint}m {joint}l throw 2s\n")
+    }
+  }
+
+  trains = [
+    (60, "w4l", "loop4,main4 0s reverse", "loop3 1h reverse"),
+    (40, "e2", "main2 0s", "loop1 1h"),
+    (20, "w4m", "main4,loop4 30s", "main1,loop1 0s"),
+    (50, "e1m", "main1,loop1 10s", "main2 0s"),
+    (30, "e0m", "main0,loop0 30s reverse", "main3,loop3 30s reverse"),
+  ]
+  for n, (speed, toward, home, away) in trains {
+    text.add("train t{n} 50cm speed {speed}cm/s accel 10cm/s2 brake 10cm/s2 toward {toward}\n")
+    text.add("stop {home}\nstop {away}\n")
+  }
+
+  text
+}
+
 // Puts two random plans side by side, with no track between them.
 pub fn two_railways(seed: u64) -> Text {
   var second = random_plan(seed +% 1, max_stations: 7, max_trains: 4)

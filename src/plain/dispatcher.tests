@@ -159,15 +159,22 @@ fn obstacle_for(network: Network, route: Route, refusal: Refusal) -> Obstacle {
 fn Dispatcher.review(edit self, network: Network, now: Int) {
   @next_review = now + review_interval
   if not @bookings.is_empty() { return }
-  for asker in @queue {
+  for asker in copy @queue {
     waited = now - asker.since
     if waited < patience { return }
-    clearing = @lookahead.clearing_for(network, asker.train)
-    if @longest_stop(network, clearing.moves) > waited { continue }
-    is_overdue = asker.train == @queue[0].train and @layovers.is_overdue(now)
-    if not is_overdue and @layovers.forbids(network, clearing.moves, now) {
-      @layovers.note_put_off(@queue[0].train, now)
-      continue
+    usual = @lookahead.clearing_for(network, asker.train)
+    var clearing = copy usual
+    if not @may_book(network, usual.moves, waited, now) {
+      if @layovers.way_past(network, asker.train, now) is some(way)
+          and @lookahead.clearing_along(network, asker.train, way) is some(past)
+          and @may_book(network, past.moves, waited, now) {
+        clearing = past
+      } else if @longest_stop(network, usual.moves) > waited {
+        continue
+      } else if asker.train != @queue[0].train or not @layovers.is_overdue(now) {
+        @layovers.note_put_off(@queue[0].train, now)
+        continue
+      }
     }
 
     @layovers.note_booking()
@@ -176,6 +183,16 @@ fn Dispatcher.review(edit self, network: Network, now: Int) {
     @has_news = true
     return
   }
+}
+
+fn Dispatcher.may_book(
+  edit self,
+  network: Network,
+  moves: [RouteId],
+  waited: Int,
+  now: Int,
+) -> Bool {
+  @longest_stop(network, moves) <= waited and not @layovers.forbids(network, moves, now)
 }
 
 // Returns the longest stop that a train may have to make before it wants one of these routes.

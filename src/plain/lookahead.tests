@@ -132,6 +132,24 @@ pub fn Lookahead.clearing_for(edit self, network: Network, train: TrainId) -> Cl
   Clearing { moves, way_out }
 }
 
+pub fn Lookahead.clearing_along(
+  edit self,
+  network: Network,
+  train: TrainId,
+  way: [RouteId],
+) -> Clearing? {
+  var position = copy @position, moves = List<RouteId>()
+  for id in way {
+    position.play(network, network.routes[id])
+    moves.push(id)
+    if network.routes[id].train == train { break }
+  }
+
+  goal = Goal { target: @haven.target, max_steps: @max_steps }
+  :found(way_out) = search.find(network, edit @traps, position, goal) else return none
+  Clearing { moves, way_out }
+}
+
 // Takes all of a clearing's routes. It has to have been found in this position.
 pub fn Lookahead.admit_all(edit self, network: Network, clearing: Clearing) {
   for id in clearing.moves { @position.play(network, network.routes[id]) }
