@@ -153,23 +153,40 @@ fn Layovers.would_close(edit self, network: Network, moves: [RouteId], now: Int)
       continue
     }
 
-    if n > 0 and not @is_open_at(network, parked, position) { return true }
+    if n > 0 {
+      verdict = @judge_quickly(network, parked, position)
+      if verdict is not :open { return @counts_as_closed(verdict, now) }
+    }
+
     is_exempt = now >= @exempt_at(route.train)
       and moves[..n].all(earlier => network.routes[earlier].train != route.train)
     before = copy position
     position.play(network, route)
     parked = parked_after(network, parked, route)
     edit rest = remainder_of(edit @remainders, network, parked)
-    if rest.judge(position) is :open { continue }
-    return not (is_exempt or rest.is_always_closed_by(network, id, before))
+    verdict = rest.judge(position)
+    if verdict is :open { continue }
+    return not (verdict is :unknown or is_exempt or rest.is_always_closed_by(network, id, before))
   }
 
-  not @is_open_at(network, parked, position)
+  @counts_as_closed(@judge_quickly(network, parked, position), now)
 }
 
-fn Layovers.is_open_at(edit self, network: Network, parked: [PlaceId], position: Position) -> Bool {
-  parked.is_empty()
-    or remainder_of(edit @remainders, network, parked).judge_quickly(position) is :open
+fn Layovers.judge_quickly(
+  edit self,
+  network: Network,
+  parked: [PlaceId],
+  position: Position,
+) -> Verdict {
+  if parked.is_empty() { return :open }
+  remainder_of(edit @remainders, network, parked).judge_quickly(position)
+}
+
+// Where trains only chase each other, searching is slow and holding them back does no good. So
+// routes aren't judged for a while.
+fn Layovers.counts_as_closed(edit self, verdict: Verdict, now: Int) -> Bool {
+  if verdict is :unknown { (@verdict, @judge_at) = (:unknown, now + retry_interval) }
+  verdict is :closed | :doubtful
 }
 
 // Returns moves that let a train go on while the layovers last, if the line is open.
@@ -183,7 +200,7 @@ fn Layovers.is_open(edit self, network: Network, now: Int) -> Bool {
   if @parked.is_empty() { return true }
   if now >= @judge_at {
     @verdict = remainder_of(edit @remainders, network, @parked).judge(@position)
-    @judge_at = if @verdict is :unknown { now + retry_interval } else { never_tick }
+    @judge_at = if @verdict is :open | :closed { never_tick } else { now + retry_interval }
   }
 
   @verdict is :open

@@ -75,6 +75,8 @@ inline fn QuickSearch.forget(edit self) {
   @parts_start.clear()
 }
 
+pub fn QuickSearch.has_traps(self) -> Bool { @board.has_traps() }
+
 // Returns a known trap that the route would complete.
 pub simd fn QuickSearch.trap_ahead(
   edit self,

@@ -16,7 +16,12 @@ const max_positions = 20_000
 // A search may take this many steps more than the railway has stages.
 const spare_steps = 1_000
 
-pub type Verdict = open | closed | unknown
+pub type Verdict =
+  | open
+  | closed
+  | doubtful  // The search couldn't tell, on a railway where it has met traps.
+  // It couldn't tell, but has met no trap. The trains just chase each other, as on a one-way oval.
+  | unknown
 
 pub type Remainder {
   parked: List<PlaceId>,
@@ -25,6 +30,7 @@ pub type Remainder {
   running: List<TrainId>,
   is_small: Bool,
   max_steps: Int,
+  has_traps: Bool = false,
   searcher: Searcher? = none,          // It's aimed at a haven.
   closed: Set<List<PlaceId>> = Set(),  // Positions that have been listed, and lead to no haven.
 }
@@ -51,7 +57,7 @@ pub fn Remainder.new(whole: Network, parked: [PlaceId]) -> Remainder {
 // Judges a position, and looks for a new haven if it can't get to the one that's known.
 pub fn Remainder.judge(edit self, position: Position) -> Verdict {
   verdict = @judge_quickly(position)
-  if verdict is :unknown { @settle_at(position) } else { verdict }
+  if verdict is :doubtful | :unknown { @settle_at(position) } else { verdict }
 }
 
 // On a large railway, this only tries the haven that's known.
@@ -60,10 +66,11 @@ pub fn Remainder.judge_quickly(edit self, position: Position) -> Verdict {
   if @is_cut_off(position) or @closed.has(position.places) { return :closed }
   if edit @searcher is some(searcher) {
     refusal = searcher.find_way_out(@network, position, @max_steps) else return :open
+    @has_traps |= searcher.has_traps()
     if refusal is :trap(_) { return :closed }
   }
 
-  if not @is_small { return :unknown }
+  if not @is_small { return @cannot_tell() }
   haven = @list_for_haven(position.places) else return :closed
   @aim(haven)
   :open
@@ -75,6 +82,10 @@ pub fn Remainder.way_for(edit self, position: Position, train: TrainId) -> List<
   edit searcher = @searcher else panic("an open line has a haven")
   :found(moves) = searcher.find(@network, position, train, @max_steps) else return none
   moves.map(id => @ids[id])
+}
+
+fn Remainder.cannot_tell(self) -> Verdict {
+  if @has_traps { :doubtful } else { :unknown }
 }
 
 // Some train couldn't keep going even if it had the remainder to itself.
@@ -93,10 +104,12 @@ fn Remainder.settle_at(edit self, position: Position) -> Verdict {
   searcher.aim(@network, position.places)
   for train in @running {
     if has_toured.has(train) { continue }
-    match searcher.find(@network, position, train, @max_steps) {
+    outcome = searcher.find(@network, position, train, @max_steps)
+    @has_traps |= searcher.has_traps()
+    match outcome {
       :found(tour) => has_toured.extend(tour.map(id => @network.routes[id].train))
       :trapped(_) => return :closed
-      :no_way | :out_of_steps => return :unknown
+      :no_way | :out_of_steps => return @cannot_tell()
     }
   }
 

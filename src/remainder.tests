@@ -52,7 +52,7 @@ fn compare(seed: u64, is_small: Bool, max_steps: Int) {
     match remainder.judge(position) {
       :open => expect is_open
       :closed => expect not is_open
-      :unknown => expect not is_small
+      :doubtful | :unknown => expect not is_small
     }
   }
 
@@ -69,4 +69,14 @@ test "on a small railway, it agrees with trying every position" (seed: u64) {
 test "without listing positions, it's right or says that it can't tell" (seed: u64) {
   set_time_limit(120s)
   compare(seed, is_small: false, max_steps: each(10, 1_000))
+}
+
+test "when it can't tell, it says whether it has met a trap" {
+  network = Network.new(plan.parse(samples.starving_oval()))
+  var remainder = Remainder.new(network, [network.homes[0]])
+  remainder.max_steps = 1
+  expect remainder.judge(Position.home(network)) == :unknown
+
+  remainder.has_traps = true
+  expect remainder.judge(Position.home(network)) == :doubtful
 }

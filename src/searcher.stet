@@ -30,6 +30,13 @@ pub fn Searcher.aim(edit self, network: Network, places: [PlaceId]) {
   if edit @engine is :quick(quick) { quick.aim(network, @target) }
 }
 
+pub fn Searcher.has_traps(self) -> Bool {
+  match @engine {
+    :quick(quick) => quick.has_traps()
+    :plain(traps, _) => not traps.is_empty()
+  }
+}
+
 // Returns a known trap that the route would complete.
 pub fn Searcher.trap_ahead(edit self, network: Network, position: Position, id: RouteId) -> Trap? {
   match edit @engine {

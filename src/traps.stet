@@ -23,6 +23,8 @@ pub fn Traps.new(network: Network) -> Traps {
   Traps { by_place: List.filled(network.places.size, []) }
 }
 
+pub fn Traps.is_empty(self) -> Bool { @by_place.all(traps => traps.is_empty()) }
+
 // Returns a known trap that the route would complete.
 pub fn Traps.ahead(self, network: Network, position: Position, route: Route) -> read Trap? {
   @by_place[route.to].first_where(trap => {
