@@ -470,12 +470,18 @@ spec fn Dispatcher.is_clearing_for_first(self, network: Network) -> Bool {
     and is_for(network, id, first.train)
 }
 
-// No booked move comes after a stop that's still to be made, and is longer than any train has
-// waited.
-spec fn Dispatcher.books_no_long_stop(self, network: Network, now: Int) -> Bool {
-  every n, id in @bookings {
+// A booking has been put off for a layover, which can't go on for longer than the grace.
+spec fn Dispatcher.has_put_off(self, earlier: Dispatcher, now: Int) -> Bool {
+  earlier.layovers.are_planned
+    and now < earlier.layovers.overdue_at
+    and @layovers.overdue_at <= now + earlier.layovers.grace
+}
+
+// No move comes after a stop that's still to be made, and is longer than any train has waited.
+spec fn Dispatcher.needs_no_long_stop(self, network: Network, moves: [RouteId], now: Int) -> Bool {
+  every n, id in moves {
     network.routes.get(id) is some(route)
-      and ((@is_queued(route.train) and turn_of(network, @bookings, route.train) == n)
+      and ((@is_queued(route.train) and turn_of(network, moves, route.train) == n)
         or any asker in @queue {
           (network.places[route.from].dwell() else 0) <= now - asker.since
         })
@@ -500,7 +506,12 @@ pub inline fn Dispatcher.recall(edit self, network: Network, now: Int) {
   proved require @is_alert(network)
   claim @is_alert(network) and @queue == old @queue
 
-  if now < @layovers.recall_at { return }
+  // Bookings are dropped all together, and never once the first train in the queue is overdue.
+  claim @bookings == old @bookings
+    or (@bookings.is_empty() and (@queue.is_empty() or @has_put_off(old self, now)))
+  claim @layovers.overdue_at <= old @layovers.overdue_at
+
+  if not @layovers.are_planned or now < @layovers.recall_at { return }
   @layovers.note_recall()
   @unanswered = union(@unanswered, @refused)
   @has_news = true
@@ -513,6 +524,8 @@ pub inline fn Dispatcher.recall(edit self, network: Network, now: Int) {
 fn Dispatcher.drop_bookings(edit self, network: Network, now: Int) {
   proved require @is_alert(network)
   claim @is_alert(network) and @queue == old @queue and @bookings.is_empty()
+  claim @layovers.overdue_at <= old @layovers.overdue_at
+  claim @queue.is_empty() or @layovers.overdue_at <= now + old @layovers.grace
 
   if @queue.first() is some(first) { @layovers.note_put_off(first.train, now) }
   @lookahead.take_back(network, @bookings)
@@ -528,13 +541,15 @@ pub inline fn Dispatcher.review(edit self, network: Network, now: Int) {
   proved require @is_alert(network)
   claim @is_alert(network) and @queue == old @queue
 
-  // The train that has waited longest gets its turn, and no booking is added to or replaced.
+  // The train that has waited longest gets its turn, or a deadline for it that's never moved back.
+  // No booking is added to or replaced.
   claim if (old self).is_review_due(now) and (old self).has_outwaited_stops(network, now) {
-    @is_clearing_for_first(network)
+    @is_clearing_for_first(network) or @has_put_off(old self, now)
   }
 
+  claim @layovers.overdue_at <= old @layovers.overdue_at
   claim (old @bookings).is_empty() or @bookings == old @bookings
-  claim if (old @bookings).is_empty() { @books_no_long_stop(network, now) }
+  claim if (old @bookings).is_empty() { @needs_no_long_stop(network, @bookings, now) }
 
   if now % review_interval == 0 and @bookings.is_empty() { @book(network, now) }
 }
@@ -545,14 +560,16 @@ fn Dispatcher.book(edit self, network: Network, now: Int) {
   proved require @is_alert(network) and @bookings.is_empty()
   claim @is_alert(network) and @queue == old @queue
   claim if (old self).is_review_due(now) and (old self).has_outwaited_stops(network, now) {
-    @is_clearing_for_first(network)
+    @is_clearing_for_first(network) or @has_put_off(old self, now)
   }
 
-  claim @books_no_long_stop(network, now)
+  claim @layovers.overdue_at <= old @layovers.overdue_at
+  claim @needs_no_long_stop(network, @bookings, now)
 
   for position in 0..@queue.size {
     invariant position == 0
       or not ((old self).is_review_due(now) and (old self).has_outwaited_stops(network, now))
+      or @has_put_off(old self, now)
 
     spec before = self
     asker = copy @queue[position]
@@ -580,6 +597,16 @@ fn Dispatcher.book(edit self, network: Network, now: Int) {
 // Returns moves that are worth booking for a train, and keep the line open. If the usual ones won't
 // do, there may be a way past the layovers.
 fn Dispatcher.find_clearing(edit self, network: Network, asker: Asker, now: Int) -> Clearing? {
+  proved require @queue.has(asker)
+  claim @layovers.overdue_at <= old @layovers.overdue_at
+  claim match result {
+    none =>
+      asker != @queue[0] or not @has_outwaited_stops(network, now) or @has_put_off(old self, now)
+    some(clearing) => @needs_no_long_stop(network, clearing.moves, now)
+      and clearing.moves.last() is some(id)
+      and is_for(network, id, asker.train)
+  }
+
   waited = now - asker.since
   first = @queue[0].train
   usual = @lookahead.clearing_for(network, asker.train)

@@ -103,6 +103,15 @@ pub fn Layovers.holds_back(
   bookings: [RouteId],
   now: Int,
 ) -> Bool {
+  // Some train is on a layover, or would be. If that's this one, it has waited under 5 minutes.
+  claim if result {
+    if (network.places[network.routes[id].to].dwell() else 0) >= 30_000 {
+      now - old @asking_since[network.routes[id].train] < 30_000
+    } else {
+      not (old @parked).is_empty()
+    }
+  }
+
   route = network.routes[id]
   is_own = begins_layover(network, route)
   if is_own and now >= @exempt_at(route.train) { return false }
