@@ -500,15 +500,19 @@ pub inline fn Dispatcher.next_review(self, now: Int) -> Int {
   min(recall_at, max(@queue[0].since + patience, now + 1).round_up(review_interval))
 }
 
-// Has the trains that are held back for a layover answered again, if it's time to, and drops the
-// bookings if they would now close the line. This has to come before each grant.
+// Has the trains that are held back for a layover answered again, if it's time to. If the bookings
+// would now close the line, it replaces them before any train can take the track that they kept
+// clear. This has to come before each grant.
 pub inline fn Dispatcher.recall(edit self, network: Network, now: Int) {
   proved require @is_alert(network)
   claim @is_alert(network) and @queue == old @queue
 
-  // Bookings are dropped all together, and never once the first train in the queue is overdue.
-  claim @bookings == old @bookings
-    or (@bookings.is_empty() and (@queue.is_empty() or @has_put_off(old self, now)))
+  // Bookings are never dropped once the first train in the queue is overdue.
+  claim if @bookings != old @bookings {
+    (@queue.is_empty() or @has_put_off(old self, now))
+      and @needs_no_long_stop(network, @bookings, now)
+  }
+
   claim @layovers.overdue_at <= old @layovers.overdue_at
 
   if not @layovers.are_planned or now < @layovers.recall_at { return }
@@ -518,6 +522,7 @@ pub inline fn Dispatcher.recall(edit self, network: Network, now: Int) {
   proof stays_alert(old self, self, network)
   if not @layovers.is_overdue(now) and @layovers.forbids(network, @bookings, now) {
     @drop_bookings(network, now)
+    @book(network, now)
   }
 }
 

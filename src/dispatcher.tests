@@ -94,18 +94,22 @@ fn Trial.new(seed: u64) -> Trial {
       else => samples.random_plan(plan_seed, max_stations: 4, max_trains: 4)
     }
 
-    parsed = plan.parse(samples.with_layovers(text, plan_seed)) catch _ { continue }
-    network = Network.new(parsed) catch _ { continue }
-    count = network.homes.size
-    return Trial {
-      dispatcher: Dispatcher.new(parsed, network) catch _ { continue },
-      logbook: Logbook.new(network.starts().map(start => start.section), 6_000, 5),
-      line: Line { places: network.homes, on_layover: List.filled(count, false) },
-      network,
-      rng,
-      arrivals: List.filled(count, 0),
-      requests: List.filled(count, 0),
-    }
+    return Trial.of(samples.with_layovers(text, plan_seed), rng) catch _ { continue }
+  }
+}
+
+fn Trial.of(text: Str, rng: Rng) -> Trial {
+  parsed = plan.parse(text)
+  network = Network.new(parsed)
+  count = network.homes.size
+  Trial {
+    dispatcher: Dispatcher.new(parsed, network),
+    logbook: Logbook.new(network.starts().map(start => start.section), 6_000, 5),
+    line: Line { places: network.homes, on_layover: List.filled(count, false) },
+    network,
+    rng,
+    arrivals: List.filled(count, 0),
+    requests: List.filled(count, 0),
   }
 }
 
@@ -175,4 +179,34 @@ test "a route is held back for a layover just when the rules say so" (seed: u64)
   set_time_limit(120s)
   var trial = Trial.new(seed)
   for _ in 0..3_600 { trial.run_a_second() }
+}
+
+// When a layover in the middle station ends, the way that was booked for `through` can't be kept.
+// Unless another is booked at once, the shuttle takes the wrong road and then parks again.
+test "bookings that are dropped are replaced before another train can get in the way" {
+  set_time_limit(120s)
+  text = """
+    siding west 2m - a
+    switch b 20cm a b1 b2 throw 1s
+    siding main 2m b1 c1
+    siding loop 2m b2 c2
+    switch c 20cm d c1 c2 throw 1s
+    switch d 20cm d d1 d2 throw 1s
+    siding east_1 2m d1 -
+    siding east_2 2m d2 -
+    train shuttle 50cm {samples.motor}
+    stop loop 14m reverse
+    stop east_1,east_2 1s reverse
+    train through 50cm {samples.motor}
+    stop west 5m reverse
+    stop east_1 7s reverse
+    train other 50cm {samples.motor}
+    stop east_1,east_2 3s reverse
+    stop main 10m reverse
+    """
+  var trial = Trial.of(text, random.new(u64(each(0..4))))
+  for _ in 0..4 * 3_600 {
+    trial.run_a_second()
+    expect not trial.dispatcher.layovers.is_overdue(trial.now)
+  }
 }

@@ -68,6 +68,7 @@ fn Dispatcher.recall(edit self, network: Network, now: Int) {
   if @queue.first() is some(first) { @layovers.note_put_off(first.train, now) }
   @lookahead.take_back(network, @bookings)
   @bookings.clear()
+  @book(network, now)
 }
 
 fn Dispatcher.serve_queue(edit self, network: Network, occupied: Mask, now: Int) -> RouteId? {
@@ -154,11 +155,14 @@ fn obstacle_for(network: Network, route: Route, refusal: Refusal) -> Obstacle {
   Obstacle { cause, section: network.places[route.to].siding() }
 }
 
-// Books a way for the train that has waited longest, if it's out of patience. Booked track stands
-// idle while the trains in the booking make their stops, so that has to be worth it too.
 fn Dispatcher.review(edit self, network: Network, now: Int) {
   @next_review = now + review_interval
-  if not @bookings.is_empty() { return }
+  if @bookings.is_empty() { @book(network, now) }
+}
+
+// Books a way for the train that has waited longest, if it's out of patience. Booked track stands
+// idle while the trains in the booking make their stops, so that has to be worth it too.
+fn Dispatcher.book(edit self, network: Network, now: Int) {
   for asker in copy @queue {
     waited = now - asker.since
     if waited < patience { return }
