@@ -78,8 +78,10 @@ test "railways with layovers agree" (seed: u64) {
   )
 }
 
-test "a railway on which ways past layovers are booked agrees" {
+test "railways on which bookings are put off for layovers agree" {
+  set_time_limit(120s)
   compare(samples.parked_circle(), 1_800)
+  compare(samples.restless_circle, 3_600)
 }
 
 test "railways on which the search for a clearing fails agree" {

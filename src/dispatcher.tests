@@ -138,11 +138,12 @@ fn Trial.run_a_second(edit self) {
 
   was_booked = not @dispatcher.bookings.is_empty()
   @dispatcher.review(@network, @now)
-  if not was_booked { @expect_bookings_allowed() }
+  if not was_booked and not @is_last_resort() { @expect_bookings_allowed() }
   loop {
     @dispatcher.recall(@network, @now)
+    excused: List<RouteId> = if @is_last_resort() { copy @dispatcher.bookings } else { [] }
     id = @dispatcher.grant(@network, Mask.new(), @now, edit @logbook) else break
-    expect not @is_forbidden(@line, id)
+    expect excused.has(id) or not @is_forbidden(@line, id)
     route = @network.routes[id]
     @line = @line.after(@network, route)
     @arrivals[route.train] = @now + 100 * @rng.between(1, 60)
@@ -151,6 +152,14 @@ fn Trial.run_a_second(edit self) {
 
   if @dispatcher.bookings.is_empty() { @expect_no_idle_wait() }
   @now += 100
+}
+
+// A train mustn't wait for ever, so in the end its bookings may close the line.
+fn Trial.is_last_resort(self) -> Bool {
+  if not @dispatcher.layovers.is_overdue(@now) { return false }
+  waited = @now - @dispatcher.queue[0].since
+  expect @network.places.all(place => waited >= (place.dwell() else 0) + 30_000)
+  true
 }
 
 // The booked routes keep the line open, as far as any that's allowed to close it.
@@ -209,4 +218,15 @@ test "bookings that are dropped are replaced before another train can get in the
     trial.run_a_second()
     expect not trial.dispatcher.layovers.is_overdue(trial.now)
   }
+}
+
+test "only a last resort's bookings close the line" {
+  set_time_limit(120s)
+  var trial = Trial.of(samples.restless_circle, random.new(u64(each(0..4)))), last_resorts = 0
+  for _ in 0..2 * 3_600 {
+    trial.run_a_second()
+    last_resorts += Int(trial.is_last_resort())
+  }
+
+  expect last_resorts > 0
 }

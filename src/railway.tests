@@ -224,6 +224,16 @@ test "a way past the layovers is booked for a train that the others would keep w
   }
 }
 
+test "a train that would be held back for ever by one layover after another goes in the end" {
+  set_time_limit(120s)
+  var railway = Railway.new(plan.parse(samples.restless_circle))
+  railway.run_until(6 * 360_000)
+  railway.check_live()
+  for sheet in railway.logbook.timesheets(railway.layout.now) {
+    expect sheet.longest_wait < 30 * 6_000
+  }
+}
+
 test "on a tangle of track that's accepted, the rules hold and every train keeps running" (
   seed: u64,
 ) {

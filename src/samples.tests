@@ -398,3 +398,30 @@ pub fn tangle(edit rng: Rng) -> Text {
 fn take_joints(edit joints: List<Text>, count: Int) -> Text {
   joints.split_off(joints.size - count).join(" ")
 }
+
+// The bookings that t0 needs always come to close the line, since t2 keeps laying over.
+pub const restless_circle = """
+  siding main0 154cm w0 e0
+  track line0 255cm e0 w1
+  siding main1 154cm w1m e1m
+  siding loop1 200cm w1l e1l
+  switch at_w1 20cm w1 w1m w1l throw 0s
+  switch at_e1 20cm e1 e1m e1l throw 1s
+  track line1 30cm e1 w2
+  siding main2 154cm w2m e2m
+  siding loop2 200cm w2l e2l
+  switch at_w2 20cm w2 w2m w2l throw 5s
+  switch at_e2 20cm e2 e2m e2l throw 1s
+  track line2 131cm e2 w3
+  siding main3 154cm w3 e3
+  track line3 17cm e3 w0
+  train t0 150cm speed 51cm/s accel 38cm/s2 brake 26cm/s2 toward w2m
+  stop main2 18s
+  stop main0 5m
+  train t1 150cm speed 85cm/s accel 13cm/s2 brake 31cm/s2 toward e3
+  stop main3 8s
+  stop main0 4s
+  train t2 50cm speed 42cm/s accel 39cm/s2 brake 29cm/s2 toward e1m
+  stop main1 5m
+  stop main2,loop2 8s
+  """
