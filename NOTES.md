@@ -1,6 +1,9 @@
 # Notes
 
 ## Open questions
+- Keeping the line open can leave a train waiting for ever, when one layover follows another. Rule 6
+  then outranks rule 7, by the last resort below. It may close the line though cleverer bookings
+  wouldn't have had to. Is that acceptable, and is its deadline right?
 - A stop may name several sidings, and each route to a layover is judged by itself. So a train takes
   its first choice if a layover there would close the line wherever the others got to, even though
   one in its second choice wouldn't. Should it prefer the second?
@@ -26,6 +29,12 @@
 - A train isn't held back from its own layover once it has been asking for 5 minutes, or if the layover
   would close the line wherever the others got to first. That means while the train stands where it
   is, and those on layovers stay at their stops.
+- Bookings that would close the line, or would have to wait for a layover to end while it's open, aren't
+  made. A way past the layovers is booked instead, if one is found. Bookings that come to do so, because
+  a layover has begun or ended, are dropped and replaced.
+- The last resort: once a booking has been put off or dropped like that, the first train in the queue
+  has a deadline, which is the plan's longest stop and 5 minutes later. If it's still waiting then,
+  bookings are made and kept without regard to layovers until it has gone.
 - Where the search can't tell within the limit that README.md gives, a route may be given or held back.
 - Such a wait is explained as "going on to halt would have blocked the line during a layover by goods".
   That names every train that's on a layover or would begin one by the route, in the plan's order. A
