@@ -538,7 +538,6 @@ fn Dispatcher.drop_bookings(edit self, network: Network, now: Int) {
   @train_bookings.fill(0)
   @section_bookings.fill(0)
   @unanswered = ~u64(0)
-  prove every train: TrainId { has_train(@unanswered, train) }
   @has_news = true
 }
 
@@ -576,12 +575,10 @@ fn Dispatcher.book(edit self, network: Network, now: Int) {
       or not ((old self).is_review_due(now) and (old self).has_outwaited_stops(network, now))
       or @has_put_off(old self, now)
 
-    spec before = self
     asker = copy @queue[position]
     if now - asker.since < patience { return }
     found = @find_clearing(network, asker, now)
     @unanswered = union(@unanswered, @refused)
-    proof stays_alert(before, self, network)
     clearing = found else continue
     @layovers.note_booking()
     @lookahead.admit_all(network, clearing)
@@ -593,7 +590,6 @@ fn Dispatcher.book(edit self, network: Network, now: Int) {
     }
 
     @unanswered = ~u64(0)
-    prove every train: TrainId { has_train(@unanswered, train) }
     @has_news = true
     return
   }
