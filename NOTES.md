@@ -1,22 +1,38 @@
 # Notes
 
 ## Open questions
-- Keeping the line open can leave a train waiting for ever, when one layover follows another. Rule 6
-  then outranks rule 7, by the last resort below. It may close the line though cleverer bookings
-  wouldn't have had to. Is that acceptable, and is its deadline right?
-- A stop may name several sidings, and each route to a layover is judged by itself. So a train takes
-  its first choice if a layover there would close the line wherever the others got to, even though
-  one in its second choice wouldn't. Should it prefer the second?
+- A train is only held back for another siding of its stop when it asks for the route to the layover
+  itself. If the ways to the two sidings part earlier, with a siding between, it isn't steered there,
+  and it isn't held back once the other siding is out of its reach. Should it be steered?
 
 ## Rules that must always hold
 1. No section is reserved for two trains.
 2. A switch never moves until the last car has cleared it.
-3. A train never goes too fast to stop within its reservation.
+3. A train never goes too fast to stop within its reservation, whatever the speed limits.
 4. A train never waits in a siding too short for it, or anywhere but a siding.
 5. Opposing trains never meet on single track, and trains never lock each other in.
 6. No train is left waiting for ever while others run, whether it lays over or not.
 7. While the other trains could all keep running past a layover, no route is given that stops them,
    but for the exceptions and the limit below.
+8. No part of a train is ever in a section faster than the speed limit that applies to it there.
+9. A plan that runs without its speed limits runs with them.
+
+## Speed limits
+- A limit binds a train in every tick in which any part of it is in the section, however briefly. That
+  includes a siding that it starts or reverses in. A front that's exactly at the joint hasn't entered,
+  and a last car that's exactly at the joint hasn't left. Otherwise a train goes as fast as it safely
+  can, and brakes at the last moment at its usual rate.
+- A limit without `for` also applies to the trains below it in the plan.
+- Limits don't change where a train asks for its next route, which is worked out from its own speed.
+- A way's time is its length at the train's own speed, plus, for each limited section, the extra time
+  that the limit takes over that section's length and the train's length together. Times are compared
+  exactly, and of two equal ones the shorter way comes first. Beyond the next siding, only ways
+  without a detour are counted.
+- Limits don't change which routes are allowed or what counts as a detour. Those go by length.
+- A section *holds* a train in each tick in which its limit binds the train and the train goes at
+  exactly that limit, below its own speed. Several sections may hold it at once. The report sums the
+  time over the trains, names them in the plan's order, and leaves out sections under a second. The
+  longest comes first, and equal printed times go in the plan's order.
 
 ## Layovers
 - A *layover* is a stop of 5 minutes or more. It counts from when its train is given the route to it,
@@ -29,6 +45,9 @@
 - A train isn't held back from its own layover once it has been asking for 5 minutes, or if the layover
   would close the line wherever the others got to first. That means while the train stands where it
   is, and those on layovers stay at their stops.
+- But for those 5 minutes it's held back even from such a layover, if one in another siding of that
+  stop wouldn't close the line wherever the others got to. That may be a siding that it can only get to
+  by way of others.
 - Bookings that would close the line, or would have to wait for a layover to end while it's open, aren't
   made. A way past the layovers is booked instead, if one is found. Bookings that come to do so, because
   a layover has begun or ended, are dropped and replaced.
@@ -55,7 +74,7 @@
   a crowded one-way line fair. Where that would end in a jam, as on single track, it gets the better of
   a way that's already known and, if that's long, one from a longer search. If no other way is found
   to keep the trains running, they take turns from the start.
-- A train takes the shortest way back to its starting siding that's open, but would rather go farther
+- A train takes the quickest way back to its starting siding that's open, but would rather go farther
   than run through a siding that's too short for it. It never goes where it has no way back to its
   start, facing the same way.
 - A detour is a route that neither makes a call nor brings a train nearer its start. It's the last
