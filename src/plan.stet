@@ -1,8 +1,8 @@
 // Reads a plan file, which has the track, the trains and their itineraries. README.md has its
 // format.
 import ./motion { Motor }
-import ./track { End, EndId, Kind, Section, SectionId, Track }
-import ./units { Delay, Length, Measure, Rate }
+import ./track { End, EndId, Kind, Limit, Section, SectionId, Track }
+import ./units { Delay, Length, Measure, Rate, Speed }
 
 pub type TrainId = Size
 
@@ -69,6 +69,10 @@ fn Reader.read_line(edit self, words: [Str]) {
     ["via", sidings] => @add_call(sidings, :pass)
     ["stop", sidings, dwell] => @add_call(sidings, :stop(@delay(dwell)))
     ["stop", sidings, dwell, "reverse"] => @add_call(sidings, :stop_and_reverse(@delay(dwell)))
+    ["limit", sections, speed] => @add_limit(sections, speed, false, none)
+    ["limit", sections, speed, "branch"] => @add_limit(sections, speed, true, none)
+    ["limit", sections, speed, "for", trains] => @add_limit(sections, speed, false, trains)
+    ["limit", sections, speed, "branch", "for", trains] => @add_limit(sections, speed, true, trains)
     [keyword, ..] => fail @mistake("expected {form_of(keyword)}")
   }
 }
@@ -81,7 +85,8 @@ table form_of(keyword: Str) -> Str {
   "train"    => "train NAME LENGTH speed SPEED accel RATE brake RATE [toward JOINT]"
   "via"      => "via SIDING[,SIDING...]"
   "stop"     => "stop SIDING[,SIDING...] TIME [reverse]"
-  else       => "track, siding, switch, crossing, train, stop or via"
+  "limit"    => "limit SECTION[,SECTION...] SPEED [branch] [for TRAIN[,TRAIN...]]"
+  else       => "track, siding, switch, crossing, train, stop, via or limit"
 }
 
 fn Reader.add_section(
@@ -136,12 +141,34 @@ fn Reader.add_call(edit self, names: Str, action: Action) {
   if @trains.is_empty() { fail @mistake("an itinerary has to follow its train") }
   var sidings = List<SectionId>()
   for name in names.split(',') {
-    id = @section_ids.get(name) else fail @mistake("no section above is called \"{name}\"")
+    id = @section_id(name)
     if @sections[id].kind is not :siding { fail @mistake("{name} isn't a siding") }
     sidings.push_unique(id)
   }
 
   @trains[@trains.size - 1].calls.push(Call { line: @line, sidings, action })
+}
+
+fn Reader.add_limit(edit self, sections: Str, speed: Str, is_branch_only: Bool, trains: Str?) {
+  var limit = Limit { speed: @speed(speed), is_branch_only, trains: none }
+  if trains is some(names) { limit.trains = names.split(',').map(name => @train_id(name)) }
+  for name in sections.split(',') {
+    id = @section_id(name)
+    if is_branch_only and @sections[id].kind is not :switch(_) {
+      fail @mistake("{name} isn't a switch, so it has no branch")
+    }
+
+    @sections[id].limits.push(limit)
+  }
+}
+
+fn Reader.section_id(self, name: Str) -> SectionId {
+  @section_ids.get(name) else fail @mistake("no section above is called \"{name}\"")
+}
+
+fn Reader.train_id(self, name: Str) -> TrainId {
+  @trains.find_where(train => train.name == name)
+    else fail @mistake("no train above is called \"{name}\"")
 }
 
 fn Reader.finish(self) -> Plan {
@@ -172,9 +199,13 @@ fn Reader.check_name(self, name: Str) {
 }
 
 fn Reader.motor(self, speed: Str, acceleration: Str, braking: Str) -> Motor {
-  top_speed = @quantity(speed, :speed)
-  if not 10 <= top_speed <= 1_000_000 { fail @bad_quantity(speed, :speed) }
-  Motor { top_speed, acceleration: @rate(acceleration), braking: @rate(braking) }
+  Motor { top_speed: @speed(speed), acceleration: @rate(acceleration), braking: @rate(braking) }
+}
+
+fn Reader.speed(self, word: Str) -> Speed {
+  speed = @quantity(word, :speed)
+  if not 10 <= speed <= 1_000_000 { fail @bad_quantity(word, :speed) }
+  speed
 }
 
 fn Reader.length(self, word: Str) -> Length {

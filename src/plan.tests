@@ -47,7 +47,7 @@ test "each mistake is reported with its line" {
   expect mistake_in("") == "1: the plan has no trains"
   expect mistake_in("via one") == "1: an itinerary has to follow its train"
   expect mistake_with("track", "rail")
-    == "5: expected track, siding, switch, crossing, train, stop or via"
+    == "5: expected track, siding, switch, crossing, train, stop, via or limit"
   expect mistake_with("3m c d", "3m c") == "5: expected track NAME LENGTH JOINT JOINT [oneway]"
   expect mistake_with("3m", "0m")
     == "5: expected a length from 1mm to 10000m, such as 120cm, not 0m"
@@ -69,4 +69,49 @@ test "each train needs a name of its own, and an itinerary" {
   expect mistake_in(second) == "11: goods has no itinerary"
   expect mistake_in(second.replace("goods", "railcar"))
     == "11: there's already a train called railcar"
+}
+
+// Returns how fast the railcar, and a train that comes after the limits, may go over the points.
+fn speeds_with(limits: Str, entry: EndId, exit: EndId) -> List<Int> {
+  goods = "train goods 1m speed 30cm/s accel 5cm/s2 brake 8cm/s2\nvia halt"
+  parsed = parse("{sample}\n{limits}\n{goods}")
+  way = Passage { section: 2, entry, exit }
+  List.filled_by(2, id => parsed.track.speed_through(way, id, parsed.trains[id].motor.top_speed))
+}
+
+test "the lowest limit that applies counts, either way" {
+  (from, to) = each((0, 1), (1, 0), (0, 2), (2, 0))
+  expect speeds_with("limit line 1cm/s", from, to) == [4_000, 3_000]
+  expect speeds_with("limit line,points 35cm/s", from, to) == [3_500, 3_000]
+  expect speeds_with("limit points 9cm/s for railcar\nlimit points 25cm/s", from, to)
+    == [900, 2_500]
+}
+
+test "a limit on a branch doesn't apply to the straight leg" {
+  limits = "limit points 20cm/s branch\nlimit points 10cm/s branch for railcar"
+  expect speeds_with(limits, 0, 2) == [1_000, 2_000] and speeds_with(limits, 2, 0) == [1_000, 2_000]
+  expect speeds_with(limits, 0, 1) == [4_000, 3_000] and speeds_with(limits, 1, 0) == [4_000, 3_000]
+}
+
+test "a limit may stand in the middle of an itinerary" {
+  expect parse(sample.replace("via halt", "limit halt 1cm/s\nvia halt")).trains[0].calls.size == 2
+}
+
+fn mistake_after(line: Str) -> Text { mistake_in("{sample}\n{line}") }
+
+test "a mistake in a limit names the section, the train or the speed" {
+  expect mistake_after("limit line,curve 1cm/s") == "11: no section above is called \"curve\""
+  expect mistake_after("limit line 1cm/s for railcar,goods")
+    == "11: no train above is called \"goods\""
+  expect mistake_with("train railcar", "limit line 1cm/s for railcar\ntrain railcar")
+    == "8: no train above is called \"railcar\""
+  expect mistake_after("limit points,line 1cm/s branch")
+    == "11: line isn't a switch, so it has no branch"
+
+  speed = each("0cm/s", "0.9mm/s", "101m/s", "5cm")
+  expect mistake_after("limit line {speed}")
+    == "11: expected a speed from 1mm/s to 100m/s, such as 40cm/s, not {speed}"
+  expect mistake_after("limit line 1mm/s\nlimit line 100m/s") == "none"
+  expect mistake_after(each("limit line", "limit points 1cm/s for railcar branch"))
+    == "11: expected limit SECTION[,SECTION...] SPEED [branch] [for TRAIN[,TRAIN...]]"
 }

@@ -1,6 +1,7 @@
 // The track plan: sections, and how their ends are joined.
 import bitset { BitSet }
-import ./units { Delay, Length }
+import ./plan { TrainId }
+import ./units { Delay, Length, Speed }
 
 pub type SectionId = Size
 
@@ -17,6 +18,13 @@ pub type Kind = track | siding | switch(throw_time: Delay) | crossing
 
 pub data End { section: SectionId, end: EndId }
 
+// A speed limit, which is the same in both directions.
+pub data Limit {
+  speed: Speed,
+  is_branch_only: Bool,
+  trains: List<TrainId>?,  // The trains that it's for, unless it's for them all.
+} where speed >= 10
+
 pub data Section {
   name: Text,
   kind: Kind,
@@ -24,6 +32,7 @@ pub data Section {
   is_one_way: Bool,       // Trains may only go from the first end to the second.
   joints: List<Text>,     // The name of the rail joint at each end.
   neighbors: List<End?>,  // What each end is joined to, or none at a buffer stop.
+  limits: List<Limit> = [],
 }
 
 // One way through a section.
@@ -104,6 +113,18 @@ pub fn Track.beyond(self, passage: Passage) -> End? {
 pub fn Track.takes_branch(self, passage: Passage) -> Bool {
   @sections[passage.section].kind is :switch(_)
     and (passage.entry == branch or passage.exit == branch)
+}
+
+// Returns how fast a train may go through a section this way, which is never above its own speed.
+pub fn Track.speed_through(self, passage: Passage, train: TrainId, top_speed: Speed) -> Speed {
+  var speed = top_speed
+  for limit in @sections[passage.section].limits {
+    if limit.is_branch_only and not @takes_branch(passage) { continue }
+    if limit.trains is some(trains) and not trains.has(train) { continue }
+    speed = min(speed, limit.speed)
+  }
+
+  speed
 }
 
 // A standing train keeps this far from each end of its siding, which is 2 cm.
