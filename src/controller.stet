@@ -13,7 +13,7 @@ import ./network { Network, PlaceId, RouteId }
 import ./paths { is_along_rails }
 import ./plan { Plan, TrainId }
 import ./track { Mask, Passage, SectionId, Stretch, Track, clearance, is_road }
-import ./trip { can_always_stop }
+import ./trip { Approach, can_always_stop }
 import ./units { Delay, Length, never_tick }
 
 pub type Phase =
@@ -341,8 +341,10 @@ fn Controller.clear_to_go(
   edit driver = @drivers[train]
   place = @network.places[driver.place]
   driver.stop_at = driver.reserved_to - clearance
-  (speed, odometer) = layout.locomotives[train].trip.at(layout.now)
-  layout.drive(train, trip.quickest(driver.governor, speed, driver.stop_at - odometer))
+  state = layout.state_of(train)
+  approach = Approach.new(driver.governor.motor, state)
+  room = driver.stop_at - approach.last.odometer
+  layout.drive(train, approach, trip.quickest(driver.governor, approach.last.speed, room))
   begun = layout.locomotives[train].trip
   if begun.last_odometer() != driver.stop_at { panic("a trip ends at the end of its room") }
   logbook.set_off(train, layout.now, begun.end(), place.siding())
@@ -359,7 +361,7 @@ fn Controller.clear_to_go(
   ask_at = driver.stop_at - driver.governor.braking_point - lead * driver.governor.motor.top_speed
   prove @is_in_hand(train, layout)
   proof leaves_the_others(old self, old layout, self, layout, train)
-  if ask_at <= odometer { layout.now } else { begun.passes(ask_at - 1) }
+  if ask_at <= state.odometer { layout.now } else { begun.passes(ask_at - 1) }
 }
 
 // From asking for a route that's free and already set, to the first tick that can use it.

@@ -8,8 +8,8 @@ import ./motion { Motor }
 import ./plan { Train, TrainId }
 import ./track { EndId, Mask, Passage, SectionId, Stretch, Track, clearance, is_road }
 import ./trip {
-  Schedule, Trip, can_always_stop, can_follow, first_speed, length_of, never_goes_back,
-  rests_at_its_end, stays_beyond,
+  Approach, Schedule, State, Trip, can_always_stop, can_follow, first_speed, length_of,
+  never_goes_back, rests_at_its_end, stays_beyond,
 }
 import ./units { Length, Speed, never_tick }
 
@@ -339,10 +339,20 @@ pub inline fn Layout.odometer(self, train: TrainId) -> Int { @locomotives[train]
 // Returns true if the section is a switch that's between its two positions.
 pub inline fn Layout.is_moving(self, section: SectionId) -> Bool { @now < @locks_at[section] }
 
-// Has a locomotive follow a schedule from the next tick on, in place of the one that it had.
-pub inline fn Layout.drive(edit self, train: TrainId, schedule: Schedule) {
-  proved require train < @locomotives.size
-    and first_speed(schedule) == @locomotives[train].trip.speed_at(@now)
+pub inline fn Layout.state_of(self, train: TrainId) -> State {
+  (speed, odometer) = @locomotives[train].trip.at(@now)
+  State { now: @now, speed, odometer }
+}
+
+// Has a locomotive follow an approach and then a schedule from the next tick on, in place of the
+// trip that it had.
+pub inline fn Layout.drive(edit self, train: TrainId, approach: Approach, schedule: Schedule) {
+  proved require @locomotives.get(train) is some(found)
+    and approach.motor == found.motor
+    and approach.first.now == @now
+    and approach.first.speed == found.trip.speed_at(@now)
+    and approach.first.odometer == found.trip.odometer_at(@now)
+  proved require first_speed(schedule) == approach.last.speed
   proved require @is_up_to_date()
   spec was = (old @locomotives)[train]
   claim @is_up_to_date() and @is_same_but_for(old self, train)
@@ -350,9 +360,11 @@ pub inline fn Layout.drive(edit self, train: TrainId, schedule: Schedule) {
 
   proof no_joint_is_skipped(self, train)
   edit engine = @locomotives[train]
-  (speed, odometer) = engine.trip.at(@now)
-  if not can_follow(engine.motor, speed, schedule) { panic("a motor can't keep to its schedule") }
-  engine.trip.begin(schedule, @now, odometer)
+  if not can_follow(engine.motor, approach.last.speed, schedule) {
+    panic("a motor can't keep to its schedule")
+  }
+
+  engine.trip.begin(approach, schedule)
   proof stays_beyond(engine.trip, @now)
   @agenda.set(train, engine.next_event(@track, proof_only(@now + 1)))
 }

@@ -37,7 +37,8 @@ fn Layout.set_throttle(edit self, train: TrainId, throttle: Int) {
   gathering = Ramp { ticks: throttle / rate, speed: @speed(train) + rate, change: rate }
   cruising = Ramp { ticks: if throttle == 0 { 0 } else { 100_000 }, speed: top }
   braking = Ramp { ticks: top / rate - 1, speed: top - rate, change: -rate }
-  @drive(train, [gathering, cruising, braking, Ramp {}])
+  approach = Approach.new(@locomotives[train].motor, @state_of(train))
+  @drive(train, approach, [gathering, cruising, braking, Ramp {}])
 }
 
 fn Layout.run(edit self, ticks: Int) {

@@ -1,6 +1,6 @@
 // A train's whole run from its present speed to its next rest, worked out at once, so that nothing
-// has to be done in the ticks between. It's the run that `Governor.throttle` gives a tick at a
-// time.
+// has to be done in the ticks between. It begins with an approach, which takes it through any speed
+// limits. The rest is the run that `Governor.throttle` gives a tick at a time.
 import ./motion {
   Governor, Motor, braking_run, braking_run_is_a_series, slower_stops_sooner, stopping_distance,
 }
@@ -9,10 +9,10 @@ import ./units { Rate, Speed, never_tick }
 // Some ticks in which the speed changes evenly. `speed` is how far the train goes in the first.
 pub data Ramp { ticks: Int = 0, speed: Int = 0, change: Int = 0 }
 
-spec fn Ramp.speed_in(self, tick: Int) -> Int { @speed + @change * (tick - 1) }
+pub spec fn Ramp.speed_in(self, tick: Int) -> Int { @speed + @change * (tick - 1) }
 
 // How far a train goes in the first ticks, added up one at a time.
-spec fn Ramp.run(self, ticks: Int) -> Int {
+pub spec fn Ramp.run(self, ticks: Int) -> Int {
   if ticks <= 0 { 0 } else { @run(ticks - 1) + @speed_in(ticks) }
 }
 
@@ -23,7 +23,7 @@ proof fn run_is_a_series(ramp: Ramp, ticks: Int) {
   if ticks > 0 { run_is_a_series(ramp, ticks - 1) }
 }
 
-inline fn Ramp.distance_after(self, ticks: Int) -> Int {
+pub inline fn Ramp.distance_after(self, ticks: Int) -> Int {
   claim if ticks >= 0 { result == @run(ticks) }
 
   prove if ticks >= 0 { 2 * @run(ticks) == ticks * (@speed + @speed_in(ticks)) } by {
@@ -33,7 +33,7 @@ inline fn Ramp.distance_after(self, ticks: Int) -> Int {
   (ticks * (@speed + @speed_after(ticks))) >> 1
 }
 
-inline fn Ramp.speed_after(self, ticks: Int) -> Int { @speed + @change * (ticks - 1) }
+pub inline fn Ramp.speed_after(self, ticks: Int) -> Int { @speed + @change * (ticks - 1) }
 
 // Returns how many ticks it takes to go this far, which has to be within the ramp.
 inline fn Ramp.ticks_to_cover(self, distance: Int) -> Int {
@@ -87,7 +87,7 @@ spec fn Ramp.last_speed(self, speed: Int) -> Int {
 }
 
 // A motor that's going at this speed can keep to the ramp, and the train moves in all of its ticks.
-spec fn Ramp.suits(self, motor: Motor, speed: Int) -> Bool {
+pub spec fn Ramp.suits(self, motor: Motor, speed: Int) -> Bool {
   @ticks == 0
     or (@ticks > 0
       and -motor.braking <= @speed - speed <= motor.acceleration
@@ -265,10 +265,89 @@ inline fn brake_within(distance: Int, braking: Rate) -> (Ramp, Ramp) {
 }
 
 // A ramp, and the clock and the odometer as it begins.
-type Leg { ramp: Ramp = Ramp {}, start: Int = 0, odometer: Int = 0 }
+pub data Leg { ramp: Ramp = Ramp {}, start: Int = 0, odometer: Int = 0 }
 
-// A schedule that has begun. The last leg is the rest that follows it.
-pub type Trip { pub readonly motor: ProofOnly<Motor>, legs: [Leg; 5] = [Leg {}; 5] }
+// A train as a tick ends.
+pub data State { now: Int, speed: Speed, odometer: Int }
+
+// Any number of ramps that come before a schedule. Each goes on evenly from the speed before it.
+pub type Approach {
+  pub readonly motor: ProofOnly<Motor>,
+  pub readonly first: ProofOnly<State>,
+  pub readonly legs: List<Leg> = [],
+  pub readonly last: State,
+}
+  claim leads_to(@motor, @legs, @last.now, @last.speed, @last.odometer)
+  claim if @legs.first() is some(leg) {
+    leg.begins_at(@first.now, @first.speed, @first.odometer)
+  } else {
+    @last == @first
+  }
+
+spec fn Leg.begins_at(self, now: Int, speed: Int, odometer: Int) -> Bool {
+  @start == now and @ramp.speed_in(0) == speed and @odometer == odometer
+}
+
+spec fn Leg.ends_at(self, now: Int, speed: Int, odometer: Int) -> Bool {
+  @start + @ramp.ticks == now
+    and @ramp.speed_in(@ramp.ticks) == speed
+    and @odometer + @ramp.run(@ramp.ticks) == odometer
+}
+
+// The motor can follow the legs, one after another, and the train is like this after the last.
+spec fn leads_to(motor: Motor, legs: [Leg], now: Int, speed: Int, odometer: Int) -> Bool {
+  opaque
+  (every leg in legs {
+    leg.ramp.ticks > 0 and leg.ramp.speed_in(0) >= 0 and leg.ramp.suits(motor, leg.ramp.speed_in(0))
+  })
+    and (every n in 1..legs.size {
+      legs[n - 1].ends_at(legs[n].start, legs[n].ramp.speed_in(0), legs[n].odometer)
+    })
+    and (every late in 0..legs.size {
+      legs[late].start + legs[late].ramp.ticks <= now and every early in 0..late {
+        legs[early].start + legs[early].ramp.ticks <= legs[late].start
+      }
+    })
+    and if legs.last() is some(leg) { leg.ends_at(now, speed, odometer) }
+}
+
+pub inline fn Approach.new(motor: Motor, first: State) -> Approach {
+  claim result.motor == motor and result.first == first and result.last == first
+  claim result.legs.is_empty()
+
+  Approach { motor: proof_only(motor), first: proof_only(first), last: first }
+}
+
+pub fn Approach.add(edit self, ramp: Ramp) {
+  proved require ramp.ticks > 0 and ramp.speed_in(0) == @last.speed
+  proved require ramp.suits(@motor, @last.speed)
+  spec was = old @last
+  claim @motor == old @motor and @first == old @first
+  claim @legs == old @legs + [Leg { ramp, start: was.now, odometer: was.odometer }]
+  claim @last.speed == ramp.speed_in(ramp.ticks)
+    and @last.odometer == was.odometer + ramp.run(ramp.ticks)
+
+  @legs.push(Leg { ramp, start: @last.now, odometer: @last.odometer })
+  @last = State {
+    now: @last.now + ramp.ticks,
+    speed: Speed(ramp.speed_after(ramp.ticks)),
+    odometer: @last.odometer + ramp.distance_after(ramp.ticks),
+  }
+}
+
+// An approach that has begun, and its schedule. The last leg is the rest that follows that.
+pub type Trip {
+  pub readonly motor: ProofOnly<Motor>,
+  pub readonly approach: List<Leg> = [],
+  legs: [Leg; 5] = [Leg {}; 5],
+}
+  claim leads_to(
+    @motor,
+    @approach,
+    @legs[0].start,
+    first_speed(schedule_of(@legs)),
+    @legs[0].odometer,
+  )
   claim is_feasible(@motor, first_speed(schedule_of(@legs)), schedule_of(@legs))
   claim first_speed(schedule_of(@legs)) >= 0
   claim joins(@legs[0], @legs[1])
@@ -285,8 +364,12 @@ spec fn joins(leg: Leg, next: Leg) -> Bool {
     and next.odometer == leg.odometer + leg.ramp.run(leg.ramp.ticks)
 }
 
+spec fn Leg.is_ahead_at(self, now: Int) -> Bool { now <= @start + @ramp.ticks }
+
 spec fn Trip.leg_at(self, now: Int) -> Leg {
-  if now <= @legs[1].start {
+  if now < @legs[0].start and @approach.first_where(leg => leg.is_ahead_at(now)) is some(leg) {
+    leg
+  } else if now <= @legs[1].start {
     @legs[0]
   } else if now <= @legs[2].start {
     @legs[1]
@@ -297,7 +380,7 @@ spec fn Trip.leg_at(self, now: Int) -> Leg {
   }
 }
 
-pub spec fn Trip.start(self) -> Int { @legs[0].start }
+pub spec fn Trip.start(self) -> Int { (@approach.first() else @legs[0]).start }
 
 pub spec fn Trip.speed_at(self, now: Int) -> Int {
   opaque
@@ -380,15 +463,18 @@ pub fn Trip.at_rest(motor: Motor) -> Trip {
   Trip { motor: proof_only(motor) }
 }
 
-pub inline fn Trip.begin(edit self, schedule: Schedule, now: Int, odometer: Int) {
+pub inline fn Trip.begin(edit self, approach: Approach, schedule: Schedule) {
+  proved require approach.motor == @motor and approach.last.speed == first_speed(schedule)
   proved require is_feasible(@motor, first_speed(schedule), schedule)
-  proved require 0 <= first_speed(schedule)
+  spec first = approach.first
   claim @motor == old @motor
-    and @start() == now
-    and @last_odometer() == odometer + length_of(schedule)
-  claim @speed_at(now) == first_speed(schedule) and @odometer_at(now) == odometer
+    and @start() == first.now
+    and @last_odometer() == approach.last.odometer + length_of(schedule)
+  claim @speed_at(first.now) == first.speed and @odometer_at(first.now) == first.odometer
 
-  var start = now, reading = odometer
+  @approach.clear()
+  @approach.extend(approach.legs)
+  var start = approach.last.now, reading = approach.last.odometer
   for n in 0..4 {
     @legs[n] = Leg { ramp: schedule[n], start, odometer: reading }
     start += schedule[n].ticks
@@ -409,9 +495,17 @@ pub inline fn Trip.at(self, now: Int) -> (Speed, Int) {
   claim if now >= @start() { result.1 == @odometer_at(now) }
 
   if now > @end() { return (0, @last_odometer()) }
-  leg = @legs[Int(now > @legs[1].start) + Int(now > @legs[2].start) + Int(now > @legs[3].start)]
-  ticks = now - leg.start
-  (Speed(leg.ramp.speed_after(ticks)), leg.odometer + leg.ramp.distance_after(ticks))
+  if now < @legs[0].start { return @approaching_at(now) }
+  @legs[Int(now > @legs[1].start) + Int(now > @legs[2].start) + Int(now > @legs[3].start)].at(now)
+}
+
+fn Trip.approaching_at(self, now: Int) -> (Speed, Int) {
+  @approach[@approach.partition_point(leg => leg.start + leg.ramp.ticks < now)].at(now)
+}
+
+inline fn Leg.at(self, now: Int) -> (Speed, Int) {
+  ticks = now - @start
+  (Speed(@ramp.speed_after(ticks)), @odometer + @ramp.distance_after(ticks))
 }
 
 // Returns the first tick at which the odometer is beyond a point. It mustn't have begun beyond it.
@@ -423,10 +517,19 @@ pub inline fn Trip.passes(self, point: Int) -> Int {
   }
 
   if point >= @last_odometer() { return never_tick }
+  if point < @legs[0].odometer { return @passes_on_approach(point) }
   leg = @legs[
     Int(point >= @legs[1].odometer)
       + Int(point >= @legs[2].odometer)
       + Int(point >= @legs[3].odometer)
   ]
-  leg.start + leg.ramp.ticks_to_cover(point + 1 - leg.odometer)
+  leg.passes(point)
+}
+
+fn Trip.passes_on_approach(self, point: Int) -> Int {
+  @approach[@approach.partition_point(leg => leg.odometer <= point) - 1].passes(point)
+}
+
+inline fn Leg.passes(self, point: Int) -> Int {
+  @start + @ramp.ticks_to_cover(point + 1 - @odometer)
 }
