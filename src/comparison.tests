@@ -95,6 +95,20 @@ test "tangles of track agree" (seed: u64) {
   for _ in 0..30 { compare(samples.tangle(edit rng), 120, max_gap: 50) }
 }
 
+test "railways with speed limits agree" (seed: u64) {
+  set_time_limit(120s)
+  text = each(samples.random_plan(seed, max_stations: 6, max_trains: 4), samples.ring)
+  compare(samples.with_limits(text, seed), 240, max_gap: 100)
+}
+
+test "tangles of track with speed limits agree in every tick" (seed: u64) {
+  set_time_limit(120s)
+  var rng = random.new(seed)
+  for _ in 0..30 {
+    compare(samples.with_limits(samples.tangle(edit rng), seed), 60, max_gap: 1)
+  }
+}
+
 test "separate railways in one plan agree" (seed: u64) {
   set_time_limit(120s)
   compare(samples.two_railways(seed), 600)

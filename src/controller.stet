@@ -12,8 +12,9 @@ import ./motion { Governor }
 import ./network { Network, PlaceId, RouteId }
 import ./paths { is_along_rails }
 import ./plan { Plan, TrainId }
+import ./restrictions { Restrictions }
 import ./track { Mask, Passage, SectionId, Stretch, Track, clearance, is_road }
-import ./trip { Approach, can_always_stop }
+import ./trip { can_always_stop }
 import ./units { Delay, Length, never_tick }
 
 pub type Phase =
@@ -34,6 +35,7 @@ pub type Driver {
   reserved_to: Int = clearance,  // The far end of that siding.
   stop_at: Int = 0,  // How far it may go. This never moves back, or beyond the reservation.
   holdings: Deque<Holding> = Deque(),  // The rest of its reservation, from its tail.
+  restrictions: Restrictions,
   pub readonly stop_count: Int = 0,
 }
 
@@ -68,10 +70,15 @@ fn Controller.on(plan: Plan, take network: Network) -> Controller {
   proved require identical(network.plan, plan) and network.homes.size == plan.trains.size
   claim if succeeds { result.is_new(plan) and result.has_done_all_before(0) }
 
-  drivers = List.filled_by(plan.trains.size, id => Driver {
-    governor: Governor.new(plan.trains[id].motor),
-    length: plan.trains[id].length,
-    place: network.homes[id],
+  drivers = List.filled_by(plan.trains.size, id => {
+    var restrictions = Restrictions.new(id, plan.trains[id])
+    restrictions.add(plan.track, network.places[network.homes[id]].stage.departure, clearance)
+    Driver {
+      governor: Governor.new(plan.trains[id].motor),
+      length: plan.trains[id].length,
+      place: network.homes[id],
+      restrictions,
+    }
   })
 
   var agenda = Agenda.new(drivers.size)
@@ -318,6 +325,7 @@ inline fn Driver.take_on(
 
     section = passage.section
     @reserved_to += track.sections[section].length
+    @restrictions.add(track, passage, @reserved_to)
     road = proof_only(road + [Stretch { passage, end: @reserved_to }])
   }
 }
@@ -342,7 +350,7 @@ fn Controller.clear_to_go(
   place = @network.places[driver.place]
   driver.stop_at = driver.reserved_to - clearance
   state = layout.state_of(train)
-  approach = Approach.new(driver.governor.motor, state)
+  approach = driver.restrictions.approach(driver.governor.motor, state, driver.stop_at)
   room = driver.stop_at - approach.last.odometer
   layout.drive(train, approach, trip.quickest(driver.governor, approach.last.speed, room))
   begun = layout.locomotives[train].trip
@@ -384,6 +392,7 @@ fn Controller.finish_stop(edit self, train: TrainId, edit layout: Layout) {
     prove (old layout).locomotives[train].road.size == 1
     behind_tail = @track.sections[place.siding()].length - clearance - driver.length
     driver.reserved_to = driver.stop_at + behind_tail
+    driver.restrictions.add(@track, place.stage.departure, driver.reserved_to)
   }
 
   driver.phase = :running

@@ -1,5 +1,6 @@
 // Checks the rules of NOTES.md in the slow and obvious way, from where the trains really are.
 import ./network { Network, PlaceId, Route, RouteId }
+import ./plain/limits
 import ./plan { TrainId }
 import ./railway { Railway }
 
@@ -21,6 +22,9 @@ pub fn inspect(railway: Railway) {
     expect held.count(mask => mask.has(section)) <= 1
     train = occupant else continue
     expect held[train].has(section) and not railway.layout.is_moving(section)
+    is_on_branch = railway.layout.branches.has(section)
+    expect railway.layout.speed(train)
+      <= limits.speed_in(railway.plan, train, section, is_on_branch)
   }
 
   for train in 0..held.size {

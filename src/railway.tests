@@ -53,6 +53,32 @@ test "a train waits in a reversing loop until the switch behind it has been free
   expect railway.layout.throw_count >= 2 * 4
 }
 
+test "a train is down to a limit before its front enters, and until its last car has left" {
+  rails = "track approach 3m a p\ntrack curve 1m p q\ntrack straight 3m q b\nlimit curve 10cm/s"
+  var railway = Railway.new(plan.parse(samples.shuttle.replace("track line 4m a b", rails)))
+  var speeds = List<Int>(), ticks_before = 0
+  while railway.layout.odometer(0) <= 20_000 + 4_000_000 + 300_000 {
+    railway.run_until(railway.layout.now + 1)
+    speeds.push(railway.layout.speed(0))
+    ticks_before += Int(railway.layout.odometer(0) <= 20_000 + 3_000_000)
+  }
+
+  expect speeds[ticks_before..].all(speed => speed == 1_000)
+  expect speeds[..ticks_before].has(4_000) and speeds[ticks_before - 2] > 1_000
+  railway.run_until(railway.layout.now + 1)
+  expect railway.layout.speed(0) == 1_005
+}
+
+test "a limit binds a train in the siding that it starts or reverses in" {
+  text = "{samples.shuttle}\nlimit {each("west", "east", "west,east")} 5cm/s"
+  expect stop_counts(run_inspected(text, 200))[0] >= 3
+}
+
+test "a limit at or above a train's own speed does nothing" {
+  limited = run_inspected("{samples.shuttle}\nlimit west,line,east {each("40cm/s", "1m/s")}", 45)
+  expect limited.layout.odometer(0) == run_inspected(samples.shuttle, 45).layout.odometer(0)
+}
+
 fn stop_counts(railway: Railway) -> List<Int> {
   railway.controller.drivers.map(driver => driver.stop_count)
 }
@@ -150,6 +176,17 @@ test "so does every train if some lay over" (seed: u64) {
   }
 
   expect_progress(edit railway, seconds: 3 * 3_600)
+}
+
+test "so does every train if there are speed limits" (seed: u64) {
+  set_time_limit(120s)
+  text = samples.random_plan(seed, max_stations: 6, max_trains: 5)
+  var railway = Railway.new(plan.parse(samples.with_limits(text, seed))) catch _ {
+    expect Railway.new(plan.parse(text)) fails _
+    return
+  }
+
+  expect_progress(edit railway, seconds: 1_800)
 }
 
 // Runs for this long twice over, and expects every train to make a stop each time. It looks at the
@@ -303,6 +340,26 @@ test "the largest and smallest numbers in a plan keep the rules" {
   }
 
   expect railway.layout.odometer(0) >= 399_000
+}
+
+test "so do the largest and smallest limits" {
+  rails = """
+    siding west 10000m - a
+    track line {each("1mm", "10000m")} a b
+    siding east 10000m b -
+    train t {each("1mm", "9999.96m")} speed 100m/s accel 100m/s2 brake {each("1cm/s2", "100m/s2")}
+    stop west 0s reverse
+    stop east 0s reverse
+    limit {each("line", "west,east")} {each("1mm/s", "99.9999m/s")}
+    """
+  var railway = Railway.new(plan.parse(rails))
+  for n in 0..35 {
+    railway.run_until(1 << n)
+    inspector.inspect(railway)
+    if stop_counts(railway)[0] >= 3 { return }
+  }
+
+  expect false
 }
 
 // Changes one byte of a plan, or cuts it off there.

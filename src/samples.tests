@@ -162,6 +162,34 @@ pub fn with_layovers(text: Str, seed: u64, unit: Str = "m") -> Text {
   lines.join("\n")
 }
 
+// Adds a few limits to a plan, each on about a third of its sections or its switches' branches.
+pub fn with_limits(text: Str, seed: u64) -> Text {
+  var rng = random.new(seed), limited = "{text}\n"
+  for _ in 0..rng.between(1, 4) {
+    is_branch_only = rng.chance(0.3)
+    kinds = if is_branch_only { "switch" } else { "track siding switch crossing" }
+    sections = names_in(text, kinds).filter(_ => rng.chance(0.4))
+    trains = names_in(text, "train").filter(_ => rng.chance(0.3))
+    if sections.is_empty() { continue }
+    limited.add("limit {sections.join(",")} {rng.between(100, 600)}mm/s")
+    if is_branch_only { limited.add(" branch") }
+    limited.add(if trains.is_empty() { "\n" } else { " for {trains.join(",")}\n" })
+  }
+
+  limited
+}
+
+// Lists the names of the sections or trains whose lines begin with one of these words.
+fn names_in(text: Str, keywords: Str) -> List<Text> {
+  var names = List<Text>()
+  for line in text.lines() {
+    [keyword, name, ..] = line.words().list() else continue
+    if keywords.words().has(keyword) { names.push(name) }
+  }
+
+  names
+}
+
 // Trains of different speeds follow each other round an oval, whose names begin with `name`.
 pub fn oval(name: Str, train_count: Int, block_count: Int) -> Text {
   var text = ""

@@ -2,11 +2,12 @@
 import ../logbook { Obstacle }
 import ./dispatcher { Dispatcher }
 import ./layout { Layout }
+import ./limits
 import ../motion { Governor }
 import ../network { Network, PlaceId, RouteId }
 import ../plan { Plan, TrainId }
-import ../track { SectionId, Track, clearance }
-import ../units { Delay, Length }
+import ../track { Passage, SectionId, Track, clearance }
+import ../units { Delay, Length, Speed }
 
 pub type Phase =
   | running(ask_at: Int)  // It will need another route.
@@ -30,7 +31,9 @@ pub type Driver {
 }
 
 pub type Controller {
+  plan: Plan,
   track: Track,
+  has_limits: Bool,
   pub readonly network: Network,
   pub readonly dispatcher: Dispatcher,
   pub readonly drivers: List<Driver>,
@@ -51,7 +54,9 @@ fn Controller.on(plan: Plan, take network: Network) -> Controller {
     place: network.homes[id],
   })
 
-  Controller { track: plan.track, dispatcher: Dispatcher.new(plan, network), network, drivers }
+  dispatcher = Dispatcher.new(plan, network)
+  has_limits = plan.track.sections.any(section => not section.limits.is_empty())
+  Controller { plan, track: plan.track, has_limits, dispatcher, network, drivers }
 }
 
 // Gives the layout its commands for the next tick.
@@ -61,13 +66,38 @@ pub fn Controller.step(edit self, edit layout: Layout) {
     @advance_phase(train, edit layout)
     engine = layout.locomotives[train]
     room = @drivers[train].stop_at - engine.odometer
-    layout.set_throttle(train, @drivers[train].governor.throttle(engine.speed, room))
+    throttle = @drivers[train].governor.throttle(engine.speed, room)
+    layout.set_throttle(train, @within_limits(train, layout, throttle))
   }
 
   while @dispatcher.grant(@network, layout.detected, layout.now) is some(route) {
     layout.set_switches(@dispatcher.locks.branches)
     @extend_reservation(route)
   }
+}
+
+// Lowers a throttle for the sections under a train, and for those that the rails lead it into.
+fn Controller.within_limits(self, train: TrainId, layout: Layout, throttle: Speed) -> Speed {
+  if throttle == 0 or not @has_limits { return throttle }
+  engine = layout.locomotives[train]
+  var speed: Int = throttle, way = engine.head, joint = engine.head_leaves_at
+  for under in engine.body() { speed = min(speed, @speed_in(train, under)) }
+  while joint < @drivers[train].stop_at {
+    entry = @track.beyond(way) else panic("a train is bound for a buffer stop")
+    ways = @track.passages_from(entry)
+    way = ways[Int(ways.size == 2 and layout.branches.has(entry.section))]
+    limit = @speed_in(train, way)
+    braking = @plan.trains[train].motor.braking
+    while limits.distance_above(limit, speed, braking) > joint - engine.odometer { speed -= 1 }
+
+    joint += @track.sections[way.section].length
+  }
+
+  Speed(speed)
+}
+
+fn Controller.speed_in(self, train: TrainId, way: Passage) -> Int {
+  limits.speed_in(@plan, train, way.section, @track.takes_branch(way))
 }
 
 // Returns why a train can't go beyond the route that it's on, or none if it doesn't want to yet.

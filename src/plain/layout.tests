@@ -21,6 +21,8 @@ pub type Locomotive {
   tail_leaves_at: Int,
 }
 
+pub fn Locomotive.body(self) -> List<Passage> { @trailing.map(way => way) + [@head] }
+
 fn Locomotive.is_past_a_joint(self) -> Bool { @odometer > min(@head_leaves_at, @tail_leaves_at) }
 
 pub type Layout {
