@@ -51,6 +51,7 @@ fn expect_same(actual: Railway, expected: plain.Railway) {
   expect actual.layout.throw_count == expected.layout.throw_count
   expect actual.controller.dispatcher.locks.held == expected.controller.dispatcher.locks.held
   expect actual.logbook.timesheets(actual.layout.now) == expected.logbook.timesheets
+  expect actual.holds() == expected.logbook.holds()
 }
 
 test "the samples agree in every tick" {
@@ -107,6 +108,11 @@ test "tangles of track with speed limits agree in every tick" (seed: u64) {
   for _ in 0..30 {
     compare(samples.with_limits(samples.tangle(edit rng), seed), 60, max_gap: 1)
   }
+}
+
+test "an oval on which a train enters its one siding as it leaves it agrees in every tick" {
+  oval = "siding home 2m a b\ntrack curve 1m b a\nlimit home 17cm/s\ntrain t 1m {samples.motor}\n"
+  compare(oval + each("via home", "stop home 0s", "stop home 1s reverse"), 90, max_gap: 1)
 }
 
 test "separate railways in one plan agree" (seed: u64) {

@@ -35,7 +35,7 @@ pub type Driver {
   reserved_to: Int = clearance,  // The far end of that siding.
   stop_at: Int = 0,  // How far it may go. This never moves back, or beyond the reservation.
   holdings: Deque<Holding> = Deque(),  // The rest of its reservation, from its tail.
-  restrictions: Restrictions,
+  pub readonly restrictions: Restrictions,
   pub readonly stop_count: Int = 0,
 }
 
@@ -350,6 +350,7 @@ fn Controller.clear_to_go(
   place = @network.places[driver.place]
   driver.stop_at = driver.reserved_to - clearance
   state = layout.state_of(train)
+  logbook.holds.add(train, driver.restrictions.items, layout.locomotives[train].trip, layout.now)
   approach = driver.restrictions.approach(driver.governor.motor, state, driver.stop_at)
   room = driver.stop_at - approach.last.odometer
   layout.drive(train, approach, trip.quickest(driver.governor, approach.last.speed, room))

@@ -1,4 +1,5 @@
 // Adds up what each train did with its time, and keeps the reasons for its long waits.
+import ./holds { Holds }
 import ./plan { TrainId }
 import ./track { SectionId }
 
@@ -47,7 +48,12 @@ type Page {
   notes: List<Note> = [],  // What has held it up since it asked for a route.
 }
 
-pub type Logbook { pub readonly long_wait: Int, pages: List<Page>, spots: Spots }
+pub type Logbook {
+  pub readonly long_wait: Int,
+  pages: List<Page>,
+  spots: Spots,
+  pub holds: Holds = Holds.new(),  // A trip isn't in these until another replaces it.
+}
 
 // It keeps the reasons for the long waits at the worst `explained` places.
 pub fn Logbook.new(sidings: [SectionId], long_wait: Int, explained: Size) -> Logbook {

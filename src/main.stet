@@ -26,6 +26,7 @@ data Options {
   step: Step = 3s,       // the time between its columns
   long: Span = 1m,       // how long a wait has to be, to be explained
   waits: Size = 5,       // how many places to explain a wait at
+  limits: Size = 5,      // how many sections to list the time held to a speed limit for
 } where from < duration, "--from has to be before the end of the run"
 
 Options is cli.Cli {
@@ -58,6 +59,10 @@ fn run(edit railway: Railway, options: Options) -> Text {
   railway.check_live()
 
   var parts: List<Text> = [report.summary(railway)]
+  if options.limits > 0 and railway.plan.track.has_limits() {
+    parts.push(report.speed_limits(railway, options.limits))
+  }
+
   if not drawing.is_empty() { parts.push(drawing.text(railway.plan.track)) }
   if options.waits > 0 { parts.push(report.long_waits(railway)) }
   parts.join("\n")

@@ -208,3 +208,148 @@ test "a train isn't held back from a layover in a siding that another has to cal
   text = samples.mill.replace("stop east_2", "stop mill_loop 10s\nstop east_2")
   expect_report(text, "--for 30m --show 0s", expected)
 }
+
+test "a train slows down for a curve" with scenarios {
+  text = """
+    siding west 120cm - a
+    track approach 4m a b
+    track curve 122cm b c
+    track straight 4m c d
+    siding east 120cm d -
+    limit curve 10cm/s
+
+    train express 80cm speed 50cm/s accel 5cm/s2 brake 8cm/s2
+      stop west 10s reverse
+      stop east 10s reverse
+    """
+  expected = """
+    Ran 1 train for 0:02:40, with 0 switch throws.
+
+       train    stops  metres   moving  at stops  waiting  longest wait
+    A  express      2      28  0:02:19   0:00:20  0:00:00       0:00:00
+
+    Time held to a speed limit:
+      0:01:00  curve held express
+
+    A = train A moving, a = standing, . = reserved, ~ = switch moving
+
+               0:00:00             0:00:40             0:01:20             0:02:00
+        west  |aAA.                           ......................AAAaaaaaAAAA               |
+    approach  | AAAAAAAAAAA                   ..............AAAAAAAAAA      ..AAAAAAAAAA       |
+       curve  | .......AAAAAAAAAA             ........AAAAAAAAAA            ........AAAAAAAAAA |
+    straight  | .............AAAAAAAAAA       ..AAAAAAAAAA                  ..............AAAAA|
+        east  | ......................AAAaaaaaAAA                           ...................|
+
+    """
+  expect_report(text, "--for 160s --show 160s --step 2s --waits 0", expected)
+}
+
+test "a limit on a branch doesn't slow a train on the straight leg" with scenarios {
+  text = """
+    siding yard 150cm - a
+    track line 295cm a b
+    switch points 25cm b m n throw 3s
+    siding main 150cm m -
+    siding bay 150cm n -
+
+    train local 90cm speed 40cm/s accel 6cm/s2 brake 9cm/s2
+      stop yard 10s reverse
+      stop main 10s reverse
+      stop yard 10s reverse
+      stop bay 10s reverse
+
+    limit points 12cm/s branch
+    limit line 40cm/s
+    """
+  expected = """
+    Ran 1 train for 0:02:40, with 2 switch throws.
+
+       train  stops  metres   moving  at stops  waiting  longest wait
+    A  local      5      25  0:01:48   0:00:45  0:00:06       0:00:03
+
+    Time held to a speed limit:
+      0:00:19  points held local
+
+    A = train A moving, a = standing, . = reserved, ~ = switch moving
+
+             0:00:00             0:00:40             0:01:20             0:02:00
+      yard  |aAA           .......AAAaaaaaaAAAA               ..........AAAaaaaaaaAAA        |
+      line  | AAAAAA       ...AAAAA       ...AAAAAAAA.        ...AAAAAAAA       ....AAAAA    |
+    points  | .....A.      ..AA           ~.......AAAA.       ..AAAAA           ~~......A    |
+      main  | .....AAAaaaaaAAAA                                                 ........AAAaa|
+       bay  |                             .........AAAAAAaaaaaAAAAAA                         |
+
+    """
+  expect_report(text, "--for 160s --show 160s --step 2s --waits 0", expected)
+}
+
+test "each train is held to the lowest limit that applies to it" with scenarios {
+  text = """
+    siding yard_1 150cm - y1
+    siding yard_2 150cm - y2
+    switch throat 20cm a y1 y2 throw 2s
+    track bridge 2m a b
+    switch junction 20cm b p1 p2 throw 2s
+    siding platform_1 150cm p1 -
+    siding platform_2 150cm p2 -
+
+    train pullman 120cm speed 45cm/s accel 5cm/s2 brake 7cm/s2
+      stop yard_1 40s reverse
+      stop platform_1 40s reverse
+
+    train railcar 40cm speed 35cm/s accel 8cm/s2 brake 10cm/s2
+      stop yard_2 40s reverse
+      stop platform_2 40s reverse
+
+    limit bridge 9cm/s for pullman
+    limit bridge,throat 25cm/s
+    limit platform_1,platform_2 15cm/s
+    """
+  expected = """
+    Ran 2 trains for 0:05:00, with 12 switch throws.
+
+       train    stops  metres   moving  at stops  waiting  longest wait
+    A  pullman      3      15  0:02:53   0:02:00  0:00:06       0:00:02
+    B  railcar      3      13  0:01:13   0:02:00  0:01:46       0:00:42
+
+    Time held to a speed limit:
+      0:02:45  bridge held pullman, railcar
+      0:00:27  platform_2 held railcar
+
+    For 2 more sections, raise --limits.
+
+    A = train A moving, a = standing, . = reserved, ~ = switch moving
+
+                 0:00:00             0:01:00             0:02:00             0:03:00
+        yard_1  |aAAAA                       ...........AAAAAaaaaaaaaaaaaaaAAAAA                 |
+        yard_2  |bbbbbbbbbbbbbbbB                           .......BBbbbbbbbbbbbbbbbbbbbbbBB     |
+        throat  | AAAAA        ~B            ~.........AAAAA~......B      ~.AAAAA        ~.B     |
+        bridge  | .AAAAAAAAAAA .BBBB         ...AAAAAAAAAAA ....BBB       ..AAAAAAAAAAAA ...BBB  |
+      junction  | ........AAAAA~...B         ~.AAAAA        ~..BB         ~.........AAAAA~....BB |
+    platform_1  | .........AAAAAaaaaaaaaaaaaaaAAAAA                       ...........AAAAAaaaaaaa|
+    platform_2  |              ....BBBBbbbbbbbbbbbbbbbbbbbbbbBBB                         ......BB|
+
+    """
+  expect_report(text, "--for 300s --show 240s --step 3s --waits 0 --limits 2", expected)
+}
+
+test "the time held to speed limits can be left out" with scenarios {
+  text = "{samples.shuttle}\nlimit line 10cm/s"
+  scenarios.run(main, autostart: false, files: [("plan", text.bytes)], () => {
+    expect run_command("plan --limits 1").stdout.contains("line held tram")
+    expect not run_command("plan --limits 0").stdout.contains("held")
+    expect run_command("plan --limits -1").exit_code == 2
+  })
+}
+
+test "a mistake in a limit exits with 1" with scenarios {
+  (limit, message) = each(
+    ("line 10cm/s branch", "line isn't a switch, so it has no branch"),
+    ("line 10cm/s for tram,goods", "no train above is called \"goods\""),
+  )
+  text = "{samples.shuttle}\nlimit {limit}"
+  scenarios.run(main, autostart: false, files: [("plan", text.bytes)], () => {
+    expect run_command("plan")
+      == CommandResult { exit_code: 1, stderr: "railway: plan:7: {message}\n" }
+  })
+}

@@ -2,6 +2,7 @@
 import ./controller {
   Controller, drives_as_planned, roads_are_clear, starts_in_command, stays_in_command,
 }
+import ./holds { Hold }
 import ./layout { Accident, Layout, no_car_is_missed, no_joint_is_skipped }
 import ./logbook { Logbook }
 import ./motion { braking_run }
@@ -52,6 +53,16 @@ pub fn Railway.run_until(edit self, end: Int) {
     @layout.run_until(min(next, end))
     proof stays_in_command(@controller, was, @layout)
   }
+}
+
+// Returns the sections that have held a train to a speed limit so far, in the plan's order.
+pub fn Railway.holds(self) -> List<Hold> {
+  var holds = copy @logbook.holds
+  for train, driver in @controller.drivers {
+    holds.add(train, driver.restrictions.items, @layout.locomotives[train].trip, @layout.now)
+  }
+
+  holds.by_section()
 }
 
 // Panics unless there's a way for every train to keep running, which would be a bug in the search.

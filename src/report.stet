@@ -32,6 +32,27 @@ pub fn summary(railway: Railway) -> Text {
   "Ran {trains} for {clock_text(railway.layout.now)}, with {throws}.\n\n{columns}"
 }
 
+// Lists up to `count` of the sections whose speed limits held trains for longest.
+pub fn speed_limits(railway: Railway, count: Size) -> Text {
+  holds = railway.holds()
+    .filter(hold => hold.ticks >= units.ticks_per_second)
+    .sorted_by(hold => -(hold.ticks / units.ticks_per_second))
+  if holds.is_empty() { return "No train was held to a speed limit.\n" }
+
+  var text = "Time held to a speed limit:\n"
+  for hold in holds.first_items(count) {
+    section = railway.plan.track.sections[hold.section].name
+    text.add("  {clock_text(hold.ticks)}  {section} held {names_of(railway.plan, hold.trains)}\n")
+  }
+
+  if holds.size > count {
+    others = (holds.size - count).with_noun("more section", "more sections")
+    text.add("\nFor {others}, raise --limits.\n")
+  }
+
+  text
+}
+
 // Explains the longest wait at each of the worst places.
 pub fn long_waits(railway: Railway) -> Text {
   threshold = clock_text(railway.logbook.long_wait)

@@ -115,6 +115,8 @@ pub fn Track.takes_branch(self, passage: Passage) -> Bool {
     and (passage.entry == branch or passage.exit == branch)
 }
 
+pub fn Track.has_limits(self) -> Bool { @sections.any(section => not section.limits.is_empty()) }
+
 // Returns how fast a train may go through a section this way, which is never above its own speed.
 pub inline fn Track.speed_through(
   self,

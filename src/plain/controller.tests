@@ -31,9 +31,9 @@ pub type Driver {
 }
 
 pub type Controller {
-  plan: Plan,
+  pub readonly plan: Plan,
   track: Track,
-  has_limits: Bool,
+  pub readonly has_limits: Bool,
   pub readonly network: Network,
   pub readonly dispatcher: Dispatcher,
   pub readonly drivers: List<Driver>,
@@ -96,7 +96,7 @@ fn Controller.within_limits(self, train: TrainId, layout: Layout, throttle: Spee
   Speed(speed)
 }
 
-fn Controller.speed_in(self, train: TrainId, way: Passage) -> Int {
+pub fn Controller.speed_in(self, train: TrainId, way: Passage) -> Int {
   limits.speed_in(@plan, train, way.section, @track.takes_branch(way))
 }
 

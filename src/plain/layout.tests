@@ -15,7 +15,8 @@ pub type Locomotive {
   pub readonly speed: Speed = 0,
   pub readonly odometer: Int = 0,  // It counts up whichever way the train goes.
   pub readonly head: Passage,
-  trailing: Deque<Passage> = Deque(),  // The other sections under the train, from its tail.
+  pub readonly just_left: List<Passage> = [],  // What its tail left in the last tick.
+  trailing: Deque<Passage> = Deque(),          // The other sections under the train, from its tail.
   // The odometer's readings when each end of the train leaves its section.
   pub readonly head_leaves_at: Int,
   tail_leaves_at: Int,
@@ -99,6 +100,7 @@ pub fn Layout.step(edit self) {
   @now += 1
   for train in 0..@locomotives.size {
     edit engine = @locomotives[train]
+    engine.just_left.clear()
     if engine.speed == 0 and engine.throttle == 0 { continue }
     engine.speed = engine.motor.next_speed(engine.speed, engine.throttle)
     engine.odometer += engine.speed
@@ -145,6 +147,7 @@ fn Layout.advance_head(edit self, train: TrainId) {
 fn Layout.advance_tail(edit self, train: TrainId) {
   edit engine = @locomotives[train]
   left = engine.trailing.pop_front() else panic("a train's tail is behind its head")
+  engine.just_left.push(left)
   tail = engine.trailing.first() else engine.head
   engine.tail_leaves_at += @track.sections[tail.section].length
   @occupants[left.section] = none
