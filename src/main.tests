@@ -353,3 +353,90 @@ test "a mistake in a limit exits with 1" with scenarios {
       == CommandResult { exit_code: 1, stderr: "railway: plan:7: {message}\n" }
   })
 }
+
+test "an express keeps to the main line, though the loop is shorter" with scenarios {
+  text = """
+    siding west 150cm - a
+    track west_line 3m a b
+    switch west_points 25cm b m1 l1 throw 3s
+    siding main 200cm m1 m2
+    siding loop 180cm l1 l2
+    switch east_points 25cm c m2 l2 throw 3s
+    track east_line 320cm c d
+    siding east 150cm d -
+    limit west_points,east_points 15cm/s branch
+
+    train express 120cm speed 45cm/s accel 5cm/s2 brake 8cm/s2
+      stop west 15s reverse
+      stop east 15s reverse
+    """
+  expected = """
+    Ran 1 train for 0:02:00, with 0 switch throws.
+
+       train    stops  metres   moving  at stops  waiting  longest wait
+    A  express      2      31  0:01:29   0:00:30  0:00:00       0:00:00
+
+    No train was held to a speed limit.
+
+    A = train A moving, a = standing, . = reserved, ~ = switch moving
+
+                  0:00:00             0:00:40             0:01:20
+           west  |aAAA                         ......AAAaaaaaaaaAAAA          |
+      west_line  | AAAAAA.                     ...AAAAA         .AAAAAA       |
+    west_points  | .....AA                     ...A             ......A       |
+           main  | .....AAAA             ......AAAA             ......AAAA    |
+           loop  |                                                            |
+    east_points  |      ...A             ......AA                    ...AA    |
+      east_line  |      ...AAAAA         ..AAAAA.                    ...AAAAAA|
+           east  |      ......AAAaaaaaaaaAAAA                        .......AA|
+
+    """
+  expect_report(text, "--for 120s --show 120s --step 2s --waits 0", expected)
+}
+
+test "a train takes the slower way when the quicker is taken" with scenarios {
+  text = """
+    siding west 150cm - a
+    track west_line 3m a b
+    switch west_points 25cm b m1 l1 throw 3s
+    siding main 200cm m1 m2
+    siding loop 180cm l1 l2
+    switch east_points 25cm c m2 l2 throw 3s
+    track east_line 320cm c d
+    siding east 150cm d -
+    limit west_points,east_points 15cm/s branch
+
+    train express 120cm speed 45cm/s accel 5cm/s2 brake 8cm/s2
+      stop west 15s reverse
+      stop east 15s reverse
+
+    train goods 100cm speed 25cm/s accel 3cm/s2 brake 4cm/s2
+      stop east 15s reverse
+      stop west 15s reverse
+    """
+  expected = """
+    Ran 2 trains for 0:02:00, with 5 switch throws.
+
+       train    stops  metres   moving  at stops  waiting  longest wait
+    A  express      1      20  0:01:12   0:00:15  0:00:32       0:00:18
+    B  goods        1      18  0:01:41   0:00:15  0:00:03       0:00:03
+
+    Time held to a speed limit:
+      0:00:16  west_points held goods
+      0:00:16  east_points held goods
+
+    A = train A moving, a = standing, . = reserved, ~ = switch moving
+
+                  0:00:00             0:00:40             0:01:20
+           west  |aAAA        ..............BBBBbbbbbbbbBBBBB        ........A|
+      west_line  | AAAAAA.    ......BBBBBBBBBB          ..BBBBBBBBBB ...AAAAAA|
+    west_points  | .....AA    ~~...BBBB                 .........BBBB~~AAAA   |
+           main  | .....AAAAaaaaaaaAAA             .......AAAaaaaaaaaaaAAA    |
+           loop  | ...........BBBBBBBB.                 ..........BBBBBBBBB   |
+    east_points  | ~.........BBBB~~AAA.            ......AA        ~...BBBB.  |
+      east_line  | ..BBBBBBBBBBB ...AAAAAA.        ..AAAAAA        .....BBBBBB|
+           east  |bbBBBB         ........AAAaaaaaaaAAAA            ...........|
+
+    """
+  expect_report(text, "--for 120s --show 120s --step 2s --waits 0", expected)
+}

@@ -1,7 +1,9 @@
 // Turns the itineraries into a graph. Its nodes are the places where a train may wait, and its
 // edges are the routes between them, each of which is reserved as a whole.
+import big { Nat }
 import graph
 import ./interlocking { Request }
+import ./pace { Pace }
 import ./paths { Path, is_request_for, is_way }
 import ./plan { Action, Mistake, Plan, Train, TrainId }
 import ./track { End, Mask, Passage, SectionId, Track }
@@ -157,7 +159,7 @@ pub fn Network.new(plan: Plan, spare_detours: Size = 0) -> Network {
       }
     }
 
-    network.add(id, Survey.new(plan.track, train, home, spare_detours, edit atlas))
+    network.add(id, Survey.new(plan.track, id, train, home, spare_detours, edit atlas))
   }
 
   network
@@ -290,7 +292,12 @@ type Survey {
   at_limit: List<Size> = [],  // The stages from which a detour has been left out.
 }
 
-type Link { from: Size, to: Size, course: Frozen<Course> }
+type Link {
+  from: Size,
+  to: Size,
+  course: Frozen<Course>,
+  quicker: Size = 0,  // How many links give a quicker way home, if the plan has speed limits.
+}
 
 spec fn Survey.is_sound(self, track: Track, train_length: Int) -> Bool {
   @stages.size > 0
@@ -319,6 +326,7 @@ fn find_courses(track: Track, start: Passage, length: Length) -> List<Frozen<Cou
 
 fn Survey.new(
   track: Track,
+  id: TrainId,
   train: Train,
   home: Stage,
   spare_detours: Size,
@@ -345,6 +353,10 @@ fn Survey.new(
   var detours = 0
   while survey.limited(track, train, distances, detours).missed_call(train, :every) is not none {
     detours += 1
+  }
+
+  if track.has_limits() {
+    survey.time_links(track, Pace.new(track, id, train), distances)
   }
 
   survey.limited(track, train, distances, detours + spare_detours)
@@ -438,12 +450,41 @@ fn Survey.is_detour(self, distances: [Int?], link: Link) -> Bool {
   not @makes_call(link) and distance_from(distances, link.to) >= distance_from(distances, link.from)
 }
 
-// The best link gives the shortest way home. But running through a siding is worse than any that
-// doesn't, since it ties up the line on both sides of a station, and a detour is worst of all.
-fn Survey.rank(self, track: Track, distances: [Int?], link: Link) -> (Bool, Int, Int) {
+// The best link gives the quickest way home, or in a tie the shortest. But running through a siding
+// is worse than any that doesn't, since it ties up the line on both sides of a station, and a
+// detour is worst of all.
+fn Survey.rank(self, track: Track, distances: [Int?], link: Link) -> (Bool, Int, Int, Int) {
   sidings = link.course.passages.count(way => track.sections[way.section].kind is :siding)
   rest = if link.to == 0 { 0 } else { distance_from(distances, link.to) }
-  (@is_detour(distances, link), sidings, link.course.length + rest)
+  (@is_detour(distances, link), sidings, link.quicker, link.course.length + rest)
+}
+
+// Ranks the links by the time that it takes to get home by each. Detours are a last choice, so it
+// doesn't count on any after the link itself.
+fn Survey.time_links(edit self, track: Track, pace: Pace, distances: [Int?]) {
+  own = @links.map(link => pace.time_over(track, link.course.passages))
+  var rests: List<Nat?> = List.filled(@stages.size, none), has_changed = true
+  rests[0] = Nat.zero()
+  while has_changed {
+    has_changed = false
+    for n, link in reverse @links {
+      if @is_detour(distances, link) { continue }
+      time = (rests[link.to] else continue).add(own[n])
+      if rests[link.from] is some(known) and known.compare(time) <= 0 { continue }
+      rests[link.from] = time
+      has_changed = true
+    }
+  }
+
+  times = List.filled_by(own.size, n => {
+    own[n].add(rests[@links[n].to] else panic("the shortest way home has no detour"))
+  })
+
+  var in_order = copy times
+  in_order.sort_with((a, b) => a.compare(b) < 0)
+  for n, edit link in @links {
+    link.quicker = in_order.partition_point(time => time.compare(times[n]) < 0)
+  }
 }
 
 fn distance_from(distances: [Int?], stage: Size) -> Int {

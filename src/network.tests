@@ -145,6 +145,58 @@ test "a train only gets a relief line when it has a detour to spare" {
   expect not loose.omits_detours and loose.routes.size == 2 * 8
 }
 
+// The loop is 20 cm shorter than the main line, and both are reached through a signal block.
+const two_ways = """
+  siding west 1m - a
+  switch west_points 20cm a m0 l0 throw 1s
+  siding main_block 1m m0 m1
+  track main 120cm m1 m2
+  siding loop_block 1m l0 l1
+  track loop_1 50cm l1 l2
+  track loop_2 50cm l2 l3
+  switch east_points 20cm b m2 l3 throw 1s
+  siding east 1m b -
+  train t 10cm speed 60cm/s accel 10cm/s2 brake 10cm/s2
+  stop west 1s reverse
+  stop east 1s reverse
+
+  """
+
+fn first_choice_with(limits: Str) -> Text { routes_of("{two_ways}{limits}", 0)[0] }
+
+test "a train prefers the quicker way, though the limit is beyond the next siding" {
+  expect first_choice_with("") == "west>loop_block"
+  expect first_choice_with("limit {each("loop_1 10cm/s", "east_points 10cm/s branch")}")
+    == "west>main_block"
+  expect first_choice_with("limit {each("loop_1 60cm/s", "east_points 10cm/s", "main 10cm/s")}")
+    == "west>loop_block"
+}
+
+// At 45 cm/s, 50 cm and the train's 10 cm take a third of a second more, and so does the main line.
+test "of two ways that take exactly as long, a train prefers the shorter" {
+  expect first_choice_with("limit loop_1 45cm/s") == "west>loop_block"
+  expect first_choice_with("limit loop_1 449.9mm/s") == "west>main_block"
+
+  // The loop's limits add 2 s and 1/2 s, and one of 30 cm/s on the main line adds 13/6 s.
+  slow_loop = "limit loop_1 20cm/s\nlimit loop_2 40cm/s"
+  expect first_choice_with("{slow_loop}\nlimit main 30cm/s") == "west>loop_block"
+  expect first_choice_with("{slow_loop}\nlimit main 300.1mm/s") == "west>main_block"
+}
+
+test "limits don't change which routes are allowed" (seed: u64) {
+  set_time_limit(120s)
+  var rng = random.new(seed)
+  for _ in 0..100 {
+    text = samples.tangle(edit rng)
+    usual = routes_of(text, 0) catch _ { continue }
+    expect routes_of(samples.with_limits(text, seed), 0).sorted() == usual.sorted()
+  }
+}
+
+test "a train doesn't make a detour to avoid a limit" {
+  expect routes_of("{samples.relief_line}\nlimit main 1mm/s", 0) == ["west>east", "east>west"]
+}
+
 // Lists the sidings that a train has routes to, once the goods is parked in this one.
 fn sidings_left(train: TrainId, parked_in: Str) -> List<Text> {
   parsed = plan.parse(samples.mill)
