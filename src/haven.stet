@@ -24,9 +24,29 @@ pub data Haven {
 
 type NoTour { train: TrainId, outcome: Outcome }
 
-// Leaves the searcher aimed at the haven. Taking turns is tried last, since it leaves the trains
-// less free to overtake.
+// Leaves the searcher aimed at the haven. Whether a search succeeds depends on the order of the
+// routes, which speed limits change. They mustn't decide whether a plan runs or which detours it
+// gets, so that's settled without them, and the haven found then is used if there's no other.
 pub fn find(plan: Plan, network: Network, edit searcher: Searcher) -> Haven {
+  if not plan.track.has_limits() { return look_for(plan, network, edit searcher) }
+  unlimited = Network.new(plan.without_limits(), network.spare_detours)
+  ids = network.ids_of(unlimited)
+  if ids.is_sorted() { return look_for(plan, network, edit searcher) }
+
+  var other = Searcher.new(unlimited)
+  known = look_for(plan, unlimited, edit other)
+  look_for(plan, network, edit searcher) catch _ {
+    searcher.aim(network, known.places)
+    Haven {
+      ..known,
+      approach: known.approach.map(id => ids[id]),
+      tours: known.tours.map(tour => tour.map(id => ids[id])),
+    }
+  }
+}
+
+// Taking turns is tried last, since it leaves the trains less free to overtake.
+fn look_for(plan: Plan, network: Network, edit searcher: Searcher) -> Haven {
   at_home(network, edit searcher) catch NoTour { train, outcome } {
     line = plan.trains[train].line
     if outcome is :trapped(trap) {

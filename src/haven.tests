@@ -113,3 +113,52 @@ test "taking turns gives up at a jam, or when it has used its moves" {
   oval = Network.new(plan.parse(samples.starving_oval()))
   expect by_turns(oval, Position.home(oval), 0, 50) is none
 }
+
+// A circle of single track that's so crowded that the search only just finds a haven.
+fn full_circle() -> Text {
+  var text = ""
+  for n, length in [120, 120, 120, 120, 120, 120, 120, 120, 240, 120, 120] {
+    text.add("""
+      track line{n} 3m j{n} k{n}
+      switch west{n} 20cm k{n} a{n} b{n} throw 3s
+      siding main{n} 250cm a{n} c{n}
+      siding loop{n} {length}cm b{n} d{n}
+      switch east{n} 20cm j{(n + 1) % 11} c{n} d{n} throw 3s
+
+      """)
+  }
+
+  trains = [
+    (60, "a", 10, 1),
+    (60, "c", 8, 3),
+    (60, "c", 5, 6),
+    (60, "a", 7, 5),
+    (60, "c", 9, 3),
+    (150, "a", 3, 1),
+    (60, "a", 2, 8),
+    (150, "a", 4, 6),
+    (150, "a", 6, 5),
+    (150, "c", 0, 1),
+    (60, "c", 1, 4),
+  ]
+  for n, (length, toward, home, away) in trains {
+    text.add("train t{n} {length}cm {samples.motor} toward {toward}{home}\n")
+    text.add("stop main{home} 30s\nstop main{away} 20s\n")
+  }
+
+  text
+}
+
+test "a plan runs with limits, though the search fails when it tries the quicker ways first" {
+  set_time_limit(120s)
+  loops = List.filled_by(11, n => "loop{n}").join(",")
+  parsed = plan.parse("{full_circle()}limit {loops} 10cm/s")
+  network = Network.new(parsed, spare_detours: 1)
+  var searcher = Searcher.new(network)
+  expect look_for(parsed, network, edit searcher) fails _
+
+  searcher = Searcher.new(network)
+  found = find(parsed, network, edit searcher)
+  expect_sound(network, found)
+  expect searcher.target.places == found.places
+}

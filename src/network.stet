@@ -110,7 +110,8 @@ pub type Network {
   pub readonly stage_count: Size = 0,
   pub readonly places: List<Place> = [],
   pub readonly routes: List<Route> = [],
-  pub readonly homes: List<PlaceId> = [],    // Where each train starts.
+  pub readonly homes: List<PlaceId> = [],  // Where each train starts.
+  pub readonly spare_detours: Size,
   pub readonly omits_detours: Bool = false,  // Some train could make more than it's allowed to.
 }
   // A train's places are all in sidings that have room for it.
@@ -145,7 +146,8 @@ pub fn Network.new(plan: Plan, spare_detours: Size = 0) -> Network {
     identical(result.plan, plan) and result.homes.size == plan.trains.size
   }
 
-  var network = Network { plan: proof_only(plan), section_count: plan.track.sections.size }
+  section_count = plan.track.sections.size
+  var network = Network { plan: proof_only(plan), section_count, spare_detours }
   var atlas: Atlas = Map()
   for id, train in plan.trains {
     check_sidings(plan.track, train)
@@ -167,6 +169,15 @@ pub fn Network.new(plan: Plan, spare_detours: Size = 0) -> Network {
 
 // Returns how each train stands at the start of the day.
 pub fn Network.starts(self) -> List<Passage> { @homes.map(home => @places[home].stage.departure) }
+
+// Returns the id here of each route of another network, which only differs in their order.
+pub fn Network.ids_of(self, other: Network) -> List<RouteId> {
+  other.routes.map(route => {
+    @places[route.from].routes.first_where(
+      id => @routes[id].course.passages == route.course.passages
+    ) else panic("limits don't change which routes are allowed")
+  })
+}
 
 // Returns the railway that's left to the other trains if some stay at these places for good, and
 // the id that each of its routes has here. Its places are the same, but it only has the routes

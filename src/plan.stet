@@ -23,6 +23,12 @@ pub data Train {
 
 pub data Plan { track: Track, trains: List<Train> }
 
+pub fn Plan.without_limits(self) -> Plan {
+  var plan = copy self
+  for edit section in plan.track.sections { section.limits.clear() }
+  plan
+}
+
 // Why a plan can't be run.
 pub data Mistake { line: Int, message: Text }
 

@@ -21,7 +21,23 @@ pub data Haven {
 
 type NoTour { train: TrainId, outcome: Outcome }
 
+// A plan has a haven just if it has one without its speed limits.
 pub fn find(plan: Plan, network: Network, edit traps: Traps) -> Haven {
+  if not plan.track.has_limits() { return look_for(plan, network, edit traps) }
+  unlimited = Network.new(plan.without_limits(), network.spare_detours)
+  var others = Traps.new(unlimited)
+  known = look_for(plan, unlimited, edit others)
+  look_for(plan, network, edit traps) catch _ {
+    ids = unlimited.routes.map(route => network.routes.find(route) else panic("it's allowed"))
+    Haven {
+      ..known,
+      approach: known.approach.map(id => ids[id]),
+      tours: known.tours.map(tour => tour.map(id => ids[id])),
+    }
+  }
+}
+
+fn look_for(plan: Plan, network: Network, edit traps: Traps) -> Haven {
   at_home(network, edit traps) catch NoTour { train, outcome } {
     line = plan.trains[train].line
     if outcome is :trapped(trap) {
