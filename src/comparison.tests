@@ -79,6 +79,12 @@ test "railways with layovers agree" (seed: u64) {
   )
 }
 
+test "railways with a choice of sidings for their layovers agree" (seed: u64) {
+  set_time_limit(120s)
+  text = samples.random_plan(seed, max_stations: 5, max_trains: 4)
+  compare(samples.with_layovers(text, seed, keeps_choice: true), 1_200)
+}
+
 test "railways on which bookings are put off for layovers agree" {
   set_time_limit(120s)
   compare(samples.parked_circle(), 1_800)

@@ -84,7 +84,7 @@ type Trial {
 }
 
 // Returns a small railway with layovers, whose trains can keep running.
-fn Trial.new(seed: u64) -> Trial {
+fn Trial.new(seed: u64, keeps_choice: Bool) -> Trial {
   var rng = random.new(seed)
   loop {
     plan_seed = u64(rng.below(1 << 40))
@@ -94,7 +94,12 @@ fn Trial.new(seed: u64) -> Trial {
       else => samples.random_plan(plan_seed, max_stations: 4, max_trains: 4)
     }
 
-    return Trial.of(samples.with_layovers(text, plan_seed), rng) catch _ { continue }
+    return Trial.of(
+      samples.with_layovers(text, plan_seed, keeps_choice: keeps_choice),
+      rng,
+    ) catch _ {
+      continue
+    }
   }
 }
 
@@ -186,7 +191,12 @@ fn Trial.expect_no_idle_wait(edit self) {
 
 test "a route is held back for a layover just when the rules say so" (seed: u64) {
   set_time_limit(120s)
-  var trial = Trial.new(seed)
+  var trial = Trial.new(seed, keeps_choice: each(false, true))
+  for _ in 0..3_600 { trial.run_a_second() }
+}
+
+test "so is one whose train could lay over in a siding farther on" {
+  var trial = Trial.of(samples.far_refuge, random.new(u64(each(0..4))))
   for _ in 0..3_600 { trial.run_a_second() }
 }
 

@@ -171,14 +171,50 @@ fn Layovers.would_close(edit self, network: Network, moves: [RouteId], now: Int)
       and moves[..n].all(earlier => network.routes[earlier].train != route.train)
     before = copy position
     position.play(network, route)
-    parked = parked_after(network, parked, route)
-    edit rest = remainder_of(edit @remainders, network, parked)
-    verdict = rest.judge(position)
+    others = replace(edit parked, parked_after(network, parked, route))
+    verdict = remainder_of(edit @remainders, network, parked).judge(position)
     if verdict is :open { continue }
-    return not (verdict is :unknown or is_exempt or rest.is_always_closed_by(network, id, before))
+    return not (verdict is :unknown or is_exempt or @is_unavoidable(network, others, id, before))
   }
 
   @counts_as_closed(@judge_quickly(network, parked, position), now)
+}
+
+// Returns true if it's sure that the route's layover would close the line wherever the others got
+// to first, and so would one in any other siding of that stop.
+fn Layovers.is_unavoidable(
+  edit self,
+  network: Network,
+  parked: [PlaceId],
+  id: RouteId,
+  position: Position,
+) -> Bool {
+  ([id] + other_choices(network, parked, network.routes[id])).all(choice => {
+    after = parked_after(network, parked, network.routes[choice])
+    remainder_of(edit @remainders, network, after).is_always_closed_by(network, choice, position)
+  })
+}
+
+// Returns the routes by which a train could make the same stop in another siding, without running
+// into those that are parked. They may begin at a siding farther on.
+fn other_choices(network: Network, parked: [PlaceId], route: Route) -> List<RouteId> {
+  taken = Mask.of(parked.map(place => network.places[place].siding()))
+  var choices = List<RouteId>(), starts: List<PlaceId> = [route.from], done = 0
+  while done < starts.size {
+    for id in network.places[starts[done]].routes {
+      other = network.routes[id]
+      if other.course.request.sections.has_any(taken) { continue }
+      if not begins_layover(network, other) {
+        starts.push_unique(other.to)
+      } else if network.places[other.to].siding() != network.places[route.to].siding() {
+        choices.push(id)
+      }
+    }
+
+    done += 1
+  }
+
+  choices
 }
 
 fn Layovers.judge_quickly(

@@ -440,3 +440,49 @@ test "a train takes the slower way when the quicker is taken" with scenarios {
     """
   expect_report(text, "--for 120s --show 120s --step 2s --waits 0", expected)
 }
+
+test "a train lays over in its second choice, if its first would close the line" with scenarios {
+  text = """
+    switch yard_in 20cm y0 a1 a2 throw 2s
+    siding yard_1 150cm a1 b1 oneway
+    siding yard_2 150cm a2 b2 oneway
+    switch yard_out 20cm y1 b1 b2 throw 2s
+    track west_curve 2m y1 t0
+    switch town_in 20cm t0 c1 c2 throw 2s
+    siding platform 150cm c1 d1 oneway
+    siding refuge 180cm c2 d2 oneway
+    switch town_out 20cm t1 d1 d2 throw 2s
+    track east_curve 2m t1 y0
+
+    train goods 100cm speed 20cm/s accel 3cm/s2 brake 4cm/s2
+      stop yard_2 20s
+      stop platform,refuge 10m
+
+    train express 120cm speed 45cm/s accel 5cm/s2 brake 8cm/s2
+      stop yard_1 20s
+      stop platform 20s
+    """
+  expected = """
+    Ran 2 trains for 0:08:00, with 4 switch throws.
+
+       train    stops  metres   moving  at stops  waiting  longest wait
+    A  goods        1       4  0:00:26   0:07:31  0:00:02       0:00:02
+    B  express     13      50  0:03:27   0:04:07  0:00:24       0:00:24
+
+    A = train A moving, a = standing, . = reserved, ~ = switch moving
+
+                 0:00:00             0:00:40             0:01:20             0:02:00
+       yard_in  |                               .....BB                             .....BB      |
+        yard_1  |bbbbbbbbbbbbbBBB.              .....BBBbbbbbbbbbbBBB.              .....BBBbbbbb|
+        yard_2  |aaAAAA                                                                          |
+      yard_out  | .AAAA      ~BBBB                                BBBB                           |
+    west_curve  | ..AAAAAAAA ..BBBBB                              .BBBBB                         |
+       town_in  | ........AAA~.....BB                             .....BB                        |
+      platform  |            ......BBBbbbbbbbbbbBBB.              .....BBBbbbbbbbbbbBBB          |
+        refuge  | ........AAAAAAaaaaaaaaaaaaaaaaaaaaaaaaaaaaaaaaaaaaaaaaaaaaaaaaaaaaaaaaaaaaaaaaa|
+      town_out  |                               BBBB                                BBBB         |
+    east_curve  |                               .BBBBB                              .BBBBB       |
+
+    """
+  expect_report(text, "--for 480s --show 160s --step 2s --waits 0", expected)
+}

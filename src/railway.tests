@@ -243,7 +243,8 @@ test "the exhibition layout keeps the rules" {
 
 test "the exhibition keeps running while the parcels train lays over in the town's loop" {
   set_time_limit(120s)
-  text = samples.exhibition.replace("stop town_2 40s reverse", "stop town_2 1h reverse")
+  stop = each("stop town_2 1h reverse", "stop town_1,town_2 1h reverse")
+  text = samples.exhibition.replace("stop town_2 40s reverse", stop)
   var railway = Railway.new(plan.parse(text))
   railway.run_until(24 * 360_000)
   railway.check_live()
@@ -251,6 +252,36 @@ test "the exhibition keeps running while the parcels train lays over in the town
   for sheet in railway.logbook.timesheets(railway.layout.now) {
     expect sheet.longest_wait < 10 * 6_000
   }
+}
+
+// Returns the siding that the goods is in, or has been given the route to, by this time.
+fn siding_at(text: Str, seconds: Int) -> Text {
+  var railway = Railway.new(plan.parse(text))
+  railway.run_until(seconds * 100)
+  goods = railway.plan.trains.find_where(train => train.name == "goods") else panic("it has one")
+  place = railway.controller.network.places[railway.controller.drivers[goods].place]
+  railway.plan.track.sections[place.siding()].name
+}
+
+test "a train goes farther for its layover, if that keeps the line open" {
+  expect siding_at(samples.far_refuge, 120) == "refuge"
+}
+
+test "a train isn't held back if a layover in its second choice would close the line too" {
+  expect siding_at("{samples.far_refuge}via refuge", 1) == "platform"
+}
+
+test "a train waits 5 minutes for its second choice, and then takes its first" {
+  text = """
+    crossing diamond 10cm c2 c3 n s
+    siding north 1m - n
+    siding south 1m s -
+    train crawler 50cm speed 1mm/s accel 1cm/s2 brake 1cm/s2
+    stop north 1s reverse
+    stop south 1s reverse
+    {samples.far_refuge.replace("150cm c2", "150cm c3").replace("yard_1 20s", "yard_1 299s")}
+    """
+  expect siding_at(text, 300) == "yard_2" and siding_at(text, 301) == "platform"
 }
 
 test "a way past the layovers is booked for a train that the others would keep waiting" {

@@ -170,7 +170,8 @@ fn moves_from(
 }
 
 // Returns true if it's sure that the parked train's route would close the line, wherever the
-// running trains got to first. The position is the one before that route.
+// running trains got to first. The position is from before that route. If the train isn't yet where
+// the route begins, it makes its own way there among them.
 pub fn Remainder.is_always_closed_by(
   edit self,
   whole: Network,
@@ -180,16 +181,23 @@ pub fn Remainder.is_always_closed_by(
   route = whole.routes[id]
   if @running.any(train => not @network.routes.any(other => other.train == train)) { return true }
   if not @is_small { return false }
-  running = copy @running
+  (running, all) = (copy @running, @running + [route.train])
   clear = graph.first_reachable(
     [position.places],
     places => {
+      if places[route.train] != route.from { return false }
       var after = Position.at(whole, places)
       if after.blocker(route) is not none { return false }
       after.play(whole, route)
       @judge_quickly(after) is :open
     },
-    places => moves_from(whole, places, running).map(move => move.1),
+    places => {
+      moves_from(whole, places, if places[route.train] == route.from { running } else { all })
+        .filter(
+          ((train, next)) => train != route.train or whole.places[next[train]].stage.action is none
+        )
+        .map(move => move.1)
+    },
   )
 
   clear is none

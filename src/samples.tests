@@ -104,6 +104,27 @@ pub const mill_passengers = """
 
 pub const mill: Text = "{mill_track}{mill_goods}{mill_passengers}"
 
+// The goods would rather lay over at the platform, which the express calls at. The refuge is beyond
+// a signal block.
+pub const far_refuge = """
+  switch yard_in 20cm y0 a1 a2 throw 2s
+  siding yard_1 150cm a1 b1 oneway
+  siding yard_2 150cm a2 b2 oneway
+  switch yard_out 20cm y1 b1 b2 throw 2s
+  switch town_in 20cm y1 c1 c2 throw 2s
+  siding platform 150cm c1 d1 oneway
+  siding block 150cm c2 e oneway
+  siding refuge 150cm e d2 oneway
+  switch town_out 20cm y0 d1 d2 throw 2s
+  train goods 100cm speed 20cm/s accel 3cm/s2 brake 4cm/s2
+  stop yard_2 20s
+  stop platform,refuge 10m
+  train express 120cm speed 45cm/s accel 5cm/s2 brake 8cm/s2
+  stop yard_1 20s
+  stop platform 20s
+
+  """
+
 // The express's line crosses four others, whose trams are hardly ever all clear of it at once.
 pub fn busy_crossings() -> Text {
   var text = "siding west 1m - j0\nsiding east 1m j4 -\n"
@@ -145,14 +166,14 @@ pub fn random_plan(seed: u64, max_stations: Int, max_trains: Int) -> Text {
   text
 }
 
-// Makes some of a plan's stops into layovers, each in just one siding. If the unit is seconds, it's
-// the same plan with no layovers.
-pub fn with_layovers(text: Str, seed: u64, unit: Str = "m") -> Text {
+// Makes some of a plan's stops into layovers, each in just one siding unless it's to keep the
+// choice. If the unit is seconds, it's the same plan with no layovers.
+pub fn with_layovers(text: Str, seed: u64, unit: Str = "m", keeps_choice: Bool = false) -> Text {
   var rng = random.new(seed), lines = List<Text>()
   for line in text.lines() {
     var words: List<Text> = line.words().map(word => "{word}")
     if words.first() == "stop" and rng.chance(0.3) {
-      words[1] = "{words[1].cut(',').0}"
+      if not keeps_choice { words[1] = "{words[1].cut(',').0}" }
       words[2] = "{5 + rng.below(2) * rng.below(10)}{unit}"
     }
 

@@ -22,7 +22,8 @@ pub fn Line.forbids(self, network: Network, route: Route, waited: Int) -> Bool {
   }
 
   not (after.on_layover[route.train]
-    and (waited >= five_minutes or @is_always_closed_by(network, route)))
+    and (waited >= five_minutes
+      or (@is_always_closed_by(network, route) and not @has_better_siding(network, route))))
 }
 
 data Move { route: Route, to: List<PlaceId> }
@@ -68,4 +69,22 @@ pub fn Line.is_always_closed_by(self, network: Network, route: Route) -> Bool {
     after.places[route.train] = route.to
     not (inspector.is_open(network, places, route) and after.is_open(network))
   })
+}
+
+// The route's train could make its stop in another siding, and leave the line open, if they all got
+// to the right places first.
+pub fn Line.has_better_siding(self, network: Network, route: Route) -> Bool {
+  is_call = List.filled_by(network.places.size, id => {
+    network.places[id].train == route.train and network.places[id].stage.action is not none
+  })
+
+  positions = graph.reachable([@places], places => {
+    @moves_from(network, places).filter(move => not is_call[move.route.to]).map(move => move.to)
+  })
+
+  positions.keys().any(places => @moves_from(network, places).any(move => {
+    is_call[move.route.to]
+      and network.places[move.route.to].siding() != network.places[route.to].siding()
+      and Line { places, on_layover: @on_layover }.after(network, move.route).is_open(network)
+  }))
 }
