@@ -206,7 +206,7 @@ inline fn Controller.advance_phase(
   never_tick
 }
 
-fn Controller.extend_reservation(
+inline fn Controller.extend_reservation(
   edit self,
   id: RouteId,
   edit layout: Layout,
@@ -332,7 +332,7 @@ inline fn Driver.take_on(
 
 // Lets a train use its new route, now that all of the switches have locked. Returns when it will
 // have stopped, or has to ask for the next.
-fn Controller.clear_to_go(
+inline fn Controller.clear_to_go(
   edit self,
   train: TrainId,
   edit layout: Layout,

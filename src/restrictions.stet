@@ -22,6 +22,10 @@ pub fn Restrictions.new(id: TrainId, train: Train) -> Restrictions {
 
 // Adds any limit on a passage, whose far end the train's head gets to at `end`.
 pub inline fn Restrictions.add(edit self, track: Track, passage: Passage, end: Int) {
+  if not track.sections[passage.section].limits.is_empty() { @add_limited(track, passage, end) }
+}
+
+fn Restrictions.add_limited(edit self, track: Track, passage: Passage, end: Int) {
   limit = track.speed_through(passage, @train, @top_speed)
   if limit == @top_speed { return }
   zone = Zone { limit, start: end - track.sections[passage.section].length, end: end + @length }

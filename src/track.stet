@@ -118,12 +118,7 @@ pub fn Track.takes_branch(self, passage: Passage) -> Bool {
 pub fn Track.has_limits(self) -> Bool { @sections.any(section => not section.limits.is_empty()) }
 
 // Returns how fast a train may go through a section this way, which is never above its own speed.
-pub inline fn Track.speed_through(
-  self,
-  passage: Passage,
-  train: TrainId,
-  top_speed: Speed,
-) -> Speed {
+pub fn Track.speed_through(self, passage: Passage, train: TrainId, top_speed: Speed) -> Speed {
   var speed = top_speed
   for limit in @sections[passage.section].limits {
     if limit.is_branch_only and not @takes_branch(passage) { continue }

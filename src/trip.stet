@@ -473,7 +473,7 @@ pub inline fn Trip.begin(edit self, approach: Approach, schedule: Schedule) {
   claim @speed_at(first.now) == first.speed and @odometer_at(first.now) == first.odometer
 
   @approach.clear()
-  @approach.extend(approach.legs)
+  for leg in approach.legs { @approach.push(leg) }
   var start = approach.last.now, reading = approach.last.odometer
   for n in 0..4 {
     @legs[n] = Leg { ramp: schedule[n], start, odometer: reading }
