@@ -6,13 +6,16 @@ part proofs/controller
 import ./agenda { Agenda }
 import ./dispatcher { Dispatcher }
 import ./logbook { Logbook, Obstacle }
-import ./layout { Accident, Layout, Locomotive, no_joint_is_skipped }
+import ./layout { Accident, Layout, Locomotive, no_joint_is_skipped, span_no_more }
 import ./liveness { is_live, is_open, played, was_always_live }
 import ./motion { Governor }
 import ./network { Network, PlaceId, RouteId }
 import ./paths { is_along_rails }
 import ./plan { Plan, TrainId }
-import ./restrictions { Restrictions }
+import ./restrictions {
+  Restrictions, are_obeyed, can_all_be_kept, govern_a_longer_road, govern_a_new_trip,
+  govern_as_it_rolls, govern_at_rest, grow_on,
+}
 import ./track { Mask, Passage, SectionId, Stretch, Track, clearance, is_road }
 import ./trip { can_always_stop }
 import ./units { Delay, Length, never_tick }
@@ -70,15 +73,11 @@ fn Controller.on(plan: Plan, take network: Network) -> Controller {
   proved require identical(network.plan, plan) and network.homes.size == plan.trains.size
   claim if succeeds { result.is_new(plan) and result.has_done_all_before(0) }
 
-  drivers = List.filled_by(plan.trains.size, id => {
-    var restrictions = Restrictions.new(id, plan.trains[id])
-    restrictions.add(plan.track, network.places[network.homes[id]].stage.departure, clearance)
-    Driver {
-      governor: Governor.new(plan.trains[id].motor),
-      length: plan.trains[id].length,
-      place: network.homes[id],
-      restrictions,
-    }
+  drivers = List.filled_by(plan.trains.size, id => Driver {
+    governor: Governor.new(plan.trains[id].motor),
+    length: plan.trains[id].length,
+    place: network.homes[id],
+    restrictions: Restrictions.new(plan, id, network.places[network.homes[id]].stage.departure),
   })
 
   var agenda = Agenda.new(drivers.size)
@@ -259,6 +258,16 @@ inline fn Controller.extend_reservation(
     layout.locomotives[train].road,
     @agenda.time_of(train),
   )
+  proof govern_a_longer_road(
+    earlier.drivers[train].restrictions,
+    @drivers[train].restrictions,
+    @track,
+    train,
+    was.locomotives[train],
+    layout.locomotives[train],
+    layout.now,
+    earlier.drivers[train].reserved_to,
+  )
   prove @is_in_hand(train, layout)
   prove every other in 0..@drivers.size {
     other == train or (earlier.is_in_hand(other, was) and @is_in_hand(other, layout))
@@ -312,11 +321,15 @@ inline fn Driver.take_on(
   spec first_road = old road
   proved require can_take_on(self, track, passages, from, destination, road)
   claim @has_taken_on(was, track, passages, from, first_road, road, passages.size)
+  claim @has_looked_ahead(was, track, first_road, road)
 
   var section = from
   for done, passage in passages {
     invariant @has_taken_on(was, track, passages, from, first_road, road, done)
     invariant section == road[road.size - 1].passage.section
+    invariant @has_looked_ahead(was, track, first_road, road)
+
+    spec before = self
 
     // A route round an oval may end in the siding that it starts from, which then stays reserved.
     if section != destination {
@@ -326,6 +339,10 @@ inline fn Driver.take_on(
     section = passage.section
     @reserved_to += track.sections[section].length
     @restrictions.add(track, passage, @reserved_to)
+    proof grow_on(
+      was.restrictions, before.restrictions, @restrictions, track, was.reserved_to,
+      before.reserved_to,
+    )
     road = proof_only(road + [Stretch { passage, end: @reserved_to }])
   }
 }
@@ -346,6 +363,8 @@ inline fn Controller.clear_to_go(
   prove @is_in_hand(train, layout)
   proof no_joint_is_skipped(layout, train)
   proof can_always_stop(layout.locomotives[train].trip, layout.now)
+  spec limits = @drivers[train].restrictions
+  proof can_all_be_kept(limits, @track, train, layout.locomotives[train], layout.now)
   edit driver = @drivers[train]
   place = @network.places[driver.place]
   driver.stop_at = driver.reserved_to - clearance
@@ -356,6 +375,14 @@ inline fn Controller.clear_to_go(
   layout.drive(train, approach, trip.quickest(driver.governor, approach.last.speed, room))
   begun = layout.locomotives[train].trip
   if begun.last_odometer() != driver.stop_at { panic("a trip ends at the end of its room") }
+  proof govern_a_new_trip(
+    limits,
+    driver.restrictions,
+    old layout,
+    train,
+    layout.locomotives[train],
+    approach,
+  )
   logbook.set_off(train, layout.now, begun.end(), place.siding())
   if place.dwell() is some(dwell) {
     driver.phase = :stopping(dwell)
@@ -394,6 +421,7 @@ fn Controller.finish_stop(edit self, train: TrainId, edit layout: Layout) {
     behind_tail = @track.sections[place.siding()].length - clearance - driver.length
     driver.reserved_to = driver.stop_at + behind_tail
     driver.restrictions.add(@track, place.stage.departure, driver.reserved_to)
+    proof govern_at_rest(driver.restrictions, @track, train, layout.locomotives[train], layout.now)
   }
 
   driver.phase = :running

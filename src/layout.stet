@@ -50,9 +50,18 @@ pub spec fn Locomotive.is_new(self, train: Train, start: Passage) -> Bool {
   @motor == train.motor
     and @length == train.length
     and @trip.last_odometer() == 0
+    and @trip.end() == 0
     and @head == start
     and @head_leaves_at == clearance
     and @road == [Stretch { passage: start, end: clearance }]
+    and @spans_only_its_road()
+}
+
+pub spec fn Locomotive.spans_only_its_road(self) -> Bool {
+  opaque
+  every stretch: Stretch {
+    if @spans(stretch) { @road.has(stretch) }
+  }
 }
 
 fn Locomotive.new(train: Train, start: Passage) -> Locomotive {
@@ -62,7 +71,11 @@ fn Locomotive.new(train: Train, start: Passage) -> Locomotive {
     trip: Trip.at_rest(train.motor),
     head: start,
     head_leaves_at: clearance,
-    tail: Tail { section: start.section, leaves_at: clearance + train.length },
+    tail: Tail {
+      section: start.section,
+      leaves_at: clearance + train.length,
+      ends: proof_only((start.entry, start.exit)),
+    },
     road: proof_only([Stretch { passage: start, end: clearance }]),
   }
 }
@@ -111,7 +124,11 @@ inline fn Locomotive.enter(edit self, passage: Passage, section_length: Length) 
   @road = proof_only(if @road.is_empty() { @road } else { @road[1..] })
   @head = passage
   @head_leaves_at += section_length
-  @ahead_of_tail.push_back(Tail { section: passage.section, leaves_at: @head_leaves_at + @length })
+  @ahead_of_tail.push_back(Tail {
+    section: passage.section,
+    leaves_at: @head_leaves_at + @length,
+    ends: proof_only((passage.entry, passage.exit)),
+  })
 }
 
 // Moves the tail on, and returns the section that it has left.
@@ -135,7 +152,51 @@ spec fn Locomotive.is_quiet_until(self, time: Int) -> Bool {
   time > @trip.start() and @trip.odometer_at(time - 1) <= @next_joint()
 }
 
-type Tail { section: SectionId, leaves_at: Int }
+type Tail {
+  section: SectionId,
+  leaves_at: Int,
+  ends: ProofOnly<(EndId, EndId)>,  // Those by which the head went in, and on.
+}
+
+// Some of the train is in the stretch, or it's on the road ahead.
+pub spec fn Locomotive.spans(self, stretch: Stretch) -> Bool {
+  opaque
+  @road.has(stretch) or any part in @body() {
+    part.section == stretch.passage.section
+      and part.ends == (stretch.passage.entry, stretch.passage.exit)
+      and part.leaves_at == stretch.end + @length
+  }
+}
+
+// In each tick after now, the train's trip is within the limits on every section that any part of
+// it is in at some moment of that tick.
+pub spec fn Locomotive.keeps_to_limits(self, track: Track, train: Int, now: Int) -> Bool {
+  opaque
+  every stretch: Stretch {
+    every time: Int {
+      has_entered = @trip.odometer_at(time) > stretch.start(track)
+      had_left = @trip.odometer_at(time - 1) > stretch.end + @length
+      if time > now and @spans(stretch) and has_entered and not had_left {
+        track.permits(stretch.passage, train, @trip.speed_at(time))
+      }
+    }
+  }
+}
+
+// No train spans anything that it didn't before.
+pub spec fn span_no_more(engines: [Locomotive], earlier: [Locomotive]) -> Bool {
+  opaque
+  engines.size == earlier.size and every train, engine in engines {
+    every stretch: Stretch {
+      if engine.spans(stretch) { earlier[train].spans(stretch) }
+    }
+  }
+}
+
+proof fn still_span_no_more(first: [Locomotive], second: [Locomotive], third: [Locomotive]) {
+  require span_no_more(second, first), span_no_more(third, second)
+  claim span_no_more(third, first)
+}
 
 // The sections under the train, from its tail to its head.
 spec fn Locomotive.body(self) -> List<Tail> { [@tail] + @ahead_of_tail.items() }
@@ -259,6 +320,23 @@ pub proof fn no_joint_is_skipped(layout: Layout, train: TrainId) {
   never_goes_back(engine.trip, layout.now, layout.agenda.time_of(train) - 1)
 }
 
+// A train's tail hasn't left anything that it spans.
+pub proof fn has_yet_to_leave(layout: Layout, train: TrainId) {
+  require layout.is_up_to_date(), train < layout.locomotives.size
+
+  spec engine = layout.locomotives[train]
+
+  require engine.is_on_road(layout.track)
+
+  claim every stretch: Stretch {
+    if engine.spans(stretch) {
+      engine.trip.odometer_at(layout.now) <= stretch.end + engine.length
+    }
+  }
+
+  no_joint_is_skipped(layout, train)
+}
+
 // The part of the train that's this far ahead of its tail is in the section.
 pub spec fn Layout.has_car_in(self, train: Int, from_tail: Int, section: Int) -> Bool {
   engine = @locomotives.get(train) else return false
@@ -357,6 +435,7 @@ pub inline fn Layout.drive(edit self, train: TrainId, approach: Approach, schedu
   spec was = (old @locomotives)[train]
   claim @is_up_to_date() and @is_same_but_for(old self, train)
   claim @locomotives[train].is_like(was) and @locomotives[train].road == was.road
+  claim @locomotives[train].trip.follows(approach) and @locomotives[train].trip.start() == @now
 
   proof no_joint_is_skipped(self, train)
   edit engine = @locomotives[train]
@@ -384,6 +463,8 @@ pub spec fn Locomotive.is_like(self, other: Locomotive) -> Bool {
     and @length == other.length
     and @head == other.head
     and @head_leaves_at == other.head_leaves_at
+    and identical(@tail, other.tail)
+    and identical(@ahead_of_tail, other.ahead_of_tail)
 }
 
 // Nothing that the controller relies on has changed, apart from one locomotive.
@@ -409,6 +490,7 @@ pub spec fn Locomotive.has_reversed(self, earlier: Locomotive, track: Track) -> 
     and @head == earlier.head.reversed()
     and @head_leaves_at == odometer + behind_tail
     and @road == [Stretch { passage: @head, end: @head_leaves_at }]
+    and @spans_only_its_road()
 }
 
 // Makes a standing train's tail its head.
@@ -418,7 +500,9 @@ pub fn Layout.reverse(edit self, train: TrainId) {
   claim @is_same_but_for(old self, train)
   claim never fails Accident { mishap: :collision | :derailment | :buffer_stop | :moved_switch, .. }
   claim if succeeds {
-    @locomotives[train].has_reversed(was, @track) and was.trip.last_odometer() <= was.head_leaves_at
+    @locomotives[train].has_reversed(was, @track)
+      and was.trip.last_odometer() <= was.head_leaves_at
+      and was.trip.end() <= @now
   }
 
   proved require @is_up_to_date()
@@ -440,6 +524,7 @@ pub fn Layout.reverse(edit self, train: TrainId) {
   engine.head = engine.head.reversed()
   engine.head_leaves_at = odometer + behind
   engine.tail.leaves_at = engine.head_leaves_at + engine.length
+  engine.tail.ends = proof_only((engine.head.entry, engine.head.exit))
 }
 
 // Starts a switch's motor, unless it already lies that way.
@@ -499,7 +584,10 @@ pub inline fn Layout.run_until(edit self, end: Int) {
   claim if succeeds { @is_up_to_date() and old @now < @now <= end }
 
   // Trains whose roads are clear keep to them.
-  claim if is_clear { @has_rolled_from(was) }
+  claim if is_clear {
+    @has_rolled_from(was) and span_no_more(@locomotives, was.locomotives)
+  }
+
   claim if is_clear {
     never fails Accident { mishap: :derailment | :buffer_stop | :moved_switch, .. }
   }
@@ -516,6 +604,7 @@ pub inline fn Layout.run_until(edit self, end: Int) {
       and old @now < stop <= end
       and @has_done_all_before(max(@now, old @now + 1))
     invariant if is_clear { @has_rolled_from(was) }
+    invariant if is_clear { span_no_more(@locomotives, was.locomotives) }
     invariant every fade in @fades.items() { stop <= fade.at }
 
     @now = @agenda.first_time()
@@ -547,6 +636,9 @@ pub inline fn Layout.run_until(edit self, end: Int) {
 
     @agenda.set(train, @locomotives[train].next_event(@track, proof_only(@now)))
     prove if is_clear { @has_rolled_from(was) } by { rolls_on(was, before, self) }
+    prove if is_clear { span_no_more(@locomotives, was.locomotives) } by {
+      still_span_no_more(was.locomotives, before.locomotives, @locomotives)
+    }
   }
 
   @now = stop
@@ -599,6 +691,7 @@ inline fn Layout.advance_head(edit self, train: TrainId) {
     }
   }
 
+  claim if is_clear { span_no_more(@locomotives, old @locomotives) }
   claim if is_clear and fails Accident { mishap, train: culprit, section } {
     mishap is :collision
       and culprit == train
@@ -640,7 +733,7 @@ inline fn Layout.advance_tail(edit self, train: TrainId) {
     and @locomotives.get(train) is some(engine)
     and engine.trip.start() <= @now
     and engine.tail.leaves_at < engine.trip.odometer_at(@now)
-  claim @has_all_on_record()
+  claim @has_all_on_record() and span_no_more(@locomotives, old @locomotives)
 
   spec was = @locomotives[train]
   proof stays_beyond(was.trip, @now)

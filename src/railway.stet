@@ -1,6 +1,7 @@
 // The layout and its controller, running together.
 import ./controller {
-  Controller, drives_as_planned, roads_are_clear, starts_in_command, stays_in_command,
+  Controller, drives_as_planned, limits_are_kept, roads_are_clear, starts_in_command,
+  stays_in_command,
 }
 import ./holds { Hold }
 import ./layout { Accident, Layout, no_car_is_missed, no_joint_is_skipped }
@@ -32,6 +33,7 @@ pub fn Railway.new(plan: Plan, long_wait: Int = 6_000, explained: Size = 5) -> R
   starts = controller.network.starts()
   layout = Layout.new(plan.track, plan.trains, starts)
   logbook = Logbook.new(starts.map(start => start.section), long_wait, explained)
+  proof starts_in_command(controller, layout, plan)
   Railway { plan, layout, controller, logbook }
 }
 
@@ -46,10 +48,18 @@ pub fn Railway.run_until(edit self, end: Int) {
     @layout.occupants.get(section) == some(some(train))
   }
 
+  // Whenever the clock runs, every train is on a trip that keeps to the plan's speed limits.
+  claim before Layout.run_until(layout, _) {
+    every train, engine in layout.locomotives {
+      engine.keeps_to_limits((old @plan).track, train, layout.now)
+    }
+  }
+
   while @layout.now < end {
     next = @controller.step(edit @layout, edit @logbook)
     spec was = @layout
     proof roads_are_clear(@controller, was)
+    proof limits_are_kept(@controller, was)
     @layout.run_until(min(next, end))
     proof stays_in_command(@controller, was, @layout)
   }

@@ -117,8 +117,21 @@ pub fn Track.takes_branch(self, passage: Passage) -> Bool {
 
 pub fn Track.has_limits(self) -> Bool { @sections.any(section => not section.limits.is_empty()) }
 
+// No limit that applies to the train, as it goes through the section this way, is below the speed.
+pub spec fn Track.permits(self, way: Passage, train: Int, speed: Int) -> Bool {
+  section = @sections.get(way.section) else return true
+  every limit in section.limits {
+    speed <= limit.speed
+      or (limit.is_branch_only and not @needs_branch(way))
+      or (limit.trains is some(named) and every other in named { other != train })
+  }
+}
+
 // Returns how fast a train may go through a section this way, which is never above its own speed.
 pub fn Track.speed_through(self, passage: Passage, train: TrainId, top_speed: Speed) -> Speed {
+  claim result <= top_speed and @permits(passage, train, result)
+  claim result == top_speed or (result >= 10 and not @permits(passage, train, result + 1))
+
   var speed = top_speed
   for limit in @sections[passage.section].limits {
     if limit.is_branch_only and not @takes_branch(passage) { continue }

@@ -12,8 +12,14 @@ pub data Ramp { ticks: Int = 0, speed: Int = 0, change: Int = 0 }
 pub spec fn Ramp.speed_in(self, tick: Int) -> Int { @speed + @change * (tick - 1) }
 
 // How far a train goes in the first ticks, added up one at a time.
-pub spec fn Ramp.run(self, ticks: Int) -> Int {
-  if ticks <= 0 { 0 } else { @run(ticks - 1) + @speed_in(ticks) }
+pub spec fn Ramp.run(self, ticks: Int) -> Int { run_of(@speed, @change, ticks) }
+
+spec fn run_of(speed: Int, change: Int, ticks: Int) -> Int {
+  if ticks <= 0 {
+    0
+  } else {
+    run_of(speed, change, ticks - 1) + speed + change * (ticks - 1)
+  }
 }
 
 proof fn run_is_a_series(ramp: Ramp, ticks: Int) {
@@ -382,6 +388,8 @@ spec fn Trip.leg_at(self, now: Int) -> Leg {
 
 pub spec fn Trip.start(self) -> Int { (@approach.first() else @legs[0]).start }
 
+pub spec fn Trip.approach_end(self) -> Int { @legs[0].start }
+
 pub spec fn Trip.speed_at(self, now: Int) -> Int {
   opaque
   if now > @end() { 0 } else { @leg_at(now).ramp.speed_in(now - @leg_at(now).start) }
@@ -391,6 +399,58 @@ pub spec fn Trip.odometer_at(self, now: Int) -> Int {
   opaque
   if now > @end() { return @last_odometer() }
   @leg_at(now).odometer + @leg_at(now).ramp.run(now - @leg_at(now).start)
+}
+
+// What's known of one leg of the approach, and of the leg that follows it.
+proof fn leads_on(trip: Trip, n: Int) {
+  require 0 <= n < trip.approach.size
+
+  spec leg = trip.approach[n]
+  spec next = trip.approach.get(n + 1) else trip.legs[0]
+  claim leg.ramp.ticks > 0 and leg.ramp.speed_in(0) >= 0
+  claim leg.ramp.suits(trip.motor, leg.ramp.speed_in(0))
+  claim leg.ends_at(next.start, next.ramp.speed_in(0), next.odometer)
+  claim trip.start() <= leg.start and next.start <= trip.legs[0].start <= trip.end()
+  claim every early in 0..n { not trip.approach[early].is_ahead_at(leg.start + 1) }
+}
+
+// The train is where the leg has it. A time before the trip counts as part of the first leg.
+proof fn is_on_leg(trip: Trip, n: Int, now: Int) {
+  require 0 <= n < trip.approach.size
+
+  spec leg = trip.approach[n]
+
+  require n == 0 or leg.start <= now, leg.is_ahead_at(now)
+
+  claim trip.speed_at(now) == leg.ramp.speed_in(now - leg.start)
+  claim trip.odometer_at(now) == leg.odometer + leg.ramp.run(now - leg.start)
+
+  leads_on(trip, n)
+  if n > 0 { leads_on(trip, n - 1) }
+}
+
+// Returns the leg of the approach that the train is on in the tick after this time.
+pub spec fn Trip.leg_after(self, now: Int) -> Int {
+  @approach.find_where(leg => leg.is_ahead_at(now + 1)) else 0
+}
+
+// Each tick before the schedule is one of a leg's.
+pub proof fn is_approaching(trip: Trip, now: Int) {
+  require trip.start() <= now < trip.approach_end()
+
+  spec leg = trip.approach[trip.leg_after(now)]
+  spec tick = now + 1 - leg.start
+  claim 0 <= trip.leg_after(now) < trip.approach.size and 1 <= tick <= leg.ramp.ticks
+  claim trip.speed_at(now) == leg.ramp.speed_in(tick - 1)
+    and trip.speed_at(now + 1) == leg.ramp.speed_in(tick)
+  claim trip.odometer_at(now) == leg.odometer + leg.ramp.run(tick - 1)
+    and trip.odometer_at(now + 1) == leg.odometer + leg.ramp.run(tick)
+
+  leads_on(trip, trip.approach.size - 1)
+  n = trip.leg_after(now)
+  if n > 0 { leads_on(trip, n - 1) }
+  is_on_leg(trip, n, now)
+  is_on_leg(trip, n, now + 1)
 }
 
 // In each tick, the speed changes by no more than the motor allows, and the train goes that far.
@@ -405,6 +465,11 @@ pub proof fn obeys_momentum(trip: Trip, now: Int) {
 
   // It doesn't stand still on the way.
   claim (next > 0) == (now < trip.end())
+
+  if now < trip.legs[0].start {
+    is_approaching(trip, now)
+    leads_on(trip, trip.leg_after(now))
+  }
 }
 
 // If the throttle were shut in any tick, the train would stop by the end of its trip.
@@ -471,6 +536,7 @@ pub inline fn Trip.begin(edit self, approach: Approach, schedule: Schedule) {
     and @start() == first.now
     and @last_odometer() == approach.last.odometer + length_of(schedule)
   claim @speed_at(first.now) == first.speed and @odometer_at(first.now) == first.odometer
+  claim @follows(approach)
 
   @approach.clear()
   for leg in approach.legs { @approach.push(leg) }
@@ -482,6 +548,13 @@ pub inline fn Trip.begin(edit self, approach: Approach, schedule: Schedule) {
   }
 
   @legs[4] = Leg { start, odometer: reading }
+}
+
+// The trip has this approach, and its schedule takes over where that ends.
+pub spec fn Trip.follows(self, approach: Approach) -> Bool {
+  @approach == approach.legs
+    and @start() <= @approach_end()
+    and @odometer_at(@approach_end()) == approach.last.odometer
 }
 
 // Returns the last tick in which the train moves.
@@ -500,7 +573,14 @@ pub inline fn Trip.at(self, now: Int) -> (Speed, Int) {
 }
 
 fn Trip.approaching_at(self, now: Int) -> (Speed, Int) {
-  @approach[@approach.partition_point(leg => leg.start + leg.ramp.ticks < now)].at(now)
+  proved require now < @legs[0].start
+  claim result.0 == @speed_at(now)
+  claim if now >= @start() { result.1 == @odometer_at(now) }
+
+  n = @approach.partition_point(leg => leg.start + leg.ramp.ticks < now)
+  leg = @approach[n]
+  proof is_on_leg(self, n, now)
+  leg.at(now)
 }
 
 inline fn Leg.at(self, now: Int) -> (Speed, Int) {
@@ -527,7 +607,16 @@ pub inline fn Trip.passes(self, point: Int) -> Int {
 }
 
 fn Trip.passes_on_approach(self, point: Int) -> Int {
-  @approach[@approach.partition_point(leg => leg.odometer <= point) - 1].passes(point)
+  proved require point < @legs[0].odometer
+  claim @start() < result <= @end() and @odometer_at(result - 1) <= point < @odometer_at(result)
+
+  n = @approach.partition_point(leg => leg.odometer <= point) - 1
+  leg = @approach[n]
+  proof leads_on(self, n)
+  time = leg.passes(point)
+  proof is_on_leg(self, n, time - 1)
+  proof is_on_leg(self, n, time)
+  time
 }
 
 inline fn Leg.passes(self, point: Int) -> Int {

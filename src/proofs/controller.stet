@@ -41,6 +41,7 @@ spec fn Controller.is_in_hand(self, train: Int, layout: Layout) -> Bool {
   driver.matches(@network, train, engine)
     and driver.is_within(@track, engine.road, held, @dispatcher.locks.branches)
     and driver.waits_for_switches(layout, engine.road, @agenda.time_of(train))
+    and driver.restrictions.govern(@track, train, engine, layout.now)
 }
 
 // The driver is right about its train. The road ends with the driver's siding, and the trip ends
@@ -116,6 +117,11 @@ pub spec fn Controller.is_new(self, plan: Plan) -> Bool {
         and driver.reserved_to == clearance
         and driver.stop_at == 0
         and driver.holdings.is_empty()
+        and driver.restrictions.are_for(train, driver.length, plan.trains[train].motor)
+        and driver.restrictions.cover(plan.track, Stretch {
+          passage: @network.places[driver.place].stage.departure,
+          end: clearance,
+        })
         and locks.held[train].has(@network.places[driver.place].siding())
     }
 }
@@ -252,6 +258,19 @@ spec fn Driver.has_taken_on(
     }
 }
 
+// The restrictions have grown to cover the new part of the road.
+spec fn Driver.has_looked_ahead(
+  self,
+  was: Driver,
+  track: Track,
+  first_road: [Stretch],
+  road: [Stretch],
+) -> Bool {
+  @restrictions.have_grown(was.restrictions, track, was.reserved_to) and every stretch in road {
+    first_road.has(stretch) or @restrictions.cover(track, stretch)
+  }
+}
+
 proof fn can_extend(earlier: Controller, granted: Controller, layout: Layout, id: RouteId) {
   require earlier.commands(layout), granted.has_granted(earlier, id, layout.detected)
 
@@ -332,6 +351,12 @@ pub proof fn starts_in_command(controller: Controller, layout: Layout, plan: Pla
   }
 
   claim controller.commands(layout)
+
+  prove every train, driver in controller.drivers {
+    driver.restrictions.govern(plan.track, train, layout.locomotives[train], 0)
+  } by {
+    govern_at_rest(driver.restrictions, plan.track, train, layout.locomotives[train], 0)
+  }
 }
 
 pub proof fn roads_are_clear(controller: Controller, layout: Layout) {
@@ -351,6 +376,7 @@ pub proof fn roads_are_clear(controller: Controller, layout: Layout) {
 proof fn stays_in_hand(controller: Controller, was: Layout, layout: Layout, train: Int) {
   require controller.is_in_hand(train, was), layout.has_rolled_from(was), layout.now >= was.now
   require identical(was.track, controller.network.plan.track), 0 <= train < layout.locomotives.size
+  require identical(was.track, controller.track), span_no_more(layout.locomotives, was.locomotives)
 
   spec driver = controller.drivers[train]
   spec engine = layout.locomotives[train]
@@ -360,11 +386,13 @@ proof fn stays_in_hand(controller: Controller, was: Layout, layout: Layout, trai
   unfold controller.is_in_hand(train, was)
   prove engine.has_rolled_from(was.locomotives[train]) and engine.is_on_road(was.track)
   prove are_left_in_time(driver.holdings.items(), engine.road)
+  govern_as_it_rolls(driver.restrictions, train, was, layout)
 }
 
 pub proof fn stays_in_command(controller: Controller, was: Layout, layout: Layout) {
   require controller.commands(was),
     layout.has_rolled_from(was),
+    span_no_more(layout.locomotives, was.locomotives),
     layout.is_up_to_date(),
     layout.now >= was.now
   claim controller.commands(layout)
@@ -382,4 +410,19 @@ pub proof fn drives_as_planned(controller: Controller, layout: Layout, train: Tr
   claim engine.motor == controller.network.plan.trains[train].motor
   claim engine.length == controller.network.plan.trains[train].length
   claim any stretch in engine.road { engine.halts_in(stretch, layout.track) }
+}
+
+pub proof fn limits_are_kept(controller: Controller, layout: Layout) {
+  require controller.commands(layout)
+  claim every train, engine in layout.locomotives {
+    engine.keeps_to_limits(layout.track, train, layout.now)
+  }
+
+  prove every train, engine in layout.locomotives {
+    engine.keeps_to_limits(layout.track, train, layout.now)
+  } by {
+    prove controller.is_in_hand(train, layout)
+    no_joint_is_skipped(layout, train)
+    are_obeyed(controller.drivers[train].restrictions, layout.track, train, engine, layout.now)
+  }
 }
