@@ -156,6 +156,7 @@ inline fn Controller.release_behind(edit self, train: TrainId, layout: Layout) {
   odometer = layout.odometer(train)
   proof no_joint_is_skipped(layout, train)
   while @drivers[train].holdings.first() is some(rear) and odometer > rear.left_at {
+    // Giving up one section leaves the rest of the picture true.
     invariant @commands(layout) and identical(@agenda, old @agenda)
 
     spec before = self
@@ -327,6 +328,8 @@ inline fn Driver.take_on(
   for done, passage in passages {
     invariant @has_taken_on(was, track, passages, from, first_road, road, done)
     invariant section == road[road.size - 1].passage.section
+
+    // Each section's limit is added along with its stretch of road.
     invariant @has_looked_ahead(was, track, first_road, road)
 
     spec before = self

@@ -193,11 +193,6 @@ pub spec fn span_no_more(engines: [Locomotive], earlier: [Locomotive]) -> Bool {
   }
 }
 
-proof fn still_span_no_more(first: [Locomotive], second: [Locomotive], third: [Locomotive]) {
-  require span_no_more(second, first), span_no_more(third, second)
-  claim span_no_more(third, first)
-}
-
 // The sections under the train, from its tail to its head.
 spec fn Locomotive.body(self) -> List<Tail> { [@tail] + @ahead_of_tail.items() }
 
@@ -603,9 +598,11 @@ pub inline fn Layout.run_until(edit self, end: Int) {
     invariant old @now <= @now <= stop
       and old @now < stop <= end
       and @has_done_all_before(max(@now, old @now + 1))
+    invariant every fade in @fades.items() { stop <= fade.at }
+
+    // Each joint that's passed only takes a train along its road.
     invariant if is_clear { @has_rolled_from(was) }
     invariant if is_clear { span_no_more(@locomotives, was.locomotives) }
-    invariant every fade in @fades.items() { stop <= fade.at }
 
     @now = @agenda.first_time()
     train = @agenda.first_train()
@@ -636,9 +633,6 @@ pub inline fn Layout.run_until(edit self, end: Int) {
 
     @agenda.set(train, @locomotives[train].next_event(@track, proof_only(@now)))
     prove if is_clear { @has_rolled_from(was) } by { rolls_on(was, before, self) }
-    prove if is_clear { span_no_more(@locomotives, was.locomotives) } by {
-      still_span_no_more(was.locomotives, before.locomotives, @locomotives)
-    }
   }
 
   @now = stop

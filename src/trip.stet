@@ -446,9 +446,7 @@ pub proof fn is_approaching(trip: Trip, now: Int) {
   claim trip.odometer_at(now) == leg.odometer + leg.ramp.run(tick - 1)
     and trip.odometer_at(now + 1) == leg.odometer + leg.ramp.run(tick)
 
-  leads_on(trip, trip.approach.size - 1)
   n = trip.leg_after(now)
-  if n > 0 { leads_on(trip, n - 1) }
   is_on_leg(trip, n, now)
   is_on_leg(trip, n, now + 1)
 }

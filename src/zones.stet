@@ -64,7 +64,6 @@ pub fn approach(motor: Motor, zones: [Zone], first: State, stop_at: Int) -> Appr
 
   var run = Approach.new(motor, first)
   while run.last.odometer < stop_at and zones.any(zone => run.last.odometer <= zone.end) {
-    invariant run.motor == motor and run.first == first and run.last.speed <= motor.top_speed
     invariant braking_run(run.last.speed, motor.braking) <= stop_at - run.last.odometer
     invariant every zone in zones {
       zone.is_kept_in(run.legs)
@@ -78,7 +77,6 @@ pub fn approach(motor: Motor, zones: [Zone], first: State, stop_at: Int) -> Appr
     ramp = next_ramp(motor, ahead, run.last)
     run.add(ramp)
     prove stop.admits(earlier.last.odometer, ramp, motor.braking)
-    proof stopping_is_slowing(run.last.speed, motor.braking)
     prove every zone in zones {
       zone.is_kept_in(run.legs)
         and zone.can_be_kept(run.last.odometer, run.last.speed, motor.braking)
@@ -106,7 +104,6 @@ fn next_ramp(motor: Motor, zones: [Zone], state: State) -> Ramp {
   var speed: Speed = min(state.speed + motor.acceleration, motor.top_speed)
   for done, zone in zones {
     invariant slowest <= speed <= min(state.speed + motor.acceleration, motor.top_speed)
-    invariant every n in 0..done { zones[n].is_in_time(state.odometer, speed, motor.braking) }
 
     spec faster = speed
     speed = zone.fastest(state.odometer, slowest, speed, motor.braking)
@@ -134,9 +131,7 @@ fn next_ramp(motor: Motor, zones: [Zone], state: State) -> Ramp {
       (motor.top_speed - state.speed) / motor.acceleration
     }
 
-    spec longest = ramp
     for done, zone in zones {
-      invariant 1 <= ramp.ticks <= longest.ticks and ramp == Ramp { ..longest, ticks: ramp.ticks }
       invariant every n in 0..done { zones[n].admits(state.odometer, ramp, motor.braking) }
 
       ramp.ticks = zone.ticks_allowed(state.odometer, ramp, motor.braking)

@@ -421,8 +421,6 @@ pub proof fn limits_are_kept(controller: Controller, layout: Layout) {
   prove every train, engine in layout.locomotives {
     engine.keeps_to_limits(layout.track, train, layout.now)
   } by {
-    prove controller.is_in_hand(train, layout)
-    no_joint_is_skipped(layout, train)
     are_obeyed(controller.drivers[train].restrictions, layout.track, train, engine, layout.now)
   }
 }

@@ -29,10 +29,6 @@ pub proof fn govern_at_rest(
   require engine.spans_only_its_road(),
     every stretch in engine.road { limits.cover(track, stretch) }
   claim limits.govern(track, id, engine, now)
-
-  prove every item in limits.items { item.zone.is_kept_by(engine.trip, now) } by {
-    is_out_of_reach(item.zone, engine.trip, now)
-  }
 }
 
 // The train's road has grown beyond the end of its trip.
@@ -54,10 +50,6 @@ pub proof fn govern_a_longer_road(
 
   prove every item in limits.items { item.zone.is_kept_by(engine.trip, now) } by {
     if item.zone.start >= from { is_out_of_reach(item.zone, engine.trip, now) }
-  }
-
-  prove every stretch: Stretch {
-    if engine.spans(stretch) { was.spans(stretch) or limits.cover(track, stretch) }
   }
 }
 

@@ -55,11 +55,7 @@ proof fn braking_is_in_time(zone: Zone, odometer: Int, ramp: Ramp, braking: Rate
   decreases max(ticks, 0)
   claim every tick in 1..=ticks { zone.is_in_time_at(odometer, ramp, tick, braking) }
 
-  if ticks > 1 {
-    braking_is_in_time(zone, odometer, ramp, braking, ticks - 1)
-    prove zone.is_in_time_at(odometer, ramp, ticks - 1, braking)
-    prove zone.is_in_time_at(odometer, ramp, ticks, braking)
-  }
+  if ticks > 1 { braking_is_in_time(zone, odometer, ramp, braking, ticks - 1) }
 }
 
 // If a train that isn't slowing down is in time in one tick, it was in those before.
@@ -90,14 +86,6 @@ spec fn Zone.is_kept_on(self, leg: Leg) -> Bool {
   every tick in 1..=leg.ramp.ticks { @is_kept_at(leg, tick) }
 }
 
-proof fn goes_forward(ramp: Ramp, ticks: Int) {
-  require 0 <= ticks <= ramp.ticks, ramp.speed > 0, ramp.speed_in(ramp.ticks) > 0
-  decreases ticks
-  claim ramp.run(ticks) >= 0
-
-  if ticks > 0 { goes_forward(ramp, ticks - 1) }
-}
-
 proof fn is_still_kept(zone: Zone, earlier: Approach, ramp: Ramp, later: Approach) {
   spec odometer = earlier.last.odometer
   spec braking = earlier.motor.braking
@@ -109,15 +97,6 @@ proof fn is_still_kept(zone: Zone, earlier: Approach, ramp: Ramp, later: Approac
 
   claim zone.is_kept_in(later.legs)
   claim zone.can_be_kept(later.last.odometer, later.last.speed, braking)
-
-  prove every tick in 1..=ramp.ticks { zone.is_kept_at(leg, tick) } by {
-    goes_forward(ramp, tick - 1)
-    prove odometer > zone.end or zone.is_in_time_at(odometer, ramp, tick, braking)
-  }
-
-  prove zone.is_kept_on(leg)
-  goes_forward(ramp, ramp.ticks)
-  prove odometer > zone.end or zone.is_in_time_at(odometer, ramp, ramp.ticks, braking)
 }
 
 // A trip keeps to a limit if its approach does, and goes on to the end of the zone or of the trip.
@@ -151,7 +130,6 @@ proof fn is_kept_in_tick(zone: Zone, trip: Trip, run: Approach, now: Int) {
     prove zone.is_kept_at(leg, now + 1 - leg.start)
   } else {
     never_goes_back(trip, trip.approach_end(), now)
-    obeys_momentum(trip, now)
     can_always_stop(trip, now + 1)
   }
 }
@@ -165,8 +143,6 @@ pub proof fn can_still_be_kept(zone: Zone, trip: Trip, now: Int) {
   braking = trip.motor.braking
   obeys_momentum(trip, now)
   if trip.speed_at(now) - braking > zone.limit and trip.odometer_at(now) <= zone.end {
-    prove trip.odometer_at(now + 1) <= zone.start
-    prove zone.is_kept_by(trip, now + 1)
     can_still_be_kept(zone, trip, now + 1)
     slower_slows_sooner(trip.speed_at(now) - braking, trip.speed_at(now + 1), zone.limit, braking)
   }
@@ -183,6 +159,5 @@ pub proof fn is_out_of_reach(zone: Zone, trip: Trip, now: Int) {
     }
   } by {
     can_always_stop(trip, time)
-    obeys_momentum(trip, time - 1)
   }
 }
