@@ -9,6 +9,10 @@ here=$(dirname "$0")
 sed 's/stop town_2 40s/stop town_2 1h/' "$here/../examples/exhibition.plan" > exhibition.plan
 expect_day exhibition.plan 5 10
 
+# A layover in the first of these sidings would leave the express standing.
+sed 's/stop town_2 40s/stop town_1,town_2 1h/' "$here/../examples/exhibition.plan" > choice.plan
+expect_day choice.plan 5 10
+
 circle 20 16 | sed 's/stop main17 20s/stop main17 1h/' > circle.plan
 expect_day circle.plan 16 15
 

@@ -98,6 +98,14 @@ crowded_oval() {
   done
 }
 
+# Copies a plan, and gives all of its switches the limit $1.
+limit_switches() {
+  awk -v limit="$1" '
+    { print }
+    $1 == "switch" { names = names comma $2; comma = "," }
+    END { print "limit", names, limit }'
+}
+
 # A tangle of track with 4 trains, on which nearly every search fails, and the tours are very long.
 tangle() {
   cat <<'END'
