@@ -2,8 +2,8 @@
 
 ## Open questions
 - A train is only held back for another siding of its stop when it asks for the route to the layover
-  itself. If the ways to the two sidings part earlier, with a siding between, it isn't steered there,
-  and it isn't held back once the other siding is out of its reach. Should it be steered?
+  itself. It isn't steered any earlier, so it may take a way that leads past the siding that would keep
+  the line open. Once that's out of its reach, it isn't held back. Should it be steered?
 
 ## Rules that must always hold
 1. No section is reserved for two trains.
