@@ -1,9 +1,7 @@
 # Notes
 
 ## Open questions
-- A train is only held back for another siding of its stop when it asks for the route to the layover
-  itself. It isn't steered any earlier, so it may take a way that leads past the siding that would keep
-  the line open. Once that's out of its reach, it isn't held back. Should it be steered?
+None.
 
 ## Rules that must always hold
 1. No section is reserved for two trains.
@@ -13,7 +11,7 @@
 5. Opposing trains never meet on single track, and trains never lock each other in.
 6. No train is left waiting for ever while others run, whether it lays over or not.
 7. While the other trains could all keep running past a layover, no route is given that stops them,
-   but for the exceptions and the limit below.
+   but for the exceptions below and the limits that README.md gives.
 8. No part of a train is ever in a section faster than the speed limit that applies to it there.
 9. A plan that runs without its speed limits runs with them.
 
