@@ -14,6 +14,15 @@ None.
    but for the exceptions below and the limits that README.md gives.
 8. No part of a train is ever in a section faster than the speed limit that applies to it there.
 9. A plan that runs without its speed limits runs with them.
+10. A train that has pulled up for a stop doesn't move again until it has its next route.
+11. Marks cost a plan that has none nothing: its report is the same, and it's no slower.
+
+## Marks
+- A train that stops in a marked siding pulls up with its middle at the mark. If that would leave less
+  than 2 cm at either end of the siding, it stops as near to the mark as it can with those 2 cm.
+- It leaves from where it stood, and only once the switches of its next route have locked.
+- If it reverses there, the siding's speed limit binds it until its last car has left by the way it came.
+- A mark's distance is a length, so it's at least 1 mm. Every mistake in it names the siding.
 
 ## Speed limits
 - A limit binds a train in every tick in which any part of it is in the section, however briefly. That
