@@ -486,3 +486,25 @@ test "a train lays over in its second choice, if its first would close the line"
     """
   expect_report(text, "--for 480s --show 160s --step 2s --waits 0", expected)
 }
+
+fn expect_mistake(text: Str, expected: Str) {
+  scenarios.run(main, autostart: false, files: [("marks.plan", text.bytes)], () => {
+    expect run_command("marks.plan")
+      == CommandResult { exit_code: 1, stderr: "railway: marks.plan:{expected}\n" }
+  })
+}
+
+test "a mark on plain track, beyond its siding or beside another is a mistake" with scenarios {
+  rails = "siding west 2m - a\ntrack causeway 4m a b\nsiding harbour 3m b -"
+  tram = """
+    train tram 30cm speed 40cm/s accel 5cm/s2 brake 8cm/s2
+      stop west 10s reverse
+      stop harbour 10s reverse
+    """
+  (above, below, expected) = each(
+    ("mark causeway 1m", "", "4: causeway isn't a siding"),
+    ("mark harbour 3m", "", "4: harbour is too short for a mark at 3m"),
+    ("mark harbour 1m", "mark harbour 2m", "8: harbour already has a mark"),
+  )
+  expect_mistake("{rails}\n{above}\n{tram}\n{below}", expected)
+}

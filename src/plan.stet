@@ -79,6 +79,7 @@ fn Reader.read_line(edit self, words: [Str]) {
     ["limit", sections, speed, "branch"] => @add_limit(sections, speed, true, none)
     ["limit", sections, speed, "for", trains] => @add_limit(sections, speed, false, trains)
     ["limit", sections, speed, "branch", "for", trains] => @add_limit(sections, speed, true, trains)
+    ["mark", siding, distance] => @add_mark(siding, distance)
     [keyword, ..] => fail @mistake("expected {form_of(keyword)}")
   }
 }
@@ -92,7 +93,8 @@ table form_of(keyword: Str) -> Str {
   "via"      => "via SIDING[,SIDING...]"
   "stop"     => "stop SIDING[,SIDING...] TIME [reverse]"
   "limit"    => "limit SECTION[,SECTION...] SPEED [branch] [for TRAIN[,TRAIN...]]"
-  else       => "track, siding, switch, crossing, train, stop, via or limit"
+  "mark"     => "mark SIDING DISTANCE"
+  else       => "track, siding, switch, crossing, train, stop, via, limit or mark"
 }
 
 fn Reader.add_section(
@@ -146,11 +148,7 @@ fn Reader.add_train(edit self, name: Str, length: Str, motor: Motor, toward: Str
 fn Reader.add_call(edit self, names: Str, action: Action) {
   if @trains.is_empty() { fail @mistake("an itinerary has to follow its train") }
   var sidings = List<SectionId>()
-  for name in names.split(',') {
-    id = @section_id(name)
-    if @sections[id].kind is not :siding { fail @mistake("{name} isn't a siding") }
-    sidings.push_unique(id)
-  }
+  for name in names.split(',') { sidings.push_unique(@siding_id(name)) }
 
   @trains[@trains.size - 1].calls.push(Call { line: @line, sidings, action })
 }
@@ -168,8 +166,25 @@ fn Reader.add_limit(edit self, sections: Str, speed: Str, is_branch_only: Bool, 
   }
 }
 
+fn Reader.add_mark(edit self, name: Str, distance: Str) {
+  id = @siding_id(name)
+  if @sections[id].mark is not none { fail @mistake("{name} already has a mark") }
+  mark = @length(distance) catch e { fail @mistake("{e.message}, for the mark in {name}") }
+  if mark >= @sections[id].length {
+    fail @mistake("{name} is too short for a mark at {distance}")
+  }
+
+  @sections[id].mark = mark
+}
+
 fn Reader.section_id(self, name: Str) -> SectionId {
   @section_ids.get(name) else fail @mistake("no section above is called \"{name}\"")
+}
+
+fn Reader.siding_id(self, name: Str) -> SectionId {
+  id = @section_id(name)
+  if @sections[id].kind is not :siding { fail @mistake("{name} isn't a siding") }
+  id
 }
 
 fn Reader.train_id(self, name: Str) -> TrainId {

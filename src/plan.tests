@@ -47,7 +47,7 @@ test "each mistake is reported with its line" {
   expect mistake_in("") == "1: the plan has no trains"
   expect mistake_in("via one") == "1: an itinerary has to follow its train"
   expect mistake_with("track", "rail")
-    == "5: expected track, siding, switch, crossing, train, stop, via or limit"
+    == "5: expected track, siding, switch, crossing, train, stop, via, limit or mark"
   expect mistake_with("3m c d", "3m c") == "5: expected track NAME LENGTH JOINT JOINT [oneway]"
   expect mistake_with("3m", "0m")
     == "5: expected a length from 1mm to 10000m, such as 120cm, not 0m"
@@ -114,4 +114,32 @@ test "a mistake in a limit names the section, the train or the speed" {
   expect mistake_after("limit line 1mm/s\nlimit line 100m/s") == "none"
   expect mistake_after(each("limit line", "limit points 1cm/s for railcar branch"))
     == "11: expected limit SECTION[,SECTION...] SPEED [branch] [for TRAIN[,TRAIN...]]"
+}
+
+test "a mark may stand anywhere below its siding" {
+  before = each("track line", "train railcar", "via halt")
+  parsed = parse(sample.replace(before, "mark two 89.9cm\n{before}"))
+  expect parsed.track.sections.map(section => section.mark) == [none, 899_000, none, none, none]
+  expect parsed.trains[0].calls.size == 2
+}
+
+test "a mistake in a mark names the section" {
+  expect mistake_after("mark pier 1m") == "11: no section above is called \"pier\""
+  expect mistake_with("siding halt", "mark halt 1m\nsiding halt")
+    == "6: no section above is called \"halt\""
+  expect mistake_after("mark halt 1m\nmark halt {each("1m", "50cm")}")
+    == "12: halt already has a mark"
+  expect mistake_after(each("mark halt", "mark halt 1m 2m")) == "11: expected mark SIDING DISTANCE"
+
+  section = each("line", "points")
+  expect mistake_after("mark {section} 1cm") == "11: {section} isn't a siding"
+}
+
+test "a mark has to be a length, and shorter than its siding" {
+  far = each("2m", "2001mm", "10000m")
+  expect mistake_after("mark halt {far}") == "11: halt is too short for a mark at {far}"
+
+  bad = each("0m", "-1m", "1s", "10001m", "99999999999999999999m")
+  expect mistake_after("mark halt {bad}")
+    == "11: expected a length from 1mm to 10000m, such as 120cm, not {bad}, for the mark in halt"
 }

@@ -33,6 +33,7 @@ pub data Section {
   joints: List<Text>,     // The name of the rail joint at each end.
   neighbors: List<End?>,  // What each end is joined to, or none at a buffer stop.
   limits: List<Limit> = [],
+  mark: Length? = none,  // How far from the first end a train's middle should be when it stops.
 }
 
 // One way through a section.
