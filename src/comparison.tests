@@ -121,6 +121,20 @@ test "an oval on which a train enters its one siding as it leaves it agrees in e
   compare(oval + each("via home", "stop home 0s", "stop home 1s reverse"), 90, max_gap: 1)
 }
 
+test "railways with marks agree" (seed: u64) {
+  set_time_limit(120s)
+  text = samples.random_plan(seed, max_stations: 6, max_trains: 4)
+  compare(samples.with_marks(each(text, samples.with_layovers(text, seed)), seed), 600)
+}
+
+test "tangles of track with marks agree in every tick" (seed: u64) {
+  set_time_limit(120s)
+  var rng = random.new(seed)
+  for _ in 0..30 {
+    compare(samples.with_marks(samples.tangle(edit rng), seed), 60, max_gap: 1)
+  }
+}
+
 test "separate railways in one plan agree" (seed: u64) {
   set_time_limit(120s)
   compare(samples.two_railways(seed), 600)

@@ -370,7 +370,7 @@ inline fn Controller.clear_to_go(
   proof can_all_be_kept(limits, @track, train, layout.locomotives[train], layout.now)
   edit driver = @drivers[train]
   place = @network.places[driver.place]
-  driver.stop_at = driver.reserved_to - clearance
+  driver.stop_at = driver.reserved_to - place.room_ahead(@track, driver.length)
   state = layout.state_of(train)
   logbook.holds.add(train, driver.restrictions.items, layout.locomotives[train].trip, layout.now)
   approach = driver.restrictions.approach(driver.governor.motor, state, driver.stop_at)
@@ -421,7 +421,8 @@ fn Controller.finish_stop(edit self, train: TrainId, edit layout: Layout) {
   if place.stage.action is some(:stop_and_reverse(_)) {
     layout.reverse(train)
     prove (old layout).locomotives[train].road.size == 1
-    behind_tail = @track.sections[place.siding()].length - clearance - driver.length
+    ahead = driver.reserved_to - driver.stop_at
+    behind_tail = @track.sections[place.siding()].length - ahead - driver.length
     driver.reserved_to = driver.stop_at + behind_tail
     driver.restrictions.add(@track, place.stage.departure, driver.reserved_to)
     proof govern_at_rest(driver.restrictions, @track, train, layout.locomotives[train], layout.now)

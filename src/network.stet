@@ -6,7 +6,7 @@ import ./interlocking { Request }
 import ./pace { Pace }
 import ./paths { Path, is_request_for, is_way }
 import ./plan { Action, Mistake, Plan, Train, TrainId }
-import ./track { End, Mask, Passage, SectionId, Track }
+import ./track { End, Mask, Passage, SectionId, Track, clearance }
 import ./units { Delay, Length }
 
 pub type PlaceId = Size
@@ -20,7 +20,7 @@ pub data Stage {
 }
 
 // The way that a train comes through the siding, before any reversing.
-pub spec fn Stage.arrival(self) -> Passage {
+pub fn Stage.arrival(self) -> Passage {
   if @action is some(:stop_and_reverse(_)) { @departure.reversed() } else { @departure }
 }
 
@@ -38,6 +38,12 @@ pub fn Place.dwell(self) -> Delay? {
     :stop(dwell) | :stop_and_reverse(dwell) => dwell
     :pass => none
   }
+}
+
+// Returns how much of the siding is left ahead of the train when it comes to a stand here.
+pub inline fn Place.room_ahead(self, track: Track, train_length: Length) -> Int {
+  if @dwell() is none { return clearance }
+  track.sections[@siding()].room_at_stop(@stage.arrival().entry, train_length)
 }
 
 // The track that a route goes over. All of the routes that go that way share it.

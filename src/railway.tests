@@ -79,6 +79,86 @@ test "a limit at or above a train's own speed does nothing" {
   expect limited.layout.odometer(0) == run_inspected(samples.shuttle, 45).layout.odometer(0)
 }
 
+// Returns how far the first train's middle is from its siding's first joint.
+fn middle_of(railway: Railway) -> Int {
+  engine = railway.layout.locomotives[0]
+  to_exit = engine.head_leaves_at - railway.layout.odometer(0) + engine.length / 2
+  length = railway.plan.track.sections[engine.head.section].length
+  if engine.head.exit == 0 { to_exit } else { length - to_exit }
+}
+
+// Returns where the first train's middle is at each of its first stops, in millimetres.
+fn middles_at_stops(text: Str, count: Int) -> List<Int> {
+  var railway = Railway.new(plan.parse(text)), middles = List<Int>()
+  while middles.size < count {
+    railway.run_until(railway.layout.now + 1)
+    inspector.inspect(railway)
+    if stop_counts(railway)[0] > middles.size { middles.push(middle_of(railway) / 1_000) }
+  }
+
+  middles
+}
+
+// A 30 cm tram stops at the halt on its way east, and again on its way back.
+fn line_with_halt(marks: Str, stop: Str = "stop halt 1s") -> Text {
+  rails = "siding west 1m - a\nsiding halt 3m a b\nsiding east 1m b -\n{marks}"
+  calls = "stop west 1s reverse\n{stop}\nstop east 1s reverse\n{stop}"
+  "{rails}\ntrain tram 30cm {samples.motor}\n{calls}"
+}
+
+test "a train stops with its middle at the mark, whichever way it's going" {
+  text = line_with_halt("mark halt 70cm\nmark east 40cm", each("stop halt 0s", "stop halt 5m"))
+  expect middles_at_stops(text, 5) == [700, 400, 700, 170, 700]
+}
+
+test "a train keeps 2 cm from each end of its siding, however near the mark is" {
+  (mark, middle) = each((1, 170), (169, 170), (171, 171), (2_829, 2_829), (2_999, 2_830))
+  expect middles_at_stops(line_with_halt("mark halt {mark}mm"), 3) == [middle, 830, middle]
+}
+
+test "a train that only just fits stops in the one place where it can" {
+  text = line_with_halt("mark halt {each("1mm", "339mm")}").replace("halt 3m", "halt 34cm")
+  expect middles_at_stops(text, 3) == [170, 830, 170]
+}
+
+// The tram comes to the halt while the goods is making a stop in the town, which is beyond it.
+fn tram_behind_goods(call: Str) -> Text {
+  """
+    siding yard 1m a b oneway
+    siding halt 3m b c oneway
+    switch points 10cm d c g throw 5s
+    siding town 1m d e oneway
+    switch fork 10cm e a f throw 5s
+    siding depot 1m f g oneway
+    mark yard 30cm
+    mark halt 1m
+    train tram 30cm {samples.motor}
+    stop yard 1s
+    {call}
+    train goods 30cm {samples.motor}
+    via depot
+    stop town 1m
+    """
+}
+
+test "a mark means nothing to a train that starts there, or only waits for the line ahead" {
+  text = tram_behind_goods(each("via halt", ""))
+  expect middle_of(run_inspected(text, 0)) == 830_000
+
+  railway = run_inspected(text, 60)
+  expect railway.layout.speed(0) == 0 and middle_of(railway) == 2_830_000
+}
+
+test "a train waits at the mark until it has its next route, and the switches have locked" {
+  var railway = run_inspected(tram_behind_goods("stop halt 1s"), 30)
+  while railway.controller.drivers[0].phase is :asking | :setting {
+    expect middle_of(railway) == 1_000_000
+    railway.run_until(railway.layout.now + 1)
+  }
+
+  expect railway.layout.now > 6_000 and railway.layout.speed(0) > 0
+}
+
 fn stop_counts(railway: Railway) -> List<Int> {
   railway.controller.drivers.map(driver => driver.stop_count)
 }
@@ -187,6 +267,17 @@ test "so does every train if there are speed limits" (seed: u64) {
   }
 
   expect_progress(edit railway, seconds: 1_800)
+}
+
+test "so does every train if there are marks" (seed: u64) {
+  set_time_limit(120s)
+  text = samples.random_plan(seed, max_stations: 6, max_trains: 5)
+  var railway = Railway.new(plan.parse(samples.with_marks(text, seed))) catch _ {
+    expect Railway.new(plan.parse(text)) fails _
+    return
+  }
+
+  expect_progress(edit railway, seconds: 600)
 }
 
 // Runs for this long twice over, and expects every train to make a stop each time. It looks at the

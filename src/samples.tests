@@ -1,5 +1,6 @@
 // Plans that several modules' tests use.
 import random { Rng }
+import ./units
 
 pub const branch_line: Str = embed "../examples/branch_line.plan"
 pub const exhibition: Str = embed "../examples/exhibition.plan"
@@ -198,6 +199,20 @@ pub fn with_limits(text: Str, seed: u64) -> Text {
   }
 
   limited
+}
+
+// Marks most of a plan's sidings, often too near an end for a train's middle to get there.
+pub fn with_marks(text: Str, seed: u64) -> Text {
+  var rng = random.new(seed), marked = "{text}\n"
+  for line in text.lines() {
+    ["siding", name, length, ..] = line.words().list() else continue
+    millimetres = (units.parse(length, :length) else panic("a siding has a length")) / 1_000
+    if rng.chance(0.8) {
+      marked.add("mark {name} {rng.between(1, millimetres - 1)}mm\n")
+    }
+  }
+
+  marked
 }
 
 // Lists the names of the sections or trains whose lines begin with one of these words.

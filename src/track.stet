@@ -151,6 +151,14 @@ pub fn Section.can_hold(self, train_length: Length) -> Bool {
   @kind is :siding and train_length + 2 * clearance <= @length
 }
 
+// Returns how much of a siding is left ahead of a train that comes in at this end and makes a stop.
+// It keeps clear of both ends, even if its middle then misses the mark.
+pub inline fn Section.room_at_stop(self, entry: EndId, train_length: Length) -> Int {
+  mark = @mark else return clearance
+  beyond_mark = if entry == 0 { @length - mark } else { mark }
+  (beyond_mark - train_length / 2).clamp(clearance, @length - train_length - clearance)
+}
+
 pub fn Section.throw_time(self) -> Delay {
   if @kind is :switch(time) { time } else { 0 }
 }

@@ -6,7 +6,7 @@ import ./limits
 import ../motion { Governor }
 import ../network { Network, PlaceId, RouteId }
 import ../plan { Plan, TrainId }
-import ../track { Passage, SectionId, Track, clearance }
+import ../track { Passage, Section, SectionId, Track, clearance }
 import ../units { Delay, Length, Speed }
 
 pub type Phase =
@@ -129,7 +129,7 @@ inline fn Controller.advance_phase(edit self, train: TrainId, edit layout: Layou
     :setting(route) => if not layout.moving.has_any(
       @network.routes[route].course.request.sections
     ) {
-      @clear_to_go(train)
+      @clear_to_go(train, route)
     }
     :stopping(dwell) => if odometer == @drivers[train].stop_at
         and layout.locomotives[train].speed == 0 {
@@ -165,12 +165,16 @@ fn Controller.extend_reservation(edit self, id: RouteId) {
 }
 
 // Lets a train use its new route, now that all of the switches have locked.
-fn Controller.clear_to_go(edit self, train: TrainId) {
+fn Controller.clear_to_go(edit self, train: TrainId, route: RouteId) {
   edit driver = @drivers[train]
   place = @network.places[driver.place]
   driver.stop_at = driver.reserved_to - clearance
   driver.phase = match place.dwell() {
-    some(dwell) => :stopping(dwell)
+    some(dwell) => {
+      way = @network.routes[route].course.passages.last() else panic("a route ends in a siding")
+      driver.aim_at_mark(@track.sections[way.section], way)
+      :stopping(dwell)
+    }
     none => {
       // It asks in time for the next switches to have moved before it would have to brake.
       lead = @network.routes[place.routes[0]].course.throw_time + ticks_to_answer
@@ -181,6 +185,15 @@ fn Controller.clear_to_go(edit self, train: TrainId) {
   }
 }
 
+// The train's middle is to be at any mark, so far as that leaves its ends clear of the joints.
+fn Driver.aim_at_mark(edit self, siding: Section, way: Passage) {
+  mark = siding.mark else return
+  enters_at = @reserved_to - siding.length
+  middle = if way.exit == 1 { enters_at + mark } else { @reserved_to - mark }
+  @stop_at = min(@stop_at, middle + @length / 2)
+  if @stop_at - @length < enters_at + clearance { @stop_at = enters_at + clearance + @length }
+}
+
 // From asking for a route that's free and already set, to the first tick that can use it.
 const ticks_to_answer = 3
 
@@ -189,8 +202,7 @@ fn Controller.finish_stop(edit self, train: TrainId, edit layout: Layout) {
   place = @network.places[driver.place]
   if place.stage.action is some(:stop_and_reverse(_)) {
     layout.reverse(train)
-    behind_tail = @track.sections[place.siding()].length - clearance - driver.length
-    driver.reserved_to = driver.stop_at + behind_tail
+    driver.reserved_to = layout.locomotives[train].head_leaves_at
   }
 
   @ask(train, layout.now)
