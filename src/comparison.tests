@@ -135,6 +135,27 @@ test "tangles of track with marks agree in every tick" (seed: u64) {
   }
 }
 
+test "railways with both marks and speed limits agree" (seed: u64) {
+  set_time_limit(120s)
+  text = samples.random_plan(seed, max_stations: 6, max_trains: 4)
+  compare(samples.with_marks(samples.with_limits(text, seed), seed), 240, max_gap: 100)
+}
+
+test "so do tangles of track, in every tick" (seed: u64) {
+  set_time_limit(120s)
+  var rng = random.new(seed)
+  for _ in 0..30 {
+    text = samples.with_limits(samples.tangle(edit rng), seed)
+    compare(samples.with_marks(text, seed), 60, max_gap: 1)
+  }
+}
+
+test "so does an oval with one siding, wherever its mark is" {
+  oval = "siding home 2m a b\ntrack curve 1m b a\nlimit home 17cm/s\ntrain t 1m {samples.motor}"
+  stop = each("stop home 0s", "stop home 1s reverse")
+  compare("{oval}\n{stop}\nmark home {each("1mm", "80cm", "199cm")}", 90, max_gap: 1)
+}
+
 test "separate railways in one plan agree" (seed: u64) {
   set_time_limit(120s)
   compare(samples.two_railways(seed), 600)

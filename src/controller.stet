@@ -196,7 +196,7 @@ inline fn Controller.advance_phase(
       @drivers[train].stop_count += 1
       return layout.now + dwell
     }
-    :dwelling(_) => @finish_stop(train, edit layout)
+    :dwelling(_) => @finish_stop(train, edit layout, edit logbook)
   }
 
   spec before = self
@@ -406,7 +406,7 @@ inline fn Controller.clear_to_go(
 // From asking for a route that's free and already set, to the first tick that can use it.
 const ticks_to_answer = 3
 
-fn Controller.finish_stop(edit self, train: TrainId, edit layout: Layout) {
+fn Controller.finish_stop(edit self, train: TrainId, edit layout: Layout, edit logbook: Logbook) {
   proved require @commands(layout)
   proved require @drivers.get(train) is some(found) and found.phase is :dwelling(_)
   claim if succeeds { @commands(layout) and layout.now == old layout.now }
@@ -424,6 +424,10 @@ fn Controller.finish_stop(edit self, train: TrainId, edit layout: Layout) {
     ahead = driver.reserved_to - driver.stop_at
     behind_tail = @track.sections[place.siding()].length - ahead - driver.length
     driver.reserved_to = driver.stop_at + behind_tail
+
+    // The limit that it came in under would last until it had left by the siding's other end.
+    logbook.holds.add(train, driver.restrictions.items, layout.locomotives[train].trip, layout.now)
+    driver.restrictions.clear()
     driver.restrictions.add(@track, place.stage.departure, driver.reserved_to)
     proof govern_at_rest(driver.restrictions, @track, train, layout.locomotives[train], layout.now)
   }

@@ -52,7 +52,7 @@ pub type Logbook {
   pub readonly long_wait: Int,
   pages: List<Page>,
   spots: Spots,
-  pub holds: Holds = Holds.new(),  // A trip isn't in these until another replaces it.
+  pub holds: Holds = Holds.new(),  // A train's latest trip may not be in these yet.
 }
 
 // It keeps the reasons for the long waits at the worst `explained` places.

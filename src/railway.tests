@@ -121,6 +121,15 @@ test "a train that only just fits stops in the one place where it can" {
   expect middles_at_stops(text, 3) == [170, 830, 170]
 }
 
+test "a train that reverses at a mark is free of the siding's limit once its last car has left" {
+  var railway = run_inspected("{samples.shuttle}\nlimit east 5cm/s\nmark east 20cm", 40)
+  while railway.layout.occupants[2] is not none { railway.run_until(railway.layout.now + 1) }
+
+  expect stop_counts(railway) == [1] and railway.layout.speed(0) == 500
+  railway.run_until(railway.layout.now + 1)
+  expect railway.layout.speed(0) == 505
+}
+
 // The tram comes to the halt while the goods is making a stop in the town, which is beyond it.
 fn tram_behind_goods(call: Str) -> Text {
   """

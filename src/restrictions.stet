@@ -70,6 +70,8 @@ pub fn Restrictions.new(plan: Plan, id: TrainId, start: Passage) -> Restrictions
   limits
 }
 
+pub inline fn Restrictions.clear(edit self) { @items.clear() }
+
 // Adds any limit on a passage, whose far end the train's head gets to at `end`.
 pub inline fn Restrictions.add(edit self, track: Track, passage: Passage, end: Int) {
   claim @cover(track, Stretch { passage, end })
