@@ -406,7 +406,12 @@ inline fn Controller.clear_to_go(
 // From asking for a route that's free and already set, to the first tick that can use it.
 const ticks_to_answer = 3
 
-fn Controller.finish_stop(edit self, train: TrainId, edit layout: Layout, edit logbook: Logbook) {
+inline fn Controller.finish_stop(
+  edit self,
+  train: TrainId,
+  edit layout: Layout,
+  edit logbook: Logbook,
+) {
   proved require @commands(layout)
   proved require @drivers.get(train) is some(found) and found.phase is :dwelling(_)
   claim if succeeds { @commands(layout) and layout.now == old layout.now }
