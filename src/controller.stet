@@ -363,6 +363,12 @@ inline fn Controller.clear_to_go(
   claim if succeeds { @commands(layout) and layout.now == old layout.now }
   claim @drivers.get(train) is some(found) and found.phase is not :setting
 
+  // It makes a stop just if its place calls for one. If not, it's bound for the siding's far end.
+  claim @drivers.get(train) is some(found) and match @network.places[found.place].dwell() {
+    some(dwell) => found.phase == :stopping(dwell)
+    none => found.phase is :running and found.stop_at == found.reserved_to - 20_000
+  }
+
   prove @is_in_hand(train, layout)
   proof no_joint_is_skipped(layout, train)
   proof can_always_stop(layout.locomotives[train].trip, layout.now)

@@ -6,7 +6,7 @@ import ./interlocking { Request }
 import ./pace { Pace }
 import ./paths { Path, is_request_for, is_way }
 import ./plan { Action, Mistake, Plan, Train, TrainId }
-import ./track { End, Mask, Passage, SectionId, Track, clearance }
+import ./track { End, Mask, Passage, SectionId, Stretch, Track, clearance }
 import ./units { Delay, Length }
 
 pub type PlaceId = Size
@@ -42,6 +42,16 @@ pub fn Place.dwell(self) -> Delay? {
 
 // Returns how much of the siding is left ahead of the train when it comes to a stand here.
 pub inline fn Place.room_ahead(self, track: Track, train_length: Length) -> Int {
+  proved require track.has_room(@siding(), train_length)
+  claim clearance <= result <= track.length_of(@siding()) - train_length - clearance
+  claim if @dwell() is none {
+    result == clearance
+  } else {
+    every end: Int {
+      Stretch { passage: @stage.arrival(), end }.has_stop_at(track, train_length, end - result)
+    }
+  }
+
   if @dwell() is none { return clearance }
   track.sections[@siding()].room_at_stop(@stage.arrival().entry, train_length)
 }

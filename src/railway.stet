@@ -126,6 +126,19 @@ pub proof fn only_stands_in_a_siding(railway: Railway, train: TrainId) {
   obeys_momentum(engine.trip, now - 1)
 }
 
+// A train that's making a stop, or running up to one, ends its trip at its siding's mark.
+pub proof fn stops_at_the_mark(railway: Railway, train: TrainId) {
+  require railway.is_sound(), train < railway.layout.locomotives.size
+  require railway.controller.drivers[train].phase is :stopping(_) | :dwelling(_)
+
+  spec engine = railway.layout.locomotives[train]
+  spec length = railway.plan.trains[train].length
+  claim engine.road.last() is some(siding)
+    and siding.has_stop_at(railway.plan.track, length, engine.trip.last_odometer())
+
+  drives_as_planned(railway.controller, railway.layout, train)
+}
+
 // Every part of a train, to the end of its last car, is in a section that shows on its detector and
 // is reserved for that train. So that section's switch can't move.
 pub proof fn every_car_is_protected(railway: Railway, train: TrainId, from_tail: Int) {

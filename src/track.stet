@@ -168,6 +168,19 @@ pub spec data Stretch { passage: Passage, end: Int }
 
 pub spec fn Stretch.start(self, track: Track) -> Int { @end - track.length_of(@passage.section) }
 
+// A train that makes a stop in this stretch has its head at this point. Its middle is at the mark,
+// or as near as 2 cm at each end allow. If there's no mark, it's at the far end.
+pub spec fn Stretch.has_stop_at(self, track: Track, train_length: Int, head: Int) -> Bool {
+  siding = track.sections.get(@passage.section) else return false
+  (nearest, farthest) = (@start(track) + 20_000 + train_length, @end - 20_000)
+  mark = siding.mark else return head == farthest
+  mark_at = if @passage.entry == 0 { @start(track) + mark } else { @end - mark }
+  overshoot = head - train_length / 2 - mark_at
+  nearest <= head <= farthest
+    and (overshoot <= 0 or head == nearest)
+    and (overshoot >= 0 or head == farthest)
+}
+
 // Each stretch begins where the one before it ends, both on the rails and on the odometer.
 pub spec fn is_road(track: Track, road: [Stretch]) -> Bool {
   road.size > 0

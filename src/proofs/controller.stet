@@ -62,7 +62,9 @@ spec fn Driver.matches(self, network: Network, train: Int, engine: Locomotive) -
     and last.end == @reserved_to
     and engine.trip.last_odometer() == @stop_at
     and @stop_at <= @reserved_to - clearance
-    and (@phase is :running | :asking | :setting or @stop_at == @reserved_to - clearance)
+    and (@phase is not :setting or @stop_at <= last.start(network.plan.track))
+    and (@phase is :running | :asking | :setting
+      or last.has_stop_at(network.plan.track, @length, @stop_at))
 }
 
 // The train holds all of its road, with the switches set for it, and all that it's going to give
@@ -410,6 +412,10 @@ pub proof fn drives_as_planned(controller: Controller, layout: Layout, train: Tr
   claim engine.motor == controller.network.plan.trains[train].motor
   claim engine.length == controller.network.plan.trains[train].length
   claim any stretch in engine.road { engine.halts_in(stretch, layout.track) }
+  claim if controller.drivers[train].phase is :stopping(_) | :dwelling(_) {
+    engine.road.last() is some(siding)
+      and siding.has_stop_at(layout.track, engine.length, engine.trip.last_odometer())
+  }
 }
 
 pub proof fn limits_are_kept(controller: Controller, layout: Layout) {
