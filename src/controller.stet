@@ -108,6 +108,7 @@ pub inline fn Controller.step(edit self, edit layout: Layout, edit logbook: Logb
   }
 
   claim if succeeds { @dispatcher.has_answered_all(@network) }
+  claim if succeeds { @only_drives_routed(layout, old self, old layout) }
 
   // The dispatcher is always offered a review, and is told the true time.
   claim if succeeds { Dispatcher.review called }
@@ -115,10 +116,15 @@ pub inline fn Controller.step(edit self, edit layout: Layout, edit logbook: Logb
   claim before Dispatcher.ask(_, _, _, time) { time == old layout.now }
 
   now = layout.now
-  for section in layout.gone_off { @release_behind(@dispatcher.holders[section], layout) }
+  for section in layout.gone_off {
+    invariant @only_drives_routed(layout, old self, old layout)
+
+    @release_behind(@dispatcher.holders[section], layout)
+  }
 
   while @agenda.first_time() == now {
     invariant @has_done_all_before(now)
+    invariant @only_drives_routed(layout, old self, old layout)
 
     train = @agenda.first_train()
     next = @advance_phase(train, edit layout, edit logbook)
@@ -132,6 +138,7 @@ pub inline fn Controller.step(edit self, edit layout: Layout, edit logbook: Logb
   proof ignores_the_rest(before, self, layout, -1)
   loop {
     invariant @has_done_all_before(now + 1)
+    invariant @only_drives_routed(layout, old self, old layout)
 
     spec unrecalled = self
     @dispatcher.recall(@network, now)
@@ -152,6 +159,7 @@ pub inline fn Controller.step(edit self, edit layout: Layout, edit logbook: Logb
 inline fn Controller.release_behind(edit self, train: TrainId, layout: Layout) {
   proved require @commands(layout)
   claim @commands(layout) and identical(@agenda, old @agenda)
+  claim @only_drives_routed(layout, old self, layout)
 
   odometer = layout.odometer(train)
   proof no_joint_is_skipped(layout, train)
@@ -186,6 +194,7 @@ inline fn Controller.advance_phase(
   }
 
   claim identical(@agenda, old @agenda)
+  claim if succeeds { @only_drives_routed(layout, old self, old layout) }
 
   match @drivers[train].phase {
     :running => {}
@@ -216,6 +225,7 @@ inline fn Controller.extend_reservation(
   proved require earlier.commands(layout) and @has_granted(earlier, id, layout.detected)
   claim succeeds and @commands(layout) and layout.now == old layout.now
   claim if (old self).has_done_all_before(layout.now + 1) { @has_done_all_before(layout.now + 1) }
+  claim @only_drives_routed(layout, old self, old layout)
 
   route = @network.routes[id]
   train = route.train

@@ -24,6 +24,13 @@ pub spec fn Railway.is_sound(self) -> Bool {
     and identical(@controller.network.plan, @plan)
 }
 
+// The train's trip is over, and it hasn't been given another route.
+pub spec fn Railway.has_pulled_up(self, train: Int) -> Bool {
+  driver = @controller.drivers.get(train) else return false
+  engine = @layout.locomotives.get(train) else return false
+  @layout.now > engine.trip.end() and driver.phase is not :setting
+}
+
 // The logbook keeps the reasons for waits of at least `long_wait` ticks, at the worst `explained`
 // places.
 pub fn Railway.new(plan: Plan, long_wait: Int = 6_000, explained: Size = 5) -> Railway {
@@ -55,7 +62,21 @@ pub fn Railway.run_until(edit self, end: Int) {
     }
   }
 
+  // A train that has pulled up stays just where it is, until it's given its next route.
+  claim if succeeds {
+    every train in 0..@controller.drivers.size {
+      if (old self).has_pulled_up(train)
+          and @controller.routes_given(train) == (old @controller).routes_given(train) {
+        @has_pulled_up(train)
+          and identical(@layout.locomotives[train].trip, (old @layout).locomotives[train].trip)
+      }
+    }
+  }
+
   while @layout.now < end {
+    invariant @layout.now >= old @layout.now
+    invariant @controller.only_drives_routed(@layout, old @controller, old @layout)
+
     next = @controller.step(edit @layout, edit @logbook)
     spec was = @layout
     proof roads_are_clear(@controller, was)

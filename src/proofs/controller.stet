@@ -128,6 +128,33 @@ pub spec fn Controller.is_new(self, plan: Plan) -> Bool {
     }
 }
 
+// How many routes the train has been given so far.
+pub spec fn Controller.routes_given(self, train: Int) -> Int {
+  routes_for(@network, @history, train)
+}
+
+spec fn routes_for(network: Network, history: [RouteId], train: Int) -> Int {
+  history.count(id => network.routes.get(id) is some(route) and route.train == train)
+}
+
+// A train that had no route to begin on keeps the trip that it had, until it's given one.
+pub spec fn Controller.only_drives_routed(
+  self,
+  layout: Layout,
+  earlier: Controller,
+  was: Layout,
+) -> Bool {
+  @drivers.size == earlier.drivers.size
+    and layout.locomotives.size == @drivers.size
+    and was.locomotives.size == @drivers.size
+    and every train in 0..@drivers.size {
+      given = @routes_given(train) - earlier.routes_given(train)
+      is_kept = @drivers[train].phase is not :setting
+        and identical(layout.locomotives[train].trip, was.locomotives[train].trip)
+      given >= 0 and (given > 0 or earlier.drivers[train].phase is :setting or is_kept)
+    }
+}
+
 spec fn Controller.is_like(self, earlier: Controller) -> Bool {
   identical(@track, earlier.track)
     and identical(@network, earlier.network)
