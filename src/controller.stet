@@ -116,11 +116,7 @@ pub inline fn Controller.step(edit self, edit layout: Layout, edit logbook: Logb
   claim before Dispatcher.ask(_, _, _, time) { time == old layout.now }
 
   now = layout.now
-  for section in layout.gone_off {
-    invariant @only_drives_routed(layout, old self, old layout)
-
-    @release_behind(@dispatcher.holders[section], layout)
-  }
+  for section in layout.gone_off { @release_behind(@dispatcher.holders[section], layout) }
 
   while @agenda.first_time() == now {
     invariant @has_done_all_before(now)

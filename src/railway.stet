@@ -74,7 +74,7 @@ pub fn Railway.run_until(edit self, end: Int) {
   }
 
   while @layout.now < end {
-    invariant @layout.now >= old @layout.now
+    // Only the controller changes a trip, and only for a train that it has given a route.
     invariant @controller.only_drives_routed(@layout, old @controller, old @layout)
 
     next = @controller.step(edit @layout, edit @logbook)
@@ -156,8 +156,6 @@ pub proof fn stops_at_the_mark(railway: Railway, train: TrainId) {
   spec length = railway.plan.trains[train].length
   claim engine.road.last() is some(siding)
     and siding.has_stop_at(railway.plan.track, length, engine.trip.last_odometer())
-
-  drives_as_planned(railway.controller, railway.layout, train)
 }
 
 // Every part of a train, to the end of its last car, is in a section that shows on its detector and

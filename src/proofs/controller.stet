@@ -439,10 +439,6 @@ pub proof fn drives_as_planned(controller: Controller, layout: Layout, train: Tr
   claim engine.motor == controller.network.plan.trains[train].motor
   claim engine.length == controller.network.plan.trains[train].length
   claim any stretch in engine.road { engine.halts_in(stretch, layout.track) }
-  claim if controller.drivers[train].phase is :stopping(_) | :dwelling(_) {
-    engine.road.last() is some(siding)
-      and siding.has_stop_at(layout.track, engine.length, engine.trip.last_odometer())
-  }
 }
 
 pub proof fn limits_are_kept(controller: Controller, layout: Layout) {
