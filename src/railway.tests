@@ -493,6 +493,23 @@ test "so do the largest and smallest limits" {
   expect false
 }
 
+test "so do the nearest and farthest marks" {
+  rails = """
+    siding west 10000m - a
+    siding east 10000m a -
+    train t {each("1.001mm", "9999.96m")} speed 100m/s accel 100m/s2 brake {each("1cm/s2", "100m/s2")}
+    stop west 0s reverse
+    stop east 0s reverse
+    mark west {each("1mm", "9999.999999m")}
+    mark east {each("1mm", "9999.999999m")}
+    """
+  var railway = Railway.new(plan.parse(rails))
+  while stop_counts(railway)[0] < 3 {
+    railway.run_until(railway.layout.now + 4_000)
+    inspector.inspect(railway)
+  }
+}
+
 // Changes one byte of a plan, or cuts it off there.
 test "a damaged plan is refused, or runs safely" (position: u16, new_byte: u8?) {
   var bytes = copy samples.branch_line.bytes

@@ -106,6 +106,13 @@ limit_switches() {
     END { print "limit", names, limit }'
 }
 
+# Copies a plan, and gives all of its sidings a mark at $1.
+mark_sidings() {
+  awk -v distance="$1" '
+    { print }
+    $1 == "siding" { print "mark", $2, distance }'
+}
+
 # A tangle of track with 4 trains, on which nearly every search fails, and the tours are very long.
 tangle() {
   cat <<'END'
