@@ -168,6 +168,11 @@ inline fn Controller.release_behind(edit self, train: TrainId, layout: Layout) {
     if not @dispatcher.release(proof_only(@network), train, section, layout.detected) { return }
 
     _ = @drivers[train].holdings.pop_front()
+
+    // Some of the parts are proved first, to keep the search short.
+    spec engine = layout.locomotives[train]
+    prove before.is_in_hand(train, layout) and @drivers[train].matches(@network, train, engine)
+    prove are_left_in_time(@drivers[train].holdings.items(), engine.road)
     prove @is_in_hand(train, layout)
     prove every other in 0..@drivers.size {
       other == train or (before.is_in_hand(other, layout) and @is_in_hand(other, layout))
