@@ -489,3 +489,125 @@ pub const restless_circle = """
   stop main1 5m
   stop main2,loop2 8s
   """
+
+// These three circles of single track each run well alone.
+pub const narrow_circle = """
+  track l3 2m j1 j2
+  siding s5 100cm j2 j4
+  track l7 2m j4 j6
+  siding s9 100cm j6 j8
+  track l11 4m j8 j10
+  siding s13 250cm j10 j12
+  track l15 1m j12 j14
+  switch p19 20cm j14 j17 j18 throw 3s
+  switch p22 20cm j16 j20 j21 throw 3s
+  siding s23 250cm j17 j20
+  siding s24 250cm j18 j21
+  track l26 1m j16 j25
+  switch p29 20cm j25 j27 j28 throw 3s
+  switch p32 20cm j28 j30 j31 throw 3s
+  switch p35 20cm j1 j33 j34 throw 3s
+  switch p38 20cm j34 j36 j37 throw 3s
+  siding s39 150cm j27 j33
+  siding s40 150cm j30 j36
+  siding s41 250cm j31 j37
+  train t0 90cm speed 20cm/s accel 5cm/s2 brake 8cm/s2 toward j8
+  stop s9 10s
+  stop s23,s24 30s
+  stop s39,s40,s41 20s
+  train t1 200cm speed 20cm/s accel 5cm/s2 brake 8cm/s2 toward j12
+  stop s13 30s
+  train t2 30cm speed 45cm/s accel 5cm/s2 brake 8cm/s2 toward j36
+  stop s40 1m
+  train t3 140cm speed 45cm/s accel 5cm/s2 brake 8cm/s2 toward j31
+  stop s41,s39,s40 30s
+  stop s13 20s
+  stop s23 10s
+
+  """
+
+pub const roomy_circle = """
+  track l3 4m j1 j2
+  switch p7 20cm j2 j5 j6 throw 3s
+  switch p10 20cm j6 j8 j9 throw 3s
+  switch p13 20cm j4 j11 j12 throw 3s
+  switch p16 20cm j12 j14 j15 throw 3s
+  siding s17 250cm j5 j11
+  siding s18 250cm j8 j14
+  siding s19 250cm j9 j15
+  track l21 2m j4 j20
+  switch p25 20cm j20 j23 j24 throw 3s
+  switch p28 20cm j22 j26 j27 throw 3s
+  siding s29 100cm j23 j26
+  siding s30 250cm j24 j27
+  track l32 4m j22 j31
+  siding s34 150cm j31 j33
+  track l36 1m j33 j35
+  siding s37 150cm j35 j1
+  train t0 50cm speed 30cm/s accel 5cm/s2 brake 8cm/s2 toward j1
+  stop s37 10s
+  stop s19 30s
+  train t1 200cm speed 20cm/s accel 5cm/s2 brake 8cm/s2 toward j9
+  stop s19 20s
+  stop s30 30s
+  train t2 140cm speed 30cm/s accel 5cm/s2 brake 8cm/s2 toward j24
+  stop s30 20s
+  train t3 50cm speed 45cm/s accel 5cm/s2 brake 8cm/s2 toward j31
+  stop s34 20s
+
+  """
+
+pub const busy_circle = """
+  siding s5 250cm j34 j4
+  switch p11 20cm j4 j9 j10 throw 3s
+  switch p14 20cm j8 j12 j13 throw 3s
+  siding s15 150cm j9 j12
+  siding s16 150cm j10 j13
+  switch p22 20cm j8 j20 j21 throw 3s
+  switch p25 20cm j19 j23 j24 throw 3s
+  siding s26 150cm j20 j23
+  siding s27 250cm j21 j24
+  switch p37 20cm j19 j35 j36 throw 3s
+  switch p40 20cm j34 j38 j39 throw 3s
+  siding s41 250cm j35 j38
+  siding s42 100cm j36 j39
+  train t0 50cm speed 45cm/s accel 5cm/s2 brake 8cm/s2 toward j39
+  stop s42 30s
+  train t1 30cm speed 20cm/s accel 5cm/s2 brake 8cm/s2 toward j13
+  stop s16 30s
+  train t2 90cm speed 45cm/s accel 5cm/s2 brake 8cm/s2 toward j38
+  stop s41 10s
+  stop s15 10s
+  train t3 140cm speed 30cm/s accel 5cm/s2 brake 8cm/s2 toward j23
+  stop s26 30s
+  stop s15 30s
+  train t4 140cm speed 20cm/s accel 5cm/s2 brake 8cm/s2 toward j9
+  stop s15 20s
+
+  """
+
+pub const tramway = """
+  siding market 60cm - x1
+  track street 2m x1 x2
+  siding pier 60cm x2 -
+  train tram 20cm speed 12cm/s accel 6cm/s2 brake 10cm/s2
+  stop market 15s reverse
+  stop pier 8h reverse
+
+  """
+
+// Puts a prefix on every name in a plan, so that it shares no track with another.
+pub fn renamed(text: Str, prefix: Str) -> Text {
+  keywords = "oneway throw speed accel brake toward reverse branch for -"
+  var output = ""
+  for line in text.lines() {
+    for n, word in line.cut('#').0.words().list() {
+      is_name = n > 0 and not word[0].is_digit() and not keywords.words().has(word)
+      output.add(if is_name { "{prefix}{word.replace(",", ",{prefix}")} " } else { "{word} " })
+    }
+
+    output.add("\n")
+  }
+
+  output
+}

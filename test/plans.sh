@@ -149,3 +149,15 @@ via s4
 stop s3 0s reverse
 END
 }
+
+# A tramway, whose tram lays over for 8 hours. It runs along $1, or else a street of its own.
+tramway() {
+  cat <<END
+siding market 60cm - x1
+${1:-track street 2m x1 x2}
+siding pier 60cm x2 -
+train tram 20cm speed 12cm/s accel 6cm/s2 brake 10cm/s2
+stop market 15s reverse
+stop pier 8h reverse
+END
+}
