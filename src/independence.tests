@@ -1,0 +1,88 @@
+// Runs the real main on plans with separate lines, and on each of those lines alone.
+import random { Rng }
+import server/scenarios { CommandResult, run_command }
+import ./main
+import ./samples
+
+const options = "--for 40m --show 40m --step 30s --long 20s --waits 1000 --limits 1000"
+
+fn random_line(edit rng: Rng, prefix: Str) -> Text {
+  seed = u64(rng.below(1 << 40))
+  var text = match rng.below(5) {
+    0 => samples.random_crowded_oval(seed, train_count: 5, block_count: 8)
+    1 => "{samples.exhibition}"
+    else => samples.random_plan(seed, max_stations: 5, max_trains: 4)
+  }
+
+  if rng.chance(0.4) { text = samples.with_layovers(text, seed) }
+  if rng.chance(0.4) { text = samples.with_limits(text, seed) }
+  if rng.chance(0.2) { text = samples.with_marks(text, seed) }
+  samples.renamed(text, prefix)
+}
+
+// Shuffles the plans together, keeping each in order. Returns each line with the plan it's from.
+fn mixed(edit rng: Rng, plans: [Text]) -> List<(Int, Text)> {
+  var left = plans.map(text => text.lines().map(line => "{line}").reversed())
+  var lines = List<(Int, Text)>(), from = 0
+  while left.any(rest => not rest.is_empty()) {
+    is_in_itinerary =
+      left[from].last() is some(next) and next.words().first() is some("stop" | "via")
+    if not is_in_itinerary { from = rng.below(plans.size) }
+    if left[from].pop() is some(line) { lines.push((from, line)) }
+  }
+
+  lines
+}
+
+// Lists what a report says of the names with this prefix, without the trains' letters or padding.
+fn facts_of(report: Str, prefix: Str) -> List<Text> {
+  var facts = List<Text>(), names = Map<u8, Text>()
+  for line in report.lines() {
+    words = line.words().list()
+    if words is [letter, name, _, _, _, _, _, _] and letter.size == 1 { names[letter[0]] = name }
+    if not words.any(word => word.starts_with(prefix)) { continue }
+    (before, cells) = line.cut('|')
+    var fact = before.words().filter(word => word.size > 1 or word[0].is_digit()).join(" ")
+    for cell in (cells else "").bytes {
+      name = names.get(cell.upper_ascii()) else ""
+      fact.add(if cell.is_letter() { "({name} {cell < 'a'})" } else { "{Char(cell)}" })
+    }
+
+    facts.push(fact)
+  }
+
+  facts
+}
+
+fn throws_in(report: Str) -> Int {
+  report.words().list()[6].replace(",", "").to_int() else panic("the first line counts them")
+}
+
+// Only the lines with this number are left, if there's one. The others are blank.
+fn run_plan(lines: [(Int, Text)], only: Int?) -> CommandResult {
+  text = lines.map(((from, line)) => if (only else from) == from { "{line}" } else { "" })
+  scenarios.write_file("plan", text.join("\n"))
+  run_command("plan {options}")
+}
+
+test "each separate line runs exactly as it would in a plan of its own" (seed: u64) with scenarios {
+  set_time_limit(120s)
+  var rng = random.new(seed)
+  prefixes = List.filled_by(rng.between(2, 3), n => "L{n}_")
+  plans = prefixes.map(prefix => random_line(edit rng, prefix))
+  lines = mixed(edit rng, plans)
+  scenarios.run(main.main, autostart: false, () => {
+    whole = run_plan(lines, none)
+    alone = List.filled_by(plans.size, n => run_plan(lines, n))
+    if alone.any(part => part.exit_code != 0) {
+      expect whole.exit_code == 1 and alone.has(whole)
+      return
+    }
+
+    expect whole.exit_code == 0
+    expect throws_in(whole.stdout) == alone.sum(part => throws_in(part.stdout))
+    for n, prefix in prefixes {
+      expect facts_of(whole.stdout, prefix) == facts_of(alone[n].stdout, prefix)
+    }
+  })
+}
