@@ -16,6 +16,16 @@ None.
 9. A plan that runs without its speed limits runs with them.
 10. A train that has pulled up for a stop doesn't move again until it has its next route.
 11. Marks cost a plan that has none nothing: its report is the same, and it's no slower.
+12. Adding a separate line that can run changes no move or wait on the others.
+
+## Several lines
+- Two lines are *separate* if no section joins them, not even a crossing. Each runs exactly as it would
+  in a plan of its own, with the same moves at the same times, and the same explanations of waits. So
+  every other rule here is about one of them at a time.
+- There's one report, with trains and sections in the plan's order, and one list of waits. Of equal
+  waits on two lines, the one on the line with the plan's earlier train comes first.
+- A plan is only refused if one of its lines would be, with that line's message. A line needn't have
+  any trains.
 
 ## Marks
 - A train that stops in a marked siding pulls up with its middle at the mark. If that would leave less

@@ -1,6 +1,6 @@
 // The movement diagram, which has a row for each section and a column for each moment.
 import unicode
-import ./railway { Railway }
+import ./exhibition { Exhibition, Stand }
 import ./report { letter_of }
 import ./track { SectionId, Track }
 import ./units { clock_text }
@@ -13,25 +13,34 @@ pub data Window { start: Int, span: Int, step: Int } where start >= 0, span >= 0
 
 pub type Diagram { window: Window, column_count: Size = 0, rows: List<Text> }
 
-// Runs the railway through the window, or as much of it as comes before `end`.
-pub fn record(edit railway: Railway, window: Window, end: Int) -> Diagram {
-  proved require railway.is_sound()
-  claim if succeeds { railway.is_sound() }
+// Runs the trains through the window, or as much of it as comes before `end`.
+pub fn record(edit show: Exhibition, window: Window, end: Int) -> Diagram {
+  proved require show.is_sound()
+  claim if succeeds { show.is_sound() }
 
-  var diagram = Diagram { window, rows: List.filled(railway.plan.track.sections.size, "") }
+  var diagram = Diagram { window, rows: List.filled(show.plan.track.sections.size, "") }
   for moment in window.start..min(window.start + window.span, end) by window.step {
-    railway.run_until(moment)
-    for section, edit row in diagram.rows { row.push(symbol(railway, section)) }
+    show.run_until(moment)
+    for stand in show.stands {
+      for section, row in stand.sections { diagram.rows[row].push(symbol(stand, section)) }
+    }
+
     diagram.column_count += 1
+  }
+
+  // These are the sections of any line that has no trains.
+  for edit row in diagram.rows {
+    if row.is_empty() { row = " ".repeat(diagram.column_count) }
   }
 
   diagram
 }
 
-fn symbol(railway: Railway, section: SectionId) -> u8 {
+fn symbol(stand: Stand, section: SectionId) -> u8 {
+  railway = stand.railway
   if railway.layout.occupants[section] is some(train) {
-    is_moving = railway.layout.speed(train) > 0
-    return if is_moving { letter_of(train) } else { letter_of(train).lower_ascii() }
+    letter = letter_of(stand.trains[train])
+    return if railway.layout.speed(train) > 0 { letter } else { letter.lower_ascii() }
   }
 
   if railway.layout.is_moving(section) { return '~' }

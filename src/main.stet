@@ -6,9 +6,8 @@ import cli
 import io
 import system
 import ./diagram { Window }
-import ./layout { Accident }
+import ./exhibition { Exhibition }
 import ./plan
-import ./railway { Railway }
 import ./report
 import ./units
 
@@ -41,11 +40,11 @@ Options is cli.Cli {
 fn ticks_in(time: Duration) -> Int { time.ms() * units.ticks_per_second / 1_000 }
 
 // Runs the trains, and returns the report.
-fn run(edit railway: Railway, options: Options) -> Text {
-  proved require railway.is_sound()
+fn run(edit show: Exhibition, options: Options) -> Text {
+  proved require show.is_sound()
 
   // There's no report of a run in which a train was ever locked in.
-  claim if succeeds { railway.controller.was_always_live() }
+  claim if succeeds { show.was_always_live() }
 
   end = ticks_in(options.duration)
   window = Window {
@@ -54,17 +53,17 @@ fn run(edit railway: Railway, options: Options) -> Text {
     step: ticks_in(options.step),
   }
 
-  drawing = diagram.record(edit railway, window, end)
-  railway.run_until(end)
-  railway.check_live()
+  drawing = diagram.record(edit show, window, end)
+  show.run_until(end)
+  show.check_live()
 
-  var parts: List<Text> = [report.summary(railway)]
-  if options.limits > 0 and railway.plan.track.has_limits() {
-    parts.push(report.speed_limits(railway, options.limits))
+  var parts: List<Text> = [report.summary(show)]
+  if options.limits > 0 and show.plan.track.has_limits() {
+    parts.push(report.speed_limits(show, options.limits))
   }
 
-  if not drawing.is_empty() { parts.push(drawing.text(railway.plan.track)) }
-  if options.waits > 0 { parts.push(report.long_waits(railway)) }
+  if not drawing.is_empty() { parts.push(drawing.text(show.plan.track)) }
+  if options.waits > 0 { parts.push(report.long_waits(show)) }
   parts.join("\n")
 }
 
@@ -72,22 +71,14 @@ fn report_error(exit_code: u8, message: Str) -> u8 {
   io.report(exit_code, "railway: {system.unquoted_line(message)}")
 }
 
-fn accident_text(railway: Railway, accident: Accident) -> Text {
-  train = railway.plan.trains[accident.train].name
-  section = railway.plan.track.sections[accident.section].name
-  "at {units.clock_text(railway.layout.now)}, {train} {accident.mishap.text} {section}"
-}
-
 fn main() -> u8 {
   options = cli.read<Options>("railway") catch e { return cli.report(e) }
   text = io.read_text(options.plan.path()) catch e { return report_error(2, "{e}") }
-  var railway = Railway.new(plan.parse(text), ticks_in(options.long), options.waits) catch e {
+  var show = Exhibition.new(plan.parse(text), ticks_in(options.long), options.waits) catch e {
     return report_error(1, "{options.plan.text()}:{e.line}: {e.message}")
   }
 
-  output = run(edit railway, options) catch accident {
-    return report_error(3, accident_text(railway, accident))
-  }
+  output = run(edit show, options) catch e { return report_error(3, e.message) }
 
   io.write_stdout(output) catch e { return report_error(2, "the report is incomplete: {e}") }
   0

@@ -842,3 +842,16 @@ test "a plan is refused with the message of the line that can't run" with scenar
     "29: these trains would lock each other in, whichever went first: up, down",
   )
 }
+
+test "an itinerary that names two separate lines is a mistake" with scenarios {
+  text =
+    "{samples.renamed(samples.shuttle, "x")}{samples.shuttle.replace("stop east", "stop xeast")}"
+  expect_mistake(text, "12: tram has no way to make this call at xeast")
+}
+
+test "a line with no trains has empty rows in the diagram" with scenarios {
+  text = "siding spare 1m - -\n{samples.shuttle}"
+  scenarios.run(main, autostart: false, files: [("plan", text.bytes)], () => {
+    expect run_command("plan --for 9s").stdout.contains("spare  |   |\n west  |aA |\n")
+  })
+}

@@ -21,6 +21,9 @@ pub data Train {
   calls: List<Call> = [],
 }
 
+// Returns the siding that it starts in.
+pub fn Train.start(self) -> SectionId { @calls[0].sidings[0] }
+
 pub data Plan { track: Track, trains: List<Train> }
 
 pub fn Plan.without_limits(self) -> Plan {

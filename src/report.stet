@@ -1,48 +1,52 @@
 // Puts a run into words.
 import unicode
-import ./logbook { Share }
+import ./exhibition { Exhibition }
+import ./holds { Hold }
+import ./logbook { Share, Spot }
 import ./plan { Plan, TrainId }
-import ./railway { Railway }
 import ./units { clock_text }
 
 // Returns the letter that stands for a train. They begin again after Z.
 pub fn letter_of(train: TrainId) -> u8 { 'A' + u8(train % 26) }
 
-pub fn summary(railway: Railway) -> Text {
-  var rows: List<List<Text>> = [
-    ["", "train", "stops", "metres", "moving", "at stops", "waiting", "longest wait"],
-  ]
-  for train, sheet in railway.logbook.timesheets(railway.layout.now) {
-    rows.push([
-      "{Char(letter_of(train))}",
-      railway.plan.trains[train].name,
-      railway.controller.drivers[train].stop_count.with_commas(),
-      (railway.layout.odometer(train) / units.metre).with_commas(),
-      clock_text(railway.layout.now - sheet.at_stops - sheet.waiting),
-      clock_text(sheet.at_stops),
-      clock_text(sheet.waiting),
-      clock_text(sheet.longest_wait),
-    ])
+pub fn summary(show: Exhibition) -> Text {
+  var rows = List<List<Text>>.filled(1 + show.plan.trains.size, []), throw_count = 0
+  rows[0] = ["", "train", "stops", "metres", "moving", "at stops", "waiting", "longest wait"]
+  for stand in show.stands {
+    railway = stand.railway
+    throw_count += railway.layout.throw_count
+    for train, sheet in railway.logbook.timesheets(show.now) {
+      rows[1 + stand.trains[train]] = [
+        "{Char(letter_of(stand.trains[train]))}",
+        railway.plan.trains[train].name,
+        railway.controller.drivers[train].stop_count.with_commas(),
+        (railway.layout.odometer(train) / units.metre).with_commas(),
+        clock_text(show.now - sheet.at_stops - sheet.waiting),
+        clock_text(sheet.at_stops),
+        clock_text(sheet.waiting),
+        clock_text(sheet.longest_wait),
+      ]
+    }
   }
 
-  trains = railway.plan.trains.size.with_noun("train", "trains")
-  throws = railway.layout.throw_count.with_noun("switch throw", "switch throws")
+  trains = show.plan.trains.size.with_noun("train", "trains")
+  throws = throw_count.with_noun("switch throw", "switch throws")
   columns =
     unicode.format_table(rows, [:left, :left, :right, :right, :right, :right, :right, :right])
-  "Ran {trains} for {clock_text(railway.layout.now)}, with {throws}.\n\n{columns}"
+  "Ran {trains} for {clock_text(show.now)}, with {throws}.\n\n{columns}"
 }
 
 // Lists up to `count` of the sections whose speed limits held trains for longest.
-pub fn speed_limits(railway: Railway, count: Size) -> Text {
-  holds = railway.holds()
+pub fn speed_limits(show: Exhibition, count: Size) -> Text {
+  holds = holds_in(show)
     .filter(hold => hold.ticks >= units.ticks_per_second)
-    .sorted_by(hold => -(hold.ticks / units.ticks_per_second))
+    .sorted_by(hold => (-(hold.ticks / units.ticks_per_second), hold.section))
   if holds.is_empty() { return "No train was held to a speed limit.\n" }
 
   var text = "Time held to a speed limit:\n"
   for hold in holds.first_items(count) {
-    section = railway.plan.track.sections[hold.section].name
-    text.add("  {clock_text(hold.ticks)}  {section} held {names_of(railway.plan, hold.trains)}\n")
+    section = show.plan.track.sections[hold.section].name
+    text.add("  {clock_text(hold.ticks)}  {section} held {names_of(show.plan, hold.trains)}\n")
   }
 
   if holds.size > count {
@@ -53,35 +57,50 @@ pub fn speed_limits(railway: Railway, count: Size) -> Text {
   text
 }
 
+// These have the whole plan's ids.
+fn holds_in(show: Exhibition) -> List<Hold> {
+  show.stands.flat_map(stand => stand.railway.holds().map(hold => Hold {
+    section: stand.sections[hold.section],
+    trains: hold.trains.map(train => stand.trains[train]),
+    ticks: hold.ticks,
+  }))
+}
+
 // Explains the longest wait at each of the worst places.
-pub fn long_waits(railway: Railway) -> Text {
-  threshold = clock_text(railway.logbook.long_wait)
-  (spots, others) = railway.logbook.worst_spots(railway.layout.now)
-  if spots.is_empty() and others == 0 { return "No train waited for {threshold} or more.\n" }
-
-  var text = "Waits of {threshold} or more, with the longest at each place explained:\n"
-  for spot in spots {
-    wait = spot.longest
-    train = railway.plan.trains[wait.train].name
-    siding = railway.plan.track.sections[wait.siding].name
-    unfinished = if wait.start + wait.ticks == railway.layout.now {
-      ", and still waiting"
-    } else {
-      ""
-    }
-
-    text.add("\n{train} in {siding}, {spot.count.with_noun("time", "times")}. ")
-    text.add(
-      "The longest was {clock_text(wait.ticks)} from {clock_text(wait.start)}{unfinished}:\n"
-    )
-    for share in wait.shares {
-      if share.ticks < units.ticks_per_second { continue }
-      text.add("  {clock_text(share.ticks)}  {reason(railway.plan, share)}\n")
+pub fn long_waits(show: Exhibition) -> Text {
+  var explanations = List<(Int, Text)>(), place_count = 0
+  for stand in show.stands {
+    (spots, unexplained) = stand.railway.logbook.worst_spots(show.now)
+    place_count += spots.size + unexplained
+    for spot in spots {
+      explanations.push((spot.longest.ticks, explanation(stand.railway.plan, spot, show.now)))
     }
   }
 
-  if others > 0 {
-    text.add("\nFor {others.with_noun("more place", "more places")}, raise --waits.\n")
+  threshold = clock_text(show.long_wait)
+  if place_count == 0 { return "No train waited for {threshold} or more.\n" }
+
+  var text = "Waits of {threshold} or more, with the longest at each place explained:\n"
+  explanations.sort_by(((ticks, _)) => -ticks)
+  for (_, words) in explanations.first_items(show.explained) { text.add("\n{words}") }
+  if place_count > show.explained {
+    others = (place_count - show.explained).with_noun("more place", "more places")
+    text.add("\nFor {others}, raise --waits.\n")
+  }
+
+  text
+}
+
+fn explanation(plan: Plan, spot: Spot, now: Int) -> Text {
+  wait = spot.longest
+  train = plan.trains[wait.train].name
+  siding = plan.track.sections[wait.siding].name
+  unfinished = if wait.start + wait.ticks == now { ", and still waiting" } else { "" }
+  var text = "{train} in {siding}, {spot.count.with_noun("time", "times")}. "
+  text.add("The longest was {clock_text(wait.ticks)} from {clock_text(wait.start)}{unfinished}:\n")
+  for share in wait.shares {
+    if share.ticks < units.ticks_per_second { continue }
+    text.add("  {clock_text(share.ticks)}  {reason(plan, share)}\n")
   }
 
   text

@@ -3,9 +3,9 @@ import ./samples
 const ten_seconds = 1_000
 
 fn waits_after(text: Str, seconds: Int, count: Size = 5) -> Text {
-  var railway = Railway.new(plan.parse(text), ten_seconds, count)
-  railway.run_until(seconds * 100)
-  long_waits(railway)
+  var show = Exhibition.new(plan.parse(text), ten_seconds, count)
+  show.run_until(seconds * 100)
+  long_waits(show)
 }
 
 // The down train clears the east switch after 11.6 s, and is ready to come back after 19.5 s. The
@@ -48,9 +48,9 @@ fn holds_over(lengths: [Str], count: Size) -> Text {
   }
 
   text = samples.shuttle.replace("track line 4m a b", rails).replace("30cm", "5cm")
-  var railway = Railway.new(plan.parse(text.replace("east 10s", "east 1h")))
-  railway.run_until(60_000)
-  speed_limits(railway, count)
+  var show = Exhibition.new(plan.parse(text.replace("east 10s", "east 1h")), ten_seconds, count)
+  show.run_until(60_000)
+  speed_limits(show, count)
 }
 
 test "the longest hold comes first, and equal printed times go in the plan's order" {

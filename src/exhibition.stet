@@ -1,0 +1,69 @@
+// A whole plan, running. Each separate line is a railway of its own, which knows nothing of the
+// others, so it can't be held up by them.
+import ./layout { Accident }
+import ./parts
+import ./plan { Plan, TrainId }
+import ./railway { Railway }
+import ./track { SectionId }
+import ./units { clock_text }
+
+// The lists have the ids that the railway's trains and sections have in the whole plan.
+pub data Stand { railway: Railway, trains: List<TrainId>, sections: List<SectionId> }
+
+pub type Exhibition {
+  pub readonly plan: Plan,
+  pub readonly long_wait: Int,
+  pub readonly explained: Size,
+  pub readonly stands: List<Stand>,
+  pub readonly now: Int = 0,
+}
+
+// An accident, in words.
+pub data Crash { message: Text }
+
+pub spec fn Exhibition.is_sound(self) -> Bool {
+  every stand in @stands { stand.railway.is_sound() }
+}
+
+pub spec fn Exhibition.was_always_live(self) -> Bool {
+  every stand in @stands { stand.railway.controller.was_always_live() }
+}
+
+// It keeps the reasons for waits of at least `long_wait` ticks, at the worst `explained` places.
+pub fn Exhibition.new(plan: Plan, long_wait: Int, explained: Size) -> Exhibition {
+  claim if succeeds { result.is_sound() }
+
+  var stands = List<Stand>()
+  for part in parts.separate(plan) {
+    railway = Railway.new(part.plan, long_wait, explained)
+    stands.push(Stand { railway, trains: part.trains, sections: part.sections })
+  }
+
+  Exhibition { plan, long_wait, explained, stands }
+}
+
+// Runs until the clock shows `end`.
+pub fn Exhibition.run_until(edit self, end: Int) {
+  proved require @is_sound()
+  claim if succeeds { @is_sound() }
+
+  for edit stand in @stands {
+    stand.railway.run_until(end) catch accident { fail crash_of(stand.railway, accident) }
+  }
+
+  @now = max(@now, end)
+}
+
+fn crash_of(railway: Railway, accident: Accident) -> Crash {
+  train = railway.plan.trains[accident.train].name
+  section = railway.plan.track.sections[accident.section].name
+  Crash { message: "at {clock_text(railway.layout.now)}, {train} {accident.mishap.text} {section}" }
+}
+
+// Panics unless there's a way for every train to keep running, which would be a bug in the search.
+pub fn Exhibition.check_live(edit self) {
+  proved require @is_sound()
+  claim @is_sound() and @was_always_live()
+
+  for edit stand in @stands { stand.railway.check_live() }
+}
