@@ -855,3 +855,101 @@ test "a line with no trains has empty rows in the diagram" with scenarios {
     expect run_command("plan --for 9s").stdout.contains("spare  |   |\n west  |aA |\n")
   })
 }
+
+// The express is too long for every station, and the shortest ways are through the loops.
+fn express_line(station_count: Size, limits: Str) -> Text {
+  rails = samples.row_of_loops(List.filled(station_count, (150, 140)))
+  train = "train express 2m speed 50cm/s accel 5cm/s2 brake 8cm/s2"
+  "{rails}{train}\nstop west 10s reverse\nstop east 10s reverse\n{limits}"
+}
+
+test "an express keeps to the main line, though more than eight ways are shorter" with scenarios {
+  expected = """
+    Ran 1 train for 1:00:00, with 0 switch throws.
+
+       train    stops  metres   moving  at stops  waiting  longest wait
+    A  express     63   1,231  0:49:34   0:10:25  0:00:00       0:00:00
+
+    No train was held to a speed limit.
+
+    A = train A moving, a = standing, . = reserved, ~ = switch moving
+
+            0:00:00             0:00:20             0:00:40             0:01:00
+     west  |aAAAAAAAA.                                              ........................|
+    line0  | AAAAAAAAAAAAA                                          ........................|
+       w0  | ........AAAAA                                          ........................|
+    main0  | .........AAAAAAA                                       ........................|
+    loop0  |                                                                                |
+       e0  | ............AAAA.                                      ........................|
+    line1  | ............AAAAAAAA.                                  ........................|
+       w1  | ................AAAAA                                  ........................|
+    main1  | .................AAAAAAA                               .......................A|
+    loop1  |                                                                                |
+       e1  | ....................AAAA                               ......................AA|
+    line2  | ....................AAAAAAAA                           ..................AAAAAA|
+       w2  | ........................AAAAA                          ..................AAAA. |
+    main2  | .........................AAAAAAA                       ...............AAAAAAA  |
+    loop2  |                                                                                |
+       e2  | ............................AAAA                       ...............AAAA     |
+    line3  | ............................AAAAAAAA                   ...........AAAAAAAA     |
+       w3  | ................................AAAA.                  ..........AAAAA         |
+    main3  | ................................AAAAAAA.               .......AAAAAAA.         |
+    loop3  |                                                                                |
+       e3  | ...................................AAAAA               ......AAAAA.            |
+     east  | ....................................AAAAAAAAAaaaaaaaaaaAAAAAAAAAAA             |
+
+    """
+  text = express_line(4, "limit loop0,loop1,loop2,loop3 5cm/s")
+  expect_report(text, "--for 1h --show 80s --step 1s --waits 0", expected)
+}
+
+test "it takes just the one loop that's quicker than the main line" with scenarios {
+  expected = """
+    Ran 1 train for 1:00:00, with 2 switch throws.
+
+       train    stops  metres   moving  at stops  waiting  longest wait
+    A  express     45   1,252  0:52:26   0:07:30  0:00:03       0:00:03
+
+    Time held to a speed limit:
+      0:08:41  loop2 held express
+
+    A = train A moving, a = standing, . = reserved, ~ = switch moving
+
+            0:00:00             0:00:20             0:00:40             0:01:00
+     west  |aaaaAAAAAAAA.                                                                   |
+    line0  | ...AAAAAAAAAAAAA                                                               |
+       w0  | ...........AAAAA                                                               |
+    main0  | ............AAAAAAA                                                            |
+    loop0  |                                                                                |
+       e0  | ...............AAAA.                                                           |
+    line1  | ...............AAAAAAAA.                                                       |
+       w1  | ...................AAAAA                                                       |
+    main1  | ....................AAAAAAA                                                    |
+    loop1  |                                                                                |
+       e1  | .......................AAAA.                                                   |
+    line2  | .......................AAAAAAAAAAA                                             |
+       w2  | ~~.........................AAAAAAAA                                            |
+    main2  |                                                                                |
+    loop2  | ............................AAAAAAAAAAA.                                       |
+       e2  | ~~...............................AAAAAAA                                       |
+    line3  | .................................AAAAAAAAAAAA                                  |
+       w3  | ........................................AAAAA                                  |
+    main3  | .........................................AAAAAAA                               |
+    loop3  |                                                                                |
+       e3  | ............................................AAAA.                              |
+    line4  | ............................................AAAAAAAA.                          |
+       w4  | ................................................AAAAA                          |
+    main4  | .................................................AAAAAAA                       |
+    loop4  |                                                                                |
+       e4  | ....................................................AAAA                       |
+    line5  | ....................................................AAAAAAAA                   |
+       w5  | ........................................................AAAAA                  |
+    main5  | .........................................................AAAAAAA               |
+    loop5  |                                                                                |
+       e5  | ............................................................AAAA               |
+     east  | ............................................................AAAAAAAAAaaaaaaaaaa|
+
+    """
+  text = express_line(6, "limit loop0,loop1,main2,loop3,loop4,loop5 5cm/s\nlimit loop2 30cm/s")
+  expect_report(text, "--for 1h --show 80s --step 1s --waits 0", expected)
+}

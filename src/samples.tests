@@ -611,3 +611,21 @@ pub fn renamed(text: Str, prefix: Str) -> Text {
 
   output
 }
+
+// A single line between two termini. Each station on the way has a main road and a loop, whose
+// lengths are in cm.
+pub fn row_of_loops(stations: [(Int, Int)]) -> Text {
+  var text = "siding west 3m - j0\n"
+  for n, (main, side) in stations {
+    text.add("""
+      track line{n} 2m j{n} k{n}
+      switch w{n} 20cm k{n} a{n} b{n} throw 3s
+      siding main{n} {main}cm a{n} c{n}
+      siding loop{n} {side}cm b{n} d{n}
+      switch e{n} 20cm j{n + 1} c{n} d{n} throw 3s
+
+      """)
+  }
+
+  "{text}siding east 3m j{stations.size} -\n"
+}
