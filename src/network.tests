@@ -193,6 +193,48 @@ test "limits don't change which routes are allowed" (seed: u64) {
   }
 }
 
+// Each of these divides the trains' own 50 cm/s.
+const road_speeds = [5, 10, 25, 50]
+
+test "however many ways there are, the quickest comes first, and limits take none away" (
+  seed: u64,
+) {
+  var rng = random.new(seed)
+  stations = List.filled_by(rng.between(1, 12), _ => (rng.between(5, 150), rng.between(5, 150)))
+  var text = samples.row_of_loops(stations), limits = ""
+  lengths = [rng.between(150, 290), rng.between(150, 290)]
+  for train, (home, away) in [("west", "east"), ("east", "west")] {
+    text.add("train t{train} {lengths[train]}cm speed 50cm/s accel 5cm/s2 brake 8cm/s2\n")
+    text.add("stop {home} 10s reverse\nstop {away} 10s reverse\n")
+  }
+
+  // How long each road takes each train, in fiftieths of a second.
+  var times = Map<(Int, Text), Int>()
+  for train, length in lengths {
+    for n, (main, side) in stations {
+      for (road, cm) in [("main{n}", main), ("loop{n}", side)] {
+        speed = road_speeds[rng.below(4)]
+        limits.add("limit {road} {speed}cm/s for t{train}\n")
+        times[(train, road)] = cm + (50 / speed - 1) * (cm + length)
+      }
+    }
+  }
+
+  parsed = plan.parse(text + limits)
+  network = Network.new(parsed)
+  for place in network.places {
+    way = network.routes[place.routes[0]].course.passages
+    roads = way.map(passage => (place.train, parsed.track.sections[passage.section].name))
+    best_roads = List.filled_by(stations.size, n => {
+      min(times[(place.train, "main{n}")], times[(place.train, "loop{n}")])
+    })
+
+    expect roads.sum(road => times.get(road) else 0) == best_roads.sum()
+  }
+
+  expect Network.new(plan.parse(text)).routes.all(route => network.routes.has(route))
+}
+
 test "a train doesn't make a detour to avoid a limit" {
   expect routes_of("{samples.relief_line}\nlimit main 1mm/s", 0) == ["west>east", "east>west"]
 }
