@@ -45,7 +45,9 @@ None.
   that the limit takes over that section's length and the train's length together. Times are compared
   exactly, and of two equal ones the shorter way comes first. Beyond the next siding, only ways
   without a detour are counted.
-- Limits don't change which routes are allowed or what counts as a detour. Those go by length.
+- Limits take no route away, and only add the quickest way to a siding, where that isn't among the eight
+  shortest. They don't change which sidings a train can get to, or what counts as a detour. Those go by
+  length.
 - A section *holds* a train in each tick in which its limit binds the train and the train goes at
   exactly that limit, below its own speed. Several sections may hold it at once. The report sums the
   time over the trains, names them in the plan's order, and leaves out sections under a second. The
@@ -101,7 +103,8 @@ None.
   that are allowed.
 - One route never uses a section twice, so a reversing loop or a figure of eight needs a siding in it
   that holds the train. On an oval with one siding, the rest has to be at least as long as the train.
-- Of the ways from one siding through any one section, only the eight shortest are considered.
+- Of the ways from one siding through any one section, only the eight shortest and the train's quickest
+  are considered. That holds in every section of a way, including the siding that it ends in.
 - A plan is refused if an itinerary names a siding that's too short or can't be reached, if a train
   can't get back to its start facing the same way, or if no way is found to keep every train running.
   A very crowded plan, such as 30 trains in 30 loops, may be refused with "found no way" though it

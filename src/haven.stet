@@ -26,15 +26,21 @@ type NoTour { train: TrainId, outcome: Outcome }
 
 // Leaves the searcher aimed at the haven. Whether a search succeeds depends on the order of the
 // routes, which speed limits change. They mustn't decide whether a plan runs or which detours it
-// gets, so that's settled without them, and the haven found then is used if there's no other.
+// gets, so that's settled without them, and the haven found then is used if there's no other. But a
+// quicker way that they add may be one that the trains can't do without.
 pub fn find(plan: Plan, network: Network, edit searcher: Searcher) -> Haven {
   if not plan.track.has_limits() { return look_for(plan, network, edit searcher) }
   unlimited = Network.new(plan.without_limits(), network.spare_detours)
   ids = network.ids_of(unlimited)
-  if ids.is_sorted() { return look_for(plan, network, edit searcher) }
+  has_more_routes = ids.size < network.routes.size
+  if ids.is_sorted() and not has_more_routes { return look_for(plan, network, edit searcher) }
 
   var other = Searcher.new(unlimited)
-  known = look_for(plan, unlimited, edit other)
+  known = look_for(plan, unlimited, edit other) catch mistake {
+    if has_more_routes { return look_for(plan, network, edit searcher) }
+    fail mistake
+  }
+
   look_for(plan, network, edit searcher) catch _ {
     searcher.aim(network, known.places)
     Haven {

@@ -162,3 +162,22 @@ test "a plan runs with limits, though the search fails when it tries the quicker
   expect_sound(network, found)
   expect searcher.target.places == found.places
 }
+
+// The local can only wait in the first loop, and the express's eight shortest ways all go through
+// it.
+test "a plan runs if its trains can only pass by a way that a limit has made the quickest" {
+  rails = samples.row_of_loops([(150, 30), (6, 5), (6, 5), (6, 5)])
+  text = """
+    {rails.replace("siding main0", "track main0")}
+    train express 2m {samples.motor}
+    stop west 1s reverse
+    stop east 1s reverse
+    train local 20cm {samples.motor}
+    stop east 1s reverse
+    stop west 1s reverse
+
+    """
+  expect inspector.run_inspected(text, 1) fails Mistake { .. }
+  expect inspector.run_inspected("{text}limit loop0 10cm/s", 600).controller.drivers
+    .all(driver => driver.stop_count > 4)
+}

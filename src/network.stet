@@ -186,12 +186,12 @@ pub fn Network.new(plan: Plan, spare_detours: Size = 0) -> Network {
 // Returns how each train stands at the start of the day.
 pub fn Network.starts(self) -> List<Passage> { @homes.map(home => @places[home].stage.departure) }
 
-// Returns the id here of each route of another network, which only differs in their order.
+// Returns the id here of each route of the same plan's network without its speed limits.
 pub fn Network.ids_of(self, other: Network) -> List<RouteId> {
   other.routes.map(route => {
     @places[route.from].routes.first_where(
       id => @routes[id].course.passages == route.course.passages
-    ) else panic("limits don't change which routes are allowed")
+    ) else panic("limits take no route away")
   })
 }
 
@@ -383,7 +383,9 @@ fn Survey.new(
   }
 
   if track.has_limits() {
-    survey.time_links(track, Pace.new(track, id, train), distances)
+    pace = Pace.new(track, id, train)
+    survey.add_quickest(track, train, pace)
+    survey.time_links(track, pace, distances)
   }
 
   survey.limited(track, train, distances, detours + spare_detours)
@@ -484,6 +486,22 @@ fn Survey.rank(self, track: Track, distances: [Int?], link: Link) -> (Bool, Int,
   sidings = link.course.passages.count(way => track.sections[way.section].kind is :siding)
   rest = if link.to == 0 { 0 } else { distance_from(distances, link.to) }
   (@is_detour(distances, link), sidings, link.quicker, link.course.length + rest)
+}
+
+// The shortest ways between two stages may all be slow ones, so this adds the quickest. It joins no
+// stages that weren't joined, so the distances and the detours stay as they are.
+fn Survey.add_quickest(edit self, track: Track, train: Train, pace: Pace) {
+  proved require @is_sound(track, train.length)
+  claim @is_sound(track, train.length)
+
+  for (from, to), links in @links.group_by(link => (link.from, link.to)) {
+    start = @stages[from].departure
+    found = paths.find(track, start, train.length, pace)
+    path = found.first_where(path => path.last == @stages[to].arrival()) else continue
+    if links.all(link => path.time.compare(pace.time_over(track, link.course.passages)) < 0) {
+      @links.push(Link { from, to, course: Frozen.of(Course.new(track, start, path)) })
+    }
+  }
 }
 
 // Ranks the links by the time that it takes to get home by each. Detours are a last choice, so it

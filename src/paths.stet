@@ -1,15 +1,17 @@
 // Finds the ways from a siding to the next ones that are long enough for a train.
 part proofs/paths
 
+import big { Nat }
 import ./interlocking { Request }
+import ./pace { Pace }
 import ./track { Mask, Passage, Track, clearance }
 import ./units { Length }
 
-// A row of short loops has exponentially many ways through it, so only the shortest few are kept.
+// A row of short loops has exponentially many ways through it, so only the best few are kept.
 const max_ways_through_a_section = 8
 
-// The sections that follow a siding, up to and including `last`.
-pub data Path { before: List<Passage>, last: Passage, length: Int }
+// The sections that follow a siding, up to and including `last`. The time is 0 if there's no pace.
+pub data Path { before: List<Passage>, last: Passage, length: Int, time: Nat }
 
 pub fn Path.passages(self) -> List<Passage> { @before + [@last] }
 
@@ -64,8 +66,9 @@ spec fn are_too_many(
   }
 }
 
-// Returns the paths for a train that leaves by `start`, shortest first.
-pub fn find(track: Track, start: Passage, train_length: Length) -> List<Path> {
+// Returns the paths for a train that leaves by `start`, shortest first, or quickest first at a
+// pace.
+pub fn find(track: Track, start: Passage, train_length: Length, pace: Pace? = none) -> List<Path> {
   // A path only ever ends in a siding that has room for the whole train.
   claim every path in result {
     path.last.section < track.sections.size
@@ -89,7 +92,7 @@ pub fn find(track: Track, start: Passage, train_length: Length) -> List<Path> {
   spec var popped = List<List<Passage>>()
   spec var extended: List<List<Passage>> = [[]]
   var found = List<Path>(), unfinished = Heap<Path>(), visits = Map<Passage, Int>()
-  push_onward(edit unfinished, track, start, [], 0)
+  push_onward(edit unfinished, track, start, [], 0, Nat.zero(), pace)
   prove every way: List<Passage> {
     is_due(track, start, train_length, extended, way) == is_child(track, start, [], way)
   }
@@ -120,7 +123,7 @@ pub fn find(track: Track, start: Passage, train_length: Length) -> List<Path> {
     }
 
     spec queued = unfinished.items()
-    path = unfinished.pop(is_shorter) else break
+    path = unfinished.pop(is_better) else break
     prove is_way(track, start, train_length, path.way())
     proof is_short(track, start, path.way())
     prove count_in(queued, path.way()) >= 1
@@ -145,7 +148,7 @@ pub fn find(track: Track, start: Passage, train_length: Length) -> List<Path> {
       continue
     }
 
-    push_onward(edit unfinished, track, start, path.passages(), path.length)
+    push_onward(edit unfinished, track, start, path.passages(), path.length, path.time, pace)
     prove every way: List<Passage> {
       Int(is_due(track, start, train_length, extended + [path.way()], way))
         == Int(is_due(track, start, train_length, extended, way))
@@ -168,13 +171,15 @@ pub fn find(track: Track, start: Passage, train_length: Length) -> List<Path> {
   found
 }
 
-// Adds the paths that go one section beyond `before`, which is this long.
+// Adds the paths that go one section beyond `before`, which has this length and time.
 fn push_onward(
   edit paths: Heap<Path>,
   track: Track,
   start: Passage,
   before: [Passage],
   length: Int,
+  time: Nat,
+  pace: Pace?,
 ) {
   claim every way: List<Passage> {
     count_in(paths.items(), way)
@@ -205,8 +210,13 @@ fn push_onward(
     // A switch can't be moved partway through a route, so no path uses a section twice.
     if before.any(earlier => earlier.section == way.section) { continue }
     paths.push(
-      Path { before, last: way, length: length + track.sections[way.section].length },
-      is_shorter,
+      Path {
+        before,
+        last: way,
+        length: length + track.sections[way.section].length,
+        time: if pace is some(known) { time.add(known.time_over(track, [way])) } else { time },
+      },
+      is_better,
     )
   }
 }
@@ -239,7 +249,10 @@ pub fn shortest_alike(track: Track, train_length: Length) -> Length {
   shortest
 }
 
-fn is_shorter(a: Path, b: Path) -> Bool { a.length < b.length }
+fn is_better(a: Path, b: Path) -> Bool {
+  order = a.time.compare(b.time)
+  order < 0 or (order == 0 and a.length < b.length)
+}
 
 fn ways_after(track: Track, passage: Passage) -> List<Passage> {
   claim every next: Passage { result.count_of(next) == Int(track.joins(passage, next)) }

@@ -21,12 +21,16 @@ pub data Haven {
 
 type NoTour { train: TrainId, outcome: Outcome }
 
-// A plan has a haven just if it has one without its speed limits.
+// A plan has a haven if it has one without its speed limits, and else only if they add a route.
 pub fn find(plan: Plan, network: Network, edit traps: Traps) -> Haven {
   if not plan.track.has_limits() { return look_for(plan, network, edit traps) }
   unlimited = Network.new(plan.without_limits(), network.spare_detours)
   var others = Traps.new(unlimited)
-  known = look_for(plan, unlimited, edit others)
+  known = look_for(plan, unlimited, edit others) catch mistake {
+    if network.routes.all(route => unlimited.routes.has(route)) { fail mistake }
+    return look_for(plan, network, edit traps)
+  }
+
   look_for(plan, network, edit traps) catch _ {
     ids = unlimited.routes.map(route => network.routes.find(route) else panic("it's allowed"))
     Haven {
