@@ -327,6 +327,23 @@ test "nor is one on any such oval" (seed: u64) {
   expect_fair_hour(samples.random_crowded_oval(seed), max_minutes: 5)
 }
 
+fn longest_wait_in(edit railway: Railway, hours: Int) -> Int {
+  railway.run_until(hours * 360_000)
+  railway.check_live()
+  railway.logbook.timesheets(railway.layout.now).map(sheet => sheet.longest_wait).max() else 0
+}
+
+test "a long train gets its turn on a one-way oval of short sidings" {
+  set_time_limit(120s)
+  (text, max_minutes) = each(
+    ("{samples.nine_train_oval}", 10),
+    ("{samples.eight_train_oval}", 40),
+    (samples.eight_train_oval.replace("30m", "30s"), 10),
+  )
+  var railway = Railway.new(plan.parse(text))
+  expect longest_wait_in(edit railway, hours: 24) < max_minutes * 6_000
+}
+
 // Taking turns ends in a jam here. The longer search doesn't always succeed, so one wait is 16:38.
 test "on a crowded single line, a longer search cuts short the worst waits" {
   set_time_limit(120s)

@@ -629,3 +629,100 @@ pub fn row_of_loops(stations: [(Int, Int)]) -> Text {
 
   "{text}siding east 3m j{stations.size} -\n"
 }
+
+// On these two one-way ovals, a long train can only go when nearly all the others are off its road.
+pub const nine_train_oval = """
+  switch p1 20cm j39 j4 j5 throw 3s
+  switch p2 20cm j3 j6 j7 throw 3s
+  siding s0 1m j4 j6 oneway
+  siding s1 1870mm j5 j7 oneway
+  siding s2 1622mm j3 j9 oneway
+  switch p8 235mm j9 j12 j13 throw 20s
+  switch p9 20cm j13 j14 j15 throw 3s
+  switch p10 20cm j11 j16 j17 throw 3s
+  switch p11 20cm j17 j18 j19 throw 3s
+  siding s3 3m j12 j16 oneway
+  siding s4 1161mm j14 j18 oneway
+  siding s5 1m j15 j19 oneway
+  switch p16 20cm j11 j22 j23 throw 3s
+  switch p17 20cm j21 j24 j23 throw 3s
+  siding s6 1m j22 j24 oneway
+  siding s8 1m j21 j27 oneway
+  switch p23 20cm j27 j30 j31 throw 3s
+  switch p24 20cm j31 j32 j33 throw 3s
+  switch p25 20cm j29 j34 j35 throw 3s
+  switch p26 20cm j35 j36 j37 throw 3s
+  siding s9 1402mm j30 j34 oneway
+  siding s10 3m j32 j36 oneway
+  siding s11 1m j33 j37 oneway
+  switch p31 20cm j29 j40 j41 throw 3s
+  switch p32 20cm j39 j42 j43 throw 3s
+  siding s12 1m j40 j42 oneway
+  siding s13 1m j41 j43 oneway
+  train t0 50cm speed 30cm/s accel 5cm/s2 brake 8cm/s2
+  stop s6 30s
+  train t1 2m speed 30cm/s accel 5cm/s2 brake 8cm/s2
+  stop s10 30s
+  train t2 50cm speed 30cm/s accel 5cm/s2 brake 8cm/s2
+  stop s12 30s
+  train t3 1582mm speed 30cm/s accel 5cm/s2 brake 8cm/s2
+  stop s2 30s
+  train t4 50cm speed 30cm/s accel 5cm/s2 brake 8cm/s2
+  stop s3 30s
+  train t5 50cm speed 30cm/s accel 5cm/s2 brake 8cm/s2
+  stop s9 30s
+  train t6 1352mm speed 30cm/s accel 5cm/s2 brake 8cm/s2
+  via s1
+  train t7 50cm speed 30cm/s accel 5cm/s2 brake 8cm/s2
+  stop s11 30s
+  train t8 50cm speed 30cm/s accel 5cm/s2 brake 8cm/s2
+  stop s8 30s
+
+  """
+
+pub const eight_train_oval = """
+  siding s0 1m j4 j6 oneway
+  switch p6 20cm j6 j10 j11 throw 3s
+  switch p7 20cm j11 j12 j13 throw 3s
+  switch p8 20cm j9 j14 j15 throw 3s
+  switch p9 20cm j15 j12 j17 throw 3s
+  siding s2 1m j10 j14 oneway
+  siding s4 1m j13 j17 oneway
+  switch p14 20cm j9 j20 j21 throw 3s
+  switch p15 20cm j21 j22 j23 throw 3s
+  switch p16 20cm j23 j24 j25 throw 3s
+  switch p17 20cm j35 j20 j27 throw 3s
+  switch p18 20cm j27 j28 j29 throw 3s
+  switch p19 20cm j29 j30 j31 throw 3s
+  siding s6 1m j22 j28 oneway
+  siding s7 1m j24 j30 oneway
+  siding s8 1m j25 j31 oneway
+  siding s10 1m j35 j37 oneway
+  siding s11 3m j37 j39 oneway
+  switch p32 20cm j39 j42 j43 throw 3s
+  switch p33 20cm j41 j44 j45 throw 3s
+  siding s12 3m j42 j44 oneway
+  siding s13 1m j43 j45 oneway
+  switch p37 20cm j41 j48 j49 throw 3s
+  switch p38 20cm j4 j50 j51 throw 3s
+  siding s14 1m j48 j50 oneway
+  siding s15 1m j49 j51 oneway
+  train t0 50cm speed 30cm/s accel 5cm/s2 brake 8cm/s2
+  via s14
+  train t1 50cm speed 30cm/s accel 5cm/s2 brake 8cm/s2
+  stop s11 30s
+  stop s14 30m
+  train t2 50cm speed 30cm/s accel 5cm/s2 brake 8cm/s2
+  stop s13 30s
+  train t3 50cm speed 30cm/s accel 5cm/s2 brake 8cm/s2
+  stop s8 30s
+  train t4 2m speed 30cm/s accel 5cm/s2 brake 8cm/s2
+  stop s12 30s
+  train t5 50cm speed 30cm/s accel 5cm/s2 brake 8cm/s2
+  stop s15 30s
+  train t6 50cm speed 30cm/s accel 5cm/s2 brake 8cm/s2
+  stop s0 30s
+  train t8 50cm speed 30cm/s accel 5cm/s2 brake 8cm/s2
+  stop s2 30s
+
+  """
