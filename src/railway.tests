@@ -344,6 +344,20 @@ test "a long train gets its turn on a one-way oval of short sidings" {
   expect longest_wait_in(edit railway, hours: 24) < max_minutes * 6_000
 }
 
+// README.md says that about one in thousands is less fair, so they're a fixed sample.
+test "so does every train on other such ovals" {
+  set_time_limit(120s)
+  var accepted = 0
+  first = 25 * each(0..4)
+  for seed in first..first + 25 {
+    var railway = Railway.new(plan.parse(samples.uneven_oval(u64(seed)))) catch _ { continue }
+    expect longest_wait_in(edit railway, hours: 2) < 15 * 6_000
+    accepted += 1
+  }
+
+  expect accepted > 12
+}
+
 // Taking turns ends in a jam here. The longer search doesn't always succeed, so one wait is 16:38.
 test "on a crowded single line, a longer search cuts short the worst waits" {
   set_time_limit(120s)

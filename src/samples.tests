@@ -289,6 +289,43 @@ pub fn random_crowded_oval(seed: u64, train_count: Int = 8, block_count: Int = 1
   crowded_oval(itineraries, block_count)
 }
 
+// A one-way oval of 4 to 7 stations, each with 1 to 4 roads. Most of those are too short for the
+// first train, and for some of the others. There may not be room for them all to get round.
+pub fn uneven_oval(seed: u64) -> Text {
+  var rng = random.new(seed), text = "", sidings = List<(Text, Int)>()
+  count = rng.between(4, 7)
+  for n in 0..count {
+    var from = "j{n}", to = "j{(n + 1) % count}"
+    for road in reverse 0..[1, 1, 2, 2, 2, 3, 3, 4][rng.below(8)] {
+      name = "s{n}_{road}"
+      length = if sidings.is_empty() { 300 } else { [100, 100, 100, 170, 300][rng.below(5)] }
+      sidings.push((name, length))
+      if road == 0 {
+        text.add("siding {name} {length}cm {from} {to} oneway\n")
+        continue
+      }
+
+      text.add("""
+        switch {name}_in 20cm {from} {name}a {name}b throw 3s
+        siding {name} {length}cm {name}a {name}c oneway
+        switch {name}_out 20cm {to} {name}c {name}d throw 3s
+
+        """)
+      (from, to) = ("{name}b", "{name}d")
+    }
+  }
+
+  rng.shuffle(edit sidings[1..])
+  for n, (home, room) in sidings.first_items(max(2, min(rng.between(7, 9), sidings.size - 3))) {
+    length = if n == 0 or (room > 100 and rng.chance(0.4)) { min(200, room - 10) } else { 50 }
+    text.add("train t{n} {length}cm speed 30cm/s accel 5cm/s2 brake 8cm/s2\nstop {home} 30s\n")
+    (away, room_there) = sidings[rng.below(sidings.size)]
+    if rng.chance(0.2) and room_there > length { text.add("stop {away} 30s\n") }
+  }
+
+  text
+}
+
 // On this one, the last train once stood for an hour while the others went round it.
 pub fn starving_oval() -> Text {
   crowded_oval([
