@@ -93,6 +93,10 @@ None.
   a crowded one-way line fair. Where that would end in a jam, as on single track, it gets the better of
   a way that's already known and, if that's long, one from a longer search. If no other way is found
   to keep the trains running, they take turns from the start.
+- It's different where up to 12 trains only ever go one way, and one has to run through sidings that
+  are too short for it. If a booking would take more than three moves for each train, or wait for a
+  long stop that has yet to begin, a shorter one is looked for, in which the others only make way.
+  And a way past the layovers isn't booked if it would take longer than the longest stop.
 - A train takes the quickest way back to its starting siding that's open, but would rather go farther
   than run through a siding that's too short for it. It never goes where it has no way back to its
   start, facing the same way.

@@ -96,6 +96,11 @@ test "railways on which the search for a clearing fails agree" {
   compare(each(samples.starving_oval(), samples.starving_circle()), 900)
 }
 
+test "ovals on which the others make way for a long train agree" {
+  set_time_limit(120s)
+  compare(each(samples.nine_train_oval, samples.eight_train_oval), 900)
+}
+
 test "tangles of track agree" (seed: u64) {
   set_time_limit(120s)
   var rng = random.new(seed)

@@ -141,16 +141,7 @@ pub fn by_turns(network: Network, start: Position, first: TrainId, max_moves: In
   var first_seen = Map<List<PlaceId>, Int>(), last_moved = List.filled(count, -1)
   while moves.size < max_moves {
     since = first_seen.get_or_insert(position.places, moves.size)
-    if last_moved[turns[0]] >= since {
-      round = copy moves[since..]
-      return Haven {
-        places: position.places,
-        approach: moves[..since],
-        tours: List.filled(count, round),
-        is_by_turns: true,
-      }
-    }
-
+    if last_moved[turns[0]] >= since { return of_turns(position.places, moves, since) }
     routes = turns.flat_map(train => network.places[position.places[train]].routes)
     id = try routes.first_where(id => position.blocker(network.routes[id]) is none)
     route = network.routes[id]
@@ -162,4 +153,15 @@ pub fn by_turns(network: Network, start: Position, first: TrainId, max_moves: In
   }
 
   none
+}
+
+// The trains are back where they were after `since` of the moves, and have all moved in between.
+pub fn of_turns(places: [PlaceId], moves: [RouteId], since: Size) -> Haven {
+  round = copy moves[since..]
+  Haven {
+    places,
+    approach: moves[..since],
+    tours: List.filled(places.size, round),
+    is_by_turns: true,
+  }
 }

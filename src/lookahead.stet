@@ -1,6 +1,7 @@
 // Keeps trains from locking each other in, much as the banker's algorithm does. A route is only
 // admitted along with a way to bring every train to the haven afterward, and from there every train
 // is known to have a tour. So whatever has been admitted, every train can move again.
+import ./giving_way { GivingWay }
 import ./haven { Haven }
 import ./network { Network, RouteId }
 import ./plan { Plan, TrainId }
@@ -31,6 +32,7 @@ pub type Lookahead {
   own_way_out: List<RouteId>?,
   searcher: Searcher,
   max_steps: Int,
+  giving_way: GivingWay,
   has_been_lost: Bool = false,  // A search for a clearing has failed.
   // An answer can only change when this does, or when a clearing is admitted.
   pub readonly search_count: Int = 0,
@@ -45,6 +47,7 @@ pub fn Lookahead.new(plan: Plan, network: Network) -> Lookahead {
     own_way_out: found.approach,
     haven: found,
     searcher,
+    giving_way: GivingWay.new(network),
     max_steps: network.stage_count + spare_steps,
   }
 }
@@ -104,8 +107,13 @@ pub fn Lookahead.way_out(edit self) -> List<RouteId> {
 // Returns moves from the haven to the haven, in which every train gets round.
 pub fn Lookahead.round(self) -> List<RouteId> { @haven.tours.flat_map(tour => tour) }
 
-// Moves that end with one by a particular train, and a way to the haven after them.
-pub type Clearing { pub readonly moves: List<RouteId>, way_out: List<RouteId> }
+// Moves that end with one by a particular train, and a way to the haven after them, which may be a
+// new one.
+pub type Clearing {
+  pub readonly moves: List<RouteId>,
+  way_out: List<RouteId>,
+  new_haven: Haven? = none,
+}
 
 // Finds moves that let a train go on. There always are some, since at worst every train can go
 // to the haven, and the train's tour can follow.
@@ -117,8 +125,13 @@ pub fn Lookahead.clearing_for(edit self, network: Network, train: TrainId) -> Cl
   @search_count += 1
   outcome = @searcher.find(network, @position, train, @max_steps)
   var moves = if outcome is :found(quickest) { quickest } else { @way_round(network, train) }
+  sooner = @giving_way.improve(network, @position, train, moves, position => {
+    if @searcher.find(network, position, none, @max_steps) is :found(way) { way } else { none }
+  })
+
+  if sooner is some(way) { moves = way.moves }
   way_out = moves.split_off(first_move_by(network, moves, train) + 1)
-  Clearing { moves, way_out }
+  Clearing { moves, way_out, new_haven: sooner?.new_haven }
 }
 
 // Makes a clearing of these moves, as far as the train's first, if that's safe from deadlock.
@@ -136,6 +149,7 @@ pub fn Lookahead.clearing_along(
 
   @search_count += 1
   moves = way[..=first_move_by(network, way, train)]
+  if @giving_way.would_rather_wait(moves) { return none }
   var position = copy @position
   for id in moves { position.play(network, network.routes[id]) }
   :found(way_out) = @searcher.find(network, position, none, @max_steps) else return none
@@ -145,10 +159,11 @@ pub fn Lookahead.clearing_along(
 // Returns moves to the haven that include one by the train, though a search found none. The way
 // that's known may have the others go round it for hours. So the haven moves to one that the trains
 // reach by taking turns, or failing that, the search gets more steps. The first time, a short known
-// way is good enough.
+// way is good enough. Where the trains can make way for each other, that does better than either.
 fn Lookahead.way_round(edit self, network: Network, train: TrainId) -> List<RouteId> {
   var known = @way_out()
   if not has_move_by(network, known, train) { known.extend(@haven.tours[train]) }
+  if @giving_way.is_needed { return known }
   delay = first_move_by(network, known, train)
   was_lost = replace(edit @has_been_lost, true)
   if not was_lost and delay <= short_clearing * network.homes.size { return known }
@@ -180,4 +195,7 @@ pub fn Lookahead.admit_all(edit self, network: Network, clearing: Clearing) {
   for id in clearing.moves { @position.play(network, network.routes[id]) }
   @own_way_out = clearing.way_out
   @refusals.clear()
+  if clearing.moves.last() is some(id) { @giving_way.note_booking(network.routes[id].train) }
+  @haven = clearing.new_haven else return
+  @searcher.aim(network, @haven.places)
 }

@@ -1,5 +1,6 @@
 import random
 import ./inspector { is_open, leads_to }
+import ./liveness
 import ./samples
 
 // With so few steps most searches give up, as they might on a very crowded railway.
@@ -9,6 +10,7 @@ test "any train can be cleared to go, however soon the searches give up" (seed: 
     each(
       samples.random_plan(seed, max_stations: 6, max_trains: 5),
       samples.random_crowded_oval(seed),
+      samples.uneven_oval(seed),
     )
   )
   network = Network.new(parsed)
@@ -23,8 +25,12 @@ test "any train can be cleared to go, however soon the searches give up" (seed: 
     if rng.chance(0.2) {
       clearing = lookahead.clearing_for(network, train)
       expect clearing.moves.last() is some(last) and network.routes[last].train == train
-      expect leads_to(network, before, clearing.moves + clearing.way_out, lookahead.haven.places)
       lookahead.admit_all(network, clearing)
+      places = lookahead.haven.places
+      expect leads_to(network, before, clearing.moves + clearing.way_out, places)
+      if clearing.new_haven is not none {
+        expect liveness.shows_live(network, places, [], lookahead.haven.tours[train])
+      }
     } else if is_open(network, before, network.routes[id]) {
       is_admitted = lookahead.admit(network, id) is none
       expect lookahead.position.places[train]

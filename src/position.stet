@@ -35,6 +35,10 @@ pub fn Position.blocker(self, route: Route) -> TrainId? {
   none
 }
 
+pub fn Position.blocker_count(self, route: Route) -> Int {
+  route.course.sidings.count(siding => @occupants[siding] is not none)
+}
+
 pub fn Position.key_after(self, route: Route) -> u64 { @key ^ hash(route.from) ^ hash(route.to) }
 
 pub fn Position.play(edit self, network: Network, route: Route) {

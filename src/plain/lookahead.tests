@@ -1,10 +1,11 @@
 // The plain lookahead, which makes a whole search for every route.
 import ./haven { Haven }
+import ../giving_way { GivingWay }
 import ../inspector { leads_to }
 import ../network { Network, RouteId }
 import ../plan { Plan, TrainId }
 import ../position { Position }
-import ../search { Goal }
+import ../search { Goal, Target }
 import ../traps { Trap, Traps }
 
 // A route that takes longer than this to judge is refused, which is always safe.
@@ -20,6 +21,7 @@ pub type Lookahead {
   way_out: List<RouteId>,  // From this position to the haven.
   traps: Traps,
   max_steps: Int,
+  giving_way: GivingWay,  // lookahead.tests plays its ways through.
   failed_clearings: Int = 0,
   refusals: Map<RouteId, Refusal> = Map(),  // In this position.
 }
@@ -32,6 +34,7 @@ pub fn Lookahead.new(plan: Plan, network: Network) -> Lookahead {
     way_out: found.approach,
     haven: found,
     traps,
+    giving_way: GivingWay.new(network),
     max_steps: network.stage_count + spare_steps,
   }
 }
@@ -92,7 +95,7 @@ fn Lookahead.way_after(self, network: Network, id: RouteId) -> List<RouteId>? {
 }
 
 // Moves that end with one by a particular train, and a way to the haven after them.
-pub type Clearing { pub readonly moves: List<RouteId>, way_out: List<RouteId> }
+pub type Clearing { pub readonly moves: List<RouteId>, way_out: List<RouteId>, haven: Haven }
 
 // Finds moves that let a train go on. There always are some, since at worst every train can go
 // to the haven, and the train's tour can follow.
@@ -101,7 +104,7 @@ pub fn Lookahead.clearing_for(edit self, network: Network, train: TrainId) -> Cl
   var outcome = search.find(network, edit @traps, @position, goal)
   has_move = @way_out.any(id => network.routes[id].train == train)
   var known = if has_move { @way_out } else { @way_out + @haven.tours[train] }
-  if outcome is not :found(_) {
+  if outcome is not :found(_) and not @giving_way.is_needed {
     @failed_clearings += 1
     wait =
       known.find_where(id => network.routes[id].train == train) else panic("a tour moves its train")
@@ -126,10 +129,24 @@ pub fn Lookahead.clearing_for(edit self, network: Network, train: TrainId) -> Cl
   }
 
   var moves = if outcome is :found(quickest) { quickest } else { known }
+  sooner = @giving_way.improve(network, @position, train, moves, position => {
+    back = Goal { target: @haven.target, max_steps: @max_steps }
+    if search.find(network, edit @traps, position, back) is :found(way) { way } else { none }
+  })
+
+  var next = copy @haven
+  if sooner is some(way) {
+    moves = way.moves
+    if way.new_haven is some(near) {
+      target = Target.new(network, near.places)
+      next = Haven { target, approach: near.approach, tours: near.tours, is_by_turns: true }
+    }
+  }
+
   own = moves.find_where(id => network.routes[id].train == train)
     else panic("a tour moves its train")
   way_out = moves.split_off(own + 1)
-  Clearing { moves, way_out }
+  Clearing { moves, way_out, haven: next }
 }
 
 pub fn Lookahead.clearing_along(
@@ -145,14 +162,17 @@ pub fn Lookahead.clearing_along(
     if network.routes[id].train == train { break }
   }
 
+  if @giving_way.would_rather_wait(moves) { return none }
   goal = Goal { target: @haven.target, max_steps: @max_steps }
   :found(way_out) = search.find(network, edit @traps, position, goal) else return none
-  Clearing { moves, way_out }
+  Clearing { moves, way_out, haven: @haven }
 }
 
 // Takes all of a clearing's routes. It has to have been found in this position.
 pub fn Lookahead.admit_all(edit self, network: Network, clearing: Clearing) {
   for id in clearing.moves { @position.play(network, network.routes[id]) }
   @way_out = clearing.way_out
+  @haven = clearing.haven
+  @giving_way.note_booking(network.routes[clearing.moves[clearing.moves.size - 1]].train)
   @refusals.clear()
 }
