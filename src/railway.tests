@@ -358,6 +358,13 @@ test "so does every train on other such ovals" {
   expect accepted > 12
 }
 
+test "a tram's layover doesn't stop a circle that it crosses on the level" {
+  set_time_limit(120s)
+  circle = samples.narrow_circle.replace("track l3 2m j1 j2", "crossing street 2m j1 j2 x1 x2")
+  var railway = Railway.new(plan.parse(circle + samples.tramway.replace("track street", "#")))
+  expect longest_wait_in(edit railway, hours: 24) < 30 * 6_000
+}
+
 // Taking turns ends in a jam here. The longer search doesn't always succeed, so one wait is 16:38.
 test "on a crowded single line, a longer search cuts short the worst waits" {
   set_time_limit(120s)
