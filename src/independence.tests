@@ -1,7 +1,9 @@
-// Runs the real main on plans with separate lines, and on each of those lines alone.
+// Runs plans with several lines, and each of those lines alone.
 import random { Rng }
 import server/scenarios { CommandResult, run_command }
 import ./main
+import ./plan
+import ./railway { Railway }
 import ./samples
 
 const options = "--for 40m --show 40m --step 30s --long 20s --waits 1000 --limits 1000"
@@ -85,4 +87,52 @@ test "each separate line runs exactly as it would in a plan of its own" (seed: u
       expect facts_of(whole.stdout, prefix) == facts_of(alone[n].stdout, prefix)
     }
   })
+}
+
+fn random_small_line(seed: u64) -> Text {
+  samples.random_plan(seed, max_stations: 5, max_trains: 4)
+}
+
+// This tram lays over all day, before it first comes to the crossing.
+const idle_tramway = """
+  siding depot 60cm - a
+  siding market 60cm a b
+  track line0 2m b c
+  siding pier 60cm c -
+  train tram 20cm speed 12cm/s accel 6cm/s2 brake 10cm/s2
+  stop depot 15s reverse
+  stop market 24h
+  stop pier 15s reverse
+  """
+
+test "a line runs exactly as it would alone, while one that crosses it stands at a layover" (
+  seed: u64,
+) {
+  set_time_limit(120s)
+  text = each(random_small_line(seed), samples.with_layovers(random_small_line(seed), seed))
+  var alone = Railway.new(plan.parse(text)) catch _ { return }
+  var both = Railway.new(plan.parse(samples.crossed(text, idle_tramway)))
+  for minute in 1..=60 {
+    now = minute * 6_000
+    alone.run_until(now)
+    both.run_until(now)
+    expect both.logbook.timesheets(now)[..alone.plan.trains.size] == alone.logbook.timesheets(now)
+  }
+
+  both.check_live()
+}
+
+// The layovers all last 50 minutes or more, and the express only gets across if it's booked.
+test "no layover holds up a line that it only crosses, whatever is booked meanwhile" (seed: u64) {
+  set_time_limit(120s)
+  resting = samples.with_layovers(random_small_line(seed), seed, unit: "0m")
+  _ = Railway.new(plan.parse(resting)) catch _ { return }
+  busy = samples.busy_crossings()
+    .replace("siding west 1m - j0", "siding west 1m - w\ntrack line0 1m w j0")
+  var railway = Railway.new(plan.parse(samples.crossed(busy, resting)))
+  railway.run_until(3 * 360_000)
+  railway.check_live()
+  for sheet in railway.logbook.timesheets(3 * 360_000)[..5] {
+    expect sheet.longest_wait < 20 * 6_000
+  }
 }

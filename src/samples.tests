@@ -763,3 +763,17 @@ pub const eight_train_oval = """
   stop s2 30s
 
   """
+
+// Puts two plans together, where each has a track of this name. That becomes a crossing, as long as
+// the first's, and the second's other names get an "x".
+pub fn crossed(first: Str, second: Str, name: Str = "line0") -> Text {
+  other = renamed(second, "x")
+  (track, other_track) = (track_named(first, name), track_named(other, "x{name}"))
+  crossing = "crossing{track.trim_prefix("track")} {other_track.words().list()[3..].join(" ")}"
+  "{first.replace(track, crossing)}\n{other.replace(other_track, "")}"
+}
+
+fn track_named(text: Str, name: Str) -> Text {
+  line = text.lines().first_where(line => line.starts_with("track {name} "))
+  "{line else panic("the plan has that track")}"
+}
