@@ -17,6 +17,7 @@ None.
 10. A train that has pulled up for a stop doesn't move again until it has its next route.
 11. Marks cost a plan that has none nothing: its report is the same, and it's no slower.
 12. Adding a separate line that can run changes no move or wait on the others.
+13. A train that stands at a layover never holds up a line that only meets its own at crossings.
 
 ## Several lines
 - Two lines are *separate* if no section joins them, not even a crossing. Each runs exactly as it would
@@ -26,6 +27,10 @@ None.
   waits on two lines, the one on the line with the plan's earlier train comes first.
 - A plan is only refused if one of its lines would be, with that line's message. A line needn't have
   any trains.
+- Lines that only meet at crossings share one queue, so they take their turns there. But deadlock and
+  the rules on layovers are judged for one line at a time, and their explanations only name its trains.
+- Each such line has its own bookings, and a review books for one line at most. A booking keeps the
+  other lines off a crossing, unless it or an earlier one on its line has to wait for a layover to end.
 
 ## Marks
 - A train that stops in a marked siding pulls up with its middle at the mark. If that would leave less

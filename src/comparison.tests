@@ -166,6 +166,13 @@ test "separate railways in one plan agree" (seed: u64) {
   compare(samples.two_railways(seed), 600)
 }
 
+test "railways that cross each other agree" (seed: u64) {
+  set_time_limit(120s)
+  (first, second) = (samples.random_plan(seed, 5, 4), samples.random_plan(seed +% 1, 5, 4))
+  text = samples.crossed(first, second)
+  compare(each(text, samples.with_layovers(text, seed)), 1_200)
+}
+
 test "as many trains as a board holds agree, and so does one more" {
   set_time_limit(120s)
   count = each(32, 33)

@@ -211,7 +211,7 @@ inline fn Controller.advance_phase(
 
   spec before = self
   @drivers[train].phase = :asking
-  @dispatcher.ask(proof_only(@network), train, layout.now)
+  @dispatcher.ask(@network, train, layout.now)
   proof leaves_the_others(before, layout, self, layout, train)
   never_tick
 }

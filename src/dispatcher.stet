@@ -4,14 +4,19 @@
 // may never be free all at once. So when a train has waited long enough, the moves that it takes to
 // let it go are booked, and until they've been made, no other train gets a route that would cross
 // them.
+//
+// Lines that meet at crossings share the queue and the list of bookings. But each is planned for on
+// its own, and its bookings only keep the others off a crossing while they don't wait for a
+// layover.
 part proofs/dispatcher
 
 import ./interlocking { Interlocking, Request }
-import ./layovers { Layovers }
+import ./layovers { Layovers, shortest_layover }
 import ./logbook { Cause, Logbook, Obstacle }
 import ./lookahead { Clearing, Lookahead }
 import ./network { Network, PlaceId, Route, RouteId }
 import ./plan { Plan, TrainId }
+import ./subnetwork { Subnetwork }
 import ./track { Mask, SectionId }
 import ./traps { Refusal }
 import ./units { never_tick, ticks_per_second }
@@ -63,10 +68,21 @@ inline fn Conflict.obstacle(self) -> Obstacle {
   }
 }
 
+// What's planned for one line. Its lookahead and its layovers go by the ids of its part.
+type Planner { part: Subnetwork, lookahead: Lookahead, layovers: Layovers }
+
+fn Planner.new(plan: Plan, network: Network, line: Size) -> Planner {
+  (part, own_plan) = subnetwork.of_line(plan, network, line)
+  Planner {
+    lookahead: Lookahead.new(own_plan, part.network),
+    layovers: Layovers.new(part.network),
+    part,
+  }
+}
+
 pub type Dispatcher {
   pub readonly locks: Interlocking,
-  lookahead: Lookahead,
-  layovers: Layovers,
+  planners: List<Planner>,  // By line.
   places: List<PlaceId>,    // Where each train's reservation ends.
   queue: List<Asker> = [],  // The trains that want a route, in the order that they asked.
   // Routes that the lookahead has admitted, which aren't yet reserved.
@@ -112,8 +128,7 @@ pub fn Dispatcher.new(plan: Plan, network: Network) -> Dispatcher {
 
   Dispatcher {
     locks,
-    lookahead: Lookahead.new(plan, network),
-    layovers: Layovers.new(network),
+    planners: List.filled_by(network.line_count(), line => Planner.new(plan, network, line)),
     places: network.homes,
     holders,
     watchers: List.filled(network.section_count, 0),
@@ -122,7 +137,7 @@ pub fn Dispatcher.new(plan: Plan, network: Network) -> Dispatcher {
   }
 }
 
-pub inline fn Dispatcher.ask(edit self, network: ProofOnly<Network>, train: TrainId, now: Int) {
+pub inline fn Dispatcher.ask(edit self, network: Network, train: TrainId, now: Int) {
   proved require @is_alert(network) and not @is_queued(train) and train < network.homes.size
   claim @is_alert(network) and @queue == old @queue + [Asker { train, since: now }]
   claim every other: Int {
@@ -131,7 +146,14 @@ pub inline fn Dispatcher.ask(edit self, network: ProofOnly<Network>, train: Trai
 
   @queue.push(Asker { train, since: now })
   @unanswered = union(@unanswered, bit_of(train))
-  if @layovers.are_planned { @layovers.note_asking(train, now) }
+  edit planner = @planners[network.lines[train]]
+  if planner.layovers.are_planned {
+    planner.layovers.note_asking(planner.part.own_train(train), now)
+
+    // If its layover has ended, its line's bookings may now be in the way of the others.
+    if @planners.size > 1 { @unanswered = ~u64(0) }
+  }
+
   @has_news = true
   proof stays_alert(old self, self, network)
 }
@@ -252,7 +274,7 @@ fn Dispatcher.serve_queue(
       @wake_watchers(passage.section)
     }
 
-    if @layovers.are_planned { @layovers.note_given(network, route, now) }
+    @planners[network.lines[train]].note_given(id, now)
     @places[train] = route.to
     _ = @queue.remove(position)
     prove every asker in @queue { asker.train != train and before.queue.has(asker) }
@@ -304,10 +326,14 @@ inline fn Dispatcher.choose_route(
       continue
     }
 
-    searches = @lookahead.search_count
-    answer = admit(edit @lookahead, edit @layovers, network, id, @bookings, now)
+    line = network.lines[train]
+    searches = @planners[line].lookahead.search_count
+    answer = @planners[line].admit(id, @bookings, now)
     if answer is not none { @refused = union(@refused, bit_of(train)) }
-    if @lookahead.search_count != searches { @unanswered = union(@unanswered, @refused) }
+    if @planners[line].lookahead.search_count != searches {
+      @unanswered = union(@unanswered, @refused)
+    }
+
     cause = answer else return id
     if not is_refused {
       section = network.places[network.routes[id].to].siding()
@@ -326,25 +352,28 @@ inline fn Dispatcher.choose_route(
 
 // Has the lookahead take a free route, or says why not. A deadlock is the better reason, so that's
 // looked for first.
-inline fn admit(
-  edit lookahead: Lookahead,
-  edit layovers: Layovers,
-  network: Network,
-  id: RouteId,
-  bookings: [RouteId],
-  now: Int,
-) -> Cause? {
-  route = network.routes[id]
-  if not layovers.is_holding(id) {
-    if lookahead.admit(network, id) is some(refusal) { return cause_of(network, route, refusal) }
-    if not (layovers.are_planned and layovers.holds_back(network, id, bookings, now)) {
+inline fn Planner.admit(edit self, whole_id: RouteId, bookings: [RouteId], now: Int) -> Cause? {
+  id = @part.own_route(whole_id)
+  route = @part.network.routes[id]
+  if not @layovers.is_holding(id) {
+    if @lookahead.admit(@part.network, id) is some(refusal) {
+      return cause_of(@part, route, refusal)
+    }
+
+    if not (@layovers.are_planned
+        and @layovers.holds_back(@part.network, id, @part.own_routes(bookings), now)) {
       return none
     }
 
-    lookahead.take_back(network, [id])
+    @lookahead.take_back(@part.network, [id])
   }
 
-  :layover(layovers.trains_after(network, route))
+  :layover(@layovers.trains_after(@part.network, route).map(train => @part.trains[train]))
+}
+
+inline fn Planner.note_given(edit self, id: RouteId, now: Int) {
+  if not @layovers.are_planned { return }
+  @layovers.note_given(@part.network, @part.network.routes[@part.own_route(id)], now)
 }
 
 fn Dispatcher.booked_route(
@@ -403,7 +432,7 @@ inline fn Dispatcher.conflict(
   proved require earlier_bookings == turn_of(network, @bookings, train)
   claim @has_noted(old self) and @has_same_state(old self)
   claim if result is none {
-    not crosses(network, id, @bookings[..earlier_bookings])
+    not crosses(network, id, @bookings, earlier_bookings)
   } else {
     @is_blocked(network, id, train)
   }
@@ -430,19 +459,38 @@ inline fn Dispatcher.conflict(
     return none
   }
 
-  for other in @bookings[..earlier_bookings] {
+  for turn, other in @bookings[..earlier_bookings] {
     section = route.first_section_in(network.routes[other].course.request.sections) else continue
+    if network.line_of(other) != network.line_of(id) and @waits_for_layover(network, turn) {
+      continue
+    }
+
     return Conflict { section, train: network.routes[other].train, is_booked: true }
   }
 
   none
 }
 
-fn cause_of(network: Network, route: Route, refusal: Refusal) -> Cause {
+// Returns true if a booking, or an earlier one on its line, can't be taken until a layover has
+// ended.
+fn Dispatcher.waits_for_layover(self, network: Network, turn: Size) -> Bool {
+  claim if result { follows_layover(network, @bookings, turn) }
+
+  for n, id in @bookings[..=turn] {
+    if network.line_of(id) == network.line_of(@bookings[turn])
+        and follows_longer_stop(@queue, network, @bookings, n, shortest_layover - 1) {
+      return true
+    }
+  }
+
+  false
+}
+
+fn cause_of(part: Subnetwork, route: Route, refusal: Refusal) -> Cause {
   match refusal {
     :trap(places) => {
-      trains = places.map(place => network.places[place].train)
-      :deadlock(trains.filter(train => train != route.train))
+      trains = places.map(place => part.network.places[place].train)
+      :deadlock(trains.filter(train => train != route.train).map(train => part.trains[train]))
     }
     :no_way_out => :no_way_out
   }
@@ -470,11 +518,59 @@ spec fn Dispatcher.is_clearing_for_first(self, network: Network) -> Bool {
     and is_for(network, id, first.train)
 }
 
-// A booking has been put off for a layover, which can't go on for longer than the grace.
-spec fn Dispatcher.has_put_off(self, earlier: Dispatcher, now: Int) -> Bool {
-  earlier.layovers.are_planned
-    and now < earlier.layovers.overdue_at
-    and @layovers.overdue_at <= now + earlier.layovers.grace
+// A booking on the line has been put off for a layover, which can't go on for longer than the
+// grace.
+spec fn Dispatcher.has_put_off(self, earlier: Dispatcher, line: Int, now: Int) -> Bool {
+  before = earlier.planners.get(line) else return false
+  after = @planners.get(line) else return false
+  before.layovers.are_planned
+    and now < before.layovers.overdue_at
+    and after.layovers.overdue_at <= now + before.layovers.grace
+}
+
+// One has been put off on the line of the first train in the queue.
+spec fn Dispatcher.has_put_off_first(
+  self,
+  earlier: Dispatcher,
+  network: Network,
+  now: Int,
+) -> Bool {
+  @queue.first() is some(first)
+    and network.lines.get(first.train) is some(line)
+    and @has_put_off(earlier, line, now)
+}
+
+// Bookings are never dropped once the line's first train in the queue is overdue.
+spec fn Dispatcher.may_have_dropped(
+  self,
+  earlier: Dispatcher,
+  network: Network,
+  line: Int,
+  now: Int,
+) -> Bool {
+  earlier.planners.get(line) is some(planner)
+    and planner.layovers.are_planned
+    and ((every asker in @queue { network.lines.get(asker.train) != line })
+      or @has_put_off(earlier, line, now))
+}
+
+// No line's deadline has been moved back.
+spec fn Dispatcher.keeps_deadlines(self, earlier: Dispatcher) -> Bool {
+  @planners.size == earlier.planners.size and every line, planner in @planners {
+    planner.layovers.overdue_at <= earlier.planners[line].layovers.overdue_at
+      and planner.layovers.grace == earlier.planners[line].layovers.grace
+      and planner.layovers.are_planned == earlier.planners[line].layovers.are_planned
+  }
+}
+
+// The earlier bookings are all still there. Any that come after them are for a line that had none,
+// and are worth making.
+spec fn Dispatcher.has_only_added(self, earlier: [RouteId], network: Network, now: Int) -> Bool {
+  earlier.is_prefix_of(@bookings)
+    and @needs_no_long_stop(network, @bookings[earlier.size..], now)
+    and (@bookings.size == earlier.size
+      or (@bookings.last() is some(last)
+        and every id in earlier { not are_on_one_line(network, id, last) }))
 }
 
 // No move comes after a stop that's still to be made, and is longer than any train has waited.
@@ -495,50 +591,92 @@ pub inline fn Dispatcher.next_review(self, now: Int) -> Int {
     if now < time < result { not @is_review_due(time) }
   }
 
-  recall_at = max(@layovers.recall_at, now + 1)
-  if @queue.is_empty() or not @bookings.is_empty() { return recall_at }
+  var recall_at = never_tick
+  for planner in @planners { recall_at = min(recall_at, planner.layovers.recall_at) }
+  recall_at = max(recall_at, now + 1)
+  if @queue.is_empty() or (@planners.size == 1 and not @bookings.is_empty()) { return recall_at }
   min(recall_at, max(@queue[0].since + patience, now + 1).round_up(review_interval))
 }
 
-// Has the trains that are held back for a layover answered again, if it's time to. If the bookings
-// would now close the line, it replaces them before any train can take the track that they kept
-// clear. This has to come before each grant.
+// Has the trains that are held back for a layover answered again, on each line where it's time to.
+// This has to come before each grant.
 pub inline fn Dispatcher.recall(edit self, network: Network, now: Int) {
   proved require @is_alert(network)
-  claim @is_alert(network) and @queue == old @queue
-
-  // Bookings are never dropped once the first train in the queue is overdue.
+  claim @is_alert(network) and @queue == old @queue and @keeps_deadlines(old self)
   claim if @bookings != old @bookings {
-    (@queue.is_empty() or @has_put_off(old self, now))
-      and @needs_no_long_stop(network, @bookings, now)
+    any line in 0..@planners.size { @may_have_dropped(old self, network, line, now) }
   }
 
-  claim @layovers.overdue_at <= old @layovers.overdue_at
-
-  if not @layovers.are_planned or now < @layovers.recall_at { return }
-  @layovers.note_recall()
-  @unanswered = union(@unanswered, @refused)
-  @has_news = true
-  proof stays_alert(old self, self, network)
-  if not @layovers.is_overdue(now) and @layovers.forbids(network, @bookings, now) {
-    @drop_bookings(network, now)
-    @book(network, now)
+  for line in 0..@planners.size {
+    if @planners[line].layovers.are_planned and now >= @planners[line].layovers.recall_at {
+      @recall_line(network, line, now)
+    }
   }
 }
 
-fn Dispatcher.drop_bookings(edit self, network: Network, now: Int) {
+// If the line's bookings would now close it, this replaces them before any train can take the track
+// that they kept clear.
+fn Dispatcher.recall_line(edit self, network: Network, line: Size, now: Int) {
   proved require @is_alert(network)
-  claim @is_alert(network) and @queue == old @queue and @bookings.is_empty()
-  claim @layovers.overdue_at <= old @layovers.overdue_at
-  claim @queue.is_empty() or @layovers.overdue_at <= now + old @layovers.grace
+    and line < @planners.size
+    and @planners[line].layovers.are_planned
+  claim @is_alert(network) and @queue == old @queue and @keeps_deadlines(old self)
 
-  if @queue.first() is some(first) { @layovers.note_put_off(first.train, now) }
-  @lookahead.take_back(network, @bookings)
-  @bookings.clear()
+  claim if @bookings != old @bookings {
+    @may_have_dropped(old self, network, line, now)
+      and @has_only_added((old @bookings).filter(id => network.line_of(id) != line), network, now)
+  }
+
+  @planners[line].layovers.note_recall()
+  @unanswered = union(@unanswered, @refused)
+  @has_news = true
+  proof stays_alert(old self, self, network)
+  edit planner = @planners[line]
+  if not planner.layovers.is_overdue(now)
+      and planner.layovers.forbids(planner.part.network, planner.part.own_routes(@bookings), now) {
+    @drop_bookings(network, line, now)
+    @book(network, now, only: line)
+  }
+}
+
+fn Dispatcher.drop_bookings(edit self, network: Network, line: Size, now: Int) {
+  proved require @is_alert(network) and line < @planners.size
+  claim @is_alert(network) and @queue == old @queue and @keeps_deadlines(old self)
+  claim @bookings == (old @bookings).filter(id => network.line_of(id) != line)
+  claim (every asker in @queue { network.lines.get(asker.train) != line })
+    or @planners[line].layovers.overdue_at <= now + (old @planners)[line].layovers.grace
+
+  first = @first_on(network, line)
+  edit planner = @planners[line]
+  if first is some(train) {
+    planner.layovers.note_put_off(planner.part.own_train(train), now)
+  }
+
+  planner.lookahead.take_back(planner.part.network, planner.part.own_routes(@bookings))
+  @set_bookings(network, @bookings.filter(id => network.line_of(id) != line))
+}
+
+fn Dispatcher.set_bookings(edit self, network: Network, take bookings: List<RouteId>) {
+  proved require @is_consistent(network)
+  claim @is_alert(network) and @queue == old @queue and @bookings == old bookings
+  claim identical(@planners, old @planners)
+
+  @bookings = bookings
   @train_bookings.fill(0)
   @section_bookings.fill(0)
+  for done, id in @bookings {
+    invariant are_counted(network, @bookings[..done], @train_bookings, @section_bookings)
+
+    count_booking(edit @train_bookings, edit @section_bookings, network.routes[id], 1)
+  }
+
   @unanswered = ~u64(0)
   @has_news = true
+}
+
+// Returns the first of a line's trains in the queue.
+fn Dispatcher.first_on(self, network: Network, line: Size) -> TrainId? {
+  @queue.first_where(asker => network.lines[asker.train] == line)?.train
 }
 
 pub inline fn Dispatcher.review(edit self, network: Network, now: Int) {
@@ -546,111 +684,149 @@ pub inline fn Dispatcher.review(edit self, network: Network, now: Int) {
   claim @is_alert(network) and @queue == old @queue
 
   // The train that has waited longest gets its turn, or a deadline for it that's never moved back.
-  // No booking is added to or replaced.
+  // No line's bookings are added to or replaced.
   claim if (old self).is_review_due(now) and (old self).has_outwaited_stops(network, now) {
-    @is_clearing_for_first(network) or @has_put_off(old self, now)
+    @is_clearing_for_first(network) or @has_put_off_first(old self, network, now)
   }
 
-  claim @layovers.overdue_at <= old @layovers.overdue_at
-  claim (old @bookings).is_empty() or @bookings == old @bookings
-  claim if (old @bookings).is_empty() { @needs_no_long_stop(network, @bookings, now) }
+  claim @keeps_deadlines(old self) and @has_only_added(old @bookings, network, now)
 
-  if now % review_interval == 0 and @bookings.is_empty() { @book(network, now) }
+  if now % review_interval == 0 { @book(network, now) }
 }
 
-// Books a way for the train that has waited longest, if it's out of patience. Booked track stands
-// idle while the trains in the booking make their stops, so that has to be worth it too.
-fn Dispatcher.book(edit self, network: Network, now: Int) {
-  proved require @is_alert(network) and @bookings.is_empty()
+// Books a way for the train that has waited longest on a line with no bookings, if it's out of
+// patience. Booked track stands idle while the trains in the booking make their stops, so that has
+// to be worth it too.
+fn Dispatcher.book(edit self, network: Network, now: Int, only: Size? = none) {
+  proved require @is_alert(network)
   claim @is_alert(network) and @queue == old @queue
-  claim if (old self).is_review_due(now) and (old self).has_outwaited_stops(network, now) {
-    @is_clearing_for_first(network) or @has_put_off(old self, now)
+  claim if only is none
+      and (old self).is_review_due(now)
+      and (old self).has_outwaited_stops(network, now) {
+    @is_clearing_for_first(network) or @has_put_off_first(old self, network, now)
   }
 
-  claim @layovers.overdue_at <= old @layovers.overdue_at
-  claim @needs_no_long_stop(network, @bookings, now)
+  claim @keeps_deadlines(old self) and @has_only_added(old @bookings, network, now)
 
   for position in 0..@queue.size {
     invariant position == 0
+      or only is not none
       or not ((old self).is_review_due(now) and (old self).has_outwaited_stops(network, now))
-      or @has_put_off(old self, now)
+      or @has_put_off_first(old self, network, now)
 
     asker = copy @queue[position]
     if now - asker.since < patience { return }
+    line = network.lines[asker.train]
+    if (only else line) != line or @bookings.any(id => network.line_of(id) == line) { continue }
     found = @find_clearing(network, asker, now)
     @unanswered = union(@unanswered, @refused)
-    clearing = found else continue
-    @layovers.note_booking()
-    @lookahead.admit_all(network, clearing)
-    @bookings = clearing.moves
-    for done, id in @bookings {
-      invariant are_counted(network, @bookings[..done], @train_bookings, @section_bookings)
-
-      count_booking(edit @train_bookings, edit @section_bookings, network.routes[id], 1)
-    }
-
-    @unanswered = ~u64(0)
-    @has_news = true
+    (clearing, moves) = found else continue
+    edit planner = @planners[line]
+    planner.layovers.note_booking()
+    planner.lookahead.admit_all(planner.part.network, clearing)
+    @set_bookings(network, @bookings + moves)
     return
   }
 }
 
-// Returns moves that are worth booking for a train, and keep the line open. If the usual ones won't
-// do, there may be a way past the layovers.
-fn Dispatcher.find_clearing(edit self, network: Network, asker: Asker, now: Int) -> Clearing? {
+// Returns a clearing that's worth booking for a train, and keeps the line open, and its moves on
+// the whole network. If the usual one won't do, there may be a way past the layovers.
+fn Dispatcher.find_clearing(
+  edit self,
+  network: Network,
+  asker: Asker,
+  now: Int,
+) -> (Clearing, List<RouteId>)? {
   proved require @queue.has(asker)
-  claim @layovers.overdue_at <= old @layovers.overdue_at
+  claim @keeps_deadlines(old self)
   claim match result {
-    none =>
-      asker != @queue[0] or not @has_outwaited_stops(network, now) or @has_put_off(old self, now)
-    some(clearing) => @needs_no_long_stop(network, clearing.moves, now)
-      and clearing.moves.last() is some(id)
+    none => asker != @queue[0]
+      or not @has_outwaited_stops(network, now)
+      or @has_put_off_first(old self, network, now)
+    some((_, moves)) => @needs_no_long_stop(network, moves, now)
+      and moves.last() is some(id)
       and is_for(network, id, asker.train)
   }
 
   waited = now - asker.since
-  first = @queue[0].train
-  usual = @lookahead.clearing_for(network, asker.train)
-  is_worthwhile = not @has_longer_stop(network, usual.moves, waited)
-  if not @layovers.are_planned {
-    return if is_worthwhile { usual } else { none }
+  line = network.lines[asker.train]
+  first = @first_on(network, line) else asker.train
+  edit planner = @planners[line]
+  part = planner.part
+  train = part.own_train(asker.train)
+  usual = planner.lookahead.clearing_for(part.network, train)
+  moves = moves_for(asker.train, network, part, usual)
+  is_worthwhile = not has_longer_stop(@queue, network, moves, waited)
+  if not planner.layovers.are_planned {
+    return if is_worthwhile { (usual, moves) } else { none }
   }
 
-  if is_worthwhile and not @layovers.forbids(network, usual.moves, now) { return usual }
+  if is_worthwhile and not planner.layovers.forbids(part.network, usual.moves, now) {
+    return (usual, moves)
+  }
 
-  if @layovers.way_past(network, asker.train, now) is some(way)
-      and @lookahead.clearing_along(network, asker.train, way) is some(past)
-      and not @has_longer_stop(network, past.moves, waited)
-      and not @layovers.forbids(network, past.moves, now) {
-    return past
+  if planner.layovers.way_past(part.network, train, now) is some(way)
+      and planner.lookahead.clearing_along(part.network, train, way) is some(past) {
+    other_moves = moves_for(asker.train, network, part, past)
+    if not has_longer_stop(@queue, network, other_moves, waited)
+        and not planner.layovers.forbids(part.network, past.moves, now) {
+      return (past, other_moves)
+    }
   }
 
   if not is_worthwhile { return none }
-  if asker.train == first and @layovers.is_overdue(now) { return usual }
-  @layovers.note_put_off(first, now)
+  if asker.train == first and planner.layovers.is_overdue(now) { return (usual, moves) }
+  planner.layovers.note_put_off(part.own_train(first), now)
   none
 }
 
-// Returns true if a train may have to stop for longer than this before one of its moves. A train in
-// the queue is ready for its first move, but may come round to the same stop again.
-fn Dispatcher.has_longer_stop(self, network: Network, moves: [RouteId], ticks: Int) -> Bool {
-  for n, id in moves {
-    route = network.routes[id]
-    if (network.places[route.from].dwell() else 0) <= ticks { continue }
-    is_ready = @queue.any(asker => asker.train == route.train)
-      and moves[..n].all(earlier => network.routes[earlier].train != route.train)
-    if not is_ready { return true }
+fn moves_for(
+  train: TrainId,
+  network: Network,
+  part: Subnetwork,
+  clearing: Clearing,
+) -> List<RouteId> {
+  claim result.last() is some(id) and is_for(network, id, train)
+
+  moves = part.whole_routes(clearing.moves)
+  if moves.last() is some(id) and network.routes[id].train == train { return moves }
+  panic("a line's routes are in the same order as the whole network's")
+}
+
+// Returns true if a train may have to stop for longer than this before one of its moves.
+fn has_longer_stop(queue: [Asker], network: Network, moves: [RouteId], ticks: Int) -> Bool {
+  for n in 0..moves.size {
+    if follows_longer_stop(queue, network, moves, n, ticks) { return true }
   }
 
   false
 }
 
-// Returns moves from where the reservations end to the haven, and a round that can follow them.
+// A train in the queue is ready for its first move, but may come round to the same stop again.
+inline fn follows_longer_stop(
+  queue: [Asker],
+  network: Network,
+  moves: [RouteId],
+  n: Size,
+  ticks: Int,
+) -> Bool {
+  route = network.routes[moves[n]]
+  (network.places[route.from].dwell() else 0) > ticks
+    and not (queue.any(asker => asker.train == route.train)
+      and moves[..n].all(earlier => network.routes[earlier].train != route.train))
+}
+
+// Returns moves from where the reservations end to the havens, and a round that can follow them.
 pub fn Dispatcher.future(edit self, network: ProofOnly<Network>) -> (List<RouteId>, List<RouteId>) {
   proved require @is_alert(network)
   claim @is_alert(network) and @queue == old @queue
 
-  way_out = @lookahead.way_out()
+  var approach = copy @bookings, round = List<RouteId>()
+  for edit planner in @planners {
+    approach.extend(planner.part.whole_routes(planner.lookahead.way_out()))
+    round.extend(planner.part.whole_routes(planner.lookahead.round()))
+  }
+
   proof stays_alert(old self, self, network)
-  (@bookings + way_out, @lookahead.round())
+  (approach, round)
 }

@@ -91,6 +91,10 @@ fn Trial.new(seed: u64, keeps_choice: Bool) -> Trial {
     text = match rng.below(8) {
       0 => samples.mill
       1 => samples.tangle(edit rng)
+      2 => samples.crossed(
+        samples.random_plan(plan_seed, 3, 3),
+        samples.random_plan(plan_seed + 1, 3, 3),
+      )
       else => samples.random_plan(plan_seed, max_stations: 4, max_trains: 4)
     }
 
@@ -118,7 +122,15 @@ fn Trial.of(text: Str, rng: Rng) -> Trial {
   }
 }
 
-fn Trial.is_forbidden(edit self, line: Line, id: RouteId) -> Bool {
+// The rules are about one line at a time, so the trains of the others are taken to stand still.
+fn Trial.seen_by(self, whole: Line, id: RouteId) -> Line {
+  var line = copy whole
+  for train, number in @network.lines { line.on_layover[train] |= number != @network.line_of(id) }
+  line
+}
+
+fn Trial.is_forbidden(edit self, whole: Line, id: RouteId) -> Bool {
+  line = @seen_by(whole, id)
   route = @network.routes[id]
   waited = @now - @requests[route.train]
   key = (line, id, waited >= 30_000)
@@ -137,16 +149,20 @@ fn Trial.run_a_second(edit self) {
 
     if @requests[train] == @now {
       @line.on_layover[train] = false
-      @dispatcher.ask(proof_only(@network), train, @now)
+      @dispatcher.ask(@network, train, @now)
     }
   }
 
-  was_booked = not @dispatcher.bookings.is_empty()
+  booked = @dispatcher.bookings.size
   @dispatcher.review(@network, @now)
-  if not was_booked and not @is_last_resort() { @expect_bookings_allowed() }
+  added = copy @dispatcher.bookings[booked..]
+  if added.first() is some(id) and not @is_last_resort(@network.line_of(id)) {
+    @expect_allowed(added)
+  }
+
   loop {
     @dispatcher.recall(@network, @now)
-    excused: List<RouteId> = if @is_last_resort() { copy @dispatcher.bookings } else { [] }
+    excused = @dispatcher.bookings.filter(id => @is_last_resort(@network.line_of(id)))
     id = @dispatcher.grant(@network, Mask.new(), @now, edit @logbook) else break
     expect excused.has(id) or not @is_forbidden(@line, id)
     route = @network.routes[id]
@@ -155,22 +171,24 @@ fn Trial.run_a_second(edit self) {
     @requests[route.train] = @arrivals[route.train] + (@network.places[route.to].dwell() else 0)
   }
 
+  for line in 0..@dispatcher.planners.size { _ = @is_last_resort(line) }
   if @dispatcher.bookings.is_empty() { @expect_no_idle_wait() }
   @now += 100
 }
 
 // A train mustn't wait for ever, so in the end its bookings may close the line.
-fn Trial.is_last_resort(self) -> Bool {
-  if not @dispatcher.layovers.is_overdue(@now) { return false }
-  waited = @now - @dispatcher.queue[0].since
-  expect @network.places.all(place => waited >= (place.dwell() else 0) + 30_000)
+fn Trial.is_last_resort(self, line: Size = 0) -> Bool {
+  planner = @dispatcher.planners[line]
+  if not planner.layovers.is_overdue(@now) { return false }
+  waited = @now - @dispatcher.queue.filter(asker => @network.lines[asker.train] == line)[0].since
+  expect planner.part.network.places.all(place => waited >= (place.dwell() else 0) + 30_000)
   true
 }
 
 // The booked routes keep the line open, as far as any that's allowed to close it.
-fn Trial.expect_bookings_allowed(edit self) {
-  var line = copy @line
-  for id in copy @dispatcher.bookings {
+fn Trial.expect_allowed(edit self, bookings: [RouteId]) {
+  var line = @seen_by(@line, bookings[0])
+  for id in bookings {
     if not line.is_open(@network) and line.on_layover.has(true) { return }
     expect not @is_forbidden(line, id)
     line = line.after(@network, @network.routes[id])
@@ -183,8 +201,8 @@ fn Trial.expect_no_idle_wait(edit self) {
     for id in copy @network.places[@line.places[asker.train]].routes {
       sections = @network.routes[id].course.request.sections
       if @dispatcher.locks.reserved.has_any(sections) or @is_forbidden(@line, id) { continue }
-      var lookahead = copy @dispatcher.lookahead
-      expect lookahead.admit(@network, id) is not none
+      var planner = copy @dispatcher.planners[@network.line_of(id)]
+      expect planner.lookahead.admit(planner.part.network, planner.part.own_route(id)) is not none
     }
   }
 }
@@ -226,7 +244,7 @@ test "bookings that are dropped are replaced before another train can get in the
   var trial = Trial.of(text, random.new(u64(each(0..4))))
   for _ in 0..4 * 3_600 {
     trial.run_a_second()
-    expect not trial.dispatcher.layovers.is_overdue(trial.now)
+    expect not trial.dispatcher.planners[0].layovers.is_overdue(trial.now)
   }
 }
 

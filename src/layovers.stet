@@ -6,7 +6,7 @@ import ./remainder { Remainder, Verdict }
 import ./track { Mask }
 import ./units { never_tick, ticks_per_second }
 
-const shortest_layover = 300 * ticks_per_second
+pub const shortest_layover = 300 * ticks_per_second
 
 // A train is held back from its own layover for no longer than this.
 const longest_hold = 300 * ticks_per_second

@@ -4,6 +4,7 @@ import big { Nat }
 import graph
 import ./interlocking { Request }
 import ./pace { Pace }
+import ./parts
 import ./paths { Path, is_request_for, is_way }
 import ./plan { Action, Mistake, Plan, Train, TrainId }
 import ./track { End, Mask, Passage, SectionId, Stretch, Track, clearance }
@@ -127,6 +128,7 @@ pub type Network {
   pub readonly places: List<Place> = [],
   pub readonly routes: List<Route> = [],
   pub readonly homes: List<PlaceId> = [],  // Where each train starts.
+  pub readonly lines: List<Size>,          // The line that each train is on.
   pub readonly spare_detours: Size,
   pub readonly omits_detours: Bool = false,  // Some train could make more than it's allowed to.
 }
@@ -163,7 +165,13 @@ pub fn Network.new(plan: Plan, spare_detours: Size = 0) -> Network {
   }
 
   section_count = plan.track.sections.size
-  var network = Network { plan: proof_only(plan), section_count, spare_detours }
+  var network = Network {
+    plan: proof_only(plan),
+    section_count,
+    lines: parts.lines_of(plan),
+    spare_detours,
+  }
+
   var atlas: Atlas = Map()
   for id, train in plan.trains {
     check_sidings(plan.track, train)
@@ -182,6 +190,10 @@ pub fn Network.new(plan: Plan, spare_detours: Size = 0) -> Network {
 
   network
 }
+
+pub fn Network.line_count(self) -> Size { (@lines.max() else 0) + 1 }
+
+pub inline fn Network.line_of(self, id: RouteId) -> Size { @lines[@routes[id].train] }
 
 // Returns how each train stands at the start of the day.
 pub fn Network.starts(self) -> List<Passage> { @homes.map(home => @places[home].stage.departure) }

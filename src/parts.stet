@@ -29,7 +29,35 @@ pub fn separate(plan: Plan) -> List<Part> {
     .map((line, trains) => part_of(plan, trains, sections[line]))
 }
 
-fn ids_below(count: Size) -> List<Size> { List.filled_by(count, id => id) }
+// Numbers each train's line, from 0. Lines that only meet at crossings are different ones.
+pub fn lines_of(plan: Plan) -> List<Size> {
+  var joined = UnionFind.new(), numbers = Map<Int, Size>()
+  for id, section in plan.track.sections {
+    for end, neighbor in section.neighbors {
+      if neighbor is some(other) {
+        _ = joined.union(
+          rails_at(plan.track, id, end),
+          rails_at(plan.track, other.section, other.end),
+        )
+      }
+    }
+  }
+
+  labels = joined.labels(2 * plan.track.sections.size)
+  plan.trains.map(train => numbers.get_or_insert(labels[2 * train.start()], numbers.size))
+}
+
+// Each section has two numbers, but only a crossing has a second pair of rails.
+fn rails_at(track: Track, section: SectionId, end: Size) -> Int {
+  2 * section + Int(track.sections[section].kind is :crossing and end >= 2)
+}
+
+// Returns the plan with all of its track, but only these trains.
+pub fn with_trains(plan: Plan, trains: [TrainId]) -> Plan {
+  part_of(plan, trains, ids_below(plan.track.sections.size)).plan
+}
+
+pub fn ids_below(count: Size) -> List<Size> { List.filled_by(count, id => id) }
 
 // The ids have to be in order, and nothing may lead from these trains or sections to another
 // section.
@@ -62,7 +90,8 @@ fn new_section_id(sections: [SectionId], id: SectionId) -> SectionId {
   new_id(sections, id) else panic("a part has all the sections that it leads to")
 }
 
-fn new_id(kept: [Size], id: Size) -> Size? {
+// Returns where an id is among those that are kept, which have to be in order.
+pub fn new_id(kept: [Size], id: Size) -> Size? {
   at = kept.partition_point(other => other < id)
   if kept.get(at) == id { at } else { none }
 }

@@ -5,6 +5,7 @@ import ../layovers { Layovers }
 import ./lookahead { Lookahead, Refusal }
 import ../network { Network, PlaceId, Route, RouteId }
 import ../plan { Plan, TrainId }
+import ../subnetwork { Subnetwork }
 import ../track { Mask, SectionId }
 import ../units { ticks_per_second }
 
@@ -13,10 +14,12 @@ const review_interval = 5 * ticks_per_second
 
 type Asker { train: TrainId, since: Int }
 
+// dispatcher.tests compares the answers of the layovers with the rules.
+type Line { part: Subnetwork, lookahead: Lookahead, layovers: Layovers }
+
 pub type Dispatcher {
   pub readonly locks: Interlocking,
-  lookahead: Lookahead,
-  layovers: Layovers,       // dispatcher.tests compares its answers with the rules.
+  lines: List<Line>,
   places: List<PlaceId>,    // Where each train's reservation ends.
   queue: List<Asker> = [],  // The trains that want a route, in the order that they asked.
   // Routes that the lookahead has admitted, which aren't yet reserved.
@@ -35,8 +38,14 @@ pub fn Dispatcher.new(plan: Plan, network: Network) -> Dispatcher {
 
   Dispatcher {
     locks,
-    lookahead: Lookahead.new(plan, network),
-    layovers: Layovers.new(network),
+    lines: List.filled_by(network.line_count(), n => {
+      (part, own_plan) = subnetwork.of_line(plan, network, n)
+      Line {
+        part,
+        lookahead: Lookahead.new(own_plan, part.network),
+        layovers: Layovers.new(part.network),
+      }
+    }),
     places: network.homes,
     obstacles: List.filled(network.homes.size, none),
   }
@@ -44,7 +53,10 @@ pub fn Dispatcher.new(plan: Plan, network: Network) -> Dispatcher {
 
 pub fn Dispatcher.ask(edit self, train: TrainId, now: Int) {
   @queue.push(Asker { train, since: now })
-  @layovers.note_asking(train, now)
+  for edit line in @lines {
+    if line.part.trains.find(train) is some(own) { line.layovers.note_asking(own, now) }
+  }
+
   @has_news = true
 }
 
@@ -57,18 +69,36 @@ pub fn Dispatcher.release(edit self, train: TrainId, section: SectionId, occupie
 // Reserves a route for the first train in the queue that can have one.
 pub inline fn Dispatcher.grant(edit self, network: Network, occupied: Mask, now: Int) -> RouteId? {
   if now >= @next_review { @review(network, now) }
-  if @layovers.are_planned and now >= @layovers.recall_at { @recall(network, now) }
+  for n in 0..@lines.size {
+    if @lines[n].layovers.are_planned and now >= @lines[n].layovers.recall_at {
+      @recall(network, n, now)
+    }
+  }
+
   if @has_news { @serve_queue(network, occupied, now) } else { none }
 }
 
-fn Dispatcher.recall(edit self, network: Network, now: Int) {
-  @layovers.note_recall()
+fn Dispatcher.recall(edit self, network: Network, n: Size, now: Int) {
+  askers = @askers_on(network, n)
+  edit line = @lines[n]
+  line.layovers.note_recall()
   @has_news = true
-  if @layovers.is_overdue(now) or not @layovers.forbids(network, @bookings, now) { return }
-  if @queue.first() is some(first) { @layovers.note_put_off(first.train, now) }
-  @lookahead.take_back(network, @bookings)
-  @bookings.clear()
-  @book(network, now)
+  booked = line.part.own_routes(@bookings)
+  if line.layovers.is_overdue(now) or not line.layovers.forbids(line.part.network, booked, now) {
+    return
+  }
+
+  if askers.first() is some(first) {
+    line.layovers.note_put_off(line.part.own_train(first.train), now)
+  }
+
+  line.lookahead.take_back(line.part.network, booked)
+  @bookings.retain(id => network.line_of(id) != n)
+  @book(network, askers, now)
+}
+
+fn Dispatcher.askers_on(self, network: Network, line: Size) -> List<Asker> {
+  @queue.filter(asker => network.lines[asker.train] == line)
 }
 
 fn Dispatcher.serve_queue(edit self, network: Network, occupied: Mask, now: Int) -> RouteId? {
@@ -80,7 +110,12 @@ fn Dispatcher.serve_queue(edit self, network: Network, occupied: Mask, now: Int)
       panic("a train is outside its reservation")
     }
 
-    @layovers.note_given(network, route, now)
+    edit line = @lines[network.lines[train]]
+    line.layovers.note_given(
+      line.part.network,
+      line.part.network.routes[line.part.own_route(id)],
+      now,
+    )
     @places[train] = route.to
     _ = @queue.remove(position)
     return id
@@ -103,16 +138,12 @@ fn Dispatcher.choose_route(edit self, network: Network, train: TrainId, now: Int
   for id in network.places[@places[train]].routes {
     if @conflict(network, id, @bookings) is some(conflict) {
       first_conflict = first_conflict else conflict
-    } else if @layovers.is_holding(id) {
-      first_refusal = first_refusal else @layover_obstacle(network, id)
-    } else if @lookahead.admit(network, id) is some(refusal) {
-      first_refusal = first_refusal else obstacle_for(network, network.routes[id], refusal)
-    } else if @layovers.holds_back(network, id, @bookings, now) {
-      @lookahead.take_back(network, [id])
-      first_refusal = first_refusal else @layover_obstacle(network, id)
-    } else {
-      return id
+      continue
     }
+
+    cause = @lines[network.lines[train]].admit(id, @bookings, now) else return id
+    first_refusal = first_refusal
+      else Obstacle { cause, section: network.places[network.routes[id].to].siding() }
   }
 
   @obstacles[train] = first_refusal else first_conflict
@@ -127,63 +158,75 @@ fn Dispatcher.conflict(self, network: Network, id: RouteId, earlier: [RouteId]) 
     return Obstacle { cause: :reserved(holder), section }
   }
 
-  for other in earlier {
+  for n, other in earlier {
     section = route.first_section_in(network.routes[other].course.request.sections) else continue
-    return Obstacle { cause: :booked(network.routes[other].train), section }
+    line = network.line_of(other)
+    needed = earlier[..=n].filter(each => network.line_of(each) == line)
+    if line == network.line_of(id) or @longest_stop(network, needed) < 300 * ticks_per_second {
+      return Obstacle { cause: :booked(network.routes[other].train), section }
+    }
   }
 
   none
 }
 
-fn Dispatcher.layover_obstacle(self, network: Network, id: RouteId) -> Obstacle {
+fn Line.admit(edit self, whole_id: RouteId, bookings: [RouteId], now: Int) -> Cause? {
+  network = @part.network
+  id = @part.own_route(whole_id)
   route = network.routes[id]
-  Obstacle {
-    cause: :layover(@layovers.trains_after(network, route)),
-    section: network.places[route.to].siding(),
-  }
-}
-
-fn obstacle_for(network: Network, route: Route, refusal: Refusal) -> Obstacle {
-  cause: Cause = match refusal {
-    :trap(places) => {
+  held: Cause = :layover(@layovers.trains_after(network, route).map(train => @part.trains[train]))
+  if @layovers.is_holding(id) { return held }
+  match @lookahead.admit(network, id) {
+    some(:trap(places)) => {
       trains = places.map(place => network.places[place].train)
-      :deadlock(trains.filter(train => train != route.train))
+      :deadlock(trains.filter(train => train != route.train).map(train => @part.trains[train]))
     }
-    :no_way_out => :no_way_out
+    some(:no_way_out) => :no_way_out
+    none => {
+      if not @layovers.holds_back(network, id, @part.own_routes(bookings), now) { return none }
+      @lookahead.take_back(network, [id])
+      held
+    }
   }
-
-  Obstacle { cause, section: network.places[route.to].siding() }
 }
 
 fn Dispatcher.review(edit self, network: Network, now: Int) {
   @next_review = now + review_interval
-  if @bookings.is_empty() { @book(network, now) }
+  @book(
+    network,
+    @queue.filter(asker => @bookings.all(id => network.line_of(id) != network.lines[asker.train])),
+    now,
+  )
 }
 
 // Books a way for the train that has waited longest, if it's out of patience. Booked track stands
 // idle while the trains in the booking make their stops, so that has to be worth it too.
-fn Dispatcher.book(edit self, network: Network, now: Int) {
-  for asker in copy @queue {
+fn Dispatcher.book(edit self, network: Network, askers: [Asker], now: Int) {
+  for asker in askers {
     waited = now - asker.since
     if waited < patience { return }
-    usual = @lookahead.clearing_for(network, asker.train)
+    n = network.lines[asker.train]
+    part = copy @lines[n].part
+    train = part.own_train(asker.train)
+    first = part.own_train(@askers_on(network, n)[0].train)
+    usual = @lines[n].lookahead.clearing_for(part.network, train)
     var clearing = copy usual
-    if not @may_book(network, usual.moves, waited, now) {
-      if @layovers.way_past(network, asker.train, now) is some(way)
-          and @lookahead.clearing_along(network, asker.train, way) is some(past)
-          and @may_book(network, past.moves, waited, now) {
+    if not @may_book(network, n, usual.moves, waited, now) {
+      if @lines[n].layovers.way_past(part.network, train, now) is some(way)
+          and @lines[n].lookahead.clearing_along(part.network, train, way) is some(past)
+          and @may_book(network, n, past.moves, waited, now) {
         clearing = past
-      } else if @longest_stop(network, usual.moves) > waited {
+      } else if @longest_stop(network, part.whole_routes(usual.moves)) > waited {
         continue
-      } else if asker.train != @queue[0].train or not @layovers.is_overdue(now) {
-        @layovers.note_put_off(@queue[0].train, now)
+      } else if train != first or not @lines[n].layovers.is_overdue(now) {
+        @lines[n].layovers.note_put_off(first, now)
         continue
       }
     }
 
-    @layovers.note_booking()
-    @lookahead.admit_all(network, clearing)
-    @bookings = clearing.moves
+    @lines[n].layovers.note_booking()
+    @lines[n].lookahead.admit_all(part.network, clearing)
+    @bookings.extend(part.whole_routes(clearing.moves))
     @has_news = true
     return
   }
@@ -192,11 +235,14 @@ fn Dispatcher.book(edit self, network: Network, now: Int) {
 fn Dispatcher.may_book(
   edit self,
   network: Network,
+  n: Size,
   moves: [RouteId],
   waited: Int,
   now: Int,
 ) -> Bool {
-  @longest_stop(network, moves) <= waited and not @layovers.forbids(network, moves, now)
+  if @longest_stop(network, @lines[n].part.whole_routes(moves)) > waited { return false }
+  edit line = @lines[n]
+  not line.layovers.forbids(line.part.network, moves, now)
 }
 
 // Returns the longest stop that a train may have to make before it wants one of these routes.

@@ -68,9 +68,31 @@ spec fn is_booked(network: Network, bookings: [RouteId], section: Int) -> Bool {
   any id in bookings { needs(network, id, section) }
 }
 
-spec fn crosses(network: Network, id: Int, bookings: [RouteId]) -> Bool {
-  any section: Int {
-    needs(network, id, section) and is_booked(network, bookings, section)
+// The route crosses one of the first `count` bookings, other than one of another line that may be
+// waiting for a layover.
+spec fn crosses(network: Network, id: Int, bookings: [RouteId], count: Int) -> Bool {
+  any turn, other in bookings {
+    turn < count
+      and (are_on_one_line(network, id, other) or not follows_layover(network, bookings, turn))
+      and any section: Int {
+        needs(network, id, section) and needs(network, other, section)
+      }
+  }
+}
+
+spec fn are_on_one_line(network: Network, a: Int, b: Int) -> Bool {
+  network.routes.get(a) is some(first)
+    and network.routes.get(b) is some(second)
+    and network.lines.get(first.train) == network.lines.get(second.train)
+}
+
+// The booking, or an earlier one on its line, starts from a stop of 5 minutes or more.
+spec fn follows_layover(network: Network, bookings: [RouteId], turn: Int) -> Bool {
+  bookings.get(turn) is some(own) and any n, id in bookings {
+    n <= turn
+      and are_on_one_line(network, id, own)
+      and network.routes.get(id) is some(route)
+      and (network.places[route.from].dwell() else 0) >= 30_000
   }
 }
 
@@ -138,7 +160,7 @@ pub spec fn Dispatcher.has_served(self, earlier: Dispatcher, network: Network, i
 spec fn Dispatcher.has_taken(self, earlier: Dispatcher, network: Network, id: Int) -> Bool {
   route = network.routes.get(id) else return false
   turn = turn_of(network, earlier.bookings, route.train)
-  not crosses(network, id, earlier.bookings[..turn])
+  not crosses(network, id, earlier.bookings, turn)
     and if turn < earlier.bookings.size {
       earlier.bookings[turn] == id and @bookings == earlier.bookings.without(turn)
     } else {
@@ -261,7 +283,7 @@ proof fn meets_none(dispatcher: Dispatcher, network: Network, id: RouteId, count
     dispatcher.section_bookings.get(way.section) == 0
   }
 
-  claim not crosses(network, id, dispatcher.bookings[..count])
+  claim not crosses(network, id, dispatcher.bookings, count)
 
   prove every other: Int {
     every section: Int {
