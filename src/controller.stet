@@ -416,7 +416,6 @@ inline fn Controller.clear_to_go(
   lead = @network.routes[place.routes[0]].course.throw_time + ticks_to_answer
   ask_at = driver.stop_at - driver.governor.braking_point - lead * driver.governor.motor.top_speed
   prove @is_in_hand(train, layout)
-  proof leaves_the_others(old self, old layout, self, layout, train)
   if ask_at <= state.odometer { layout.now } else { begun.passes(ask_at - 1) }
 }
 

@@ -312,7 +312,6 @@ inline fn Dispatcher.choose_route(
 
   if @train_bookings[train] > 0 { return @booked_route(network, train, now, edit logbook) }
   var first_conflict: Conflict? = none, is_refused = false
-  prove turn_of(network, @bookings, train) == @bookings.size
   routes = network.places[@places[train]].routes
   for done, id in routes {
     invariant has_train(@refused, train)

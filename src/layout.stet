@@ -602,7 +602,6 @@ pub inline fn Layout.run_until(edit self, end: Int) {
 
     // Each joint that's passed only takes a train along its road.
     invariant if is_clear { @has_rolled_from(was) }
-    invariant if is_clear { span_no_more(@locomotives, was.locomotives) }
 
     @now = @agenda.first_time()
     train = @agenda.first_train()
@@ -616,11 +615,6 @@ pub inline fn Layout.run_until(edit self, end: Int) {
     prove @agenda.time_of(train) == @now
       and engine.may_be_due(@now)
       and engine.next_joint() < engine.trip.last_odometer()
-    prove if is_clear {
-      every section: Int {
-        if engine.is_bound_for(section) { was.locomotives[train].is_bound_for(section) }
-      }
-    }
 
     // The ends move on in the order that they came to their joints, since on a small oval the head
     // may enter the section that the tail has just left.

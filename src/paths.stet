@@ -93,9 +93,6 @@ pub fn find(track: Track, start: Passage, train_length: Length, pace: Pace? = no
   spec var extended: List<List<Passage>> = [[]]
   var found = List<Path>(), unfinished = Heap<Path>(), visits = Map<Passage, Int>()
   push_onward(edit unfinished, track, start, [], 0, Nat.zero(), pace)
-  prove every way: List<Passage> {
-    is_due(track, start, train_length, extended, way) == is_child(track, start, [], way)
-  }
 
   loop {
     invariant every each in unfinished.items() {

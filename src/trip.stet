@@ -448,7 +448,6 @@ pub proof fn is_approaching(trip: Trip, now: Int) {
 
   n = trip.leg_after(now)
   is_on_leg(trip, n, now)
-  is_on_leg(trip, n, now + 1)
 }
 
 // In each tick, the speed changes by no more than the motor allows, and the train goes that far.

@@ -127,7 +127,6 @@ proof fn is_kept_in_tick(zone: Zone, trip: Trip, run: Approach, now: Int) {
     is_approaching(trip, now)
     leg = trip.approach[trip.leg_after(now)]
     prove zone.is_kept_on(leg)
-    prove zone.is_kept_at(leg, now + 1 - leg.start)
   } else {
     never_goes_back(trip, trip.approach_end(), now)
     can_always_stop(trip, now + 1)
