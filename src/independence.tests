@@ -1,7 +1,7 @@
 // Runs plans with several lines, and each of those lines alone.
 import random { Rng }
-import server/scenarios { CommandResult, run_command }
-import ./main
+import server/scenarios { CommandResult }
+import ./command/runner { run_plan }
 import ./plan
 import ./railway { Railway }
 import ./samples
@@ -61,10 +61,9 @@ fn throws_in(report: Str) -> Int {
 }
 
 // Only the lines with this number are left, if there's one. The others are blank.
-fn run_plan(lines: [(Int, Text)], only: Int?) -> CommandResult {
+fn run_mixed(lines: [(Int, Text)], only: Int?) -> CommandResult {
   text = lines.map(((from, line)) => if (only else from) == from { "{line}" } else { "" })
-  scenarios.write_file("plan", text.join("\n"))
-  run_command("plan {options}")
+  run_plan(text.join("\n"), options)
 }
 
 test "each separate line runs exactly as it would in a plan of its own" (seed: u64) with scenarios {
@@ -73,20 +72,18 @@ test "each separate line runs exactly as it would in a plan of its own" (seed: u
   prefixes = List.filled_by(rng.between(2, 3), n => "L{n}_")
   plans = prefixes.map(prefix => random_line(edit rng, prefix))
   lines = mixed(edit rng, plans)
-  scenarios.run(main.main, autostart: false, () => {
-    whole = run_plan(lines, none)
-    alone = List.filled_by(plans.size, n => run_plan(lines, n))
-    if alone.any(part => part.exit_code != 0) {
-      expect whole.exit_code == 1 and alone.has(whole)
-      return
-    }
+  whole = run_mixed(lines, none)
+  alone = List.filled_by(plans.size, n => run_mixed(lines, n))
+  if alone.any(run => run.exit_code != 0) {
+    expect whole.exit_code == 1 and alone.has(whole)
+    return
+  }
 
-    expect whole.exit_code == 0
-    expect throws_in(whole.stdout) == alone.sum(part => throws_in(part.stdout))
-    for n, prefix in prefixes {
-      expect facts_of(whole.stdout, prefix) == facts_of(alone[n].stdout, prefix)
-    }
-  })
+  expect whole.exit_code == 0
+  expect throws_in(whole.stdout) == alone.sum(run => throws_in(run.stdout))
+  for n, prefix in prefixes {
+    expect facts_of(whole.stdout, prefix) == facts_of(alone[n].stdout, prefix)
+  }
 }
 
 fn random_small_line(seed: u64) -> Text {

@@ -1,11 +1,7 @@
-// These tests run the real main on a simulated machine.
-import server/scenarios { CommandResult, run_command }
+// Tests of the whole command.
+import server/scenarios { CommandResult }
+import ./command/runner { expect_mistake, expect_report, run_plan, run_with_plan }
 import ./samples
-
-fn with_tool(scene: fn()) {
-  files = [("shuttle", samples.shuttle), ("bad", "\nsiding west")]
-  scenarios.run(main, autostart: false, files: files.map(x => (x.0, x.1.bytes)), scene)
-}
 
 // The tram takes 19 s to go out, stops for 10 s, takes 20.65 s to come back, and stops again.
 test "the summary accounts for a train's time" with scenarios {
@@ -18,9 +14,7 @@ test "the summary accounts for a train's time" with scenarios {
     No train waited for 0:01:00 or more.
 
     """
-  with_tool(() => {
-    expect run_command("shuttle --for 55s --show 0s") == CommandResult { stdout: expected }
-  })
+  expect_report(samples.shuttle, "--for 55s --show 0s", expected)
 }
 
 // The tram enters the east siding at 14.05 s, and its tail leaves the line at 14.8 s, but that
@@ -35,34 +29,29 @@ test "the diagram shows where the trains were, and ends with the run" with scena
     east  |.....AAAAAaaaaaaaaaaAAAAAA                   |
 
     """
-  with_tool(() => {
-    expect run_command("shuttle --for 55s --from 10s --step 1s").stdout.contains(expected)
-  })
+  expect run_plan(samples.shuttle, "--for 55s --from 10s --step 1s").stdout.contains(expected)
 }
 
 test "a time has to be in range" with scenarios {
-  with_tool(() => {
-    expect run_command("shuttle --for {each("0s", "-1s", "999999h", "soon")}").exit_code == 2
-    expect run_command("shuttle {each("--step 9ms", "--from 24h", "--show -1s")}").exit_code == 2
-  })
+  options = each(
+    "--for 0s",
+    "--for -1s",
+    "--for 999999h",
+    "--for soon",
+    "--step 9ms",
+    "--from 24h",
+    "--show -1s",
+  )
+  expect run_plan(samples.shuttle, options).exit_code == 2
 }
 
-test "a bad plan exits with 1, and a missing one with 2" with scenarios {
-  with_tool(() => {
-    expect run_command("bad") == CommandResult {
-      exit_code: 1,
-      stderr: "railway: bad:2: expected siding NAME LENGTH JOINT JOINT [oneway]\n",
-    }
-
-    expect run_command("x")
-      == CommandResult { exit_code: 2, stderr: "railway: \"x\": no such file or folder\n" }
-  })
+test "a bad plan exits with 1" with scenarios {
+  expect_mistake("\nsiding west", "2: expected siding NAME LENGTH JOINT JOINT [oneway]")
 }
 
-fn expect_report(text: Str, options: Str, expected: Str) {
-  scenarios.run(main, autostart: false, files: [("mill.plan", text.bytes)], () => {
-    expect run_command("mill.plan {options}") == CommandResult { stdout: expected }
-  })
+test "a missing plan exits with 2" with scenarios {
+  expect run_with_plan(samples.shuttle, "x")
+    == CommandResult { exit_code: 2, stderr: "railway: \"x\": no such file or folder\n" }
 }
 
 test "trains keep running past a layover" with scenarios {
@@ -335,11 +324,9 @@ test "each train is held to the lowest limit that applies to it" with scenarios 
 
 test "the time held to speed limits can be left out" with scenarios {
   text = "{samples.shuttle}\nlimit line 10cm/s"
-  scenarios.run(main, autostart: false, files: [("plan", text.bytes)], () => {
-    expect run_command("plan --limits 1").stdout.contains("line held tram")
-    expect not run_command("plan --limits 0").stdout.contains("held")
-    expect run_command("plan --limits -1").exit_code == 2
-  })
+  expect run_plan(text, "--limits 1").stdout.contains("line held tram")
+  expect not run_plan(text, "--limits 0").stdout.contains("held")
+  expect run_plan(text, "--limits -1").exit_code == 2
 }
 
 test "a mistake in a limit exits with 1" with scenarios {
@@ -347,11 +334,7 @@ test "a mistake in a limit exits with 1" with scenarios {
     ("line 10cm/s branch", "line isn't a switch, so it has no branch"),
     ("line 10cm/s for tram,goods", "no train above is called \"goods\""),
   )
-  text = "{samples.shuttle}\nlimit {limit}"
-  scenarios.run(main, autostart: false, files: [("plan", text.bytes)], () => {
-    expect run_command("plan")
-      == CommandResult { exit_code: 1, stderr: "railway: plan:7: {message}\n" }
-  })
+  expect_mistake("{samples.shuttle}\nlimit {limit}", "7: {message}")
 }
 
 test "an express keeps to the main line, though the loop is shorter" with scenarios {
@@ -485,13 +468,6 @@ test "a train lays over in its second choice, if its first would close the line"
 
     """
   expect_report(text, "--for 480s --show 160s --step 2s --waits 0", expected)
-}
-
-fn expect_mistake(text: Str, expected: Str) {
-  scenarios.run(main, autostart: false, files: [("marks.plan", text.bytes)], () => {
-    expect run_command("marks.plan")
-      == CommandResult { exit_code: 1, stderr: "railway: marks.plan:{expected}\n" }
-  })
 }
 
 test "a mark on plain track, beyond its siding or beside another is a mistake" with scenarios {
@@ -851,9 +827,7 @@ test "an itinerary that names two separate lines is a mistake" with scenarios {
 
 test "a line with no trains has empty rows in the diagram" with scenarios {
   text = "siding spare 1m - -\n{samples.shuttle}"
-  scenarios.run(main, autostart: false, files: [("plan", text.bytes)], () => {
-    expect run_command("plan --for 9s").stdout.contains("spare  |   |\n west  |aA |\n")
-  })
+  expect run_plan(text, "--for 9s").stdout.contains("spare  |   |\n west  |aA |\n")
 }
 
 // The express is too long for every station, and the shortest ways are through the loops.
