@@ -161,3 +161,90 @@ test "a line with no trains has empty rows in the diagram" with scenarios {
   text = "siding spare 1m - -\n{samples.shuttle}"
   expect run_plan(text, "--for 9s").stdout.contains("spare  |   |\n west  |aA |\n")
 }
+
+test "a train and a tram take turns at a level crossing" with scenarios {
+  text = """
+    siding west 150cm - a
+    track bank 2m a b
+    crossing street 30cm b c x1 x2
+    siding east 150cm c -
+    siding market 60cm - x1
+    siding pier 60cm x2 -
+
+    train local 90cm speed 35cm/s accel 6cm/s2 brake 9cm/s2
+      stop west 10s reverse
+      stop east 10s reverse
+
+    train tram 20cm speed 12cm/s accel 6cm/s2 brake 10cm/s2
+      stop market 15s reverse
+      stop pier 6m reverse
+    """
+  expected = """
+    Ran 2 trains for 0:30:00, with 0 switch throws.
+
+       train  stops  metres   moving  at stops  waiting  longest wait
+    A  local     66     287  0:19:00   0:10:58  0:00:00       0:00:00
+    B  tram       9      10  0:01:45   0:27:15  0:00:58       0:00:13
+
+    A = train A moving, a = standing, . = reserved, ~ = switch moving
+
+             0:06:00             0:06:20             0:06:40             0:07:00
+      west  |.....AAAAAAAaaaaaaaaaaAAAAAAA                    ...........AAAAAAaaaaaaaaaaAAAA|
+      bank  |AAAAAAAA              ....AAAAAAAA.              .....AAAAAAAAA             ....|
+    street  |AA.                   ..........AAA.....BBBB     ....AAAA      ....BBBB     ....|
+      east  |A.                    ...........AAAAAAaaaaaaaaaaAAAAAAA                    ....|
+    market  |                                    ......BBBBBBbbbbbbbbbbbbbbbBBBBBB           |
+      pier  |bbbbbbbbbbbbbbbbbbbbbbbbbbbbbbbbbbbbBBBBB.                     ......BBBBBBbbbbb|
+
+    """
+  expect_report(text, "--for 30m --from 6m --show 80s --step 1s --waits 0", expected)
+}
+
+test "of equal waits on separate railways, the one with the plan's earlier train comes first"
+    with scenarios {
+  text = """
+    siding quay_1 150cm - quay1
+    siding quay_2 150cm - quay2
+    switch quay_points 20cm quay0 quay1 quay2 throw 3s
+    siding quay_halt 150cm quay0 -
+    siding hill_1 150cm - hill1
+    siding hill_2 150cm - hill2
+    switch hill_points 20cm hill0 hill1 hill2 throw 3s
+    siding hill_halt 150cm hill0 -
+
+    train stone 50cm speed 30cm/s accel 5cm/s2 brake 8cm/s2
+      stop hill_1 10s reverse
+      stop hill_halt 1m reverse
+
+    train fish 50cm speed 30cm/s accel 5cm/s2 brake 8cm/s2
+      stop quay_1 10s reverse
+      stop quay_halt 1m reverse
+
+    train boat 50cm speed 30cm/s accel 5cm/s2 brake 8cm/s2
+      stop quay_2 10s reverse
+      stop quay_halt 1m reverse
+
+    train railcar 50cm speed 30cm/s accel 5cm/s2 brake 8cm/s2
+      stop hill_2 10s reverse
+      stop hill_halt 1m reverse
+    """
+  expected = """
+    Ran 4 trains for 0:00:45, with 0 switch throws.
+
+       train    stops  metres   moving  at stops  waiting  longest wait
+    A  stone        1       1  0:00:10   0:00:34  0:00:00       0:00:00
+    B  fish         1       1  0:00:10   0:00:34  0:00:00       0:00:00
+    C  boat         0       0  0:00:00   0:00:00  0:00:45       0:00:45
+    D  railcar      0       0  0:00:00   0:00:00  0:00:45       0:00:45
+
+    Waits of 0:00:30 or more, with the longest at each place explained:
+
+    railcar in hill_2, 1 time. The longest was 0:00:45 from 0:00:00, and still waiting:
+      0:00:45  stone had reserved hill_points, hill_halt
+
+    boat in quay_2, 1 time. The longest was 0:00:45 from 0:00:00, and still waiting:
+      0:00:45  fish had reserved quay_points, quay_halt
+
+    """
+  expect_report(text, "--for 45s --show 0s --long 30s", expected)
+}

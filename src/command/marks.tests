@@ -202,3 +202,32 @@ test "a mark doesn't change which bay a train prefers" with scenarios {
     """
   expect_report(text, "--for 320s --show 160s --step 2s --waits 0", expected)
 }
+
+test "a train stops as near as it can to a mark that's too close to a siding's end" with scenarios {
+  text = """
+    siding west 2m - a
+    track line 3m a b
+    siding east 3m b -
+    mark west 10cm
+    mark east 15cm
+
+    train local 100cm speed 40cm/s accel 5cm/s2 brake 8cm/s2
+      stop west 10s reverse
+      stop east 10s reverse
+    """
+  expected = """
+    Ran 1 train for 1:00:00, with 0 switch throws.
+
+       train  stops  metres   moving  at stops  waiting  longest wait
+    A  local    124     619  0:39:17   0:20:41  0:00:01       0:00:00
+
+    A = train A moving, a = standing, . = reserved, ~ = switch moving
+
+           0:00:00             0:00:20             0:00:40             0:01:00
+    west  |aAAAAAA                    ............AAAAAAAaaaaaaaaaaAAAAAAAAA               |
+    line  | AAAAAAAAAAAAAAA.          .AAAAAAAAAAAAA               ......AAAAAAAAAAAA.     |
+    east  | ...........AAAAAaaaaaaaaaaAAAAAAA                      ..............AAAAAaaaaa|
+
+    """
+  expect_report(text, "--for 1h --show 80s --step 1s --waits 0", expected)
+}
