@@ -3,7 +3,10 @@
 import random
 import ./plain/railway as plain
 import ./railway { Railway }
-import ./samples
+import ./plans/alterations
+import ./plans/builders
+import ./plans/generators
+import ./plans/samples
 import ./plan
 
 const ten_seconds = 1_000
@@ -68,21 +71,25 @@ test "the samples agree for half an hour" {
 
 test "crowded lines and circles agree" (seed: u64) {
   set_time_limit(120s)
-  compare(samples.random_plan(seed, max_stations: 9, max_trains: 7), 600, explained: each(2, 1_000))
+  compare(
+    generators.random_plan(seed, max_stations: 9, max_trains: 7),
+    600,
+    explained: each(2, 1_000),
+  )
 }
 
 test "railways with layovers agree" (seed: u64) {
   set_time_limit(120s)
   compare(
-    samples.with_layovers(samples.random_plan(seed, max_stations: 7, max_trains: 5), seed),
+    alterations.with_layovers(generators.random_plan(seed, max_stations: 7, max_trains: 5), seed),
     1_200,
   )
 }
 
 test "railways with a choice of sidings for their layovers agree" (seed: u64) {
   set_time_limit(120s)
-  text = samples.random_plan(seed, max_stations: 5, max_trains: 4)
-  compare(samples.with_layovers(text, seed, keeps_choice: true), 1_200)
+  text = generators.random_plan(seed, max_stations: 5, max_trains: 4)
+  compare(alterations.with_layovers(text, seed, keeps_choice: true), 1_200)
 }
 
 test "railways on which bookings are put off for layovers agree" {
@@ -104,20 +111,20 @@ test "ovals on which the others make way for a long train agree" {
 test "tangles of track agree" (seed: u64) {
   set_time_limit(120s)
   var rng = random.new(seed)
-  for _ in 0..30 { compare(samples.tangle(edit rng), 120, max_gap: 50) }
+  for _ in 0..30 { compare(generators.tangle(edit rng), 120, max_gap: 50) }
 }
 
 test "railways with speed limits agree" (seed: u64) {
   set_time_limit(120s)
-  text = each(samples.random_plan(seed, max_stations: 6, max_trains: 4), samples.ring)
-  compare(samples.with_limits(text, seed), 240, max_gap: 100)
+  text = each(generators.random_plan(seed, max_stations: 6, max_trains: 4), samples.ring)
+  compare(alterations.with_limits(text, seed), 240, max_gap: 100)
 }
 
 test "tangles of track with speed limits agree in every tick" (seed: u64) {
   set_time_limit(120s)
   var rng = random.new(seed)
   for _ in 0..30 {
-    compare(samples.with_limits(samples.tangle(edit rng), seed), 60, max_gap: 1)
+    compare(alterations.with_limits(generators.tangle(edit rng), seed), 60, max_gap: 1)
   }
 }
 
@@ -128,30 +135,30 @@ test "an oval on which a train enters its one siding as it leaves it agrees in e
 
 test "railways with marks agree" (seed: u64) {
   set_time_limit(120s)
-  text = samples.random_plan(seed, max_stations: 6, max_trains: 4)
-  compare(samples.with_marks(each(text, samples.with_layovers(text, seed)), seed), 600)
+  text = generators.random_plan(seed, max_stations: 6, max_trains: 4)
+  compare(alterations.with_marks(each(text, alterations.with_layovers(text, seed)), seed), 600)
 }
 
 test "tangles of track with marks agree in every tick" (seed: u64) {
   set_time_limit(120s)
   var rng = random.new(seed)
   for _ in 0..30 {
-    compare(samples.with_marks(samples.tangle(edit rng), seed), 60, max_gap: 1)
+    compare(alterations.with_marks(generators.tangle(edit rng), seed), 60, max_gap: 1)
   }
 }
 
 test "railways with both marks and speed limits agree" (seed: u64) {
   set_time_limit(120s)
-  text = samples.random_plan(seed, max_stations: 6, max_trains: 4)
-  compare(samples.with_marks(samples.with_limits(text, seed), seed), 240, max_gap: 100)
+  text = generators.random_plan(seed, max_stations: 6, max_trains: 4)
+  compare(alterations.with_marks(alterations.with_limits(text, seed), seed), 240, max_gap: 100)
 }
 
 test "so do tangles of track, in every tick" (seed: u64) {
   set_time_limit(120s)
   var rng = random.new(seed)
   for _ in 0..30 {
-    text = samples.with_limits(samples.tangle(edit rng), seed)
-    compare(samples.with_marks(text, seed), 60, max_gap: 1)
+    text = alterations.with_limits(generators.tangle(edit rng), seed)
+    compare(alterations.with_marks(text, seed), 60, max_gap: 1)
   }
 }
 
@@ -163,27 +170,27 @@ test "so does an oval with one siding, wherever its mark is" {
 
 test "separate railways in one plan agree" (seed: u64) {
   set_time_limit(120s)
-  compare(samples.two_railways(seed), 600)
+  compare(generators.two_railways(seed), 600)
 }
 
 test "railways that cross each other agree" (seed: u64) {
   set_time_limit(120s)
-  (first, second) = (samples.random_plan(seed, 5, 4), samples.random_plan(seed +% 1, 5, 4))
-  text = samples.crossed(first, second)
-  compare(each(text, samples.with_layovers(text, seed)), 1_200)
+  (first, second) = (generators.random_plan(seed, 5, 4), generators.random_plan(seed +% 1, 5, 4))
+  text = alterations.crossed(first, second)
+  compare(each(text, alterations.with_layovers(text, seed)), 1_200)
 }
 
 test "as many trains as a board holds agree, and so does one more" {
   set_time_limit(120s)
   count = each(32, 33)
-  compare(samples.oval("a", count, 2 * count), 30)
+  compare(builders.oval("a", count, 2 * count), 30)
 }
 
 test "more trains than have bits of their own in the dispatcher agree" {
   set_time_limit(120s)
-  compare(List.filled_by(23, n => samples.oval("o{n}", 3, 6)).join(""), 100)
+  compare(List.filled_by(23, n => builders.oval("o{n}", 3, 6)).join(""), 100)
 }
 
 test "as many places for a train as a board holds agree, and so does one more" {
-  compare(samples.oval("a", 3, each(254, 255)), 100)
+  compare(builders.oval("a", 3, each(254, 255)), 100)
 }

@@ -2,7 +2,9 @@ import random { Rng }
 import ./plain/layovers as rules { Line }
 import ./plan
 import ./railway { Railway }
-import ./samples
+import ./plans/alterations
+import ./plans/generators
+import ./plans/samples
 
 // Some clearings here take a train right round, through the stop that it has just made.
 const tangle = """
@@ -90,16 +92,16 @@ fn Trial.new(seed: u64, keeps_choice: Bool) -> Trial {
     plan_seed = u64(rng.below(1 << 40))
     text = match rng.below(8) {
       0 => samples.mill
-      1 => samples.tangle(edit rng)
-      2 => samples.crossed(
-        samples.random_plan(plan_seed, 3, 3),
-        samples.random_plan(plan_seed + 1, 3, 3),
+      1 => generators.tangle(edit rng)
+      2 => alterations.crossed(
+        generators.random_plan(plan_seed, 3, 3),
+        generators.random_plan(plan_seed + 1, 3, 3),
       )
-      else => samples.random_plan(plan_seed, max_stations: 4, max_trains: 4)
+      else => generators.random_plan(plan_seed, max_stations: 4, max_trains: 4)
     }
 
     return Trial.of(
-      samples.with_layovers(text, plan_seed, keeps_choice: keeps_choice),
+      alterations.with_layovers(text, plan_seed, keeps_choice: keeps_choice),
       rng,
     ) catch _ {
       continue

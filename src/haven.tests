@@ -1,7 +1,9 @@
 import graph
 import ./inspector { is_open, leads_to }
 import ./network { PlaceId }
-import ./samples
+import ./plans/builders
+import ./plans/generators
+import ./plans/samples
 
 // The plain version lists every position that can be reached. The trains can run for ever if some
 // of those all lead to each other, and every train moves among them.
@@ -38,7 +40,7 @@ fn expect_sound(network: Network, found: Haven) {
 
 test "a small plan is refused only if its trains can't run for ever" (seed: u64) {
   set_time_limit(120s)
-  parsed = plan.parse(samples.random_plan(seed, max_stations: 4, max_trains: 3))
+  parsed = plan.parse(generators.random_plan(seed, max_stations: 4, max_trains: 3))
   network = Network.new(parsed)
   var searcher = Searcher.new(network)
   found = find(parsed, network, edit searcher) catch _ {
@@ -84,7 +86,7 @@ test "trains keep running though they can never both be back where they started"
 test "trains that take turns on an oval come to a haven, and the first goes as soon as it can" (
   seed: u64,
 ) {
-  network = Network.new(plan.parse(samples.random_crowded_oval(seed)))
+  network = Network.new(plan.parse(generators.random_crowded_oval(seed)))
   home = Position.home(network)
   first = Int(seed % 8)
   found = by_turns(network, home, first, 100_000) else panic("an oval with room never jams")
@@ -99,7 +101,7 @@ test "trains that take turns on an oval come to a haven, and the first goes as s
 test "a one-way oval is accepted if it has more blocks than trains" {
   set_time_limit(120s)
   (trains, blocks) = each((11, 12), (15, 16), (18, 24), (31, 32))
-  parsed = plan.parse(samples.random_crowded_oval(each(1, 2), trains, blocks))
+  parsed = plan.parse(generators.random_crowded_oval(each(1, 2), trains, blocks))
   network = Network.new(parsed)
   var searcher = Searcher.new(network)
   found = find(parsed, network, edit searcher)
@@ -166,7 +168,7 @@ test "a plan runs with limits, though the search fails when it tries the quicker
 // The local can only wait in the first loop, and the express's eight shortest ways all go through
 // it.
 test "a plan runs if its trains can only pass by a way that a limit has made the quickest" {
-  rails = samples.row_of_loops([(150, 30), (6, 5), (6, 5), (6, 5)])
+  rails = builders.row_of_loops([(150, 30), (6, 5), (6, 5), (6, 5)])
   text = """
     {rails.replace("siding main0", "track main0")}
     train express 2m {samples.motor}

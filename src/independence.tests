@@ -4,22 +4,24 @@ import server/scenarios { CommandResult }
 import ./command/runner { run_plan }
 import ./plan
 import ./railway { Railway }
-import ./samples
+import ./plans/alterations
+import ./plans/generators
+import ./plans/samples
 
 const options = "--for 40m --show 40m --step 30s --long 20s --waits 1000 --limits 1000"
 
 fn random_line(edit rng: Rng, prefix: Str) -> Text {
   seed = u64(rng.below(1 << 40))
   var text = match rng.below(5) {
-    0 => samples.random_crowded_oval(seed, train_count: 5, block_count: 8)
+    0 => generators.random_crowded_oval(seed, train_count: 5, block_count: 8)
     1 => "{samples.exhibition}"
-    else => samples.random_plan(seed, max_stations: 5, max_trains: 4)
+    else => generators.random_plan(seed, max_stations: 5, max_trains: 4)
   }
 
-  if rng.chance(0.4) { text = samples.with_layovers(text, seed) }
-  if rng.chance(0.4) { text = samples.with_limits(text, seed) }
-  if rng.chance(0.2) { text = samples.with_marks(text, seed) }
-  samples.renamed(text, prefix)
+  if rng.chance(0.4) { text = alterations.with_layovers(text, seed) }
+  if rng.chance(0.4) { text = alterations.with_limits(text, seed) }
+  if rng.chance(0.2) { text = alterations.with_marks(text, seed) }
+  alterations.renamed(text, prefix)
 }
 
 // Shuffles the plans together, keeping each in order. Returns each line with the plan it's from.
@@ -87,7 +89,7 @@ test "each separate line runs exactly as it would in a plan of its own" (seed: u
 }
 
 fn random_small_line(seed: u64) -> Text {
-  samples.random_plan(seed, max_stations: 5, max_trains: 4)
+  generators.random_plan(seed, max_stations: 5, max_trains: 4)
 }
 
 // This tram lays over all day, before it first comes to the crossing.
@@ -106,9 +108,9 @@ test "a line runs exactly as it would alone, while one that crosses it stands at
   seed: u64,
 ) {
   set_time_limit(120s)
-  text = each(random_small_line(seed), samples.with_layovers(random_small_line(seed), seed))
+  text = each(random_small_line(seed), alterations.with_layovers(random_small_line(seed), seed))
   var alone = Railway.new(plan.parse(text)) catch _ { return }
-  var both = Railway.new(plan.parse(samples.crossed(text, idle_tramway)))
+  var both = Railway.new(plan.parse(alterations.crossed(text, idle_tramway)))
   for minute in 1..=60 {
     now = minute * 6_000
     alone.run_until(now)
@@ -122,11 +124,11 @@ test "a line runs exactly as it would alone, while one that crosses it stands at
 // The layovers all last 50 minutes or more, and the express only gets across if it's booked.
 test "no layover holds up a line that it only crosses, whatever is booked meanwhile" (seed: u64) {
   set_time_limit(120s)
-  resting = samples.with_layovers(random_small_line(seed), seed, unit: "0m")
+  resting = alterations.with_layovers(random_small_line(seed), seed, unit: "0m")
   _ = Railway.new(plan.parse(resting)) catch _ { return }
   busy = samples.busy_crossings()
     .replace("siding west 1m - j0", "siding west 1m - w\ntrack line0 1m w j0")
-  var railway = Railway.new(plan.parse(samples.crossed(busy, resting)))
+  var railway = Railway.new(plan.parse(alterations.crossed(busy, resting)))
   railway.run_until(3 * 360_000)
   railway.check_live()
   for sheet in railway.logbook.timesheets(3 * 360_000)[..5] {

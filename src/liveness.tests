@@ -1,5 +1,5 @@
 import ./plan
-import ./samples
+import ./plans/samples
 
 // Returns the first route of a train from one siding to another.
 fn route_of(network: Network, rails: plan.Plan, train: Int, from: Str, to: Str) -> RouteId {

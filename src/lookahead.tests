@@ -1,16 +1,16 @@
 import random
 import ./inspector { is_open, leads_to }
 import ./liveness
-import ./samples
+import ./plans/generators
 
 // With so few steps most searches give up, as they might on a very crowded railway.
 test "any train can be cleared to go, however soon the searches give up" (seed: u64) {
   set_time_limit(120s)
   parsed = plan.parse(
     each(
-      samples.random_plan(seed, max_stations: 6, max_trains: 5),
-      samples.random_crowded_oval(seed),
-      samples.uneven_oval(seed),
+      generators.random_plan(seed, max_stations: 6, max_trains: 5),
+      generators.random_crowded_oval(seed),
+      generators.uneven_oval(seed),
     )
   )
   network = Network.new(parsed)
@@ -49,7 +49,7 @@ test "any train can be cleared to go, however soon the searches give up" (seed: 
 // The way is copied at each booking, so a run would slow down without end if it kept growing.
 test "the way to the haven stays short, however many searches fail in a row" (seed: u64) {
   set_time_limit(120s)
-  parsed = plan.parse(samples.random_plan(seed, max_stations: 6, max_trains: 5))
+  parsed = plan.parse(generators.random_plan(seed, max_stations: 6, max_trains: 5))
   network = Network.new(parsed)
   var lookahead = Lookahead.new(parsed, network) catch _ { return }
   var rng = random.new(seed)

@@ -1,7 +1,7 @@
 // Tests of the whole command. Those of layovers, limits, marks and several lines are in command/.
 import server/scenarios { CommandResult }
 import ./command/runner { expect_mistake, expect_report, run_plan, run_with_plan }
-import ./samples
+import ./plans/samples
 
 // The tram takes 19 s to go out, stops for 10 s, takes 20.65 s to come back, and stops again.
 test "the summary accounts for a train's time" with scenarios {

@@ -1,6 +1,9 @@
 import random
 import ./plain/itinerary
-import ./samples
+import ./plans/alterations
+import ./plans/builders
+import ./plans/generators
+import ./plans/samples
 
 // Lists a train's routes by the sidings that they join.
 fn routes_of(text: Str, train: TrainId) -> List<Text> {
@@ -106,7 +109,7 @@ test "an itinerary is refused only if there's no way at all to follow it" (seed:
   set_time_limit(120s)
   var rng = random.new(seed)
   for _ in 0..300 {
-    var parsed = plan.parse(samples.tangle(edit rng)) catch _ { continue }
+    var parsed = plan.parse(generators.tangle(edit rng)) catch _ { continue }
     parsed.trains.truncate(1)
     can_be_followed = itinerary.can_be_followed(parsed.track, parsed.trains[0])
     network = Network.new(parsed, spare_detours: rng.below(3)) catch _ {
@@ -187,9 +190,9 @@ test "limits don't change which routes are allowed" (seed: u64) {
   set_time_limit(120s)
   var rng = random.new(seed)
   for _ in 0..100 {
-    text = samples.tangle(edit rng)
+    text = generators.tangle(edit rng)
     usual = routes_of(text, 0) catch _ { continue }
-    expect routes_of(samples.with_limits(text, seed), 0).sorted() == usual.sorted()
+    expect routes_of(alterations.with_limits(text, seed), 0).sorted() == usual.sorted()
   }
 }
 
@@ -201,7 +204,7 @@ test "however many ways there are, the quickest comes first, and limits take non
 ) {
   var rng = random.new(seed)
   stations = List.filled_by(rng.between(1, 12), _ => (rng.between(5, 150), rng.between(5, 150)))
-  var text = samples.row_of_loops(stations), limits = ""
+  var text = builders.row_of_loops(stations), limits = ""
   lengths = [rng.between(150, 290), rng.between(150, 290)]
   for train, (home, away) in [("west", "east"), ("east", "west")] {
     text.add("train t{train} {lengths[train]}cm speed 50cm/s accel 5cm/s2 brake 8cm/s2\n")

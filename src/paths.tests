@@ -1,5 +1,5 @@
 import ./plan
-import ./samples
+import ./plans/samples
 
 const cm = 10_000
 const from_first_section = Passage { section: 0, entry: 0, exit: 1 }

@@ -2,7 +2,9 @@ import random
 import ./inspector { run_inspected }
 import ./network { Network }
 import ./plain/itinerary
-import ./samples
+import ./plans/alterations
+import ./plans/generators
+import ./plans/samples
 
 test "a shuttle stops 2 cm from the buffers, waits its time and comes back" {
   var railway = run_inspected(samples.shuttle, 20)
@@ -247,7 +249,7 @@ test "the way isn't cleared for a train that has to wait out another's long stop
 
 test "on any railway that's accepted, the rules hold and every train keeps running" (seed: u64) {
   set_time_limit(120s)
-  text = samples.random_plan(seed, max_stations: 6, max_trains: 5)
+  text = generators.random_plan(seed, max_stations: 6, max_trains: 5)
   var railway = Railway.new(plan.parse(text)) catch e {
     expect e.message.contains("lock each other in") or e.message.contains("found no way")
     return
@@ -258,9 +260,9 @@ test "on any railway that's accepted, the rules hold and every train keeps runni
 
 test "so does every train if some lay over" (seed: u64) {
   set_time_limit(120s)
-  text = each(samples.random_plan(seed, max_stations: 6, max_trains: 5), samples.mill)
-  var railway = Railway.new(plan.parse(samples.with_layovers(text, seed))) catch _ {
-    expect Railway.new(plan.parse(samples.with_layovers(text, seed, unit: "s"))) fails _
+  text = each(generators.random_plan(seed, max_stations: 6, max_trains: 5), samples.mill)
+  var railway = Railway.new(plan.parse(alterations.with_layovers(text, seed))) catch _ {
+    expect Railway.new(plan.parse(alterations.with_layovers(text, seed, unit: "s"))) fails _
     return
   }
 
@@ -269,8 +271,8 @@ test "so does every train if some lay over" (seed: u64) {
 
 test "so does every train if there are speed limits" (seed: u64) {
   set_time_limit(120s)
-  text = samples.random_plan(seed, max_stations: 6, max_trains: 5)
-  var railway = Railway.new(plan.parse(samples.with_limits(text, seed))) catch _ {
+  text = generators.random_plan(seed, max_stations: 6, max_trains: 5)
+  var railway = Railway.new(plan.parse(alterations.with_limits(text, seed))) catch _ {
     expect Railway.new(plan.parse(text)) fails _
     return
   }
@@ -280,8 +282,8 @@ test "so does every train if there are speed limits" (seed: u64) {
 
 test "so does every train if there are marks" (seed: u64) {
   set_time_limit(120s)
-  text = samples.random_plan(seed, max_stations: 6, max_trains: 5)
-  var railway = Railway.new(plan.parse(samples.with_marks(text, seed))) catch _ {
+  text = generators.random_plan(seed, max_stations: 6, max_trains: 5)
+  var railway = Railway.new(plan.parse(alterations.with_marks(text, seed))) catch _ {
     expect Railway.new(plan.parse(text)) fails _
     return
   }
@@ -324,7 +326,7 @@ test "a train on a crowded oval isn't left standing while the others go round it
 
 test "nor is one on any such oval" (seed: u64) {
   set_time_limit(120s)
-  expect_fair_hour(samples.random_crowded_oval(seed), max_minutes: 5)
+  expect_fair_hour(generators.random_crowded_oval(seed), max_minutes: 5)
 }
 
 fn longest_wait_in(edit railway: Railway, hours: Int) -> Int {
@@ -350,7 +352,7 @@ test "so does every train on other such ovals" {
   var accepted = 0
   first = 25 * each(0..4)
   for seed in first..first + 25 {
-    var railway = Railway.new(plan.parse(samples.uneven_oval(u64(seed)))) catch _ { continue }
+    var railway = Railway.new(plan.parse(generators.uneven_oval(u64(seed)))) catch _ { continue }
     expect longest_wait_in(edit railway, hours: 2) < 15 * 6_000
     accepted += 1
   }
@@ -450,14 +452,14 @@ test "on a tangle of track that's accepted, the rules hold and every train keeps
 
 fn accepted_tangle(edit rng: random.Rng) -> Railway {
   loop {
-    return Railway.new(plan.parse(samples.tangle(edit rng))) catch _ { continue }
+    return Railway.new(plan.parse(generators.tangle(edit rng))) catch _ { continue }
   }
 }
 
 // Returns a tangle with two trains, either of which could run by itself.
 fn shared_tangle(edit rng: random.Rng) -> Plan {
   loop {
-    parsed = plan.parse(samples.tangle(edit rng)) catch _ { continue }
+    parsed = plan.parse(generators.tangle(edit rng)) catch _ { continue }
     if parsed.trains.size < 2 { continue }
     _ = Network.new(parsed) catch _ { continue }
     return parsed
@@ -561,7 +563,7 @@ test "a damaged plan is refused, or runs safely" (position: u16, new_byte: u8?) 
 test "most random plans are accepted, so the tests above have something to run" {
   var accepted = 0
   for seed in 0..100 {
-    text = samples.random_plan(u64(seed), max_stations: 6, max_trains: 5)
+    text = generators.random_plan(u64(seed), max_stations: 6, max_trains: 5)
     _ = Railway.new(plan.parse(text)) catch _ { continue }
     accepted += 1
   }

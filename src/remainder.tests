@@ -1,14 +1,15 @@
 import random { Rng }
 import ./plain/layovers { Line }
 import ./plan
-import ./samples
+import ./plans/generators
+import ./plans/samples
 
 fn small_railway(edit rng: Rng) -> Network {
   loop {
     text = if rng.chance(0.3) {
-      samples.tangle(edit rng)
+      generators.tangle(edit rng)
     } else {
-      samples.random_plan(u64(rng.below(1 << 40)), max_stations: 4, max_trains: 4)
+      generators.random_plan(u64(rng.below(1 << 40)), max_stations: 4, max_trains: 4)
     }
 
     return Network.new(plan.parse(text)) catch _ { continue }

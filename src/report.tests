@@ -1,4 +1,4 @@
-import ./samples
+import ./plans/samples
 
 const ten_seconds = 1_000
 

@@ -1,7 +1,8 @@
 import graph
 import ./inspector { is_open, leads_to }
 import ./plan
-import ./samples
+import ./plans/generators
+import ./plans/samples
 
 const plenty = 1_000_000
 
@@ -31,7 +32,7 @@ fn plain_positions(network: Network) -> List<(Position, Bool)> {
 }
 
 test "it finds a way home exactly when trying everything does" (seed: u64) {
-  network = Network.new(plan.parse(samples.random_plan(seed, max_stations: 4, max_trains: 3)))
+  network = Network.new(plan.parse(generators.random_plan(seed, max_stations: 4, max_trains: 3)))
   target = Target.new(network, network.homes)
   var traps = Traps.new(network)
 
@@ -53,7 +54,7 @@ fn is_live(network: Network) -> Bool {
 }
 
 test "it finds a tour for every train exactly when trying everything does" (seed: u64) {
-  network = Network.new(plan.parse(samples.random_plan(seed, max_stations: 4, max_trains: 3)))
+  network = Network.new(plan.parse(generators.random_plan(seed, max_stations: 4, max_trains: 3)))
   target = Target.new(network, network.homes)
   var traps = Traps.new(network), has_all = true
   for train in 0..network.homes.size {

@@ -1,7 +1,7 @@
 import random
 import ./inspector { is_open }
 import ./plan
-import ./samples
+import ./plans/generators
 
 // Takes a random walk, and expects the quick search to agree with the plain one all along it.
 fn compare(text: Str, seed: u64, moves: Int, is_plain: Bool = false) {
@@ -54,28 +54,28 @@ fn refusal_for(outcome: Outcome) -> Refusal? {
 }
 
 test "the quick search agrees with the plain one on small railways" (seed: u64) {
-  compare(samples.random_plan(seed, max_stations: 6, max_trains: 5), seed, moves: 200)
+  compare(generators.random_plan(seed, max_stations: 6, max_trains: 5), seed, moves: 200)
 }
 
 test "the quick search agrees with the plain one where traps have to be forgotten" (seed: u64) {
   set_time_limit(120s)
-  compare(samples.random_plan(seed, max_stations: 20, max_trains: 16), seed, moves: 100)
+  compare(generators.random_plan(seed, max_stations: 20, max_trains: 16), seed, moves: 100)
 }
 
 test "the quick search agrees with the plain one on tangles of track" (seed: u64) {
   var rng = random.new(seed)
   for _ in 0..100 {
-    compare(samples.tangle(edit rng), seed, moves: 30) catch _ {}
+    compare(generators.tangle(edit rng), seed, moves: 30) catch _ {}
   }
 }
 
 test "the quick search agrees with the plain one on two separate railways" (seed: u64) {
   set_time_limit(120s)
-  compare(samples.two_railways(seed), seed, moves: 300)
+  compare(generators.two_railways(seed), seed, moves: 300)
 }
 
 test "the quick search agrees with the plain one round a parked train" (seed: u64) {
-  network = Network.new(plan.parse(samples.random_plan(seed, max_stations: 6, max_trains: 5)))
+  network = Network.new(plan.parse(generators.random_plan(seed, max_stations: 6, max_trains: 5)))
   (rest, _) = network.around([network.homes[0]])
   if rest.homes[1..].any(home => rest.places[home].routes.is_empty()) { return }
   compare_on(rest, seed, moves: 100)
@@ -83,7 +83,7 @@ test "the quick search agrees with the plain one round a parked train" (seed: u6
 
 test "a searcher for a railway that doesn't fit on a board has the same answers" (seed: u64) {
   compare(
-    samples.random_plan(seed, max_stations: 6, max_trains: 5),
+    generators.random_plan(seed, max_stations: 6, max_trains: 5),
     seed,
     moves: 100,
     is_plain: true,

@@ -1,7 +1,7 @@
 // What the command prints for plans with layovers.
 import server/scenarios
 import ./runner { expect_report }
-import ../samples
+import ../plans/samples
 
 test "trains keep running past a layover" with scenarios {
   expected = """

@@ -1,7 +1,8 @@
 // What the command prints for plans with speed limits.
 import server/scenarios
 import ./runner { expect_mistake, expect_report, run_plan }
-import ../samples
+import ../plans/builders
+import ../plans/samples
 
 test "a train slows down for a curve" with scenarios {
   text = """
@@ -231,7 +232,7 @@ test "a train takes the slower way when the quicker is taken" with scenarios {
 
 // The express is too long for every station, and the shortest ways are through the loops.
 fn express_line(station_count: Size, limits: Str) -> Text {
-  rails = samples.row_of_loops(List.filled(station_count, (150, 140)))
+  rails = builders.row_of_loops(List.filled(station_count, (150, 140)))
   train = "train express 2m speed 50cm/s accel 5cm/s2 brake 8cm/s2"
   "{rails}{train}\nstop west 10s reverse\nstop east 10s reverse\n{limits}"
 }

@@ -1,7 +1,8 @@
 // What the command prints for plans with several lines.
 import server/scenarios
 import ./runner { expect_mistake, expect_report, run_plan }
-import ../samples
+import ../plans/alterations
+import ../plans/samples
 
 test "a tram's layover on its own track doesn't touch the main line" with scenarios {
   expected = """
@@ -36,7 +37,7 @@ test "a tram's layover on its own track doesn't touch the main line" with scenar
   expect_report("{samples.roomy_circle}{samples.tramway}", "--show 0s --waits 2", expected)
 }
 
-fn doubled(text: Str) -> Text { "{text}{samples.renamed(text, "x")}" }
+fn doubled(text: Str) -> Text { "{text}{alterations.renamed(text, "x")}" }
 
 test "two circles in one plan each run as they do alone" with scenarios {
   expected = """
@@ -152,8 +153,7 @@ test "a plan is refused with the message of the line that can't run" with scenar
 }
 
 test "an itinerary that names two separate lines is a mistake" with scenarios {
-  text =
-    "{samples.renamed(samples.shuttle, "x")}{samples.shuttle.replace("stop east", "stop xeast")}"
+  text = "{alterations.renamed(samples.shuttle, "x")}{samples.shuttle.replace("stop east", "stop xeast")}"
   expect_mistake(text, "12: tram has no way to make this call at xeast")
 }
 
