@@ -118,18 +118,7 @@ test "taking turns gives up at a jam, or when it has used its moves" {
 
 // A circle of single track that's so crowded that the search only just finds a haven.
 fn full_circle() -> Text {
-  var text = ""
-  for n, length in [120, 120, 120, 120, 120, 120, 120, 120, 240, 120, 120] {
-    text.add("""
-      track line{n} 3m j{n} k{n}
-      switch west{n} 20cm k{n} a{n} b{n} throw 3s
-      siding main{n} 250cm a{n} c{n}
-      siding loop{n} {length}cm b{n} d{n}
-      switch east{n} 20cm j{(n + 1) % 11} c{n} d{n} throw 3s
-
-      """)
-  }
-
+  var text = builders.circle_of_loops([120, 120, 120, 120, 120, 120, 120, 120, 240, 120, 120])
   trains = [
     (60, "a", 10, 1),
     (60, "c", 8, 3),

@@ -51,15 +51,31 @@ pub fn crowded_oval(itineraries: [Text], block_count: Int = 12) -> Text {
 pub fn row_of_loops(stations: [(Int, Int)]) -> Text {
   var text = "siding west 3m - j0\n"
   for n, (main, side) in stations {
-    text.add("""
-      track line{n} 2m j{n} k{n}
-      switch w{n} 20cm k{n} a{n} b{n} throw 3s
-      siding main{n} {main}cm a{n} c{n}
-      siding loop{n} {side}cm b{n} d{n}
-      switch e{n} 20cm j{n + 1} c{n} d{n} throw 3s
-
-      """)
+    text.add(line_and_loop(n, next: n + 1, line_cm: 200, main_cm: main, loop_cm: side))
   }
 
   "{text}siding east 3m j{stations.size} -\n"
+}
+
+// A circle of single track, with a passing loop of each of these lengths in cm.
+pub fn circle_of_loops(lengths: [Int]) -> Text {
+  var text = ""
+  for n, length in lengths {
+    next = (n + 1) % lengths.size
+    text.add(line_and_loop(n, next, line_cm: 300, main_cm: 250, loop_cm: length))
+  }
+
+  text
+}
+
+// A stretch of single line and then passing loop `n`, which leads to the stretch before `next`.
+fn line_and_loop(n: Int, next: Int, line_cm: Int, main_cm: Int, loop_cm: Int) -> Text {
+  """
+    track line{n} {line_cm}cm j{n} k{n}
+    switch w{n} 20cm k{n} a{n} b{n} throw 3s
+    siding main{n} {main_cm}cm a{n} c{n}
+    siding loop{n} {loop_cm}cm b{n} d{n}
+    switch e{n} 20cm j{next} c{n} d{n} throw 3s
+
+    """
 }

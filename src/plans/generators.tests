@@ -1,5 +1,6 @@
 // Makes up plans at random.
 import random { Rng }
+import ./alterations { renamed }
 import ./builders { crowded_oval }
 
 // Makes up a line or a circle of stations, with trains that run both ways on it. Each itinerary
@@ -72,13 +73,8 @@ fn add_train(
 
 // Puts two random plans side by side, with no track between them.
 pub fn two_railways(seed: u64) -> Text {
-  var second = random_plan(seed +% 1, max_stations: 7, max_trains: 4)
-  for name in ["main", "loop", "short", "line", "stub", "at_", " w", "train t"] {
-    second = second.replace(name, "{name}x")
-  }
-
-  for n in 0..7 { second = second.replace(" e{n}", " ex{n}") }
-  random_plan(seed, max_stations: 7, max_trains: 4) + second
+  second = random_plan(seed +% 1, max_stations: 7, max_trains: 4)
+  random_plan(seed, max_stations: 7, max_trains: 4) + renamed(second, "x")
 }
 
 // Trains start in different blocks of that oval, and each stops at one or two platforms.

@@ -1,5 +1,5 @@
 // Fixed plans that several modules' tests use.
-import ./builders { crowded_oval }
+import ./builders { circle_of_loops, crowded_oval }
 
 pub const branch_line: Str = embed "../../examples/branch_line.plan"
 pub const exhibition: Str = embed "../../examples/exhibition.plan"
@@ -209,18 +209,7 @@ pub const restless_circle = """
 
 // A circle of single track with 10 passing loops and 9 trains, one of which once waited 52 minutes.
 pub fn starving_circle() -> Text {
-  var text = ""
-  for n in 0..10 {
-    text.add("""
-      track line{n} 3m j{n} k{n}
-      switch west{n} 20cm k{n} a{n} b{n} throw 3s
-      siding main{n} 250cm a{n} c{n}
-      siding loop{n} {120 + n % 2 * 130}cm b{n} d{n}
-      switch east{n} 20cm j{(n + 1) % 10} c{n} d{n} throw 3s
-
-      """)
-  }
-
+  var text = circle_of_loops(List.filled_by(10, n => 120 + n % 2 * 130))
   trains = [
     ("c", 3, 4),
     ("a", 8, 3),
