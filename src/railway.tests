@@ -6,6 +6,8 @@ import ./plans/alterations
 import ./plans/generators
 import ./plans/samples
 
+const minute = 6_000
+
 test "a shuttle stops 2 cm from the buffers, waits its time and comes back" {
   var railway = run_inspected(samples.shuttle, 20)
   expect railway.layout.odometer(0) == 5_000_000
@@ -247,48 +249,43 @@ test "the way isn't cleared for a train that has to wait out another's long stop
   expect counts[..2] == [1, 0] and counts[2] > 100
 }
 
-test "on any railway that's accepted, the rules hold and every train keeps running" (seed: u64) {
-  set_time_limit(120s)
-  text = generators.random_plan(seed, max_stations: 6, max_trains: 5)
+// Runs the plan, and expects progress as `expect_progress` does. It may only be refused if
+// `control` is too, and then only because its trains can't get past each other.
+fn expect_progress_if_accepted(text: Str, control: Str, seconds: Int) {
   var railway = Railway.new(plan.parse(text)) catch e {
     expect e.message.contains("lock each other in") or e.message.contains("found no way")
+    expect Railway.new(plan.parse(control)) fails _
     return
   }
 
-  expect_progress(edit railway, seconds: 600)
+  expect_progress(edit railway, seconds)
 }
 
-test "so does every train if some lay over" (seed: u64) {
-  set_time_limit(120s)
-  text = each(generators.random_plan(seed, max_stations: 6, max_trains: 5), samples.mill)
-  var railway = Railway.new(plan.parse(alterations.with_layovers(text, seed))) catch _ {
-    expect Railway.new(plan.parse(alterations.with_layovers(text, seed, unit: "s"))) fails _
-    return
-  }
+fn random_plan(seed: u64) -> Text { generators.random_plan(seed, max_stations: 6, max_trains: 5) }
 
-  expect_progress(edit railway, seconds: 3 * 3_600)
+test "on any railway that's accepted, the rules hold and every train keeps running" (seed: u64) {
+  set_time_limit(120s)
+  text = random_plan(seed)
+  expect_progress_if_accepted(text, control: text, seconds: 600)
 }
 
-test "so does every train if there are speed limits" (seed: u64) {
+test "every train keeps running if some lay over" (seed: u64) {
   set_time_limit(120s)
-  text = generators.random_plan(seed, max_stations: 6, max_trains: 5)
-  var railway = Railway.new(plan.parse(alterations.with_limits(text, seed))) catch _ {
-    expect Railway.new(plan.parse(text)) fails _
-    return
-  }
-
-  expect_progress(edit railway, seconds: 1_800)
+  text = each(random_plan(seed), samples.mill)
+  control = alterations.with_layovers(text, seed, unit: "s")
+  expect_progress_if_accepted(alterations.with_layovers(text, seed), control, seconds: 3 * 3_600)
 }
 
-test "so does every train if there are marks" (seed: u64) {
+test "every train keeps running if there are speed limits" (seed: u64) {
   set_time_limit(120s)
-  text = generators.random_plan(seed, max_stations: 6, max_trains: 5)
-  var railway = Railway.new(plan.parse(alterations.with_marks(text, seed))) catch _ {
-    expect Railway.new(plan.parse(text)) fails _
-    return
-  }
+  text = random_plan(seed)
+  expect_progress_if_accepted(alterations.with_limits(text, seed), control: text, seconds: 1_800)
+}
 
-  expect_progress(edit railway, seconds: 600)
+test "every train keeps running if there are marks" (seed: u64) {
+  set_time_limit(120s)
+  text = random_plan(seed)
+  expect_progress_if_accepted(alterations.with_marks(text, seed), control: text, seconds: 600)
 }
 
 // Runs for this long twice over, and expects every train to make a stop each time. It looks at the
@@ -311,9 +308,7 @@ fn expect_progress(edit railway: Railway, seconds: Int) {
 fn expect_fair_hour(text: Str, max_minutes: Int) {
   var railway = Railway.new(plan.parse(text))
   expect_progress(edit railway, seconds: 1_800)
-  for sheet in railway.logbook.timesheets(railway.layout.now) {
-    expect sheet.longest_wait < max_minutes * 6_000
-  }
+  expect longest_wait(railway) < max_minutes * minute
 
   distances = List.filled_by(railway.plan.trains.size, train => railway.layout.odometer(train))
   expect distances.all(distance => distances.all(other => 2 * distance > other))
@@ -329,10 +324,15 @@ test "nor is one on any such oval" (seed: u64) {
   expect_fair_hour(generators.random_crowded_oval(seed), max_minutes: 5)
 }
 
-fn longest_wait_in(edit railway: Railway, hours: Int) -> Int {
-  railway.run_until(hours * 360_000)
+// Returns the longest that any train has waited so far, in ticks.
+fn longest_wait(railway: Railway) -> Int {
+  waits = railway.logbook.timesheets(railway.layout.now).map(sheet => sheet.longest_wait)
+  waits.max() else panic("a railway has a train")
+}
+
+fn run_hours(edit railway: Railway, hours: Int) {
+  railway.run_until(hours * 60 * minute)
   railway.check_live()
-  railway.logbook.timesheets(railway.layout.now).map(sheet => sheet.longest_wait).max() else 0
 }
 
 test "a long train gets its turn on a one-way oval of short sidings" {
@@ -343,7 +343,8 @@ test "a long train gets its turn on a one-way oval of short sidings" {
     (samples.eight_train_oval.replace("30m", "30s"), 10),
   )
   var railway = Railway.new(plan.parse(text))
-  expect longest_wait_in(edit railway, hours: 24) < max_minutes * 6_000
+  run_hours(edit railway, 24)
+  expect longest_wait(railway) < max_minutes * minute
 }
 
 // README.md says that about one in thousands is less fair, so they're a fixed sample.
@@ -353,7 +354,8 @@ test "so does every train on other such ovals" {
   first = 25 * each(0..4)
   for seed in first..first + 25 {
     var railway = Railway.new(plan.parse(generators.uneven_oval(u64(seed)))) catch _ { continue }
-    expect longest_wait_in(edit railway, hours: 2) < 15 * 6_000
+    run_hours(edit railway, 2)
+    expect longest_wait(railway) < 15 * minute
     accepted += 1
   }
 
@@ -364,7 +366,8 @@ test "a tram's layover doesn't stop a circle that it crosses on the level" {
   set_time_limit(120s)
   circle = samples.narrow_circle.replace("track l3 2m j1 j2", "crossing street 2m j1 j2 x1 x2")
   var railway = Railway.new(plan.parse(circle + samples.tramway.replace("track street", "#")))
-  expect longest_wait_in(edit railway, hours: 24) < 30 * 6_000
+  run_hours(edit railway, 24)
+  expect longest_wait(railway) < 30 * minute
 }
 
 // Taking turns ends in a jam here. The longer search doesn't always succeed, so one wait is 16:38.
@@ -372,9 +375,7 @@ test "on a crowded single line, a longer search cuts short the worst waits" {
   set_time_limit(120s)
   var railway = Railway.new(plan.parse(samples.starving_circle()))
   expect_progress(edit railway, seconds: 1_800)
-  for sheet in railway.logbook.timesheets(railway.layout.now) {
-    expect sheet.longest_wait < 17 * 6_000
-  }
+  expect longest_wait(railway) < 17 * minute
 }
 
 test "the exhibition layout keeps the rules" {
@@ -386,12 +387,9 @@ test "the exhibition keeps running while the parcels train lays over in the town
   stop = each("stop town_2 1h reverse", "stop town_1,town_2 1h reverse")
   text = samples.exhibition.replace("stop town_2 40s reverse", stop)
   var railway = Railway.new(plan.parse(text))
-  railway.run_until(24 * 360_000)
-  railway.check_live()
+  run_hours(edit railway, 24)
   expect stop_counts(railway)[0] >= 800 and stop_counts(railway)[3] >= 40
-  for sheet in railway.logbook.timesheets(railway.layout.now) {
-    expect sheet.longest_wait < 10 * 6_000
-  }
+  expect longest_wait(railway) < 10 * minute
 }
 
 // Returns the siding that the goods is in, or has been given the route to, by this time.
@@ -427,19 +425,14 @@ test "a train waits 5 minutes for its second choice, and then takes its first" {
 test "a way past the layovers is booked for a train that the others would keep waiting" {
   var railway = Railway.new(plan.parse(samples.parked_circle()))
   expect_progress(edit railway, seconds: 3_660)
-  for sheet in railway.logbook.timesheets(railway.layout.now) {
-    expect sheet.longest_wait < 5 * 6_000
-  }
+  expect longest_wait(railway) < 5 * minute
 }
 
 test "a train that would be held back for ever by one layover after another goes in the end" {
   set_time_limit(120s)
   var railway = Railway.new(plan.parse(samples.restless_circle))
-  railway.run_until(6 * 360_000)
-  railway.check_live()
-  for sheet in railway.logbook.timesheets(railway.layout.now) {
-    expect sheet.longest_wait < 30 * 6_000
-  }
+  run_hours(edit railway, 6)
+  expect longest_wait(railway) < 30 * minute
 }
 
 test "on a tangle of track that's accepted, the rules hold and every train keeps running" (
@@ -563,7 +556,7 @@ test "a damaged plan is refused, or runs safely" (position: u16, new_byte: u8?) 
 test "most random plans are accepted, so the tests above have something to run" {
   var accepted = 0
   for seed in 0..100 {
-    text = generators.random_plan(u64(seed), max_stations: 6, max_trains: 5)
+    text = random_plan(u64(seed))
     _ = Railway.new(plan.parse(text)) catch _ { continue }
     accepted += 1
   }
