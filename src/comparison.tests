@@ -153,7 +153,7 @@ test "railways with both marks and speed limits agree" (seed: u64) {
   compare(alterations.with_marks(alterations.with_limits(text, seed), seed), 240, max_gap: 100)
 }
 
-test "so do tangles of track, in every tick" (seed: u64) {
+test "tangles of track with both marks and speed limits agree in every tick" (seed: u64) {
   set_time_limit(120s)
   var rng = random.new(seed)
   for _ in 0..30 {
@@ -162,7 +162,7 @@ test "so do tangles of track, in every tick" (seed: u64) {
   }
 }
 
-test "so does an oval with one siding, wherever its mark is" {
+test "an oval with one siding agrees in every tick, wherever its mark is" {
   oval = "siding home 2m a b\ntrack curve 1m b a\nlimit home 17cm/s\ntrain t 1m {samples.motor}"
   stop = each("stop home 0s", "stop home 1s reverse")
   compare("{oval}\n{stop}\nmark home {each("1mm", "80cm", "199cm")}", 90, max_gap: 1)

@@ -215,7 +215,7 @@ test "a route is held back for a layover just when the rules say so" (seed: u64)
   for _ in 0..3_600 { trial.run_a_second() }
 }
 
-test "so is one whose train could lay over in a siding farther on" {
+test "a train that could lay over farther on is held back just when the rules say so" {
   var trial = Trial.of(samples.far_refuge, random.new(u64(each(0..4))))
   for _ in 0..3_600 { trial.run_a_second() }
 }

@@ -44,7 +44,7 @@ fn KeySet.grow(edit self) {
   for key in @spare[..size] { @slots[@slot_for(key)] = key }
 }
 
-test "it has the keys that were added since it was cleared, however many" {
+test "a key set has the keys that were added since it was cleared, however many" {
   var set = KeySet.new()
   for count in [5_000, 10, 600] {
     set.clear()

@@ -24,13 +24,13 @@ test "a position isn't mistaken for another with the same key" {
   expect memo.get(landmark(2, 0).tags, landmark(1, 0).key) is none
 }
 
-test "it keeps its landmarks as it grows" {
+test "a memo keeps its landmarks as it grows" {
   var memo = Memo.new()
   for n in 0..2_000 { _ = memo.add([u16(n)], Way {}, [landmark(n, 0)]) }
   for n in 0..2_000 { expect memo.moves_from(landmark(n, 0)) == [u16(n)] }
 }
 
-test "it's full after so many landmarks, and not once it has started again" {
+test "a memo is full after so many landmarks, and not once it has started again" {
   var memo = Memo.new(), kept = List<Way>()
   for n in 0..=max_landmarks {
     expect not memo.is_full()

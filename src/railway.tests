@@ -319,7 +319,7 @@ test "a train on a crowded oval isn't left standing while the others go round it
   expect_fair_hour(samples.starving_oval(), max_minutes: 2)
 }
 
-test "nor is one on any such oval" (seed: u64) {
+test "no train is left standing on a generated crowded oval" (seed: u64) {
   set_time_limit(120s)
   expect_fair_hour(generators.random_crowded_oval(seed), max_minutes: 5)
 }
@@ -348,7 +348,7 @@ test "a long train gets its turn on a one-way oval of short sidings" {
 }
 
 // README.md says that about one in thousands is less fair, so they're a fixed sample.
-test "so does every train on other such ovals" {
+test "every train gets its turn on generated one-way ovals with long trains" {
   set_time_limit(120s)
   var accepted = 0
   first = 25 * each(0..4)
@@ -506,7 +506,7 @@ test "the largest and smallest numbers in a plan keep the rules" {
   expect railway.layout.odometer(0) >= 399_000
 }
 
-test "so do the largest and smallest limits" {
+test "the largest and smallest speed limits keep the rules" {
   rails = """
     siding west 10000m - a
     track line {each("1mm", "10000m")} a b
@@ -526,7 +526,7 @@ test "so do the largest and smallest limits" {
   expect false
 }
 
-test "so do the nearest and farthest marks" {
+test "the nearest and farthest marks keep the rules" {
   rails = """
     siding west 10000m - a
     siding east 10000m a -
@@ -553,7 +553,7 @@ test "a damaged plan is refused, or runs safely" (position: u16, new_byte: u8?) 
   inspector.inspect(railway)
 }
 
-test "most random plans are accepted, so the tests above have something to run" {
+test "most random plans are accepted, so the tests that draw them have something to run" {
   var accepted = 0
   for seed in 0..100 {
     text = random_plan(u64(seed))

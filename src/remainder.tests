@@ -62,17 +62,17 @@ fn compare(seed: u64, is_small: Bool, max_steps: Int) {
   expect answer == is_always_closed or not (is_small or answer)
 }
 
-test "on a small railway, it agrees with trying every position" (seed: u64) {
+test "on a small railway, a verdict agrees with trying every position" (seed: u64) {
   set_time_limit(120s)
   compare(seed, is_small: true, max_steps: each(3, 1_000))
 }
 
-test "without listing positions, it's right or says that it can't tell" (seed: u64) {
+test "without listing positions, a verdict is right or says that it's unsure" (seed: u64) {
   set_time_limit(120s)
   compare(seed, is_small: false, max_steps: each(10, 1_000))
 }
 
-test "when it can't tell, it says whether it has met a trap" {
+test "an unsure verdict says whether the search has met a trap" {
   network = Network.new(plan.parse(samples.starving_oval()))
   var remainder = Remainder.new(network, [network.homes[0]])
   remainder.max_steps = 1

@@ -31,7 +31,7 @@ fn plain_positions(network: Network) -> List<(Position, Bool)> {
   List.filled_by(positions.size, id => (positions[id], gets_home.has(id)))
 }
 
-test "it finds a way home exactly when trying everything does" (seed: u64) {
+test "a search finds a way home exactly when trying everything does" (seed: u64) {
   network = Network.new(plan.parse(generators.random_plan(seed, max_stations: 4, max_trains: 3)))
   target = Target.new(network, network.homes)
   var traps = Traps.new(network)
@@ -53,7 +53,7 @@ fn is_live(network: Network) -> Bool {
   network.homes.all(home => returning.any(each => not each.0.has(network, home)))
 }
 
-test "it finds a tour for every train exactly when trying everything does" (seed: u64) {
+test "a search finds a tour for every train exactly when trying everything does" (seed: u64) {
   network = Network.new(plan.parse(generators.random_plan(seed, max_stations: 4, max_trains: 3)))
   target = Target.new(network, network.homes)
   var traps = Traps.new(network), has_all = true

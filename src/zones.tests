@@ -55,7 +55,7 @@ test "every small trip through one zone is as fast as it can be" {
   }
 }
 
-test "so is one through zones that overlap, or end beyond its stop" (seed: u64) {
+test "a trip is as fast as it can be if its zones overlap, or end beyond its stop" (seed: u64) {
   set_time_limit(120s)
   var rng = random.new(seed)
   for _ in 0..20 {

@@ -277,7 +277,7 @@ test "an express keeps to the main line, though more than eight ways are shorter
   expect_report(text, "--for 1h --show 80s --step 1s --waits 0", expected)
 }
 
-test "it takes just the one loop that's quicker than the main line" with scenarios {
+test "an express takes just the one loop that's quicker than the main line" with scenarios {
   expected = """
     Ran 1 train for 1:00:00, with 2 switch throws.
 

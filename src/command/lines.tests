@@ -57,7 +57,7 @@ test "two circles in one plan each run as they do alone" with scenarios {
   expect_report(doubled(samples.roomy_circle), "--show 0s --waits 0", expected)
 }
 
-test "so do two that are crowded" with scenarios {
+test "two crowded circles in one plan each run as they do alone" with scenarios {
   expected = """
     Ran 10 trains for 24:00:00, with 13,338 switch throws.
 
