@@ -16,6 +16,10 @@ pub fn run_inspected(text: Str, seconds: Int) -> Railway {
   railway
 }
 
+pub fn stop_counts(railway: Railway) -> List<Int> {
+  railway.controller.drivers.map(driver => driver.stop_count)
+}
+
 pub fn inspect(railway: Railway) {
   held = railway.controller.dispatcher.locks.held
   for section, occupant in railway.layout.occupants {
