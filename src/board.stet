@@ -59,7 +59,7 @@ pub type Board {
   // The trains that closed each one's routes when it was last examined, and the first of them.
   waits_for: [Trains; lane_count] = [0; lane_count],
   first_closers: [Trains; lane_count] = [0; lane_count],
-  jammed: Trains = 0,  // The trains that were then held by no more than two standing trains.
+  jammed: Trains = 0,  // The trains that were then blocked by no more than two standing trains.
   moved: Trains = 0,   // The trains that have moved since.
   // The last choice's leader, followed by the trains that it's waiting for.
   group: [u8; lane_count] = [0; lane_count],
@@ -239,11 +239,11 @@ pub inline fn Board.choose(edit self, leader: Lane, owes: Bool) -> Choice {
       enqueue(edit @queue, edit tail, edit members, @first_closers[train])
       enqueue(edit @queue, edit tail, edit members, @waits_for[train])
     } else {
-      var first: Trains = 0, waits_for: Trains = 0, is_held = true
+      var first: Trains = 0, waits_for: Trains = 0, is_blocked = true
       for id in Int(@at[train].first_move)..Int(@at[train].end_move) {
         var closers = @blocker(id)
         if closers == 0 {
-          is_held = false
+          is_blocked = false
           closers = @shelves.ahead(@moves[id].to.place, train, @tags)
         }
 
@@ -267,7 +267,7 @@ pub inline fn Board.choose(edit self, leader: Lane, owes: Bool) -> Choice {
         if setback < best_setback { (best, best_setback) = (id, setback) }
       }
 
-      @note_jam(train, first, waits_for, is_held)
+      @note_jam(train, first, waits_for, is_blocked)
     }
 
     current = without_lowest(current)
@@ -298,11 +298,17 @@ inline fn enqueue(
   members |= trains
 }
 
-// `is_held` says that a train stands on every one of its routes.
-inline fn Board.note_jam(edit self, train: Lane, first: Trains, waits_for: Trains, is_held: Bool) {
+// `is_blocked` says that a train stands on every one of its routes.
+inline fn Board.note_jam(
+  edit self,
+  train: Lane,
+  first: Trains,
+  waits_for: Trains,
+  is_blocked: Bool,
+) {
   @first_closers[train] = first
   @waits_for[train] = waits_for
-  @jammed |= u32(is_held & (waits_for.count_ones() <= 2)) << train
+  @jammed |= u32(is_blocked & (waits_for.count_ones() <= 2)) << train
 }
 
 // Returns the first train that stands on the route, if there's one.
@@ -323,18 +329,18 @@ simd fn Board.any_new_move(edit self, trains: Trains, key: u64) -> Choice {
   while left != 0 {
     train = lowest(left)
     left = without_lowest(left)
-    var first: Trains = 0, waits_for: Trains = 0, is_held = true
+    var first: Trains = 0, waits_for: Trains = 0, is_blocked = true
     for id in Int(@at[train].first_move)..Int(@at[train].end_move) {
       blocker = @blocker(id)
       first = if waits_for == 0 { blocker } else { first }
       waits_for |= blocker
       if blocker != 0 { continue }
-      is_held = false
+      is_blocked = false
       if @seen.has(key ^ @moves[id].key_change) { continue }
       if @shelves.ahead(@moves[id].to.place, train, @tags) == 0 { return :unnatural(id) }
     }
 
-    @note_jam(train, first, waits_for, is_held)
+    @note_jam(train, first, waits_for, is_blocked)
   }
 
   :all_tried

@@ -52,9 +52,10 @@ fn expect_same(actual: Railway, expected: plain.Railway) {
   }
 
   expect actual.layout.throw_count == expected.layout.throw_count
-  expect actual.controller.dispatcher.locks.held == expected.controller.dispatcher.locks.held
+  expect actual.controller.dispatcher.locks.reservations
+    == expected.controller.dispatcher.locks.reservations
   expect actual.logbook.timesheets(actual.layout.now) == expected.logbook.timesheets
-  expect actual.holds() == expected.logbook.holds()
+  expect actual.limit_times() == expected.logbook.limit_times()
 }
 
 test "the samples agree in every tick" {

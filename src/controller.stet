@@ -27,8 +27,8 @@ pub type Phase =
   | stopping(dwell: Delay)
   | dwelling(until: Int)
 
-// A reserved section, and the point at which the train's tail leaves it.
-type Holding { section: SectionId, left_at: Int }
+// A section to be given up, and the point at which the train's tail leaves it.
+type Release { section: SectionId, left_at: Int }
 
 pub type Driver {
   governor: Governor,
@@ -37,7 +37,7 @@ pub type Driver {
   pub readonly place: PlaceId,  // Where its reservation ends.
   reserved_to: Int = clearance,  // The far end of that siding.
   stop_at: Int = 0,  // How far it may go. This never moves back, or beyond the reservation.
-  holdings: Deque<Holding> = Deque(),  // The rest of its reservation, from its tail.
+  releases: Deque<Release> = Deque(),  // The rest of its reservation, from its tail.
   pub readonly restrictions: Restrictions,
   pub readonly stop_count: Int = 0,
 }
@@ -116,7 +116,7 @@ pub inline fn Controller.step(edit self, edit layout: Layout, edit logbook: Logb
   claim before Dispatcher.ask(_, _, _, time) { time == old layout.now }
 
   now = layout.now
-  for section in layout.gone_off { @release_behind(@dispatcher.holders[section], layout) }
+  for section in layout.gone_off { @release_behind(@dispatcher.owners[section], layout) }
 
   while @agenda.first_time() == now {
     invariant @has_done_all_before(now)
@@ -159,7 +159,7 @@ inline fn Controller.release_behind(edit self, train: TrainId, layout: Layout) {
 
   odometer = layout.odometer(train)
   proof no_joint_is_skipped(layout, train)
-  while @drivers[train].holdings.first() is some(rear) and odometer > rear.left_at {
+  while @drivers[train].releases.first() is some(rear) and odometer > rear.left_at {
     // Giving up one section leaves the rest of the picture true.
     invariant @commands(layout) and identical(@agenda, old @agenda)
 
@@ -167,12 +167,12 @@ inline fn Controller.release_behind(edit self, train: TrainId, layout: Layout) {
     section = rear.section
     if not @dispatcher.release(proof_only(@network), train, section, layout.detected) { return }
 
-    _ = @drivers[train].holdings.pop_front()
+    _ = @drivers[train].releases.pop_front()
 
     // Some of the parts are proved first, to keep the search short.
     spec engine = layout.locomotives[train]
     prove before.is_in_hand(train, layout) and @drivers[train].matches(@network, train, engine)
-    prove are_left_in_time(@drivers[train].holdings.items(), engine.road)
+    prove are_left_in_time(@drivers[train].releases.items(), engine.road)
     prove @is_in_hand(train, layout)
     prove every other in 0..@drivers.size {
       other == train or (before.is_in_hand(other, layout) and @is_in_hand(other, layout))
@@ -235,7 +235,7 @@ inline fn Controller.extend_reservation(
   }
 
   spec was = layout
-  spec held = @dispatcher.locks.held[train]
+  spec reservation = @dispatcher.locks.reservations[train]
   from = @network.places[route.from].siding()
   destination = @network.places[route.to].siding()
   proof can_extend(earlier, self, layout, id)
@@ -256,7 +256,7 @@ inline fn Controller.extend_reservation(
   prove @drivers[train].is_within(
     @track,
     layout.locomotives[train].road,
-    held,
+    reservation,
     @dispatcher.locks.branches,
   )
   prove every section: Int {
@@ -347,7 +347,7 @@ inline fn Driver.take_on(
 
     // A route round an oval may end in the siding that it starts from, which then stays reserved.
     if section != destination {
-      @holdings.push_back(Holding { section, left_at: @reserved_to + @length })
+      @releases.push_back(Release { section, left_at: @reserved_to + @length })
     }
 
     section = passage.section
@@ -389,7 +389,12 @@ inline fn Controller.clear_to_go(
   place = @network.places[driver.place]
   driver.stop_at = driver.reserved_to - place.room_ahead(@track, driver.length)
   state = layout.state_of(train)
-  logbook.holds.add(train, driver.restrictions.items, layout.locomotives[train].trip, layout.now)
+  logbook.limit_times.add(
+    train,
+    driver.restrictions.items,
+    layout.locomotives[train].trip,
+    layout.now,
+  )
   approach = driver.restrictions.approach(driver.governor.motor, state, driver.stop_at)
   room = driver.stop_at - approach.last.odometer
   layout.drive(train, approach, trip.quickest(driver.governor, approach.last.speed, room))
@@ -447,7 +452,12 @@ inline fn Controller.finish_stop(
     driver.reserved_to = driver.stop_at + behind_tail
 
     // The limit that it came in under would last until it had left by the siding's other end.
-    logbook.holds.add(train, driver.restrictions.items, layout.locomotives[train].trip, layout.now)
+    logbook.limit_times.add(
+      train,
+      driver.restrictions.items,
+      layout.locomotives[train].trip,
+      layout.now,
+    )
     driver.restrictions.clear()
     driver.restrictions.add(@track, place.stage.departure, driver.reserved_to)
     proof govern_at_rest(driver.restrictions, @track, train, layout.locomotives[train], layout.now)

@@ -88,7 +88,7 @@ pub type Dispatcher {
   // Routes that the lookahead has admitted, which aren't yet reserved.
   bookings: List<RouteId> = [],
   has_news: Bool = false,  // Something has changed since every train in the queue was refused.
-  pub readonly holders: List<TrainId>,  // The train that last reserved each section.
+  pub readonly owners: List<TrainId>,  // The train that last reserved each section.
   // A train in the queue would only get the same answer again, unless it's one of these.
   unanswered: Trains = 0,
   watchers: List<Trains>,  // For each section, the trains whose answers depend on it.
@@ -104,33 +104,33 @@ pub fn Dispatcher.new(plan: Plan, network: Network) -> Dispatcher {
   }
 
   claim if succeeds {
-    result.locks.held.size == network.homes.size
+    result.locks.reservations.size == network.homes.size
       and (every section: Int { not result.locks.branches.has(section) })
       and every train, home in network.homes {
-        result.locks.held[train].has(network.places[home].siding())
+        result.locks.reservations[train].has(network.places[home].siding())
       }
   }
 
   var locks = Interlocking.new(network.homes.size)
-  var holders = List<TrainId>.filled(network.section_count, 0)
+  var owners = List<TrainId>.filled(network.section_count, 0)
   for train, home in network.homes {
-    invariant locks.held.size == network.homes.size
+    invariant locks.reservations.size == network.homes.size
       and every section: Int { not locks.branches.has(section) }
     invariant every done in 0..train {
-      locks.held[done].has(network.places[network.homes[done]].siding())
+      locks.reservations[done].has(network.places[network.homes[done]].siding())
     }
 
     start = network.places[home].stage.departure
     request = Request { sections: Mask.of([start.section]), branches: Mask.new() }
     if not locks.reserve(train, request, Mask.new()) { panic("trains start in different sidings") }
-    holders[start.section] = train
+    owners[start.section] = train
   }
 
   Dispatcher {
     locks,
     planners: List.filled_by(network.line_count(), line => Planner.new(plan, network, line)),
     places: network.homes,
-    holders,
+    owners,
     watchers: List.filled(network.section_count, 0),
     train_bookings: List.filled(network.homes.size, 0),
     section_bookings: List.filled(network.section_count, 0),
@@ -270,7 +270,7 @@ fn Dispatcher.serve_queue(
     for passage in route.course.passages {
       invariant @has_woken(reserved)
 
-      @holders[passage.section] = train
+      @owners[passage.section] = train
       @wake_watchers(passage.section)
     }
 
@@ -354,7 +354,7 @@ inline fn Dispatcher.choose_route(
 inline fn Planner.admit(edit self, whole_id: RouteId, bookings: [RouteId], now: Int) -> Cause? {
   id = @part.own_route(whole_id)
   route = @part.network.routes[id]
-  if not @layovers.is_holding(id) {
+  if not @layovers.has_held_back(id) {
     if @lookahead.admit(@part.network, id) is some(refusal) {
       return cause_of(@part, route, refusal)
     }
@@ -449,7 +449,7 @@ inline fn Dispatcher.conflict(
     @watchers[section] = union(@watchers[section], bit_of(route.train))
     bookings_met += @section_bookings[section]
     if @locks.reserved.has(section) and route.course.request.sections.has(section) {
-      return Conflict { section, train: @holders[section], is_booked: false }
+      return Conflict { section, train: @owners[section], is_booked: false }
     }
   }
 

@@ -143,7 +143,7 @@ fn Trial.is_forbidden(edit self, whole: Line, id: RouteId) -> Bool {
 fn Trial.run_a_second(edit self) {
   for train, place in copy @line.places {
     if @arrivals[train] == @now {
-      for section in @dispatcher.locks.held[train].list() {
+      for section in @dispatcher.locks.reservations[train].list() {
         if section == @network.places[place].siding() { continue }
         expect @dispatcher.release(proof_only(@network), train, section, Mask.new())
       }

@@ -21,17 +21,17 @@ pub fn stop_counts(railway: Railway) -> List<Int> {
 }
 
 pub fn inspect(railway: Railway) {
-  held = railway.controller.dispatcher.locks.held
+  reservations = railway.controller.dispatcher.locks.reservations
   for section, occupant in railway.layout.occupants {
-    expect held.count(mask => mask.has(section)) <= 1
+    expect reservations.count(mask => mask.has(section)) <= 1
     train = occupant else continue
-    expect held[train].has(section) and not railway.layout.is_moving(section)
+    expect reservations[train].has(section) and not railway.layout.is_moving(section)
     is_on_branch = railway.layout.branches.has(section)
     expect railway.layout.speed(train)
       <= limits.speed_in(railway.plan, train, section, is_on_branch)
   }
 
-  for train in 0..held.size {
+  for train in 0..reservations.size {
     if railway.layout.speed(train) > 0 {
       inspect_braking(railway, train)
     } else {
@@ -49,7 +49,7 @@ fn inspect_braking(railway: Railway, train: TrainId) {
   for speed in now_speed % braking..now_speed by braking { overrun += speed }
   while overrun > 0 {
     entry = railway.plan.track.beyond(way) else panic("a train can't stop before a buffer stop")
-    expect railway.controller.dispatcher.locks.held[train].has(entry.section)
+    expect railway.controller.dispatcher.locks.reservations[train].has(entry.section)
     expect not railway.layout.is_moving(entry.section)
     ways = railway.plan.track.passages_from(entry)
     way = ways[if ways.size == 2 and railway.layout.branches.has(entry.section) { 1 } else { 0 }]

@@ -6,25 +6,25 @@ import ./track { Mask, SectionId }
 pub data Request { sections: Mask, branches: Mask } where sections.has_all(branches)
 
 pub type Interlocking {
-  pub readonly held: List<Mask>,  // Each train's reservation.
-  pub readonly reserved: Mask,    // All of them together.
-  pub readonly branches: Mask,    // The switches that are to lie for the branch.
+  pub readonly reservations: List<Mask>,  // Each train's reservation.
+  pub readonly reserved: Mask,            // All of them together.
+  pub readonly branches: Mask,            // The switches that are to lie for the branch.
 }
   // No section is reserved for two trains.
-  claim every a in 0..@held.size {
-    every b in 0..@held.size {
+  claim every a in 0..@reservations.size {
+    every b in 0..@reservations.size {
       every section: Int {
-        if @held[a].has(section) and @held[b].has(section) { a == b }
+        if @reservations[a].has(section) and @reservations[b].has(section) { a == b }
       }
     }
   }
-  claim every train in 0..@held.size {
+  claim every train in 0..@reservations.size {
     every section: Int {
-      if @held[train].has(section) { @reserved.has(section) }
+      if @reservations[train].has(section) { @reserved.has(section) }
     }
   }
 
-  // A switch never moves while it's reserved, even for the train that holds it.
+  // A switch never moves while it's reserved, even for the train that has it.
   claim every method {
     every section: Int {
       if (old @reserved).has(section) { @branches.has(section) == (old @branches).has(section) }
@@ -33,7 +33,7 @@ pub type Interlocking {
 
 pub fn Interlocking.new(train_count: Size) -> Interlocking {
   Interlocking {
-    held: List.filled(train_count, Mask.new()),
+    reservations: List.filled(train_count, Mask.new()),
     reserved: Mask.new(),
     branches: Mask.new(),
   }
@@ -42,15 +42,15 @@ pub fn Interlocking.new(train_count: Size) -> Interlocking {
 // Reserves a whole route and sets its switches, or does nothing. `occupied` is what the detectors
 // show.
 pub fn Interlocking.reserve(edit self, train: TrainId, request: Request, occupied: Mask) -> Bool {
-  require train < @held.size
+  require train < @reservations.size
   claim result
     == not ((old @reserved).has_any(request.sections) or occupied.has_any(request.sections))
   claim result or identical(self, old self)
-  claim @held.size == (old @held).size
-  claim every other in 0..@held.size {
+  claim @reservations.size == (old @reservations).size
+  claim every other in 0..@reservations.size {
     every section: Int {
-      @held[other].has(section)
-        == ((old @held)[other].has(section)
+      @reservations[other].has(section)
+        == ((old @reservations)[other].has(section)
           or (result and other == train and request.sections.has(section)))
     }
   }
@@ -69,7 +69,7 @@ pub fn Interlocking.reserve(edit self, train: TrainId, request: Request, occupie
   claim if result { @has_granted(old self, train, request, occupied) }
 
   if @reserved.has_any(request.sections) or occupied.has_any(request.sections) { return false }
-  @held[train].add_all(request.sections)
+  @reservations[train].add_all(request.sections)
   @reserved.add_all(request.sections)
   @branches.remove_all(request.sections)
   @branches.add_all(request.branches)
@@ -84,8 +84,8 @@ pub spec fn Interlocking.has_granted(
   request: Request,
   occupied: Mask,
 ) -> Bool {
-  0 <= train < @held.size
-    and @held.size == earlier.held.size
+  0 <= train < @reservations.size
+    and @reservations.size == earlier.reservations.size
     and (every section: Int {
       if request.sections.has(section) {
         not earlier.reserved.has(section)
@@ -95,10 +95,10 @@ pub spec fn Interlocking.has_granted(
         @branches.has(section) == earlier.branches.has(section)
       }
     })
-    and every other in 0..@held.size {
+    and every other in 0..@reservations.size {
       every section: Int {
-        @held[other].has(section)
-          == (earlier.held[other].has(section)
+        @reservations[other].has(section)
+          == (earlier.reservations[other].has(section)
             or (other == train and request.sections.has(section)))
       }
     }
@@ -106,22 +106,23 @@ pub spec fn Interlocking.has_granted(
 
 // Frees one of a train's sections, if its detector shows that the last car has gone.
 pub fn Interlocking.release(edit self, train: TrainId, section: SectionId, occupied: Mask) -> Bool {
-  require train < @held.size, @held[train].has(section)
+  require train < @reservations.size, @reservations[train].has(section)
   claim result == not occupied.has(section)
   claim @reserved.has(section) == not result
-  claim @held.size == (old @held).size
-  claim every other in 0..@held.size {
+  claim @reservations.size == (old @reservations).size
+  claim every other in 0..@reservations.size {
     every each: Int {
-      @held[other].has(each) == ((old @held)[other].has(each) and not (result and each == section))
+      @reservations[other].has(each)
+        == ((old @reservations)[other].has(each) and not (result and each == section))
     }
   }
 
   if occupied.has(section) { return false }
-  @held[train].remove(section)
+  @reservations[train].remove(section)
   @reserved.remove(section)
   true
 }
 
-pub fn Interlocking.holder(self, section: SectionId) -> TrainId? {
-  @held.find_where(mask => mask.has(section))
+pub fn Interlocking.owner(self, section: SectionId) -> TrainId? {
+  @reservations.find_where(mask => mask.has(section))
 }

@@ -39,7 +39,7 @@ test "the masks agree with a plain table of owners" (steps: List<Step>) {
     }
 
     for spot in Spot.all {
-      expect locks.holder(spot.id) == owners.get(spot)
+      expect locks.owner(spot.id) == owners.get(spot)
       expect locks.branches.has(spot.id) == (takes_branch.get(spot) == true)
     }
   }

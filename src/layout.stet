@@ -14,7 +14,7 @@ import ./trip {
 import ./units { Length, Speed, never_tick }
 
 // A detector stays on for this many ticks after the last car has gone, to ride out dirty wheels.
-pub const detector_hold = 30
+pub const detector_lag = 30
 
 pub table Mishap | text: Str {
   collision      | "ran into another train in"
@@ -235,7 +235,7 @@ pub type Layout {
   pub readonly occupants: List<TrainId?>,  // The controller can't see this, only the detectors.
   pub readonly detected: Mask,
   pub readonly gone_off: List<SectionId> = [],  // The detectors that went off in this tick.
-  fades: Deque<Fade> = Deque(),                 // The holds that have yet to run out, in order.
+  fades: Deque<Fade> = Deque(),                 // The lags that have yet to run out, in order.
   vacated_at: List<Int>,                        // When the last car left each section.
   pub readonly throw_count: Int = 0,
   // The switches that lie for the branch, or are moving to it.
@@ -293,7 +293,7 @@ spec fn Layout.has_done_all_before(self, time: Int) -> Bool {
     engine.trip.start() < time <= @agenda.time_of(train)
       and engine.is_quiet_until(@agenda.time_of(train))
       and engine.may_be_due(@agenda.time_of(train))
-  }) and are_due(@fades.items(), time, @now + detector_hold)
+  }) and are_due(@fades.items(), time, @now + detector_lag)
 }
 
 // The fades are in order, from the first of these times to the last.
@@ -620,7 +620,7 @@ pub inline fn Layout.run_until(edit self, end: Int) {
     // may enter the section that the tail has just left.
     if engine.tail.leaves_at <= engine.head_leaves_at {
       @advance_tail(train)
-      stop = min(stop, @now + detector_hold)
+      stop = min(stop, @now + detector_lag)
     } else {
       @advance_head(train)
     }
@@ -728,19 +728,19 @@ inline fn Layout.advance_tail(edit self, train: TrainId) {
   left = @locomotives[train].leave()
   @occupants[left] = none
   @vacated_at[left] = @now
-  @fades.push_back(Fade { section: left, at: @now + detector_hold })
+  @fades.push_back(Fade { section: left, at: @now + detector_lag })
 }
 
-// A detector stays on if a car has come back since its hold began.
+// A detector stays on if a car has come back since its lag began.
 inline fn Layout.turn_off_detectors(edit self) {
   proved require @has_done_all_before(@now)
-  claim are_due(@fades.items(), @now + 1, @now + detector_hold)
+  claim are_due(@fades.items(), @now + 1, @now + detector_lag)
 
   @gone_off.clear()
   while @fades.first() is some(fade) and fade.at == @now {
     section = fade.section
     _ = @fades.pop_front()
-    if @occupants[section] is none and @vacated_at[section] + detector_hold == @now {
+    if @occupants[section] is none and @vacated_at[section] + detector_lag == @now {
       @detected.remove(section)
       @gone_off.push(section)
     }

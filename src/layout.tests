@@ -78,7 +78,7 @@ test "a detector is on from the first wheel until a little after the last" {
   expect 20_000 < layout.odometer(0) <= 21_000
   while layout.occupants[points] is not none { layout.step() }
   expect 720_000 < layout.odometer(0) <= 721_000
-  layout.run(detector_hold - 1)
+  layout.run(detector_lag - 1)
   expect layout.detected.list() == [points, left, right]
   layout.run(1)
   expect layout.detected.list() == [left, right]

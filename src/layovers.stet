@@ -9,7 +9,7 @@ import ./units { never_tick, ticks_per_second }
 pub const shortest_layover = 300 * ticks_per_second
 
 // A train is held back from its own layover for no longer than this.
-const longest_hold = 300 * ticks_per_second
+const longest_hold_back = 300 * ticks_per_second
 
 // If the search can't tell whether the line is open, it tries again after this long.
 const retry_interval = 60 * ticks_per_second
@@ -25,20 +25,21 @@ pub type Layovers {
   verdict: Verdict = :open,        // On the line as it is, until `judge_at`.
   judge_at: Int = never_tick,
   remainders: Map<List<PlaceId>, Remainder> = Map(),  // By the layovers.
-  held: Set<RouteId> = Set(),  // The routes that have been held back, as things stand.
+  held_back: Set<RouteId> = Set(),  // The routes that have been held back, as things stand.
   // When the bookings, and the routes that are held back, next have to be judged again.
   pub readonly recall_at: Int = never_tick,
   // The train that's first in the queue, if a booking has been put off since it has been.
   put_off: TrainId? = none,
   pub readonly overdue_at: Int = never_tick,
-  // It's overdue after this long, when any layover or hold that it was put off for has ended.
+  // It's overdue after this long, when any layover or holding back that it was put off for has
+  // ended.
   pub readonly grace: Int,
 }
 
 pub fn Layovers.new(network: Network) -> Layovers {
   Layovers {
     are_planned: network.routes.any(route => begins_layover(network, route)),
-    grace: (network.places.filter_map(place => place.dwell()).max() else 0) + longest_hold,
+    grace: (network.places.filter_map(place => place.dwell()).max() else 0) + longest_hold_back,
     position: Position.home(network),
     asking_since: List.filled(network.homes.size, never_tick),
   }
@@ -76,10 +77,10 @@ pub fn Layovers.note_given(edit self, network: Network, route: Route, now: Int) 
 
 pub fn Layovers.note_recall(edit self) {
   @recall_at = never_tick
-  @held.clear()
+  @held_back.clear()
 }
 
-pub fn Layovers.note_booking(edit self) { @held.clear() }
+pub fn Layovers.note_booking(edit self) { @held_back.clear() }
 
 // Notes that a booking has been refused or dropped while this train was first in the queue.
 pub fn Layovers.note_put_off(edit self, first: TrainId, now: Int) {
@@ -92,7 +93,9 @@ pub fn Layovers.note_put_off(edit self, first: TrainId, now: Int) {
 pub fn Layovers.is_overdue(self, now: Int) -> Bool { now >= @overdue_at }
 
 // Returns true if the route has been held back, and nothing has changed since.
-pub inline fn Layovers.is_holding(self, id: RouteId) -> Bool { @are_planned and @held.has(id) }
+pub inline fn Layovers.has_held_back(self, id: RouteId) -> Bool {
+  @are_planned and @held_back.has(id)
+}
 
 // Returns true if the route mustn't be given now, ahead of the bookings. It has to be free, and
 // safe from deadlock.
@@ -118,12 +121,12 @@ pub fn Layovers.holds_back(
   if not is_own and @parked.is_empty() { return false }
   moves: List<RouteId> = if @is_overdue(now) { [id] } else { [id] + bookings }
   if not @would_close(network, moves, now) { return false }
-  @held.add(id)
+  @held_back.add(id)
   if is_own { @recall_at = min(@recall_at, @exempt_at(route.train)) }
   true
 }
 
-fn Layovers.exempt_at(self, train: TrainId) -> Int { @asking_since[train] + longest_hold }
+fn Layovers.exempt_at(self, train: TrainId) -> Int { @asking_since[train] + longest_hold_back }
 
 // Returns true if the bookings would close the line, whichever of them were given next. Their order
 // only matters if one begins a layover.

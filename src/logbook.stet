@@ -1,5 +1,5 @@
 // Adds up what each train did with its time, and keeps the reasons for its long waits.
-import ./holds { Holds }
+import ./limit_times { LimitTimes }
 import ./plan { TrainId }
 import ./track { SectionId }
 
@@ -45,14 +45,14 @@ type Page {
   timesheet: Timesheet = Timesheet {},
   siding: SectionId,       // Where it stands, or is going to.
   halts_at: Int = 0,       // When it gets there.
-  notes: List<Note> = [],  // What has held it up since it asked for a route.
+  notes: List<Note> = [],  // What has stopped it since it asked for a route.
 }
 
 pub type Logbook {
   pub readonly long_wait: Int,
   pages: List<Page>,
   spots: Spots,
-  pub holds: Holds = Holds.new(),  // A train's latest trip may not be in these yet.
+  pub limit_times: LimitTimes = LimitTimes.new(),  // A train's latest trip may not be in these yet.
 }
 
 // It keeps the reasons for the long waits at the worst `explained` places.

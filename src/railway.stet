@@ -3,7 +3,7 @@ import ./controller {
   Controller, drives_as_planned, limits_are_kept, roads_are_clear, starts_in_command,
   stays_in_command,
 }
-import ./holds { Hold }
+import ./limit_times { LimitTime }
 import ./layout { Accident, Layout, no_car_is_missed, no_joint_is_skipped }
 import ./logbook { Logbook }
 import ./motion { braking_run }
@@ -86,14 +86,14 @@ pub fn Railway.run_until(edit self, end: Int) {
   }
 }
 
-// Returns the sections that have held a train to a speed limit so far, in the plan's order.
-pub fn Railway.holds(self) -> List<Hold> {
-  var holds = copy @logbook.holds
+// Returns the time spent so far at each section's speed limit, in the plan's order.
+pub fn Railway.limit_times(self) -> List<LimitTime> {
+  var times = copy @logbook.limit_times
   for train, driver in @controller.drivers {
-    holds.add(train, driver.restrictions.items, @layout.locomotives[train].trip, @layout.now)
+    times.add(train, driver.restrictions.items, @layout.locomotives[train].trip, @layout.now)
   }
 
-  holds.by_section()
+  times.by_section()
 }
 
 // Panics unless there's a way for every train to keep running, which would be a bug in the search.
@@ -120,7 +120,7 @@ pub proof fn can_stop_in_its_reservation(railway: Railway, train: TrainId) {
   claim every stretch in engine.road {
     section = stretch.passage.section
     stretch.start(track) >= stop
-      or (railway.controller.dispatcher.locks.held[train].has(section)
+      or (railway.controller.dispatcher.locks.reservations[train].has(section)
         and layout.branches.has(section) == track.needs_branch(stretch.passage)
         and layout.lock_time(section) <= layout.now)
   }
@@ -166,7 +166,7 @@ pub proof fn every_car_is_protected(railway: Railway, train: TrainId, from_tail:
   claim any section: Int {
     railway.layout.has_car_in(train, from_tail, section)
       and railway.layout.detected.has(section)
-      and railway.controller.dispatcher.locks.held[train].has(section)
+      and railway.controller.dispatcher.locks.reservations[train].has(section)
   }
 
   no_car_is_missed(railway.layout, train, from_tail)
@@ -179,7 +179,7 @@ pub proof fn agrees_with_the_interlocking(railway: Railway) {
 
   spec locks = railway.controller.dispatcher.locks
   claim every section, occupant in railway.layout.occupants {
-    if occupant is some(train) { locks.held[train].has(section) }
+    if occupant is some(train) { locks.reservations[train].has(section) }
   }
 
   claim every section: Int {

@@ -1,7 +1,7 @@
 // Puts a run into words.
 import unicode
 import ./exhibition { Exhibition }
-import ./holds { Hold }
+import ./limit_times { LimitTime }
 import ./logbook { Share, Spot }
 import ./plan { Plan, TrainId }
 import ./units { clock_text }
@@ -36,21 +36,21 @@ pub fn summary(show: Exhibition) -> Text {
   "Ran {trains} for {clock_text(show.now)}, with {throws}.\n\n{columns}"
 }
 
-// Lists up to `count` of the sections whose speed limits held trains for longest.
+// Lists up to `count` of the sections at whose speed limits trains spent longest.
 pub fn speed_limits(show: Exhibition, count: Size) -> Text {
-  holds = holds_in(show)
-    .filter(hold => hold.ticks >= units.ticks_per_second)
-    .sorted_by(hold => (-(hold.ticks / units.ticks_per_second), hold.section))
-  if holds.is_empty() { return "No train was held to a speed limit.\n" }
+  times = limit_times_in(show)
+    .filter(time => time.ticks >= units.ticks_per_second)
+    .sorted_by(time => (-(time.ticks / units.ticks_per_second), time.section))
+  if times.is_empty() { return "No train was held to a speed limit.\n" }
 
   var text = "Time held to a speed limit:\n"
-  for hold in holds.first_items(count) {
-    section = show.plan.track.sections[hold.section].name
-    text.add("  {clock_text(hold.ticks)}  {section} held {names_of(show.plan, hold.trains)}\n")
+  for time in times.first_items(count) {
+    section = show.plan.track.sections[time.section].name
+    text.add("  {clock_text(time.ticks)}  {section} held {names_of(show.plan, time.trains)}\n")
   }
 
-  if holds.size > count {
-    others = (holds.size - count).with_noun("more section", "more sections")
+  if times.size > count {
+    others = (times.size - count).with_noun("more section", "more sections")
     text.add("\nFor {others}, raise --limits.\n")
   }
 
@@ -58,11 +58,11 @@ pub fn speed_limits(show: Exhibition, count: Size) -> Text {
 }
 
 // These have the whole plan's ids.
-fn holds_in(show: Exhibition) -> List<Hold> {
-  show.stands.flat_map(stand => stand.railway.holds().map(hold => Hold {
-    section: stand.sections[hold.section],
-    trains: hold.trains.map(train => stand.trains[train]),
-    ticks: hold.ticks,
+fn limit_times_in(show: Exhibition) -> List<LimitTime> {
+  show.stands.flat_map(stand => stand.railway.limit_times().map(time => LimitTime {
+    section: stand.sections[time.section],
+    trains: time.trains.map(train => stand.trains[train]),
+    ticks: time.ticks,
   }))
 }
 

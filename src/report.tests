@@ -40,8 +40,8 @@ test "only the worst places are explained" {
   expect text.count("The longest was") == 1 and text.ends_with("more places, raise --waits.\n")
 }
 
-// Each section holds the tram for its own length and the tram's, at 10 cm/s.
-fn holds_over(lengths: [Str], count: Size) -> Text {
+// The tram goes at 10 cm/s for each section's length and its own.
+fn limit_times_over(lengths: [Str], count: Size) -> Text {
   var rails = "track in 2m a j0\ntrack out 2m j{lengths.size} b\n"
   for n, length in lengths {
     rails.add("track s{n} {length} j{n} j{n + 1}\nlimit s{n} 10cm/s\n")
@@ -53,8 +53,8 @@ fn holds_over(lengths: [Str], count: Size) -> Text {
   speed_limits(show, count)
 }
 
-test "the longest hold comes first, and equal printed times go in the plan's order" {
-  expect holds_over(["16cm", "4cm", "24cm", "60cm", "6cm"], count: each(4, 5)) == """
+test "the longest time at a limit comes first, and equal printed times go in the plan's order" {
+  expect limit_times_over(["16cm", "4cm", "24cm", "60cm", "6cm"], count: each(4, 5)) == """
     Time held to a speed limit:
       0:00:06  s3 held tram
       0:00:02  s0 held tram
@@ -64,8 +64,8 @@ test "the longest hold comes first, and equal printed times go in the plan's ord
     """
 }
 
-test "holds of under a second aren't listed or counted" {
-  expect holds_over(["4cm", "4cm"], count: 5) == "No train was held to a speed limit.\n"
-  expect holds_over(["20cm", "4cm", "20cm"], count: 1)
+test "under a second at a limit isn't listed or counted" {
+  expect limit_times_over(["4cm", "4cm"], count: 5) == "No train was held to a speed limit.\n"
+  expect limit_times_over(["20cm", "4cm", "20cm"], count: 1)
     .ends_with("s0 held tram\n\nFor 1 more section, raise --limits.\n")
 }

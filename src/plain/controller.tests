@@ -16,8 +16,8 @@ pub type Phase =
   | stopping(dwell: Delay)
   | dwelling(until: Int)
 
-// A reserved section, and the point at which the train's tail leaves it.
-type Holding { section: SectionId, left_at: Int }
+// A section to be given up, and the point at which the train's tail leaves it.
+type Release { section: SectionId, left_at: Int }
 
 pub type Driver {
   governor: Governor,
@@ -26,7 +26,7 @@ pub type Driver {
   pub readonly place: PlaceId,  // Where its reservation ends.
   reserved_to: Int = clearance,  // The far end of that siding.
   stop_at: Int = 0,  // How far it may go. This never moves back, or beyond the reservation.
-  holdings: Deque<Holding> = Deque(),  // The rest of its reservation, from its tail.
+  releases: Deque<Release> = Deque(),  // The rest of its reservation, from its tail.
   pub readonly stop_count: Int = 0,
 }
 
@@ -114,10 +114,10 @@ pub fn Controller.obstacle(self, train: TrainId) -> Obstacle? {
 
 // A section is given up once the odometer and its detector agree that the train has left it.
 inline fn Controller.release_behind(edit self, train: TrainId, layout: Layout) {
-  edit holdings = @drivers[train].holdings
-  while holdings.first() is some(rear) and layout.locomotives[train].odometer > rear.left_at {
+  edit releases = @drivers[train].releases
+  while releases.first() is some(rear) and layout.locomotives[train].odometer > rear.left_at {
     if not @dispatcher.release(train, rear.section, layout.detected) { return }
-    _ = holdings.pop_front()
+    _ = releases.pop_front()
   }
 }
 
@@ -153,7 +153,7 @@ fn Controller.extend_reservation(edit self, id: RouteId) {
   for passage in route.course.passages {
     // A route round an oval may end in the siding that it starts from, which then stays reserved.
     if section != destination {
-      driver.holdings.push_back(Holding { section, left_at: driver.reserved_to + driver.length })
+      driver.releases.push_back(Release { section, left_at: driver.reserved_to + driver.length })
     }
 
     section = passage.section

@@ -154,8 +154,8 @@ fn Dispatcher.choose_route(edit self, network: Network, train: TrainId, now: Int
 fn Dispatcher.conflict(self, network: Network, id: RouteId, earlier: [RouteId]) -> Obstacle? {
   route = network.routes[id]
   if route.first_section_in(@locks.reserved) is some(section) {
-    holder = @locks.holder(section) else panic("a reserved section has a holder")
-    return Obstacle { cause: :reserved(holder), section }
+    owner = @locks.owner(section) else panic("a reserved section has an owner")
+    return Obstacle { cause: :reserved(owner), section }
   }
 
   for n, other in earlier {
@@ -174,8 +174,9 @@ fn Line.admit(edit self, whole_id: RouteId, bookings: [RouteId], now: Int) -> Ca
   network = @part.network
   id = @part.own_route(whole_id)
   route = network.routes[id]
-  held: Cause = :layover(@layovers.trains_after(network, route).map(train => @part.trains[train]))
-  if @layovers.is_holding(id) { return held }
+  held_back: Cause =
+    :layover(@layovers.trains_after(network, route).map(train => @part.trains[train]))
+  if @layovers.has_held_back(id) { return held_back }
   match @lookahead.admit(network, id) {
     some(:trap(places)) => {
       trains = places.map(place => network.places[place].train)
@@ -185,7 +186,7 @@ fn Line.admit(edit self, whole_id: RouteId, bookings: [RouteId], now: Int) -> Ca
     none => {
       if not @layovers.holds_back(network, id, @part.own_routes(bookings), now) { return none }
       @lookahead.take_back(network, [id])
-      held
+      held_back
     }
   }
 }

@@ -6,7 +6,7 @@ import ../track { Mask, Passage, SectionId, Track, clearance }
 import ../units { Length, Speed }
 
 // A detector stays on for this many ticks after the last car has gone, to ride out dirty wheels.
-pub const detector_hold = 30
+pub const detector_lag = 30
 
 pub type Locomotive {
   motor: Motor,
@@ -36,7 +36,7 @@ pub type Layout {
   pub readonly throw_count: Int = 0,
   // The switches that lie for the branch, or are moving to it.
   pub readonly branches: Mask = Mask.new(),
-  fading: Mask = Mask.new(),  // The detectors that are only on because of their hold.
+  fading: Mask = Mask.new(),  // The detectors that are only on because of their lag.
   settles_at: List<Int>,      // For each section that's moving or fading, when that ends.
   next_settling: Int = Int.max_value(),
 }
@@ -152,7 +152,7 @@ fn Layout.advance_tail(edit self, train: TrainId) {
   engine.tail_leaves_at += @track.sections[tail.section].length
   @occupants[left.section] = none
   @fading.add(left.section)
-  @settle_after(left.section, detector_hold)
+  @settle_after(left.section, detector_lag)
 }
 
 fn Layout.settle_after(edit self, section: SectionId, ticks: Int) {
@@ -160,7 +160,7 @@ fn Layout.settle_after(edit self, section: SectionId, ticks: Int) {
   @next_settling = min(@next_settling, @now + ticks)
 }
 
-// Locks the switches that have arrived, and turns off the detectors whose hold has run out.
+// Locks the switches that have arrived, and turns off the detectors whose lag has run out.
 fn Layout.settle(edit self) {
   @next_settling = Int.max_value()
   for section in @moving.list() + @fading.list() {

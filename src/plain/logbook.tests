@@ -1,5 +1,5 @@
 // The plain logbook, which counts a tick at a time.
-import ../holds { Hold }
+import ../limit_times { LimitTime }
 import ../logbook { Obstacle, Share, Spot, Timesheet, Wait }
 import ./controller { Controller }
 import ./layout { Layout }
@@ -13,7 +13,7 @@ pub type Logbook {
   pub readonly timesheets: List<Timesheet>,
   waits: List<Wait?>,  // The wait that each train is in now.
   spots: Spots = Map(),
-  held: Map<(SectionId, TrainId), Int> = Map(),  // For how many ticks, to a speed limit.
+  at_limits: Map<(SectionId, TrainId), Int> = Map(),  // The ticks spent at each speed limit.
 }
 
 pub fn Logbook.new(train_count: Size, long_wait: Int) -> Logbook {
@@ -29,7 +29,7 @@ pub fn Logbook.record(edit self, controller: Controller, layout: Layout) {
   for train, engine in layout.locomotives {
     if engine.speed > 0 {
       if @waits[train] is not none { @end_wait(train) }
-      if controller.has_limits { @record_holds(train, controller, layout) }
+      if controller.has_limits { @record_limit_times(train, controller, layout) }
     } else if controller.obstacle(train) is some(obstacle) {
       if @waits[train] is none {
         @waits[train] = Wait { train, siding: engine.head.section, start: layout.now - 1 }
@@ -42,21 +42,21 @@ pub fn Logbook.record(edit self, controller: Controller, layout: Layout) {
   }
 }
 
-fn Logbook.record_holds(edit self, train: TrainId, controller: Controller, layout: Layout) {
+fn Logbook.record_limit_times(edit self, train: TrainId, controller: Controller, layout: Layout) {
   engine = layout.locomotives[train]
   if engine.speed == controller.plan.trains[train].motor.top_speed { return }
   ways = (engine.just_left + engine.body()).filter(way => {
     controller.speed_in(train, way) == engine.speed
   })
 
-  for section in Set.of(ways.map(way => way.section)) { @held.increment((section, train)) }
+  for section in Set.of(ways.map(way => way.section)) { @at_limits.increment((section, train)) }
 }
 
-pub fn Logbook.holds(self) -> List<Hold> {
-  @held.keys().sorted().chunks_by(key => key.0).map(keys => Hold {
+pub fn Logbook.limit_times(self) -> List<LimitTime> {
+  @at_limits.keys().sorted().chunks_by(key => key.0).map(keys => LimitTime {
     section: keys[0].0,
     trains: keys.map(key => key.1),
-    ticks: keys.sum(key => @held[key]),
+    ticks: keys.sum(key => @at_limits[key]),
   })
 }
 

@@ -8,10 +8,12 @@ pub spec fn Controller.commands(self, layout: Layout) -> Bool {
     and identical(layout.track, @track)
     and identical(@network.plan.track, @track)
     and layout.locomotives.size == @drivers.size
-    and locks.held.size == @drivers.size
+    and locks.reservations.size == @drivers.size
     and (every section: Int { layout.branches.has(section) == locks.branches.has(section) })
     and (every section, occupant in layout.occupants {
-      if occupant is some(train) { train < locks.held.size and locks.held[train].has(section) }
+      if occupant is some(train) {
+        train < locks.reservations.size and locks.reservations[train].has(section)
+      }
     })
     and @has_played()
     and @is_heard()
@@ -37,9 +39,9 @@ spec fn Controller.is_in_hand(self, train: Int, layout: Layout) -> Bool {
   opaque
   driver = @drivers.get(train) else return false
   engine = layout.locomotives.get(train) else return false
-  held = @dispatcher.locks.held.get(train) else return false
+  reservation = @dispatcher.locks.reservations.get(train) else return false
   driver.matches(@network, train, engine)
-    and driver.is_within(@track, engine.road, held, @dispatcher.locks.branches)
+    and driver.is_within(@track, engine.road, reservation, @dispatcher.locks.branches)
     and driver.waits_for_switches(layout, engine.road, @agenda.time_of(train))
     and driver.restrictions.govern(@track, train, engine, layout.now)
 }
@@ -67,26 +69,32 @@ spec fn Driver.matches(self, network: Network, train: Int, engine: Locomotive) -
       or last.has_stop_at(network.plan.track, @length, @stop_at))
 }
 
-// The train holds all of its road, with the switches set for it, and all that it's going to give
-// up.
-spec fn Driver.is_within(self, track: Track, road: [Stretch], held: Mask, branches: Mask) -> Bool {
+// The train has reserved all of its road, with the switches set for it, and all that it's going to
+// give up.
+spec fn Driver.is_within(
+  self,
+  track: Track,
+  road: [Stretch],
+  reservation: Mask,
+  branches: Mask,
+) -> Bool {
   (every stretch in road {
-    held.has(stretch.passage.section)
+    reservation.has(stretch.passage.section)
       and branches.has(stretch.passage.section) == track.needs_branch(stretch.passage)
   })
-    and (every holding in @holdings.items() { held.has(holding.section) })
-    and are_left_in_time(@holdings.items(), road)
+    and (every release in @releases.items() { reservation.has(release.section) })
+    and are_left_in_time(@releases.items(), road)
 }
 
 // No section is given up twice, or before the head has been through it. The last is never given up.
-spec fn are_left_in_time(holdings: [Holding], road: [Stretch]) -> Bool {
+spec fn are_left_in_time(releases: [Release], road: [Stretch]) -> Bool {
   last = road.last() else return false
-  (every late in 0..holdings.size {
-    every early in 0..late { holdings[early].section != holdings[late].section }
+  (every late in 0..releases.size {
+    every early in 0..late { releases[early].section != releases[late].section }
   })
-    and every holding in holdings {
-      holding.section != last.passage.section and every stretch in road {
-        stretch.passage.section != holding.section or stretch.end <= holding.left_at
+    and every release in releases {
+      release.section != last.passage.section and every stretch in road {
+        stretch.passage.section != release.section or stretch.end <= release.left_at
       }
     }
 }
@@ -109,7 +117,7 @@ pub spec fn Controller.is_new(self, plan: Plan) -> Bool {
     and @is_heard()
     and @drivers.size == plan.trains.size
     and @network.homes.size == plan.trains.size
-    and locks.held.size == plan.trains.size
+    and locks.reservations.size == plan.trains.size
     and (every section: Int { not locks.branches.has(section) })
     and every train, driver in @drivers {
       driver.governor.motor == plan.trains[train].motor
@@ -118,13 +126,13 @@ pub spec fn Controller.is_new(self, plan: Plan) -> Bool {
         and driver.phase is :running
         and driver.reserved_to == clearance
         and driver.stop_at == 0
-        and driver.holdings.is_empty()
+        and driver.releases.is_empty()
         and driver.restrictions.are_for(train, driver.length, plan.trains[train].motor)
         and driver.restrictions.cover(plan.track, Stretch {
           passage: @network.places[driver.place].stage.departure,
           end: clearance,
         })
-        and locks.held[train].has(@network.places[driver.place].siding())
+        and locks.reservations[train].has(@network.places[driver.place].siding())
     }
 }
 
@@ -246,13 +254,13 @@ spec fn can_take_on(
     and is_along_rails(track, last.passage, passages)
     and passages[passages.size - 1].section == destination
     and (every n in 0..passages.size - 1 { passages[n].section != from })
-    and are_left_in_time(driver.holdings.items(), road)
-    and every holding in driver.holdings.items() {
-      every passage in passages { passage.section != holding.section }
+    and are_left_in_time(driver.releases.items(), road)
+    and every release in driver.releases.items() {
+      every passage in passages { passage.section != release.section }
     }
 }
 
-// The road has grown by the first `count` passages, and the holdings by the sections before those.
+// The road has grown by the first `count` passages, and the releases by the sections before those.
 spec fn Driver.has_taken_on(
   self,
   was: Driver,
@@ -278,12 +286,12 @@ spec fn Driver.has_taken_on(
         stretch.passage == passages[n - first_road.size] and stretch.start(track) >= was.reserved_to
       }
     })
-    and are_left_in_time(@holdings.items(), road)
-    and every holding in @holdings.items() {
-      (every n in count..passages.size { passages[n].section != holding.section })
-        and (was.holdings.items().has(holding)
-          or holding.section == from
-          or any passage in passages { passage.section == holding.section })
+    and are_left_in_time(@releases.items(), road)
+    and every release in @releases.items() {
+      (every n in count..passages.size { passages[n].section != release.section })
+        and (was.releases.items().has(release)
+          or release.section == from
+          or any passage in passages { passage.section == release.section })
     }
 }
 
@@ -335,7 +343,7 @@ proof fn can_extend(earlier: Controller, granted: Controller, layout: Layout, id
   )
 }
 
-// No other train waits on a route that could be reserved, since each holds its own siding.
+// No other train waits on a route that could be reserved, since each has its own siding.
 proof fn is_a_move(earlier: Controller, granted: Controller, layout: Layout, id: RouteId) {
   require earlier.commands(layout), granted.has_granted(earlier, id, layout.detected)
 
@@ -352,7 +360,7 @@ proof fn is_a_move(earlier: Controller, granted: Controller, layout: Layout, id:
   prove every train, each in earlier.drivers {
     earlier.is_in_hand(train, layout)
       and each.place < network.places.size
-      and earlier.dispatcher.locks.held[train].has(network.places[each.place].siding())
+      and earlier.dispatcher.locks.reservations[train].has(network.places[each.place].siding())
   }
 }
 
@@ -393,7 +401,9 @@ pub proof fn roads_are_clear(controller: Controller, layout: Layout) {
   claim every engine in layout.locomotives { layout.is_clear_for(engine, layout.now) }
   claim every train, engine in layout.locomotives {
     every section: Int {
-      if engine.is_bound_for(section) { controller.dispatcher.locks.held[train].has(section) }
+      if engine.is_bound_for(section) {
+        controller.dispatcher.locks.reservations[train].has(section)
+      }
     }
   }
 
@@ -414,7 +424,7 @@ proof fn stays_in_hand(controller: Controller, was: Layout, layout: Layout, trai
   // The parts are proved one at a time, to keep the search short.
   unfold controller.is_in_hand(train, was)
   prove engine.has_rolled_from(was.locomotives[train]) and engine.is_on_road(was.track)
-  prove are_left_in_time(driver.holdings.items(), engine.road)
+  prove are_left_in_time(driver.releases.items(), engine.road)
   govern_as_it_rolls(driver.restrictions, train, was, layout)
 }
 

@@ -43,11 +43,11 @@ spec fn Dispatcher.has_cause(self, network: Network, train: TrainId) -> Bool {
 
 spec fn Dispatcher.is_blocked(self, network: Network, id: Int, train: TrainId) -> Bool {
   opaque
-  any section: Int { @is_held_up_at(network, id, train, section) }
+  any section: Int { @is_blocked_at(network, id, train, section) }
 }
 
 // The route needs a section that's reserved, or booked ahead of the train, which is watching it.
-spec fn Dispatcher.is_held_up_at(
+spec fn Dispatcher.is_blocked_at(
   self,
   network: Network,
   id: Int,

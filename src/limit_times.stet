@@ -1,4 +1,4 @@
-// Adds up how long each section has held each train to its speed limit.
+// Adds up how long each train has gone at exactly each section's speed limit.
 import ./plan { TrainId }
 import ./restrictions { Restriction }
 import ./track { SectionId }
@@ -8,15 +8,15 @@ import ./trip { Leg, Trip }
 // twice, `until` is the last that has been looked at.
 type Tally { ticks: Int = 0, until: Int = 0 }
 
-pub type Holds { tallies: Map<(SectionId, TrainId), Tally> }
+pub type LimitTimes { tallies: Map<(SectionId, TrainId), Tally> }
 
-// All that one section has held, with the trains in the plan's order.
-pub data Hold { section: SectionId, trains: List<TrainId> = [], ticks: Int = 0 }
+// The time that trains have spent at one section's limit. They're in the plan's order.
+pub data LimitTime { section: SectionId, trains: List<TrainId> = [], ticks: Int = 0 }
 
-pub fn Holds.new() -> Holds { Holds { tallies: Map() } }
+pub fn LimitTimes.new() -> LimitTimes { LimitTimes { tallies: Map() } }
 
 // Adds the part of a trip that has been run by now. No limit binds a train after its approach.
-pub inline fn Holds.add(
+pub inline fn LimitTimes.add(
   edit self,
   train: TrainId,
   restrictions: [Restriction],
@@ -52,17 +52,17 @@ fn ticks_at(legs: [Leg], speed: Int, first: Int, last: Int) -> Int {
   count
 }
 
-// Returns the sections that have held a train, in the plan's order.
-pub fn Holds.by_section(self) -> List<Hold> {
-  var holds = List<Hold>()
+// Returns the sections whose limits a train has gone at, in the plan's order.
+pub fn LimitTimes.by_section(self) -> List<LimitTime> {
+  var times = List<LimitTime>()
   for (section, train) in @tallies.keys().sorted() {
     ticks = @tallies[(section, train)].ticks
     if ticks == 0 { continue }
-    if holds.last()?.section != section { holds.push(Hold { section }) }
-    edit hold = holds[holds.size - 1]
-    hold.trains.push(train)
-    hold.ticks += ticks
+    if times.last()?.section != section { times.push(LimitTime { section }) }
+    edit time = times[times.size - 1]
+    time.trains.push(train)
+    time.ticks += ticks
   }
 
-  holds
+  times
 }
