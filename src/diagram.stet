@@ -28,7 +28,7 @@ pub fn record(edit show: Exhibition, window: Window, end: Int) -> Diagram {
     diagram.column_count += 1
   }
 
-  // These are the sections of any line that has no trains.
+  // These are the sections of any railway that has no trains.
   for edit row in diagram.rows {
     if row.is_empty() { row = " ".repeat(diagram.column_count) }
   }

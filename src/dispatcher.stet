@@ -68,15 +68,15 @@ inline fn Conflict.obstacle(self) -> Obstacle {
   }
 }
 
-// What's planned for one line. Its lookahead and its layovers go by the ids of its part.
-type Planner { part: Subnetwork, lookahead: Lookahead, layovers: Layovers }
+// What's planned for one line. Its lookahead and its layovers go by the ids of its subnetwork.
+type Planner { subnetwork: Subnetwork, lookahead: Lookahead, layovers: Layovers }
 
 fn Planner.new(plan: Plan, network: Network, line: Size) -> Planner {
-  (part, own_plan) = subnetwork.of_line(plan, network, line)
+  (subnetwork, own_plan) = Subnetwork.of_line(plan, network, line)
   Planner {
-    lookahead: Lookahead.new(own_plan, part.network),
-    layovers: Layovers.new(part.network),
-    part,
+    lookahead: Lookahead.new(own_plan, subnetwork.network),
+    layovers: Layovers.new(subnetwork.network),
+    subnetwork,
   }
 }
 
@@ -148,7 +148,7 @@ pub inline fn Dispatcher.ask(edit self, network: Network, train: TrainId, now: I
   @unanswered = union(@unanswered, bit_of(train))
   edit planner = @planners[network.lines[train]]
   if planner.layovers.are_planned {
-    planner.layovers.note_asking(planner.part.own_train(train), now)
+    planner.layovers.note_asking(planner.subnetwork.own_train(train), now)
 
     // If its layover has ended, its line's bookings may now be in the way of the others.
     if @planners.size > 1 { @unanswered = ~u64(0) }
@@ -352,27 +352,33 @@ inline fn Dispatcher.choose_route(
 // Has the lookahead take a free route, or says why not. A deadlock is the better reason, so that's
 // looked for first.
 inline fn Planner.admit(edit self, whole_id: RouteId, bookings: [RouteId], now: Int) -> Cause? {
-  id = @part.own_route(whole_id)
-  route = @part.network.routes[id]
+  id = @subnetwork.own_route(whole_id)
+  route = @subnetwork.network.routes[id]
   if not @layovers.has_held_back(id) {
-    if @lookahead.admit(@part.network, id) is some(refusal) {
-      return cause_of(@part, route, refusal)
+    if @lookahead.admit(@subnetwork.network, id) is some(refusal) {
+      return cause_of(@subnetwork, route, refusal)
     }
 
     if not (@layovers.are_planned
-        and @layovers.holds_back(@part.network, id, @part.own_routes(bookings), now)) {
+        and @layovers.holds_back(@subnetwork.network, id, @subnetwork.own_routes(bookings), now)) {
       return none
     }
 
-    @lookahead.take_back(@part.network, [id])
+    @lookahead.take_back(@subnetwork.network, [id])
   }
 
-  :layover(@layovers.trains_after(@part.network, route).map(train => @part.trains[train]))
+  :layover(
+    @layovers.trains_after(@subnetwork.network, route).map(train => @subnetwork.trains[train])
+  )
 }
 
 inline fn Planner.note_given(edit self, id: RouteId, now: Int) {
   if not @layovers.are_planned { return }
-  @layovers.note_given(@part.network, @part.network.routes[@part.own_route(id)], now)
+  @layovers.note_given(
+    @subnetwork.network,
+    @subnetwork.network.routes[@subnetwork.own_route(id)],
+    now,
+  )
 }
 
 fn Dispatcher.booked_route(
@@ -485,11 +491,11 @@ fn Dispatcher.waits_for_layover(self, network: Network, turn: Size) -> Bool {
   false
 }
 
-fn cause_of(part: Subnetwork, route: Route, refusal: Refusal) -> Cause {
+fn cause_of(subnetwork: Subnetwork, route: Route, refusal: Refusal) -> Cause {
   match refusal {
     :trap(places) => {
-      trains = places.map(place => part.network.places[place].train)
-      :deadlock(trains.filter(train => train != route.train).map(train => part.trains[train]))
+      trains = places.map(place => subnetwork.network.places[place].train)
+      :deadlock(trains.filter(train => train != route.train).map(train => subnetwork.trains[train]))
     }
     :no_way_out => :no_way_out
   }
@@ -632,7 +638,11 @@ fn Dispatcher.recall_line(edit self, network: Network, line: Size, now: Int) {
   proof stays_alert(old self, self, network)
   edit planner = @planners[line]
   if not planner.layovers.is_overdue(now)
-      and planner.layovers.forbids(planner.part.network, planner.part.own_routes(@bookings), now) {
+      and planner.layovers.forbids(
+        planner.subnetwork.network,
+        planner.subnetwork.own_routes(@bookings),
+        now,
+      ) {
     @drop_bookings(network, line, now)
     @book(network, now, only: line)
   }
@@ -648,10 +658,10 @@ fn Dispatcher.drop_bookings(edit self, network: Network, line: Size, now: Int) {
   first = @first_on(network, line)
   edit planner = @planners[line]
   if first is some(train) {
-    planner.layovers.note_put_off(planner.part.own_train(train), now)
+    planner.layovers.note_put_off(planner.subnetwork.own_train(train), now)
   }
 
-  planner.lookahead.take_back(planner.part.network, planner.part.own_routes(@bookings))
+  planner.lookahead.take_back(planner.subnetwork.network, planner.subnetwork.own_routes(@bookings))
   @set_bookings(network, @bookings.filter(id => network.line_of(id) != line))
 }
 
@@ -722,7 +732,7 @@ fn Dispatcher.book(edit self, network: Network, now: Int, only: Size? = none) {
     (clearing, moves) = found else continue
     edit planner = @planners[line]
     planner.layovers.note_booking()
-    planner.lookahead.admit_all(planner.part.network, clearing)
+    planner.lookahead.admit_all(planner.subnetwork.network, clearing)
     @set_bookings(network, @bookings + moves)
     return
   }
@@ -751,43 +761,43 @@ fn Dispatcher.find_clearing(
   line = network.lines[asker.train]
   first = @first_on(network, line) else asker.train
   edit planner = @planners[line]
-  part = planner.part
-  train = part.own_train(asker.train)
-  usual = planner.lookahead.clearing_for(part.network, train)
-  moves = moves_for(asker.train, network, part, usual)
+  subnetwork = planner.subnetwork
+  train = subnetwork.own_train(asker.train)
+  usual = planner.lookahead.clearing_for(subnetwork.network, train)
+  moves = moves_for(asker.train, network, subnetwork, usual)
   is_worthwhile = not has_longer_stop(@queue, network, moves, waited)
   if not planner.layovers.are_planned {
     return if is_worthwhile { (usual, moves) } else { none }
   }
 
-  if is_worthwhile and not planner.layovers.forbids(part.network, usual.moves, now) {
+  if is_worthwhile and not planner.layovers.forbids(subnetwork.network, usual.moves, now) {
     return (usual, moves)
   }
 
-  if planner.layovers.way_past(part.network, train, now) is some(way)
-      and planner.lookahead.clearing_along(part.network, train, way) is some(past) {
-    other_moves = moves_for(asker.train, network, part, past)
+  if planner.layovers.way_past(subnetwork.network, train, now) is some(way)
+      and planner.lookahead.clearing_along(subnetwork.network, train, way) is some(past) {
+    other_moves = moves_for(asker.train, network, subnetwork, past)
     if not has_longer_stop(@queue, network, other_moves, waited)
-        and not planner.layovers.forbids(part.network, past.moves, now) {
+        and not planner.layovers.forbids(subnetwork.network, past.moves, now) {
       return (past, other_moves)
     }
   }
 
   if not is_worthwhile { return none }
   if asker.train == first and planner.layovers.is_overdue(now) { return (usual, moves) }
-  planner.layovers.note_put_off(part.own_train(first), now)
+  planner.layovers.note_put_off(subnetwork.own_train(first), now)
   none
 }
 
 fn moves_for(
   train: TrainId,
   network: Network,
-  part: Subnetwork,
+  subnetwork: Subnetwork,
   clearing: Clearing,
 ) -> List<RouteId> {
   claim result.last() is some(id) and is_for(network, id, train)
 
-  moves = part.whole_routes(clearing.moves)
+  moves = subnetwork.whole_routes(clearing.moves)
   if moves.last() is some(id) and network.routes[id].train == train { return moves }
   panic("a line's routes are in the same order as the whole network's")
 }
@@ -822,8 +832,8 @@ pub fn Dispatcher.future(edit self, network: ProofOnly<Network>) -> (List<RouteI
 
   var approach = copy @bookings, round = List<RouteId>()
   for edit planner in @planners {
-    approach.extend(planner.part.whole_routes(planner.lookahead.way_out()))
-    round.extend(planner.part.whole_routes(planner.lookahead.round()))
+    approach.extend(planner.subnetwork.whole_routes(planner.lookahead.way_out()))
+    round.extend(planner.subnetwork.whole_routes(planner.lookahead.round()))
   }
 
   proof stays_alert(old self, self, network)

@@ -1,5 +1,5 @@
 import random { Rng }
-import ./plain/layovers as rules { Line }
+import ./plain/layovers as rules { Situation }
 import ./plan
 import ./railway { Railway }
 import ./plans/alterations
@@ -77,12 +77,12 @@ type Trial {
   network: Network,
   dispatcher: Dispatcher,
   logbook: Logbook,
-  line: Line,
+  situation: Situation,
   rng: Rng,
   now: Int = 0,
   arrivals: List<Int>,
   requests: List<Int>,  // When each train last asked for a route, or next will.
-  rulings: Map<(Line, RouteId, Bool), Bool> = Map(),
+  rulings: Map<(Situation, RouteId, Bool), Bool> = Map(),
 }
 
 // Returns a small railway with layovers, whose trains can keep running.
@@ -116,7 +116,7 @@ fn Trial.of(text: Str, rng: Rng) -> Trial {
   Trial {
     dispatcher: Dispatcher.new(parsed, network),
     logbook: Logbook.new(network.starts().map(start => start.section), 6_000, 5),
-    line: Line { places: network.homes, on_layover: List.filled(count, false) },
+    situation: Situation { places: network.homes, on_layover: List.filled(count, false) },
     network,
     rng,
     arrivals: List.filled(count, 0),
@@ -125,23 +125,26 @@ fn Trial.of(text: Str, rng: Rng) -> Trial {
 }
 
 // The rules are about one line at a time, so the trains of the others are taken to stand still.
-fn Trial.seen_by(self, whole: Line, id: RouteId) -> Line {
-  var line = copy whole
-  for train, number in @network.lines { line.on_layover[train] |= number != @network.line_of(id) }
-  line
+fn Trial.seen_by(self, whole: Situation, id: RouteId) -> Situation {
+  var situation = copy whole
+  for train, number in @network.lines {
+    situation.on_layover[train] |= number != @network.line_of(id)
+  }
+
+  situation
 }
 
-fn Trial.is_forbidden(edit self, whole: Line, id: RouteId) -> Bool {
-  line = @seen_by(whole, id)
+fn Trial.is_forbidden(edit self, whole: Situation, id: RouteId) -> Bool {
+  situation = @seen_by(whole, id)
   route = @network.routes[id]
   waited = @now - @requests[route.train]
-  key = (line, id, waited >= 30_000)
-  if not @rulings.has(key) { @rulings[key] = line.forbids(@network, route, waited) }
+  key = (situation, id, waited >= 30_000)
+  if not @rulings.has(key) { @rulings[key] = situation.forbids(@network, route, waited) }
   @rulings[key]
 }
 
 fn Trial.run_a_second(edit self) {
-  for train, place in copy @line.places {
+  for train, place in copy @situation.places {
     if @arrivals[train] == @now {
       for section in @dispatcher.locks.reservations[train].list() {
         if section == @network.places[place].siding() { continue }
@@ -150,7 +153,7 @@ fn Trial.run_a_second(edit self) {
     }
 
     if @requests[train] == @now {
-      @line.on_layover[train] = false
+      @situation.on_layover[train] = false
       @dispatcher.ask(@network, train, @now)
     }
   }
@@ -166,9 +169,9 @@ fn Trial.run_a_second(edit self) {
     @dispatcher.recall(@network, @now)
     excused = @dispatcher.bookings.filter(id => @is_last_resort(@network.line_of(id)))
     id = @dispatcher.grant(@network, Mask.new(), @now, edit @logbook) else break
-    expect excused.has(id) or not @is_forbidden(@line, id)
+    expect excused.has(id) or not @is_forbidden(@situation, id)
     route = @network.routes[id]
-    @line = @line.after(@network, route)
+    @situation = @situation.after(@network, route)
     @arrivals[route.train] = @now + 100 * @rng.between(1, 60)
     @requests[route.train] = @arrivals[route.train] + (@network.places[route.to].dwell() else 0)
   }
@@ -183,28 +186,29 @@ fn Trial.is_last_resort(self, line: Size = 0) -> Bool {
   planner = @dispatcher.planners[line]
   if not planner.layovers.is_overdue(@now) { return false }
   waited = @now - @dispatcher.queue.filter(asker => @network.lines[asker.train] == line)[0].since
-  expect planner.part.network.places.all(place => waited >= (place.dwell() else 0) + 30_000)
+  expect planner.subnetwork.network.places.all(place => waited >= (place.dwell() else 0) + 30_000)
   true
 }
 
 // The booked routes keep the line open, as far as any that's allowed to close it.
 fn Trial.expect_allowed(edit self, bookings: [RouteId]) {
-  var line = @seen_by(@line, bookings[0])
+  var situation = @seen_by(@situation, bookings[0])
   for id in bookings {
-    if not line.is_open(@network) and line.on_layover.has(true) { return }
-    expect not @is_forbidden(line, id)
-    line = line.after(@network, @network.routes[id])
+    if not situation.is_open(@network) and situation.on_layover.has(true) { return }
+    expect not @is_forbidden(situation, id)
+    situation = situation.after(@network, @network.routes[id])
   }
 }
 
 // A free route is only kept from a train if it's forbidden, or isn't safe from deadlock.
 fn Trial.expect_no_idle_wait(edit self) {
   for asker in copy @dispatcher.queue {
-    for id in copy @network.places[@line.places[asker.train]].routes {
+    for id in copy @network.places[@situation.places[asker.train]].routes {
       sections = @network.routes[id].course.request.sections
-      if @dispatcher.locks.reserved.has_any(sections) or @is_forbidden(@line, id) { continue }
+      if @dispatcher.locks.reserved.has_any(sections) or @is_forbidden(@situation, id) { continue }
       var planner = copy @dispatcher.planners[@network.line_of(id)]
-      expect planner.lookahead.admit(planner.part.network, planner.part.own_route(id)) is not none
+      expect planner.lookahead.admit(planner.subnetwork.network, planner.subnetwork.own_route(id))
+        is not none
     }
   }
 }

@@ -1,7 +1,6 @@
-// A whole plan, running. Each separate line is a railway of its own, which knows nothing of the
-// others, so it can't be held up by them.
+// A whole plan, running. Each of its railways knows nothing of the others, so they can't delay it.
 import ./layout { Accident }
-import ./parts
+import ./split
 import ./plan { Plan, TrainId }
 import ./railway { Railway }
 import ./track { SectionId }
@@ -34,9 +33,9 @@ pub fn Exhibition.new(plan: Plan, long_wait: Int, explained: Size) -> Exhibition
   claim if succeeds { result.is_sound() }
 
   var stands = List<Stand>()
-  for part in parts.separate(plan) {
-    railway = Railway.new(part.plan, long_wait, explained)
-    stands.push(Stand { railway, trains: part.trains, sections: part.sections })
+  for subplan in split.into_railways(plan) {
+    railway = Railway.new(subplan.plan, long_wait, explained)
+    stands.push(Stand { railway, trains: subplan.trains, sections: subplan.sections })
   }
 
   Exhibition { plan, long_wait, explained, stands }

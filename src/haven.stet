@@ -54,7 +54,7 @@ pub fn find(plan: Plan, network: Network, edit searcher: Searcher) -> Haven {
 // Taking turns is tried last, since it leaves the trains less free to overtake.
 fn look_for(plan: Plan, network: Network, edit searcher: Searcher) -> Haven {
   at_home(network, edit searcher) catch NoTour { train, outcome } {
-    line = plan.trains[train].line
+    line_number = plan.trains[train].line_number
     if outcome is :trapped(trap) {
       names = trap.map(place => plan.trains[network.places[place].train].name).join(", ")
       message = if network.omits_detours {
@@ -63,14 +63,14 @@ fn look_for(plan: Plan, network: Network, edit searcher: Searcher) -> Haven {
         "these trains would lock each other in, whichever went first: {names}"
       }
 
-      fail Mistake { line, message }
+      fail Mistake { line_number, message }
     }
 
     name = plan.trains[train].name
     found = elsewhere(network, edit searcher)
       else by_turns(network, Position.home(network), train, turns_from_home)
       else fail Mistake {
-        line,
+        line_number,
         message: "found no way for {name} to get round while the other trains keep running",
       }
 

@@ -10,7 +10,7 @@ import ./plans/samples
 
 const options = "--for 40m --show 40m --step 30s --long 20s --waits 1000 --limits 1000"
 
-fn random_line(edit rng: Rng, prefix: Str) -> Text {
+fn random_railway(edit rng: Rng, prefix: Str) -> Text {
   seed = u64(rng.below(1 << 40))
   var text = match rng.below(5) {
     0 => generators.random_crowded_oval(seed, train_count: 5, block_count: 8)
@@ -68,11 +68,12 @@ fn run_mixed(lines: [(Int, Text)], only: Int?) -> CommandResult {
   run_plan(text.join("\n"), options)
 }
 
-test "each separate line runs exactly as it would in a plan of its own" (seed: u64) with scenarios {
+test "each separate railway runs exactly as it would in a plan of its own" (seed: u64)
+    with scenarios {
   set_time_limit(120s)
   var rng = random.new(seed)
   prefixes = List.filled_by(rng.between(2, 3), n => "L{n}_")
-  plans = prefixes.map(prefix => random_line(edit rng, prefix))
+  plans = prefixes.map(prefix => random_railway(edit rng, prefix))
   lines = mixed(edit rng, plans)
   whole = run_mixed(lines, none)
   alone = List.filled_by(plans.size, n => run_mixed(lines, n))

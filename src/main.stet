@@ -57,14 +57,14 @@ fn run(edit show: Exhibition, options: Options) -> Text {
   show.run_until(end)
   show.check_live()
 
-  var parts: List<Text> = [report.summary(show)]
+  var paragraphs: List<Text> = [report.summary(show)]
   if options.limits > 0 and show.plan.track.has_limits() {
-    parts.push(report.speed_limits(show, options.limits))
+    paragraphs.push(report.speed_limits(show, options.limits))
   }
 
-  if not drawing.is_empty() { parts.push(drawing.text(show.plan.track)) }
-  if options.waits > 0 { parts.push(report.long_waits(show)) }
-  parts.join("\n")
+  if not drawing.is_empty() { paragraphs.push(drawing.text(show.plan.track)) }
+  if options.waits > 0 { paragraphs.push(report.long_waits(show)) }
+  paragraphs.join("\n")
 }
 
 fn report_error(exit_code: u8, message: Str) -> u8 {
@@ -75,7 +75,7 @@ fn main() -> u8 {
   options = cli.read<Options>("railway") catch e { return cli.report(e) }
   text = io.read_text(options.plan.path()) catch e { return report_error(2, "{e}") }
   var show = Exhibition.new(plan.parse(text), ticks_in(options.long), options.waits) catch e {
-    return report_error(1, "{options.plan.text()}:{e.line}: {e.message}")
+    return report_error(1, "{options.plan.text()}:{e.line_number}: {e.message}")
   }
 
   output = run(edit show, options) catch e { return report_error(3, e.message) }

@@ -4,7 +4,7 @@ import big { Nat }
 import graph
 import ./interlocking { Request }
 import ./pace { Pace }
-import ./parts
+import ./split
 import ./paths { Path, is_request_for, is_way }
 import ./plan { Action, Mistake, Plan, Train, TrainId }
 import ./track { End, Mask, Passage, SectionId, Stretch, Track, clearance }
@@ -168,7 +168,7 @@ pub fn Network.new(plan: Plan, spare_detours: Size = 0) -> Network {
   var network = Network {
     plan: proof_only(plan),
     section_count,
-    lines: parts.lines_of(plan),
+    lines: split.lines_of(plan),
     spare_detours,
   }
 
@@ -180,7 +180,7 @@ pub fn Network.new(plan: Plan, spare_detours: Size = 0) -> Network {
     if network.homes.find_where(other => network.places[other].siding() == siding) is some(other) {
       name = plan.track.sections[siding].name
       fail Mistake {
-        line: train.calls[0].line,
+        line_number: train.calls[0].line_number,
         message: "{plan.trains[other].name} already starts in {name}",
       }
     }
@@ -290,7 +290,7 @@ fn check_sidings(track: Track, train: Train) {
     for id in call.sidings {
       if track.sections[id].can_hold(train.length) { continue }
       message = "{track.sections[id].name} is too short for {train.name}, with 2cm at each end"
-      fail Mistake { line: call.line, message }
+      fail Mistake { line_number: call.line_number, message }
     }
   }
 }
@@ -313,7 +313,7 @@ fn home_of(track: Track, train: Train) -> Stage {
   Stage {
     departure: departure else {
       message = "{train.name} can't leave {section.name} toward {train.toward else "either end"}"
-      fail Mistake { line: train.line, message }
+      fail Mistake { line_number: train.line_number, message }
     },
     action: call.action,
     next_call: 1 % train.calls.size,
@@ -381,7 +381,7 @@ fn Survey.new(
   if distances[0] is none {
     name = track.sections[home.departure.section].name
     message = "{train.name} can't get back to {name} facing the way that it started"
-    fail Mistake { line: train.calls[0].line, message }
+    fail Mistake { line_number: train.calls[0].line_number, message }
   }
 
   // A train never runs into a dead end.
@@ -576,12 +576,12 @@ fn Survey.reached(self) -> List<Bool> {
 }
 
 fn Survey.check_calls(self, track: Track, train: Train, sidings_needed: Needed) {
-  (line, siding) = @missed_call(train, sidings_needed) else return
+  (line_number, siding) = @missed_call(train, sidings_needed) else return
   message = "{train.name} has no way to make this call at {track.sections[siding].name}"
-  fail Mistake { line, message }
+  fail Mistake { line_number, message }
 }
 
-// Returns the line of the first call whose sidings the train can't get to, and one of those.
+// Returns the line number of the first call whose sidings the train can't get to, and one of those.
 fn Survey.missed_call(self, train: Train, sidings_needed: Needed) -> (Int, SectionId)? {
   is_reached = @reached()
   var made = Set<(Int, SectionId)>()
@@ -599,7 +599,7 @@ fn Survey.missed_call(self, train: Train, sidings_needed: Needed) -> (Int, Secti
       continue
     }
 
-    return (call.line, missed[0])
+    return (call.line_number, missed[0])
   }
 
   none

@@ -54,12 +54,12 @@ test "a train doesn't get a shorter one's course if it would meet its own tail" 
   oval = "siding home 2m a b\ntrack curve 1m b a\n"
   expect routes_of("{oval}train t 100cm {samples.motor}\nvia home", 0) == ["home>home"]
   too_long = plan.parse("{oval}train t 101cm {samples.motor}\nvia home")
-  expect Network.new(too_long) fails Mistake { line: 4, .. }
+  expect Network.new(too_long) fails Mistake { line_number: 4, .. }
 }
 
 fn mistake_with(before: Str, after: Str) -> Text {
   _ = Network.new(plan.parse(circle.replace(before, after))) catch e {
-    return "{e.line}: {e.message}"
+    return "{e.line_number}: {e.message}"
   }
 
   "none"

@@ -10,10 +10,10 @@ pub type TrainId = Size
 pub type Action = pass | stop(dwell: Delay) | stop_and_reverse(dwell: Delay)
 
 // One line of an itinerary. The train may use any one of the sidings.
-pub data Call { line: Int, sidings: List<SectionId>, action: Action }
+pub data Call { line_number: Int, sidings: List<SectionId>, action: Action }
 
 pub data Train {
-  line: Int,
+  line_number: Int,
   name: Text,
   length: Length,
   motor: Motor,
@@ -33,25 +33,25 @@ pub fn Plan.without_limits(self) -> Plan {
 }
 
 // Why a plan can't be run.
-pub data Mistake { line: Int, message: Text }
+pub data Mistake { line_number: Int, message: Text }
 
 const buffer_stop = "-"
 
 // The plan so far.
 type Reader {
-  line: Int = 0,
+  line_number: Int = 0,
   sections: List<Section> = [],
   section_ids: Map<Text, SectionId> = Map(),
   joints: Map<Text, Joint> = Map(),
   trains: List<Train> = [],
 }
 
-type Joint = loose(End, line: Int) | joined
+type Joint = loose(End, line_number: Int) | joined
 
 pub fn parse(text: Str) -> Plan {
   var reader = Reader {}
   for line in text.trim_prefix("\u{feff}").lines() {
-    reader.line += 1
+    reader.line_number += 1
     reader.read_line(line.cut('#').0.words().list())
   }
 
@@ -128,7 +128,7 @@ fn Reader.add_section(
 
 fn Reader.join(edit self, joint: Str, end: End) {
   match @joints.get(joint) {
-    none => @joints[joint] = :loose(end, @line)
+    none => @joints[joint] = :loose(end, @line_number)
     some(:joined) => fail @mistake("joint {joint} already joins two ends")
     some(:loose(other, _)) => {
       if other.section == end.section { fail @mistake("joint {joint} joins a section to itself") }
@@ -145,7 +145,7 @@ fn Reader.add_train(edit self, name: Str, length: Str, motor: Motor, toward: Str
     fail @mistake("there's already a train called {name}")
   }
 
-  @trains.push(Train { line: @line, name, length: @length(length), motor, toward })
+  @trains.push(Train { line_number: @line_number, name, length: @length(length), motor, toward })
 }
 
 fn Reader.add_call(edit self, names: Str, action: Action) {
@@ -153,7 +153,7 @@ fn Reader.add_call(edit self, names: Str, action: Action) {
   var sidings = List<SectionId>()
   for name in names.split(',') { sidings.push_unique(@siding_id(name)) }
 
-  @trains[@trains.size - 1].calls.push(Call { line: @line, sidings, action })
+  @trains[@trains.size - 1].calls.push(Call { line_number: @line_number, sidings, action })
 }
 
 fn Reader.add_limit(edit self, sections: Str, speed: Str, is_branch_only: Bool, trains: Str?) {
@@ -197,19 +197,22 @@ fn Reader.train_id(self, name: Str) -> TrainId {
 
 fn Reader.finish(self) -> Plan {
   for name, joint in @joints {
-    if joint is :loose(_, line) {
-      fail Mistake { line, message: "nothing else meets joint {name}; write - for a buffer stop" }
+    if joint is :loose(_, line_number) {
+      fail Mistake {
+        line_number,
+        message: "nothing else meets joint {name}; write - for a buffer stop",
+      }
     }
   }
 
   for train in @trains {
     if train.calls.is_empty() {
-      fail Mistake { line: train.line, message: "{train.name} has no itinerary" }
+      fail Mistake { line_number: train.line_number, message: "{train.name} has no itinerary" }
     }
   }
 
   if @trains.is_empty() {
-    fail Mistake { line: max(@line, 1), message: "the plan has no trains" }
+    fail Mistake { line_number: max(@line_number, 1), message: "the plan has no trains" }
   }
 
   Plan { track: Track { sections: @sections }, trains: @trains }
@@ -252,4 +255,6 @@ fn Reader.bad_quantity(self, word: Str, measure: Measure) -> Mistake {
   @mistake("expected {measure.expected}, not {word}")
 }
 
-fn Reader.mistake(self, take message: Text) -> Mistake { Mistake { line: @line, message } }
+fn Reader.mistake(self, take message: Text) -> Mistake {
+  Mistake { line_number: @line_number, message }
+}

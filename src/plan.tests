@@ -31,13 +31,13 @@ test "a train has its motor and its itinerary" {
   train = parse(sample).trains[0]
   expect train.motor == Motor { top_speed: 4_000, acceleration: 5, braking: 8 }
   expect train.calls == [
-    Call { line: 9, sidings: [0, 1], action: :stop_and_reverse(3_000) },
-    Call { line: 10, sidings: [4], action: :pass },
+    Call { line_number: 9, sidings: [0, 1], action: :stop_and_reverse(3_000) },
+    Call { line_number: 10, sidings: [4], action: :pass },
   ]
 }
 
 fn mistake_in(text: Str) -> Text {
-  _ = parse(text) catch e { return "{e.line}: {e.message}" }
+  _ = parse(text) catch e { return "{e.line_number}: {e.message}" }
   "none"
 }
 

@@ -19,13 +19,13 @@ pub type QuickSearch {
   board: Board,
   memo: Memo,
   everyone: Trains,
-  // Trains that never stand in each other's way, such as a tramway's and a main line's, are in
-  // different parts. A part's natural moves are the same wherever the others are.
-  parts: List<Trains>,
-  way_out: List<Way> = [],  // The last that `find_way_out` found, whole or for each part.
+  // Trains that never stand in each other's way are in different clusters, as are two shuttles that
+  // share a junction but no siding. A cluster's natural moves are the same wherever the others are.
+  clusters: List<Trains>,
+  way_out: List<Way> = [],  // The last that `find_way_out` found, whole or for each cluster.
   next_way_out: List<Way> = [],
-  // Where the way out is from, if it's for each part and nothing has been learned since.
-  parts_start: List<PlaceId> = [],
+  // Where the way out is from, if it's for each cluster and nothing has been learned since.
+  clusters_start: List<PlaceId> = [],
   // These are for the search that's going on.
   moves: List<u16> = [],
   landmarks: List<Landmark> = [],  // Those since the last step that wasn't natural.
@@ -38,12 +38,12 @@ pub fn QuickSearch.new(network: Network) -> QuickSearch {
     board: Board.new(network),
     memo: Memo.new(),
     everyone: u32((1 << network.homes.size) - 1),
-    parts: find_parts(network),
+    clusters: find_clusters(network),
   }
 }
 
-fn find_parts(network: Network) -> List<Trains> {
-  var users = List.filled(network.section_count, Trains(0)), parts = List<Trains>()
+fn find_clusters(network: Network) -> List<Trains> {
+  var users = List.filled(network.section_count, Trains(0)), clusters = List<Trains>()
   for place in network.places { users[place.siding()] |= only(place.train) }
   for route in network.routes {
     for siding in route.course.sidings {
@@ -54,15 +54,15 @@ fn find_parts(network: Network) -> List<Trains> {
   for trains in users {
     if trains == 0 { continue }
     var joined = trains
-    for part in parts {
-      if part & trains != 0 { joined |= part }
+    for cluster in clusters {
+      if cluster & trains != 0 { joined |= cluster }
     }
 
-    parts.retain(part => part & trains == 0)
-    parts.push(joined)
+    clusters.retain(cluster => cluster & trains == 0)
+    clusters.push(joined)
   }
 
-  parts
+  clusters
 }
 
 pub fn QuickSearch.aim(edit self, network: Network, target: Target) {
@@ -72,7 +72,7 @@ pub fn QuickSearch.aim(edit self, network: Network, target: Target) {
 
 inline fn QuickSearch.forget(edit self) {
   @memo.forget()
-  @parts_start.clear()
+  @clusters_start.clear()
 }
 
 pub fn QuickSearch.has_traps(self) -> Bool { @board.has_traps() }
@@ -108,18 +108,18 @@ pub fn QuickSearch.find(edit self, places: [PlaceId], mover: TrainId?, max_steps
     :trapped(members) => :trapped(trap_of(members, places))
     :no_way => :no_way
     :out_of_steps => :out_of_steps
-    :unnatural => panic("only a part's search gives up")
+    :unnatural => panic("only a cluster's search gives up")
   }
 }
 
 // Searches with no mover, and keeps the moves for `way_out`.
 pub fn QuickSearch.find_way_out(edit self, places: [PlaceId], max_steps: Int) -> Refusal? {
   if @memo.is_full() { @forget() }
-  if @parts.size > 1 and @count_moves_by_parts(places, max_steps) is some(count) {
+  if @clusters.size > 1 and @count_moves_by_clusters(places, max_steps) is some(count) {
     if count >= max_steps { return :no_way_out }
     swap(edit @way_out, edit @next_way_out)
-    @parts_start.clear()
-    @parts_start.extend(places)
+    @clusters_start.clear()
+    @clusters_start.extend(places)
     return none
   }
 
@@ -127,25 +127,29 @@ pub fn QuickSearch.find_way_out(edit self, places: [PlaceId], max_steps: Int) ->
     :found(way) => {
       @way_out.clear()
       @way_out.push(way)
-      @parts_start.clear()
+      @clusters_start.clear()
       none
     }
     :trapped(members) => :trap(trap_of(members, places))
     :no_way | :out_of_steps => :no_way_out
-    :unnatural => panic("only a part's search gives up")
+    :unnatural => panic("only a cluster's search gives up")
   }
 }
 
-// Returns how many moves the parts need between them, or none unless all of those are natural.
-inline fn QuickSearch.count_moves_by_parts(edit self, places: [PlaceId], max_steps: Int) -> Int? {
+// Returns how many moves the clusters need between them, or none unless all of those are natural.
+inline fn QuickSearch.count_moves_by_clusters(
+  edit self,
+  places: [PlaceId],
+  max_steps: Int,
+) -> Int? {
   var count = 0, moved = @everyone
-  for train, place in @parts_start { moved ^= u32(places[train] == place) << train }
+  for train, place in @clusters_start { moved ^= u32(places[train] == place) << train }
   @next_way_out.clear()
-  for n in 0..@parts.size {
-    ending: Ending = if @parts[n] & moved == 0 {
+  for n in 0..@clusters.size {
+    ending: Ending = if @clusters[n] & moved == 0 {
       :found(@way_out[n])
     } else {
-      @search(@parts[n], places, none, max_steps)
+      @search(@clusters[n], places, none, max_steps)
     }
 
     match ending {
@@ -161,18 +165,19 @@ inline fn QuickSearch.count_moves_by_parts(edit self, places: [PlaceId], max_ste
   count
 }
 
-// Lists the way out from these places. Each move is from the part that the leader is in.
+// Lists the way out from these places. Each move is from the cluster that the leader is in.
 pub fn QuickSearch.way_out(edit self, places: [PlaceId]) -> List<RouteId> {
   var ways = @way_out.map(way => @memo.moves_of(way).reversed()), moves = List<RouteId>()
   @board.set_out(@everyone, places)
   while @board.leader() is some(leader) {
-    part = if ways.size == 1 {
+    cluster = if ways.size == 1 {
       0
     } else {
-      @parts.find_where(trains => trains & only(leader) != 0) else panic("each train is in a part")
+      @clusters.find_where(trains => trains & only(leader) != 0)
+        else panic("each train is in a cluster")
     }
 
-    id = ways[part].pop() else panic("a way out ends at the target")
+    id = ways[cluster].pop() else panic("a way out ends at the target")
     @board.play(id)
     moves.push(id)
   }
@@ -180,7 +185,7 @@ pub fn QuickSearch.way_out(edit self, places: [PlaceId]) -> List<RouteId> {
   moves
 }
 
-// A search of just one part gives up at its first step that isn't natural.
+// A search of just one cluster gives up at its first step that isn't natural.
 simd fn QuickSearch.search(
   edit self,
   trains: Trains,
@@ -210,8 +215,9 @@ simd fn QuickSearch.search(
   @landmarks.push(start)
   if trains != @everyone { return @coast(max_steps) else @give_up(max_steps) }
 
-  // A railway with several parts only gets a whole search when natural moves haven't been enough.
-  if @parts.size == 1 and @coast(max_steps) is some(ending) { return ending }
+  // A railway with several clusters only gets a whole search when natural moves haven't been
+  // enough.
+  if @clusters.size == 1 and @coast(max_steps) is some(ending) { return ending }
   @memo.tidy(edit @way_out)
   @retrace()
   ending = @grope(none, max_steps)
@@ -219,8 +225,8 @@ simd fn QuickSearch.search(
   ending
 }
 
-// Trains that chase each other will do so again. For a part, a fruitless landmark is only a reason
-// to give up early. The later ones are left out, since they may be near the target.
+// Trains that chase each other will do so again. For a cluster, a fruitless landmark is only a
+// reason to give up early. The later ones are left out, since they may be near the target.
 fn QuickSearch.give_up(edit self, max_steps: Int) -> Ending {
   @memo.tidy(edit @way_out)
   for landmark in @landmarks[..@landmarks.size / 2] { @memo.add_fruitless(landmark, max_steps) }

@@ -1,5 +1,5 @@
 import random { Rng }
-import ./plain/layovers { Line }
+import ./plain/layovers { Situation }
 import ./plan
 import ./plans/generators
 import ./plans/samples
@@ -49,7 +49,7 @@ fn compare(seed: u64, is_small: Bool, max_steps: Int) {
   for _ in 0..3 {
     var position = copy parked_at
     wander(network, edit position, remainder.running, edit rng)
-    is_open = Line { places: position.places, on_layover }.is_open(network)
+    is_open = Situation { places: position.places, on_layover }.is_open(network)
     match remainder.judge(position) {
       :open => expect is_open
       :closed => expect not is_open
@@ -57,7 +57,8 @@ fn compare(seed: u64, is_small: Bool, max_steps: Int) {
     }
   }
 
-  is_always_closed = Line { places: start.places, on_layover }.is_always_closed_by(network, route)
+  is_always_closed =
+    Situation { places: start.places, on_layover }.is_always_closed_by(network, route)
   answer = remainder.is_always_closed_by(network, id, start)
   expect answer == is_always_closed or not (is_small or answer)
 }

@@ -20,5 +20,5 @@ expect_report '1875054385 5866' "$here/../examples/exhibition.plan"
 expect_report '1900264105 34523' circle.plan
 expect_report '458627364 25691' single_line.plan
 
-# Its two tracks are separate lines, so this report is of each as that program ran it alone.
+# Its two tracks are separate railways, so this report is of each as that program ran it alone.
 expect_report '961458739 18166' oval.plan

@@ -77,7 +77,7 @@ test "two crowded circles in one plan each run as they do alone" with scenarios 
   expect_report(doubled(samples.busy_circle), "--show 0s --waits 0", expected)
 }
 
-test "separate lines share one report, in the plan's order" with scenarios {
+test "separate railways share one report, in the plan's order" with scenarios {
   text = """
     siding quay_1   150cm  -  q1
     siding market    60cm  -  x1
@@ -134,7 +134,7 @@ test "separate lines share one report, in the plan's order" with scenarios {
   expect_report(text, "--for 2h --show 160s --step 2s --long 20s --waits 3", expected)
 }
 
-test "a plan is refused with the message of the line that can't run" with scenarios {
+test "a plan is refused with the message of the railway that can't run" with scenarios {
   head_on = """
     siding west 1m - y1
     track single 3m y1 y2
@@ -152,12 +152,12 @@ test "a plan is refused with the message of the line that can't run" with scenar
   )
 }
 
-test "an itinerary that names two separate lines is a mistake" with scenarios {
+test "an itinerary that names two separate railways is a mistake" with scenarios {
   text = "{alterations.renamed(samples.shuttle, "x")}{samples.shuttle.replace("stop east", "stop xeast")}"
   expect_mistake(text, "12: tram has no way to make this call at xeast")
 }
 
-test "a line with no trains has empty rows in the diagram" with scenarios {
+test "a railway with no trains has empty rows in the diagram" with scenarios {
   text = "siding spare 1m - -\n{samples.shuttle}"
   expect run_plan(text, "--for 9s").stdout.contains("spare  |   |\n west  |aA |\n")
 }

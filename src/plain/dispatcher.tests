@@ -15,7 +15,7 @@ const review_interval = 5 * ticks_per_second
 type Asker { train: TrainId, since: Int }
 
 // dispatcher.tests compares the answers of the layovers with the rules.
-type Line { part: Subnetwork, lookahead: Lookahead, layovers: Layovers }
+type Line { subnetwork: Subnetwork, lookahead: Lookahead, layovers: Layovers }
 
 pub type Dispatcher {
   pub readonly locks: Interlocking,
@@ -39,11 +39,11 @@ pub fn Dispatcher.new(plan: Plan, network: Network) -> Dispatcher {
   Dispatcher {
     locks,
     lines: List.filled_by(network.line_count(), n => {
-      (part, own_plan) = subnetwork.of_line(plan, network, n)
+      (subnetwork, own_plan) = Subnetwork.of_line(plan, network, n)
       Line {
-        part,
-        lookahead: Lookahead.new(own_plan, part.network),
-        layovers: Layovers.new(part.network),
+        subnetwork,
+        lookahead: Lookahead.new(own_plan, subnetwork.network),
+        layovers: Layovers.new(subnetwork.network),
       }
     }),
     places: network.homes,
@@ -54,7 +54,7 @@ pub fn Dispatcher.new(plan: Plan, network: Network) -> Dispatcher {
 pub fn Dispatcher.ask(edit self, train: TrainId, now: Int) {
   @queue.push(Asker { train, since: now })
   for edit line in @lines {
-    if line.part.trains.find(train) is some(own) { line.layovers.note_asking(own, now) }
+    if line.subnetwork.trains.find(train) is some(own) { line.layovers.note_asking(own, now) }
   }
 
   @has_news = true
@@ -83,16 +83,17 @@ fn Dispatcher.recall(edit self, network: Network, n: Size, now: Int) {
   edit line = @lines[n]
   line.layovers.note_recall()
   @has_news = true
-  booked = line.part.own_routes(@bookings)
-  if line.layovers.is_overdue(now) or not line.layovers.forbids(line.part.network, booked, now) {
+  booked = line.subnetwork.own_routes(@bookings)
+  if line.layovers.is_overdue(now)
+      or not line.layovers.forbids(line.subnetwork.network, booked, now) {
     return
   }
 
   if askers.first() is some(first) {
-    line.layovers.note_put_off(line.part.own_train(first.train), now)
+    line.layovers.note_put_off(line.subnetwork.own_train(first.train), now)
   }
 
-  line.lookahead.take_back(line.part.network, booked)
+  line.lookahead.take_back(line.subnetwork.network, booked)
   @bookings.retain(id => network.line_of(id) != n)
   @book(network, askers, now)
 }
@@ -112,8 +113,8 @@ fn Dispatcher.serve_queue(edit self, network: Network, occupied: Mask, now: Int)
 
     edit line = @lines[network.lines[train]]
     line.layovers.note_given(
-      line.part.network,
-      line.part.network.routes[line.part.own_route(id)],
+      line.subnetwork.network,
+      line.subnetwork.network.routes[line.subnetwork.own_route(id)],
       now,
     )
     @places[train] = route.to
@@ -171,20 +172,25 @@ fn Dispatcher.conflict(self, network: Network, id: RouteId, earlier: [RouteId]) 
 }
 
 fn Line.admit(edit self, whole_id: RouteId, bookings: [RouteId], now: Int) -> Cause? {
-  network = @part.network
-  id = @part.own_route(whole_id)
+  network = @subnetwork.network
+  id = @subnetwork.own_route(whole_id)
   route = network.routes[id]
   held_back: Cause =
-    :layover(@layovers.trains_after(network, route).map(train => @part.trains[train]))
+    :layover(@layovers.trains_after(network, route).map(train => @subnetwork.trains[train]))
   if @layovers.has_held_back(id) { return held_back }
   match @lookahead.admit(network, id) {
     some(:trap(places)) => {
       trains = places.map(place => network.places[place].train)
-      :deadlock(trains.filter(train => train != route.train).map(train => @part.trains[train]))
+      :deadlock(
+        trains.filter(train => train != route.train).map(train => @subnetwork.trains[train])
+      )
     }
     some(:no_way_out) => :no_way_out
     none => {
-      if not @layovers.holds_back(network, id, @part.own_routes(bookings), now) { return none }
+      if not @layovers.holds_back(network, id, @subnetwork.own_routes(bookings), now) {
+        return none
+      }
+
       @lookahead.take_back(network, [id])
       held_back
     }
@@ -207,17 +213,17 @@ fn Dispatcher.book(edit self, network: Network, askers: [Asker], now: Int) {
     waited = now - asker.since
     if waited < patience { return }
     n = network.lines[asker.train]
-    part = copy @lines[n].part
-    train = part.own_train(asker.train)
-    first = part.own_train(@askers_on(network, n)[0].train)
-    usual = @lines[n].lookahead.clearing_for(part.network, train)
+    subnetwork = copy @lines[n].subnetwork
+    train = subnetwork.own_train(asker.train)
+    first = subnetwork.own_train(@askers_on(network, n)[0].train)
+    usual = @lines[n].lookahead.clearing_for(subnetwork.network, train)
     var clearing = copy usual
     if not @may_book(network, n, usual.moves, waited, now) {
-      if @lines[n].layovers.way_past(part.network, train, now) is some(way)
-          and @lines[n].lookahead.clearing_along(part.network, train, way) is some(past)
+      if @lines[n].layovers.way_past(subnetwork.network, train, now) is some(way)
+          and @lines[n].lookahead.clearing_along(subnetwork.network, train, way) is some(past)
           and @may_book(network, n, past.moves, waited, now) {
         clearing = past
-      } else if @longest_stop(network, part.whole_routes(usual.moves)) > waited {
+      } else if @longest_stop(network, subnetwork.whole_routes(usual.moves)) > waited {
         continue
       } else if train != first or not @lines[n].layovers.is_overdue(now) {
         @lines[n].layovers.note_put_off(first, now)
@@ -226,8 +232,8 @@ fn Dispatcher.book(edit self, network: Network, askers: [Asker], now: Int) {
     }
 
     @lines[n].layovers.note_booking()
-    @lines[n].lookahead.admit_all(part.network, clearing)
-    @bookings.extend(part.whole_routes(clearing.moves))
+    @lines[n].lookahead.admit_all(subnetwork.network, clearing)
+    @bookings.extend(subnetwork.whole_routes(clearing.moves))
     @has_news = true
     return
   }
@@ -241,9 +247,9 @@ fn Dispatcher.may_book(
   waited: Int,
   now: Int,
 ) -> Bool {
-  if @longest_stop(network, @lines[n].part.whole_routes(moves)) > waited { return false }
+  if @longest_stop(network, @lines[n].subnetwork.whole_routes(moves)) > waited { return false }
   edit line = @lines[n]
-  not line.layovers.forbids(line.part.network, moves, now)
+  not line.layovers.forbids(line.subnetwork.network, moves, now)
 }
 
 // Returns the longest stop that a train may have to make before it wants one of these routes.

@@ -43,7 +43,7 @@ pub fn find(plan: Plan, network: Network, edit traps: Traps) -> Haven {
 
 fn look_for(plan: Plan, network: Network, edit traps: Traps) -> Haven {
   at_home(network, edit traps) catch NoTour { train, outcome } {
-    line = plan.trains[train].line
+    line_number = plan.trains[train].line_number
     if outcome is :trapped(trap) {
       names = trap.map(place => plan.trains[network.places[place].train].name).join(", ")
       message = if network.omits_detours {
@@ -52,14 +52,14 @@ fn look_for(plan: Plan, network: Network, edit traps: Traps) -> Haven {
         "these trains would lock each other in, whichever went first: {names}"
       }
 
-      fail Mistake { line, message }
+      fail Mistake { line_number, message }
     }
 
     name = plan.trains[train].name
     elsewhere(network, edit traps)
       else by_turns(network, Position.home(network), train, 200_000)
       else fail Mistake {
-        line,
+        line_number,
         message: "found no way for {name} to get round while the other trains keep running",
       }
   }

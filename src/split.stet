@@ -1,13 +1,16 @@
-// Takes a plan apart into lines, each of which has a plan of its own.
+// Splits a plan into railways, and a railway into lines.
+//
+// A *line* is all the track that's joined by its rails, so two lines can only meet at a crossing. A
+// *railway* is all the lines that are linked by crossings, so two railways share no section.
 import graph { UnionFind }
 import ./plan { Plan, TrainId }
 import ./track { SectionId, Track }
 
 // Some of a plan's trains and sections, in the same order. The lists have their ids in the whole.
-pub data Part { plan: Plan, trains: List<TrainId>, sections: List<SectionId> }
+pub data Subplan { plan: Plan, trains: List<TrainId>, sections: List<SectionId> }
 
-// Returns the lines that no section joins, not even a crossing. Those with no trains are left out.
-pub fn separate(plan: Plan) -> List<Part> {
+// Returns a plan for each railway. Those with no trains are left out.
+pub fn into_railways(plan: Plan) -> List<Subplan> {
   var joined = UnionFind.new()
   for id, section in plan.track.sections {
     for neighbor in section.neighbors {
@@ -15,21 +18,22 @@ pub fn separate(plan: Plan) -> List<Part> {
     }
   }
 
-  // An itinerary that names two lines keeps them together, so that it's refused in the usual way.
+  // An itinerary that names two railways keeps them together, so that it's refused in the usual
+  // way.
   for train in plan.trains {
     for call in train.calls {
       for siding in call.sidings { _ = joined.union(train.start(), siding) }
     }
   }
 
-  lines = joined.labels(plan.track.sections.size)
-  sections = ids_below(lines.size).group_by(id => lines[id])
+  labels = joined.labels(plan.track.sections.size)
+  sections = ids_below(labels.size).group_by(id => labels[id])
   ids_below(plan.trains.size)
-    .group_by(id => lines[plan.trains[id].start()])
-    .map((line, trains) => part_of(plan, trains, sections[line]))
+    .group_by(id => labels[plan.trains[id].start()])
+    .map((label, trains) => subplan_of(plan, trains, sections[label]))
 }
 
-// Numbers each train's line, from 0. Lines that only meet at crossings are different ones.
+// Numbers each train's line, from 0.
 pub fn lines_of(plan: Plan) -> List<Size> {
   var joined = UnionFind.new(), numbers = Map<Int, Size>()
   for id, section in plan.track.sections {
@@ -54,20 +58,20 @@ fn rails_at(track: Track, section: SectionId, end: Size) -> Int {
 
 // Returns the plan with all of its track, but only these trains.
 pub fn with_trains(plan: Plan, trains: [TrainId]) -> Plan {
-  part_of(plan, trains, ids_below(plan.track.sections.size)).plan
+  subplan_of(plan, trains, ids_below(plan.track.sections.size)).plan
 }
 
 pub fn ids_below(count: Size) -> List<Size> { List.filled_by(count, id => id) }
 
 // The ids have to be in order, and nothing may lead from these trains or sections to another
 // section.
-fn part_of(plan: Plan, trains: [TrainId], sections: [SectionId]) -> Part {
-  var part = Plan {
+fn subplan_of(plan: Plan, trains: [TrainId], sections: [SectionId]) -> Subplan {
+  var kept = Plan {
     track: Track { sections: sections.map(id => plan.track.sections[id]) },
     trains: trains.map(id => plan.trains[id]),
   }
 
-  for edit section in part.track.sections {
+  for edit section in kept.track.sections {
     for edit neighbor in section.neighbors {
       if edit neighbor is some(end) { end.section = new_section_id(sections, end.section) }
     }
@@ -77,17 +81,17 @@ fn part_of(plan: Plan, trains: [TrainId], sections: [SectionId]) -> Part {
     }
   }
 
-  for edit train in part.trains {
+  for edit train in kept.trains {
     for edit call in train.calls {
       call.sidings = call.sidings.map(id => new_section_id(sections, id))
     }
   }
 
-  Part { plan: part, trains, sections }
+  Subplan { plan: kept, trains, sections }
 }
 
 fn new_section_id(sections: [SectionId], id: SectionId) -> SectionId {
-  new_id(sections, id) else panic("a part has all the sections that it leads to")
+  new_id(sections, id) else panic("a subplan has all the sections that it leads to")
 }
 
 // Returns where an id is among those that are kept, which have to be in order.
