@@ -13,7 +13,7 @@ const siding_limit = 1_024
 type SidingId = u16 where it < siding_limit
 
 // What a search needs to know of a place.
-type Stand {
+type Square {
   // The train with the highest rank leads. The low bits are its lane, and the rest are 0 at the
   // target.
   rank: i32 = 0,
@@ -25,12 +25,12 @@ type Stand {
   tag: Tag = 0,
 }
 
-inline fn Stand.train(self) -> Lane { Int(@rank) & (lane_count - 1) }
+inline fn Square.train(self) -> Lane { Int(@rank) & (lane_count - 1) }
 
 // What a search needs to know of a route.
 type Move {
   key_change: u64,
-  to: Stand,
+  to: Square,
   sidings: [SidingId; 2],  // The first two that it needs.
   from: u16,
   needs_more: Bool,
@@ -44,14 +44,14 @@ type Siding { occupant: Trains = 0, disturbs: Trains = 0 }
 pub type Choice = natural(RouteId) | unnatural(RouteId) | stuck | all_tried
 
 pub type Board {
-  stands: List<Stand> = [],
+  squares: List<Square> = [],
   moves: List<Move> = [],
   more_sidings: Map<RouteId, List<SidingId>> = Map(),
   shelves: Shelves,
   pub seen: KeySet = KeySet.new(),  // The positions that a move mustn't lead to.
   // The position.
   pub readonly trains: Trains = 0,  // Those that are on the board.
-  at: [Stand; lane_count] = [Stand {}; lane_count],
+  at: [Square; lane_count] = [Square {}; lane_count],
   ranks: [i32; lane_count] = [0; lane_count],
   pub readonly tags: Tags = [lanes.nowhere; lane_count],
   pub readonly key: u64 = 0,
@@ -95,10 +95,10 @@ pub fn Board.new(network: Network) -> Board { Board { shelves: Shelves.new(netwo
 pub fn Board.aim(edit self, network: Network, target: Target) {
   siding_ids = number_sidings(network)
   ranks = rank_places(network, target)
-  @stands = List.filled_by(network.places.size, id => {
+  @squares = List.filled_by(network.places.size, id => {
     place = network.places[id]
     best = place.routes.first() else 0  // A train that's parked has no routes.
-    Stand {
+    Square {
       rank: i32(ranks[id] * lane_count + place.train),
       first_move: u16(best),
       end_move: u16(best + place.routes.size),
@@ -119,7 +119,7 @@ pub fn Board.aim(edit self, network: Network, target: Target) {
     overshoots = target.distances[route.to] > target.distances[route.from]
     @moves.push(Move {
       key_change: hash(route.from) ^ hash(route.to),
-      to: @stands[route.to],
+      to: @squares[route.to],
       sidings: [sidings.get(0) else 0, sidings.get(1) else 0],
       from: u16(route.from),
       needs_more: sidings.size > 2,
@@ -149,12 +149,12 @@ pub inline fn Board.set_out(edit self, trains: Trains, places: [PlaceId]) {
   @key = 0
   @jammed = 0
   for_each(trains, train => {
-    stand = @stands[places[train]]
-    @at[train] = stand
-    @ranks[train] = stand.rank
-    @tags[train] = stand.tag
-    @key ^= hash(stand.place)
-    @sidings[stand.siding].occupant = only(train)
+    square = @squares[places[train]]
+    @at[train] = square
+    @ranks[train] = square.rank
+    @tags[train] = square.tag
+    @key ^= hash(square.place)
+    @sidings[square.siding].occupant = only(train)
   })
 }
 
@@ -176,11 +176,11 @@ pub inline fn Board.play(edit self, id: RouteId) {
 
 pub inline fn Board.undo(edit self, id: RouteId) {
   @key ^= @moves[id].key_change
-  @move_train(copy @stands[@moves[id].from])
+  @move_train(copy @squares[@moves[id].from])
 }
 
 // The rows are written whole, since a vector is slow to load just after one of its lanes is stored.
-inline fn Board.move_train(edit self, to: Stand) {
+inline fn Board.move_train(edit self, to: Square) {
   train = to.train()
   @moved |= only(train)
   @jammed &= ~(@sidings[to.siding].disturbs | only(train))

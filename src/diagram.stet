@@ -1,6 +1,6 @@
 // The movement diagram, which has a row for each section and a column for each moment.
 import unicode
-import ./exhibition { Exhibition, Stand }
+import ./exhibition { Exhibition, Exhibit }
 import ./report { letter_of }
 import ./track { SectionId, Track }
 import ./units { clock_text }
@@ -14,15 +14,15 @@ pub data Window { start: Int, span: Int, step: Int } where start >= 0, span >= 0
 pub type Diagram { window: Window, column_count: Size = 0, rows: List<Text> }
 
 // Runs the trains through the window, or as much of it as comes before `end`.
-pub fn record(edit show: Exhibition, window: Window, end: Int) -> Diagram {
-  proved require show.is_sound()
-  claim if succeeds { show.is_sound() }
+pub fn record(edit exhibition: Exhibition, window: Window, end: Int) -> Diagram {
+  proved require exhibition.is_sound()
+  claim if succeeds { exhibition.is_sound() }
 
-  var diagram = Diagram { window, rows: List.filled(show.plan.track.sections.size, "") }
+  var diagram = Diagram { window, rows: List.filled(exhibition.plan.track.sections.size, "") }
   for moment in window.start..min(window.start + window.span, end) by window.step {
-    show.run_until(moment)
-    for stand in show.stands {
-      for section, row in stand.sections { diagram.rows[row].push(symbol(stand, section)) }
+    exhibition.run_until(moment)
+    for exhibit in exhibition.exhibits {
+      for section, row in exhibit.sections { diagram.rows[row].push(symbol(exhibit, section)) }
     }
 
     diagram.column_count += 1
@@ -36,10 +36,10 @@ pub fn record(edit show: Exhibition, window: Window, end: Int) -> Diagram {
   diagram
 }
 
-fn symbol(stand: Stand, section: SectionId) -> u8 {
-  railway = stand.railway
+fn symbol(exhibit: Exhibit, section: SectionId) -> u8 {
+  railway = exhibit.railway
   if railway.layout.occupants[section] is some(train) {
-    letter = letter_of(stand.trains[train])
+    letter = letter_of(exhibit.trains[train])
     return if railway.layout.speed(train) > 0 { letter } else { letter.lower_ascii() }
   }
 

@@ -6,14 +6,14 @@ import ./railway { Railway }
 import ./track { SectionId }
 import ./units { clock_text }
 
-// The lists have the ids that the railway's trains and sections have in the whole plan.
-pub data Stand { railway: Railway, trains: List<TrainId>, sections: List<SectionId> }
+// One of its railways. The lists have the ids that its trains and sections have in the whole plan.
+pub data Exhibit { railway: Railway, trains: List<TrainId>, sections: List<SectionId> }
 
 pub type Exhibition {
   pub readonly plan: Plan,
   pub readonly long_wait: Int,
   pub readonly explained: Size,
-  pub readonly stands: List<Stand>,
+  pub readonly exhibits: List<Exhibit>,
   pub readonly now: Int = 0,
 }
 
@@ -21,24 +21,24 @@ pub type Exhibition {
 pub data Crash { message: Text }
 
 pub spec fn Exhibition.is_sound(self) -> Bool {
-  every stand in @stands { stand.railway.is_sound() }
+  every exhibit in @exhibits { exhibit.railway.is_sound() }
 }
 
 pub spec fn Exhibition.was_always_live(self) -> Bool {
-  every stand in @stands { stand.railway.controller.was_always_live() }
+  every exhibit in @exhibits { exhibit.railway.controller.was_always_live() }
 }
 
 // It keeps the reasons for waits of at least `long_wait` ticks, at the worst `explained` places.
 pub fn Exhibition.new(plan: Plan, long_wait: Int, explained: Size) -> Exhibition {
   claim if succeeds { result.is_sound() }
 
-  var stands = List<Stand>()
+  var exhibits = List<Exhibit>()
   for subplan in split.into_railways(plan) {
     railway = Railway.new(subplan.plan, long_wait, explained)
-    stands.push(Stand { railway, trains: subplan.trains, sections: subplan.sections })
+    exhibits.push(Exhibit { railway, trains: subplan.trains, sections: subplan.sections })
   }
 
-  Exhibition { plan, long_wait, explained, stands }
+  Exhibition { plan, long_wait, explained, exhibits }
 }
 
 // Runs until the clock shows `end`.
@@ -46,8 +46,8 @@ pub fn Exhibition.run_until(edit self, end: Int) {
   proved require @is_sound()
   claim if succeeds { @is_sound() }
 
-  for edit stand in @stands {
-    stand.railway.run_until(end) catch accident { fail crash_of(stand.railway, accident) }
+  for edit exhibit in @exhibits {
+    exhibit.railway.run_until(end) catch accident { fail crash_of(exhibit.railway, accident) }
   }
 
   @now = max(@now, end)
@@ -64,5 +64,5 @@ pub fn Exhibition.check_live(edit self) {
   proved require @is_sound()
   claim @is_sound() and @was_always_live()
 
-  for edit stand in @stands { stand.railway.check_live() }
+  for edit exhibit in @exhibits { exhibit.railway.check_live() }
 }

@@ -9,19 +9,19 @@ import ./units { clock_text }
 // Returns the letter that stands for a train. They begin again after Z.
 pub fn letter_of(train: TrainId) -> u8 { 'A' + u8(train % 26) }
 
-pub fn summary(show: Exhibition) -> Text {
-  var rows = List<List<Text>>.filled(1 + show.plan.trains.size, []), throw_count = 0
+pub fn summary(exhibition: Exhibition) -> Text {
+  var rows = List<List<Text>>.filled(1 + exhibition.plan.trains.size, []), throw_count = 0
   rows[0] = ["", "train", "stops", "metres", "moving", "at stops", "waiting", "longest wait"]
-  for stand in show.stands {
-    railway = stand.railway
+  for exhibit in exhibition.exhibits {
+    railway = exhibit.railway
     throw_count += railway.layout.throw_count
-    for train, sheet in railway.logbook.timesheets(show.now) {
-      rows[1 + stand.trains[train]] = [
-        "{Char(letter_of(stand.trains[train]))}",
+    for train, sheet in railway.logbook.timesheets(exhibition.now) {
+      rows[1 + exhibit.trains[train]] = [
+        "{Char(letter_of(exhibit.trains[train]))}",
         railway.plan.trains[train].name,
         railway.controller.drivers[train].stop_count.with_commas(),
         (railway.layout.odometer(train) / units.metre).with_commas(),
-        clock_text(show.now - sheet.at_stops - sheet.waiting),
+        clock_text(exhibition.now - sheet.at_stops - sheet.waiting),
         clock_text(sheet.at_stops),
         clock_text(sheet.waiting),
         clock_text(sheet.longest_wait),
@@ -29,24 +29,26 @@ pub fn summary(show: Exhibition) -> Text {
     }
   }
 
-  trains = show.plan.trains.size.with_noun("train", "trains")
+  trains = exhibition.plan.trains.size.with_noun("train", "trains")
   throws = throw_count.with_noun("switch throw", "switch throws")
   columns =
     unicode.format_table(rows, [:left, :left, :right, :right, :right, :right, :right, :right])
-  "Ran {trains} for {clock_text(show.now)}, with {throws}.\n\n{columns}"
+  "Ran {trains} for {clock_text(exhibition.now)}, with {throws}.\n\n{columns}"
 }
 
 // Lists up to `count` of the sections at whose speed limits trains spent longest.
-pub fn speed_limits(show: Exhibition, count: Size) -> Text {
-  times = limit_times_in(show)
+pub fn speed_limits(exhibition: Exhibition, count: Size) -> Text {
+  times = limit_times_in(exhibition)
     .filter(time => time.ticks >= units.ticks_per_second)
     .sorted_by(time => (-(time.ticks / units.ticks_per_second), time.section))
   if times.is_empty() { return "No train was held to a speed limit.\n" }
 
   var text = "Time held to a speed limit:\n"
   for time in times.first_items(count) {
-    section = show.plan.track.sections[time.section].name
-    text.add("  {clock_text(time.ticks)}  {section} held {names_of(show.plan, time.trains)}\n")
+    section = exhibition.plan.track.sections[time.section].name
+    text.add(
+      "  {clock_text(time.ticks)}  {section} held {names_of(exhibition.plan, time.trains)}\n"
+    )
   }
 
   if times.size > count {
@@ -58,33 +60,35 @@ pub fn speed_limits(show: Exhibition, count: Size) -> Text {
 }
 
 // These have the whole plan's ids.
-fn limit_times_in(show: Exhibition) -> List<LimitTime> {
-  show.stands.flat_map(stand => stand.railway.limit_times().map(time => LimitTime {
-    section: stand.sections[time.section],
-    trains: time.trains.map(train => stand.trains[train]),
+fn limit_times_in(exhibition: Exhibition) -> List<LimitTime> {
+  exhibition.exhibits.flat_map(exhibit => exhibit.railway.limit_times().map(time => LimitTime {
+    section: exhibit.sections[time.section],
+    trains: time.trains.map(train => exhibit.trains[train]),
     ticks: time.ticks,
   }))
 }
 
 // Explains the longest wait at each of the worst places.
-pub fn long_waits(show: Exhibition) -> Text {
+pub fn long_waits(exhibition: Exhibition) -> Text {
   var explanations = List<(Int, Text)>(), place_count = 0
-  for stand in show.stands {
-    (spots, unexplained) = stand.railway.logbook.worst_spots(show.now)
+  for exhibit in exhibition.exhibits {
+    (spots, unexplained) = exhibit.railway.logbook.worst_spots(exhibition.now)
     place_count += spots.size + unexplained
     for spot in spots {
-      explanations.push((spot.longest.ticks, explanation(stand.railway.plan, spot, show.now)))
+      explanations.push(
+        (spot.longest.ticks, explanation(exhibit.railway.plan, spot, exhibition.now))
+      )
     }
   }
 
-  threshold = clock_text(show.long_wait)
+  threshold = clock_text(exhibition.long_wait)
   if place_count == 0 { return "No train waited for {threshold} or more.\n" }
 
   var text = "Waits of {threshold} or more, with the longest at each place explained:\n"
   explanations.sort_by(((ticks, _)) => -ticks)
-  for (_, words) in explanations.first_items(show.explained) { text.add("\n{words}") }
-  if place_count > show.explained {
-    others = (place_count - show.explained).with_noun("more place", "more places")
+  for (_, words) in explanations.first_items(exhibition.explained) { text.add("\n{words}") }
+  if place_count > exhibition.explained {
+    others = (place_count - exhibition.explained).with_noun("more place", "more places")
     text.add("\nFor {others}, raise --waits.\n")
   }
 

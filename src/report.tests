@@ -3,9 +3,9 @@ import ./plans/samples
 const ten_seconds = 1_000
 
 fn waits_after(text: Str, seconds: Int, count: Size = 5) -> Text {
-  var show = Exhibition.new(plan.parse(text), ten_seconds, count)
-  show.run_until(seconds * 100)
-  long_waits(show)
+  var exhibition = Exhibition.new(plan.parse(text), ten_seconds, count)
+  exhibition.run_until(seconds * 100)
+  long_waits(exhibition)
 }
 
 // The down train clears the east switch after 11.6 s, and is ready to come back after 19.5 s. The
@@ -48,9 +48,10 @@ fn limit_times_over(lengths: [Str], count: Size) -> Text {
   }
 
   text = samples.shuttle.replace("track line 4m a b", rails).replace("30cm", "5cm")
-  var show = Exhibition.new(plan.parse(text.replace("east 10s", "east 1h")), ten_seconds, count)
-  show.run_until(60_000)
-  speed_limits(show, count)
+  var exhibition =
+    Exhibition.new(plan.parse(text.replace("east 10s", "east 1h")), ten_seconds, count)
+  exhibition.run_until(60_000)
+  speed_limits(exhibition, count)
 }
 
 test "the longest time at a limit comes first, and equal printed times go in the plan's order" {
