@@ -2,7 +2,7 @@
 import ./network { Network, PlaceId, Route, RouteId }
 import ./plan { TrainId }
 import ./position { Position }
-import ./remainder { Remainder, Verdict }
+import ./remainder { Remainder, Verdict, counts_as_closed }
 import ./track { Mask }
 import ./units { never_tick, ticks_per_second }
 
@@ -22,7 +22,8 @@ pub type Layovers {
   position: Position,              // After all the routes that have been given.
   parked: List<PlaceId> = [],      // The layovers, in the order of their trains.
   asking_since: List<Int>,         // For each train, or `never_tick` if it isn't asking.
-  verdict: Verdict = :open,        // On the line as it is, until `judge_at`.
+  // Moves are only judged while the line is known to be open. This stands until `judge_at`.
+  is_known_open: Bool = true,
   judge_at: Int = never_tick,
   remainders: Map<List<PlaceId>, Remainder> = Map(),  // By the layovers.
   held_back: Set<RouteId> = Set(),  // The routes that have been held back, as things stand.
@@ -166,8 +167,8 @@ fn Layovers.would_close(edit self, network: Network, moves: [RouteId], now: Int)
     }
 
     if n > 0 {
-      verdict = @judge_quickly(network, parked, position)
-      if verdict is not :open { return @counts_as_closed(verdict, now) }
+      verdict = @judge_or_pause(network, parked, position, now)
+      if verdict is not :open { return counts_as_closed(verdict) }
     }
 
     is_exempt = now >= @exempt_at(route.train)
@@ -177,10 +178,11 @@ fn Layovers.would_close(edit self, network: Network, moves: [RouteId], now: Int)
     others = replace(edit parked, parked_after(network, parked, route))
     verdict = remainder_of(edit @remainders, network, parked).judge(position)
     if verdict is :open { continue }
-    return not (verdict is :unknown or is_exempt or @is_unavoidable(network, others, id, before))
+    return counts_as_closed(verdict)
+      and not (is_exempt or @is_unavoidable(network, others, id, before))
   }
 
-  @counts_as_closed(@judge_quickly(network, parked, position), now)
+  counts_as_closed(@judge_or_pause(network, parked, position, now))
 }
 
 // Returns true if it's sure that the route's layover would close the line wherever the others got
@@ -220,21 +222,20 @@ fn other_choices(network: Network, parked: [PlaceId], route: Route) -> List<Rout
   choices
 }
 
-fn Layovers.judge_quickly(
+// Judges a position that some moves lead to. If the search can't tell and has met no trap, then
+// searching is slow and holding trains back does no good. So this also stops any more moves from
+// being judged for a while.
+fn Layovers.judge_or_pause(
   edit self,
   network: Network,
   parked: [PlaceId],
   position: Position,
+  now: Int,
 ) -> Verdict {
   if parked.is_empty() { return :open }
-  remainder_of(edit @remainders, network, parked).judge_quickly(position)
-}
-
-// Where trains only chase each other, searching is slow and holding them back does no good. So
-// routes aren't judged for a while.
-fn Layovers.counts_as_closed(edit self, verdict: Verdict, now: Int) -> Bool {
-  if verdict is :unknown { (@verdict, @judge_at) = (:unknown, now + retry_interval) }
-  verdict is :closed | :doubtful
+  verdict = remainder_of(edit @remainders, network, parked).judge_quickly(position)
+  if verdict is :no_trap_met { (@is_known_open, @judge_at) = (false, now + retry_interval) }
+  verdict
 }
 
 // Returns moves that let a train go on while the layovers last, if the line is open.
@@ -247,11 +248,12 @@ pub fn Layovers.way_past(edit self, network: Network, train: TrainId, now: Int) 
 fn Layovers.is_open(edit self, network: Network, now: Int) -> Bool {
   if @parked.is_empty() { return true }
   if now >= @judge_at {
-    @verdict = remainder_of(edit @remainders, network, @parked).judge(@position)
-    @judge_at = if @verdict is :open | :closed { never_tick } else { now + retry_interval }
+    verdict = remainder_of(edit @remainders, network, @parked).judge(@position)
+    @is_known_open = verdict is :open
+    @judge_at = if verdict is :open | :closed { never_tick } else { now + retry_interval }
   }
 
-  @verdict is :open
+  @is_known_open
 }
 
 fn remainder_of(

@@ -16,12 +16,18 @@ const max_positions = 20_000
 // A search may take this many steps more than the railway has stages.
 const spare_steps = 1_000
 
+// The last two are for when the search couldn't tell.
 pub type Verdict =
   | open
   | closed
-  | doubtful  // The search couldn't tell, on a railway where it has met traps.
-  // It couldn't tell, but has met no trap. The trains just chase each other, as on a one-way oval.
-  | unknown
+  | may_be_trapped  // It has met traps on this railway.
+  | no_trap_met     // It never has. The trains just chase each other, as on a one-way oval.
+
+// Returns true if moves that lead to such a position have to be held back.
+pub table counts_as_closed(verdict: Verdict) -> Bool {
+  :closed or :may_be_trapped => true
+  :open or :no_trap_met      => false
+}
 
 pub type Remainder {
   parked: List<PlaceId>,
@@ -57,7 +63,7 @@ pub fn Remainder.new(whole: Network, parked: [PlaceId]) -> Remainder {
 // Judges a position, and looks for a new haven if it can't get to the one that's known.
 pub fn Remainder.judge(edit self, position: Position) -> Verdict {
   verdict = @judge_quickly(position)
-  if verdict is :doubtful | :unknown { @settle_at(position) } else { verdict }
+  if verdict is :may_be_trapped | :no_trap_met { @settle_at(position) } else { verdict }
 }
 
 // On a large railway, this only tries the haven that's known.
@@ -85,7 +91,7 @@ pub fn Remainder.way_for(edit self, position: Position, train: TrainId) -> List<
 }
 
 fn Remainder.cannot_tell(self) -> Verdict {
-  if @has_traps { :doubtful } else { :unknown }
+  if @has_traps { :may_be_trapped } else { :no_trap_met }
 }
 
 // Some train couldn't keep going even if it had the remainder to itself.

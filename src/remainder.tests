@@ -53,7 +53,7 @@ fn compare(seed: u64, is_small: Bool, max_steps: Int) {
     match remainder.judge(position) {
       :open => expect is_open
       :closed => expect not is_open
-      :doubtful | :unknown => expect not is_small
+      :may_be_trapped | :no_trap_met => expect not is_small
     }
   }
 
@@ -77,8 +77,8 @@ test "an unsure verdict says whether the search has met a trap" {
   network = Network.new(plan.parse(samples.starving_oval()))
   var remainder = Remainder.new(network, [network.homes[0]])
   remainder.max_steps = 1
-  expect remainder.judge(Position.home(network)) == :unknown
+  expect remainder.judge(Position.home(network)) == :no_trap_met
 
   remainder.has_traps = true
-  expect remainder.judge(Position.home(network)) == :doubtful
+  expect remainder.judge(Position.home(network)) == :may_be_trapped
 }
