@@ -1,5 +1,7 @@
+import graph
 import random
 import ./plain/itinerary
+import ./plan { Train }
 import ./plans/alterations
 import ./plans/builders
 import ./plans/generators
