@@ -16,12 +16,7 @@ pub data Survey {
   at_limit: List<Size> = [],  // The stages from which a detour has been left out.
 }
 
-pub data Link {
-  from: Size,
-  to: Size,
-  course: Frozen<Course>,
-  quicker: Size = 0,  // How many links give a quicker way home, if the plan has speed limits.
-}
+pub data Link { from: Size, to: Size, course: Frozen<Course> }
 
 pub spec fn Survey.is_sound(self, track: Track, train_length: Int) -> Bool {
   @stages.size > 0
@@ -122,6 +117,8 @@ pub fn Survey.new(
   claim is_atlas_of(track, atlas)
   claim if succeeds { result.is_sound(track, train.length) }
 
+  // A call that's out of reach also cuts off the way home. It's the more useful mistake to report,
+  // so it's looked for first.
   var survey = explore(track, train, home, edit atlas)
   survey.check_calls(track, train, sidings_needed: :any)
   distances = survey.distances_home()
@@ -131,23 +128,23 @@ pub fn Survey.new(
     fail Mistake { line_number: train.calls[0].line_number, message }
   }
 
-  // A train never runs into a dead end.
+  // A train never runs into a dead end, so those go before it's checked that every siding is in
+  // reach. Without that check, no number of detours might be enough.
   survey.links.retain(link => distances[link.to] is not none)
   survey.check_calls(track, train, sidings_needed: :every)
+  detours = survey.detours_needed(track, train, distances) + spare_detours
 
-  // It may need detours to get to all of its sidings.
-  var detours = 0
-  while survey.limited(track, train, distances, detours).missed_call(train, :every) is not none {
-    detours += 1
-  }
-
+  // Speed limits only come in now, so that they can't change a mistake, a distance or a detour.
+  var time_ranks = List<Size>.filled(survey.links.size, 0)
   if track.has_limits() {
     pace = Pace.new(track, id, train)
     survey.add_quickest(track, train, pace)
-    survey.time_links(track, pace, distances)
+    time_ranks = survey.time_ranks(track, pace, distances)
   }
 
-  survey.limited(track, train, distances, detours + spare_detours)
+  // The detours are last, since there are no distances for the stages that they add.
+  survey.sort_links(track, train, distances, time_ranks)
+  survey.with_detours(track, train, distances, detours)
 }
 
 // Finds every stage that the train can get to.
@@ -201,20 +198,37 @@ fn stage_after(train: Train, next_call: Size, arrival: Passage) -> Stage {
   }
 }
 
+// Returns the fewest detours between two calls with which the train can get to all of its sidings.
+fn Survey.detours_needed(self, track: Track, train: Train, distances: [Int?]) -> Size {
+  proved require @is_sound(track, train.length)
+
+  var detours = 0
+  while @with_detours(track, train, distances, detours).missed_call(train, :every) is not none {
+    detours += 1
+  }
+
+  detours
+}
+
 // Allows only so many detours between two calls, so that the train can't go round in circles.
-// There's a copy of the stages for each number that it may have made.
-fn Survey.limited(self, track: Track, train: Train, distances: [Int?], detours: Size) -> Survey {
+// There's a copy of the stages for each number that it may have made. Its links keep their order.
+fn Survey.with_detours(
+  self,
+  track: Track,
+  train: Train,
+  distances: [Int?],
+  detours: Size,
+) -> Survey {
   proved require @is_sound(track, train.length)
   claim result.is_sound(track, train.length)
 
   count = @stages.size
   stages = List.filled_by((detours + 1) * count, n => @stages[n % count])
   var links = List<Link>(), at_limit = List<Size>()
-  ranked = @links.sorted_by(link => (link.from, @rank(track, distances, link)))
   for made in 0..=detours {
     invariant Survey { stages, links }.is_sound(track, train.length)
 
-    for link in ranked {
+    for link in @links {
       next = if @makes_call(link) { 0 } else { made + Int(@is_detour(distances, link)) }
       (from, to) = (made * count + link.from, next * count + link.to)
       if next > detours {
@@ -238,13 +252,21 @@ fn Survey.is_detour(self, distances: [Int?], link: Link) -> Bool {
   not @makes_call(link) and distance_from(distances, link.to) >= distance_from(distances, link.from)
 }
 
-// The best link gives the quickest way home, or in a tie the shortest. But running through a siding
-// is worse than any that doesn't, since it ties up the line on both sides of a station, and a
-// detour is worst of all.
-fn Survey.rank(self, track: Track, distances: [Int?], link: Link) -> (Bool, Int, Int, Int) {
-  sidings = link.course.passages.count(way => track.sections[way.section].kind is :siding)
-  rest = if link.to == 0 { 0 } else { distance_from(distances, link.to) }
-  (@is_detour(distances, link), sidings, link.quicker, link.course.length + rest)
+// Puts each stage's best link first. That gives the quickest way home, or in a tie the shortest.
+// But running through a siding is worse than any that doesn't, since it ties up the line on both
+// sides of a station, and a detour is worst of all.
+fn Survey.sort_links(edit self, track: Track, train: Train, distances: [Int?], time_ranks: [Size]) {
+  proved require @is_sound(track, train.length)
+  claim @is_sound(track, train.length)
+
+  order = List.filled_by(@links.size, n => n).sorted_by(n => {
+    link = @links[n]
+    sidings = link.course.passages.count(way => track.sections[way.section].kind is :siding)
+    rest = if link.to == 0 { 0 } else { distance_from(distances, link.to) }
+    (link.from, @is_detour(distances, link), sidings, time_ranks[n], link.course.length + rest)
+  })
+
+  @links = order.map(n => @links[n])
 }
 
 // The shortest ways between two stages may all be slow ones, so this adds the quickest. It joins no
@@ -263,9 +285,9 @@ fn Survey.add_quickest(edit self, track: Track, train: Train, pace: Pace) {
   }
 }
 
-// Ranks the links by the time that it takes to get home by each. Detours are a last choice, so it
+// Returns, for each link, how many give a quicker way home. Detours are a last choice, so it
 // doesn't count on any after the link itself.
-fn Survey.time_links(edit self, track: Track, pace: Pace, distances: [Int?]) {
+fn Survey.time_ranks(self, track: Track, pace: Pace, distances: [Int?]) -> List<Size> {
   own = @links.map(link => pace.time_over(track, link.course.passages))
   var rests: List<Nat?> = List.filled(@stages.size, none), has_changed = true
   rests[0] = Nat.zero()
@@ -286,9 +308,7 @@ fn Survey.time_links(edit self, track: Track, pace: Pace, distances: [Int?]) {
 
   var in_order = copy times
   in_order.sort_with((a, b) => a.compare(b) < 0)
-  for n, edit link in @links {
-    link.quicker = in_order.partition_point(time => time.compare(times[n]) < 0)
-  }
+  times.map(time => in_order.partition_point(other => other.compare(time) < 0))
 }
 
 fn distance_from(distances: [Int?], stage: Size) -> Int {
