@@ -48,7 +48,7 @@ pub fn GivingWay.new(network: Network) -> GivingWay {
     is_needed: network.homes.size <= max_trains
       and network.routes.any(route => route.course.sidings.size > 1)
       and is_one_way(network),
-    longest_stop: network.places.filter_map(place => place.dwell()).max() else 0,
+    longest_stop: network.longest_stop(),
     misses: List.filled(network.homes.size, 0),
   }
 }

@@ -40,7 +40,7 @@ pub type Layovers {
 pub fn Layovers.new(network: Network) -> Layovers {
   Layovers {
     are_planned: network.routes.any(route => begins_layover(network, route)),
-    grace: (network.places.filter_map(place => place.dwell()).max() else 0) + longest_hold_back,
+    grace: network.longest_stop() + longest_hold_back,
     position: Position.home(network),
     asking_since: List.filled(network.homes.size, never_tick),
   }

@@ -176,6 +176,9 @@ pub fn Network.line_count(self) -> Size { (@lines.max() else 0) + 1 }
 
 pub inline fn Network.line_of(self, id: RouteId) -> Size { @lines[@routes[id].train] }
 
+// Returns the longest that any train stops for, in ticks.
+pub fn Network.longest_stop(self) -> Int { @places.filter_map(place => place.dwell()).max() else 0 }
+
 // Returns how each train stands at the start of the day.
 pub fn Network.starts(self) -> List<Passage> { @homes.map(home => @places[home].stage.departure) }
 
