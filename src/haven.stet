@@ -24,30 +24,41 @@ pub data Haven {
 
 type NoTour { train: TrainId, outcome: Outcome }
 
-// Leaves the searcher aimed at the haven. Whether a search succeeds depends on the order of the
-// routes, which speed limits change. They mustn't decide whether a plan runs or which detours it
-// gets, so that's settled without them, and the haven found then is used if there's no other. But a
-// quicker way that they add may be one that the trains can't do without.
+// Leaves the searcher aimed at the haven.
 pub fn find(plan: Plan, network: Network, edit searcher: Searcher) -> Haven {
-  if not plan.track.has_limits() { return look_for(plan, network, edit searcher) }
+  spare = find_without_limits(plan, network)
+  look_for(plan, network, edit searcher) catch mistake {
+    found = spare else fail mistake
+    searcher.aim(network, found.places)
+    found
+  }
+}
+
+// Whether a search succeeds depends on the order of the routes, which speed limits change. That
+// mustn't decide whether a plan runs or which detours it gets. So this searches without the limits,
+// and either fails or returns a haven to fall back on, with this network's ids. It returns none if
+// it leaves the decision to the search with the limits.
+fn find_without_limits(plan: Plan, network: Network) -> Haven? {
+  if not plan.track.has_limits() { return none }
   unlimited = Network.new(plan.without_limits(), network.spare_detours)
   ids = network.ids_of(unlimited)
-  has_more_routes = ids.size < network.routes.size
-  if ids.is_sorted() and not has_more_routes { return look_for(plan, network, edit searcher) }
+  limits_add_routes = ids.size < network.routes.size
+  limits_reorder_routes = not ids.is_sorted()
 
-  var other = Searcher.new(unlimited)
-  known = look_for(plan, unlimited, edit other) catch mistake {
-    if has_more_routes { return look_for(plan, network, edit searcher) }
+  // With the same routes in the same order, the two searches would take the very same steps.
+  if not (limits_add_routes or limits_reorder_routes) { return none }
+
+  var searcher = Searcher.new(unlimited)
+  found = look_for(plan, unlimited, edit searcher) catch mistake {
+    // A quicker way that the limits add may be one that the trains can't do without.
+    if limits_add_routes { return none }
     fail mistake
   }
 
-  look_for(plan, network, edit searcher) catch _ {
-    searcher.aim(network, known.places)
-    Haven {
-      ..known,
-      approach: known.approach.map(id => ids[id]),
-      tours: known.tours.map(tour => tour.map(id => ids[id])),
-    }
+  Haven {
+    ..found,
+    approach: found.approach.map(id => ids[id]),
+    tours: found.tours.map(tour => tour.map(id => ids[id])),
   }
 }
 
