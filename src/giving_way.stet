@@ -80,20 +80,32 @@ pub fn GivingWay.improve(
   known: [RouteId],
   way_out: fn(Position) -> List<RouteId>?,
 ) -> Way? {
-  if not @is_needed { return none }
+  require @is_needed
+
   cost = cost_until(network, known, train)
   if cost <= fair_cost * start.places.size { return none }
+  way = try @search_once(network, start, train, min(steps_per_cost * cost, max_steps), way_out)
+  if cost_until(network, way.moves, train) < cost { way } else { none }
+}
+
+// A train may be asked about all through a layover, and a search that fails is slow. So it gets one
+// search in each position, with fewer steps after each miss.
+fn GivingWay.search_once(
+  edit self,
+  network: Network,
+  start: Position,
+  train: TrainId,
+  steps: Int,
+  way_out: fn(Position) -> List<RouteId>?,
+) -> Way? {
   if replace(edit @key, start.key) != start.key { @found.clear() }
   if not @found.has(train) {
-    // A train may be asked about all through a layover, and a search that fails is slow.
-    steps = min(steps_per_cost * cost, max_steps) / (1 + @misses[train])
-    var turns = Turns { position: start, steps }
+    var turns = Turns { position: start, steps: steps / (1 + @misses[train]) }
     @found[train] = turns.run(network, train, way_out)
     if @found[train] is none { @misses[train] += 1 }
   }
 
-  way = try @found[train]
-  if cost_until(network, way.moves, train) < cost { way } else { none }
+  @found[train]
 }
 
 // Returns what the moves cost, as far as the train's first.

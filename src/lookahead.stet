@@ -1,7 +1,7 @@
 // Keeps trains from locking each other in, much as the banker's algorithm does. A route is only
 // admitted along with a way to bring every train to the haven afterward, and from there every train
 // is known to have a tour. So whatever has been admitted, every train can move again.
-import ./giving_way { GivingWay }
+import ./giving_way { GivingWay, Way }
 import ./haven { Haven }
 import ./network { Network, RouteId }
 import ./plan { Plan, TrainId }
@@ -33,7 +33,7 @@ pub type Lookahead {
   searcher: Searcher,
   max_steps: Int,
   giving_way: GivingWay,
-  has_been_lost: Bool = false,  // A search for a clearing has failed.
+  failed_searches: Int = 0,  // Those for a clearing.
   // An answer can only change when this does, or when a clearing is admitted.
   pub readonly search_count: Int = 0,
   refusals: Map<RouteId, Refusal> = Map(),  // In this position.
@@ -78,9 +78,8 @@ pub fn Lookahead.admit(edit self, network: Network, id: RouteId) -> Refusal? {
 
 // Takes back routes that have been admitted. They become the start of the way to the haven.
 pub fn Lookahead.take_back(edit self, network: Network, moves: [RouteId]) {
-  @own_way_out = moves + @way_out()
+  @set_way_out(moves + @way_out())
   for id in reverse moves { @position.undo(network, network.routes[id]) }
-  @refusals.clear()
 }
 
 // Returns the rest of the known way to the haven, if the route is its train's next move in that,
@@ -107,11 +106,12 @@ pub fn Lookahead.way_out(edit self) -> List<RouteId> {
 // Returns moves from the haven to the haven, in which every train gets round.
 pub fn Lookahead.round(self) -> List<RouteId> { @haven.tours.flat_map(tour => tour) }
 
-// Moves that end with one by a particular train, and a way to the haven after them, which may be a
-// new one.
+// Moves that end with one by a particular train, and a way to the haven after them.
 pub type Clearing {
   pub readonly moves: List<RouteId>,
   way_out: List<RouteId>,
+  // Where that leads, if the trains only get round by making way for each other. It's no use unless
+  // these moves are made, so it doesn't replace the old haven until they're admitted.
   new_haven: Haven? = none,
 }
 
@@ -123,15 +123,84 @@ pub fn Lookahead.clearing_for(edit self, network: Network, train: TrainId) -> Cl
     and route.train == train
 
   @search_count += 1
-  outcome = @searcher.find(network, @position, train, @max_steps)
-  var moves = if outcome is :found(quickest) { quickest } else { @way_round(network, train) }
-  sooner = @giving_way.improve(network, @position, train, moves, position => {
-    if @searcher.find(network, position, none, @max_steps) is :found(way) { way } else { none }
-  })
+  Way { moves, new_haven } = @way_for(network, train)
+  count = first_move_by(network, moves, train) + 1
+  Clearing { moves: moves[..count], way_out: moves[count..], new_haven }
+}
 
-  if sooner is some(way) { moves = way.moves }
-  way_out = moves.split_off(first_move_by(network, moves, train) + 1)
-  Clearing { moves, way_out, new_haven: sooner?.new_haven }
+// Returns moves to a haven that include one by the train. These are all the ways of finding them,
+// in the order that they're tried.
+fn Lookahead.way_for(edit self, network: Network, train: TrainId) -> Way {
+  // 1. A search, which nearly always succeeds unless the line is crowded.
+  found = @search_for(network, train, @max_steps)
+
+  // 2. Where the trains can make way for each other, that does better than any of the rest.
+  if @giving_way.is_needed {
+    usual = found else @known_way_for(network, train)
+    sooner = @giving_way.improve(network, @position, train, usual, position => {
+      if @searcher.find(network, position, none, @max_steps) is :found(way) { way } else { none }
+    })
+
+    return sooner else Way { moves: usual }
+  }
+
+  if found is some(moves) { return Way { moves } }
+
+  // 3. The known way, if it's short and no search has failed before. Trains that have begun to take
+  // turns never stop, and are less free to overtake, so one stray failure isn't worth that. After a
+  // second, more are likely.
+  known = @known_way_for(network, train)
+  delay = first_move_by(network, known, train)
+  @failed_searches += 1
+  if @failed_searches == 1 and delay <= short_clearing * network.homes.size {
+    return Way { moves: known }
+  }
+
+  // 4. Taking turns, since the known way may have the others go round the train for hours. The old
+  // haven has proved hard to find a way to, so it's given up now, even if nothing is booked.
+  if haven.by_turns(network, @position, train, turns_per_step * @max_steps) is some(near) {
+    @move_haven(network, near, way_out: near.approach)
+    return Way { moves: @haven.approach + @haven.tours[train] }
+  }
+
+  // 5. A longer search, if the known way is long.
+  if delay > long_clearing * network.homes.size
+      and @search_for(network, train, steps_per_move * delay) is some(moves)
+      and first_move_by(network, moves, train) < delay {
+    return Way { moves }
+  }
+
+  // 6. The known way, however long.
+  Way { moves: known }
+}
+
+fn Lookahead.search_for(edit self, network: Network, train: TrainId, steps: Int) -> List<RouteId>? {
+  if @searcher.find(network, @position, train, steps) is :found(moves) { moves } else { none }
+}
+
+// Returns the way to the haven, followed by the train's tour if it has no move in that.
+fn Lookahead.known_way_for(edit self, network: Network, train: TrainId) -> List<RouteId> {
+  var way = @way_out()
+  if not has_move_by(network, way, train) { way.extend(@haven.tours[train]) }
+  way
+}
+
+// Nothing else changes the haven. `way_out` has to lead to the new one from this position.
+fn Lookahead.move_haven(
+  edit self,
+  network: Network,
+  take new_haven: Haven,
+  take way_out: List<RouteId>,
+) {
+  @haven = new_haven
+  @searcher.aim(network, @haven.places)
+  @set_way_out(way_out)
+}
+
+// The refusals were for another position, or another haven.
+fn Lookahead.set_way_out(edit self, take way_out: List<RouteId>) {
+  @own_way_out = way_out
+  @refusals.clear()
 }
 
 // Makes a clearing of these moves, as far as the train's first, if that's safe from deadlock.
@@ -156,32 +225,6 @@ pub fn Lookahead.clearing_along(
   Clearing { moves, way_out }
 }
 
-// Returns moves to the haven that include one by the train, though a search found none. The way
-// that's known may have the others go round it for hours. So the haven moves to one that the trains
-// reach by taking turns, or failing that, the search gets more steps. The first time, a short known
-// way is good enough. Where the trains can make way for each other, that does better than either.
-fn Lookahead.way_round(edit self, network: Network, train: TrainId) -> List<RouteId> {
-  var known = @way_out()
-  if not has_move_by(network, known, train) { known.extend(@haven.tours[train]) }
-  if @giving_way.is_needed { return known }
-  delay = first_move_by(network, known, train)
-  was_lost = replace(edit @has_been_lost, true)
-  if not was_lost and delay <= short_clearing * network.homes.size { return known }
-
-  if haven.by_turns(network, @position, train, turns_per_step * @max_steps) is some(near) {
-    @haven = near
-    @searcher.aim(network, @haven.places)
-    @own_way_out = @haven.approach
-    @refusals.clear()
-    return @haven.approach + @haven.tours[train]
-  }
-
-  if delay <= long_clearing * network.homes.size { return known }
-  :found(moves) =
-    @searcher.find(network, @position, train, steps_per_move * delay) else return known
-  if first_move_by(network, moves, train) < delay { moves } else { known }
-}
-
 fn has_move_by(network: Network, moves: [RouteId], train: TrainId) -> Bool {
   moves.any(id => network.routes[id].train == train)
 }
@@ -193,9 +236,9 @@ fn first_move_by(network: Network, moves: [RouteId], train: TrainId) -> Size {
 // Takes all of a clearing's routes. It has to have been found in this position.
 pub fn Lookahead.admit_all(edit self, network: Network, clearing: Clearing) {
   for id in clearing.moves { @position.play(network, network.routes[id]) }
-  @own_way_out = clearing.way_out
-  @refusals.clear()
   if clearing.moves.last() is some(id) { @giving_way.note_booking(network.routes[id].train) }
-  @haven = clearing.new_haven else return
-  @searcher.aim(network, @haven.places)
+  match clearing.new_haven {
+    some(new_haven) => @move_haven(network, new_haven, clearing.way_out)
+    none => @set_way_out(clearing.way_out)
+  }
 }

@@ -129,12 +129,16 @@ pub fn Lookahead.clearing_for(edit self, network: Network, train: TrainId) -> Cl
   }
 
   var moves = if outcome is :found(quickest) { quickest } else { known }
-  sooner = @giving_way.improve(network, @position, train, moves, position => {
-    back = Goal { target: @haven.target, max_steps: @max_steps }
-    if search.find(network, edit @traps, position, back) is :found(way) { way } else { none }
-  })
-
   var next = copy @haven
+  sooner = if @giving_way.is_needed {
+    @giving_way.improve(network, @position, train, moves, position => {
+      back = Goal { target: @haven.target, max_steps: @max_steps }
+      if search.find(network, edit @traps, position, back) is :found(way) { way } else { none }
+    })
+  } else {
+    none
+  }
+
   if sooner is some(way) {
     moves = way.moves
     if way.new_haven is some(near) {
