@@ -1,4 +1,5 @@
-// Why the dispatcher can leave most of its queue unanswered, and the steps by which that's proved.
+// The terms of the dispatcher's claims: first why it can leave most of its queue unanswered, and
+// then what a review has to do. The steps of the proofs come last.
 part of dispatcher
 
 // Each train in the queue is either going to be answered, or has cause to wait.
@@ -219,6 +220,94 @@ spec fn Dispatcher.is_unchanged_for(self, earlier: Dispatcher, train: TrainId) -
   @keeps_watch(earlier, train)
     and @places.get(train) == earlier.places.get(train)
     and (has_train(@refused, train) or not has_train(earlier.refused, train))
+}
+
+// Nothing is booked, the first train in the queue has waited for a minute, and it's one of the
+// reviews that come every 5 s.
+pub spec fn Dispatcher.is_review_due(self, time: Int) -> Bool {
+  @bookings.is_empty()
+    and time % 500 == 0
+    and @queue.first() is some(first)
+    and time - first.since >= 6_000
+}
+
+// The first train in the queue has waited for as long as any train ever stops.
+spec fn Dispatcher.has_outwaited_stops(self, network: Network, now: Int) -> Bool {
+  @queue.first() is some(first)
+    and every place in network.places { (place.dwell() else 0) <= now - first.since }
+}
+
+// The booked moves end with one by the first train in the queue.
+spec fn Dispatcher.is_clearing_for_first(self, network: Network) -> Bool {
+  @queue.first() is some(first)
+    and @bookings.last() is some(id)
+    and is_for(network, id, first.train)
+}
+
+// A booking on the line has been put off for a layover, which can't go on for longer than the
+// grace.
+spec fn Dispatcher.has_put_off(self, earlier: Dispatcher, line: Int, now: Int) -> Bool {
+  before = earlier.planners.get(line) else return false
+  after = @planners.get(line) else return false
+  before.layovers.are_planned
+    and now < before.layovers.overdue_at
+    and after.layovers.overdue_at <= now + before.layovers.grace
+}
+
+// One has been put off on the line of the first train in the queue.
+spec fn Dispatcher.has_put_off_first(
+  self,
+  earlier: Dispatcher,
+  network: Network,
+  now: Int,
+) -> Bool {
+  @queue.first() is some(first)
+    and network.lines.get(first.train) is some(line)
+    and @has_put_off(earlier, line, now)
+}
+
+// Bookings are never dropped once the line's first train in the queue is overdue.
+spec fn Dispatcher.may_have_dropped(
+  self,
+  earlier: Dispatcher,
+  network: Network,
+  line: Int,
+  now: Int,
+) -> Bool {
+  earlier.planners.get(line) is some(planner)
+    and planner.layovers.are_planned
+    and ((every asker in @queue { network.lines.get(asker.train) != line })
+      or @has_put_off(earlier, line, now))
+}
+
+// No line's deadline has been moved back.
+spec fn Dispatcher.keeps_deadlines(self, earlier: Dispatcher) -> Bool {
+  @planners.size == earlier.planners.size and every line, planner in @planners {
+    planner.layovers.overdue_at <= earlier.planners[line].layovers.overdue_at
+      and planner.layovers.grace == earlier.planners[line].layovers.grace
+      and planner.layovers.are_planned == earlier.planners[line].layovers.are_planned
+  }
+}
+
+// The earlier bookings are all still there. Any that come after them are for a line that had none,
+// and are worth making.
+spec fn Dispatcher.has_only_added(self, earlier: [RouteId], network: Network, now: Int) -> Bool {
+  earlier.is_prefix_of(@bookings)
+    and @needs_no_long_stop(network, @bookings[earlier.size..], now)
+    and (@bookings.size == earlier.size
+      or (@bookings.last() is some(last)
+        and every id in earlier { not are_on_one_line(network, id, last) }))
+}
+
+// No move comes after a stop that's still to be made, and is longer than any train has waited.
+spec fn Dispatcher.needs_no_long_stop(self, network: Network, moves: [RouteId], now: Int) -> Bool {
+  every n, id in moves {
+    network.routes.get(id) is some(route)
+      and ((@is_queued(route.train) and turn_of(network, moves, route.train) == n)
+        or any asker in @queue {
+          (network.places[route.from].dwell() else 0) <= now - asker.since
+        })
+  }
 }
 
 proof fn keeps_cause(earlier: Dispatcher, later: Dispatcher, network: Network, train: TrainId) {
