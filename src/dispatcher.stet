@@ -18,6 +18,7 @@ import ./network { Network, PlaceId, Route, RouteId }
 import ./plan { Plan, TrainId }
 import ./subnetwork { Subnetwork }
 import ./track { Mask, SectionId }
+import ./train_set { TrainSet, has_train }
 import ./traps { Refusal }
 import ./units { never_tick, ticks_per_second }
 
@@ -25,38 +26,6 @@ const patience = 60 * ticks_per_second
 const review_interval = 5 * ticks_per_second
 
 type Asker { train: TrainId, since: Int }
-
-// A set of trains. The 64th and later ones share a bit, so it may seem to have more than it does.
-type Trains = u64
-const shared_bit: Trains = 1 << 63
-
-inline fn bit_of(train: TrainId) -> Trains {
-  claim has_train(result, train)
-
-  u64(1) << min(train, 63)
-}
-
-inline fn is_in(trains: Trains, train: TrainId) -> Bool {
-  claim result == has_train(trains, train)
-
-  trains & bit_of(train) != 0
-}
-
-inline fn union(a: Trains, b: Trains) -> Trains {
-  claim every train: TrainId {
-    has_train(result, train) == (has_train(a, train) or has_train(b, train))
-  }
-
-  a | b
-}
-
-inline fn without(trains: Trains, train: TrainId) -> Trains {
-  claim every other: TrainId {
-    other == train or has_train(result, other) == has_train(trains, other)
-  }
-
-  trains & (~bit_of(train) | shared_bit)
-}
 
 // A section that another train has reserved, or else booked.
 type Conflict { section: SectionId, train: TrainId, is_booked: Bool }
@@ -90,9 +59,10 @@ pub type Dispatcher {
   has_news: Bool = false,  // Something has changed since every train in the queue was refused.
   pub readonly owners: List<TrainId>,  // The train that last reserved each section.
   // A train in the queue would only get the same answer again, unless it's one of these.
-  unanswered: Trains = 0,
-  watchers: List<Trains>,  // For each section, the trains whose answers depend on it.
-  refused: Trains = 0,     // The trains whose answers depend on the lookahead or the layovers.
+  unanswered: TrainSet = TrainSet.new(),
+  watchers: List<TrainSet>,  // For each section, the trains whose answers depend on it.
+  // The trains whose answers depend on the lookahead or the layovers.
+  refused: TrainSet = TrainSet.new(),
   // For each train, how many bookings it has, and for each section, how many go through it.
   train_bookings: List<Int>,
   section_bookings: List<Int>,
@@ -131,7 +101,7 @@ pub fn Dispatcher.new(plan: Plan, network: Network) -> Dispatcher {
     planners: List.filled_by(network.line_count(), line => Planner.new(plan, network, line)),
     places: network.homes,
     owners,
-    watchers: List.filled(network.section_count, 0),
+    watchers: List.filled(network.section_count, TrainSet.new()),
     train_bookings: List.filled(network.homes.size, 0),
     section_bookings: List.filled(network.section_count, 0),
   }
@@ -145,13 +115,13 @@ pub inline fn Dispatcher.ask(edit self, network: Network, train: TrainId, now: I
   }
 
   @queue.push(Asker { train, since: now })
-  @unanswered = union(@unanswered, bit_of(train))
+  @unanswered.add(train)
   edit planner = @planners[network.lines[train]]
   if planner.layovers.are_planned {
     planner.layovers.note_asking(planner.subnetwork.own_train(train), now)
 
     // If its layover has ended, its line's bookings may now be in the way of the others.
-    if @planners.size > 1 { @unanswered = ~u64(0) }
+    if @planners.size > 1 { @unanswered = TrainSet.everyone() }
   }
 
   @has_news = true
@@ -183,7 +153,7 @@ inline fn Dispatcher.wake_watchers(edit self, section: SectionId) {
     if (old self).watches(train, section) { has_train(@unanswered, train) }
   }
 
-  @unanswered = union(@unanswered, replace(edit @watchers[section], 0))
+  @unanswered.add_all(replace(edit @watchers[section], TrainSet.new()))
 }
 
 // Reserves a route for the first train in the queue that can have one.
@@ -211,7 +181,10 @@ pub inline fn Dispatcher.grant(
       and @locks.has_granted(old @locks, route.train, route.course.request, occupied)
   }
 
-  if @has_news and @unanswered != 0 { return @serve_queue(network, occupied, now, edit logbook) }
+  if @has_news and not @unanswered.is_empty() {
+    return @serve_queue(network, occupied, now, edit logbook)
+  }
+
   @has_news = false
 
   none
@@ -238,17 +211,17 @@ fn Dispatcher.serve_queue(
       and @locks.has_granted(old @locks, route.train, route.course.request, occupied)
   }
 
-  var queued: Trains = 0
+  var queued = TrainSet.new()
   for position in 0..@queue.size {
     invariant @is_alert(network) and @has_news and @has_same_state(old self)
     invariant every n in 0..position { @has_cause(network, @queue[n].train) }
 
     train = @queue[position].train
-    queued |= bit_of(train)
-    if not is_in(@unanswered, train) { continue }
+    queued.add(train)
+    if not @unanswered.has(train) { continue }
     spec before = self
-    @unanswered = without(@unanswered, train)
-    @refused = without(@refused, train)
+    @unanswered.remove(train)
+    @refused.remove(train)
     id = @choose_route(network, train, now, edit logbook) else {
       prove every asker in @queue {
         asker.train == train
@@ -285,7 +258,7 @@ fn Dispatcher.serve_queue(
     return id
   }
 
-  @unanswered &= queued
+  @unanswered.keep_only(queued)
   @has_news = false
 
   none
@@ -328,10 +301,8 @@ inline fn Dispatcher.choose_route(
     line = network.lines[train]
     searches = @planners[line].lookahead.search_count
     answer = @planners[line].admit(id, @bookings, now)
-    if answer is not none { @refused = union(@refused, bit_of(train)) }
-    if @planners[line].lookahead.search_count != searches {
-      @unanswered = union(@unanswered, @refused)
-    }
+    if answer is not none { @refused.add(train) }
+    if @planners[line].lookahead.search_count != searches { @unanswered.add_all(@refused) }
 
     cause = answer else return id
     if not is_refused {
@@ -452,7 +423,7 @@ inline fn Dispatcher.conflict(
     }
 
     section = passage.section
-    @watchers[section] = union(@watchers[section], bit_of(route.train))
+    @watchers[section].add(route.train)
     bookings_met += @section_bookings[section]
     if @locks.reserved.has(section) and route.course.request.sections.has(section) {
       return Conflict { section, train: @owners[section], is_booked: false }
@@ -545,7 +516,7 @@ fn Dispatcher.recall_line(edit self, network: Network, line: Size, now: Int) {
   }
 
   @planners[line].layovers.note_recall()
-  @unanswered = union(@unanswered, @refused)
+  @unanswered.add_all(@refused)
   @has_news = true
   proof stays_alert(old self, self, network)
   edit planner = @planners[line]
@@ -591,7 +562,7 @@ fn Dispatcher.set_bookings(edit self, network: Network, take bookings: List<Rout
     count_booking(edit @train_bookings, edit @section_bookings, network.routes[id], 1)
   }
 
-  @unanswered = ~u64(0)
+  @unanswered = TrainSet.everyone()
   @has_news = true
 }
 
@@ -640,7 +611,7 @@ fn Dispatcher.book(edit self, network: Network, now: Int, only: Size? = none) {
     line = network.lines[asker.train]
     if (only else line) != line or @bookings.any(id => network.line_of(id) == line) { continue }
     found = @find_clearing(network, asker, now)
-    @unanswered = union(@unanswered, @refused)
+    @unanswered.add_all(@refused)
     (clearing, moves) = found else continue
     edit planner = @planners[line]
     planner.layovers.note_booking()

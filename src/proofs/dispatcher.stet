@@ -16,11 +16,6 @@ pub spec fn Dispatcher.has_answered_all(self, network: Network) -> Bool {
   every asker in @queue { @has_cause(network, asker.train) }
 }
 
-spec fn has_train(trains: Trains, train: TrainId) -> Bool {
-  opaque
-  trains & (u64(1) << min(train, 63)) != 0
-}
-
 spec fn Dispatcher.is_awake(self, train: TrainId) -> Bool {
   @has_news and has_train(@unanswered, train)
 }
