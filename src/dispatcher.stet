@@ -10,6 +10,7 @@
 // layover.
 part proofs/dispatcher
 
+import ./bookings { Bookings, is_for, load_of }
 import ./interlocking { Interlocking, Request }
 import ./layovers { Layovers, shortest_layover }
 import ./logbook { Cause, Logbook, Obstacle }
@@ -52,10 +53,9 @@ fn Planner.new(plan: Plan, network: Network, line: Size) -> Planner {
 pub type Dispatcher {
   pub readonly locks: Interlocking,
   planners: List<Planner>,  // By line.
-  places: List<PlaceId>,    // Where each train's reservation ends.
+  places: List<PlaceId>,  // Where each train's reservation ends.
   queue: List<Asker> = [],  // The trains that want a route, in the order that they asked.
-  // Routes that the lookahead has admitted, which aren't yet reserved.
-  bookings: List<RouteId> = [],
+  bookings: Bookings,  // The lookahead has admitted these, but they aren't yet reserved.
   has_news: Bool = false,  // Something has changed since every train in the queue was refused.
   pub readonly owners: List<TrainId>,  // The train that last reserved each section.
   // A train in the queue would only get the same answer again, unless it's one of these.
@@ -63,9 +63,6 @@ pub type Dispatcher {
   watchers: List<TrainSet>,  // For each section, the trains whose answers depend on it.
   // The trains whose answers depend on the lookahead or the layovers.
   refused: TrainSet = TrainSet.new(),
-  // For each train, how many bookings it has, and for each section, how many go through it.
-  train_bookings: List<Int>,
-  section_bookings: List<Int>,
 }
 
 pub fn Dispatcher.new(plan: Plan, network: Network) -> Dispatcher {
@@ -102,8 +99,7 @@ pub fn Dispatcher.new(plan: Plan, network: Network) -> Dispatcher {
     places: network.homes,
     owners,
     watchers: List.filled(network.section_count, TrainSet.new()),
-    train_bookings: List.filled(network.homes.size, 0),
-    section_bookings: List.filled(network.section_count, 0),
+    bookings: Bookings.new(network),
   }
 }
 
@@ -169,7 +165,7 @@ pub inline fn Dispatcher.grant(
 
   // It only says that there's nothing to grant if every train in the queue has cause to wait.
   claim if result is none {
-    @queue == old @queue and @bookings == old @bookings and @has_answered_all(network)
+    @queue == old @queue and @bookings.routes == old @bookings.routes and @has_answered_all(network)
   }
 
   // The others keep their places in the queue, and a route never crosses one that's booked ahead of
@@ -201,7 +197,7 @@ fn Dispatcher.serve_queue(
   claim @is_alert(network)
 
   claim if result is none {
-    @queue == old @queue and @bookings == old @bookings and @has_answered_all(network)
+    @queue == old @queue and @bookings.routes == old @bookings.routes and @has_answered_all(network)
   }
 
   claim if result is some(id) { @has_served(old self, network, id) }
@@ -277,13 +273,13 @@ inline fn Dispatcher.choose_route(
   proved require @is_consistent(network) and train < network.homes.size
   claim @has_noted(old self) and @is_consistent(network)
   claim match result {
-    none => @bookings == old @bookings and @has_cause(network, train)
+    none => @bookings.routes == old @bookings.routes and @has_cause(network, train)
     some(id) => network.routes.get(id) is some(route)
       and route.train == train
       and @has_taken(old self, network, id)
   }
 
-  if @train_bookings[train] > 0 { return @booked_route(network, train, now, edit logbook) }
+  if @bookings.by_train[train] > 0 { return @booked_route(network, train, now, edit logbook) }
   var first_conflict: Conflict? = none, is_refused = false
   routes = network.places[@places[train]].routes
   for done, id in routes {
@@ -291,7 +287,7 @@ inline fn Dispatcher.choose_route(
       or every n in 0..done { @is_blocked(network, routes[n], train) }
 
     prove network.routes[id].train == train
-    found = @conflict(network, id, @bookings.size)
+    found = @conflict(network, id, @bookings.routes.size)
 
     if found is some(conflict) {
       first_conflict = first_conflict else conflict
@@ -300,7 +296,7 @@ inline fn Dispatcher.choose_route(
 
     line = network.lines[train]
     searches = @planners[line].lookahead.search_count
-    answer = @planners[line].admit(id, @bookings, now)
+    answer = @planners[line].admit(id, @bookings.routes, now)
     if answer is not none { @refused.add(train) }
     if @planners[line].lookahead.search_count != searches { @unanswered.add_all(@refused) }
 
@@ -362,36 +358,20 @@ fn Dispatcher.booked_route(
   proved require @is_consistent(network) and train < network.homes.size
   claim @has_noted(old self) and @is_consistent(network)
   claim match result {
-    none => @bookings == old @bookings and @has_cause(network, train)
+    none => @bookings.routes == old @bookings.routes and @has_cause(network, train)
     some(id) => network.routes.get(id) is some(route)
       and route.train == train
       and @has_taken(old self, network, id)
   }
 
-  turn =
-    @bookings.find_where(id => network.routes[id].train == train) else panic("it has a booking")
-  if @conflict(network, @bookings[turn], turn) is some(conflict) {
+  turn = @bookings.routes.find_where(id => network.routes[id].train == train)
+    else panic("it has a booking")
+  if @conflict(network, @bookings.routes[turn], turn) is some(conflict) {
     logbook.note(train, conflict.obstacle(), now)
     return none
   }
 
-  id = @bookings.remove(turn)
-  count_booking(edit @train_bookings, edit @section_bookings, network.routes[id], -1)
-  id
-}
-
-fn count_booking(edit by_train: [Int], edit by_section: [Int], route: Route, change: Int) {
-  claim by_train.size == (old by_train).size and by_section.size == (old by_section).size
-  claim every train in 0..by_train.size {
-    by_train[train] == (old by_train)[train] + if train == route.train { change } else { 0 }
-  }
-
-  claim every section in 0..by_section.size {
-    by_section[section] == (old by_section)[section] + change * times_through(route, section)
-  }
-
-  by_train[route.train] += change
-  for passage in route.course.passages { by_section[passage.section] += change }
+  @bookings.remove(network, turn)
 }
 
 // A route may go ahead of booked ones that it doesn't cross, since their order makes no difference.
@@ -405,10 +385,10 @@ inline fn Dispatcher.conflict(
 ) -> Conflict? {
   proved require @is_consistent(network) and id < network.routes.size
   spec train = network.routes[id].train
-  proved require earlier_bookings == turn_of(network, @bookings, train)
+  proved require earlier_bookings == turn_of(network, @bookings.routes, train)
   claim @has_noted(old self) and @has_same_state(old self)
   claim if result is none {
-    not crosses(network, id, @bookings, earlier_bookings)
+    not crosses(network, id, @bookings.routes, earlier_bookings)
   } else {
     @is_blocked(network, id, train)
   }
@@ -419,12 +399,12 @@ inline fn Dispatcher.conflict(
     invariant @has_noted(old self) and @has_same_state(old self) and bookings_met >= 0
     invariant every n in 0..done {
       @watches(train, route.course.passages[n].section)
-        and (bookings_met > 0 or @section_bookings.get(route.course.passages[n].section) == 0)
+        and (bookings_met > 0 or @bookings.by_section.get(route.course.passages[n].section) == 0)
     }
 
     section = passage.section
     @watchers[section].add(route.train)
-    bookings_met += @section_bookings[section]
+    bookings_met += @bookings.by_section[section]
     if @locks.reserved.has(section) and route.course.request.sections.has(section) {
       return Conflict { section, train: @owners[section], is_booked: false }
     }
@@ -435,7 +415,7 @@ inline fn Dispatcher.conflict(
     return none
   }
 
-  for turn, other in @bookings[..earlier_bookings] {
+  for turn, other in @bookings.routes[..earlier_bookings] {
     section = route.first_section_in(network.routes[other].course.request.sections) else continue
     if network.line_of(other) != network.line_of(id) and @waits_for_layover(network, turn) {
       continue
@@ -450,11 +430,11 @@ inline fn Dispatcher.conflict(
 // Returns true if a booking, or an earlier one on its line, can't be taken until a layover has
 // ended.
 fn Dispatcher.waits_for_layover(self, network: Network, turn: Size) -> Bool {
-  claim if result { follows_layover(network, @bookings, turn) }
+  claim if result { follows_layover(network, @bookings.routes, turn) }
 
-  for n, id in @bookings[..=turn] {
-    if network.line_of(id) == network.line_of(@bookings[turn])
-        and follows_longer_stop(@queue, network, @bookings, n, shortest_layover - 1) {
+  for n, id in @bookings.routes[..=turn] {
+    if network.line_of(id) == network.line_of(@bookings.routes[turn])
+        and follows_longer_stop(@queue, network, @bookings.routes, n, shortest_layover - 1) {
       return true
     }
   }
@@ -482,7 +462,10 @@ pub inline fn Dispatcher.next_review(self, now: Int) -> Int {
   var recall_at = never_tick
   for planner in @planners { recall_at = min(recall_at, planner.layovers.recall_at) }
   recall_at = max(recall_at, now + 1)
-  if @queue.is_empty() or (@planners.size == 1 and not @bookings.is_empty()) { return recall_at }
+  if @queue.is_empty() or (@planners.size == 1 and not @bookings.routes.is_empty()) {
+    return recall_at
+  }
+
   min(recall_at, max(@queue[0].since + patience, now + 1).round_up(review_interval))
 }
 
@@ -491,7 +474,7 @@ pub inline fn Dispatcher.next_review(self, now: Int) -> Int {
 pub inline fn Dispatcher.recall(edit self, network: Network, now: Int) {
   proved require @is_alert(network)
   claim @is_alert(network) and @queue == old @queue and @keeps_deadlines(old self)
-  claim if @bookings != old @bookings {
+  claim if @bookings.routes != old @bookings.routes {
     any line in 0..@planners.size { @may_have_dropped(old self, network, line, now) }
   }
 
@@ -510,9 +493,13 @@ fn Dispatcher.recall_line(edit self, network: Network, line: Size, now: Int) {
     and @planners[line].layovers.are_planned
   claim @is_alert(network) and @queue == old @queue and @keeps_deadlines(old self)
 
-  claim if @bookings != old @bookings {
+  claim if @bookings.routes != old @bookings.routes {
     @may_have_dropped(old self, network, line, now)
-      and @has_only_added((old @bookings).filter(id => network.line_of(id) != line), network, now)
+      and @has_only_added(
+        (old @bookings.routes).filter(id => network.line_of(id) != line),
+        network,
+        now,
+      )
   }
 
   @planners[line].layovers.note_recall()
@@ -523,7 +510,7 @@ fn Dispatcher.recall_line(edit self, network: Network, line: Size, now: Int) {
   if not planner.layovers.is_overdue(now)
       and planner.layovers.forbids(
         planner.subnetwork.network,
-        planner.subnetwork.own_routes(@bookings),
+        planner.subnetwork.own_routes(@bookings.routes),
         now,
       ) {
     @drop_bookings(network, line, now)
@@ -534,7 +521,7 @@ fn Dispatcher.recall_line(edit self, network: Network, line: Size, now: Int) {
 fn Dispatcher.drop_bookings(edit self, network: Network, line: Size, now: Int) {
   proved require @is_alert(network) and line < @planners.size
   claim @is_alert(network) and @queue == old @queue and @keeps_deadlines(old self)
-  claim @bookings == (old @bookings).filter(id => network.line_of(id) != line)
+  claim @bookings.routes == (old @bookings.routes).filter(id => network.line_of(id) != line)
   claim (every asker in @queue { network.lines.get(asker.train) != line })
     or @planners[line].layovers.overdue_at <= now + (old @planners)[line].layovers.grace
 
@@ -544,24 +531,19 @@ fn Dispatcher.drop_bookings(edit self, network: Network, line: Size, now: Int) {
     planner.layovers.note_put_off(planner.subnetwork.own_train(train), now)
   }
 
-  planner.lookahead.take_back(planner.subnetwork.network, planner.subnetwork.own_routes(@bookings))
-  @set_bookings(network, @bookings.filter(id => network.line_of(id) != line))
+  planner.lookahead.take_back(
+    planner.subnetwork.network,
+    planner.subnetwork.own_routes(@bookings.routes),
+  )
+  @set_bookings(network, @bookings.routes.filter(id => network.line_of(id) != line))
 }
 
 fn Dispatcher.set_bookings(edit self, network: Network, take bookings: List<RouteId>) {
   proved require @is_consistent(network)
-  claim @is_alert(network) and @queue == old @queue and @bookings == old bookings
+  claim @is_alert(network) and @queue == old @queue and @bookings.routes == old bookings
   claim identical(@planners, old @planners)
 
-  @bookings = bookings
-  @train_bookings.fill(0)
-  @section_bookings.fill(0)
-  for done, id in @bookings {
-    invariant are_counted(network, @bookings[..done], @train_bookings, @section_bookings)
-
-    count_booking(edit @train_bookings, edit @section_bookings, network.routes[id], 1)
-  }
-
+  @bookings.set(network, bookings)
   @unanswered = TrainSet.everyone()
   @has_news = true
 }
@@ -581,7 +563,7 @@ pub inline fn Dispatcher.review(edit self, network: Network, now: Int) {
     @is_clearing_for_first(network) or @has_put_off_first(old self, network, now)
   }
 
-  claim @keeps_deadlines(old self) and @has_only_added(old @bookings, network, now)
+  claim @keeps_deadlines(old self) and @has_only_added(old @bookings.routes, network, now)
 
   if now % review_interval == 0 { @book(network, now) }
 }
@@ -598,7 +580,7 @@ fn Dispatcher.book(edit self, network: Network, now: Int, only: Size? = none) {
     @is_clearing_for_first(network) or @has_put_off_first(old self, network, now)
   }
 
-  claim @keeps_deadlines(old self) and @has_only_added(old @bookings, network, now)
+  claim @keeps_deadlines(old self) and @has_only_added(old @bookings.routes, network, now)
 
   for position in 0..@queue.size {
     invariant position == 0
@@ -609,14 +591,14 @@ fn Dispatcher.book(edit self, network: Network, now: Int, only: Size? = none) {
     asker = copy @queue[position]
     if now - asker.since < patience { return }
     line = network.lines[asker.train]
-    if (only else line) != line or @bookings.any(id => network.line_of(id) == line) { continue }
+    if (only else line) != line or @bookings.has_any_on(network, line) { continue }
     found = @find_clearing(network, asker, now)
     @unanswered.add_all(@refused)
     (clearing, moves) = found else continue
     edit planner = @planners[line]
     planner.layovers.note_booking()
     planner.lookahead.admit_all(planner.subnetwork.network, clearing)
-    @set_bookings(network, @bookings + moves)
+    @set_bookings(network, @bookings.routes + moves)
     return
   }
 }
@@ -713,7 +695,7 @@ pub fn Dispatcher.future(edit self, network: ProofOnly<Network>) -> (List<RouteI
   proved require @is_alert(network)
   claim @is_alert(network) and @queue == old @queue
 
-  var approach = copy @bookings, round = List<RouteId>()
+  var approach = copy @bookings.routes, round = List<RouteId>()
   for edit planner in @planners {
     approach.extend(planner.subnetwork.whole_routes(planner.lookahead.way_out()))
     round.extend(planner.subnetwork.whole_routes(planner.lookahead.round()))

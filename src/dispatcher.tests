@@ -51,13 +51,13 @@ test "track isn't booked through a long stop that a waiting train will have to m
     railway.run_until(review)
     dispatcher = railway.controller.dispatcher
     first = dispatcher.queue.first() else continue
-    if not dispatcher.bookings.is_empty() { continue }
+    if not dispatcher.bookings.routes.is_empty() { continue }
     waited = review - first.since
     railway.run_until(review + 1)
 
     network = railway.controller.network
     var has_moved = Set<TrainId>()
-    for id in railway.controller.dispatcher.bookings {
+    for id in railway.controller.dispatcher.bookings.routes {
       route = network.routes[id]
       if has_moved.has(route.train) {
         expect (network.places[route.from].dwell() else 0) <= waited
@@ -158,16 +158,16 @@ fn Trial.run_a_second(edit self) {
     }
   }
 
-  booked = @dispatcher.bookings.size
+  booked = @dispatcher.bookings.routes.size
   @dispatcher.review(@network, @now)
-  added = copy @dispatcher.bookings[booked..]
+  added = copy @dispatcher.bookings.routes[booked..]
   if added.first() is some(id) and not @is_last_resort(@network.line_of(id)) {
     @expect_allowed(added)
   }
 
   loop {
     @dispatcher.recall(@network, @now)
-    excused = @dispatcher.bookings.filter(id => @is_last_resort(@network.line_of(id)))
+    excused = @dispatcher.bookings.routes.filter(id => @is_last_resort(@network.line_of(id)))
     id = @dispatcher.grant(@network, Mask.new(), @now, edit @logbook) else break
     expect excused.has(id) or not @is_forbidden(@situation, id)
     route = @network.routes[id]
@@ -177,7 +177,7 @@ fn Trial.run_a_second(edit self) {
   }
 
   for line in 0..@dispatcher.planners.size { _ = @is_last_resort(line) }
-  if @dispatcher.bookings.is_empty() { @expect_no_idle_wait() }
+  if @dispatcher.bookings.routes.is_empty() { @expect_no_idle_wait() }
   @now += 100
 }
 

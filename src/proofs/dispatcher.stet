@@ -28,7 +28,7 @@ spec fn Dispatcher.watches(self, train: TrainId, section: Int) -> Bool {
 // lookahead has refused one.
 spec fn Dispatcher.has_cause(self, network: Network, train: TrainId) -> Bool {
   opaque
-  if @bookings.get(turn_of(network, @bookings, train)) is some(id) {
+  if @bookings.routes.get(turn_of(network, @bookings.routes, train)) is some(id) {
     return @is_blocked(network, id, train)
   }
 
@@ -53,7 +53,7 @@ spec fn Dispatcher.is_blocked_at(
   needs(network, id, section)
     and @watches(train, section)
     and (@locks.reserved.has(section)
-      or is_booked(network, @bookings[..turn_of(network, @bookings, train)], section))
+      or is_booked(network, @bookings.routes[..turn_of(network, @bookings.routes, train)], section))
 }
 
 spec fn needs(network: Network, id: Int, section: Int) -> Bool {
@@ -92,10 +92,6 @@ spec fn follows_layover(network: Network, bookings: [RouteId], turn: Int) -> Boo
   }
 }
 
-spec fn is_for(network: Network, id: Int, train: Int) -> Bool {
-  network.routes.get(id) is some(route) and route.train == train
-}
-
 // How many bookings come before the train's first.
 spec fn turn_of(network: Network, bookings: [RouteId], train: Int) -> Int {
   claim 0 <= result <= bookings.size
@@ -105,35 +101,8 @@ spec fn turn_of(network: Network, bookings: [RouteId], train: Int) -> Int {
   bookings.find_where(id => is_for(network, id, train)) else bookings.size
 }
 
-spec fn times_through(route: Route, section: Int) -> Int {
-  route.course.passages.count(way => way.section == section)
-}
-
-spec fn load_of(network: Network, id: Int, section: Int) -> Int {
-  claim result >= 0
-
-  if network.routes.get(id) is some(route) { times_through(route, section) } else { 0 }
-}
-
-// The counts of bookings are right.
-spec fn are_counted(
-  network: Network,
-  bookings: [RouteId],
-  by_train: [Int],
-  by_section: [Int],
-) -> Bool {
-  by_train.size == network.homes.size
-    and (every id in bookings { id < network.routes.size })
-    and (every train, count in by_train {
-      count == bookings.count(id => is_for(network, id, train))
-    })
-    and every section, count in by_section {
-      count == bookings.sum(id => load_of(network, id, section))
-    }
-}
-
 spec fn Dispatcher.is_consistent(self, network: Network) -> Bool {
-  are_counted(network, @bookings, @train_bookings, @section_bookings)
+  @bookings.are_counted(network)
     and @places.size == network.homes.size
     and (every train, at in @places {
       network.places.get(at) is some(place) and place.train == train
@@ -155,12 +124,13 @@ pub spec fn Dispatcher.has_served(self, earlier: Dispatcher, network: Network, i
 
 spec fn Dispatcher.has_taken(self, earlier: Dispatcher, network: Network, id: Int) -> Bool {
   route = network.routes.get(id) else return false
-  turn = turn_of(network, earlier.bookings, route.train)
-  not crosses(network, id, earlier.bookings, turn)
-    and if turn < earlier.bookings.size {
-      earlier.bookings[turn] == id and @bookings == earlier.bookings.without(turn)
+  turn = turn_of(network, earlier.bookings.routes, route.train)
+  not crosses(network, id, earlier.bookings.routes, turn)
+    and if turn < earlier.bookings.routes.size {
+      earlier.bookings.routes[turn] == id
+        and @bookings.routes == earlier.bookings.routes.without(turn)
     } else {
-      @bookings == earlier.bookings
+      @bookings.routes == earlier.bookings.routes
     }
 }
 
@@ -168,9 +138,7 @@ spec fn Dispatcher.has_same_state(self, earlier: Dispatcher) -> Bool {
   identical(@locks, earlier.locks)
     and @places == earlier.places
     and @queue == earlier.queue
-    and @bookings == earlier.bookings
-    and @train_bookings == earlier.train_bookings
-    and @section_bookings == earlier.section_bookings
+    and identical(@bookings, earlier.bookings)
 }
 
 // Trains have only been added to the sets.
@@ -220,7 +188,7 @@ spec fn Dispatcher.is_unchanged_for(self, earlier: Dispatcher, train: TrainId) -
 // Nothing is booked, the first train in the queue has waited for a minute, and it's one of the
 // reviews that come every 5 s.
 pub spec fn Dispatcher.is_review_due(self, time: Int) -> Bool {
-  @bookings.is_empty()
+  @bookings.routes.is_empty()
     and time % 500 == 0
     and @queue.first() is some(first)
     and time - first.since >= 6_000
@@ -235,7 +203,7 @@ spec fn Dispatcher.has_outwaited_stops(self, network: Network, now: Int) -> Bool
 // The booked moves end with one by the first train in the queue.
 spec fn Dispatcher.is_clearing_for_first(self, network: Network) -> Bool {
   @queue.first() is some(first)
-    and @bookings.last() is some(id)
+    and @bookings.routes.last() is some(id)
     and is_for(network, id, first.train)
 }
 
@@ -287,10 +255,10 @@ spec fn Dispatcher.keeps_deadlines(self, earlier: Dispatcher) -> Bool {
 // The earlier bookings are all still there. Any that come after them are for a line that had none,
 // and are worth making.
 spec fn Dispatcher.has_only_added(self, earlier: [RouteId], network: Network, now: Int) -> Bool {
-  earlier.is_prefix_of(@bookings)
-    and @needs_no_long_stop(network, @bookings[earlier.size..], now)
-    and (@bookings.size == earlier.size
-      or (@bookings.last() is some(last)
+  earlier.is_prefix_of(@bookings.routes)
+    and @needs_no_long_stop(network, @bookings.routes[earlier.size..], now)
+    and (@bookings.routes.size == earlier.size
+      or (@bookings.routes.last() is some(last)
         and every id in earlier { not are_on_one_line(network, id, last) }))
 }
 
@@ -306,7 +274,7 @@ spec fn Dispatcher.needs_no_long_stop(self, network: Network, moves: [RouteId], 
 }
 
 proof fn keeps_cause(earlier: Dispatcher, later: Dispatcher, network: Network, train: TrainId) {
-  require later.bookings == earlier.bookings
+  require later.bookings.routes == earlier.bookings.routes
   claim if earlier.has_cause(network, train) and later.is_unchanged_for(earlier, train) {
     later.has_cause(network, train)
   }
@@ -315,7 +283,7 @@ proof fn keeps_cause(earlier: Dispatcher, later: Dispatcher, network: Network, t
 proof fn stays_alert(earlier: Dispatcher, later: Dispatcher, network: Network) {
   require earlier.is_alert(network),
     later.is_consistent(network),
-    later.bookings == earlier.bookings
+    later.bookings.routes == earlier.bookings.routes
   require every asker in later.queue {
     later.is_awake(asker.train)
       or (earlier.queue.has(asker)
@@ -349,12 +317,13 @@ proof fn survives_grant(
     later.has_cause(network, train)
   }
 
-  before = turn_of(network, earlier.bookings, train)
-  after = turn_of(network, later.bookings, train)
+  before = turn_of(network, earlier.bookings.routes, train)
+  after = turn_of(network, later.bookings.routes, train)
 
   prove every section: Int {
-    if is_booked(network, earlier.bookings[..before], section) {
-      later.locks.reserved.has(section) or is_booked(network, later.bookings[..after], section)
+    if is_booked(network, earlier.bookings.routes[..before], section) {
+      later.locks.reserved.has(section)
+        or is_booked(network, later.bookings.routes[..after], section)
     }
   }
 }
@@ -362,12 +331,12 @@ proof fn survives_grant(
 proof fn meets_none(dispatcher: Dispatcher, network: Network, id: RouteId, count: Size) {
   require dispatcher.is_consistent(network),
     id < network.routes.size,
-    count <= dispatcher.bookings.size
+    count <= dispatcher.bookings.routes.size
   require every way in network.routes[id].course.passages {
-    dispatcher.section_bookings.get(way.section) == 0
+    dispatcher.bookings.by_section.get(way.section) == 0
   }
 
-  claim not crosses(network, id, dispatcher.bookings, count)
+  claim not crosses(network, id, dispatcher.bookings.routes, count)
 
   prove every other: Int {
     every section: Int {
@@ -376,6 +345,6 @@ proof fn meets_none(dispatcher: Dispatcher, network: Network, id: RouteId, count
   }
 
   prove every section: Int {
-    if needs(network, id, section) { dispatcher.section_bookings.get(section) == 0 }
+    if needs(network, id, section) { dispatcher.bookings.by_section.get(section) == 0 }
   }
 }

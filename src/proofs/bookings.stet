@@ -1,0 +1,36 @@
+// What it is for the counts of bookings to be right.
+part of bookings
+
+pub spec fn Bookings.are_counted(self, network: Network) -> Bool {
+  are_counts_of(network, @routes, @by_train, @by_section)
+}
+
+pub spec fn is_for(network: Network, id: Int, train: Int) -> Bool {
+  network.routes.get(id) is some(route) and route.train == train
+}
+
+spec fn times_through(route: Route, section: Int) -> Int {
+  route.course.passages.count(way => way.section == section)
+}
+
+pub spec fn load_of(network: Network, id: Int, section: Int) -> Int {
+  claim result >= 0
+
+  if network.routes.get(id) is some(route) { times_through(route, section) } else { 0 }
+}
+
+spec fn are_counts_of(
+  network: Network,
+  bookings: [RouteId],
+  by_train: [Int],
+  by_section: [Int],
+) -> Bool {
+  by_train.size == network.homes.size
+    and (every id in bookings { id < network.routes.size })
+    and (every train, count in by_train {
+      count == bookings.count(id => is_for(network, id, train))
+    })
+    and every section, count in by_section {
+      count == bookings.sum(id => load_of(network, id, section))
+    }
+}
