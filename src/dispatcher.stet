@@ -17,6 +17,7 @@ import ./logbook { Cause, Logbook, Obstacle }
 import ./lookahead { Clearing, Lookahead }
 import ./network { Network, PlaceId, Route, RouteId }
 import ./plan { Plan, TrainId }
+import ./queue { Asker, first_on, follows_longer_stop, has_longer_stop }
 import ./subnetwork { Subnetwork }
 import ./track { Mask, SectionId }
 import ./train_set { TrainSet, has_train }
@@ -25,8 +26,6 @@ import ./units { never_tick, ticks_per_second }
 
 const patience = 60 * ticks_per_second
 const review_interval = 5 * ticks_per_second
-
-type Asker { train: TrainId, since: Int }
 
 // A section that another train has reserved, or else booked.
 type Conflict { section: SectionId, train: TrainId, is_booked: Bool }
@@ -525,7 +524,7 @@ fn Dispatcher.drop_bookings(edit self, network: Network, line: Size, now: Int) {
   claim (every asker in @queue { network.lines.get(asker.train) != line })
     or @planners[line].layovers.overdue_at <= now + (old @planners)[line].layovers.grace
 
-  first = @first_on(network, line)
+  first = first_on(@queue, network, line)
   edit planner = @planners[line]
   if first is some(train) {
     planner.layovers.note_put_off(planner.subnetwork.own_train(train), now)
@@ -546,11 +545,6 @@ fn Dispatcher.set_bookings(edit self, network: Network, take bookings: List<Rout
   @bookings.set(network, bookings)
   @unanswered = TrainSet.everyone()
   @has_news = true
-}
-
-// Returns the first of a line's trains in the queue.
-fn Dispatcher.first_on(self, network: Network, line: Size) -> TrainId? {
-  @queue.first_where(asker => network.lines[asker.train] == line)?.train
 }
 
 pub inline fn Dispatcher.review(edit self, network: Network, now: Int) {
@@ -624,7 +618,7 @@ fn Dispatcher.find_clearing(
 
   waited = now - asker.since
   line = network.lines[asker.train]
-  first = @first_on(network, line) else asker.train
+  first = first_on(@queue, network, line) else asker.train
   edit planner = @planners[line]
   subnetwork = planner.subnetwork
   train = subnetwork.own_train(asker.train)
@@ -665,29 +659,6 @@ fn moves_for(
   moves = subnetwork.whole_routes(clearing.moves)
   if moves.last() is some(id) and network.routes[id].train == train { return moves }
   panic("a line's routes are in the same order as the whole network's")
-}
-
-// Returns true if a train may have to stop for longer than this before one of its moves.
-fn has_longer_stop(queue: [Asker], network: Network, moves: [RouteId], ticks: Int) -> Bool {
-  for n in 0..moves.size {
-    if follows_longer_stop(queue, network, moves, n, ticks) { return true }
-  }
-
-  false
-}
-
-// A train in the queue is ready for its first move, but may come round to the same stop again.
-inline fn follows_longer_stop(
-  queue: [Asker],
-  network: Network,
-  moves: [RouteId],
-  n: Size,
-  ticks: Int,
-) -> Bool {
-  route = network.routes[moves[n]]
-  (network.places[route.from].dwell() else 0) > ticks
-    and not (queue.any(asker => asker.train == route.train)
-      and moves[..n].all(earlier => network.routes[earlier].train != route.train))
 }
 
 // Returns moves from where the reservations end to the havens, and a round that can follow them.
