@@ -10,18 +10,16 @@
 // layover.
 part proofs/dispatcher
 
-import ./bookings { Bookings, is_for, load_of }
+import ./bookings { Bookings, is_for, load_of, turn_of }
 import ./interlocking { Interlocking, Request }
-import ./layovers { Layovers, shortest_layover }
-import ./logbook { Cause, Logbook, Obstacle }
-import ./lookahead { Clearing, Lookahead }
-import ./network { Network, PlaceId, Route, RouteId }
+import ./layovers { shortest_layover }
+import ./logbook { Logbook, Obstacle }
+import ./network { Network, PlaceId, RouteId }
 import ./plan { Plan, TrainId }
-import ./queue { Asker, first_on, follows_longer_stop, has_longer_stop }
-import ./subnetwork { Subnetwork }
+import ./planner { Planner, has_outwaited_stops, needs_no_long_stop }
+import ./queue { Asker, first_on, follows_longer_stop }
 import ./track { Mask, SectionId }
 import ./train_set { TrainSet, has_train }
-import ./traps { Refusal }
 import ./units { never_tick, ticks_per_second }
 
 const patience = 60 * ticks_per_second
@@ -37,30 +35,18 @@ inline fn Conflict.obstacle(self) -> Obstacle {
   }
 }
 
-// What's planned for one line. Its lookahead and its layovers go by the ids of its subnetwork.
-type Planner { subnetwork: Subnetwork, lookahead: Lookahead, layovers: Layovers }
-
-fn Planner.new(plan: Plan, network: Network, line: Size) -> Planner {
-  (subnetwork, own_plan) = Subnetwork.of_line(plan, network, line)
-  Planner {
-    lookahead: Lookahead.new(own_plan, subnetwork.network),
-    layovers: Layovers.new(subnetwork.network),
-    subnetwork,
-  }
-}
-
 pub type Dispatcher {
   pub readonly locks: Interlocking,
   planners: List<Planner>,  // By line.
   places: List<PlaceId>,  // Where each train's reservation ends.
   queue: List<Asker> = [],  // The trains that want a route, in the order that they asked.
-  bookings: Bookings,  // The lookahead has admitted these, but they aren't yet reserved.
+  bookings: Bookings,  // The planners have admitted these, but they aren't yet reserved.
   has_news: Bool = false,  // Something has changed since every train in the queue was refused.
   pub readonly owners: List<TrainId>,  // The train that last reserved each section.
   // A train in the queue would only get the same answer again, unless it's one of these.
   unanswered: TrainSet = TrainSet.new(),
   watchers: List<TrainSet>,  // For each section, the trains whose answers depend on it.
-  // The trains whose answers depend on the lookahead or the layovers.
+  // The trains whose answers depend on a planner.
   refused: TrainSet = TrainSet.new(),
 }
 
@@ -112,13 +98,10 @@ pub inline fn Dispatcher.ask(edit self, network: Network, train: TrainId, now: I
   @queue.push(Asker { train, since: now })
   @unanswered.add(train)
   edit planner = @planners[network.lines[train]]
-  if planner.layovers.are_planned {
-    planner.layovers.note_asking(planner.subnetwork.own_train(train), now)
+  planner.note_asking(train, now)
 
-    // If its layover has ended, its line's bookings may now be in the way of the others.
-    if @planners.size > 1 { @unanswered = TrainSet.everyone() }
-  }
-
+  // If its layover has ended, its line's bookings may now be in the way of the other lines.
+  if planner.has_layovers() and @planners.size > 1 { @unanswered = TrainSet.everyone() }
   @has_news = true
   proof stays_alert(old self, self, network)
 }
@@ -259,7 +242,7 @@ fn Dispatcher.serve_queue(
   none
 }
 
-// Returns a route that the train can have now, which the lookahead has admitted. If there's none,
+// Returns a route that the train can have now, which its planner has admitted. If there's none,
 // it notes the obstacle on the train's first choice, unless a free route was refused, which is more
 // puzzling to watch.
 inline fn Dispatcher.choose_route(
@@ -294,10 +277,10 @@ inline fn Dispatcher.choose_route(
     }
 
     line = network.lines[train]
-    searches = @planners[line].lookahead.search_count
+    searches = @planners[line].search_count()
     answer = @planners[line].admit(id, @bookings.routes, now)
     if answer is not none { @refused.add(train) }
-    if @planners[line].lookahead.search_count != searches { @unanswered.add_all(@refused) }
+    if @planners[line].search_count() != searches { @unanswered.add_all(@refused) }
 
     cause = answer else return id
     if not is_refused {
@@ -313,38 +296,6 @@ inline fn Dispatcher.choose_route(
   }
 
   none
-}
-
-// Has the lookahead take a free route, or says why not. A deadlock is the better reason, so that's
-// looked for first.
-inline fn Planner.admit(edit self, whole_id: RouteId, bookings: [RouteId], now: Int) -> Cause? {
-  id = @subnetwork.own_route(whole_id)
-  route = @subnetwork.network.routes[id]
-  if not @layovers.has_held_back(id) {
-    if @lookahead.admit(@subnetwork.network, id) is some(refusal) {
-      return cause_of(@subnetwork, route, refusal)
-    }
-
-    if not (@layovers.are_planned
-        and @layovers.holds_back(@subnetwork.network, id, @subnetwork.own_routes(bookings), now)) {
-      return none
-    }
-
-    @lookahead.take_back(@subnetwork.network, [id])
-  }
-
-  :layover(
-    @layovers.trains_after(@subnetwork.network, route).map(train => @subnetwork.trains[train])
-  )
-}
-
-inline fn Planner.note_given(edit self, id: RouteId, now: Int) {
-  if not @layovers.are_planned { return }
-  @layovers.note_given(
-    @subnetwork.network,
-    @subnetwork.network.routes[@subnetwork.own_route(id)],
-    now,
-  )
 }
 
 fn Dispatcher.booked_route(
@@ -441,16 +392,6 @@ fn Dispatcher.waits_for_layover(self, network: Network, turn: Size) -> Bool {
   false
 }
 
-fn cause_of(subnetwork: Subnetwork, route: Route, refusal: Refusal) -> Cause {
-  match refusal {
-    :trap(places) => {
-      trains = places.map(place => subnetwork.network.places[place].train)
-      :deadlock(trains.filter(train => train != route.train).map(train => subnetwork.trains[train]))
-    }
-    :no_way_out => :no_way_out
-  }
-}
-
 // Returns the next time that a review could do anything, as things stand.
 pub inline fn Dispatcher.next_review(self, now: Int) -> Int {
   claim result > now or now >= never_tick
@@ -459,7 +400,7 @@ pub inline fn Dispatcher.next_review(self, now: Int) -> Int {
   }
 
   var recall_at = never_tick
-  for planner in @planners { recall_at = min(recall_at, planner.layovers.recall_at) }
+  for planner in @planners { recall_at = min(recall_at, planner.recall_at()) }
   recall_at = max(recall_at, now + 1)
   if @queue.is_empty() or (@planners.size == 1 and not @bookings.routes.is_empty()) {
     return recall_at
@@ -478,7 +419,7 @@ pub inline fn Dispatcher.recall(edit self, network: Network, now: Int) {
   }
 
   for line in 0..@planners.size {
-    if @planners[line].layovers.are_planned and now >= @planners[line].layovers.recall_at {
+    if @planners[line].has_layovers() and now >= @planners[line].recall_at() {
       @recall_line(network, line, now)
     }
   }
@@ -487,9 +428,7 @@ pub inline fn Dispatcher.recall(edit self, network: Network, now: Int) {
 // If the line's bookings would now close it, this replaces them before any train can take the track
 // that they kept clear.
 fn Dispatcher.recall_line(edit self, network: Network, line: Size, now: Int) {
-  proved require @is_alert(network)
-    and line < @planners.size
-    and @planners[line].layovers.are_planned
+  proved require @is_alert(network) and line < @planners.size and @planners[line].has_layovers()
   claim @is_alert(network) and @queue == old @queue and @keeps_deadlines(old self)
 
   claim if @bookings.routes != old @bookings.routes {
@@ -501,17 +440,10 @@ fn Dispatcher.recall_line(edit self, network: Network, line: Size, now: Int) {
       )
   }
 
-  @planners[line].layovers.note_recall()
   @unanswered.add_all(@refused)
   @has_news = true
   proof stays_alert(old self, self, network)
-  edit planner = @planners[line]
-  if not planner.layovers.is_overdue(now)
-      and planner.layovers.forbids(
-        planner.subnetwork.network,
-        planner.subnetwork.own_routes(@bookings.routes),
-        now,
-      ) {
+  if @planners[line].recall(@bookings.routes, now) {
     @drop_bookings(network, line, now)
     @book(network, now, only: line)
   }
@@ -524,16 +456,7 @@ fn Dispatcher.drop_bookings(edit self, network: Network, line: Size, now: Int) {
   claim (every asker in @queue { network.lines.get(asker.train) != line })
     or @planners[line].layovers.overdue_at <= now + (old @planners)[line].layovers.grace
 
-  first = first_on(@queue, network, line)
-  edit planner = @planners[line]
-  if first is some(train) {
-    planner.layovers.note_put_off(planner.subnetwork.own_train(train), now)
-  }
-
-  planner.lookahead.take_back(
-    planner.subnetwork.network,
-    planner.subnetwork.own_routes(@bookings.routes),
-  )
+  @planners[line].drop_bookings(@bookings.routes, first_on(@queue, network, line), now)
   @set_bookings(network, @bookings.routes.filter(id => network.line_of(id) != line))
 }
 
@@ -553,7 +476,7 @@ pub inline fn Dispatcher.review(edit self, network: Network, now: Int) {
 
   // The train that has waited longest gets its turn, or a deadline for it that's never moved back.
   // No line's bookings are added to or replaced.
-  claim if (old self).is_review_due(now) and (old self).has_outwaited_stops(network, now) {
+  claim if (old self).is_review_due(now) and has_outwaited_stops(old @queue, network, now) {
     @is_clearing_for_first(network) or @has_put_off_first(old self, network, now)
   }
 
@@ -563,14 +486,13 @@ pub inline fn Dispatcher.review(edit self, network: Network, now: Int) {
 }
 
 // Books a way for the train that has waited longest on a line with no bookings, if it's out of
-// patience. Booked track stands idle while the trains in the booking make their stops, so that has
-// to be worth it too.
+// patience.
 fn Dispatcher.book(edit self, network: Network, now: Int, only: Size? = none) {
   proved require @is_alert(network)
   claim @is_alert(network) and @queue == old @queue
   claim if only is none
       and (old self).is_review_due(now)
-      and (old self).has_outwaited_stops(network, now) {
+      and has_outwaited_stops(old @queue, network, now) {
     @is_clearing_for_first(network) or @has_put_off_first(old self, network, now)
   }
 
@@ -579,86 +501,19 @@ fn Dispatcher.book(edit self, network: Network, now: Int, only: Size? = none) {
   for position in 0..@queue.size {
     invariant position == 0
       or only is not none
-      or not ((old self).is_review_due(now) and (old self).has_outwaited_stops(network, now))
+      or not ((old self).is_review_due(now) and has_outwaited_stops(old @queue, network, now))
       or @has_put_off_first(old self, network, now)
 
     asker = copy @queue[position]
     if now - asker.since < patience { return }
     line = network.lines[asker.train]
     if (only else line) != line or @bookings.has_any_on(network, line) { continue }
-    found = @find_clearing(network, asker, now)
+    found = @planners[line].clear_way(network, @queue, asker, now)
     @unanswered.add_all(@refused)
-    (clearing, moves) = found else continue
-    edit planner = @planners[line]
-    planner.layovers.note_booking()
-    planner.lookahead.admit_all(planner.subnetwork.network, clearing)
+    moves = found else continue
     @set_bookings(network, @bookings.routes + moves)
     return
   }
-}
-
-// Returns a clearing that's worth booking for a train, and keeps the line open, and its moves on
-// the whole network. If the usual one won't do, there may be a way past the layovers.
-fn Dispatcher.find_clearing(
-  edit self,
-  network: Network,
-  asker: Asker,
-  now: Int,
-) -> (Clearing, List<RouteId>)? {
-  proved require @queue.has(asker)
-  claim @keeps_deadlines(old self)
-  claim match result {
-    none => asker != @queue[0]
-      or not @has_outwaited_stops(network, now)
-      or @has_put_off_first(old self, network, now)
-    some((_, moves)) => @needs_no_long_stop(network, moves, now)
-      and moves.last() is some(id)
-      and is_for(network, id, asker.train)
-  }
-
-  waited = now - asker.since
-  line = network.lines[asker.train]
-  first = first_on(@queue, network, line) else asker.train
-  edit planner = @planners[line]
-  subnetwork = planner.subnetwork
-  train = subnetwork.own_train(asker.train)
-  usual = planner.lookahead.clearing_for(subnetwork.network, train)
-  moves = moves_for(asker.train, network, subnetwork, usual)
-  is_worthwhile = not has_longer_stop(@queue, network, moves, waited)
-  if not planner.layovers.are_planned {
-    return if is_worthwhile { (usual, moves) } else { none }
-  }
-
-  if is_worthwhile and not planner.layovers.forbids(subnetwork.network, usual.moves, now) {
-    return (usual, moves)
-  }
-
-  if planner.layovers.way_past(subnetwork.network, train, now) is some(way)
-      and planner.lookahead.clearing_along(subnetwork.network, train, way) is some(past) {
-    other_moves = moves_for(asker.train, network, subnetwork, past)
-    if not has_longer_stop(@queue, network, other_moves, waited)
-        and not planner.layovers.forbids(subnetwork.network, past.moves, now) {
-      return (past, other_moves)
-    }
-  }
-
-  if not is_worthwhile { return none }
-  if asker.train == first and planner.layovers.is_overdue(now) { return (usual, moves) }
-  planner.layovers.note_put_off(subnetwork.own_train(first), now)
-  none
-}
-
-fn moves_for(
-  train: TrainId,
-  network: Network,
-  subnetwork: Subnetwork,
-  clearing: Clearing,
-) -> List<RouteId> {
-  claim result.last() is some(id) and is_for(network, id, train)
-
-  moves = subnetwork.whole_routes(clearing.moves)
-  if moves.last() is some(id) and network.routes[id].train == train { return moves }
-  panic("a line's routes are in the same order as the whole network's")
 }
 
 // Returns moves from where the reservations end to the havens, and a round that can follow them.
@@ -668,8 +523,8 @@ pub fn Dispatcher.future(edit self, network: ProofOnly<Network>) -> (List<RouteI
 
   var approach = copy @bookings.routes, round = List<RouteId>()
   for edit planner in @planners {
-    approach.extend(planner.subnetwork.whole_routes(planner.lookahead.way_out()))
-    round.extend(planner.subnetwork.whole_routes(planner.lookahead.round()))
+    approach.extend(planner.way_out())
+    round.extend(planner.round())
   }
 
   proof stays_alert(old self, self, network)

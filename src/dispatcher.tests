@@ -206,8 +206,9 @@ fn Trial.expect_no_idle_wait(edit self) {
     for id in copy @network.places[@situation.places[asker.train]].routes {
       sections = @network.routes[id].course.request.sections
       if @dispatcher.locks.reserved.has_any(sections) or @is_forbidden(@situation, id) { continue }
-      var planner = copy @dispatcher.planners[@network.line_of(id)]
-      expect planner.lookahead.admit(planner.subnetwork.network, planner.subnetwork.own_route(id))
+      planner = @dispatcher.planners[@network.line_of(id)]
+      var lookahead = copy planner.lookahead
+      expect lookahead.admit(planner.subnetwork.network, planner.subnetwork.own_route(id))
         is not none
     }
   }

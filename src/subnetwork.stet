@@ -1,6 +1,5 @@
-// The network of one line. Trains never wait on a crossing, so those of another line can't
-// lock these in, or close the line to them. The searches only need to know about one line at a
-// time.
+// The network of one line. Trains never wait on a crossing, so those of another line can't lock
+// these in, or close the line to them. The searches only need to know about one line at a time.
 import ./network { Network, RouteId }
 import ./split
 import ./plan { Plan, TrainId }
@@ -37,6 +36,10 @@ pub fn Subnetwork.own_route(self, id: RouteId) -> RouteId {
 // Leaves out the routes of other lines.
 pub fn Subnetwork.own_routes(self, ids: [RouteId]) -> List<RouteId> {
   ids.filter_map(id => split.new_id(@routes, id))
+}
+
+pub inline fn Subnetwork.whole_trains(self, ids: [TrainId]) -> List<TrainId> {
+  ids.map(id => @trains[id])
 }
 
 pub fn Subnetwork.whole_routes(self, ids: [RouteId]) -> List<RouteId> { ids.map(id => @routes[id]) }

@@ -1,4 +1,4 @@
-// What it is for the counts of bookings to be right.
+// The terms of the claims about bookings.
 part of bookings
 
 pub spec fn Bookings.are_counted(self, network: Network) -> Bool {
@@ -7,6 +7,15 @@ pub spec fn Bookings.are_counted(self, network: Network) -> Bool {
 
 pub spec fn is_for(network: Network, id: Int, train: Int) -> Bool {
   network.routes.get(id) is some(route) and route.train == train
+}
+
+// How many bookings come before the train's first.
+pub spec fn turn_of(network: Network, bookings: [RouteId], train: Int) -> Int {
+  claim 0 <= result <= bookings.size
+    and every n in 0..result { not is_for(network, bookings[n], train) }
+  claim result == bookings.size or is_for(network, bookings[result], train)
+
+  bookings.find_where(id => is_for(network, id, train)) else bookings.size
 }
 
 spec fn times_through(route: Route, section: Int) -> Int {

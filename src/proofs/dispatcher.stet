@@ -24,8 +24,8 @@ spec fn Dispatcher.watches(self, train: TrainId, section: Int) -> Bool {
   @watchers.get(section) is some(trains) and has_train(trains, train)
 }
 
-// If the train has a booking, that route is blocked. Otherwise all of its routes are, unless the
-// lookahead has refused one.
+// If the train has a booking, that route is blocked. Otherwise all of its routes are, unless its
+// planner has refused one.
 spec fn Dispatcher.has_cause(self, network: Network, train: TrainId) -> Bool {
   opaque
   if @bookings.routes.get(turn_of(network, @bookings.routes, train)) is some(id) {
@@ -90,15 +90,6 @@ spec fn follows_layover(network: Network, bookings: [RouteId], turn: Int) -> Boo
       and network.routes.get(id) is some(route)
       and (network.places[route.from].dwell() else 0) >= 30_000
   }
-}
-
-// How many bookings come before the train's first.
-spec fn turn_of(network: Network, bookings: [RouteId], train: Int) -> Int {
-  claim 0 <= result <= bookings.size
-    and every n in 0..result { not is_for(network, bookings[n], train) }
-  claim result == bookings.size or is_for(network, bookings[result], train)
-
-  bookings.find_where(id => is_for(network, id, train)) else bookings.size
 }
 
 spec fn Dispatcher.is_consistent(self, network: Network) -> Bool {
@@ -194,12 +185,6 @@ pub spec fn Dispatcher.is_review_due(self, time: Int) -> Bool {
     and time - first.since >= 6_000
 }
 
-// The first train in the queue has waited for as long as any train ever stops.
-spec fn Dispatcher.has_outwaited_stops(self, network: Network, now: Int) -> Bool {
-  @queue.first() is some(first)
-    and every place in network.places { (place.dwell() else 0) <= now - first.since }
-}
-
 // The booked moves end with one by the first train in the queue.
 spec fn Dispatcher.is_clearing_for_first(self, network: Network) -> Bool {
   @queue.first() is some(first)
@@ -207,14 +192,11 @@ spec fn Dispatcher.is_clearing_for_first(self, network: Network) -> Bool {
     and is_for(network, id, first.train)
 }
 
-// A booking on the line has been put off for a layover, which can't go on for longer than the
-// grace.
+// A booking on the line has been put off for a layover.
 spec fn Dispatcher.has_put_off(self, earlier: Dispatcher, line: Int, now: Int) -> Bool {
   before = earlier.planners.get(line) else return false
   after = @planners.get(line) else return false
-  before.layovers.are_planned
-    and now < before.layovers.overdue_at
-    and after.layovers.overdue_at <= now + before.layovers.grace
+  after.has_put_off(before, now)
 }
 
 // One has been put off on the line of the first train in the queue.
@@ -245,32 +227,18 @@ spec fn Dispatcher.may_have_dropped(
 
 // No line's deadline has been moved back.
 spec fn Dispatcher.keeps_deadlines(self, earlier: Dispatcher) -> Bool {
-  @planners.size == earlier.planners.size and every line, planner in @planners {
-    planner.layovers.overdue_at <= earlier.planners[line].layovers.overdue_at
-      and planner.layovers.grace == earlier.planners[line].layovers.grace
-      and planner.layovers.are_planned == earlier.planners[line].layovers.are_planned
-  }
+  @planners.size == earlier.planners.size
+    and every line, planner in @planners { planner.keeps_deadline(earlier.planners[line]) }
 }
 
 // The earlier bookings are all still there. Any that come after them are for a line that had none,
 // and are worth making.
 spec fn Dispatcher.has_only_added(self, earlier: [RouteId], network: Network, now: Int) -> Bool {
   earlier.is_prefix_of(@bookings.routes)
-    and @needs_no_long_stop(network, @bookings.routes[earlier.size..], now)
+    and needs_no_long_stop(@queue, network, @bookings.routes[earlier.size..], now)
     and (@bookings.routes.size == earlier.size
       or (@bookings.routes.last() is some(last)
         and every id in earlier { not are_on_one_line(network, id, last) }))
-}
-
-// No move comes after a stop that's still to be made, and is longer than any train has waited.
-spec fn Dispatcher.needs_no_long_stop(self, network: Network, moves: [RouteId], now: Int) -> Bool {
-  every n, id in moves {
-    network.routes.get(id) is some(route)
-      and ((@is_queued(route.train) and turn_of(network, moves, route.train) == n)
-        or any asker in @queue {
-          (network.places[route.from].dwell() else 0) <= now - asker.since
-        })
-  }
 }
 
 proof fn keeps_cause(earlier: Dispatcher, later: Dispatcher, network: Network, train: TrainId) {
