@@ -402,10 +402,11 @@ pub inline fn Dispatcher.next_review(self, now: Int) -> Int {
   var recall_at = never_tick
   for planner in @planners { recall_at = min(recall_at, planner.recall_at()) }
   recall_at = max(recall_at, now + 1)
-  if @queue.is_empty() or (@planners.size == 1 and not @bookings.routes.is_empty()) {
-    return recall_at
-  }
 
+  // A review only books for a line with no bookings. If there are several lines, it's simpler to
+  // have a review that does nothing than to find out whether they all have some.
+  is_only_line_booked = @planners.size == 1 and not @bookings.routes.is_empty()
+  if @queue.is_empty() or is_only_line_booked { return recall_at }
   min(recall_at, max(@queue[0].since + patience, now + 1).round_up(review_interval))
 }
 
@@ -445,7 +446,7 @@ fn Dispatcher.recall_line(edit self, network: Network, line: Size, now: Int) {
   proof stays_alert(old self, self, network)
   if @planners[line].recall(@bookings.routes, now) {
     @drop_bookings(network, line, now)
-    @book(network, now, only: line)
+    @rebook(network, line, now)
   }
 }
 
@@ -482,38 +483,68 @@ pub inline fn Dispatcher.review(edit self, network: Network, now: Int) {
 
   claim @keeps_deadlines(old self) and @has_only_added(old @bookings.routes, network, now)
 
-  if now % review_interval == 0 { @book(network, now) }
+  if now % review_interval == 0 { @book_next(network, now) }
 }
 
-// Books a way for the train that has waited longest on a line with no bookings, if it's out of
-// patience.
-fn Dispatcher.book(edit self, network: Network, now: Int, only: Size? = none) {
+// Books a way for the first train that's out of patience and can have one, on a line with no
+// bookings.
+fn Dispatcher.book_next(edit self, network: Network, now: Int) {
   proved require @is_alert(network)
   claim @is_alert(network) and @queue == old @queue
-  claim if only is none
-      and (old self).is_review_due(now)
-      and has_outwaited_stops(old @queue, network, now) {
+  spec is_owed = (old self).is_review_due(now) and has_outwaited_stops(old @queue, network, now)
+  claim if is_owed {
     @is_clearing_for_first(network) or @has_put_off_first(old self, network, now)
   }
 
   claim @keeps_deadlines(old self) and @has_only_added(old @bookings.routes, network, now)
 
   for position in 0..@queue.size {
-    invariant position == 0
-      or only is not none
-      or not ((old self).is_review_due(now) and has_outwaited_stops(old @queue, network, now))
-      or @has_put_off_first(old self, network, now)
+    invariant position == 0 or not is_owed or @has_put_off_first(old self, network, now)
 
     asker = copy @queue[position]
     if now - asker.since < patience { return }
-    line = network.lines[asker.train]
-    if (only else line) != line or @bookings.has_any_on(network, line) { continue }
-    found = @planners[line].clear_way(network, @queue, asker, now)
-    @unanswered.add_all(@refused)
-    moves = found else continue
-    @set_bookings(network, @bookings.routes + moves)
-    return
+    if @bookings.has_any_on(network, network.lines[asker.train]) { continue }
+    if @book_for(network, asker, now) { return }
   }
+}
+
+// Books a way in place of a line's bookings, which have just been dropped.
+fn Dispatcher.rebook(edit self, network: Network, line: Size, now: Int) {
+  proved require @is_alert(network) and not @bookings.has_any_on(network, line)
+  claim @is_alert(network) and @queue == old @queue
+  claim @keeps_deadlines(old self) and @has_only_added(old @bookings.routes, network, now)
+
+  for position in 0..@queue.size {
+    asker = copy @queue[position]
+    if now - asker.since < patience { return }
+    if network.lines[asker.train] == line and @book_for(network, asker, now) { return }
+  }
+}
+
+// Books a way for one train. Returns false if its planner has none to offer.
+fn Dispatcher.book_for(edit self, network: Network, asker: Asker, now: Int) -> Bool {
+  proved require @is_alert(network) and @queue.has(asker)
+  proved require not @bookings.has_any_on(network, network.lines[asker.train])
+  claim @is_alert(network) and @queue == old @queue and @keeps_deadlines(old self)
+  claim if result {
+    @has_only_added(old @bookings.routes, network, now)
+  } else {
+    @bookings.routes == old @bookings.routes
+  }
+
+  claim if asker == @queue[0] and has_outwaited_stops(@queue, network, now) {
+    if result {
+      @is_clearing_for_first(network)
+    } else {
+      @has_put_off_first(old self, network, now)
+    }
+  }
+
+  found = @planners[network.lines[asker.train]].clear_way(network, @queue, asker, now)
+  @unanswered.add_all(@refused)
+  moves = found else return false
+  @set_bookings(network, @bookings.routes + moves)
+  true
 }
 
 // Returns moves from where the reservations end to the havens, and a round that can follow them.
