@@ -21,6 +21,8 @@ pub fn Bookings.new(network: Network) -> Bookings {
 }
 
 pub fn Bookings.has_any_on(self, network: Network, line: Size) -> Bool {
+  claim result or @are_all_off(network, line)
+
   @routes.any(id => network.line_of(id) == line)
 }
 

@@ -500,6 +500,8 @@ fn Dispatcher.book_next(edit self, network: Network, now: Int) {
 
   for position in 0..@queue.size {
     invariant position == 0 or not is_owed or @has_put_off_first(old self, network, now)
+    invariant @queue == old @queue and @bookings.routes == old @bookings.routes
+    invariant @is_alert(network) and @keeps_deadlines(old self)
 
     asker = copy @queue[position]
     if now - asker.since < patience { return }
@@ -510,7 +512,7 @@ fn Dispatcher.book_next(edit self, network: Network, now: Int) {
 
 // Books a way in place of a line's bookings, which have just been dropped.
 fn Dispatcher.rebook(edit self, network: Network, line: Size, now: Int) {
-  proved require @is_alert(network) and not @bookings.has_any_on(network, line)
+  proved require @is_alert(network) and @bookings.are_all_off(network, line)
   claim @is_alert(network) and @queue == old @queue
   claim @keeps_deadlines(old self) and @has_only_added(old @bookings.routes, network, now)
 
@@ -524,7 +526,7 @@ fn Dispatcher.rebook(edit self, network: Network, line: Size, now: Int) {
 // Books a way for one train. Returns false if its planner has none to offer.
 fn Dispatcher.book_for(edit self, network: Network, asker: Asker, now: Int) -> Bool {
   proved require @is_alert(network) and @queue.has(asker)
-  proved require not @bookings.has_any_on(network, network.lines[asker.train])
+  proved require @bookings.are_all_off(network, network.lines[asker.train])
   claim @is_alert(network) and @queue == old @queue and @keeps_deadlines(old self)
   claim if result {
     @has_only_added(old @bookings.routes, network, now)

@@ -5,6 +5,13 @@ pub spec fn Bookings.are_counted(self, network: Network) -> Bool {
   are_counts_of(network, @routes, @by_train, @by_section)
 }
 
+// None is for a train on this line.
+pub spec fn Bookings.are_all_off(self, network: Network, line: Int) -> Bool {
+  every id in @routes {
+    network.routes.get(id) is some(route) and network.lines.get(route.train) != line
+  }
+}
+
 pub spec fn is_for(network: Network, id: Int, train: Int) -> Bool {
   network.routes.get(id) is some(route) and route.train == train
 }
