@@ -172,7 +172,6 @@ inline fn Controller.release_behind(edit self, train: TrainId, layout: Layout) {
     // Some of the parts are proved first, to keep the search short.
     spec engine = layout.locomotives[train]
     prove before.is_in_hand(train, layout) and @drivers[train].matches(@network, train, engine)
-    prove are_left_in_time(@drivers[train].releases.items(), engine.road)
     prove @is_in_hand(train, layout)
     prove every other in 0..@drivers.size {
       other == train or (before.is_in_hand(other, layout) and @is_in_hand(other, layout))
